@@ -1,4 +1,4 @@
-fn date(text: Str) -> Date { Date.read(text) else panic("that's a date") }
+import ./samples { date }
 
 expect working_days(date("2027-01-11"), date("2027-02-19")) == 30
 expect working_days(date("2027-01-09"), date("2027-01-10")) == 0

@@ -1,0 +1,22 @@
+// A project as its author lists it. Tasks are referred to by name, and nothing here says that the
+// names make sense. src/project.stet checks that.
+import time { Date }
+
+// No task can be longer than the calendar, which has 10,000 years.
+pub type Days = Int where 1 <= it <= 3_652_425
+pub type Value = Int where it >= 1
+
+// `after` names the tasks that must come first.
+pub data Task { name: Text, person: Text, days: Days, after: List<Text> = [] }
+
+pub data Version { name: Text, value: Value, tasks: List<Text> = [] }
+
+// The tasks of a simpler version take the place of the feature's own, and may include some of them.
+pub data Feature { name: Text, value: Value, tasks: List<Text> = [], simpler: Version? = none }
+
+pub data Listing {
+  start: Date,
+  deadline: Date,
+  features: List<Feature> = [],
+  tasks: List<Task> = [],
+}

@@ -1,0 +1,53 @@
+import ./samples { date, feature, task, two_weeks }
+
+fn refusal(take listed: Listing) -> Text {
+  _ = Project.new(listed) catch mistake { return mistake.message() }
+  "accepted"
+}
+
+test "tasks are sorted after those that must come first, and names become positions" {
+  tasks = [task("Roof", "Ana", 2, ["Walls", "Walls"]), task("Walls", "Ben", 3)]
+  project = Project.new(two_weeks([feature("House", 1, ["Roof"])], tasks))
+  expect project.tasks == [
+    Task { name: "Walls", person: 0, days: 3, after: [] },
+    Task { name: "Roof", person: 1, days: 2, after: [0] },
+  ]
+  expect project.people == ["Ben", "Ana"] and project.features[0].full.tasks == [1]
+  expect project.days_available() == 10
+}
+
+test "a person is the same however her name is typed" {
+  project = Project.new(two_weeks([], [task("a", "Zoë", 1), task("b", " ZOË ", 1)]))
+  expect project.people == ["Zoë"]
+}
+
+test "names have to be usable" {
+  expect refusal(two_weeks([], [task(" ", "Ana", 1)])) == "A task's name can't be blank."
+  expect refusal(two_weeks([], [task("a", "", 1)])) == "Who does a task can't be blank."
+  expect refusal(two_weeks([feature(each("a\nb", "\x1b[2J"), 1, [])], []))
+    == "A feature's name can't have control characters."
+  expect refusal(two_weeks([], [task("a", "Ana", 1), task("A", "Ben", 1)]))
+    == `"A" is listed twice.`
+  expect refusal(two_weeks([feature("f", 1, []), feature("f", 2, [])], []))
+    == `"f" is listed twice.`
+}
+
+test "a task that's needed has to be listed" {
+  expect refusal(two_weeks([feature("f", 1, ["b"])], [])) == `"f" needs "b", which isn't a task.`
+  expect refusal(two_weeks([], [task("a", "Ana", 1, ["b"])]))
+    == `"a" needs "b", which isn't a task.`
+}
+
+test "tasks can't wait for each other" {
+  expect refusal(two_weeks([], [task("a", "Ana", 1, ["b"]), task("b", "Ben", 1, ["a"])]))
+    == "These tasks wait for each other: a, b."
+  expect refusal(two_weeks([], [task("a", "Ana", 1, ["a"])]))
+    == "These tasks wait for each other: a."
+}
+
+test "the dates have to make sense" {
+  expect refusal(Listing { start: date("2027-01-11"), deadline: date("2027-01-10") })
+    == "The deadline is before the start."
+  expect refusal(two_weeks([], [task("a", "Ana", 3_000_000)]))
+    == "End to end, the tasks would run past the year 9999."
+}

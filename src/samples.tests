@@ -1,0 +1,39 @@
+// Projects for the other tests to use.
+import time { Date }
+import ./listing { Days, Feature, Listing, Task, Value, Version }
+
+pub fn date(text: Str) -> Date { Date.read(text) else panic("that's a date") }
+
+pub fn task(name: Str, person: Str, days: Days, take after: List<Text> = []) -> Task {
+  Task { name, person, days, after }
+}
+
+pub fn feature(name: Str, value: Value, take tasks: List<Text>) -> Feature {
+  Feature { name, value, tasks }
+}
+
+// There are ten working days for these, from Monday 11 January.
+pub fn two_weeks(take features: List<Feature>, take tasks: List<Task>) -> Listing {
+  Listing { start: date("2027-01-11"), deadline: date("2027-01-22"), features, tasks }
+}
+
+// Ana has 18 days of work, and Ben has 9. Shop and Chat share the login.
+pub fn shop() -> Listing {
+  email = Version { name: "Email link", value: 1, tasks: ["Mailto"] }
+  two_weeks(
+    [
+      feature("Shop", 9, ["Basket"]),
+      Feature { name: "Chat", value: 2, tasks: ["Sockets"], simpler: email },
+      feature("Map", 3, ["Pins"]),
+      feature("Themes", 1, ["Colors"]),
+    ],
+    [
+      task("Login", "Ana", 3),
+      task("Basket", "Ben", 5, ["Login"]),
+      task("Sockets", "Ana", 9, ["Login"]),
+      task("Mailto", "Ana", 1),
+      task("Pins", "Ana", 6),
+      task("Colors", "Ben", 4),
+    ],
+  )
+}
