@@ -1,0 +1,93 @@
+// Gives the tasks their days, once something else has chosen the order to take them in.
+import ./project { Task }
+
+// Working days, counted from 0. `end` is the first day after the task.
+pub data Span { start: Size, end: Size }
+
+// `spans` has an item for each task, which is none if the task isn't needed.
+pub data Schedule { spans: List<Span?>, length: Size }
+
+spec fn nobody_is_double_booked(tasks: [Task], spans: [Span?]) -> Bool {
+  every one in 0..tasks.size {
+    every other in 0..tasks.size {
+      if one != other
+          and tasks[one].person == tasks[other].person
+          and spans[one] is some(a)
+          and spans[other] is some(b) {
+        a.end <= b.start or b.end <= a.start
+      }
+    }
+  }
+}
+
+// Each task gets all of its days, and starts only when those that must come first are done.
+spec fn follows_the_listing(tasks: [Task], spans: [Span?]) -> Bool {
+  every at in 0..tasks.size {
+    if spans[at] is some(span) {
+      span.end == span.start + tasks[at].days and every first in tasks[at].after {
+        first < spans.size and spans[first] is some(done) and done.end <= span.start
+      }
+    }
+  }
+}
+
+spec fn is_last_end(spans: [Span?], length: Int) -> Bool {
+  (every at in 0..spans.size {
+    if spans[at] is some(span) { span.end <= length }
+  }) and (length == 0 or any at in 0..spans.size { spans[at] is some(span) and span.end == length })
+}
+
+pub spec fn is_sound(tasks: [Task], needed: [Bool], schedule: Schedule) -> Bool {
+  schedule.spans.size == tasks.size
+    and needed.size == tasks.size
+    and (every at in 0..tasks.size { needed[at] == (schedule.spans[at] is not none) })
+    and nobody_is_double_booked(tasks, schedule.spans)
+    and follows_the_listing(tasks, schedule.spans)
+    and is_last_end(schedule.spans, schedule.length)
+}
+
+// Starts each task as soon as its person is free and all that must come first is done. `order` has
+// to have each needed task once, after those that it waits for.
+pub fn place(tasks: [Task], people: Size, needed: [Bool], order: [Size]) -> Schedule {
+  claim is_sound(tasks, needed, result)
+
+  var spans = List<Span?>.filled(tasks.size, none)
+  var free_from = List.filled(people, Size(0)), length: Size = 0
+  for at in order {
+    invariant spans.size == tasks.size
+    invariant every placed in 0..tasks.size {
+      if spans[placed] is some(span) {
+        tasks[placed].person < free_from.size and span.end <= free_from[tasks[placed].person]
+      }
+    }
+
+    invariant nobody_is_double_booked(tasks, spans)
+    invariant follows_the_listing(tasks, spans)
+    invariant is_last_end(spans, length)
+
+    if spans[at] is not none { panic("the order has each task once") }
+    task = tasks[at]
+    start = max(free_from[task.person], last_end(spans, task.after))
+    end: Size = start + task.days
+    spans[at] = Span { start, end }
+    free_from[task.person] = end
+    length = max(length, end)
+  }
+
+  if spans.map(span => span is not none) != needed { panic("the order has just the needed tasks") }
+  Schedule { spans, length }
+}
+
+fn last_end(spans: [Span?], tasks: [Size]) -> Size {
+  claim every task in tasks {
+    task < spans.size and spans[task] is some(span) and span.end <= result
+  }
+
+  var last: Size = 0
+  for task in tasks {
+    span = spans[task] else panic("the order has a task after those that it waits for")
+    last = max(last, span.end)
+  }
+
+  last
+}

@@ -1,0 +1,19 @@
+fn job(person: Size, days: u8, take after: List<Size> = []) -> Task {
+  Task { name: "", person, days, after }
+}
+
+test "one person's tasks follow each other, and two people work side by side" {
+  schedule = place([job(0, 2), job(0, 3), job(1, 4)], 2, [true, true, true], [1, 0, 2])
+  expect schedule.spans
+    == [Span { start: 3, end: 5 }, Span { start: 0, end: 3 }, Span { start: 0, end: 4 }]
+  expect schedule.length == 5
+}
+
+test "a task waits for the last of those that must come first" {
+  schedule = place([job(0, 2), job(1, 5), job(2, 1, [0, 1])], 3, [true, true, true], [0, 1, 2])
+  expect schedule.spans[2] == Span { start: 5, end: 6 }
+}
+
+test "a task that isn't needed takes no time" {
+  expect place([job(0, 2)], 1, [false], []) == Schedule { spans: [none], length: 0 }
+}
