@@ -1,0 +1,67 @@
+import random
+import ./schedule
+
+fn job(person: Size, days: u8, take after: List<Size> = []) -> Task {
+  Task { name: "", person, days, after }
+}
+
+fn random_tasks(seed: u64, count: Size, people: Size) -> List<Task> {
+  var rng = random.new(seed), tasks = List<Task>()
+  for at in 0..count {
+    var after = List<Size>()
+    for _ in 0..min(at, rng.below(3)) { after.push_unique(rng.below(at)) }
+    tasks.push(job(rng.below(people), u8(1 + rng.below(8)), after))
+  }
+
+  tasks
+}
+
+fn length_found(tasks: [Task], people: Size) -> Int {
+  needed = List.filled(tasks.size, true)
+  schedule.place(tasks, people, needed, best_order(tasks, people, needed)).length
+}
+
+// Tries every order of the tasks that have no end yet.
+fn shortest_by_force(tasks: [Task], edit ends: List<Int?>) -> Int {
+  var lengths = List<Int>()
+  for at, task in tasks {
+    if ends[at] is not none or task.after.any(first => ends[first] is none) { continue }
+    var start = 0
+    for other, end in ends {
+      is_in_the_way = tasks[other].person == task.person or task.after.has(other)
+      if is_in_the_way and end is some(day) { start = max(start, day) }
+    }
+
+    ends[at] = start + task.days
+    lengths.push(shortest_by_force(tasks, edit ends))
+    ends[at] = none
+  }
+
+  lengths.min() else ends.filter_map(end => end).max() else 0
+}
+
+test "someone waits a day, if that lets the longer chain go first" {
+  tasks = [job(0, 5), job(1, 1), job(0, 1, [1]), job(1, 6, [2])]
+  expect length_found(tasks, 2) == 8
+}
+
+test "only needed tasks are ordered" {
+  expect best_order([job(0, 1), job(0, 1), job(0, 1, [1])], 1, [false, true, true]) == [1, 2]
+  expect best_order([job(0, 1)], 1, [false]) == []
+}
+
+test "no order of a small project is shorter" (seed: u64) {
+  tasks = random_tasks(seed, Int(seed % 8), 3)
+  var ends = List<Int?>.filled(tasks.size, none)
+  expect length_found(tasks, 3) == shortest_by_force(tasks, edit ends)
+}
+
+test "in a project of 30 tasks, leaving one out never makes it longer" {
+  tasks = random_tasks(u64(each(0..40)), 30, 4)
+  expect length_found(tasks[..29], 4) <= length_found(tasks, 4)
+}
+
+test "a search that runs out of steps still orders every task" {
+  tasks = random_tasks(1, 1500, 6)
+  expect best_order(tasks, 6, List.filled(1500, true)).size == 1500
+}
