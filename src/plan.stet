@@ -1,0 +1,137 @@
+// A project, what has been decided about its features, and the schedule that follows from that.
+import time { Date }
+import ./project { Project, Version }
+import ./schedule { Schedule }
+import ./scope { Extent }
+import ./search
+
+pub type Choice = keep | drop | simplify
+
+// `reconsider` puts every remaining feature back in the queue.
+pub type Decision = choose(feature: Text, choice: Choice) | reconsider
+
+// `saving` is the working days by which the decision brought the finish forward.
+pub data Step { decision: Decision, saving: Int }
+
+// A decision names a feature that isn't there, or asks for something that it doesn't have.
+pub data ImpossibleChoice { feature: Text }
+
+// `extents` and `is_settled` have an item for each feature. One that's settled is out of the queue.
+pub type Plan {
+  pub readonly project: Project,
+  pub readonly extents: List<Extent>,
+  pub readonly is_settled: List<Bool>,
+  pub readonly schedule: Schedule,
+  pub readonly uncut_length: Size,
+  pub readonly history: List<Step> = [],
+}
+  claim @extents.size == @project.features.size and @is_settled.size == @extents.size
+  // The schedule is never out of date.
+  claim @schedule == schedule_for(@project, @extents)
+  // It has just the tasks that are needed, in a workable order, with nobody on two at once.
+  claim schedule.is_sound(@project.tasks, scope.needed_tasks(@project, @extents), @schedule)
+  // The cuts account for all of the time that has been saved.
+  claim @history.sum(step => step.saving) == @uncut_length - @schedule.length
+
+// This depends only on what's left of the features, and not on the order of the cuts.
+pub fn schedule_for(project: Project, extents: [Extent]) -> Schedule {
+  claim schedule.is_sound(project.tasks, scope.needed_tasks(project, extents), result)
+
+  needed = scope.needed_tasks(project, extents)
+  order = search.best_order(project.tasks, project.people.size, needed)
+  schedule.place(project.tasks, project.people.size, needed, order)
+}
+
+// Makes these decisions in turn, and works out afresh what each one saves.
+pub fn Plan.new(take project: Project, decisions: [Decision]) -> Plan {
+  count = project.features.size
+  extents = List.filled(count, Extent.full)
+  uncut = schedule_for(project, extents)
+  var plan = Plan {
+    project,
+    extents,
+    is_settled: List.filled(count, false),
+    uncut_length: uncut.length,
+    schedule: uncut,
+  }
+
+  for decision in decisions {
+    match decision {
+      :choose(name, choice) => {
+        feature = plan.project.features.find_where(each => each.full.name == name)
+          else fail ImpossibleChoice { feature: name }
+        if not plan.allows(feature, choice) { fail ImpossibleChoice { feature: name } }
+        plan.choose(feature, choice)
+      }
+      :reconsider => plan.reconsider()
+    }
+  }
+
+  plan
+}
+
+// The version of a feature that's to be built, or none if it has been dropped.
+pub fn Plan.version(self, feature: Size) -> read Version? {
+  scope.version_at(@project.features[feature], @extents[feature])
+}
+
+pub fn Plan.allows(self, feature: Size, choice: Choice) -> Bool {
+  match choice {
+    :keep | :drop => @extents[feature] is not :dropped
+    :simplify => @extents[feature] is :full and @project.features[feature].simpler is not none
+  }
+}
+
+// What would be left of each feature after this choice.
+pub fn Plan.extents_after(self, feature: Size, choice: Choice) -> List<Extent> {
+  claim result.size == @extents.size
+  claim every other in 0..result.size { other == feature or result[other] == @extents[other] }
+
+  var extents = copy @extents
+  match choice {
+    :keep => {}
+    :drop => extents[feature] = :dropped
+    :simplify => extents[feature] = :simpler
+  }
+
+  extents
+}
+
+// The working days by which this choice would bring the finish forward. It may be zero, or negative
+// if a simpler version turns out to take longer.
+pub fn Plan.saving(self, feature: Size, choice: Choice) -> Int {
+  @schedule.length - schedule_for(@project, @extents_after(feature, choice)).length
+}
+
+pub fn Plan.choose(edit self, feature: Size, choice: Choice) {
+  require feature < @extents.size, @allows(feature, choice)
+  claim (old @schedule).length - @schedule.length == (old self).saving(feature, choice)
+  claim @extents == (old self).extents_after(feature, choice)
+  claim identical(@project, old @project)
+
+  extents = @extents_after(feature, choice)
+  recomputed = schedule_for(@project, extents)
+  decision = Decision.choose(@project.features[feature].full.name, choice)
+  @history.push(Step { decision, saving: @schedule.length - recomputed.length })
+  @extents = extents
+  @schedule = recomputed
+  @is_settled[feature] = true
+}
+
+pub fn Plan.reconsider(edit self) {
+  @is_settled = @extents.map(extent => extent is :dropped)
+  @history.push(Step { decision: :reconsider, saving: 0 })
+}
+
+pub fn Plan.decisions(self) -> List<Decision> { @history.map(step => step.decision) }
+
+// The working days by which the plan misses the deadline. It's negative if there are days to spare.
+pub fn Plan.days_late(self) -> Int { @schedule.length - @project.days_available() }
+
+pub fn Plan.fits(self) -> Bool { @days_late() <= 0 }
+
+// The date of the last day of work, if `saving` days came off the plan. It's none if no work's
+// left.
+pub fn Plan.finish_date(self, saving: Int = 0) -> Date? {
+  @project.date_of_day(try Size.of(@schedule.length - saving - 1))
+}

@@ -1,0 +1,53 @@
+import ./samples { date }
+
+fn shop_after(decisions: [Decision]) -> Plan { Plan.new(Project.new(samples.shop()), decisions) }
+
+test "the uncut shop is late" {
+  plan = shop_after([])
+  expect plan.schedule.length == 18 and plan.days_late() == 8 and not plan.fits()
+  expect plan.finish_date() == date("2027-02-03")
+}
+
+test "a cut saves the change in the finish, and not the days of its tasks" {
+  plan = shop_after([])
+  expect plan.saving(3, :drop) == 0  // Ben has time for the four days of Themes.
+  expect plan.saving(1, :drop) == 9 and plan.saving(1, :simplify) == 8
+
+  // With Chat and Themes gone, Ana's six days on the Map save only one.
+  cut = shop_after([:choose("Chat", :drop), :choose("Themes", :drop)])
+  expect cut.saving(2, :drop) == 1
+}
+
+test "a plan that ends on the day of the deadline fits" {
+  plan = shop_after([:choose("Chat", :simplify)])
+  expect plan.fits() and plan.finish_date() == date("2027-01-22")
+}
+
+test "the history has what each decision saved" {
+  plan = shop_after([:choose("Shop", :keep), :choose("Map", :drop), :choose("Chat", :drop)])
+  expect plan.history.map(step => step.saving) == [0, 6, 3]
+}
+
+test "reconsidering brings back what was kept or simplified, but not what was dropped" {
+  decisions: List<Decision> = [
+    :choose("Shop", :keep),
+    :choose("Chat", :simplify),
+    :choose("Map", :drop),
+  ]
+  expect shop_after(decisions).is_settled == [true, true, true, false]
+  expect shop_after(decisions + [:reconsider]).is_settled == [false, false, true, false]
+}
+
+test "with everything dropped there's no finish date" {
+  plan = shop_after(["Shop", "Chat", "Map", "Themes"].map(name => Decision.choose(name, :drop)))
+  expect plan.fits() and plan.finish_date() is none
+}
+
+test "a decision that can't be made is refused" {
+  expect shop_after([:choose("Wiki", :drop)]) fails ImpossibleChoice { feature: "Wiki" }
+  expect shop_after([:choose("Map", :simplify)]) fails ImpossibleChoice { feature: "Map" }
+  expect shop_after([
+    :choose("Chat", :drop),
+    :choose("Chat", each(Choice.all)),
+  ]) fails ImpossibleChoice { feature: "Chat" }
+}
