@@ -26,6 +26,9 @@ pub type Plan {
   pub readonly history: List<Step> = [],
 }
   claim @extents.size == @project.features.size and @is_settled.size == @extents.size
+  claim every at, extent in @extents {
+    if extent is :simpler { @project.features[at].simpler is not none }
+  }
   // The schedule is never out of date.
   claim @schedule == schedule_for(@project, @extents)
   // It has just the tasks that are needed, in a workable order, with nobody on two at once.

@@ -1,0 +1,119 @@
+import random
+import time
+import ./listing { Listing }
+import ./project { Project }
+import ./samples { feature, task, two_weeks }
+
+fn queue_for(take listed: Listing) -> Queue { Queue.new(Plan.new(Project.new(listed), [])) }
+
+fn Queue.then(self, choice: Choice) -> Queue { @after(choice) else panic("that's offered") }
+
+fn Queue.shown(self) -> List<Text> {
+  @offers.map(offer => "{@plan.project.features[offer.feature].full.name} {offer.drop_saving}")
+}
+
+test "features come in order of the time saved for their value" {
+  expect queue_for(samples.shop()).shown() == ["Chat 9", "Map 6", "Themes 0", "Shop 0"]
+
+  features = [feature("Big", 9, ["a"]), feature("Small", 1, ["b"])]
+  tasks = [task("a", "Ana", 17), task("b", "Ana", 2)]
+  expect queue_for(two_weeks(features, tasks)).shown() == ["Small 2", "Big 17"]
+}
+
+test "the savings are worked out again after each cut, and the offers stop once it fits" {
+  queue = queue_for(samples.shop()).then(:keep).then(:drop)
+  expect queue.shown() == ["Themes 0", "Shop 0"] and queue.plan.days_late() == 2
+  expect queue_for(samples.shop()).then(:simplify).offers.is_empty()
+}
+
+test "when two people both finish last, the first cut saves nothing and says so" {
+  features = [feature("Tiny", 1, []), feature("A", 2, ["a"]), feature("B", 2, ["b"])]
+  queue = queue_for(two_weeks(features, [task("a", "Ana", 12), task("b", "Ben", 12)]))
+  expect queue.shown() == ["A 0", "B 0", "Tiny 0"]
+  expect queue.then(:drop).shown() == ["B 12", "Tiny 0"]
+}
+
+test "a simpler version that takes longer shows a negative saving" {
+  slow = listing.Version { name: "Slow", value: 1, tasks: ["b"] }
+  features = [listing.Feature { ..feature("A", 2, ["a"]), simpler: slow }]
+  queue = queue_for(two_weeks(features, [task("a", "Ana", 12), task("b", "Ben", 15)]))
+  expect queue.offers[0].simpler_saving == -3
+}
+
+test "the largest values compare exactly" {
+  features = [feature("A", Int.max_value(), ["a"]), feature("B", Int.max_value() - 1, ["b"])]
+  tasks = [task("a", "Ana", 9), task("b", "Ana", 9)]
+  expect queue_for(two_weeks(features, tasks)).shown() == ["B 9", "A 9"]
+}
+
+// Lists the tasks backward, so that they have to be sorted, and spells each person in two ways.
+fn random_listing(seed: u64) -> Listing {
+  var rng = random.new(seed), listed = two_weeks([], [])
+  count = 1 + rng.below(12)
+  for at in reverse 0..count {
+    var after = List<Text>()
+    for _ in 0..min(at, rng.below(3)) { after.push("t{rng.below(at)}") }
+    person = ["Ana", "ana", "Ben", "BEN", "Cy"][rng.below(5)]
+    listed.tasks.push(task("t{at}", person, 1 + rng.below(8), after))
+  }
+
+  for at in 0..rng.below(7) {
+    var added = feature("f{at}", 1 + rng.below(5), [])
+    for _ in 0..3 { added.tasks.push("t{rng.below(count)}") }
+    if rng.below(2) == 0 {
+      added.simpler = listing.Version { name: "s{at}", value: 1, tasks: ["t{rng.below(count)}"] }
+    }
+
+    listed.features.push(added)
+  }
+
+  listed
+}
+
+// Checks a schedule against the listing itself, by name.
+fn expect_no_harm(listed: Listing, current: Plan) {
+  var spans = Map<Text, (Int, Int)>()
+  for at, span in current.schedule.spans {
+    if span is some(days) {
+      spans[current.project.tasks[at].name] = (days.start, days.end)
+    }
+  }
+
+  for at, wanted in listed.features {
+    if current.extents[at] is :full { expect wanted.tasks.all(name => spans.has(name)) }
+    if current.extents[at] is :simpler and wanted.simpler is some(simpler) {
+      expect simpler.tasks.all(name => spans.has(name))
+    }
+  }
+
+  var busy = Set<(Text, Int)>()
+  for job in listed.tasks {
+    (start, end) = spans.get(job.name) else continue
+    expect end - start == job.days
+    expect job.after.all(first => spans.get(first) is some((_, done)) and done <= start)
+    for day in start..end { expect busy.add((job.person.lower_ascii(), day)) }
+  }
+}
+
+test "on any project, the date moves by the weekdays that were shown" (
+  seed: u64,
+  choices: List<Choice>,
+) {
+  listed = random_listing(seed)
+  var queue = queue_for(listed)
+  for choice in choices {
+    next = queue.after(choice) else continue
+    expect_no_harm(listed, next.plan)
+    shown = queue.offers[0].saving(choice) else panic("it was offered")
+    if choice is not :simplify { expect shown >= 0 }
+    if queue.plan.finish_date() is some(before) and next.plan.finish_date() is some(after) {
+      between = min(before, after).through(max(before, after)).count(day => day.weekday() <= 5) - 1
+      expect shown == if after <= before { between } else { -between }
+      expect next.plan.fits() == (after <= listed.deadline)
+    }
+
+    // Opening the project again gives the same plan.
+    expect Plan.new(Project.new(listed), next.plan.decisions()).history == next.plan.history
+    queue = next
+  }
+}
