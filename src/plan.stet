@@ -1,7 +1,7 @@
 // A project, what has been decided about its features, and the schedule that follows from that.
 import time { Date }
-import ./project { Project, Version }
-import ./schedule { Schedule }
+import ./project { Project, Task, Version }
+import ./schedule { Schedule, Span }
 import ./scope { Extent }
 import ./search
 
@@ -137,4 +137,14 @@ pub fn Plan.fits(self) -> Bool { @days_late() <= 0 }
 // left.
 pub fn Plan.finish_date(self, saving: Int = 0) -> Date? {
   @project.date_of_day(try Size.of(@schedule.length - saving - 1))
+}
+
+// The scheduled tasks, by person and then by date.
+pub fn Plan.bookings(self) -> List<(Task, Span)> {
+  var booked = List<(Task, Span)>()
+  for at, task in @project.tasks {
+    if @schedule.spans[at] is some(span) { booked.push((task, span)) }
+  }
+
+  booked.sorted_by(((task, span)) => (task.person, span.start))
 }

@@ -1,0 +1,82 @@
+// The finished plan, as plain text for the team to read.
+import unicode
+import ./calendar { date_text }
+import ./plan { Plan }
+import ./scope { Extent }
+import ./wording
+
+// Returns none unless the plan fits.
+pub fn plan_text(current: Plan) -> Text? {
+  claim (result is not none) == current.fits()
+
+  if not current.fits() { return none }
+  sections = [
+    section("Plan", summary(current)),
+    section("Cuts", cuts(current)),
+    section("Tasks dropped", dropped_tasks(current)),
+    section("Features to build", features(current)),
+    section("Schedule", schedule_rows(current)),
+  ]
+  sections.join("\n")
+}
+
+fn section(title: Str, rows: [List<Text>]) -> Text {
+  body = if rows.is_empty() { "None\n" } else { unicode.format_table(rows, []) }
+  "{title}\n{"-".repeat(title.size)}\n{body}"
+}
+
+fn summary(current: Plan) -> List<List<Text>> {
+  listed = current.project.listing
+  [
+    ["Start", date_text(listed.start)],
+    ["Deadline", date_text(listed.deadline)],
+    [
+      "Before the cuts",
+      wording.finish_text(current, current.schedule.length - current.uncut_length),
+    ],
+    ["After the cuts", wording.finish_text(current)],
+  ]
+}
+
+fn cuts(current: Plan) -> List<List<Text>> {
+  var rows = List<List<Text>>()
+  for step in current.history {
+    if step.decision is :choose(name, choice) and choice is not :keep {
+      rows.push([wording.choice_text(choice), name, wording.saving_text(step.saving)])
+    }
+  }
+
+  rows
+}
+
+fn dropped_tasks(current: Plan) -> List<List<Text>> {
+  was_needed = scope.needed_tasks(current.project, List.filled(current.extents.size, Extent.full))
+  var rows = List<List<Text>>()
+  for at, task in current.project.tasks {
+    if was_needed[at] and current.schedule.spans[at] is none {
+      rows.push([current.project.people[task.person], task.name, calendar.days_text(task.days)])
+    }
+  }
+
+  rows
+}
+
+fn features(current: Plan) -> List<List<Text>> {
+  var rows = List<List<Text>>()
+  for at, feature in current.project.features {
+    version = current.version(at) else continue
+    note = if current.extents[at] is :simpler { ", in place of {feature.full.name}" } else { "" }
+    rows.push(["{version.name}{note}", "value {version.value}"])
+  }
+
+  rows
+}
+
+fn schedule_rows(current: Plan) -> List<List<Text>> {
+  current.bookings().map(((task, span)) => {
+    first = date_text(current.project.date_of_day(span.start))
+    last = date_text(current.project.date_of_day(span.end - 1))
+    row: List<Text> = [current.project.people[task.person], task.name, first, "to {last}"]
+    row
+  })
+}

@@ -1,0 +1,51 @@
+import ./plan { Decision }
+import ./project { Project }
+import ./samples
+
+fn report_after(decisions: [Decision]) -> Text {
+  plan_text(Plan.new(Project.new(samples.shop()), decisions)) else "late"
+}
+
+test "a plan that's late has no report" { expect report_after([:choose("Map", :drop)]) == "late" }
+
+test "the report lists every cut, even one that saved nothing" {
+  text =
+    report_after([:choose("Shop", :keep), :choose("Themes", :drop), :choose("Chat", :simplify)])
+  expect text == """
+    Plan
+    ----
+    Start            Mon 11 Jan 2027
+    Deadline         Fri 22 Jan 2027
+    Before the cuts  Finishes Wed 3 Feb 2027, 8 working days late
+    After the cuts   Finishes Fri 22 Jan 2027, just in time
+
+    Cuts
+    ----
+    Dropped     Themes  saves 0 working days
+    Simplified  Chat    saves 8 working days
+
+    Tasks dropped
+    -------------
+    Ana  Sockets  9 working days
+    Ben  Colors   4 working days
+
+    Features to build
+    -----------------
+    Shop                          value 9
+    Email link, in place of Chat  value 1
+    Map                           value 3
+
+    Schedule
+    --------
+    Ana  Login   Mon 11 Jan 2027  to Wed 13 Jan 2027
+    Ana  Mailto  Thu 14 Jan 2027  to Thu 14 Jan 2027
+    Ana  Pins    Fri 15 Jan 2027  to Fri 22 Jan 2027
+    Ben  Basket  Thu 14 Jan 2027  to Wed 20 Jan 2027
+
+    """
+}
+
+test "a project with nothing in it has a report too" {
+  text = plan_text(Plan.new(Project.new(samples.two_weeks([], [])), [])) else "late"
+  expect text.contains("No work to do") and text.contains("Cuts\n----\nNone\n")
+}
