@@ -20,6 +20,8 @@ pub fn plan_text(current: Plan) -> Text? {
   sections.join("\n")
 }
 
+pub fn is_plan(contents: [u8]) -> Bool { contents.starts_with("Plan\n----\nStart ") }
+
 fn section(title: Str, rows: [List<Text>]) -> Text {
   body = if rows.is_empty() { "None\n" } else { unicode.format_table(rows, []) }
   "{title}\n{"-".repeat(title.size)}\n{body}"

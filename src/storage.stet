@@ -1,0 +1,73 @@
+// The two files: the project with its decisions, and the finished plan.
+import io
+import json { Json }
+import ./listing { Listing }
+import ./plan { Decision, Plan }
+import ./project { Project }
+import ./report
+
+// Savings aren't stored, since they're worked out again from the decisions.
+data Saved { project: Listing, decisions: List<Decision> = [] }
+Saved is Json { is_saved = true }
+
+pub data Error { message: Text }
+
+// `last_seen` is what the file held when this program last read or wrote it.
+pub type ProjectFile { path: Path, last_seen: List<u8>? }
+
+// There's no plan if the file doesn't exist yet.
+pub fn ProjectFile.open(path: Path) -> (ProjectFile, Plan?) {
+  contents = io.read(path) catch e {
+    if e.reason is :missing { return (ProjectFile { path, last_seen: none }, none) }
+    fail Error { message: "{e}" }
+  }
+
+  loaded = decode(contents)
+  (ProjectFile { path, last_seen: contents }, loaded)
+}
+
+// Fails if someone else has changed the file, and leaves their work in it.
+pub fn ProjectFile.save(edit self, current: Plan) {
+  contents = encode(current).into_bytes()
+  io.update(@path, wait: 2s, f: found => {
+    // A save that was interrupted may have gone through, so the file can already be up to date.
+    if found is some(bytes) and bytes != contents and @last_seen != bytes {
+      fail Error { message: "something else has changed {@path.display()}" }
+    }
+
+    contents
+  }) catch io.Error(e) {
+    fail Error { message: "{e}" }
+  }
+
+  @last_seen = contents
+}
+
+pub fn encode(current: Plan) -> Text {
+  saved = Saved { project: current.project.listing, decisions: current.decisions() }
+  json.pretty(json.encode(saved)) + "\n"
+}
+
+fn decode(contents: [u8]) -> Plan {
+  saved = json.decode_saved<Saved>(contents) catch e { fail Error { message: "{e}" } }
+  checked = Project.new(saved.project) catch mistake { fail Error { message: mistake.message() } }
+  Plan.new(checked, saved.decisions) catch e {
+    fail Error { message: "a decision about \"{e.feature}\" can't be made" }
+  }
+}
+
+// Replaces only an earlier plan, so that naming the wrong file can't destroy a project.
+pub fn save_plan(path: Path, current: Plan) {
+  claim if not current.fits() { fails and io.update never called }
+
+  text = report.plan_text(current) else fail Error { message: "the plan doesn't fit yet" }
+  io.update(path, wait: 2s, f: found => {
+    if found is some(bytes) and not bytes.is_empty() and not report.is_plan(bytes) {
+      fail Error { message: "{path.display()} holds something other than a plan" }
+    }
+
+    copy text.bytes
+  }) catch io.Error(e) {
+    fail Error { message: "{e}" }
+  }
+}

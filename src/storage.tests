@@ -1,0 +1,66 @@
+import system { FakeDisk }
+import tasks
+import ./samples
+
+with Fs, Disk, FileInfo, FileControl = FakeDisk.new()
+
+fn shop_after(decisions: [Decision]) -> Plan { Plan.new(Project.new(samples.shop()), decisions) }
+
+fn saved_decisions() -> List<Decision>? {
+  ProjectFile.open("p.json").1.map(saved => saved.decisions())
+}
+
+fn refusal(contents: Str) -> Text {
+  _ = decode(contents) catch e { return e.message }
+  "accepted"
+}
+
+test "a project and its decisions are read back" {
+  (opened, missing) = ProjectFile.open("p.json")
+  expect missing is none
+  var file = opened
+  file.save(shop_after([]))
+  current = shop_after([:choose("Chat", :simplify), :reconsider, :choose("Shop", :keep)])
+  file.save(current)
+  loaded = ProjectFile.open("p.json").1 else panic("it was saved")
+  expect loaded.project.listing == samples.shop() and loaded.history == current.history
+}
+
+test "a file that's wrong is refused with the reason" {
+  good = encode(shop_after([:choose("Map", :drop)]))
+  expect refusal(good) == "accepted"
+  expect refusal(good.replace(`"days": 9`, `"days": 0`)).contains("tasks[2].days")
+  expect refusal(good.replace(`"value": 9`, `"value": 0`)).contains("features[0].value")
+  expect refusal(good.replace(`"after"`, `"afterr"`)).contains("project.tasks[0].*")
+  expect refusal(good.replace(`"name": "Pins"`, `"name": "Pin"`))
+    == `"Map" needs "Pins", which isn't a task.`
+  expect refusal(good.replace(`"drop"`, `"simplify"`)) == `a decision about "Map" can't be made`
+}
+
+test "of two runs that save at once, one is kept and the other is told" {
+  choices: List<Decision> = [:choose("Map", :drop), :choose("Chat", :drop)]
+  files = [ProjectFile.open("p.json").0, ProjectFile.open("p.json").0]
+  was_saved = tasks.map([0, 1], run => {
+    var file = copy files[run]
+    file.save(shop_after([choices[run]])) catch _ { return false }
+    true
+  })
+
+  expect was_saved.count(each => each) == 1
+  expect saved_decisions() == [choices[if was_saved[0] { 0 } else { 1 }]]
+}
+
+test "a plan replaces an earlier plan, and nothing else" {
+  save_plan("plan.txt", shop_after([:choose("Chat", :simplify)]))
+  save_plan("plan.txt", shop_after([:choose("Chat", :drop)]))
+  expect Fs.files["plan.txt"].contains("Dropped  Chat  saves 9 working days")
+
+  Fs.files["essay.txt"] = copy "My essay".bytes
+  expect save_plan("essay.txt", shop_after([:choose("Chat", :drop)])) fails Error { .. }
+  expect Fs.files["essay.txt"] == "My essay"
+}
+
+test "a plan that's late isn't saved" {
+  expect save_plan("plan.txt", shop_after([])) fails Error { message: "the plan doesn't fit yet" }
+  expect not Fs.files.has("plan.txt")
+}
