@@ -148,3 +148,29 @@ pub fn Plan.bookings(self) -> List<(Task, Span)> {
 
   booked.sorted_by(((task, span)) => (task.person, span.start))
 }
+
+// What a choice would do to the tasks, by name. `still_needed` has the feature's own tasks that
+// would stay, each with a feature or a task that needs it.
+pub data Effect {
+  dropped: List<Text> = [],
+  added: List<Text> = [],
+  still_needed: List<(Text, Text)> = [],
+}
+
+pub fn Plan.effect(self, feature: Size, choice: Choice) -> Effect {
+  version = @version(feature) else panic("a dropped feature has no choices")
+  extents = @extents_after(feature, choice)
+  needed = scope.needed_tasks(@project, extents)
+  var effect = Effect {}
+  for at, task in @project.tasks {
+    is_scheduled = @schedule.spans[at] is not none
+    if is_scheduled and not needed[at] { effect.dropped.push(task.name) }
+    if needed[at] and not is_scheduled { effect.added.push(task.name) }
+    if needed[at] and version.tasks.has(at) {
+      user = scope.needed_by(@project, extents, needed, at) else panic("it doesn't stand alone")
+      effect.still_needed.push((task.name, user))
+    }
+  }
+
+  effect
+}

@@ -1,5 +1,4 @@
 import random
-import time
 import ./listing { Listing }
 import ./project { Project }
 import ./samples { feature, task, two_weeks }

@@ -99,3 +99,17 @@ fn mark(edit flags: [Bool], tasks: [Size], flag: Bool) {
 
   for task in tasks { flags[task] = flag }
 }
+
+// Names a remaining feature that lists this task, or else a needed task that comes after it.
+pub fn needed_by(project: Project, extents: [Extent], needed: [Bool], task: Size) -> Text? {
+  for at, feature in project.features {
+    version = version_at(feature, extents[at]) else continue
+    if version.tasks.has(task) { return version.name }
+  }
+
+  for at, later in project.tasks {
+    if needed[at] and later.after.has(task) { return later.name }
+  }
+
+  none
+}

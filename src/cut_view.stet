@@ -1,0 +1,151 @@
+// The queue: the feature on offer, those that are next, and what has been decided.
+import extra/term_ui as ui
+import extra/tui { Run, Style }
+import ./app { App }
+import ./plan { Choice, Plan }
+import ./queue { Offer }
+import ./wording
+
+const muted = Style { dim: true }
+
+pub fn show(edit state: App) {
+  if state.queue.offers.first() is some(offer) {
+    offer_panel(state.queue.plan, offer)
+  } else {
+    end_panel(state.queue.plan)
+  }
+
+  ui.row(height: :fill, () => {
+    next_panel(state.queue.plan, state.queue.offers)
+    history_panel(state.queue.plan)
+  })
+
+  handle_keys(edit state)
+}
+
+fn handle_keys(edit state: App) {
+  has_offer = not state.queue.offers.is_empty()
+  has_simpler = state.queue.offers.first()?.simpler_saving is not none
+  if has_offer and ui.is_pressed(:char('d'), help: "drop") { state.choose(:drop) }
+  if has_simpler and ui.is_pressed(:char('s'), help: "simpler") { state.choose(:simplify) }
+  if has_offer and ui.is_pressed(:char('k'), help: "keep") { state.choose(:keep) }
+
+  if can_reconsider(state.queue.plan)
+      and not has_offer
+      and ui.is_pressed(:char('r'), help: "reconsider") {
+    state.reconsider()
+  }
+
+  if not state.queue.plan.history.is_empty() and ui.is_pressed(:char('u'), help: "undo") {
+    state.undo()
+  }
+
+  write_help = if state.queue.plan.fits() { "write the plan" } else { "" }
+  if ui.is_pressed(:char('w'), help: write_help) { state.write_plan() }
+}
+
+fn can_reconsider(current: Plan) -> Bool {
+  not current.fits() and current.extents.any(extent => extent is not :dropped)
+}
+
+fn name_of(current: Plan, offer: Offer) -> Text {
+  (current.version(offer.feature) else panic("a dropped feature isn't offered")).name
+}
+
+fn offer_panel(current: Plan, offer: Offer) {
+  title = "Cut {name_of(current, offer)}? Its value is {offer.value}"
+  ui.panel(title, padding: (1, 0), border_style: Style { color: :cyan }, () => {
+    cut_option(current, offer.feature, :drop, "d", "Drop it", offer.drop_saving)
+    if offer.simpler_saving is some(saving) {
+      simpler = current.project.features[offer.feature].simpler else panic("it was offered")
+      cut_option(
+        current,
+        offer.feature,
+        :simplify,
+        "s",
+        "Take {simpler.name}, value {simpler.value}",
+        saving,
+      )
+    }
+
+    option_heading("k", "Keep it", saving: none)
+  })
+}
+
+// The saving has its own room, so that a long name can't push it off the screen.
+fn option_heading(key: Str, action: Str, saving: Int?) {
+  ui.row(gap: 1, () => {
+    ui.label(" {key} ", style: Style { reverse: true }, width: :fixed(3))
+    ui.label(action, style: Style { bold: true }, width: :fill)
+    if saving is some(days) {
+      style = Style { bold: true, color: if days > 0 { :green } else { :yellow } }
+      ui.label(wording.saving_text(days), style: style, width: :fit)
+    }
+  })
+}
+
+fn cut_option(current: Plan, feature: Size, choice: Choice, key: Str, action: Str, saving: Int) {
+  option_heading(key, action, saving)
+  ui.column(padding: (4, 0), () => {
+    ui.label(wording.finish_text(current, saving))
+    if saving == 0 {
+      ui.label("The work that's left takes just as long.", style: muted)
+    }
+
+    effect = current.effect(feature, choice)
+    task_line("Drops", effect.dropped)
+    task_line("Adds", effect.added)
+    task_line("Leaves", effect.still_needed.map(((name, user)) => "{name} (for {user})"))
+  })
+}
+
+fn task_line(verb: Str, names: [Text]) {
+  if names.is_empty() { return }
+  ui.styled_text([Run { text: "{verb} ", style: muted }, Run { text: names.join(", ") }])
+}
+
+fn end_panel(current: Plan) {
+  (title, advice) = if current.fits() {
+    ("It fits", "Press w to write the plan, with its list of cuts.")
+  } else if can_reconsider(current) {
+    ("Still late", "You've decided on every feature. Press r to reconsider those that are left.")
+  } else {
+    ("Still late", "There's no feature left to cut. The tasks that no feature lists take too long.")
+  }
+
+  border_style = Style { color: if current.fits() { :green } else { :yellow } }
+  ui.panel(title, padding: (1, 1), border_style: border_style, () => ui.text(advice))
+}
+
+fn next_panel(current: Plan, offers: [Offer]) {
+  waiting = offers.last_items(max(offers.size - 1, 0))
+  ui.panel("Next, as things stand", width: :fill, height: :fill, padding: (1, 0), () => {
+    for offer in waiting {
+      saving_row(name_of(current, offer), "value {offer.value}, {short_saving(offer.drop_saving)}")
+    }
+  })
+}
+
+fn history_panel(current: Plan) {
+  ui.panel("Decided, latest first", width: :fill, height: :fill, padding: (1, 0), () => {
+    for step in current.history.reversed() {
+      match step.decision {
+        :choose(name, :keep) => ui.label("Kept {name}", style: muted)
+        :choose(name, choice) =>
+          saving_row("{wording.choice_text(choice)} {name}", short_saving(step.saving))
+        :reconsider => ui.label("Reconsidered", style: muted)
+      }
+    }
+  })
+}
+
+fn saving_row(name: Str, saving: Str) {
+  ui.row(gap: 1, () => {
+    ui.label(name, width: :fill)
+    ui.label(saving, style: muted, width: :fit)
+  })
+}
+
+fn short_saving(days: Int) -> Text {
+  if days < 0 { "adds {-days}" } else { "saves {days}" }
+}
