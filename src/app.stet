@@ -3,6 +3,11 @@ import ./plan { Choice, Plan }
 import ./queue { Queue }
 import ./storage { ProjectFile }
 
+pub table Page | key: Char | title: Str {
+  cut          | '1'       | "Cut"
+  schedule     | '2'       | "Schedule"
+}
+
 pub type Notice = done(Text) | refused(Text)
 
 pub type App {
@@ -15,6 +20,9 @@ pub type App {
 
   // The answer to the last key, if it needs one.
   pub notice: Notice? = none,
+
+  pub page: Page = :cut,
+  pub selected_booking: Size = 0,
 }
 
 pub fn App.new(take current: Plan, take file: ProjectFile, take plan_path: Path) -> App {

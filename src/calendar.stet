@@ -28,8 +28,11 @@ pub fn date_of_day(start: Date, day: Size) -> Date? {
 
 // As in "Fri 19 Feb 2027".
 pub fn date_text(date: Date) -> Text {
-  month = time.month_names[date.month - 1].first_bytes(3)
-  "{weekday_names[date.weekday() - 1]} {date.day} {month} {date.year}"
+  "{weekday_names[date.weekday() - 1]} {day_and_month(date)} {date.year}"
+}
+
+pub fn day_and_month(date: Date) -> Text {
+  "{date.day} {time.month_names[date.month - 1].first_bytes(3)}"
 }
 
 pub fn days_text(days: Int) -> Text { days.with_noun("working day", "working days") }

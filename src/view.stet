@@ -1,10 +1,12 @@
 // What the screen shows, and what each key does.
 import extra/term_ui as ui
 import extra/tui { Style }
-import ./app { App }
+import ./app { App, Page }
 import ./calendar
 import ./cut_view
 import ./plan { Plan }
+import ./schedule_view
+import ./timeline
 import ./wording
 
 // This runs again after every key, so change the state only inside a handler.
@@ -15,19 +17,36 @@ pub fn show(edit state: App) {
   })
 
   ui.column(height: :fill, padding: (1, 0), () => {
-    header(state.queue.plan)
-    cut_view.show(edit state)
+    header(edit state)
+    match state.page {
+      :cut => cut_view.show(edit state)
+      :schedule => schedule_view.show(state.queue.plan, edit state.selected_booking)
+    }
+
     if ui.is_pressed(:char('q'), help: "quit") { ui.quit() }
     footer(state)
   })
 }
 
-fn header(current: Plan) {
-  style = Style { bold: true, color: if current.fits() { :green } else { :red } }
+fn header(edit state: App) {
   ui.row(gap: 1, () => {
-    ui.label(wording.finish_text(current), style: style, width: :fill)
-    ui.label("Deadline {calendar.date_text(current.project.listing.deadline)}", width: :fit)
+    for page in Page.all {
+      style = Style { reverse: page == state.page }
+      ui.label(" {page.key} {page.title} ", style: style, width: :fit)
+      if ui.is_pressed(:char(page.key)) { state.page = page }
+    }
+
+    deadline = state.queue.plan.project.listing.deadline
+    ui.label("Deadline {calendar.date_text(deadline)}", align: :right, width: :fill)
   })
+
+  progress(state.queue.plan)
+}
+
+fn progress(current: Plan) {
+  style = Style { bold: true, color: if current.fits() { :green } else { :red } }
+  ui.label(wording.finish_text(current), style: style)
+  timeline.plan_bar(current)
 }
 
 fn footer(state: App) {

@@ -26,7 +26,8 @@ fn shop_after(keys: Str) -> Text {
 
 test "the best cut is offered, with what each choice saves" {
   screen = shop_after("")
-  expect screen.contains("Finishes Wed 3 Feb 2027, 8 working days late Deadline Fri 22 Jan 2027")
+  expect screen.contains("Finishes Wed 3 Feb 2027, 8 working days late\n")
+  expect screen.contains("Deadline Fri 22 Jan 2027")
   expect screen.contains("Cut Chat? Its value is 2")
   expect screen.contains(
     "d Drop it saves 9 working days │\n│ Finishes Thu 21 Jan 2027, 1 working day to spare"
@@ -39,9 +40,9 @@ test "the best cut is offered, with what each choice saves" {
 }
 
 test "each choice gives the finish that was shown for it" {
-  expect shop_after("d").contains("Finishes Thu 21 Jan 2027, 1 working day to spare Deadline")
-  expect shop_after("s").contains("Finishes Fri 22 Jan 2027, just in time Deadline")
-  expect shop_after("k").contains("Finishes Wed 3 Feb 2027, 8 working days late Deadline")
+  expect shop_after("d").contains("\nFinishes Thu 21 Jan 2027, 1 working day to spare\n")
+  expect shop_after("s").contains("\nFinishes Fri 22 Jan 2027, just in time\n")
+  expect shop_after("k").contains("\nFinishes Wed 3 Feb 2027, 8 working days late\n")
 }
 
 test "a saving of zero is shown" {
@@ -77,4 +78,23 @@ test "w writes the plan only once it fits" {
   expect not press(edit state, "d").contains("Not written")
   expect press(edit state, "w").contains("The plan and its cuts are in plan.txt")
   expect Fs.files["plan.txt"].contains("Dropped  Chat")
+}
+
+test "the bar shows what's past the deadline, and what has been saved" {
+  expect shop_after("").contains("█│█") and not shop_after("").contains("░")
+  expect shop_after("kd").contains("█│█") and shop_after("kd").contains("█░")
+  expect shop_after("s").contains("█│░")
+}
+
+test "the schedule has each needed task, and follows the cuts" {
+  expect shop_after("2").contains("Ana Login 11 Jan 13 Jan ━")
+    and shop_after("2").contains("Sockets")
+  expect shop_after("s2").contains("Mailto") and not shop_after("s2").contains("Sockets")
+  expect shop_after("2d1") == shop_after("")
+}
+
+test "a short task just before the deadline isn't hidden by its mark" {
+  tasks = [task("a", "Ana", 9), task("b", "Ana", 1, ["a"]), task("c", "Ana", 500, ["b"])]
+  var state = app_for(two_weeks([], tasks))
+  expect press(edit state, "2").contains("b 22 Jan 22 Jan ━│")
 }
