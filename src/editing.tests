@@ -1,0 +1,51 @@
+import ./samples { date, feature, task }
+
+fn simplified_shop() -> Plan {
+  Plan.new(Project.new(samples.shop()), [:choose("Map", :keep), :choose("Chat", :simplify)])
+}
+
+test "a new estimate changes what an earlier cut is said to have saved" {
+  changed = apply(simplified_shop(), :put_task(3, task("Mailto", "Ana", 4)))
+  expect changed.history.map(step => step.saving) == [0, 5] and not changed.fits()
+}
+
+test "a renamed task is still needed by the same things" {
+  login = apply(simplified_shop(), :put_task(0, task("Sign-in", "Ana", 3))).project.listing
+  expect login.tasks[1].after == ["Sign-in"]
+  mailto = apply(simplified_shop(), :put_task(3, task("Link", "Ana", 1))).project.listing
+  expect mailto.features[1].simpler?.tasks == ["Link"]
+  pins = apply(simplified_shop(), :put_task(4, task("Markers", "Ana", 6))).project.listing
+  expect pins.features[2].tasks == ["Markers"]
+}
+
+test "a task can be removed only if nothing refers to it" {
+  expect apply(simplified_shop(), :remove_task(0)) fails Refusal {
+    message: `"Login" can't be removed while "Basket" needs it.`,
+  }
+
+  without_map = apply(simplified_shop(), :remove_feature(2))
+  expect apply(without_map, :remove_task(4)).schedule.length == 9
+}
+
+test "decisions follow a feature to its new name, and go when it or its simpler version does" {
+  expect apply(simplified_shop(), :put_feature(2, feature("Atlas", 3, ["Pins"]))).decisions()
+    == [:choose("Atlas", :keep), :choose("Chat", :simplify)]
+  expect apply(simplified_shop(), :put_feature(1, feature("Chat", 2, ["Sockets"]))).decisions()
+    == [:choose("Map", :keep)]
+  expect apply(simplified_shop(), :remove_feature(2)).decisions() == [:choose("Chat", :simplify)]
+}
+
+test "a change that makes no sense is refused" {
+  expect apply(simplified_shop(), :put_task(0, task("Login", "Ana", 3, ["Basket"]))) fails Refusal {
+    message: "These tasks wait for each other: Login, Basket.",
+  }
+
+  expect apply(simplified_shop(), :put_feature(2, feature("Chat", 3, []))) fails Refusal {
+    message: `"Chat" is listed twice.`,
+  }
+}
+
+test "an earlier deadline can make a plan late again" {
+  expect apply(simplified_shop(), :set_dates(date("2027-01-11"), date("2027-01-21"))).days_late()
+    == 1
+}
