@@ -1,4 +1,6 @@
 // The state of the interface, and what the user can do to it. Each change is saved as it's made.
+import ./editing
+import ./forms { Form }
 import ./plan { Choice, Plan }
 import ./queue { Queue }
 import ./storage { ProjectFile }
@@ -22,6 +24,7 @@ pub type App {
   pub notice: Notice? = none,
 
   pub page: Page = :cut,
+  pub form: Form? = none,
   pub selected_booking: Size = 0,
 }
 
@@ -46,6 +49,18 @@ pub fn App.undo(edit self) {
 pub fn App.reconsider(edit self) {
   var next = copy @queue.plan
   next.reconsider()
+  @change_to(Queue.new(next))
+}
+
+// If the change is refused, the form stays open with the reason.
+pub fn App.submit_form(edit self) {
+  form = @form else return
+  next = editing.apply(@queue.plan, form.change()) catch refusal {
+    @notice = :refused(refusal.message)
+    return
+  }
+
+  @form = none
   @change_to(Queue.new(next))
 }
 

@@ -4,8 +4,13 @@ import io
 import screen_io { ScreenIo }
 import system
 import terminal
+import zone
 import extra/term_ui as ui
 import ./app { App }
+import ./forms
+import ./listing { Listing }
+import ./plan { Plan }
+import ./project { Project }
 import ./storage
 import ./view
 
@@ -19,6 +24,8 @@ Options is cli.Cli { project as "PROJECT", plan as "PLAN" }
 
 // How long the program has to finish after a signal such as SIGTERM.
 const time_to_stop = 5s
+
+const suggested_days = 42
 
 // Takes over the terminal, runs the view until it ends, and then puts the terminal back.
 fn run_on_screen(edit app: App) -> ui.Ending {
@@ -35,8 +42,19 @@ fn run_on_screen(edit app: App) -> ui.Ending {
 
 fn open(options: Options) -> App {
   (file, loaded) = storage.ProjectFile.open(options.project.path())
-  current = loaded else fail storage.Error { message: "there's no such file" }
-  App.new(current, file, options.plan.path())
+  if loaded is some(current) { return App.new(current, file, options.plan.path()) }
+
+  var app = App.new(empty_plan(), file, options.plan.path())
+  app.form = forms.for_dates(app.queue.plan.project.listing)
+  app
+}
+
+// Starts today, with a deadline that's only a suggestion.
+fn empty_plan() -> Plan {
+  local = zone.local(system.time_zone()) catch e { fail storage.Error { message: "{e}" } }
+  start = local.to_local(Clock.now()).date
+  deadline = start.plus_days(suggested_days) else panic("today isn't the end of the calendar")
+  Plan.new(Project.new(Listing { start, deadline }), []) catch _ { panic("nothing is listed") }
 }
 
 fn main() -> u8 {

@@ -2,8 +2,6 @@
 import sockets { FakeSignals }
 import system { FakeDisk, FakeEnv, FakeLog, FakeStdin, FakeStdout }
 import unix { FakeTerminal }
-import ./plan { Plan }
-import ./project { Project }
 import ./samples
 
 fn disk_with_shop() -> FakeDisk {
@@ -29,6 +27,13 @@ test "a second run carries on with the cuts, and writes the plan" {
   Stdin.after(1s, "kkrdwq")
   expect main() == 0
   expect Fs.files["plan.txt"].contains("Map   saves 6 working days\nDropped  Chat  saves 3")
+}
+
+test "a new project starts by asking for its dates" {
+  run_as_written()
+  Fs.files.clear()
+  Stdin.after(1s, "\x152027-03-01\t\x152027-04-09\rq")
+  expect main() == 0 and Fs.files["p.json"].contains(`"deadline": "2027-04-09"`)
 }
 
 test "a project that can't be saved is printed at the end" {

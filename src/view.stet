@@ -4,6 +4,8 @@ import extra/tui { Style }
 import ./app { App, Page }
 import ./calendar
 import ./cut_view
+import ./form_view
+import ./forms
 import ./plan { Plan }
 import ./schedule_view
 import ./timeline
@@ -23,9 +25,15 @@ pub fn show(edit state: App) {
       :schedule => schedule_view.show(state.queue.plan, edit state.selected_booking)
     }
 
+    if ui.is_pressed(:char('t'), help: "dates") {
+      state.form = forms.for_dates(state.queue.plan.project.listing)
+    }
+
     if ui.is_pressed(:char('q'), help: "quit") { ui.quit() }
     footer(state)
   })
+
+  form_view.show(edit state)
 }
 
 fn header(edit state: App) {
@@ -45,13 +53,21 @@ fn header(edit state: App) {
 
 fn progress(current: Plan) {
   style = Style { bold: true, color: if current.fits() { :green } else { :red } }
-  ui.label(wording.finish_text(current), style: style)
+  ui.row(gap: 1, () => {
+    ui.label(wording.finish_text(current), style: style, width: :fill)
+    start = calendar.date_text(current.project.listing.start)
+    ui.label("Start {start}", style: Style { dim: true }, width: :fit)
+  })
+
   timeline.plan_bar(current)
 }
 
 fn footer(state: App) {
   alarm = Style { color: :red, bold: true }
   if state.save_problem is some(problem) { ui.text("Not saved: {problem}", style: alarm) }
+
+  // A dialog shows its own messages and keys.
+  if state.form is not none { return }
   match state.notice {
     some(:done(message)) => ui.text(message, style: Style { color: :green })
     some(:refused(message)) => ui.text(message, style: alarm)

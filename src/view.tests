@@ -26,7 +26,7 @@ fn shop_after(keys: Str) -> Text {
 
 test "the best cut is offered, with what each choice saves" {
   screen = shop_after("")
-  expect screen.contains("Finishes Wed 3 Feb 2027, 8 working days late\n")
+  expect screen.contains("Finishes Wed 3 Feb 2027, 8 working days late Start")
   expect screen.contains("Deadline Fri 22 Jan 2027")
   expect screen.contains("Cut Chat? Its value is 2")
   expect screen.contains(
@@ -40,9 +40,9 @@ test "the best cut is offered, with what each choice saves" {
 }
 
 test "each choice gives the finish that was shown for it" {
-  expect shop_after("d").contains("\nFinishes Thu 21 Jan 2027, 1 working day to spare\n")
-  expect shop_after("s").contains("\nFinishes Fri 22 Jan 2027, just in time\n")
-  expect shop_after("k").contains("\nFinishes Wed 3 Feb 2027, 8 working days late\n")
+  expect shop_after("d").contains("Finishes Thu 21 Jan 2027, 1 working day to spare Start")
+  expect shop_after("s").contains("Finishes Fri 22 Jan 2027, just in time Start")
+  expect shop_after("k").contains("\nFinishes Wed 3 Feb 2027, 8 working days late Start")
 }
 
 test "a saving of zero is shown" {
@@ -97,4 +97,19 @@ test "a short task just before the deadline isn't hidden by its mark" {
   tasks = [task("a", "Ana", 9), task("b", "Ana", 1, ["a"]), task("c", "Ana", 500, ["b"])]
   var state = app_for(two_weeks([], tasks))
   expect press(edit state, "2").contains("b 22 Jan 22 Jan ━│")
+}
+
+// Ctrl-U, which clears a field.
+const clear = "\x15"
+
+test "a later deadline can make the plan fit" {
+  screen = shop_after("t\t{clear}2027-02-05\r")
+  expect screen.contains("2 working days to spare") and screen.contains("It fits")
+}
+
+test "a date that's wrong is refused, and what was typed stays" {
+  screen = shop_after("t\t{clear}quick\r")
+  expect screen.contains("Write the deadline as a date") and screen.contains("Deadline quick")
+  expect shop_after("t\t{clear}2027-01-01\r").contains("The deadline is before the start.")
+  expect shop_after("t\t{clear}2028-01-01\x1b") == shop_after("")
 }
