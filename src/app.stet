@@ -8,6 +8,7 @@ import ./storage { ProjectFile }
 pub table Page | key: Char | title: Str {
   cut          | '1'       | "Cut"
   schedule     | '2'       | "Schedule"
+  tasks        | '3'       | "Tasks"
 }
 
 pub type Notice = done(Text) | refused(Text)
@@ -26,6 +27,7 @@ pub type App {
   pub page: Page = :cut,
   pub form: Form? = none,
   pub selected_booking: Size = 0,
+  pub selected_task: Size = 0,
 }
 
 pub fn App.new(take current: Plan, take file: ProjectFile, take plan_path: Path) -> App {
@@ -60,6 +62,7 @@ pub fn App.submit_form(edit self) {
     return
   }
 
+  if form is :task(task) and task.at is none { @selected_task = next.project.tasks.size - 1 }
   @form = none
   @change_to(Queue.new(next))
 }

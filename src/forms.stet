@@ -2,20 +2,56 @@
 import time { Date }
 import unicode
 import ./editing { Change, Refusal }
-import ./listing { Listing }
+import ./listing { Days, Listing, Task }
 
 pub data DatesForm { start: Text, deadline: Text }
 
-pub type Form = dates(DatesForm)
+// `at` is the task's position in the listing, or none for a new one.
+pub data TaskForm {
+  at: Size? = none,
+  name: Text = "",
+  person: Text = "",
+  days: Text = "",
+  after: List<Text> = [],
+  selected: Size = 0,
+}
+
+pub type Form = dates(DatesForm) | task(TaskForm) | removal(name: Text, Change)
 
 pub fn for_dates(listed: Listing) -> Form {
   :dates(DatesForm { start: "{listed.start}", deadline: "{listed.deadline}" })
 }
 
+pub fn for_new_task() -> Form { :task(TaskForm {}) }
+
+pub fn for_task(listed: Listing, at: Size) -> Form {
+  task = listed.tasks[at]
+  :task(TaskForm {
+    at,
+    name: task.name,
+    person: task.person,
+    days: "{task.days}",
+    after: task.after,
+  })
+}
+
 pub fn Form.change(self) -> Change {
   match self {
     :dates(form) => :set_dates(read_date("start", form.start), read_date("deadline", form.deadline))
+    :task(form) => :put_task(form.at, read_task(form))
+    :removal(_, change) => change
   }
+}
+
+fn read_task(form: TaskForm) -> Task {
+  number = read_number("days", form.days)
+  days = Days.of(number) else fail Refusal { message: "That's more days than the calendar has." }
+  Task { name: unicode.trim(form.name), person: unicode.trim(form.person), days, after: form.after }
+}
+
+fn read_number(what: Str, typed: Str) -> Int {
+  if unicode.trim(typed).to_int() is some(number) and number >= 1 { return number }
+  fail Refusal { message: "Write the {what} as a whole number, 1 or more." }
 }
 
 fn read_date(what: Str, typed: Str) -> Date {

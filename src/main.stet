@@ -45,6 +45,7 @@ fn open(options: Options) -> App {
   if loaded is some(current) { return App.new(current, file, options.plan.path()) }
 
   var app = App.new(empty_plan(), file, options.plan.path())
+  app.page = :tasks
   app.form = forms.for_dates(app.queue.plan.project.listing)
   app
 }

@@ -6,6 +6,7 @@ import ./calendar
 import ./cut_view
 import ./form_view
 import ./forms
+import ./listing_view
 import ./plan { Plan }
 import ./schedule_view
 import ./timeline
@@ -23,6 +24,7 @@ pub fn show(edit state: App) {
     match state.page {
       :cut => cut_view.show(edit state)
       :schedule => schedule_view.show(state.queue.plan, edit state.selected_booking)
+      :tasks => listing_view.tasks_page(edit state)
     }
 
     if ui.is_pressed(:char('t'), help: "dates") {

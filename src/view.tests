@@ -113,3 +113,32 @@ test "a date that's wrong is refused, and what was typed stays" {
   expect shop_after("t\t{clear}2027-01-01\r").contains("The deadline is before the start.")
   expect shop_after("t\t{clear}2028-01-01\x1b") == shop_after("")
 }
+
+const down = "\x1b[B"
+
+test "the tasks are listed with what needs them" {
+  screen = shop_after("3")
+  expect screen.contains("Basket Ben 5 Login Shop") and screen.contains("Mailto Ana 1 (not needed)")
+}
+
+test "a task is added, with what must come first" {
+  screen = shop_after("3aReport\tBen\t2\t{down}{down} \r")
+  expect screen.contains("Report Ben 2 Sockets (whole project)")
+  expect ProjectFile.open("p.json").1?.project.listing.tasks.size == 7
+}
+
+test "a task is edited" {
+  screen = shop_after("3{down}\r\t\t{clear}30\t \r")
+  expect screen.contains("Basket Ben 30 Shop") and screen.contains("24 working days late")
+}
+
+test "a task's days have to be a whole number that fits the calendar" {
+  expect shop_after("3aReport\tBen\t{each("", "0", "-1", "1.5")}\r").contains("a whole number")
+  expect shop_after("3aReport\tBen\t9999999\r").contains("more days than the calendar has")
+}
+
+test "a task is removed after asking, unless it's needed" {
+  expect shop_after("3x\r").contains(`"Login" can't be removed while "Basket" needs it.`)
+  expect shop_after("3aReport\tBen\t2\rx\x1b").contains("Report")
+  expect not shop_after("3aReport\tBen\t2\rx\r").contains("Report")
+}

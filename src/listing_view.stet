@@ -1,0 +1,56 @@
+// The pages that show what's listed, and open the dialogs that change it.
+import extra/term_ui as ui
+import extra/tui { Style }
+import ./app { App }
+import ./forms
+import ./plan { Plan }
+import ./scope
+
+const task_columns = [
+  ui.TableColumn { title: "Task", width: :weighted(4) },
+  ui.TableColumn { title: "Who", width: :weighted(2) },
+  ui.TableColumn { title: "Days", width: :fixed(7), align: :right },
+  ui.TableColumn { title: "After", width: :weighted(4) },
+  ui.TableColumn { title: "Needed by", width: :weighted(4) },
+]
+
+pub fn tasks_page(edit state: App) {
+  current = state.queue.plan
+  tasks = current.project.listing.tasks
+  var selected = state.selected_task
+  ui.panel("Tasks", height: :fill, padding: (1, 0), () => {
+    if tasks.is_empty() {
+      return ui.text("Press a to add a task. Then press 4 to list the features.")
+    }
+
+    needed = current.schedule.spans.map(span => span is not none)
+    selected = ui.table_list("tasks", task_columns, tasks.size, selected, (row, column) => {
+      task = tasks[row]
+      match column {
+        0 => ui.label(task.name)
+        1 => ui.label(task.person)
+        2 => ui.label("{task.days}", align: :right)
+        3 => ui.label(task.after.join(", "))
+        else => needed_by_label(current, needed, task.name)
+      }
+    })
+  })
+
+  state.selected_task = selected
+  listed = current.project.listing
+  if ui.is_pressed(:char('a'), help: "add") { state.form = forms.for_new_task() }
+  if tasks.is_empty() { return }
+  if ui.is_pressed(:enter, help: "edit") { state.form = forms.for_task(listed, selected) }
+  if ui.is_pressed(:char('x'), help: "remove") {
+    state.form = :removal(tasks[selected].name, :remove_task(selected))
+  }
+}
+
+fn needed_by_label(current: Plan, needed: [Bool], name: Str) {
+  task = current.project.tasks.find_where(each => each.name == name) else panic("it's listed")
+  if not needed[task] { return ui.label("(not needed)", style: Style { dim: true }) }
+  match scope.needed_by(current.project, current.extents, needed, task) {
+    some(user) => ui.label(user)
+    none => ui.label("(whole project)", style: Style { color: :yellow })
+  }
+}
