@@ -9,6 +9,7 @@ pub table Page | key: Char | title: Str {
   cut          | '1'       | "Cut"
   schedule     | '2'       | "Schedule"
   tasks        | '3'       | "Tasks"
+  features     | '4'       | "Features"
 }
 
 pub type Notice = done(Text) | refused(Text)
@@ -28,6 +29,7 @@ pub type App {
   pub form: Form? = none,
   pub selected_booking: Size = 0,
   pub selected_task: Size = 0,
+  pub selected_feature: Size = 0,
 }
 
 pub fn App.new(take current: Plan, take file: ProjectFile, take plan_path: Path) -> App {
@@ -63,6 +65,7 @@ pub fn App.submit_form(edit self) {
   }
 
   if form is :task(task) and task.at is none { @selected_task = next.project.tasks.size - 1 }
+  if form is :feature(feature) and feature.at is none { @selected_feature = next.extents.size - 1 }
   @form = none
   @change_to(Queue.new(next))
 }

@@ -105,7 +105,9 @@ fn task_line(verb: Str, names: [Text]) {
 }
 
 fn end_panel(current: Plan) {
-  (title, advice) = if current.fits() {
+  (title, advice) = if current.project.tasks.is_empty() {
+    ("Nothing to schedule", "Press 3 to list the tasks, and 4 to list the features that need them.")
+  } else if current.fits() {
     ("It fits", "Press w to write the plan, with its list of cuts.")
   } else if can_reconsider(current) {
     ("Still late", "You've decided on every feature. Press r to reconsider those that are left.")

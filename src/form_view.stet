@@ -2,10 +2,11 @@
 import extra/term_ui as ui
 import extra/tui { Style }
 import ./app { App }
-import ./forms { DatesForm, Form, TaskForm }
+import ./editing { Change }
+import ./forms { DatesForm, FeatureForm, Form, TaskForm }
 
 const label_width = 17
-const checklist_rows = 7
+const checklist_rows = 5
 const muted = Style { dim: true }
 
 pub fn show(edit state: App) {
@@ -17,7 +18,8 @@ pub fn show(edit state: App) {
     match edit form {
       :dates(dates) => dates_fields(edit dates)
       :task(task) => task_fields(edit task, task_names)
-      :removal(name, _) => ui.text("Remove \"{name}\" from the project? This can't be undone.")
+      :feature(feature) => feature_fields(edit feature, task_names)
+      :removal(name, change) => removal_question(name, change)
     }
 
     if state.notice is some(:refused(message)) {
@@ -43,6 +45,7 @@ pub fn show(edit state: App) {
 table title(form: Form) -> Text {
   :dates(_)      => "Dates"
   :task(_)       => "Task"
+  :feature(_)    => "Feature"
   :removal(_, _) => "Remove"
 }
 
@@ -61,15 +64,39 @@ fn task_fields(edit form: TaskForm, task_names: [Text]) {
   checklist("Comes after", others, edit form.after, edit form.selected)
 }
 
+fn feature_fields(edit form: FeatureForm, task_names: [Text]) {
+  field("Name", edit form.full.name, "")
+  field("Value", edit form.full.value, "higher is more wanted")
+  checklist("Needs", task_names, edit form.full.tasks, edit form.full.selected)
+  ui.separator()
+  field("Simpler version", edit form.simpler.name, "its name, if there is one")
+  if form.has_simpler() {
+    field("Its value", edit form.simpler.value, "")
+    checklist("It needs", task_names, edit form.simpler.tasks, edit form.simpler.selected)
+  }
+}
+
+fn removal_question(name: Str, change: Change) {
+  ui.text("Remove \"{name}\" from the project? This can't be undone.")
+  if change is :remove_feature(_) {
+    ui.text(
+      "This isn't a cut. Its tasks stay, and any that nothing else refers to become work for the whole project."
+    )
+  }
+}
+
 fn checklist(name: Str, options: [Text], edit checked: List<Text>, edit selected: Size) {
   if options.is_empty() { return }
-  ui.row(() => {
-    ui.column(width: :fixed(label_width), () => {
-      field_label(name)
-      ui.label("space ticks", style: muted)
-    })
 
-    height = ui.Length.fixed(min(max(options.size, 2), checklist_rows))
+  // The ticks may be scrolled out of sight, so they're named here too.
+  ui.row(() => {
+    field_label(name)
+    ui.label(if checked.is_empty() { "nothing" } else { checked.join(", ") }, width: :fill)
+  })
+
+  ui.row(() => {
+    ui.label("  space ticks", style: muted, width: :fixed(label_width))
+    height = ui.Length.fixed(min(options.size, checklist_rows))
     selected = ui.list(name, options.size, selected, height: height, item: at => {
       ui.label("[{if checked.has(options[at]) { "x" } else { " " }}] {options[at]}")
     })

@@ -2,7 +2,7 @@
 import time { Date }
 import unicode
 import ./editing { Change, Refusal }
-import ./listing { Days, Listing, Task }
+import ./listing { Days, Feature, Listing, Task, Version }
 
 pub data DatesForm { start: Text, deadline: Text }
 
@@ -16,7 +16,26 @@ pub data TaskForm {
   selected: Size = 0,
 }
 
-pub type Form = dates(DatesForm) | task(TaskForm) | removal(name: Text, Change)
+pub data VersionForm {
+  name: Text = "",
+  value: Text = "",
+  tasks: List<Text> = [],
+  selected: Size = 0,
+}
+
+pub data FeatureForm {
+  at: Size? = none,
+  full: VersionForm = VersionForm {},
+  simpler: VersionForm = VersionForm {},
+}
+
+pub fn FeatureForm.has_simpler(self) -> Bool { not unicode.trim(@simpler.name).is_empty() }
+
+pub type Form =
+  | dates(DatesForm)
+  | task(TaskForm)
+  | feature(FeatureForm)
+  | removal(name: Text, Change)
 
 pub fn for_dates(listed: Listing) -> Form {
   :dates(DatesForm { start: "{listed.start}", deadline: "{listed.deadline}" })
@@ -35,10 +54,28 @@ pub fn for_task(listed: Listing, at: Size) -> Form {
   })
 }
 
+pub fn for_new_feature() -> Form { :feature(FeatureForm {}) }
+
+pub fn for_feature(listed: Listing, at: Size) -> Form {
+  feature = listed.features[at]
+  full = VersionForm { name: feature.name, value: "{feature.value}", tasks: feature.tasks }
+  var form = FeatureForm { at, full }
+  if feature.simpler is some(simpler) {
+    form.simpler = VersionForm {
+      name: simpler.name,
+      value: "{simpler.value}",
+      tasks: simpler.tasks,
+    }
+  }
+
+  :feature(form)
+}
+
 pub fn Form.change(self) -> Change {
   match self {
     :dates(form) => :set_dates(read_date("start", form.start), read_date("deadline", form.deadline))
     :task(form) => :put_task(form.at, read_task(form))
+    :feature(form) => :put_feature(form.at, read_feature(form))
     :removal(_, change) => change
   }
 }
@@ -47,6 +84,16 @@ fn read_task(form: TaskForm) -> Task {
   number = read_number("days", form.days)
   days = Days.of(number) else fail Refusal { message: "That's more days than the calendar has." }
   Task { name: unicode.trim(form.name), person: unicode.trim(form.person), days, after: form.after }
+}
+
+fn read_feature(form: FeatureForm) -> Feature {
+  Version { name, value, tasks } = read_version("value", form.full)
+  if not form.has_simpler() { return Feature { name, value, tasks } }
+  Feature { name, value, tasks, simpler: read_version("simpler version's value", form.simpler) }
+}
+
+fn read_version(what: Str, form: VersionForm) -> Version {
+  Version { name: unicode.trim(form.name), value: read_number(what, form.value), tasks: form.tasks }
 }
 
 fn read_number(what: Str, typed: Str) -> Int {

@@ -14,6 +14,14 @@ const task_columns = [
   ui.TableColumn { title: "Needed by", width: :weighted(4) },
 ]
 
+const feature_columns = [
+  ui.TableColumn { title: "Feature", width: :weighted(3) },
+  ui.TableColumn { title: "Value", width: :fixed(5), align: :right },
+  ui.TableColumn { title: "Needs", width: :weighted(4) },
+  ui.TableColumn { title: "Simpler version", width: :weighted(3) },
+  ui.TableColumn { title: "Plan", width: :fixed(7) },
+]
+
 pub fn tasks_page(edit state: App) {
   current = state.queue.plan
   tasks = current.project.listing.tasks
@@ -52,5 +60,42 @@ fn needed_by_label(current: Plan, needed: [Bool], name: Str) {
   match scope.needed_by(current.project, current.extents, needed, task) {
     some(user) => ui.label(user)
     none => ui.label("(whole project)", style: Style { color: :yellow })
+  }
+}
+
+pub fn features_page(edit state: App) {
+  current = state.queue.plan
+  features = current.project.listing.features
+  var selected = state.selected_feature
+  ui.panel("Features", height: :fill, padding: (1, 0), () => {
+    if features.is_empty() {
+      return ui.text("Press a to add a feature, and tick the tasks it needs.")
+    }
+
+    selected = ui.table_list(
+      "features",
+      feature_columns,
+      features.size,
+      selected,
+      (row, column) => {
+        feature = features[row]
+        match column {
+          0 => ui.label(feature.name)
+          1 => ui.label("{feature.value}", align: :right)
+          2 => ui.label(feature.tasks.join(", "))
+          3 => ui.label(feature.simpler?.name else "")
+          else => ui.label(current.extents[row].name)
+        }
+      },
+    )
+  })
+
+  state.selected_feature = selected
+  listed = current.project.listing
+  if ui.is_pressed(:char('a'), help: "add") { state.form = forms.for_new_feature() }
+  if features.is_empty() { return }
+  if ui.is_pressed(:enter, help: "edit") { state.form = forms.for_feature(listed, selected) }
+  if ui.is_pressed(:char('x'), help: "remove") {
+    state.form = :removal(features[selected].name, :remove_feature(selected))
   }
 }

@@ -25,6 +25,7 @@ pub fn show(edit state: App) {
       :cut => cut_view.show(edit state)
       :schedule => schedule_view.show(state.queue.plan, edit state.selected_booking)
       :tasks => listing_view.tasks_page(edit state)
+      :features => listing_view.features_page(edit state)
     }
 
     if ui.is_pressed(:char('t'), help: "dates") {
@@ -69,7 +70,7 @@ fn footer(state: App) {
   if state.save_problem is some(problem) { ui.text("Not saved: {problem}", style: alarm) }
 
   // A dialog shows its own messages and keys.
-  if state.form is not none { return }
+  if state.form is not none { return ui.label("") }
   match state.notice {
     some(:done(message)) => ui.text(message, style: Style { color: :green })
     some(:refused(message)) => ui.text(message, style: alarm)

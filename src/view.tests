@@ -142,3 +142,72 @@ test "a task is removed after asking, unless it's needed" {
   expect shop_after("3aReport\tBen\t2\rx\x1b").contains("Report")
   expect not shop_after("3aReport\tBen\t2\rx\r").contains("Report")
 }
+
+test "a project is listed from nothing, cut and written" {
+  var state = app_for(two_weeks([], []))
+  expect press(edit state, "").contains("Nothing to schedule")
+  _ = press(edit state, "3aServer\tAna\t12\raLink\tAna\t1\r")
+  expect press(edit state, "4aChat\t5\t \tEmail\t2\t{down} \r").contains("Chat 5 Server Email full")
+  expect press(edit state, "1").contains("Take Email, value 2 saves 11 working days")
+  expect press(edit state, "sw4").contains("Chat 5 Server Email simpler")
+  expect Fs.files["plan.txt"].contains("Simplified  Chat  saves 11 working days")
+}
+
+test "a feature's dialog names the tasks that are ticked" {
+  screen = shop_after("4{down}\r")
+  expect screen.contains("Needs Sockets") and screen.contains("It needs Mailto")
+}
+
+test "a new value changes which feature is offered" {
+  expect shop_after("4{down}\r\t{clear}20\r1").contains("Cut Map?")
+  expect shop_after("4\r\t{clear}0\r").contains("Write the value as a whole number")
+}
+
+test "opening a dialog and accepting it changes nothing" {
+  var state = app_for(samples.shop())
+  _ = press(edit state, "{each("t", "3", "4")}{down}\r\x1b")
+  expect state.form is none and state.queue.plan.project.listing == samples.shop()
+}
+
+test "a feature is removed after asking" {
+  expect shop_after("4x").contains("This isn't a cut.")
+  expect shop_after("4x\r3").contains("Basket Ben 5 Login (whole project)")
+}
+
+const some_keys = [
+  "1",
+  "2",
+  "3",
+  "4",
+  "a",
+  "x",
+  "t",
+  "d",
+  "s",
+  "k",
+  "u",
+  "r",
+  "w",
+  " ",
+  "\t",
+  "\r",
+  "\x1b",
+  down,
+  clear,
+  "z\t1\t1\r",
+]
+
+test "whatever is pressed, on any size of screen, the file has what's shown" (
+  keys: [u8; 30],
+  columns: u8,
+  rows: u8,
+) {
+  var state = app_for(samples.shop()), session = ui.Session.new((columns % 100, rows % 30))
+  state.save()
+  for key in keys {
+    session.send_keys(some_keys[key % some_keys.size])
+    _ = session.render((edit provider) => with ui.View = edit provider { show(edit state) })
+  }
+
+  expect Fs.files["p.json"] == storage.encode(state.queue.plan)
+}
