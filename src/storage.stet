@@ -12,26 +12,27 @@ Saved is Json { is_saved = true }
 
 pub data Error { message: Text }
 
-// `last_seen` is what the file held when this program last read or wrote it.
-pub type ProjectFile { path: Path, last_seen: List<u8>? }
+// `own_contents` is what the file may hold if nothing else has touched it: what was last read or
+// saved, and each failed save since then, because one of those may still have gone through.
+pub type ProjectFile { path: Path, own_contents: List<List<u8>> }
 
 // There's no plan if the file doesn't exist yet.
 pub fn ProjectFile.open(path: Path) -> (ProjectFile, Plan?) {
   contents = io.read(path) catch e {
-    if e.reason is :missing { return (ProjectFile { path, last_seen: none }, none) }
+    if e.reason is :missing { return (ProjectFile { path, own_contents: [] }, none) }
     fail Error { message: "{e}" }
   }
 
   loaded = decode(contents)
-  (ProjectFile { path, last_seen: contents }, loaded)
+  (ProjectFile { path, own_contents: [contents] }, loaded)
 }
 
 // Fails if someone else has changed the file, and leaves their work in it.
 pub fn ProjectFile.save(edit self, current: Plan) {
   contents = encode(current).into_bytes()
+  @own_contents.push_unique(contents)
   io.update(@path, wait: 2s, f: found => {
-    // A save that was interrupted may have gone through, so the file can already be up to date.
-    if found is some(bytes) and bytes != contents and @last_seen != bytes {
+    if found is some(bytes) and not @own_contents.any(own => own == bytes) {
       fail Error { message: "something else has changed {@path.display()}" }
     }
 
@@ -40,7 +41,7 @@ pub fn ProjectFile.save(edit self, current: Plan) {
     fail Error { message: "{e}" }
   }
 
-  @last_seen = contents
+  @own_contents = [contents]
 }
 
 pub fn encode(current: Plan) -> Text {

@@ -64,3 +64,19 @@ test "a plan that's late isn't saved" {
   expect save_plan("plan.txt", shop_after([])) fails Error { message: "the plan doesn't fit yet" }
   expect not Fs.files.has("plan.txt")
 }
+
+test "whatever the disk does, a save isn't lost, and saving works again afterward" {
+  decisions: List<Decision> = [:choose("Map", :keep), :choose("Chat", :drop), :reconsider]
+  var file = ProjectFile.open("p.json").0, last_saved = 0
+  file.save(shop_after([]))
+  simulate(() => {
+    for count in 1..=decisions.size {
+      file.save(shop_after(decisions[..count])) catch Error(_) { continue }
+      last_saved = count
+    }
+  })
+
+  expect saved_decisions() is some(saved) and saved.size >= last_saved
+  file.save(shop_after([:choose("Shop", :keep)]))
+  expect saved_decisions() == [:choose("Shop", :keep)]
+}
