@@ -101,7 +101,11 @@ fn cut_option(current: Plan, feature: Size, choice: Choice, key: Str, action: St
 
 fn task_line(verb: Str, names: [Text]) {
   if names.is_empty() { return }
-  ui.styled_text([Run { text: "{verb} ", style: muted }, Run { text: names.join(", ") }])
+
+  // A long list mustn't push the other choices off the screen.
+  ui.column(height: :at_most(2), () => {
+    ui.styled_text([Run { text: "{verb} ", style: muted }, Run { text: names.join(", ") }])
+  })
 }
 
 fn end_panel(current: Plan) {

@@ -58,6 +58,17 @@ test "a task that has to stay is shown with what needs it" {
   expect press(edit state, "k").contains("Leaves a (for C), b (for c)")
 }
 
+test "every choice stays on the screen, however many tasks it touches" {
+  tasks = List.filled_by(90, at => task("A long task name {at}", "Ana", 1))
+  names = tasks.map(each => each.name)
+  simpler = listing.Version { name: "Less", value: 1, tasks: names[30..] }
+  more = listing.Feature { ..feature("More", 1, names[..60]), simpler }
+  var state = app_for(two_weeks([more, feature("Core", 99, names[30..60])], tasks))
+  screen = press(edit state, "")
+  expect screen.contains("Take Less, value 1 saves 0 working days") and screen.contains("k Keep it")
+  expect screen.contains("q quit")
+}
+
 test "keys that aren't offered do nothing" {
   expect shop_after("ks") == shop_after("k") and shop_after("ddk") == shop_after("d")
   expect shop_after("ur") == shop_after("")

@@ -18,7 +18,8 @@ fn wait_for(terminal: net.Conn, edit screen: tui.Pane, text: Str) {
   }
 }
 
-fn main() {
+// Types each step's keys once the screen shows its text, and then expects the program to end.
+fn play(project: [u8], steps: [(Str, Str)]) {
   program = settings.program("PROGRAM") else panic("PROGRAM isn't set")
   options = exec.Start {
     input: :terminal,
@@ -28,18 +29,43 @@ fn main() {
     input_permit: exec.any_input(),
   }
 
-  io.save("project.json", example)
+  io.save("project.json", project)
   :started(child) =
     exec.start("{program} project.json plan.txt", options) else panic("it didn't start")
   terminal = Exec.stream(child, :input) else panic("it has no terminal")
   var screen = tui.Pane.new(80, 24, 0)
-  wait_for(terminal, edit screen, "20 working days late")
-  terminal.add("dddddddw".bytes)
-  wait_for(terminal, edit screen, "The plan and its cuts are in plan.txt")
-  terminal.add("q".bytes)
+  for (text, keys) in steps {
+    wait_for(terminal, edit screen, text)
+    terminal.add(keys.bytes)
+  }
 
   // Read to the end, since it can't end while the terminal's buffer is full.
   while tasks.limit_waits(10s, () => terminal.next()) is not none {}
   if not exec.wait_for_end(child) is :exited(0) { panic("it didn't end cleanly") }
+}
+
+// One person has 500 days of tasks, in 100 features of five each.
+fn large_project() -> Text {
+  tasks = List.filled_by(500, at => {
+    after = if at % 5 == 0 { "" } else { "\"t{at - 1}\"" }
+    "\{\"name\": \"t{at}\", \"person\": \"Ana\", \"days\": 1, \"after\": [{after}]}"
+  })
+
+  features = List.filled_by(100, at => {
+    "\{\"name\": \"f{at}\", \"value\": {100 - at}, \"tasks\": [\"t{at * 5 + 4}\"]}"
+  })
+
+  dates = `"start": "2027-01-11", "deadline": "2027-02-19"`
+  "\{\"project\": \{{dates}, \"features\": [{features.join(",")}], \"tasks\": [{tasks.join(",")}]}}"
+}
+
+fn main() {
+  play(example, [("20 working days late", "dddddddw"), ("its cuts are in plan.txt", "q")])
   if not io.read_text("plan.txt").contains("Dropped") { panic("the plan lists no cuts") }
+
+  play(large_project().bytes, [
+    ("Cut f99?", "d"),
+    ("Cut f98?", "2"),
+    ("465 working days late", "q"),
+  ])
 }
