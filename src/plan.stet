@@ -88,6 +88,9 @@ pub fn Plan.allows(self, feature: Size, choice: Choice) -> Bool {
 // What would be left of each feature after this choice.
 pub fn Plan.extents_after(self, feature: Size, choice: Choice) -> List<Extent> {
   claim result.size == @extents.size
+  claim if choice is :keep { result == @extents }
+  claim if choice is :drop { result[feature] is :dropped }
+  claim if choice is :simplify { result[feature] is :simpler }
   claim every other in 0..result.size { other == feature or result[other] == @extents[other] }
 
   var extents = copy @extents
