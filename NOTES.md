@@ -13,3 +13,15 @@
 5. The feature that I'm offered is the one whose removal saves the most time for its value.
 6. A plan is saved only when it fits, and it lists every cut.
 7. What I've typed and decided is never lost without my being told.
+
+## Other rules
+- Tasks take whole days, have one person each, and are never split or interrupted. Values are whole numbers from 1.
+- Work begins on the start date, which doesn't move by itself as days pass. Work on the day of the deadline is in time.
+- People whose names differ only in case or surrounding spaces are one person. Two tasks, or two features, can't have such names.
+- The queue ranks by what dropping a feature saves, and not by its simpler version. A tie goes to the feature that removes more days of work for its value, and then to the one listed first.
+- A cut that saves nothing is still offered, since two such cuts together may save time. One that would make the plan longer says how many days it adds.
+- A kept or simplified feature isn't offered again until the queue is empty and the user reconsiders. A simplified one can then be dropped, and is ranked by its simpler version's value.
+- Editing the listing keeps the decisions, and works out again what each saved. Removing a feature, or its simpler version, removes the decisions that needed it, and leaves its tasks listed.
+- A task can't be removed while a feature or a task refers to it. Undo takes back decisions, and not edits.
+- If something else changes the project's file during a run, it's left alone. The screen says "Not saved", and the project is printed on exit, as after any save that keeps failing.
+- The plan's file is replaced only if it's empty or holds an earlier plan. It changes only when `w` is pressed.
