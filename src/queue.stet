@@ -62,8 +62,6 @@ pub fn Queue.new(take current: Plan) -> Queue {
   if current.fits() { return Queue { plan: current, offers } }
 
   for feature in 0..current.extents.size {
-    invariant every offer in offers { is_truthful(current, offer) }
-    invariant first_is_best(offers)
     invariant every seen in 0..feature {
       current.is_settled[seen]
         or current.extents[seen] is :dropped

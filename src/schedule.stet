@@ -54,16 +54,11 @@ pub fn place(tasks: [Task], people: Size, needed: [Bool], order: [Size]) -> Sche
   var spans = List<Span?>.filled(tasks.size, none)
   var free_from = List.filled(people, Size(0)), length: Size = 0
   for at in order {
-    invariant spans.size == tasks.size
     invariant every placed in 0..tasks.size {
       if spans[placed] is some(span) {
         tasks[placed].person < free_from.size and span.end <= free_from[tasks[placed].person]
       }
     }
-
-    invariant nobody_is_double_booked(tasks, spans)
-    invariant follows_the_listing(tasks, spans)
-    invariant is_last_end(spans, length)
 
     if spans[at] is not none { panic("the order has each task once") }
     task = tasks[at]

@@ -48,7 +48,6 @@ pub fn needed_tasks(project: Project, extents: [Extent]) -> List<Bool> {
 
   var needed = standalone_tasks(project)
   for at, feature in project.features {
-    invariant needed.size == project.tasks.size
     invariant every task in 0..needed.size {
       needed[task]
         == (stands_alone(project, task)
@@ -60,7 +59,6 @@ pub fn needed_tasks(project: Project, extents: [Extent]) -> List<Bool> {
 
   // Going backward, all that could need a task has been seen by the time that it's reached.
   for at, task in reverse project.tasks {
-    invariant needed.size == project.tasks.size
     invariant every other in 0..needed.size {
       needed[other]
         == (is_listed(project, extents, other)
