@@ -37,3 +37,17 @@ pub fn shop() -> Listing {
     ],
   )
 }
+
+// There are five working days for these. No feature lists the demo.
+pub fn closing_demo() -> Listing {
+  Listing {
+    start: date("2027-01-11"),
+    deadline: date("2027-01-15"),
+    features: [feature("Accounts", 9, ["Login"]), feature("Messaging", 1, ["Chat"])],
+    tasks: [
+      task("Login", "Ana", 2),
+      task("Chat", "Ana", 6, ["Login"]),
+      task("Demo", "Ben", 1, ["Chat"]),
+    ],
+  }
+}
