@@ -21,6 +21,16 @@ pub type Project {
     task.person < people.size and task.after.all(first => first < at)
   }
 
+// Whether `first` is the same task as `last`, or comes before it, however far back. `tasks` has to
+// be sorted as a project's are.
+pub spec fn leads_to(tasks: [Task], first: Int, last: Int) -> Bool {
+  decreases tasks.size - first
+
+  first == last or any next in 0..tasks.size {
+    next > first and tasks[next].after.has(first) and leads_to(tasks, next, last)
+  }
+}
+
 pub type Mistake =
   | blank(what: Text)
   | unprintable(what: Text)

@@ -69,6 +69,18 @@ fn random_listing(seed: u64) -> Listing {
   listed
 }
 
+// Returns these tasks and all that come before them, however far back.
+fn with_earlier(listed: Listing, names: [Text]) -> Set<Text> {
+  var found = Set.of(names)
+  for _ in listed.tasks {
+    for job in listed.tasks {
+      if found.has(job.name) { found.extend(job.after) }
+    }
+  }
+
+  found
+}
+
 // Checks a schedule against the listing itself, by name.
 fn expect_no_harm(listed: Listing, current: Plan) {
   var spans = Map<Text, (Int, Int)>()
@@ -78,19 +90,40 @@ fn expect_no_harm(listed: Listing, current: Plan) {
     }
   }
 
+  var ever_listed = List<Text>(), still_listed = List<Text>()
   for at, wanted in listed.features {
-    if current.extents[at] is :full { expect wanted.tasks.all(name => spans.has(name)) }
-    if current.extents[at] is :simpler and wanted.simpler is some(simpler) {
-      expect simpler.tasks.all(name => spans.has(name))
-    }
+    ever_listed.extend(wanted.tasks)
+    if current.extents[at] is :full { still_listed.extend(wanted.tasks) }
+    simpler = wanted.simpler else continue
+    ever_listed.extend(simpler.tasks)
+    if current.extents[at] is :simpler { still_listed.extend(simpler.tasks) }
   }
 
+  feature_work = with_earlier(listed, ever_listed)
+  staying = with_earlier(listed, still_listed)
   var busy = Set<(Text, Int)>()
   for job in listed.tasks {
+    expect spans.has(job.name) == (staying.has(job.name) or not feature_work.has(job.name))
     (start, end) = spans.get(job.name) else continue
     expect end - start == job.days
-    expect job.after.all(first => spans.get(first) is some((_, done)) and done <= start)
+    for first in with_earlier(listed, job.after) {
+      if spans.get(first) is some((_, done)) { expect done <= start }
+    }
+
     for day in start..end { expect busy.add((job.person.lower_ascii(), day)) }
+  }
+}
+
+test "whatever is cut, just the work that's still wanted is scheduled, and in order" (
+  seed: u64,
+  choices: [Choice; 6],
+) {
+  listed = random_listing(seed)
+  var current = Plan.new(Project.new(listed), [])
+  expect_no_harm(listed, current)
+  for at in 0..listed.features.size {
+    if current.allows(at, choices[at]) { current.choose(at, choices[at]) }
+    expect_no_harm(listed, current)
   }
 }
 

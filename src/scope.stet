@@ -1,5 +1,5 @@
 // Which tasks are still needed, given how much is left of each feature.
-import ./project { Feature, Project, Version }
+import ./project { Feature, Project, Version, leads_to }
 
 pub type Extent = full | simpler | dropped
 
@@ -28,23 +28,37 @@ spec fn stands_alone(project: Project, task: Int) -> Bool {
   ) and project.tasks.all(other => not other.after.has(task))
 }
 
-// A task is needed if a remaining feature lists it, it stands alone, or a needed task comes after
-// it. Since tasks never wait in a circle, just one list of flags meets this.
-pub spec fn is_what_is_needed(project: Project, extents: [Extent], needed: [Bool]) -> Bool {
-  extents.size == project.features.size
-    and needed.size == project.tasks.size
-    and every task in 0..needed.size {
-      needed[task]
-        == (is_listed(project, extents, task)
-          or stands_alone(project, task)
-          or any later in 0..needed.size { needed[later] and project.tasks[later].after.has(task) })
-    }
+spec fn is_ever_listed(project: Project, task: Int) -> Bool {
+  project.features.any(feature => lists(feature, :full, task) or lists(feature, :simpler, task))
+}
+
+// Some version of a feature lists this task, or one that comes after it. Every other task is work
+// for the whole project.
+spec fn is_feature_work(project: Project, task: Int) -> Bool {
+  any listed in 0..project.tasks.size {
+    is_ever_listed(project, listed) and leads_to(project.tasks, task, listed)
+  }
+}
+
+// A remaining version lists this task, or one that comes after it.
+spec fn serves_a_feature(project: Project, extents: [Extent], task: Int) -> Bool {
+  any listed in 0..project.tasks.size {
+    is_listed(project, extents, listed) and leads_to(project.tasks, task, listed)
+  }
 }
 
 // Returns a flag for each task. `extents` has an item for each feature.
 pub fn needed_tasks(project: Project, extents: [Extent]) -> List<Bool> {
   require extents.size == project.features.size
-  claim is_what_is_needed(project, extents, result)
+  claim result.size == project.tasks.size
+  claim every task in 0..result.size {
+    result[task] == (serves_a_feature(project, extents, task) or not is_feature_work(project, task))
+  }
+
+  // Someone who has dropped every feature is never left building one.
+  claim if extents.all(extent => extent is :dropped) {
+    every task in 0..result.size { not (result[task] and is_ever_listed(project, task)) }
+  }
 
   var needed = standalone_tasks(project)
   for at, feature in project.features {
