@@ -57,7 +57,7 @@ pub fn tasks_page(edit state: App) {
 fn needed_by_label(current: Plan, needed: [Bool], name: Str) {
   task = current.project.tasks.find_where(each => each.name == name) else panic("it's listed")
   if not needed[task] { return ui.label("(not needed)", style: Style { dim: true }) }
-  match scope.needed_by(current.project, current.extents, needed, task) {
+  match scope.needed_by(current.project, current.extents, task) {
     some(user) => ui.label(user)
     none => ui.label("(whole project)", style: Style { color: :yellow })
   }

@@ -170,7 +170,7 @@ pub fn Plan.effect(self, feature: Size, choice: Choice) -> Effect {
     if is_scheduled and not needed[at] { effect.dropped.push(task.name) }
     if needed[at] and not is_scheduled { effect.added.push(task.name) }
     if needed[at] and version.tasks.has(at) {
-      user = scope.needed_by(@project, extents, needed, at) else panic("it doesn't stand alone")
+      user = scope.needed_by(@project, extents, at) else panic("it stays for a feature")
       effect.still_needed.push((task.name, user))
     }
   }

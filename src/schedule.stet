@@ -1,5 +1,5 @@
 // Gives the tasks their days, once something else has chosen the order to take them in.
-import ./project { Task }
+import ./project { Task, leads_to }
 
 // Working days, counted from 0. `end` is the first day after the task.
 pub data Span { start: Size, end: Size }
@@ -20,12 +20,15 @@ spec fn nobody_is_double_booked(tasks: [Task], spans: [Span?]) -> Bool {
   }
 }
 
-// Each task gets all of its days, and starts only when those that must come first are done.
+// Each task gets all of its days, and starts only when the scheduled tasks that come before it are
+// done, even if those between them aren't scheduled.
 spec fn follows_the_listing(tasks: [Task], spans: [Span?]) -> Bool {
   every at in 0..tasks.size {
     if spans[at] is some(span) {
-      span.end == span.start + tasks[at].days and every first in tasks[at].after {
-        first < spans.size and spans[first] is some(done) and done.end <= span.start
+      span.end == span.start + tasks[at].days and every first in 0..tasks.size {
+        if first != at and leads_to(tasks, first, at) and spans[first] is some(done) {
+          done.end <= span.start
+        }
       }
     }
   }
@@ -47,11 +50,14 @@ pub spec fn is_sound(tasks: [Task], needed: [Bool], schedule: Schedule) -> Bool 
 }
 
 // Starts each task as soon as its person is free and all that must come first is done. `order` has
-// to have each needed task once, after those that it waits for.
+// to have each needed task once, after those that it waits for, whether or not they're needed.
 pub fn place(tasks: [Task], people: Size, needed: [Bool], order: [Size]) -> Schedule {
   claim is_sound(tasks, needed, result)
 
   var spans = List<Span?>.filled(tasks.size, none)
+
+  // A task that isn't needed takes no time, so it ends as soon as those before it have.
+  var ends = List<Size?>.filled(tasks.size, none)
   var free_from = List.filled(people, Size(0)), length: Size = 0
   for at in order {
     invariant every placed in 0..tasks.size {
@@ -60,28 +66,35 @@ pub fn place(tasks: [Task], people: Size, needed: [Bool], order: [Size]) -> Sche
       }
     }
 
-    if spans[at] is not none { panic("the order has each task once") }
+    if ends[at] is not none { panic("the order has each task once") }
     task = tasks[at]
-    start = max(free_from[task.person], last_end(spans, task.after))
+    ready = last_end(ends, task.after)
+    if not needed[at] {
+      ends[at] = ready
+      continue
+    }
+
+    start = max(free_from[task.person], ready)
     end: Size = start + task.days
     spans[at] = Span { start, end }
+    ends[at] = end
     free_from[task.person] = end
     length = max(length, end)
   }
 
-  if spans.map(span => span is not none) != needed { panic("the order has just the needed tasks") }
+  if spans.map(span => span is not none) != needed { panic("the order has every needed task") }
   Schedule { spans, length }
 }
 
-fn last_end(spans: [Span?], tasks: [Size]) -> Size {
+fn last_end(ends: [Size?], tasks: [Size]) -> Size {
   claim every task in tasks {
-    task < spans.size and spans[task] is some(span) and span.end <= result
+    task < ends.size and ends[task] is some(end) and end <= result
   }
 
   var last: Size = 0
   for task in tasks {
-    span = spans[task] else panic("the order has a task after those that it waits for")
-    last = max(last, span.end)
+    end = ends[task] else panic("the order has a task after those that it waits for")
+    last = max(last, end)
   }
 
   last

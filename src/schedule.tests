@@ -17,3 +17,9 @@ test "a task waits for the last of those that must come first" {
 test "a task that isn't needed takes no time" {
   expect place([job(0, 2)], 1, [false], []) == Schedule { spans: [none], length: 0 }
 }
+
+test "a task waits through those that aren't needed, but not for their people" {
+  tasks = [job(0, 2), job(1, 9), job(1, 6, [0]), job(1, 6, [2]), job(2, 1, [3])]
+  schedule = place(tasks, 3, [true, true, false, false, true], [0, 1, 2, 3, 4])
+  expect schedule.spans[2..] == [none, none, Span { start: 2, end: 3 }]
+}

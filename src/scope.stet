@@ -1,5 +1,5 @@
 // Which tasks are still needed, given how much is left of each feature.
-import ./project { Feature, Project, Version, leads_to }
+import ./project { Feature, Project, Task, Version, leads_to }
 
 pub type Extent = full | simpler | dropped
 
@@ -19,13 +19,6 @@ spec fn lists(feature: Feature, extent: Extent, task: Int) -> Bool {
 
 spec fn is_listed(project: Project, extents: [Extent], task: Int) -> Bool {
   any at in 0..project.features.size { lists(project.features[at], extents[at], task) }
-}
-
-// No feature lists this task and nothing comes after it, so it's work for the whole project.
-spec fn stands_alone(project: Project, task: Int) -> Bool {
-  project.features.all(
-    feature => not lists(feature, :full, task) and not lists(feature, :simpler, task)
-  ) and project.tasks.all(other => not other.after.has(task))
 }
 
 spec fn is_ever_listed(project: Project, task: Int) -> Bool {
@@ -60,67 +53,76 @@ pub fn needed_tasks(project: Project, extents: [Extent]) -> List<Bool> {
     every task in 0..result.size { not (result[task] and is_ever_listed(project, task)) }
   }
 
-  var needed = standalone_tasks(project)
-  for at, feature in project.features {
-    invariant every task in 0..needed.size {
-      needed[task]
-        == (stands_alone(project, task)
-          or any seen in 0..at { lists(project.features[seen], extents[seen], task) })
-    }
-
-    if version_at(feature, extents[at]) is some(version) { mark(edit needed, version.tasks, true) }
-  }
-
-  // Going backward, all that could need a task has been seen by the time that it's reached.
-  for at, task in reverse project.tasks {
-    invariant every other in 0..needed.size {
-      needed[other]
-        == (is_listed(project, extents, other)
-          or stands_alone(project, other)
-          or any later in at..needed.size {
-            needed[later] and project.tasks[later].after.has(other)
-          })
-    }
-
-    if needed[at] { mark(edit needed, task.after, true) }
-  }
-
-  needed
+  is_cuttable = feature_work(project)
+  is_serving = work_for_features(project, extents)
+  List.filled_by(project.tasks.size, task => is_serving[task] or not is_cuttable[task])
 }
 
-// Returns a flag for each task, which says whether it's work for the whole project.
-pub fn standalone_tasks(project: Project) -> List<Bool> {
+// Returns a flag for each task, which is false if it's work for the whole project.
+fn feature_work(project: Project) -> List<Bool> {
   claim result.size == project.tasks.size
-  claim every task in 0..result.size { result[task] == stands_alone(project, task) }
+  claim every task in 0..result.size { result[task] == is_feature_work(project, task) }
 
-  var is_standalone = List.filled(project.tasks.size, true)
+  var listed = List.filled(project.tasks.size, false)
   for feature in project.features {
-    mark(edit is_standalone, feature.full.tasks, false)
-    if feature.simpler is some(simpler) { mark(edit is_standalone, simpler.tasks, false) }
+    mark(edit listed, feature.full.tasks)
+    if feature.simpler is some(simpler) { mark(edit listed, simpler.tasks) }
   }
 
-  for task in project.tasks { mark(edit is_standalone, task.after, false) }
-  is_standalone
+  with_earlier_tasks(project.tasks, listed)
 }
 
-fn mark(edit flags: [Bool], tasks: [Size], flag: Bool) {
+// Returns a flag for each task, which says whether a remaining feature needs it.
+fn work_for_features(project: Project, extents: [Extent]) -> List<Bool> {
+  require extents.size == project.features.size
+  claim result.size == project.tasks.size
+  claim every task in 0..result.size { result[task] == serves_a_feature(project, extents, task) }
+
+  var listed = List.filled(project.tasks.size, false)
+  for at, feature in project.features {
+    invariant every task in 0..listed.size {
+      listed[task] == any seen in 0..at { lists(project.features[seen], extents[seen], task) }
+    }
+
+    if version_at(feature, extents[at]) is some(version) { mark(edit listed, version.tasks) }
+  }
+
+  with_earlier_tasks(project.tasks, listed)
+}
+
+// Flags the chosen tasks and all that come before them, however far back. `tasks` has to be sorted
+// as a project's are.
+pub fn with_earlier_tasks(tasks: [Task], chosen: [Bool]) -> List<Bool> {
+  require chosen.size == tasks.size
+  claim result.size == tasks.size
+
+  // Going backward, all that come after a task have been seen by the time that it's reached.
+  var flags = copy chosen
+  for at, task in reverse tasks {
+    if flags[at] { mark(edit flags, task.after) }
+  }
+
+  flags
+}
+
+fn mark(edit flags: [Bool], tasks: [Size]) {
   claim flags.size == (old flags).size
-  claim every task in 0..flags.size {
-    flags[task] == if tasks.has(task) { flag } else { (old flags)[task] }
-  }
+  claim every task in 0..flags.size { flags[task] == (tasks.has(task) or (old flags)[task]) }
 
-  for task in tasks { flags[task] = flag }
+  for task in tasks { flags[task] = true }
 }
 
-// Names a remaining feature that lists this task, or else a needed task that comes after it.
-pub fn needed_by(project: Project, extents: [Extent], needed: [Bool], task: Size) -> Text? {
+// Names a remaining feature that lists this task, or else a task of one that comes after it. It's
+// none if no feature needs the task.
+pub fn needed_by(project: Project, extents: [Extent], task: Size) -> Text? {
   for at, feature in project.features {
     version = version_at(feature, extents[at]) else continue
     if version.tasks.has(task) { return version.name }
   }
 
+  is_serving = work_for_features(project, extents)
   for at, later in project.tasks {
-    if needed[at] and later.after.has(task) { return later.name }
+    if is_serving[at] and later.after.has(task) { return later.name }
   }
 
   none

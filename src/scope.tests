@@ -29,8 +29,19 @@ test "a dropped feature's task stays if a remaining one comes after it, however 
   expect needed_names(project, [:full, :dropped]) == "a"
 }
 
-test "work for the whole project is never dropped, and nor is what it comes after" {
+test "work for the whole project is never dropped, and keeps no feature's work" {
   tasks = [task("a", "Ana", 1), task("b", "Ana", 1), task("report", "Ana", 1, ["a"])]
   project = Project.new(two_weeks([feature("A", 1, ["a", "b"])], tasks))
-  expect needed_names(project, [:dropped]) == "a report"
+  expect needed_names(project, [:dropped]) == "report"
+}
+
+test "a task that no feature lists goes with the features that come after it" {
+  tasks = [
+    task("setup", "Ana", 1),
+    task("a", "Ana", 1, ["setup"]),
+    task("demo", "Ana", 1, ["setup"]),
+  ]
+  project = Project.new(two_weeks([feature("A", 1, ["a"])], tasks))
+  expect needed_names(project, [:full]) == "a demo setup"
+  expect needed_names(project, [:dropped]) == "demo"
 }

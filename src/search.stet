@@ -5,13 +5,14 @@
 // active schedules, which include a shortest one. It tries the orders nearest to the greedy one
 // first, so that it has a good answer if it has to stop early.
 import ./project { Task }
+import ./scope
 
 // When to settle for the best order so far. It counts looks at a task, and not time, so that the
 // same tasks always get the same order.
 const max_steps = 2_000_000
 
-// A needed task. `after` has positions among the jobs, and `tail` is the length of the longest
-// chain that has to follow this one.
+// A task to put in order. `after` has positions among the jobs, and `tail` is the length of the
+// longest chain that has to follow this one.
 data Job { task: Size, person: Size, days: Int, after: List<Size>, tail: Int = 0 }
 
 type Search {
@@ -30,9 +31,11 @@ type Search {
   has_skipped: Bool = false,
 }
 
-// Returns the needed tasks, each after those that it waits for. `tasks` has to be in such an order.
+// Returns the needed tasks and all that come before them, each after those that it waits for.
+// `tasks` has to be in such an order.
 pub fn best_order(tasks: [Task], people: Size, needed: [Bool]) -> List<Size> {
-  var search = Search.new(needed_jobs(tasks, needed), people), detours = 0
+  nobody = people
+  var search = Search.new(jobs_for(tasks, needed, nobody), people + 1), detours = 0
   loop {
     search.has_skipped = false
     search.explore(detours)
@@ -43,13 +46,22 @@ pub fn best_order(tasks: [Task], people: Size, needed: [Bool]) -> List<Size> {
   search.best_path.map(at => search.jobs[at].task)
 }
 
-fn needed_jobs(tasks: [Task], needed: [Bool]) -> List<Job> {
+// A task that isn't needed, but comes before one that is, still passes on the wait. So it's a job
+// of no days, for `nobody`. Those never hold each other up, since they're placed earliest first.
+fn jobs_for(tasks: [Task], needed: [Bool], nobody: Size) -> List<Job> {
+  is_job = scope.with_earlier_tasks(tasks, needed)
   var jobs = List<Job>(), positions = List<Size?>.filled(tasks.size, none)
   for at, task in tasks {
-    if not needed[at] { continue }
-    after = task.after.map(first => positions[first] else panic("what comes first is needed too"))
+    if not is_job[at] { continue }
+    after = task.after.map(first => positions[first] else panic("what comes first is a job too"))
     positions[at] = jobs.size
-    jobs.push(Job { task: at, person: task.person, days: task.days, after })
+    jobs.push(
+      if needed[at] {
+        Job { task: at, person: task.person, days: task.days, after }
+      } else {
+        Job { task: at, person: nobody, days: 0, after }
+      }
+    )
   }
 
   var tails = List.filled(jobs.size, 0)
@@ -148,6 +160,7 @@ fn Search.next_choices(self) -> List<(Size, Int)> {
   }
 
   soonest = ready.min_by(at => @end(at)) else panic("tasks never wait in a circle")
+  if @jobs[soonest].days == 0 { return [(soonest, @starts[soonest])] }
   ready
     .filter(at => @jobs[at].person == @jobs[soonest].person and @starts[at] < @end(soonest))
     .sorted_by(at => (@starts[at], -@jobs[at].tail))

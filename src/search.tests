@@ -45,15 +45,39 @@ test "someone waits a day, if that lets the longer chain go first" {
   expect length_found(tasks, 2) == 8
 }
 
-test "only needed tasks are ordered" {
+test "only needed tasks, and those that come before them, are ordered" {
   expect best_order([job(0, 1), job(0, 1), job(0, 1, [1])], 1, [false, true, true]) == [1, 2]
   expect best_order([job(0, 1)], 1, [false]) == []
+  expect best_order([job(0, 1), job(0, 1), job(0, 1, [1])], 1, [false, false, true]) == [1, 2]
 }
 
 test "no order of a small project is shorter" (seed: u64) {
   tasks = random_tasks(seed, Int(seed % 8), 3)
   var ends = List<Int?>.filled(tasks.size, none)
   expect length_found(tasks, 3) == shortest_by_force(tasks, edit ends)
+}
+
+// Returns just the needed tasks, each waiting directly for the needed ones that come before it.
+fn without_cut_tasks(tasks: [Task], needed: [Bool]) -> List<Task> {
+  var left = List<Task>(), stands_for = List<List<Size>>()
+  for at, task in tasks {
+    after = task.after.flat_map(first => stands_for[first])
+    stands_for.push(if needed[at] { [left.size] } else { after })
+    if needed[at] { left.push(Task { ..task, after }) }
+  }
+
+  left
+}
+
+test "no order is shorter when some tasks have been cut" (seed: u64) {
+  var rng = random.new(seed)
+  tasks = random_tasks(seed, 11, 3)
+  var needed = List.filled_by(tasks.size, at => at < 6)
+  rng.shuffle(edit needed)
+  left = without_cut_tasks(tasks, needed)
+  var ends = List<Int?>.filled(left.size, none)
+  found = schedule.place(tasks, 3, needed, best_order(tasks, 3, needed))
+  expect found.length == shortest_by_force(left, edit ends)
 }
 
 test "in a project of 30 tasks, leaving one out never makes it longer" {
