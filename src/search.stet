@@ -7,8 +7,8 @@
 import ./project { Task }
 import ./scope
 
-// When to settle for the best order so far. It counts looks at a task, and not time, so that the
-// same tasks always get the same order.
+// When to settle for the best order so far. It counts looks at a needed task, and not time, so that
+// the same tasks always get the same order.
 const max_steps = 2_000_000
 
 // A task to put in order. `after` has positions among the jobs, and `tail` is the length of the
@@ -17,6 +17,7 @@ data Job { task: Size, person: Size, days: Int, after: List<Size>, tail: Int = 0
 
 type Search {
   jobs: List<Job>,
+  empty_jobs: List<Size>,
   longest_tail_first: List<Size>,
 
   // The order that's being built. For a job that isn't placed, `starts` has its earliest start.
@@ -47,7 +48,7 @@ pub fn best_order(tasks: [Task], people: Size, needed: [Bool]) -> List<Size> {
 }
 
 // A task that isn't needed, but comes before one that is, still passes on the wait. So it's a job
-// of no days, for `nobody`. Those never hold each other up, since they're placed earliest first.
+// of no days, for `nobody`.
 fn jobs_for(tasks: [Task], needed: [Bool], nobody: Size) -> List<Job> {
   is_job = scope.with_earlier_tasks(tasks, needed)
   var jobs = List<Job>(), positions = List<Size?>.filled(tasks.size, none)
@@ -75,9 +76,12 @@ fn jobs_for(tasks: [Task], needed: [Bool], nobody: Size) -> List<Job> {
 
 fn Search.new(take jobs: List<Job>, people: Size) -> Search {
   count = jobs.size
-  longest_tail_first = List.filled_by(count, at => Size(at)).sorted_by(at => -jobs[at].tail)
+  positions = List.filled_by(count, at => Size(at))
+  empty_jobs = positions.filter(at => jobs[at].days == 0)
+  longest_tail_first = positions.sorted_by(at => -jobs[at].tail)
   Search {
     jobs,
+    empty_jobs,
     longest_tail_first,
     is_placed: List.filled(count, false),
     starts: List.filled(count, 0),
@@ -94,8 +98,9 @@ fn Search.could_improve(self, length: Int) -> Bool {
 
 // Tries the ways to finish `path` that pass over the most promising job at most `detours` times.
 fn Search.explore(edit self, detours: Int) {
-  @steps += @jobs.size
+  @steps += @jobs.size - @empty_jobs.size
   @update_starts()
+  @place_empty_jobs()
   bound = @lower_bound()
   if not @could_improve(bound) { return }
   if @path.size == @jobs.size {
@@ -104,6 +109,7 @@ fn Search.explore(edit self, detours: Int) {
     return
   }
 
+  depth = @path.size
   for rank, (at, start) in @next_choices() {
     if @is_out_of_steps() or not @could_improve(bound) { return }
     if rank > 0 and detours == 0 {
@@ -117,8 +123,8 @@ fn Search.explore(edit self, detours: Int) {
     @is_placed[at] = true
     @path.push(at)
     @explore(if rank == 0 { detours } else { detours - 1 })
-    _ = @path.pop()
-    @is_placed[at] = false
+    for undone in @path[depth..] { @is_placed[undone] = false }
+    @path.truncate(depth)
     @free_from[person] = was_free_from
   }
 }
@@ -131,6 +137,17 @@ fn Search.update_starts(edit self) {
     var start = @free_from[@jobs[at].person]
     for first in @jobs[at].after { start = max(start, @end(first)) }
     @starts[at] = start
+  }
+}
+
+// A job of no days is in nobody's way, so there's nothing to choose, and it's placed once it's
+// ready.
+fn Search.place_empty_jobs(edit self) {
+  for at in @empty_jobs {
+    if not @is_placed[at] and @jobs[at].after.all(first => @is_placed[first]) {
+      @is_placed[at] = true
+      @path.push(at)
+    }
   }
 }
 
@@ -160,7 +177,6 @@ fn Search.next_choices(self) -> List<(Size, Int)> {
   }
 
   soonest = ready.min_by(at => @end(at)) else panic("tasks never wait in a circle")
-  if @jobs[soonest].days == 0 { return [(soonest, @starts[soonest])] }
   ready
     .filter(at => @jobs[at].person == @jobs[soonest].person and @starts[at] < @end(soonest))
     .sorted_by(at => (@starts[at], -@jobs[at].tail))

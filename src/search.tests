@@ -80,6 +80,18 @@ test "no order is shorter when some tasks have been cut" (seed: u64) {
   expect found.length == shortest_by_force(left, edit ends)
 }
 
+// These projects are hard enough that the search needs all of its steps, or most of them.
+test "cut tasks that a demo comes after don't make the search settle for less" {
+  seed = each(369, 575, 596, 666, 1276)
+  count = 15 + seed % 86
+  var rng = random.new(u64(seed)), tasks = random_tasks(u64(seed), count, 4)
+  listed = List.filled_by(count, _ => rng.below(10) < 1 + seed % 7)
+  needed = scope.with_earlier_tasks(tasks, listed) + [true]
+  tasks.push(job(0, 2, List.filled_by(count, at => Size(at))))
+  found = schedule.place(tasks, 4, needed, best_order(tasks, 4, needed))
+  expect found.length == length_found(without_cut_tasks(tasks, needed), 4)
+}
+
 test "in a project of 30 tasks, leaving one out never makes it longer" {
   tasks = random_tasks(u64(each(0..40)), 30, 4)
   expect length_found(tasks[..29], 4) <= length_found(tasks, 4)
