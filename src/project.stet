@@ -27,7 +27,7 @@ pub spec fn leads_to(tasks: [Task], first: Int, last: Int) -> Bool {
   decreases tasks.size - first
 
   first == last or any next in 0..tasks.size {
-    next > first and tasks[next].after.has(first) and leads_to(tasks, next, last)
+    0 <= first < next and tasks[next].after.has(first) and leads_to(tasks, next, last)
   }
 }
 

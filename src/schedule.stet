@@ -66,6 +66,8 @@ pub fn place(tasks: [Task], people: Size, needed: [Bool], order: [Size]) -> Sche
       }
     }
 
+    invariant waits_are_passed_on(tasks, spans, ends)
+
     if ends[at] is not none { panic("the order has each task once") }
     task = tasks[at]
     ready = last_end(ends, task.after)
@@ -83,7 +85,34 @@ pub fn place(tasks: [Task], people: Size, needed: [Bool], order: [Size]) -> Sche
   }
 
   if spans.map(span => span is not none) != needed { panic("the order has every needed task") }
+  proof waits_reach_back(tasks, spans, ends, 0)
   Schedule { spans, length }
+}
+
+// Each task that has an end, scheduled or not, follows those that come directly before it.
+spec fn waits_are_passed_on(tasks: [Task], spans: [Span?], ends: [Size?]) -> Bool {
+  spans.size == tasks.size and ends.size == tasks.size and every at in 0..tasks.size {
+    (if spans[at] is some(span) { ends[at] == span.end and span.start <= span.end })
+      and if ends[at] is some(end) {
+        every first in tasks[at].after {
+          first < ends.size and ends[first] is some(done) and done <= (spans[at]?.start else end)
+        }
+      }
+  }
+}
+
+proof fn waits_reach_back(tasks: [Task], spans: [Span?], ends: [Size?], from: Int) {
+  require waits_are_passed_on(tasks, spans, ends), 0 <= from <= tasks.size
+  decreases tasks.size - from
+  claim every first in from..tasks.size {
+    every last in 0..tasks.size {
+      if first != last and leads_to(tasks, first, last) and spans[last] is some(span) {
+        ends[first] is some(done) and done <= span.start
+      }
+    }
+  }
+
+  if from < tasks.size { waits_reach_back(tasks, spans, ends, from + 1) }
 }
 
 fn last_end(ends: [Size?], tasks: [Size]) -> Size {

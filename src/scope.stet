@@ -64,11 +64,18 @@ fn feature_work(project: Project) -> List<Bool> {
   claim every task in 0..result.size { result[task] == is_feature_work(project, task) }
 
   var listed = List.filled(project.tasks.size, false)
-  for feature in project.features {
+  for at, feature in project.features {
+    invariant every task in 0..listed.size {
+      listed[task] == any seen in 0..at {
+        lists(project.features[seen], :full, task) or lists(project.features[seen], :simpler, task)
+      }
+    }
+
     mark(edit listed, feature.full.tasks)
     if feature.simpler is some(simpler) { mark(edit listed, simpler.tasks) }
   }
 
+  prove every task in 0..listed.size { listed[task] == is_ever_listed(project, task) }
   with_earlier_tasks(project.tasks, listed)
 }
 
@@ -94,15 +101,47 @@ fn work_for_features(project: Project, extents: [Extent]) -> List<Bool> {
 // as a project's are.
 pub fn with_earlier_tasks(tasks: [Task], chosen: [Bool]) -> List<Bool> {
   require chosen.size == tasks.size
+  require every at, task in tasks { task.after.all(first => first < at) }
   claim result.size == tasks.size
+  claim every task in 0..tasks.size {
+    result[task] == any last in 0..tasks.size { chosen[last] and leads_to(tasks, task, last) }
+  }
 
   // Going backward, all that come after a task have been seen by the time that it's reached.
   var flags = copy chosen
   for at, task in reverse tasks {
+    invariant every other in 0..tasks.size {
+      flags[other]
+        == (chosen[other]
+          or any later in at..tasks.size { flags[later] and tasks[later].after.has(other) })
+    }
+
     if flags[at] { mark(edit flags, task.after) }
   }
 
+  proof flags_reach_back(tasks, chosen, flags, 0)
   flags
+}
+
+// If each flag follows from those of the tasks just after it, the flags go all the way back.
+proof fn flags_reach_back(tasks: [Task], chosen: [Bool], flags: [Bool], from: Int) {
+  require chosen.size == tasks.size, flags.size == tasks.size, 0 <= from <= tasks.size
+  require every at, task in tasks { task.after.all(first => first < at) }
+  require every task in 0..tasks.size {
+    flags[task]
+      == (chosen[task]
+        or any later in 0..tasks.size { flags[later] and tasks[later].after.has(task) })
+  }
+
+  decreases tasks.size - from
+  claim every task in from..tasks.size {
+    flags[task] == any last in 0..tasks.size { chosen[last] and leads_to(tasks, task, last) }
+  }
+
+  if from < tasks.size {
+    flags_reach_back(tasks, chosen, flags, from + 1)
+    prove leads_to(tasks, from, from)
+  }
 }
 
 fn mark(edit flags: [Bool], tasks: [Size]) {
