@@ -66,6 +66,7 @@ pub fn place(tasks: [Task], people: Size, needed: [Bool], order: [Size]) -> Sche
       }
     }
 
+    // The loop only looks one task back. `waits_reach_back` shows that that's enough.
     invariant waits_are_passed_on(tasks, spans, ends)
 
     if ends[at] is not none { panic("the order has each task once") }

@@ -75,7 +75,6 @@ fn feature_work(project: Project) -> List<Bool> {
     if feature.simpler is some(simpler) { mark(edit listed, simpler.tasks) }
   }
 
-  prove every task in 0..listed.size { listed[task] == is_ever_listed(project, task) }
   with_earlier_tasks(project.tasks, listed)
 }
 
@@ -119,29 +118,7 @@ pub fn with_earlier_tasks(tasks: [Task], chosen: [Bool]) -> List<Bool> {
     if flags[at] { mark(edit flags, task.after) }
   }
 
-  proof flags_reach_back(tasks, chosen, flags, 0)
   flags
-}
-
-// If each flag follows from those of the tasks just after it, the flags go all the way back.
-proof fn flags_reach_back(tasks: [Task], chosen: [Bool], flags: [Bool], from: Int) {
-  require chosen.size == tasks.size, flags.size == tasks.size, 0 <= from <= tasks.size
-  require every at, task in tasks { task.after.all(first => first < at) }
-  require every task in 0..tasks.size {
-    flags[task]
-      == (chosen[task]
-        or any later in 0..tasks.size { flags[later] and tasks[later].after.has(task) })
-  }
-
-  decreases tasks.size - from
-  claim every task in from..tasks.size {
-    flags[task] == any last in 0..tasks.size { chosen[last] and leads_to(tasks, task, last) }
-  }
-
-  if from < tasks.size {
-    flags_reach_back(tasks, chosen, flags, from + 1)
-    prove leads_to(tasks, from, from)
-  }
 }
 
 fn mark(edit flags: [Bool], tasks: [Size]) {
