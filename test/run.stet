@@ -44,12 +44,18 @@ fn play(project: [u8], steps: [(Str, Str)]) {
   if not exec.wait_for_end(child) is :exited(0) { panic("it didn't end cleanly") }
 }
 
-// One person has 500 days of tasks, in 100 features of five each.
-fn large_project() -> Text {
-  tasks = List.filled_by(500, at => {
+// One person has 500 days of tasks, in 100 features of five each. Another may give a demo after
+// all of them.
+fn large_project(has_demo: Bool) -> Text {
+  var tasks = List.filled_by(500, at => {
     after = if at % 5 == 0 { "" } else { "\"t{at - 1}\"" }
     "\{\"name\": \"t{at}\", \"person\": \"Ana\", \"days\": 1, \"after\": [{after}]}"
   })
+
+  if has_demo {
+    after = List.filled_by(500, at => "\"t{at}\"").join(",")
+    tasks.push("\{\"name\": \"Demo\", \"person\": \"Ben\", \"days\": 1, \"after\": [{after}]}")
+  }
 
   features = List.filled_by(100, at => {
     "\{\"name\": \"f{at}\", \"value\": {100 - at}, \"tasks\": [\"t{at * 5 + 4}\"]}"
@@ -63,9 +69,15 @@ fn main() {
   play(example, [("20 working days late", "dddddddw"), ("its cuts are in plan.txt", "q")])
   if not io.read_text("plan.txt").contains("Dropped") { panic("the plan lists no cuts") }
 
-  play(large_project().bytes, [
+  play(large_project(has_demo: false).bytes, [
     ("Cut f99?", "d"),
     ("Cut f98?", "2"),
     ("465 working days late", "q"),
+  ])
+
+  play(large_project(has_demo: true).bytes, [
+    ("Cut f99?", "d"),
+    ("Cut f98?", "2"),
+    ("466 working days late", "q"),
   ])
 }
