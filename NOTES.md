@@ -5,7 +5,7 @@ None.
 
 ## What must always hold
 1. A task is dropped only when no remaining feature needs it, and a feature's work that no remaining feature needs is never scheduled.
-2. The saving that I'm shown is the change in the finish date that I get, even when that's zero.
+2. The saving that I'm shown is the change in the finish date that I get, even when that's zero. A drop never adds days.
 3. Nobody is scheduled for two tasks at once.
 4. No task starts before the remaining tasks that come before it are done, even when those between them were cut.
 5. The feature that I'm offered is the one whose removal saves the most time for its value.
@@ -20,7 +20,8 @@ None.
 - Work begins on the start date, which doesn't move by itself as days pass. Work on the day of the deadline is in time.
 - People whose names differ only in case or surrounding spaces are one person. Two tasks, or two features, can't have such names.
 - The queue ranks by what dropping a feature saves, and not by its simpler version. A tie goes to the feature that removes more days of work for its value, and then to the one listed first.
-- A cut that saves nothing is still offered, since two such cuts together may save time. One that would make the plan longer says how many days it adds.
+- A cut that saves nothing is still offered, since two such cuts together may save time. A simpler version that would make the plan longer says how many days it adds.
+- After a cut that brings in no new task, the remaining tasks stay in the order that they had if that's shorter than what a fresh search finds. So on a project that's too hard for the search to settle, the same cuts made in another order may give another finish. The same decisions in the same order always give the same one.
 - A kept or simplified feature isn't offered again until the queue is empty and the user reconsiders. A simplified one can then be dropped, and is ranked by its simpler version's value.
 - Opening a project or editing its listing keeps the decisions, and works out again what each saved. Removing a feature, or its simpler version, removes the decisions that needed it, and leaves its tasks listed.
 - A task can't be removed while a feature or a task refers to it. Undo takes back decisions, and not edits.

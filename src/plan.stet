@@ -29,16 +29,25 @@ pub type Plan {
   claim every at, extent in @extents {
     if extent is :simpler { @project.features[at].simpler is not none }
   }
-  // The schedule is never out of date.
-  claim @schedule == schedule_for(@project, @extents)
+  // The schedule is never out of date, and never longer than what a fresh search finds.
+  claim is_current(@project, @extents, @schedule)
+  claim @schedule.length <= schedule_for(@project, @extents).length
   // It has just the tasks that are needed, in a workable order, with nobody on two at once.
   claim schedule.is_sound(@project.tasks, scope.needed_tasks(@project, @extents), @schedule)
   // The cuts account for all of the time that has been saved.
   claim @history.sum(step => step.saving) == @uncut_length - @schedule.length
 
-// This depends only on what's left of the features, and not on the order of the cuts.
+// It's what comes of placing the tasks that are needed now, in its own order.
+spec fn is_current(project: Project, extents: [Extent], days: Schedule) -> Bool {
+  needed = scope.needed_tasks(project, extents)
+  schedule.place(project.tasks, project.people.size, needed, days.order) returns _
+    and schedule.place(project.tasks, project.people.size, needed, days.order) == days
+}
+
+// The best schedule that a fresh search finds. It depends only on what's left of the features.
 pub fn schedule_for(project: Project, extents: [Extent]) -> Schedule {
   claim schedule.is_sound(project.tasks, scope.needed_tasks(project, extents), result)
+  claim is_current(project, extents, result)
 
   needed = scope.needed_tasks(project, extents)
   order = search.best_order(project.tasks, project.people.size, needed)
@@ -103,10 +112,38 @@ pub fn Plan.extents_after(self, feature: Size, choice: Choice) -> List<Extent> {
   extents
 }
 
+// A search that runs out of steps may do worse with fewer tasks than it did with more. So unless
+// the choice brings in new work, the present order is tried too, and used if it's shorter.
+fn Plan.schedule_after(self, feature: Size, choice: Choice) -> Schedule {
+  claim if choice is :drop { result.length <= @schedule.length }
+
+  if choice is :keep { return @schedule }
+  extents = @extents_after(feature, choice)
+  searched = schedule_for(@project, extents)
+  needed = scope.needed_tasks(@project, extents)
+  for at, is_needed in needed {
+    if is_needed and @schedule.spans[at] is none { return searched }
+  }
+
+  thinned = schedule.place(@project.tasks, @project.people.size, needed, @schedule.order)
+  proof schedule.fewer_tasks_take_no_longer(
+    @project.tasks,
+    @project.people.size,
+    needed,
+    scope.needed_tasks(@project, @extents),
+    @schedule.order,
+  )
+  if thinned.length < searched.length { thinned } else { searched }
+}
+
 // The working days by which this choice would bring the finish forward. It may be zero, or negative
 // if a simpler version turns out to take longer.
 pub fn Plan.saving(self, feature: Size, choice: Choice) -> Int {
-  @schedule.length - schedule_for(@project, @extents_after(feature, choice)).length
+  // A drop never adds days.
+  claim if choice is :drop { result >= 0 }
+  claim if choice is :keep { result == 0 }
+
+  @schedule.length - @schedule_after(feature, choice).length
 }
 
 pub fn Plan.choose(edit self, feature: Size, choice: Choice) {
@@ -116,7 +153,7 @@ pub fn Plan.choose(edit self, feature: Size, choice: Choice) {
   claim identical(@project, old @project)
 
   extents = @extents_after(feature, choice)
-  recomputed = schedule_for(@project, extents)
+  recomputed = @schedule_after(feature, choice)
   decision = Decision.choose(@project.features[feature].full.name, choice)
   @history.push(Step { decision, saving: @schedule.length - recomputed.length })
   @extents = extents

@@ -51,3 +51,20 @@ test "a decision that can't be made is refused" {
     :choose("Chat", each(Choice.all)),
   ]) fails ImpossibleChoice { feature: "Chat" }
 }
+
+test "a drop adds no days, even when a fresh search would settle for a longer schedule" {
+  (seed, feature) = each((1, 1), (6, 9), (51, 1))
+  var plan = Plan.new(Project.new(samples.relay(u64(seed))), [])
+  searched = schedule_for(plan.project, plan.extents_after(feature, :drop))
+  expect searched.length > plan.schedule.length
+
+  shown = plan.saving(feature, :drop)
+  expect shown >= 0
+  plan.choose(feature, :drop)
+  expect plan.schedule.length == plan.uncut_length - shown
+
+  // Neither keeping a feature nor opening the project again brings the longer schedule back.
+  dropped = copy plan.schedule
+  plan.choose(0, :keep)
+  expect plan.schedule == dropped and Plan.new(plan.project, plan.decisions()).schedule == dropped
+}

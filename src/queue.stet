@@ -44,6 +44,8 @@ spec fn first_is_best(offers: [Offer]) -> Bool {
 // The first offer is the one to decide on now.
 pub type Queue { pub readonly plan: Plan, pub readonly offers: List<Offer> }
   claim every offer in @offers { is_truthful(@plan, offer) }
+  // A drop is never shown to add days.
+  claim every offer in @offers { offer.drop_saving >= 0 }
   // No other offer saves more time for its value than the first.
   claim first_is_best(@offers)
   // While the plan is late, every feature that hasn't been decided on is in the queue.

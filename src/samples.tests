@@ -1,4 +1,5 @@
 // Projects for the other tests to use.
+import random
 import time { Date }
 import ./listing { Days, Feature, Listing, Task, Value, Version }
 
@@ -50,4 +51,22 @@ pub fn closing_demo() -> Listing {
       task("Demo", "Ben", 1, ["Chat"]),
     ],
   }
+}
+
+// Each of ten features passes through the hands of the same ten people, in an order of its own.
+// That's more than the search can settle in the steps that it has.
+pub fn relay(seed: u64) -> Listing {
+  var rng = random.new(seed), listed = two_weeks([], [])
+  for chain in 0..10 {
+    var team = List.filled_by(10, at => "p{at}")
+    rng.shuffle(edit team)
+    for at, person in team {
+      after: List<Text> = if at == 0 { [] } else { ["t{chain}.{at - 1}"] }
+      listed.tasks.push(task("t{chain}.{at}", person, 1 + rng.below(9), after))
+    }
+
+    listed.features.push(feature("f{chain}", 1, ["t{chain}.9"]))
+  }
+
+  listed
 }

@@ -4,8 +4,9 @@ import ./project { Task, leads_to }
 // Working days, counted from 0. `end` is the first day after the task.
 pub data Span { start: Size, end: Size }
 
-// `spans` has an item for each task, which is none if the task isn't needed.
-pub data Schedule { spans: List<Span?>, length: Size }
+// `spans` has an item for each task, which is none if the task isn't needed. `order` is the one
+// that the tasks were placed in.
+pub data Schedule { spans: List<Span?>, length: Size, order: List<Size> }
 
 spec fn nobody_is_double_booked(tasks: [Task], spans: [Span?]) -> Bool {
   every one in 0..tasks.size {
@@ -53,6 +54,7 @@ pub spec fn is_sound(tasks: [Task], needed: [Bool], schedule: Schedule) -> Bool 
 // to have each needed task once, after those that it waits for, whether or not they're needed.
 pub fn place(tasks: [Task], people: Size, needed: [Bool], order: [Size]) -> Schedule {
   claim is_sound(tasks, needed, result)
+  claim result.order == order
 
   var spans = List<Span?>.filled(tasks.size, none)
 
@@ -87,7 +89,49 @@ pub fn place(tasks: [Task], people: Size, needed: [Bool], order: [Size]) -> Sche
 
   if spans.map(span => span is not none) != needed { panic("the order has every needed task") }
   proof waits_reach_back(tasks, spans, ends, 0)
-  Schedule { spans, length }
+  Schedule { spans, length, order }
+}
+
+// Taking tasks out of an order never makes it longer.
+pub proof fn fewer_tasks_take_no_longer(
+  tasks: [Task],
+  people: Size,
+  fewer: [Bool],
+  more: [Bool],
+  order: [Size],
+) {
+  require fewer.size == more.size, every at in 0..fewer.size { more[at] or not fewer[at] }
+  claim if place(tasks, people, fewer, order) returns thinned
+      and place(tasks, people, more, order) returns whole {
+    thinned.length <= whole.length
+  }
+
+  // The two runs of the loop are compared pass by pass.
+  prove every n in 0..=order.size {
+    if place.given(tasks, people, fewer, order).reaches(n)
+        and place.given(tasks, people, more, order).reaches(n) {
+      place.given(tasks, people, fewer, order).after(n).length
+          <= place.given(tasks, people, more, order).after(n).length
+        and ends_no_later(
+          place.given(tasks, people, fewer, order).after(n).ends,
+          place.given(tasks, people, more, order).after(n).ends,
+        )
+        and is_free_no_later(
+          place.given(tasks, people, fewer, order).after(n).free_from,
+          place.given(tasks, people, more, order).after(n).free_from,
+        )
+    }
+  }
+}
+
+spec fn ends_no_later(ends: [Size?], others: [Size?]) -> Bool {
+  ends.size == others.size and every at in 0..ends.size {
+    if ends[at] is some(end) { others[at] is some(other) and end <= other }
+  }
+}
+
+spec fn is_free_no_later(days: [Size], others: [Size]) -> Bool {
+  days.size == others.size and every at in 0..days.size { days[at] <= others[at] }
 }
 
 // Each task that has an end, scheduled or not, follows those that come directly before it.
@@ -120,6 +164,8 @@ fn last_end(ends: [Size?], tasks: [Size]) -> Size {
   claim every task in tasks {
     task < ends.size and ends[task] is some(end) and end <= result
   }
+
+  claim result == 0 or any task in tasks { ends[task] == result }
 
   var last: Size = 0
   for task in tasks {
