@@ -30,24 +30,21 @@ pub type Plan {
     if extent is :simpler { @project.features[at].simpler is not none }
   }
   // The schedule is never out of date, and never longer than what a fresh search finds.
-  claim is_current(@project, @extents, @schedule)
+  claim schedule.follows_its_order(
+    @project.tasks,
+    scope.needed_tasks(@project, @extents),
+    @schedule,
+  )
   claim @schedule.length <= schedule_for(@project, @extents).length
   // It has just the tasks that are needed, in a workable order, with nobody on two at once.
   claim schedule.is_sound(@project.tasks, scope.needed_tasks(@project, @extents), @schedule)
   // The cuts account for all of the time that has been saved.
   claim @history.sum(step => step.saving) == @uncut_length - @schedule.length
 
-// It's what comes of placing the tasks that are needed now, in its own order.
-spec fn is_current(project: Project, extents: [Extent], days: Schedule) -> Bool {
-  needed = scope.needed_tasks(project, extents)
-  schedule.place(project.tasks, project.people.size, needed, days.order) returns _
-    and schedule.place(project.tasks, project.people.size, needed, days.order) == days
-}
-
 // The best schedule that a fresh search finds. It depends only on what's left of the features.
 pub fn schedule_for(project: Project, extents: [Extent]) -> Schedule {
   claim schedule.is_sound(project.tasks, scope.needed_tasks(project, extents), result)
-  claim is_current(project, extents, result)
+  claim schedule.follows_its_order(project.tasks, scope.needed_tasks(project, extents), result)
 
   needed = scope.needed_tasks(project, extents)
   order = search.best_order(project.tasks, project.people.size, needed)
@@ -126,13 +123,8 @@ fn Plan.schedule_after(self, feature: Size, choice: Choice) -> Schedule {
   }
 
   thinned = schedule.place(@project.tasks, @project.people.size, needed, @schedule.order)
-  proof schedule.fewer_tasks_take_no_longer(
-    @project.tasks,
-    @project.people.size,
-    needed,
-    scope.needed_tasks(@project, @extents),
-    @schedule.order,
-  )
+  spec was_needed = scope.needed_tasks(@project, @extents)
+  proof schedule.fewer_tasks_take_no_longer(@project.tasks, needed, thinned, was_needed, @schedule)
   if thinned.length < searched.length { thinned } else { searched }
 }
 

@@ -50,30 +50,60 @@ pub spec fn is_sound(tasks: [Task], needed: [Bool], schedule: Schedule) -> Bool 
     and is_last_end(schedule.spans, schedule.length)
 }
 
-// Starts each task as soon as its person is free and all that must come first is done. `order` has
-// to have each needed task once, after those that it waits for, whether or not they're needed.
+// `order` has each needed task, and no task twice. Each is after those that it waits for, whether
+// or not they're needed.
+pub spec fn is_workable(tasks: [Task], needed: [Bool], order: [Size]) -> Bool {
+  needed.size == tasks.size
+    and (every at in 0..tasks.size { order.has(at) or not needed[at] })
+    and every turn in 0..order.size {
+      order[turn] < tasks.size
+        and (every earlier in 0..turn { order[earlier] != order[turn] })
+        and every first in tasks[order[turn]].after {
+          any earlier in 0..turn { order[earlier] == first }
+        }
+    }
+}
+
+// Starts each task as soon as its person is free and all that must come first is done.
 pub fn place(tasks: [Task], people: Size, needed: [Bool], order: [Size]) -> Schedule {
+  proved require is_workable(tasks, needed, order)
   claim is_sound(tasks, needed, result)
-  claim result.order == order
+  claim result.order == order and follows_its_order(tasks, needed, result)
 
   var spans = List<Span?>.filled(tasks.size, none)
 
   // A task that isn't needed takes no time, so it ends as soon as those before it have.
   var ends = List<Size?>.filled(tasks.size, none)
   var free_from = List.filled(people, Size(0)), length: Size = 0
-  for at in order {
+  for turn, at in order {
+    invariant every other in 0..tasks.size {
+      (ends[other] is not none) == any earlier in 0..turn { order[earlier] == other }
+    }
+
+    invariant every other in 0..tasks.size {
+      (spans[other] is not none) == (needed[other] and ends[other] is not none)
+    }
+
     invariant every placed in 0..tasks.size {
       if spans[placed] is some(span) {
         tasks[placed].person < free_from.size and span.end <= free_from[tasks[placed].person]
       }
     }
 
+    spec so_far = progress(tasks, needed, order, turn)
+
+    invariant length == so_far.length
+    invariant every other in 0..tasks.size { (ends[other] else 0) == day_of(so_far.ends, other) }
+    invariant every person in 0..free_from.size {
+      free_from[person] == day_of(so_far.free_from, person)
+    }
+
     // The loop only looks one task back. `waits_reach_back` shows that that's enough.
     invariant waits_are_passed_on(tasks, spans, ends)
 
-    if ends[at] is not none { panic("the order has each task once") }
     task = tasks[at]
     ready = last_end(ends, task.after)
+    prove ready == last_day(so_far.ends, task.after)
     if not needed[at] {
       ends[at] = ready
       continue
@@ -87,51 +117,89 @@ pub fn place(tasks: [Task], people: Size, needed: [Bool], order: [Size]) -> Sche
     length = max(length, end)
   }
 
-  if spans.map(span => span is not none) != needed { panic("the order has every needed task") }
   proof waits_reach_back(tasks, spans, ends, 0)
   Schedule { spans, length, order }
+}
+
+spec data Day { number: Int }
+
+// The day on which each task ends and each person is free, where 0 stands for none yet.
+spec data Progress { ends: SpecMap<Int, Day>, free_from: SpecMap<Int, Day>, length: Int }
+
+spec fn day_of(days: SpecMap<Int, Day>, key: Int) -> Int { days.get(key)?.number else 0 }
+
+spec fn last_day(days: SpecMap<Int, Day>, keys: [Size]) -> Int {
+  claim result >= 0 and every key in keys { day_of(days, key) <= result }
+  claim result == 0 or any key in keys { day_of(days, key) == result }
+
+  key = keys.last() else return 0
+  max(last_day(days, keys[..keys.size - 1]), day_of(days, key))
+}
+
+// Where things stand once the first `turns` tasks of an order have been placed.
+spec fn progress(tasks: [Task], needed: [Bool], order: [Size], turns: Int) -> Progress {
+  require needed.size == tasks.size, 0 <= turns <= order.size, every at in order { at < tasks.size }
+  decreases turns
+
+  if turns == 0 {
+    return Progress { ends: SpecMap(), free_from: SpecMap(), length: 0 }
+  }
+
+  before = progress(tasks, needed, order, turns - 1)
+  at = order[turns - 1]
+  ready = last_day(before.ends, tasks[at].after)
+  if not needed[at] {
+    return Progress { ..before, ends: before.ends.with_entry(at, Day { number: ready }) }
+  }
+
+  end = max(day_of(before.free_from, tasks[at].person), ready) + tasks[at].days
+  Progress {
+    ends: before.ends.with_entry(at, Day { number: end }),
+    free_from: before.free_from.with_entry(tasks[at].person, Day { number: end }),
+    length: max(before.length, end),
+  }
+}
+
+// The schedule's order is workable, and its length is what that order takes with no idling.
+pub spec fn follows_its_order(tasks: [Task], needed: [Bool], schedule: Schedule) -> Bool {
+  is_workable(tasks, needed, schedule.order)
+    and schedule.length == progress(tasks, needed, schedule.order, schedule.order.size).length
 }
 
 // Taking tasks out of an order never makes it longer.
 pub proof fn fewer_tasks_take_no_longer(
   tasks: [Task],
-  people: Size,
   fewer: [Bool],
+  thinned: Schedule,
   more: [Bool],
-  order: [Size],
+  whole: Schedule,
 ) {
-  require fewer.size == more.size, every at in 0..fewer.size { more[at] or not fewer[at] }
-  claim if place(tasks, people, fewer, order) returns thinned
-      and place(tasks, people, more, order) returns whole {
-    thinned.length <= whole.length
-  }
+  require follows_its_order(tasks, fewer, thinned), follows_its_order(tasks, more, whole)
+  require thinned.order == whole.order, every at in 0..tasks.size { more[at] or not fewer[at] }
+  claim thinned.length <= whole.length
 
-  // The two runs of the loop are compared pass by pass.
-  prove every n in 0..=order.size {
-    if place.given(tasks, people, fewer, order).reaches(n)
-        and place.given(tasks, people, more, order).reaches(n) {
-      place.given(tasks, people, fewer, order).after(n).length
-          <= place.given(tasks, people, more, order).after(n).length
-        and ends_no_later(
-          place.given(tasks, people, fewer, order).after(n).ends,
-          place.given(tasks, people, more, order).after(n).ends,
-        )
-        and is_free_no_later(
-          place.given(tasks, people, fewer, order).after(n).free_from,
-          place.given(tasks, people, more, order).after(n).free_from,
-        )
-    }
+  keeps_ahead(tasks, fewer, more, whole.order, whole.order.size)
+}
+
+spec fn is_no_later(one: Progress, other: Progress) -> Bool {
+  one.length <= other.length and every key: Size {
+    day_of(one.ends, key) <= day_of(other.ends, key)
+      and day_of(one.free_from, key) <= day_of(other.free_from, key)
   }
 }
 
-spec fn ends_no_later(ends: [Size?], others: [Size?]) -> Bool {
-  ends.size == others.size and every at in 0..ends.size {
-    if ends[at] is some(end) { others[at] is some(other) and end <= other }
-  }
-}
+proof fn keeps_ahead(tasks: [Task], fewer: [Bool], more: [Bool], order: [Size], turns: Int) {
+  require fewer.size == tasks.size, more.size == tasks.size, 0 <= turns <= order.size
+  require every at in order { at < tasks.size and (more[at] or not fewer[at]) }
+  decreases turns
+  claim is_no_later(progress(tasks, fewer, order, turns), progress(tasks, more, order, turns))
 
-spec fn is_free_no_later(days: [Size], others: [Size]) -> Bool {
-  days.size == others.size and every at in 0..days.size { days[at] <= others[at] }
+  if turns > 0 {
+    keeps_ahead(tasks, fewer, more, order, turns - 1)
+    after = tasks[order[turns - 1]].after
+    prove last_day(progress(tasks, fewer, order, turns - 1).ends, after)
+      <= last_day(progress(tasks, more, order, turns - 1).ends, after)
+  }
 }
 
 // Each task that has an end, scheduled or not, follows those that come directly before it.
@@ -161,6 +229,8 @@ proof fn waits_reach_back(tasks: [Task], spans: [Span?], ends: [Size?], from: In
 }
 
 fn last_end(ends: [Size?], tasks: [Size]) -> Size {
+  proved require every task in tasks { task < ends.size and ends[task] is not none }
+  claim never panics
   claim every task in tasks {
     task < ends.size and ends[task] is some(end) and end <= result
   }

@@ -5,6 +5,7 @@
 // active schedules, which include a shortest one. It tries the orders nearest to the greedy one
 // first, so that it has a good answer if it has to stop early.
 import ./project { Task }
+import ./schedule
 import ./scope
 
 // When to settle for the best order so far. It counts looks at a needed task, and not time, so that
@@ -13,7 +14,29 @@ const max_steps = 2_000_000
 
 // A task to put in order. `after` has positions among the jobs, and `tail` is the length of the
 // longest chain that has to follow this one.
-data Job { task: Size, person: Size, days: Int, after: List<Size>, tail: Int = 0 }
+data Job { task: Size, person: Size, days: Size, after: List<Size>, tail: Int = 0 }
+
+// Each job waits only for earlier ones.
+spec fn is_sorted(jobs: [Job]) -> Bool {
+  every at in 0..jobs.size {
+    every first in jobs[at].after { first < at }
+  }
+}
+
+// `path` has no job twice, and has each after those that it waits for.
+spec fn is_in_order(jobs: [Job], path: [Size]) -> Bool {
+  every turn in 0..path.size {
+    path[turn] < jobs.size
+      and (every earlier in 0..turn { path[earlier] != path[turn] })
+      and every first in jobs[path[turn]].after {
+        any earlier in 0..turn { path[earlier] == first }
+      }
+  }
+}
+
+spec fn is_ready(jobs: [Job], is_placed: [Bool], at: Int) -> Bool {
+  0 <= at < jobs.size and not is_placed[at] and every first in jobs[at].after { is_placed[first] }
+}
 
 type Search {
   jobs: List<Job>,
@@ -31,13 +54,30 @@ type Search {
   steps: Int = 0,
   has_skipped: Bool = false,
 }
+  claim is_sorted(@jobs) and @is_placed.size == @jobs.size
+  claim every at in @empty_jobs { at < @jobs.size }
+  claim every at in 0..@jobs.size { @jobs[at].days > 0 or @empty_jobs.has(at) }
+  claim every j in 0..@empty_jobs.size {
+    every i in 0..j { @empty_jobs[i] < @empty_jobs[j] }
+  }
+  claim is_in_order(@jobs, @path)
+  claim every at in 0..@jobs.size { @is_placed[at] == @path.has(at) }
+  // Only an order of all the jobs counts as the best.
+  claim if @best_length is not none {
+    is_in_order(@jobs, @best_path) and every at in 0..@jobs.size { @best_path.has(at) }
+  }
 
 // Returns the needed tasks and all that come before them, each after those that it waits for.
 // `tasks` has to be in such an order.
 pub fn best_order(tasks: [Task], people: Size, needed: [Bool]) -> List<Size> {
+  claim schedule.is_workable(tasks, needed, result)
+
   nobody = people
   var search = Search.new(jobs_for(tasks, needed, nobody), people + 1), detours = 0
+  spec jobs = search.jobs
   loop {
+    invariant search.jobs == jobs
+
     search.has_skipped = false
     search.explore(detours)
     if not search.has_skipped or search.is_out_of_steps() { break }
@@ -47,13 +87,43 @@ pub fn best_order(tasks: [Task], people: Size, needed: [Bool]) -> List<Size> {
   search.best_path.map(at => search.jobs[at].task)
 }
 
+// Each job is a different task, and waits for the jobs of all that the task waits for.
+spec fn stand_for_tasks(jobs: [Job], tasks: [Task]) -> Bool {
+  is_sorted(jobs) and every at in 0..jobs.size {
+    jobs[at].task < tasks.size
+      and (every earlier in 0..at { jobs[earlier].task < jobs[at].task })
+      and jobs[at].after.size == tasks[jobs[at].task].after.size
+      and every nth in 0..jobs[at].after.size {
+        jobs[jobs[at].after[nth]].task == tasks[jobs[at].task].after[nth]
+      }
+  }
+}
+
 // A task that isn't needed, but comes before one that is, still passes on the wait. So it's a job
 // of no days, for `nobody`.
 fn jobs_for(tasks: [Task], needed: [Bool], nobody: Size) -> List<Job> {
+  claim needed.size == tasks.size and stand_for_tasks(result, tasks)
+  claim every task in 0..tasks.size {
+    if needed[task] {
+      any job in result { job.task == task }
+    }
+  }
+
   is_job = scope.with_earlier_tasks(tasks, needed)
   var jobs = List<Job>(), positions = List<Size?>.filled(tasks.size, none)
   for at, task in tasks {
+    invariant positions.size == tasks.size and stand_for_tasks(jobs, tasks)
+    invariant every job in jobs { job.task < at }
+    invariant every seen in 0..tasks.size {
+      if positions[seen] is some(job) { job < jobs.size and jobs[job].task == seen }
+    }
+
+    invariant every seen in 0..at { positions[seen] is not none or not is_job[seen] }
+
     if not is_job[at] { continue }
+
+    // So the panic below is never reached.
+    prove every first in task.after { positions[first] is not none }
     after = task.after.map(first => positions[first] else panic("what comes first is a job too"))
     positions[at] = jobs.size
     jobs.push(
@@ -75,6 +145,9 @@ fn jobs_for(tasks: [Task], needed: [Bool], nobody: Size) -> List<Job> {
 }
 
 fn Search.new(take jobs: List<Job>, people: Size) -> Search {
+  proved require is_sorted(jobs)
+  claim result.jobs == jobs
+
   count = jobs.size
   positions = List.filled_by(count, at => Size(at))
   empty_jobs = positions.filter(at => jobs[at].days == 0)
@@ -98,11 +171,15 @@ fn Search.could_improve(self, length: Int) -> Bool {
 
 // Tries the ways to finish `path` that pass over the most promising job at most `detours` times.
 fn Search.explore(edit self, detours: Int) {
+  claim @jobs == old @jobs and (old @path).is_prefix_of(@path)
+  claim @best_length is not none
+
   @steps += @jobs.size - @empty_jobs.size
   @update_starts()
   @place_empty_jobs()
   bound = @lower_bound()
   if not @could_improve(bound) { return }
+  proof counts_the_placed(@jobs, @path)
   if @path.size == @jobs.size {
     @best_path = @path
     @best_length = bound  // With nothing left to place, the bound is the length.
@@ -110,7 +187,12 @@ fn Search.explore(edit self, detours: Int) {
   }
 
   depth = @path.size
+  spec path = @path
+  spec is_placed = @is_placed
   for rank, (at, start) in @next_choices() {
+    invariant @jobs == old @jobs and @path == path and @is_placed == is_placed
+    invariant rank == 0 or @best_length is not none
+
     if @is_out_of_steps() or not @could_improve(bound) { return }
     if rank > 0 and detours == 0 {
       @has_skipped = true
@@ -123,10 +205,36 @@ fn Search.explore(edit self, detours: Int) {
     @is_placed[at] = true
     @path.push(at)
     @explore(if rank == 0 { detours } else { detours - 1 })
-    for undone in @path[depth..] { @is_placed[undone] = false }
-    @path.truncate(depth)
+    @take_back_to(depth)
     @free_from[person] = was_free_from
   }
+}
+
+// A path is as long as the list of jobs just when it has them all.
+proof fn counts_the_placed(jobs: [Job], path: [Size]) {
+  require is_in_order(jobs, path)
+  claim (path.size == jobs.size) == every at in 0..jobs.size { path.has(at) }
+
+  pigeonhole_in_range(path, at => at, 0, jobs.size)
+  if every at in 0..jobs.size { path.has(at) } {
+    pigeonhole(range_list(0, jobs.size), at => at, path.map(at => Int(at)))
+  }
+}
+
+fn Search.take_back_to(edit self, depth: Size) {
+  claim @path == (old @path)[..depth]
+  claim @jobs == old @jobs and @best_length == old @best_length
+
+  for count, undone in @path[depth..] {
+    invariant @is_placed.size == @jobs.size and every at in 0..@jobs.size {
+      @is_placed[at]
+        == ((old @is_placed)[at] and not any turn in depth..depth + count { @path[turn] == at })
+    }
+
+    @is_placed[undone] = false
+  }
+
+  @path.truncate(depth)
 }
 
 fn Search.end(self, at: Size) -> Int { @starts[at] + @jobs[at].days }
@@ -143,7 +251,15 @@ fn Search.update_starts(edit self) {
 // A job of no days is in nobody's way, so there's nothing to choose, and it's placed once it's
 // ready.
 fn Search.place_empty_jobs(edit self) {
-  for at in @empty_jobs {
+  claim @jobs == old @jobs and @best_length == old @best_length and (old @path).is_prefix_of(@path)
+  claim every at in 0..@jobs.size { @jobs[at].days > 0 or not is_ready(@jobs, @is_placed, at) }
+
+  for count, at in @empty_jobs {
+    invariant @is_placed.size == @jobs.size and is_in_order(@jobs, @path)
+    invariant every job in 0..@jobs.size { @is_placed[job] == @path.has(job) }
+    invariant (old @path).is_prefix_of(@path)
+    invariant every seen in 0..count { not is_ready(@jobs, @is_placed, @empty_jobs[seen]) }
+
     if not @is_placed[at] and @jobs[at].after.all(first => @is_placed[first]) {
       @is_placed[at] = true
       @path.push(at)
@@ -171,11 +287,23 @@ fn Search.lower_bound(self) -> Int {
 // Takes the ready job that could end soonest, and returns those that compete with it for its
 // person, with their starts. The most promising is first.
 fn Search.next_choices(self) -> List<(Size, Int)> {
+  proved require @is_placed.has(false)
+  proved require every at in 0..@jobs.size {
+    @jobs[at].days > 0 or not is_ready(@jobs, @is_placed, at)
+  }
+
+  claim result.size > 0 and every choice in result { is_ready(@jobs, @is_placed, choice.0) }
+
   var ready = List<Size>()
   for at, job in @jobs {
+    invariant every each in ready { is_ready(@jobs, @is_placed, each) }
+    invariant ready.size > 0 or every seen in 0..at { @is_placed[seen] }
+
     if not @is_placed[at] and job.after.all(first => @is_placed[first]) { ready.push(at) }
   }
 
+  // So the panic below is never reached.
+  prove ready.size > 0
   soonest = ready.min_by(at => @end(at)) else panic("tasks never wait in a circle")
   ready
     .filter(at => @jobs[at].person == @jobs[soonest].person and @starts[at] < @end(soonest))
