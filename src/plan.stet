@@ -1,5 +1,6 @@
 // A project, what has been decided about its features, and the schedule that follows from that.
 import time { Date }
+import unicode
 import ./project { Project, Task, Version }
 import ./schedule { Schedule, Span }
 import ./scope { Extent }
@@ -40,6 +41,17 @@ pub type Plan {
   claim schedule.is_sound(@project.tasks, scope.needed_tasks(@project, @extents), @schedule)
   // The cuts account for all of the time that has been saved.
   claim @history.sum(step => step.saving) == @uncut_length - @schedule.length
+
+// Nobody is on two tasks at once, going by the names as they were typed.
+pub proof fn nobody_named_is_double_booked(plan: Plan, one: Size, other: Size) {
+  require one < plan.project.tasks.size, other < plan.project.tasks.size, one != other
+  claim if unicode.name_key(plan.project.listing.tasks[plan.project.origins[one]].person)
+        == unicode.name_key(plan.project.listing.tasks[plan.project.origins[other]].person)
+      and plan.schedule.spans[one] is some(a)
+      and plan.schedule.spans[other] is some(b) {
+    a.end <= b.start or b.end <= a.start
+  }
+}
 
 // The best schedule that a fresh search finds. It depends only on what's left of the features.
 pub fn schedule_for(project: Project, extents: [Extent]) -> Schedule {

@@ -16,10 +16,64 @@ pub type Project {
   pub readonly people: List<Text>,
   pub readonly tasks: List<Task>,
   pub readonly features: List<Feature>,
+
+  // Where each task is in the listing.
+  pub readonly origins: ProofOnly<List<Size>>,
 }
   where every at, task in tasks {
     task.person < people.size and task.after.all(first => first < at)
   }
+  // Each listed task is here once, with its name, its days and just the waits that were listed.
+  claim is_reordering(@origins, @listing.tasks.size) and @tasks.size == @origins.size
+  claim every at, task in @tasks { is_task(@tasks, task, @listing.tasks[@origins[at]]) }
+  // Two tasks have one person just when the names that were typed differ only in case or spaces.
+  claim every one in 0..@tasks.size {
+    every other in 0..@tasks.size {
+      (@tasks[one].person == @tasks[other].person)
+        == (unicode.name_key(@listing.tasks[@origins[one]].person)
+          == unicode.name_key(@listing.tasks[@origins[other]].person))
+    }
+  }
+  // Each feature has the name, the value and just the tasks that were listed, in both versions.
+  claim @features.size == @listing.features.size
+  claim every at, feature in @features { is_feature(@tasks, feature, @listing.features[at]) }
+  // A name never stands for two tasks, or for two features.
+  claim @tasks.all_distinct(task => task.name)
+  claim @features.all_distinct(feature => feature.full.name)
+
+// `order` has each number below `count` once.
+spec fn is_reordering(order: [Size], count: Int) -> Bool {
+  order.size == count
+    and order.all_distinct(at => at)
+    and (every at in order { at < count })
+    and every at in 0..count { order.has(at) }
+}
+
+// These positions and these names are of the same tasks.
+spec fn are_named(tasks: [Task], positions: [Size], names: [Text]) -> Bool {
+  (every at in positions { at < tasks.size and names.has(tasks[at].name) })
+    and every name in names {
+      any at in positions { tasks[at].name == name }
+    }
+}
+
+spec fn is_task(tasks: [Task], task: Task, listed: listing.Task) -> Bool {
+  task.name == listed.name
+    and task.days == listed.days
+    and are_named(tasks, task.after, listed.after)
+}
+
+spec fn is_feature(tasks: [Task], feature: Feature, listed: listing.Feature) -> Bool {
+  feature.full.name == listed.name
+    and feature.full.value == listed.value
+    and are_named(tasks, feature.full.tasks, listed.tasks)
+    and (feature.simpler is none) == (listed.simpler is none)
+    and if feature.simpler is some(simpler) and listed.simpler is some(typed) {
+      simpler.name == typed.name
+        and simpler.value == typed.value
+        and are_named(tasks, simpler.tasks, typed.tasks)
+    }
+}
 
 // Whether `first` is the same task as `last`, or comes before it, however far back. `tasks` has to
 // be sorted as a project's are.
@@ -53,6 +107,8 @@ pub fn Mistake.message(self) -> Text {
 }
 
 pub fn Project.new(take listed: Listing) -> Project {
+  claim if succeeds { result.listing == listed }
+
   if listed.deadline < listed.start { fail Mistake.deadline_before_start }
   check_names("A feature's name", listed.features.map(feature => feature.name))
   check_names("A task's name", listed.tasks.map(task => task.name))
@@ -61,17 +117,25 @@ pub fn Project.new(take listed: Listing) -> Project {
   total_days = listed.tasks.sum(task => Size(task.days))
   if calendar.date_of_day(listed.start, total_days) is none { fail Mistake.too_much_work }
 
-  sorted = in_dependency_order(listed.tasks)
+  order = dependency_order(listed.tasks)
+  sorted = order.map(at => listed.tasks[at])
   positions = positions_by_name(sorted)
-  var people = List<Text>(), tasks = List<Task>()
-  for task in sorted {
-    person = find_or_add_person(edit people, task.person)
-    after = find_tasks(positions, task.name, task.after)
-    tasks.push(Task { name: task.name, person, days: task.days, after })
+  (people, tasks) = resolve_tasks(positions, sorted)
+  features = listed.features.map(feature => resolve_feature(positions, feature))
+  prove every at, feature in features { is_feature(tasks, feature, listed.features[at]) } by {
+    prove is_resolved(positions, feature, listed.features[at])
+    found_are_named(tasks, positions, feature.full.tasks, listed.features[at].tasks)
+    if feature.simpler is some(simpler) and listed.features[at].simpler is some(typed) {
+      found_are_named(tasks, positions, simpler.tasks, typed.tasks)
+    }
   }
 
-  features = listed.features.map(feature => resolve_feature(positions, feature))
-  Project { listing: listed, people, tasks, features }
+  // So the `where` on Project never fails.
+  prove every at, task in tasks {
+    task.person < people.size and task.after.all(first => first < at)
+  }
+
+  Project { listing: listed, people, tasks, features, origins: proof_only(order) }
 }
 
 // The working days that there are to do the work in.
@@ -92,29 +156,36 @@ fn check_name(what: Str, name: Str) {
 }
 
 fn check_names(what: Str, names: [Text]) {
+  claim if succeeds { names.all_distinct(name => name) }
+
   var seen = Set<Text>()
-  for name in names {
+  for at, name in names {
+    invariant names[..at].all_distinct(each => each)
+    invariant every earlier in 0..at { seen.has(unicode.name_key(names[earlier])) }
+
     check_name(what, name)
     if not seen.add(unicode.name_key(name)) { fail Mistake.listed_twice(name) }
   }
 }
 
-// "Ana" and "ana" have to be one person, or she could be given two tasks at once.
-fn find_or_add_person(edit people: List<Text>, name: Str) -> Size {
-  check_name("Who does a task", name)
-  key = unicode.name_key(name)
-  if people.find_where(person => unicode.name_key(person) == key) is some(at) { return at }
-  people.push(unicode.trim(name))
-  people.size - 1
-}
-
 fn positions_by_name(tasks: [listing.Task]) -> Map<Text, Size> {
+  claim every name, at in result { at < tasks.size and tasks[at].name == name }
+
   var positions = Map<Text, Size>()
   for at, task in tasks { positions[task.name] = at }
   positions
 }
 
+spec fn are_found(positions: Map<Text, Size>, found: [Size], names: [Text]) -> Bool {
+  (every at in found {
+    any name in names { positions.get(name) == at }
+  }) and every name in names { positions.get(name) is some(at) and found.has(at) }
+}
+
 fn find_tasks(positions: Map<Text, Size>, user: Str, names: [Text]) -> List<Size> {
+  claim fails == any name in names { not positions.has(name) }
+  claim if succeeds { are_found(positions, result, names) }
+
   var found = Set<Size>()
   for name in names {
     found.add(positions.get(name) else fail Mistake.unknown_task(user, name))
@@ -123,20 +194,108 @@ fn find_tasks(positions: Map<Text, Size>, user: Str, names: [Text]) -> List<Size
   found.keys()
 }
 
-fn in_dependency_order(tasks: [listing.Task]) -> List<listing.Task> {
-  positions = positions_by_name(tasks)
-  var edges = List<(Size, Size)>()
-  for at, task in tasks {
-    for first in find_tasks(positions, task.name, task.after) { edges.push((at, first)) }
+// Returns the tasks' positions, each after those that it waits for.
+fn dependency_order(tasks: [listing.Task]) -> List<Size> {
+  claim if succeeds { is_reordering(result, tasks.size) }
+  claim if succeeds {
+    every turn in 0..result.size {
+      every name in tasks[result[turn]].after {
+        any earlier in 0..turn { tasks[result[earlier]].name == name }
+      }
+    }
   }
 
-  match graph.dependency_order(positions.values(), edges) {
-    :sorted(order) => order.map(at => tasks[at])
-    :cycle(members) => fail Mistake.circle(members.map(at => tasks[at].name))
+  positions = positions_by_name(tasks)
+  var edges = List<(Int, Int)>()
+  for at, task in tasks {
+    invariant every seen in 0..at {
+      every name in tasks[seen].after {
+        positions.get(name) is some(first) and edges.has((seen, first))
+      }
+    }
+
+    edges.append(find_tasks(positions, task.name, task.after).map(first => (Int(at), Int(first))))
   }
+
+  waits = graph.Graph.from_edges(tasks.size, edges) else panic("there are fewer than 2^30 waits")
+  sorted = waits.reverse_toposort() catch cycle {
+    fail Mistake.circle(cycle.nodes.map(at => tasks[at].name))
+  }
+
+  order = sorted.map(at => Size(at))
+  prove every at in 0..tasks.size { order.has(at) }
+  proof pigeonhole(range_list(0, tasks.size), at => at, order.map(at => Int(at)))
+  order
+}
+
+// Returns the people too, each spelled as in the first of her tasks.
+fn resolve_tasks(positions: Map<Text, Size>, sorted: [listing.Task]) -> (List<Text>, List<Task>) {
+  claim if succeeds {
+    result.1.size == sorted.size and every at, task in result.1 {
+      task.name == sorted[at].name
+        and task.days == sorted[at].days
+        and are_found(positions, task.after, sorted[at].after)
+        and task.person < result.0.size
+    }
+  }
+
+  claim if succeeds {
+    every one in 0..sorted.size {
+      every other in 0..sorted.size {
+        (result.1[one].person == result.1[other].person)
+          == (unicode.name_key(sorted[one].person) == unicode.name_key(sorted[other].person))
+      }
+    }
+  }
+
+  var people = List<Text>(), keys = List<Text>(), tasks = List<Task>()
+  for at, task in sorted {
+    invariant keys.size == people.size and keys.all_distinct(key => key) and tasks.size == at
+    invariant every seen in 0..at {
+      tasks[seen].name == sorted[seen].name
+        and tasks[seen].days == sorted[seen].days
+        and are_found(positions, tasks[seen].after, sorted[seen].after)
+        and tasks[seen].person < keys.size
+        and keys[tasks[seen].person] == unicode.name_key(sorted[seen].person)
+    }
+
+    // "Ana" and "ana" have to be one person, or she could be given two tasks at once.
+    check_name("Who does a task", task.person)
+    key = unicode.name_key(task.person)
+    person = keys.find(key) else keys.size
+    if person == keys.size {
+      keys.push(key)
+      people.push(unicode.trim(task.person))
+    }
+
+    after = find_tasks(positions, task.name, task.after)
+    tasks.push(Task { name: task.name, person, days: task.days, after })
+  }
+
+  (people, tasks)
+}
+
+spec fn is_resolved(positions: Map<Text, Size>, feature: Feature, listed: listing.Feature) -> Bool {
+  feature.full.name == listed.name
+    and feature.full.value == listed.value
+    and are_found(positions, feature.full.tasks, listed.tasks)
+    and (feature.simpler is none) == (listed.simpler is none)
+    and if feature.simpler is some(simpler) and listed.simpler is some(typed) {
+      simpler.name == typed.name
+        and simpler.value == typed.value
+        and are_found(positions, simpler.tasks, typed.tasks)
+    }
+}
+
+proof fn found_are_named(tasks: [Task], positions: Map<Text, Size>, found: [Size], names: [Text]) {
+  require every name, at in positions { at < tasks.size and tasks[at].name == name }
+  require are_found(positions, found, names)
+  claim are_named(tasks, found, names)
 }
 
 fn resolve_feature(positions: Map<Text, Size>, feature: listing.Feature) -> Feature {
+  claim if succeeds { is_resolved(positions, result, feature) }
+
   tasks = find_tasks(positions, feature.name, feature.tasks)
   full = Version { name: feature.name, value: feature.value, tasks }
   simpler = feature.simpler else return Feature { full, simpler: none }

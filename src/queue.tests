@@ -90,6 +90,11 @@ fn expect_no_harm(listed: Listing, current: Plan) {
     }
   }
 
+  for (booked, _) in current.bookings() {
+    typed = listed.tasks.first_where(job => job.name == booked.name) else panic("it's listed")
+    expect current.project.people[booked.person].equals_no_case_ascii(typed.person)
+  }
+
   var ever_listed = List<Text>(), still_listed = List<Text>()
   for at, wanted in listed.features {
     ever_listed.extend(wanted.tasks)
