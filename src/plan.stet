@@ -14,8 +14,16 @@ pub type Decision = choose(feature: Text, choice: Choice) | reconsider
 // `saving` is the working days by which the decision brought the finish forward.
 pub data Step { decision: Decision, saving: Int }
 
+// A step that dropped or simplified a feature.
+pub data Cut { feature: Text, choice: Choice, saving: Int }
+
 // A decision names a feature that isn't there, or asks for something that it doesn't have.
 pub data ImpossibleChoice { feature: Text }
+
+// Whether one of the first `count` steps made this choice.
+spec fn has_chosen(history: [Step], count: Int, feature: Text, choice: Choice) -> Bool {
+  any at in 0..min(count, history.size) { history[at].decision == :choose(feature, choice) }
+}
 
 // `extents` and `is_settled` have an item for each feature. One that's settled is out of the queue.
 pub type Plan {
@@ -41,6 +49,31 @@ pub type Plan {
   claim schedule.is_sound(@project.tasks, scope.needed_tasks(@project, @extents), @schedule)
   // The cuts account for all of the time that has been saved.
   claim @history.sum(step => step.saving) == @uncut_length - @schedule.length
+  claim every step in @history { is_cut(step) or step.saving == 0 }
+  // What's left of each feature is just what the history says.
+  claim every at, feature in @project.features {
+    (@extents[at] is :dropped) == has_chosen(@history, @history.size, feature.full.name, :drop)
+      and (@extents[at] is :simpler)
+        == (has_chosen(@history, @history.size, feature.full.name, :simplify)
+          and @extents[at] is not :dropped)
+  }
+  // The history names only the project's features, and has no cut twice.
+  claim every at, step in @history { can_follow(@project, @history, at, step.decision) }
+
+spec fn is_cut(step: Step) -> Bool { step.decision is :choose(_, choice) and choice is not :keep }
+
+// Whether this decision can be made after the first `count` steps.
+spec fn can_follow(project: Project, history: [Step], count: Int, decision: Decision) -> Bool {
+  if decision is :choose(name, choice) {
+    not has_chosen(history, count, name, :drop)
+      and not (choice is :simplify and has_chosen(history, count, name, :simplify))
+      and any feature in project.features {
+        feature.full.name == name and (choice is not :simplify or feature.simpler is not none)
+      }
+  } else {
+    true
+  }
+}
 
 // Nobody is on two tasks at once, going by the names as they were typed.
 pub proof fn nobody_named_is_double_booked(plan: Plan, one: Size, other: Size) {
@@ -171,6 +204,51 @@ pub fn Plan.reconsider(edit self) {
 }
 
 pub fn Plan.decisions(self) -> List<Decision> { @history.map(step => step.decision) }
+
+pub fn Plan.cuts(self) -> List<Cut> {
+  // These are the history's cuts, in its order.
+  claim result.map(cut => Step { decision: :choose(cut.feature, cut.choice), saving: cut.saving })
+    == @history.filter(step => is_cut(step))
+
+  claim every cut in result { cut.choice is not :keep }
+
+  // No feature is missing or simpler without being listed, and none that's listed is whole.
+  claim every at, feature in @project.features {
+    (@extents[at] is :dropped)
+      == any cut in result { cut.feature == feature.full.name and cut.choice is :drop }
+  }
+
+  claim every at, feature in @project.features {
+    (@extents[at] is not :full) == any cut in result { cut.feature == feature.full.name }
+  }
+
+  claim result.sum(cut => cut.saving) == @uncut_length - @schedule.length
+
+  var cuts = List<Cut>()
+  for at, step in @history {
+    invariant cuts.map(cut => Step {
+      decision: :choose(cut.feature, cut.choice),
+      saving: cut.saving,
+    }) == @history[..at].filter(each => is_cut(each))
+
+    invariant cuts.sum(cut => cut.saving) == @history[..at].sum(each => each.saving)
+    invariant every cut in cuts {
+      cut.choice is not :keep and has_chosen(@history, at, cut.feature, cut.choice)
+    }
+
+    invariant every seen in 0..at {
+      if @history[seen].decision is :choose(name, choice) and choice is not :keep {
+        any cut in cuts { cut.feature == name and cut.choice == choice }
+      }
+    }
+
+    if step.decision is :choose(feature, choice) and choice is not :keep {
+      cuts.push(Cut { feature, choice, saving: step.saving })
+    }
+  }
+
+  cuts
+}
 
 // The working days by which the plan misses the deadline. It's negative if there are days to spare.
 pub fn Plan.days_late(self) -> Int { @schedule.length - @project.days_available() }

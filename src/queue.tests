@@ -1,7 +1,6 @@
-import random
 import ./listing { Listing }
 import ./project { Project }
-import ./samples { feature, task, two_weeks }
+import ./samples { feature, random_listing, task, two_weeks }
 
 fn queue_for(take listed: Listing) -> Queue { Queue.new(Plan.new(Project.new(listed), [])) }
 
@@ -43,30 +42,6 @@ test "the largest values compare exactly" {
   features = [feature("A", Int.max_value(), ["a"]), feature("B", Int.max_value() - 1, ["b"])]
   tasks = [task("a", "Ana", 9), task("b", "Ana", 9)]
   expect queue_for(two_weeks(features, tasks)).shown() == ["B 9", "A 9"]
-}
-
-// Lists the tasks backward, so that they have to be sorted, and spells each person in two ways.
-fn random_listing(seed: u64) -> Listing {
-  var rng = random.new(seed), listed = two_weeks([], [])
-  count = 1 + rng.below(12)
-  for at in reverse 0..count {
-    var after = List<Text>()
-    for _ in 0..min(at, rng.below(3)) { after.push("t{rng.below(at)}") }
-    person = ["Ana", "ana", "Ben", "BEN", "Cy"][rng.below(5)]
-    listed.tasks.push(task("t{at}", person, 1 + rng.below(8), after))
-  }
-
-  for at in 0..rng.below(7) {
-    var added = feature("f{at}", 1 + rng.below(5), [])
-    for _ in 0..3 { added.tasks.push("t{rng.below(count)}") }
-    if rng.below(2) == 0 {
-      added.simpler = listing.Version { name: "s{at}", value: 1, tasks: ["t{rng.below(count)}"] }
-    }
-
-    listed.features.push(added)
-  }
-
-  listed
 }
 
 // Returns these tasks and all that come before them, however far back.

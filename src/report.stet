@@ -8,6 +8,7 @@ import ./wording
 // Returns none unless the plan fits.
 pub fn plan_text(current: Plan) -> Text? {
   claim (result is not none) == current.fits()
+  claim if result is some(text) { text.contains(section("Cuts", cuts(current))) }
 
   if not current.fits() { return none }
   sections = [
@@ -41,14 +42,23 @@ fn summary(current: Plan) -> List<List<Text>> {
 }
 
 fn cuts(current: Plan) -> List<List<Text>> {
-  var rows = List<List<Text>>()
-  for step in current.history {
-    if step.decision is :choose(name, choice) and choice is not :keep {
-      rows.push([wording.choice_text(choice), name, wording.saving_text(step.saving)])
-    }
+  // There's a row for each cut, which says what was done to which feature, and what that saved.
+  claim result.size == current.cuts().size
+  claim every at, cut in current.cuts() {
+    result[at] is [done, feature, saved]
+      and done == (if cut.choice is :drop { "Dropped" } else { "Simplified" })
+      and feature == cut.feature
+      and saved == wording.saving_text(cut.saving)
   }
 
-  rows
+  current.cuts().map(cut => {
+    row: List<Text> = [
+      wording.choice_text(cut.choice),
+      cut.feature,
+      wording.saving_text(cut.saving),
+    ]
+    row
+  })
 }
 
 fn dropped_tasks(current: Plan) -> List<List<Text>> {

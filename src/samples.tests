@@ -70,3 +70,27 @@ pub fn relay(seed: u64) -> Listing {
 
   listed
 }
+
+// Lists the tasks backward, so that they have to be sorted, and spells each person in two ways.
+pub fn random_listing(seed: u64) -> Listing {
+  var rng = random.new(seed), listed = two_weeks([], [])
+  count = 1 + rng.below(12)
+  for at in reverse 0..count {
+    var after = List<Text>()
+    for _ in 0..min(at, rng.below(3)) { after.push("t{rng.below(at)}") }
+    person = ["Ana", "ana", "Ben", "BEN", "Cy"][rng.below(5)]
+    listed.tasks.push(task("t{at}", person, 1 + rng.below(8), after))
+  }
+
+  for at in 0..rng.below(7) {
+    var added = feature("f{at}", 1 + rng.below(5), [])
+    for _ in 0..3 { added.tasks.push("t{rng.below(count)}") }
+    if rng.below(2) == 0 {
+      added.simpler = Version { name: "s{at}", value: 1, tasks: ["t{rng.below(count)}"] }
+    }
+
+    listed.features.push(added)
+  }
+
+  listed
+}

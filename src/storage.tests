@@ -1,5 +1,6 @@
 import system { FakeDisk }
 import tasks
+import ./plan { Choice }
 import ./samples
 
 with Fs, Disk, FileInfo, FileControl = FakeDisk.new()
@@ -58,6 +59,33 @@ test "a plan replaces an earlier plan, and nothing else" {
   Fs.files["essay.txt"] = copy "My essay".bytes
   expect save_plan("essay.txt", shop_after([:choose("Chat", :drop)])) fails Error { .. }
   expect Fs.files["essay.txt"] == "My essay"
+}
+
+test "the plan's file lists each cut that was made, in order, and no other" (
+  seed: u64,
+  choices: [(u8, Choice); 8],
+) {
+  var listed = samples.random_listing(seed), expected = List<Text>()
+  listed.deadline = samples.date("2028-01-01")
+  var current = Plan.new(Project.new(listed), [])
+  for (pick, choice) in choices {
+    at = Size(pick % 6)
+    if at >= listed.features.size or not current.allows(at, choice) { continue }
+    length = current.schedule.length
+    current.choose(at, choice)
+    current.reconsider()
+    if choice is :keep { continue }
+    done = if choice is :drop { "Dropped" } else { "Simplified" }
+    saved = length - current.schedule.length
+    expected.push("{done} f{at} {if saved < 0 { "adds" } else { "saves" }} {saved.abs()}")
+  }
+
+  save_plan("plan.txt", current)
+  lines = io.read_text("plan.txt").lines().map(line => line.words().list().first_items(4).join(" "))
+  start = (lines.find("Cuts") else panic("it has that heading")) + 2
+  end = (lines.find("Tasks dropped") else panic("it has that heading")) - 1
+  if expected.is_empty() { expected.push("None") }
+  expect lines[start..end] == expected
 }
 
 test "a plan that's late isn't saved" {
