@@ -1,4 +1,6 @@
 // A project, what has been decided about its features, and the schedule that follows from that.
+part replay
+
 import time { Date }
 import unicode
 import ./project { Project, Task, Version }
@@ -20,10 +22,12 @@ pub data Cut { feature: Text, choice: Choice, saving: Int }
 // A decision names a feature that isn't there, or asks for something that it doesn't have.
 pub data ImpossibleChoice { feature: Text }
 
-// Whether one of the first `count` steps made this choice.
-spec fn has_chosen(history: [Step], count: Int, feature: Text, choice: Choice) -> Bool {
-  any at in 0..min(count, history.size) { history[at].decision == :choose(feature, choice) }
+// Whether one of the first `count` decisions was this choice.
+spec fn has_chosen(decisions: [Decision], count: Int, feature: Text, choice: Choice) -> Bool {
+  any at in 0..min(count, decisions.size) { decisions[at] == :choose(feature, choice) }
 }
+
+spec fn decisions_in(history: [Step]) -> [Decision] { history.map(step => step.decision) }
 
 // `extents` and `is_settled` have an item for each feature. One that's settled is out of the queue.
 pub type Plan {
@@ -33,46 +37,56 @@ pub type Plan {
   pub readonly schedule: Schedule,
   pub readonly uncut_length: Size,
   pub readonly history: List<Step> = [],
+
+  // How things stood at first, and after each step.
+  stages: ProofOnly<List<Stage>>,
 }
   claim @extents.size == @project.features.size and @is_settled.size == @extents.size
   claim every at, extent in @extents {
     if extent is :simpler { @project.features[at].simpler is not none }
   }
   // The schedule is never out of date, and never longer than what a fresh search finds.
-  claim schedule.follows_its_order(
-    @project.tasks,
-    scope.needed_tasks(@project, @extents),
-    @schedule,
-  )
+  claim is_schedule_of(@project, @extents, @schedule)
   claim @schedule.length <= schedule_for(@project, @extents).length
-  // It has just the tasks that are needed, in a workable order, with nobody on two at once.
-  claim schedule.is_sound(@project.tasks, scope.needed_tasks(@project, @extents), @schedule)
   // The cuts account for all of the time that has been saved.
   claim @history.sum(step => step.saving) == @uncut_length - @schedule.length
   claim every step in @history { is_cut(step) or step.saving == 0 }
   // What's left of each feature is just what the history says.
   claim every at, feature in @project.features {
-    (@extents[at] is :dropped) == has_chosen(@history, @history.size, feature.full.name, :drop)
+    (@extents[at] is :dropped)
+        == has_chosen(decisions_in(@history), @history.size, feature.full.name, :drop)
       and (@extents[at] is :simpler)
-        == (has_chosen(@history, @history.size, feature.full.name, :simplify)
+        == (has_chosen(decisions_in(@history), @history.size, feature.full.name, :simplify)
           and @extents[at] is not :dropped)
   }
   // The history names only the project's features, and has no cut twice.
-  claim every at, step in @history { can_follow(@project, @history, at, step.decision) }
+  claim are_possible(@project, decisions_in(@history))
+  // All of it follows from the project and the decisions, as `same_decisions_same_plan` shows.
+  claim is_replay(@project, @history, @stages) and @uncut_length == @stages[0].schedule.length
+  claim @stages[@history.size]
+    == Stage { extents: @extents, is_settled: @is_settled, schedule: @schedule }
 
 spec fn is_cut(step: Step) -> Bool { step.decision is :choose(_, choice) and choice is not :keep }
 
-// Whether this decision can be made after the first `count` steps.
-spec fn can_follow(project: Project, history: [Step], count: Int, decision: Decision) -> Bool {
-  if decision is :choose(name, choice) {
-    not has_chosen(history, count, name, :drop)
-      and not (choice is :simplify and has_chosen(history, count, name, :simplify))
-      and any feature in project.features {
-        feature.full.name == name and (choice is not :simplify or feature.simpler is not none)
-      }
-  } else {
-    true
+// Each choice is about a feature that's still there, and only a whole one that has a simpler
+// version is simplified.
+spec fn are_possible(project: Project, decisions: [Decision]) -> Bool {
+  every at in 0..decisions.size {
+    if decisions[at] is :choose(name, choice) {
+      not has_chosen(decisions, at, name, :drop)
+        and not (choice is :simplify and has_chosen(decisions, at, name, :simplify))
+        and any feature in project.features {
+          feature.full.name == name and (choice is not :simplify or feature.simpler is not none)
+        }
+    }
   }
+}
+
+// It has just the tasks that are needed, in a workable order, with nobody on two at once.
+spec fn is_schedule_of(project: Project, extents: [Extent], days: Schedule) -> Bool {
+  extents.size == project.features.size
+    and schedule.is_sound(project.tasks, scope.needed_tasks(project, extents), days)
+    and schedule.follows_its_order(project.tasks, days)
 }
 
 // Nobody is on two tasks at once, going by the names as they were typed.
@@ -88,28 +102,60 @@ pub proof fn nobody_named_is_double_booked(plan: Plan, one: Size, other: Size) {
 
 // The best schedule that a fresh search finds. It depends only on what's left of the features.
 pub fn schedule_for(project: Project, extents: [Extent]) -> Schedule {
-  claim schedule.is_sound(project.tasks, scope.needed_tasks(project, extents), result)
-  claim schedule.follows_its_order(project.tasks, scope.needed_tasks(project, extents), result)
+  claim is_schedule_of(project, extents, result)
 
   needed = scope.needed_tasks(project, extents)
   order = search.best_order(project.tasks, project.people.size, needed)
   schedule.place(project.tasks, project.people.size, needed, order)
 }
 
+// A search that runs out of steps may do worse with fewer tasks than it did with more. So unless
+// `extents` bring in new work, the order of the schedule `before` is tried too.
+fn reschedule(project: Project, before: Schedule, extents: [Extent]) -> Schedule {
+  proved require schedule.follows_its_order(project.tasks, before)
+  claim is_schedule_of(project, extents, result)
+  claim result.length <= schedule_for(project, extents).length
+  claim if every at, is_needed in scope.needed_tasks(project, extents) {
+    before.spans[at] is not none or not is_needed
+  } {
+    result.length <= before.length
+  }
+
+  searched = schedule_for(project, extents)
+  needed = scope.needed_tasks(project, extents)
+  for at, is_needed in needed {
+    if is_needed and before.spans[at] is none { return searched }
+  }
+
+  thinned = schedule.place(project.tasks, project.people.size, needed, before.order)
+  proof schedule.fewer_tasks_take_no_longer(project.tasks, thinned, before)
+  if thinned.length < searched.length { thinned } else { searched }
+}
+
 // Makes these decisions in turn, and works out afresh what each one saves.
 pub fn Plan.new(take project: Project, decisions: [Decision]) -> Plan {
+  claim succeeds == are_possible(project, decisions)
+  claim if succeeds {
+    result.project == project and result.decisions() == decisions
+  }
+
   count = project.features.size
   extents = List.filled(count, Extent.full)
   uncut = schedule_for(project, extents)
+  is_settled = List.filled(count, false)
+  stages: ProofOnly<List<Stage>> = proof_only([Stage { extents, is_settled, schedule: uncut }])
   var plan = Plan {
     project,
     extents,
-    is_settled: List.filled(count, false),
+    is_settled,
     uncut_length: uncut.length,
     schedule: uncut,
+    stages,
   }
 
-  for decision in decisions {
+  for at, decision in decisions {
+    invariant plan.project == old project and decisions_in(plan.history) == decisions[..at]
+
     match decision {
       :choose(name, choice) => {
         feature = plan.project.features.find_where(each => each.full.name == name)
@@ -154,23 +200,9 @@ pub fn Plan.extents_after(self, feature: Size, choice: Choice) -> List<Extent> {
   extents
 }
 
-// A search that runs out of steps may do worse with fewer tasks than it did with more. So unless
-// the choice brings in new work, the present order is tried too, and used if it's shorter.
 fn Plan.schedule_after(self, feature: Size, choice: Choice) -> Schedule {
-  claim if choice is :drop { result.length <= @schedule.length }
-
   if choice is :keep { return @schedule }
-  extents = @extents_after(feature, choice)
-  searched = schedule_for(@project, extents)
-  needed = scope.needed_tasks(@project, extents)
-  for at, is_needed in needed {
-    if is_needed and @schedule.spans[at] is none { return searched }
-  }
-
-  thinned = schedule.place(@project.tasks, @project.people.size, needed, @schedule.order)
-  spec was_needed = scope.needed_tasks(@project, @extents)
-  proof schedule.fewer_tasks_take_no_longer(@project.tasks, needed, thinned, was_needed, @schedule)
-  if thinned.length < searched.length { thinned } else { searched }
+  reschedule(@project, @schedule, @extents_after(feature, choice))
 }
 
 // The working days by which this choice would bring the finish forward. It may be zero, or negative
@@ -188,6 +220,8 @@ pub fn Plan.choose(edit self, feature: Size, choice: Choice) {
   claim (old @schedule).length - @schedule.length == (old self).saving(feature, choice)
   claim @extents == (old self).extents_after(feature, choice)
   claim identical(@project, old @project)
+  claim decisions_in(@history)
+    == decisions_in(old @history) + [Decision.choose(@project.features[feature].full.name, choice)]
 
   extents = @extents_after(feature, choice)
   recomputed = @schedule_after(feature, choice)
@@ -196,14 +230,27 @@ pub fn Plan.choose(edit self, feature: Size, choice: Choice) {
   @extents = extents
   @schedule = recomputed
   @is_settled[feature] = true
+  @stages = proof_only(
+    @stages + [Stage { extents: @extents, is_settled: @is_settled, schedule: @schedule }]
+  )
 }
 
 pub fn Plan.reconsider(edit self) {
+  claim identical(@project, old @project)
+  claim decisions_in(@history) == decisions_in(old @history) + [Decision.reconsider]
+
   @is_settled = @extents.map(extent => extent is :dropped)
   @history.push(Step { decision: :reconsider, saving: 0 })
+  @stages = proof_only(
+    @stages + [Stage { extents: @extents, is_settled: @is_settled, schedule: @schedule }]
+  )
 }
 
-pub fn Plan.decisions(self) -> List<Decision> { @history.map(step => step.decision) }
+pub fn Plan.decisions(self) -> List<Decision> {
+  claim result == decisions_in(@history)
+
+  @history.map(step => step.decision)
+}
 
 pub fn Plan.cuts(self) -> List<Cut> {
   // These are the history's cuts, in its order.
@@ -233,7 +280,7 @@ pub fn Plan.cuts(self) -> List<Cut> {
 
     invariant cuts.sum(cut => cut.saving) == @history[..at].sum(each => each.saving)
     invariant every cut in cuts {
-      cut.choice is not :keep and has_chosen(@history, at, cut.feature, cut.choice)
+      cut.choice is not :keep and has_chosen(decisions_in(@history), at, cut.feature, cut.choice)
     }
 
     invariant every seen in 0..at {

@@ -68,7 +68,7 @@ pub spec fn is_workable(tasks: [Task], needed: [Bool], order: [Size]) -> Bool {
 pub fn place(tasks: [Task], people: Size, needed: [Bool], order: [Size]) -> Schedule {
   proved require is_workable(tasks, needed, order)
   claim is_sound(tasks, needed, result)
-  claim result.order == order and follows_its_order(tasks, needed, result)
+  claim result.order == order and follows_its_order(tasks, result)
 
   var spans = List<Span?>.filled(tasks.size, none)
 
@@ -118,6 +118,7 @@ pub fn place(tasks: [Task], people: Size, needed: [Bool], order: [Size]) -> Sche
   }
 
   proof waits_reach_back(tasks, spans, ends, 0)
+  prove has_span(spans) == needed
   Schedule { spans, length, order }
 }
 
@@ -160,25 +161,23 @@ spec fn progress(tasks: [Task], needed: [Bool], order: [Size], turns: Int) -> Pr
   }
 }
 
+spec fn has_span(spans: [Span?]) -> [Bool] { spans.map(span => span is not none) }
+
 // The schedule's order is workable, and its length is what that order takes with no idling.
-pub spec fn follows_its_order(tasks: [Task], needed: [Bool], schedule: Schedule) -> Bool {
+pub spec fn follows_its_order(tasks: [Task], schedule: Schedule) -> Bool {
+  needed = has_span(schedule.spans)
   is_workable(tasks, needed, schedule.order)
     and schedule.length == progress(tasks, needed, schedule.order, schedule.order.size).length
 }
 
 // Taking tasks out of an order never makes it longer.
-pub proof fn fewer_tasks_take_no_longer(
-  tasks: [Task],
-  fewer: [Bool],
-  thinned: Schedule,
-  more: [Bool],
-  whole: Schedule,
-) {
-  require follows_its_order(tasks, fewer, thinned), follows_its_order(tasks, more, whole)
-  require thinned.order == whole.order, every at in 0..tasks.size { more[at] or not fewer[at] }
+pub proof fn fewer_tasks_take_no_longer(tasks: [Task], thinned: Schedule, whole: Schedule) {
+  require follows_its_order(tasks, thinned), follows_its_order(tasks, whole)
+  require thinned.order == whole.order
+  require every at in 0..tasks.size { whole.spans[at] is not none or thinned.spans[at] is none }
   claim thinned.length <= whole.length
 
-  keeps_ahead(tasks, fewer, more, whole.order, whole.order.size)
+  keeps_ahead(tasks, has_span(thinned.spans), has_span(whole.spans), whole.order, whole.order.size)
 }
 
 spec fn is_no_later(one: Progress, other: Progress) -> Bool {

@@ -1,0 +1,114 @@
+// Proves that a plan depends on nothing but its project and its decisions. None of this is run.
+part of plan
+
+data Stage { extents: List<Extent>, is_settled: List<Bool>, schedule: Schedule }
+
+spec fn is_replay(project: Project, history: [Step], stages: [Stage]) -> Bool {
+  stages.size == history.size + 1
+    and is_uncut(project, stages[0])
+    and every at in 0..history.size { is_next(project, stages[at], history[at], stages[at + 1]) }
+}
+
+spec fn is_uncut(project: Project, stage: Stage) -> Bool {
+  stage.extents.size == project.features.size
+    and stage.is_settled.size == project.features.size
+    and (every at in 0..stage.extents.size {
+      stage.extents[at] is :full and not stage.is_settled[at]
+    })
+    and stage.schedule == schedule_for(project, stage.extents)
+}
+
+// What a step does to each feature, and to the schedule.
+spec fn is_next(project: Project, before: Stage, step: Step, after: Stage) -> Bool {
+  count = project.features.size
+  before.extents.size == count
+    and before.is_settled.size == count
+    and after.extents.size == count
+    and after.is_settled.size == count
+    and (every at in 0..count {
+      (after.extents[at], after.is_settled[at]) == feature_after(
+        project.features[at].full.name,
+        before.extents[at],
+        before.is_settled[at],
+        step.decision,
+      )
+    })
+    and step.saving == before.schedule.length - after.schedule.length
+    and schedule.follows_its_order(project.tasks, before.schedule)
+    and after.schedule
+      == if is_cut(step) {
+        reschedule(project, before.schedule, after.extents)
+      } else {
+        before.schedule
+      }
+}
+
+// What's left of a feature after a decision, and whether it's settled.
+spec fn feature_after(
+  name: Text,
+  extent: Extent,
+  is_settled: Bool,
+  decision: Decision,
+) -> (Extent, Bool) {
+  match decision {
+    :choose(other, _) if other != name => (extent, is_settled)
+    :choose(_, :keep) => (extent, true)
+    :choose(_, :drop) => (:dropped, true)
+    :choose(_, :simplify) => (:simpler, true)
+    :reconsider => (extent, extent is :dropped)
+  }
+}
+
+pub spec fn is_same_plan(one: Plan, other: Plan) -> Bool {
+  one.project == other.project
+    and one.extents == other.extents
+    and one.is_settled == other.is_settled
+    and one.schedule == other.schedule
+    and one.uncut_length == other.uncut_length
+    and one.history == other.history
+}
+
+// However two plans were arrived at, they're the same if their projects and decisions are.
+pub proof fn same_decisions_same_plan(one: Plan, other: Plan) {
+  require one.project == other.project, one.decisions() == other.decisions()
+  claim is_same_plan(one, other)
+
+  prove every at in 0..one.history.size { one.history[at].decision == other.history[at].decision }
+  prove every at in 0..=one.history.size { one.stages[at] == other.stages[at] } by {
+    same_stage(one.project, one.history, one.stages, other.history, other.stages, at)
+  }
+}
+
+proof fn same_stage(
+  project: Project,
+  history: [Step],
+  stages: [Stage],
+  other_history: [Step],
+  other_stages: [Stage],
+  at: Int,
+) {
+  require is_replay(project, history, stages), is_replay(project, other_history, other_stages)
+  require 0 <= at <= history.size, history.size == other_history.size
+  require every turn in 0..history.size { history[turn].decision == other_history[turn].decision }
+  decreases at
+  claim stages[at] == other_stages[at]
+
+  if at > 0 {
+    same_stage(project, history, stages, other_history, other_stages, at - 1)
+    prove is_next(project, stages[at - 1], history[at - 1], stages[at])
+    prove is_next(project, stages[at - 1], other_history[at - 1], other_stages[at])
+  }
+
+  prove stages[at].extents == other_stages[at].extents
+  prove stages[at].is_settled == other_stages[at].is_settled
+}
+
+// A plan's own decisions are never refused, and making them again gives that plan.
+pub proof fn reopening_gives_the_same_plan(plan: Plan) {
+  claim are_possible(plan.project, plan.decisions())
+  claim if Plan.new(plan.project, plan.decisions()) returns again { is_same_plan(again, plan) }
+
+  if Plan.new(plan.project, plan.decisions()) returns again {
+    same_decisions_same_plan(again, plan)
+  }
+}
