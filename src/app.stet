@@ -37,20 +37,20 @@ pub fn App.new(take current: Plan, take file: ProjectFile, take plan_path: Path)
 }
 
 pub fn App.choose(edit self, choice: Choice) {
+  claim @queue == ((old @queue).after(choice) else old @queue)
+
   if @queue.after(choice) is some(next) { @change_to(next) }
 }
 
 pub fn App.undo(edit self) {
-  var decisions = @queue.plan.decisions()
-  if decisions.pop() is none { return }
-  earlier = Plan.new(@queue.plan.project, decisions) catch _ {
-    panic("these decisions have been made before")
-  }
+  claim @queue.plan == ((old @queue).plan.undone() else (old @queue).plan)
 
-  @change_to(Queue.new(earlier))
+  if @queue.plan.undone() is some(earlier) { @change_to(Queue.new(earlier)) }
 }
 
 pub fn App.reconsider(edit self) {
+  claim plan.is_one_decision_on((old @queue).plan, @queue.plan)
+
   var next = copy @queue.plan
   next.reconsider()
   @change_to(Queue.new(next))

@@ -222,6 +222,7 @@ pub fn Plan.choose(edit self, feature: Size, choice: Choice) {
   claim identical(@project, old @project)
   claim decisions_in(@history)
     == decisions_in(old @history) + [Decision.choose(@project.features[feature].full.name, choice)]
+  claim is_one_decision_on(old self, self)
 
   extents = @extents_after(feature, choice)
   recomputed = @schedule_after(feature, choice)
@@ -238,12 +239,28 @@ pub fn Plan.choose(edit self, feature: Size, choice: Choice) {
 pub fn Plan.reconsider(edit self) {
   claim identical(@project, old @project)
   claim decisions_in(@history) == decisions_in(old @history) + [Decision.reconsider]
+  claim is_one_decision_on(old self, self)
 
   @is_settled = @extents.map(extent => extent is :dropped)
   @history.push(Step { decision: :reconsider, saving: 0 })
   @stages = proof_only(
     @stages + [Stage { extents: @extents, is_settled: @is_settled, schedule: @schedule }]
   )
+}
+
+// The plan without its last decision, or none if it has no decisions.
+pub fn Plan.undone(self) -> Plan? {
+  claim (result is none) == @history.is_empty()
+  claim if result is some(earlier) {
+    earlier.project == @project and earlier.decisions() == @decisions()[..@history.size - 1]
+  }
+
+  var decisions = @decisions()
+  _ = try decisions.pop()
+
+  // So the panic below is never reached.
+  prove are_possible(@project, decisions)
+  Plan.new(@project, decisions) catch _ { panic("these decisions have been made before") }
 }
 
 pub fn Plan.decisions(self) -> List<Decision> {

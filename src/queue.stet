@@ -102,6 +102,8 @@ pub fn Queue.after(self, choice: Choice) -> Queue? {
     next.plan.extents == @plan.extents_after(@offers[0].feature, choice)
   }
 
+  claim if result is some(next) { plan.is_one_decision_on(@plan, next.plan) }
+
   offer = try @offers.first()
   if offer.saving(choice) is none { return none }
   var next = copy @plan

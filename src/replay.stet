@@ -112,3 +112,19 @@ pub proof fn reopening_gives_the_same_plan(plan: Plan) {
     same_decisions_same_plan(again, plan)
   }
 }
+
+// `after` is `before` with one more decision. Each choice and each reconsidering claims this.
+pub spec fn is_one_decision_on(before: Plan, after: Plan) -> Bool {
+  after.project == before.project
+    and after.history.size == before.history.size + 1
+    and decisions_in(before.history).is_prefix_of(decisions_in(after.history))
+}
+
+pub proof fn undo_gives_back_the_plan(before: Plan, after: Plan) {
+  require is_one_decision_on(before, after)
+  claim if after.undone() returns undone {
+    undone is some(earlier) and is_same_plan(earlier, before)
+  }
+
+  if after.undone() returns some(earlier) { same_decisions_same_plan(earlier, before) }
+}

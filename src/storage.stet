@@ -50,6 +50,12 @@ pub fn encode(current: Plan) -> Text {
 }
 
 fn decode(contents: [u8]) -> Plan {
+  claim if succeeds {
+    if json.decode_saved<Saved>(contents) returns saved {
+      result.project.listing == saved.project and result.decisions() == saved.decisions
+    }
+  }
+
   saved = json.decode_saved<Saved>(contents) catch e { fail Error { message: "{e}" } }
   checked = Project.new(saved.project) catch mistake { fail Error { message: mistake.message() } }
   Plan.new(checked, saved.decisions) catch e {

@@ -27,6 +27,27 @@ test "a project and its decisions are read back" {
   expect loaded.project.listing == samples.shop() and loaded.history == current.history
 }
 
+test "whatever the names and decisions, the file gives back the same plan" (
+  seed: u64,
+  name: Text,
+  choices: [(u8, Choice?); 8],
+) {
+  var listed = samples.random_listing(seed)
+  listed.features.insert(0, samples.feature("a{name}", 1, ["t0"]))
+  var current = Plan.new(Project.new(listed) catch :unprintable(_) { return }, [])
+  for (pick, chosen) in choices {
+    at = Size(pick % listed.features.size)
+    match chosen {
+      some(choice) => if current.allows(at, choice) { current.choose(at, choice) }
+      none => current.reconsider()
+    }
+  }
+
+  loaded = decode(encode(current))
+  expect loaded.project.listing == listed and loaded.history == current.history
+  expect loaded.is_settled == current.is_settled and loaded.schedule == current.schedule
+}
+
 test "a file that's wrong is refused with the reason" {
   good = encode(shop_after([:choose("Map", :drop)]))
   expect refusal(good) == "accepted"

@@ -78,6 +78,10 @@ test "u takes back one decision at a time" {
   expect shop_after("kdu") == shop_after("k") and shop_after("kduu") == shop_after("")
 }
 
+test "u takes back a simpler version, and a reconsidering" {
+  expect shop_after("su") == shop_after("") and shop_after("kkkkru") == shop_after("kkkk")
+}
+
 test "when all is kept and it's still late, r goes round again" {
   expect shop_after("kkkk").contains("Still late")
   expect shop_after("kkkkr").contains("Cut Chat?")
