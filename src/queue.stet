@@ -28,8 +28,23 @@ spec fn is_truthful(plan: Plan, offer: Offer) -> Bool {
     and plan.version(offer.feature) is some(version)
     and offer.value == version.value
     and offer.drop_saving == plan.saving(offer.feature, :drop)
+    and offer.work_saved == days_removed(
+      plan,
+      scope.needed_tasks(plan.project, plan.extents_after(offer.feature, :drop)),
+    )
     and (offer.simpler_saving is not none) == plan.allows(offer.feature, :simplify)
     and if offer.simpler_saving is some(saving) { saving == plan.saving(offer.feature, :simplify) }
+}
+
+// The days of the tasks that are scheduled now, and that aren't among those that stay.
+spec fn days_removed(plan: Plan, stays: [Bool]) -> Int {
+  range_list(0, plan.project.tasks.size).sum(at => {
+    if plan.schedule.spans[at] is not none and stays.get(at) != true {
+      plan.project.tasks[at].days
+    } else {
+      0
+    }
+  })
 }
 
 // Compares the days saved for each unit of value, without dividing.
@@ -41,6 +56,24 @@ spec fn first_is_best(offers: [Offer]) -> Bool {
   every offer in offers { saves_no_more_for_its_value(offer, offers[0]) }
 }
 
+// More time saved for the value comes first, then more work removed for the value, and then the
+// feature that's listed first.
+spec fn ranks_above(one: Offer, other: Offer) -> Bool {
+  if one.drop_saving * other.value != other.drop_saving * one.value {
+    one.drop_saving * other.value > other.drop_saving * one.value
+  } else if one.work_saved * other.value != other.work_saved * one.value {
+    one.work_saved * other.value > other.work_saved * one.value
+  } else {
+    one.feature < other.feature
+  }
+}
+
+spec fn is_ranked(offers: [Offer]) -> Bool {
+  every later in 0..offers.size {
+    every earlier in 0..later { ranks_above(offers[earlier], offers[later]) }
+  }
+}
+
 // The first offer is the one to decide on now.
 pub type Queue { pub readonly plan: Plan, pub readonly offers: List<Offer> }
   claim every offer in @offers { is_truthful(@plan, offer) }
@@ -48,6 +81,8 @@ pub type Queue { pub readonly plan: Plan, pub readonly offers: List<Offer> }
   claim every offer in @offers { offer.drop_saving >= 0 }
   // No other offer saves more time for its value than the first.
   claim first_is_best(@offers)
+  // Every offer is in its place, ties included, and no feature is offered twice.
+  claim is_ranked(@offers) and @offers.all_distinct(offer => offer.feature)
   // While the plan is late, every feature that hasn't been decided on is in the queue.
   claim @plan.fits() or every feature in 0..@plan.extents.size {
     @plan.is_settled[feature]
@@ -64,6 +99,7 @@ pub fn Queue.new(take current: Plan) -> Queue {
   if current.fits() { return Queue { plan: current, offers } }
 
   for feature in 0..current.extents.size {
+    invariant is_ranked(offers) and every offer in offers { offer.feature < feature }
     invariant every seen in 0..feature {
       current.is_settled[seen]
         or current.extents[seen] is :dropped
@@ -78,8 +114,7 @@ pub fn Queue.new(take current: Plan) -> Queue {
       value: version.value,
       drop_saving: current.saving(feature, :drop),
       simpler_saving: if can_simplify { current.saving(feature, :simplify) } else { none },
-      work_saved: work(current, current.extents)
-        - work(current, current.extents_after(feature, :drop)),
+      work_saved: work_saved(current, feature),
     }
 
     insert_by_rank(edit offers, offer)
@@ -112,12 +147,39 @@ pub fn Queue.after(self, choice: Choice) -> Queue? {
 }
 
 fn insert_by_rank(edit offers: List<Offer>, offer: Offer) {
-  claim if first_is_best(old offers) { first_is_best(offers) }
+  proved require is_ranked(offers) and every other in offers { other.feature < offer.feature }
+  claim is_ranked(offers)
+  claim if (old offers).all_distinct(each => each.feature) {
+    offers.all_distinct(each => each.feature)
+  }
+
   claim offers.has(offer) and every other in old offers { offers.has(other) }
   claim every other in offers { other == offer or (old offers).has(other) }
 
   at = offers.find_where(other => offer.is_better_than(other)) else offers.size
+  prove every later in at..offers.size { ranks_above(offer, offers[later]) } by {
+    if later > at { ranking_is_transitive(offer, offers[at], offers[later]) }
+  }
+
   offers.insert(at, offer)
+}
+
+proof fn ranking_is_transitive(a: Offer, b: Offer, c: Offer) {
+  require ranks_above(a, b), ranks_above(b, c)
+  claim ranks_above(a, c)
+
+  ratios_are_ordered(a.drop_saving, a.value, b.drop_saving, b.value, c.drop_saving, c.value)
+  ratios_are_ordered(a.work_saved, a.value, b.work_saved, b.value, c.work_saved, c.value)
+}
+
+// If a / x >= b / y >= c / z, then a / x >= c / z, and they're equal only if all three are.
+proof fn ratios_are_ordered(a: Int, x: Int, b: Int, y: Int, c: Int, z: Int) {
+  require x > 0, y > 0, z > 0
+  claim if a * y >= b * x and b * z >= c * y {
+    a * z >= c * x and (a * z == c * x) == (a * y == b * x and b * z == c * y)
+  }
+
+  prove (a * z - c * x) * y == (a * y - b * x) * z + (b * z - c * y) * x
 }
 
 // When two people both finish last, no one cut saves any time. Breaking ties by the work that goes
@@ -129,15 +191,26 @@ fn Offer.is_better_than(self, other: Offer) -> Bool {
     saves_no_more_for_its_value(self, other)
   }
 
+  claim if other.feature < @feature {
+    if result { ranks_above(self, other) } else { ranks_above(other, self) }
+  }
+
   (mine, theirs) = (i128(@drop_saving) * other.value, i128(other.drop_saving) * @value)
   if mine != theirs { return mine > theirs }
   i128(@work_saved) * other.value > i128(other.work_saved) * @value
 }
 
-fn work(current: Plan, extents: [scope.Extent]) -> Int {
+// The days of the tasks that dropping this feature would remove.
+fn work_saved(current: Plan, feature: Size) -> Int {
+  claim result == days_removed(
+    current,
+    scope.needed_tasks(current.project, current.extents_after(feature, :drop)),
+  )
+
+  stays = scope.needed_tasks(current.project, current.extents_after(feature, :drop))
   var days = 0
-  for at, is_needed in scope.needed_tasks(current.project, extents) {
-    if is_needed { days += current.project.tasks[at].days }
+  for at, task in current.project.tasks {
+    if current.schedule.spans[at] is not none and not stays[at] { days += task.days }
   }
 
   days

@@ -31,6 +31,24 @@ test "when two people both finish last, the first cut saves nothing and says so"
   expect queue.then(:drop).shown() == ["B 12", "Tiny 0"]
 }
 
+test "a tie goes to the most work removed for the value, and then to the first listed" {
+  features = [
+    feature("Least", 4, ["a"]),
+    feature("First", 2, ["b"]),
+    feature("Second", 1, ["c"]),
+    feature("Most", 1, ["d"]),
+  ]
+  tasks = [
+    task("a", "Ben", 6),
+    task("b", "Ben", 4),
+    task("c", "Ben", 2),
+    task("d", "Ben", 3),
+    task("report", "Ana", 20),
+  ]
+  expect queue_for(two_weeks(features, tasks)).shown()
+    == ["Most 0", "First 0", "Second 0", "Least 0"]
+}
+
 test "a simpler version that takes longer shows a negative saving" {
   slow = listing.Version { name: "Slow", value: 1, tasks: ["b"] }
   features = [listing.Feature { ..feature("A", 2, ["a"]), simpler: slow }]
