@@ -1,3 +1,4 @@
+import zone
 import ./samples { date }
 
 expect working_days(date("2027-01-11"), date("2027-02-19")) == 30
@@ -12,4 +13,9 @@ test "the arithmetic agrees with walking through the calendar" (start: Date, len
   weekdays = start.through(last).filter(day => day.weekday() <= 5)
   expect working_days(start, last) == weekdays.size
   for day, expected in weekdays { expect date_of_day(start, day) == expected }
+}
+
+test "a date is written as std's formatter writes it" (written: Date) {
+  expected = zone.format("%a %-d %b", written.start_of_day())
+  expect date_text(written) == "{expected} {written.year}"
 }

@@ -3,6 +3,7 @@ part replay
 
 import time { Date }
 import unicode
+import ./calendar
 import ./project { Project, Task, Version }
 import ./schedule { Schedule, Span }
 import ./scope { Extent }
@@ -315,14 +316,38 @@ pub fn Plan.cuts(self) -> List<Cut> {
 }
 
 // The working days by which the plan misses the deadline. It's negative if there are days to spare.
-pub fn Plan.days_late(self) -> Int { @schedule.length - @project.days_available() }
+pub fn Plan.days_late(self) -> Int {
+  claim result
+    == @schedule.length
+      - calendar.weekdays_through(@project.listing.start, @project.listing.deadline)
+
+  @schedule.length - @project.days_available()
+}
 
 pub fn Plan.fits(self) -> Bool { @days_late() <= 0 }
+
+// A plan fits just when it has no work, or its finish date isn't after the deadline.
+pub proof fn fits_by_its_dates(plan: Plan) {
+  claim if plan.finish_date() returns finish {
+    plan.fits() == if finish is some(date) { date <= plan.project.listing.deadline } else { true }
+  }
+
+  listed = plan.project.listing
+  if plan.finish_date() returns some(date) {
+    calendar.is_in_time(listed.start, plan.schedule.length - 1, date, listed.deadline)
+  }
+}
 
 // The date of the last day of work, if `saving` days came off the plan. It's none if no work's
 // left.
 pub fn Plan.finish_date(self, saving: Int = 0) -> Date? {
-  @project.date_of_day(try Size.of(@schedule.length - saving - 1))
+  claim (result is none) == (@schedule.length <= saving)
+  claim if result is some(date) {
+    calendar.is_date_of_day(@project.listing.start, @schedule.length - saving - 1, date)
+  }
+
+  if @schedule.length <= saving { return none }
+  @project.date_of_day(@schedule.length - saving - 1)
 }
 
 // The scheduled tasks, by person and then by date.

@@ -1,3 +1,4 @@
+import ./listing
 import ./samples { date }
 
 fn shop_after(decisions: [Decision]) -> Plan { Plan.new(Project.new(samples.shop()), decisions) }
@@ -67,4 +68,14 @@ test "a drop adds no days, even when a fresh search would settle for a longer sc
   dropped = copy plan.schedule
   plan.choose(0, :keep)
   expect plan.schedule == dropped and Plan.new(plan.project, plan.decisions()).schedule == dropped
+}
+
+test "work can run up to the end of the calendar" {
+  last_week = listing.Listing {
+    start: date("9999-12-27"),
+    deadline: date("9999-12-31"),
+    tasks: [samples.task("a", "Ana", 4)],
+  }
+
+  expect Plan.new(Project.new(last_week), []).finish_date() == date("9999-12-30")
 }

@@ -37,6 +37,7 @@ pub type Project {
   // Each feature has the name, the value and just the tasks that were listed, in both versions.
   claim @features.size == @listing.features.size
   claim every at, feature in @features { is_feature(@tasks, feature, @listing.features[at]) }
+  claim @listing.start <= @listing.deadline
   // A name never stands for two tasks, or for two features.
   claim @tasks.all_distinct(task => task.name)
   claim @features.all_distinct(feature => feature.full.name)
@@ -140,11 +141,15 @@ pub fn Project.new(take listed: Listing) -> Project {
 
 // The working days that there are to do the work in.
 pub fn Project.days_available(self) -> Int {
+  claim result == calendar.weekdays_through(@listing.start, @listing.deadline)
+
   calendar.working_days(@listing.start, @listing.deadline)
 }
 
 // Returns the date of a working day of a schedule, where the first is day 0.
 pub fn Project.date_of_day(self, day: Size) -> Date {
+  claim calendar.is_date_of_day(@listing.start, day, result)
+
   calendar.date_of_day(@listing.start, day) else panic("all of the work fits in the calendar")
 }
 

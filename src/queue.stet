@@ -1,4 +1,5 @@
 // Offers the features one at a time, best cut first, until the plan fits.
+import ./calendar
 import ./listing { Value }
 import ./plan { Choice, Plan }
 import ./scope
@@ -144,6 +145,31 @@ pub fn Queue.after(self, choice: Choice) -> Queue? {
   var next = copy @plan
   next.choose(offer.feature, choice)
   Queue.new(next)
+}
+
+// The finish date that's shown for a choice is the one that it gives. The saving is the number of
+// Mondays to Fridays after the new date, up to and including the old one.
+pub proof fn dates_move_as_shown(queue: Queue, choice: Choice, next: Queue, saving: Int) {
+  require queue.after(choice) == next, queue.offers.first()?.saving(choice) == saving
+  claim if queue.plan.finish_date(saving) returns shown and next.plan.finish_date() returns got {
+    shown == got
+  }
+
+  claim if queue.plan.finish_date() returns some(was)
+      and next.plan.finish_date() returns some(now) {
+    saving == calendar.weekdays_after(now, was) - calendar.weekdays_after(was, now)
+  }
+
+  start = queue.plan.project.listing.start
+  if queue.plan.finish_date() returns some(was) and next.plan.finish_date() returns some(now) {
+    calendar.dates_are_days_apart(
+      start,
+      next.plan.schedule.length - 1,
+      now,
+      queue.plan.schedule.length - 1,
+      was,
+    )
+  }
 }
 
 fn insert_by_rank(edit offers: List<Offer>, offer: Offer) {
