@@ -31,6 +31,18 @@ pub type App {
   pub selected_task: Size = 0,
   pub selected_feature: Size = 0,
 }
+  // No change goes without an attempt to save it, and the problem is cleared only by a save.
+  claim every method {
+    if ProjectFile.save called {
+      (@save_problem is none) == ProjectFile.save returned _
+    } else {
+      @queue == old @queue and @save_problem == old @save_problem
+    }
+  }
+  // What's saved is the plan as it is after the change.
+  claim every method {
+    every ProjectFile.save(_, saved) returned _ { saved == @queue.plan }
+  }
 
 pub fn App.new(take current: Plan, take file: ProjectFile, take plan_path: Path) -> App {
   App { queue: Queue.new(current), file, plan_path }

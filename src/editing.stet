@@ -15,6 +15,11 @@ pub type Change =
 pub data Refusal { message: Text }
 
 pub fn apply(current: Plan, change: Change) -> Plan {
+  // Only a change to a feature that's already listed can touch a decision.
+  claim if succeeds and change is not :put_feature(some(_), _) | :remove_feature(_) {
+    result.decisions() == current.decisions()
+  }
+
   var listed = copy current.project.listing, decisions = current.decisions()
   match change {
     :put_task(none, task) => listed.tasks.push(task)

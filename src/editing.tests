@@ -1,3 +1,5 @@
+import ./plan { Choice }
+import ./scope { Extent }
 import ./samples { date, feature, task }
 
 fn simplified_shop() -> Plan {
@@ -48,4 +50,38 @@ test "a change that makes no sense is refused" {
 test "an earlier deadline can make a plan late again" {
   expect apply(simplified_shop(), :set_dates(date("2027-01-11"), date("2027-01-21"))).days_late()
     == 1
+}
+
+type Edit = choose(Choice) | reconsider | rename | remove_simpler | remove
+
+test "whatever is decided and edited, each feature keeps what was decided about it" (
+  seed: u64,
+  edits: [(u8, Edit); 12],
+) {
+  var current = Plan.new(Project.new(samples.random_listing(seed)), [])
+  var expected = List.filled(current.extents.size, Extent.full)
+  for turn, (pick, action) in edits {
+    if expected.is_empty() { break }
+    at = Size(pick % expected.size)
+    listed = copy current.project.listing.features[at]
+    match action {
+      :choose(choice) => if current.allows(at, choice) {
+        current.choose(at, choice)
+        if choice is :drop { expected[at] = :dropped }
+        if choice is :simplify { expected[at] = :simpler }
+      }
+      :reconsider => current.reconsider()
+      :rename => current = apply(current, :put_feature(at, Feature { ..listed, name: "n{turn}" }))
+      :remove_simpler => {
+        current = apply(current, :put_feature(at, Feature { ..listed, simpler: none }))
+        if expected[at] is :simpler { expected[at] = :full }
+      }
+      :remove => {
+        current = apply(current, :remove_feature(at))
+        _ = expected.remove(at)
+      }
+    }
+
+    expect current.extents == expected
+  }
 }

@@ -14,6 +14,9 @@ import ./project { Project }
 import ./storage
 import ./view
 
+// Files are written only by the two functions that check what they'd replace.
+claim never uses files except [files.read, storage.ProjectFile.save, storage.save_plan]
+
 // Offers a late project's features one at a time, until the plan fits.
 data Options {
   project: cli.File,  // the features, tasks and decisions, saved as they change
