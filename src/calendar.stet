@@ -76,7 +76,6 @@ pub proof fn dates_are_days_apart(start: Date, day: Int, date: Date, other_day: 
 
   counts_dates(start, date)
   counts_dates(start, other)
-  counts_dates(date, other)
   counts_dates(other, date)
   time.epoch_day_round_trip(date)
   time.epoch_day_round_trip(other)
@@ -92,9 +91,7 @@ proof fn counts_dates(first: Date, last: Date) {
       == working_days_before(time.epoch_day(last) + 1) - working_days_before(time.epoch_day(first))
   }
 
-  time.epoch_day_is_monotonic(last, first)
   time.epoch_day_round_trip(first)
-  time.epoch_day_round_trip(last)
   if first <= last { counts_days(time.epoch_day(first), time.epoch_day(last) + 1) }
 }
 

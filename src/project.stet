@@ -123,13 +123,7 @@ pub fn Project.new(take listed: Listing) -> Project {
   positions = positions_by_name(sorted)
   (people, tasks) = resolve_tasks(positions, sorted)
   features = listed.features.map(feature => resolve_feature(positions, feature))
-  prove every at, feature in features { is_feature(tasks, feature, listed.features[at]) } by {
-    prove is_resolved(positions, feature, listed.features[at])
-    found_are_named(tasks, positions, feature.full.tasks, listed.features[at].tasks)
-    if feature.simpler is some(simpler) and listed.features[at].simpler is some(typed) {
-      found_are_named(tasks, positions, simpler.tasks, typed.tasks)
-    }
-  }
+  prove every at, feature in features { is_feature(tasks, feature, listed.features[at]) }
 
   // So the `where` on Project never fails.
   prove every at, task in tasks {
@@ -164,10 +158,7 @@ fn check_names(what: Str, names: [Text]) {
   claim if succeeds { names.all_distinct(name => name) }
 
   var seen = Set<Text>()
-  for at, name in names {
-    invariant names[..at].all_distinct(each => each)
-    invariant every earlier in 0..at { seen.has(unicode.name_key(names[earlier])) }
-
+  for name in names {
     check_name(what, name)
     if not seen.add(unicode.name_key(name)) { fail Mistake.listed_twice(name) }
   }
@@ -228,7 +219,6 @@ fn dependency_order(tasks: [listing.Task]) -> List<Size> {
   }
 
   order = sorted.map(at => Size(at))
-  prove every at in 0..tasks.size { order.has(at) }
   proof pigeonhole(range_list(0, tasks.size), at => at, order.map(at => Int(at)))
   order
 }
@@ -290,12 +280,6 @@ spec fn is_resolved(positions: Map<Text, Size>, feature: Feature, listed: listin
         and simpler.value == typed.value
         and are_found(positions, simpler.tasks, typed.tasks)
     }
-}
-
-proof fn found_are_named(tasks: [Task], positions: Map<Text, Size>, found: [Size], names: [Text]) {
-  require every name, at in positions { at < tasks.size and tasks[at].name == name }
-  require are_found(positions, found, names)
-  claim are_named(tasks, found, names)
 }
 
 fn resolve_feature(positions: Map<Text, Size>, feature: listing.Feature) -> Feature {

@@ -183,6 +183,8 @@ fn insert_by_rank(edit offers: List<Offer>, offer: Offer) {
   claim every other in offers { other == offer or (old offers).has(other) }
 
   at = offers.find_where(other => offer.is_better_than(other)) else offers.size
+
+  // It ranks above the offer whose place it takes, and so above all that follow that one.
   prove every later in at..offers.size { ranks_above(offer, offers[later]) } by {
     if later > at { ranking_is_transitive(offer, offers[at], offers[later]) }
   }

@@ -98,9 +98,6 @@ proof fn same_stage(
     prove is_next(project, stages[at - 1], history[at - 1], stages[at])
     prove is_next(project, stages[at - 1], other_history[at - 1], other_stages[at])
   }
-
-  prove stages[at].extents == other_stages[at].extents
-  prove stages[at].is_settled == other_stages[at].is_settled
 }
 
 // A plan's own decisions are never refused, and making them again gives that plan.

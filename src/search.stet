@@ -74,10 +74,7 @@ pub fn best_order(tasks: [Task], people: Size, needed: [Bool]) -> List<Size> {
 
   nobody = people
   var search = Search.new(jobs_for(tasks, needed, nobody), people + 1), detours = 0
-  spec jobs = search.jobs
   loop {
-    invariant search.jobs == jobs
-
     search.has_skipped = false
     search.explore(detours)
     if not search.has_skipped or search.is_out_of_steps() { break }
@@ -112,7 +109,6 @@ fn jobs_for(tasks: [Task], needed: [Bool], nobody: Size) -> List<Job> {
   is_job = scope.with_earlier_tasks(tasks, needed)
   var jobs = List<Job>(), positions = List<Size?>.filled(tasks.size, none)
   for at, task in tasks {
-    invariant positions.size == tasks.size and stand_for_tasks(jobs, tasks)
     invariant every job in jobs { job.task < at }
     invariant every seen in 0..tasks.size {
       if positions[seen] is some(job) { job < jobs.size and jobs[job].task == seen }
@@ -191,7 +187,6 @@ fn Search.explore(edit self, detours: Int) {
   spec is_placed = @is_placed
   for rank, (at, start) in @next_choices() {
     invariant @jobs == old @jobs and @path == path and @is_placed == is_placed
-    invariant rank == 0 or @best_length is not none
 
     if @is_out_of_steps() or not @could_improve(bound) { return }
     if rank > 0 and detours == 0 {
@@ -254,12 +249,7 @@ fn Search.place_empty_jobs(edit self) {
   claim @jobs == old @jobs and @best_length == old @best_length and (old @path).is_prefix_of(@path)
   claim every at in 0..@jobs.size { @jobs[at].days > 0 or not is_ready(@jobs, @is_placed, at) }
 
-  for count, at in @empty_jobs {
-    invariant @is_placed.size == @jobs.size and is_in_order(@jobs, @path)
-    invariant every job in 0..@jobs.size { @is_placed[job] == @path.has(job) }
-    invariant (old @path).is_prefix_of(@path)
-    invariant every seen in 0..count { not is_ready(@jobs, @is_placed, @empty_jobs[seen]) }
-
+  for at in @empty_jobs {
     if not @is_placed[at] and @jobs[at].after.all(first => @is_placed[first]) {
       @is_placed[at] = true
       @path.push(at)
@@ -296,9 +286,6 @@ fn Search.next_choices(self) -> List<(Size, Int)> {
 
   var ready = List<Size>()
   for at, job in @jobs {
-    invariant every each in ready { is_ready(@jobs, @is_placed, each) }
-    invariant ready.size > 0 or every seen in 0..at { @is_placed[seen] }
-
     if not @is_placed[at] and job.after.all(first => @is_placed[first]) { ready.push(at) }
   }
 
