@@ -173,6 +173,10 @@ pub fn Plan.new(take project: Project, decisions: [Decision]) -> Plan {
 
 // The version of a feature that's to be built, or none if it has been dropped.
 pub fn Plan.version(self, feature: Size) -> read Version? {
+  claim if @extents[feature] is :full { result == @project.features[feature].full }
+  claim if @extents[feature] is :simpler { result == @project.features[feature].simpler }
+  claim (result is none) == (@extents[feature] is :dropped)
+
   scope.version_at(@project.features[feature], @extents[feature])
 }
 

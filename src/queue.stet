@@ -138,7 +138,11 @@ pub fn Queue.after(self, choice: Choice) -> Queue? {
     next.plan.extents == @plan.extents_after(@offers[0].feature, choice)
   }
 
-  claim if result is some(next) { plan.is_one_decision_on(@plan, next.plan) }
+  claim if result is some(next) {
+    plan.is_one_decision_on(@plan, next.plan)
+      and next.plan.history[@plan.history.size].decision
+        == :choose(@plan.project.features[@offers[0].feature].full.name, choice)
+  }
 
   offer = try @offers.first()
   if offer.saving(choice) is none { return none }
