@@ -39,22 +39,32 @@ A task that no feature lists, and that no feature's tasks come after, is work fo
 | Tasks and Features | Up and Down select, `a` adds, Enter edits, `x` removes |
 | A dialog | Tab goes to the next field, Space ticks a task, Enter accepts, Esc cancels |
 
-The scheduler searches for the earliest finish, which for a few dozen tasks it nearly always can confirm. Otherwise it uses the best schedule that it finds in a fixed number of steps. A key takes about 0.1 s with 200 tasks and 50 features, and 4 s with 1,000 tasks and 200 features.
+The scheduler searches for the earliest finish, which for a few dozen tasks it nearly always can confirm. Otherwise it uses the best schedule that it finds in a fixed number of steps, or after a cut the order that it already had, if that's shorter. A key takes about 0.1 s with 200 tasks and 50 features, and 4 s with 1,000 tasks and 200 features.
 
 ## What's proved
-These are about a project whose names have been matched to its tasks and people, and they count in working days.
+The proofs begin at the listing, once it has been read from the file or a dialog, and end at the numbers, dates and rows that are handed to the screen and the plan's file. They're about calls that return, so they don't rule out a panic or say how long a call takes.
 
-- The tasks that count as needed are just those that a remaining feature lists, whatever must come before those, and work for the whole project. With every feature dropped, no task that a feature lists is needed.
-- Nobody is scheduled for two tasks at once. Each scheduled task gets its full days, and the finish is the end of the last one.
-- The saving in an offer equals the change in the recomputed finish when you take it, and the savings of the cuts add up to all the time that was saved.
-- While the plan is late, the queue has every feature that's undecided, and none saves more time for its value than the one on offer.
-- A plan that needs more working days than it has isn't written.
+- **Names.** A project that's accepted has each listed task and feature once, with the days, values, waits and tasks that were typed for it. Two tasks have one person just when the names match, apart from case and surrounding spaces, as `unicode.name_key` judges that.
+- **Tasks.** Those that are scheduled are just those that a remaining feature lists, whatever must come before those, and work for the whole project. With every feature dropped, no task that a feature lists is scheduled.
+- **The schedule.** The search's order has every needed task once, after those that it waits for, even if it runs out of steps. Nobody is scheduled for two tasks at once. Each task gets its full days, and starts only when the scheduled tasks that come before it are done, even if those between them were cut. The finish is the end of the last one.
+- **Savings.** The saving in an offer equals the change in the recomputed finish when you take it, and the savings of the cuts add up to all the time that was saved. A drop never adds days, and keeping a feature doesn't change the finish.
+- **Dates.** A working day's date is found as if by counting Mondays to Fridays from the start. The finish date that's worked out for a choice is the one that it gives, and its saving is the number of those days between the old date and the new. A plan with work in it fits just when its finish date isn't after the deadline.
+- **The queue.** While the plan is late, it has every undecided feature once. They're in order of time saved for value, then of work removed for value, and then as they're listed.
+- **Decisions.** A plan that's made from a list of decisions has just those, and is refused just when one of them is impossible. The same project and decisions always give the same plan, so undo gives back the plan as it was before the last decision. Editing a task or the dates, or adding a feature, keeps every decision.
+- **The cuts.** A feature is dropped or simpler just when the history says so. The plan's text has a table of cuts, whose rows are the history's cuts in order, each with its feature and its saving. A plan that doesn't fit isn't written.
+- **Saving.** Each action that changes the plan then tries to save it, and notes a problem just when that fails. Only the functions that save the project and the plan can write a file.
 
 ## What's checked at run time
-Every schedule is checked to have each needed task once and no other, in an order that puts no task ahead of one that must come first. Given that order, it's proved that a task starts only when the scheduled tasks that come before it are done, even if those between them were cut.
+Each of these stops with a panic if it's false, and no test has made one fail.
+
+- Each scheduled day has a date before the year 10000. A listing whose tasks would run past that, end to end, is refused.
+- The decisions that are carried over an edit can still be made.
+- Arithmetic doesn't overflow, and positions are in range.
 
 ## What's only tested
-- That the schedule is the shortest, which is compared with trying every order on small projects, with and without cuts.
-- Matching names to tasks and people, and turning dates into working days and back.
-- The screens, including what they name as needing a task, the keys, editing, undo, and the text of the plan with its list of cuts.
-- Saving and loading, including on a failing disk and with two runs at once.
+- That the schedule is the shortest, which is compared with trying every order on small projects, with and without cuts. On a project that the search can't settle, it may not be.
+- Which listings are refused and why, and that the others are accepted.
+- The wording of dates, savings and people's names, and the layout of the plan's text. Its list of cuts is read back from the file on drawn projects. Its other sections have examples.
+- The screens, including what they name as needing a task and the "Not saved" line, the keys and the dialogs.
+- What an edit does to the listing, and which decisions stay when a feature is edited or removed.
+- That the project's file reads back as it was written, and saving on a failing disk and with two runs at once.
