@@ -70,6 +70,26 @@ test "a drop adds no days, even when a fresh search would settle for a longer sc
   expect plan.schedule == dropped and Plan.new(plan.project, plan.decisions()).schedule == dropped
 }
 
+// Taking the features in the order 3, 0, 2, 7, 11, 9, 5, 6, 8, 4, 10, 1 ends on the deadline.
+test "twelve features that four people can build in time aren't said to be late" {
+  var listed = samples.pipeline([
+    [4, 1, 2, 3],
+    [6, 4, 1, 3],
+    [1, 3, 5, 4],
+    [1, 5, 1, 5],
+    [6, 6, 2, 5],
+    [5, 3, 2, 5],
+    [3, 5, 4, 5],
+    [1, 6, 6, 1],
+    [5, 5, 3, 4],
+    [3, 2, 6, 2],
+    [5, 4, 1, 1],
+    [4, 5, 1, 5],
+  ])
+  listed.deadline = date("2027-03-26")
+  expect Plan.new(Project.new(listed), []).days_late() <= 0
+}
+
 test "work can run up to the end of the calendar" {
   last_week = listing.Listing {
     start: date("9999-12-27"),

@@ -71,6 +71,23 @@ pub fn relay(seed: u64) -> Listing {
   listed
 }
 
+// Each feature is designed, given a server, given a page and tested, by the same four people. It
+// has a row here, with the days of those tasks. A day's demo comes after them all.
+pub fn pipeline(rows: [[Days; 4]]) -> Listing {
+  var listed = two_weeks([], [])
+  for chain, row in rows {
+    for at, person in ["Ana", "Ben", "Cleo", "Dev"] {
+      after: List<Text> = if at == 0 { [] } else { ["t{chain}.{at - 1}"] }
+      listed.tasks.push(task("t{chain}.{at}", person, row[at], after))
+    }
+
+    listed.features.push(feature("f{chain}", 1, ["t{chain}.3"]))
+  }
+
+  listed.tasks.push(task("Demo", "Ana", 1, listed.features.flat_map(each => each.tasks)))
+  listed
+}
+
 // Lists the tasks backward, so that they have to be sorted, and spells each person in two ways.
 pub fn random_listing(seed: u64) -> Listing {
   var rng = random.new(seed), listed = two_weeks([], [])
