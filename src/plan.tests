@@ -1,4 +1,6 @@
-import ./listing
+import arrays
+import random
+import ./listing { Days }
 import ./samples { date }
 
 fn shop_after(decisions: [Decision]) -> Plan { Plan.new(Project.new(samples.shop()), decisions) }
@@ -88,6 +90,48 @@ test "twelve features that four people can build in time aren't said to be late"
   ])
   listed.deadline = date("2027-03-26")
   expect Plan.new(Project.new(listed), []).days_late() <= 0
+}
+
+// The days that a pipeline takes, with its demo, if everyone takes the features in this order.
+fn days_in_turn(rows: [[Days; 4]]) -> Int {
+  var ends = [0; 4]
+  for row in rows {
+    for at, days in row {
+      ends[at] = max(ends[at], if at == 0 { 0 } else { ends[at - 1] }) + days
+    }
+  }
+
+  ends[3] + 1
+}
+
+// How a student might plan one on paper: largest feature first, each slotted in where it costs
+// least.
+fn days_by_hand(rows: [[Days; 4]]) -> Int {
+  var order = List<[Days; 4]>()
+  for row in rows.sorted_by(each => -each.sum(days => Int(days))) {
+    tries = List.filled_by(order.size + 1, at => order[..at] + [row] + order[at..])
+    order = tries.min_by(each => days_in_turn(each)) else panic("there's a place for it")
+  }
+
+  days_in_turn(order)
+}
+
+// These are too large to settle, so a search of a fixed number of steps can't win every time.
+test "a plan made by hand is seldom shorter, and never by much, before a cut or after it" {
+  set_time_limit(120s)
+  count = each(10, 12, 15, 20)
+  var days_lost = List<Int>()
+  for seed in 0..20 {
+    var rng = random.new(u64(seed))
+    rows = List.filled_by(count, _ => arrays.map([0; 4], _ => Days(1 + rng.below(6))))
+    var plan = Plan.new(Project.new(samples.pipeline(rows)), [])
+    days_lost.push(plan.schedule.length - days_by_hand(rows))
+    plan.choose(0, :drop)
+    days_lost.push(plan.schedule.length - days_by_hand(rows[1..]))
+  }
+
+  losses = days_lost.filter(days => days > 0)
+  expect losses.size <= days_lost.size / 10 and losses.all(days => days <= 2)
 }
 
 test "work can run up to the end of the calendar" {
