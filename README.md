@@ -39,7 +39,9 @@ A task that no feature lists, and that no feature's tasks come after, is work fo
 | Tasks and Features | Up and Down select, `a` adds, Enter edits, `x` removes |
 | A dialog | Tab goes to the next field, Space ticks a task, Enter accepts, Esc cancels |
 
-The scheduler searches for the earliest finish, which for a few dozen tasks it nearly always can confirm. Otherwise it uses the best schedule that it finds in a fixed number of steps, or after a cut the order that it already had, if that's shorter. A key takes about 0.1 s with 200 tasks and 50 features, and 4 s with 1,000 tasks and 200 features.
+The scheduler searches for the earliest finish, which up to about 30 tasks it nearly always finds. Beyond that it may have to settle for the best that it finds in a fixed number of steps, or after a cut for the order that it already had, if that's shorter. The screen doesn't say when it has. On drawn projects of 50 to 200 tasks, a much longer search won up to one time in ten, by at most three days. With ten features that each pass through ten people it won more often than not, by up to seven. A saving can be off by as much, since it's the difference of two such finishes.
+
+A key takes 0.1 s with 200 tasks and 50 features, and 4 s with 1,000 tasks and 200 features, if the search settles quickly. If it can't, a key takes about 1 s with 50 to 80 tasks, and 2 to 10 s with 200.
 
 ## What's proved
 The proofs begin at the listing, once it has been read from the file or a dialog, and end at the numbers, dates and rows that are handed to the screen and the plan's file. They're about calls that return, so they don't rule out a panic or say how long a call takes.
@@ -62,7 +64,7 @@ Each of these stops with a panic if it's false, and no test has made one fail.
 - Arithmetic doesn't overflow, and positions are in range.
 
 ## What's only tested
-- That the schedule is the shortest, which is compared with trying every order on small projects, with and without cuts. On a project that the search can't settle, it may not be.
+- That the schedule is the shortest, which is compared with trying every order on small projects, with and without cuts. On a project that the search can't settle, it may not be, so those are compared with plans made by hand.
 - Which listings are refused and why, and that the others are accepted.
 - The wording of dates, savings and people's names, and the layout of the plan's text. Its list of cuts is read back from the file on drawn projects. Its other sections have examples.
 - The screens, including what they name as needing a task and the "Not saved" line, the keys and the dialogs.

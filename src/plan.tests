@@ -56,7 +56,7 @@ test "a decision that can't be made is refused" {
 }
 
 test "a drop adds no days, even when a fresh search would settle for a longer schedule" {
-  (seed, feature) = each((1, 1), (6, 9), (51, 1))
+  (seed, feature) = each((6, 9), (10, 2), (41, 2))
   var plan = Plan.new(Project.new(samples.relay(u64(seed))), [])
   searched = schedule_for(plan.project, plan.extents_after(feature, :drop))
   expect searched.length > plan.schedule.length

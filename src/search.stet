@@ -3,7 +3,10 @@
 // A greedy order isn't enough here. Its length jumps about when a task is removed, and that noise
 // would be shown as a saving. So this is a branch and bound search over Giffler and Thompson's
 // active schedules, which include a shortest one. It tries the orders nearest to the greedy one
-// first, so that it has a good answer if it has to stop early.
+// first, so that it has a good answer if it has to stop early, and then `refine` works on that.
+part refine
+
+import random
 import ./project { Task }
 import ./schedule
 import ./scope
@@ -32,6 +35,10 @@ spec fn is_in_order(jobs: [Job], path: [Size]) -> Bool {
         any earlier in 0..turn { path[earlier] == first }
       }
   }
+}
+
+spec fn is_complete(jobs: [Job], path: [Size]) -> Bool {
+  is_in_order(jobs, path) and every at in 0..jobs.size { path.has(at) }
 }
 
 spec fn is_ready(jobs: [Job], is_placed: [Bool], at: Int) -> Bool {
@@ -63,9 +70,7 @@ type Search {
   claim is_in_order(@jobs, @path)
   claim every at in 0..@jobs.size { @is_placed[at] == @path.has(at) }
   // Only an order of all the jobs counts as the best.
-  claim if @best_length is not none {
-    is_in_order(@jobs, @best_path) and every at in 0..@jobs.size { @best_path.has(at) }
-  }
+  claim if @best_length is not none { is_complete(@jobs, @best_path) }
 
 // Returns the needed tasks and all that come before them, each after those that it waits for.
 // `tasks` has to be in such an order.
@@ -74,6 +79,8 @@ pub fn best_order(tasks: [Task], people: Size, needed: [Bool]) -> List<Size> {
 
   nobody = people
   var search = Search.new(jobs_for(tasks, needed, nobody), people + 1), detours = 0
+  search.update_starts()
+  bound = search.lower_bound()
   loop {
     search.has_skipped = false
     search.explore(detours)
@@ -81,7 +88,13 @@ pub fn best_order(tasks: [Task], people: Size, needed: [Bool]) -> List<Size> {
     detours = max(1, detours * 2)
   }
 
-  search.best_path.map(at => search.jobs[at].task)
+  path = if search.is_out_of_steps() {
+    refined(search.jobs, people, search.best_path, bound)
+  } else {
+    copy search.best_path
+  }
+
+  path.map(at => search.jobs[at].task)
 }
 
 // Each job is a different task, and waits for the jobs of all that the task waits for.

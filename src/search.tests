@@ -92,6 +92,19 @@ test "cut tasks that a demo comes after don't make the search settle for less" {
   expect found.length == length_found(without_cut_tasks(tasks, needed), 4)
 }
 
+test "a move is judged by the length of the schedule that it gives" (seed: u64) {
+  var rng = random.new(seed)
+  tasks = random_tasks(seed, 20, 3)
+  needed = List.filled_by(tasks.size, at => at == 19 or rng.below(3) > 0)
+  jobs = jobs_for(tasks, needed, nobody: 3)
+  var path = List.filled_by(jobs.size, at => Size(at))
+  for _ in 0..20 {
+    path = with_move(jobs, path, rng.below(jobs.size), rng.below(jobs.size))
+    placed = schedule.place(tasks, 3, needed, path.map(at => jobs[at].task))
+    expect length_of(jobs, 3, path) == placed.length
+  }
+}
+
 test "in a project of 30 tasks, leaving one out never makes it longer" {
   tasks = random_tasks(u64(each(0..40)), 30, 4)
   expect length_found(tasks[..29], 4) <= length_found(tasks, 4)
