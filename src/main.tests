@@ -1,6 +1,7 @@
 // These tests run the real main on a fake terminal. Time is simulated, so waiting takes no time.
 import sockets { FakeSignals }
 import system { FakeDisk, FakeEnv, FakeLog, FakeStdin, FakeStdout }
+import tasks
 import unix { FakeTerminal }
 import ./samples
 
@@ -43,6 +44,23 @@ test "a project that can't be saved is printed at the end" {
   Stdin.after(2s, "q")
   expect main() == 1
   expect Stdout.out.contains("Not saved") and Stdout.out.contains(`"drop"`)
+}
+
+test "cuts that an editor overwrites just before I quit are printed" {
+  run_as_written()
+  in_the_editor = copy Fs.files["p.json"]
+  Stdin.after(1s, "d")
+  Stdin.after(3s, "q")
+  (exit_code, _) = tasks.all(
+    () => main(),
+    () => {
+      _ = tasks.sleep(2s)
+      io.save("p.json", in_the_editor)
+    },
+  )
+
+  expect Fs.files["p.json"] == in_the_editor
+  expect exit_code == 1 and Stdout.out.contains(`"drop"`)
 }
 
 test "a file that isn't a project is left alone" {
