@@ -48,19 +48,59 @@ test "a project that can't be saved is printed at the end" {
 
 test "cuts that an editor overwrites just before I quit are printed" {
   run_as_written()
-  in_the_editor = copy Fs.files["p.json"]
+  in_the_editor = io.read_text("p.json")
   Stdin.after(1s, "d")
   Stdin.after(3s, "q")
+  exit_code = main_with_interference(2s, in_the_editor)
+  expect Fs.files["p.json"] == in_the_editor
+  expect exit_code == 1 and Stdout.out.contains(`"drop"`)
+}
+
+// Types the keys after 2 s, and ends the run after 4 s, in each of the ways that there are.
+fn type_and_end(keys: Str) {
+  Stdin.after(2s, keys)
+  match each("q", "\x03", "SIGTERM") {
+    "SIGTERM" => Signals.after(4s, :term)
+    key => Stdin.after(4s, key)
+  }
+}
+
+// Runs main, while something else replaces the project's file, or removes it.
+fn main_with_interference(delay: Duration, contents: Text?) -> u8 {
   (exit_code, _) = tasks.all(
     () => main(),
     () => {
-      _ = tasks.sleep(2s)
-      io.save("p.json", in_the_editor)
+      _ = tasks.sleep(delay)
+      if contents is some(text) { io.save("p.json", text) } else { io.remove("p.json") }
     },
   )
 
-  expect Fs.files["p.json"] == in_the_editor
-  expect exit_code == 1 and Stdout.out.contains(`"drop"`)
+  exit_code
+}
+
+test "whatever happens to the file, and whenever, my work ends up in it or is printed" {
+  run_as_written()
+  keys = each("d", "kd", "du", "t\t\x152027-02-05\r", "3aReport\tBen\t2\r", "4x\r")
+  at_first = io.read("p.json")
+  Stdin.after(1s, "{keys}q")
+  expect main() == 0
+  my_work = io.read_text("p.json")
+
+  io.save("p.json", at_first)
+  theirs: Text? = each("\{}", "", none)
+  type_and_end(keys)
+  exit_code = main_with_interference(each(1s, 3s), theirs)
+  if theirs is some(text) {
+    expect io.read_text("p.json") == text and Stdout.out.contains(my_work) and exit_code == 1
+  } else {
+    expect io.read_text("p.json") == my_work
+  }
+}
+
+test "a run that changes nothing writes nothing, and has nothing to lose" {
+  run_as_written()
+  type_and_end("234")
+  expect main_with_interference(each(1s, 3s), none) != 1 and not io.exists("p.json")
 }
 
 test "a file that isn't a project is left alone" {
