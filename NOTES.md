@@ -25,5 +25,5 @@ None.
 - A kept or simplified feature isn't offered again until the queue is empty and the user reconsiders. A simplified one can then be dropped, and is ranked by its simpler version's value.
 - Opening a project or editing its listing keeps the decisions, and works out again what each saved. Removing a feature, or its simpler version, removes the decisions that needed it, and leaves its tasks listed.
 - A task can't be removed while a feature or a task refers to it. Undo takes back decisions, and not edits.
-- If something else changes the project's file during a run, it's left alone. The screen says "Not saved", and the project is printed on exit, as after any save that keeps failing.
+- If something else changes the project's file during a run, it's left alone. The screen says "Not saved" from my next change on. If I've changed anything in the run, before or after, the project is printed on exit, as after any save that keeps failing, or saved again if the file was removed.
 - The plan's file is replaced only if it's empty or holds an earlier plan. It changes only when `w` is pressed.

@@ -18,6 +18,7 @@ pub type App {
   pub readonly queue: Queue,
   file: ProjectFile,
   plan_path: Path,
+  has_changed: Bool = false,
 
   // Why the project's file is out of date, if it is.
   pub readonly save_problem: Text? = none,
@@ -42,6 +43,10 @@ pub type App {
   // What's saved is the plan as it is after the change.
   claim every method {
     every ProjectFile.save(_, saved) returned _ { saved == @queue.plan }
+  }
+  // No change is forgotten by the time of `finish`.
+  claim every method {
+    @has_changed or (not old @has_changed and @queue == old @queue)
   }
 
 pub fn App.new(take current: Plan, take file: ProjectFile, take plan_path: Path) -> App {
@@ -91,6 +96,13 @@ pub fn App.write_plan(edit self) {
   @notice = :done("The plan and its cuts are in {@plan_path.display()}")
 }
 
+// Saves once more, since the last save may have failed, or been overwritten by something else.
+pub fn App.finish(edit self) {
+  claim (ProjectFile.save called) == old @has_changed
+
+  if @has_changed { @save() }
+}
+
 pub fn App.save(edit self) {
   @save_problem = none
   @file.save(@queue.plan) catch e { @save_problem = e.message }
@@ -98,5 +110,6 @@ pub fn App.save(edit self) {
 
 fn App.change_to(edit self, take next: Queue) {
   @queue = next
+  @has_changed = true
   @save()
 }

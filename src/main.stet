@@ -66,7 +66,7 @@ fn main() -> u8 {
   var app = open(options) catch e { return complain("can't open the project: {e.message}") }
   ending = run_on_screen(edit app) catch e { return complain("can't use the terminal: {e}") }
 
-  if app.save_problem is not none { app.save() }
+  app.finish()
   if app.save_problem is some(problem) {
     Console.print(storage.encode(app.queue.plan))
     return complain("can't save the project, so it's printed above: {problem}")
