@@ -12,8 +12,8 @@ fn app_for(take listed: Listing) -> App {
 }
 
 // Types the keys, and returns the text on the screen with single spaces between its words.
-fn press(edit state: App, keys: Str) -> Text {
-  var session = ui.Session.new((80, 24))
+fn press(edit state: App, keys: Str, rows: Size = 24) -> Text {
+  var session = ui.Session.new((80, rows))
   session.send_keys(keys, uses_alt: false)
   frame = session.render((edit provider) => with ui.View = edit provider { show(edit state) })
   frame.text().lines().map(line => line.words().list().join(" ")).join("\n")
@@ -176,6 +176,11 @@ test "a feature's dialog names the tasks that are ticked" {
 test "a new value changes which feature is offered" {
   expect shop_after("4{down}\r\t{clear}20\r1").contains("Cut Map?")
   expect shop_after("4\r\t{clear}0\r").contains("Write the value as a whole number")
+}
+
+test "in an editor's short terminal, I'm told why a feature is refused" {
+  var state = app_for(samples.shop())
+  expect press(edit state, "4{down}\r\t{clear}\r", rows: 16).contains("Write the value as a whole")
 }
 
 test "opening a dialog and accepting it changes nothing" {
