@@ -183,6 +183,27 @@ test "in an editor's short terminal, I'm told why a feature is refused" {
   expect press(edit state, "4{down}\r\t{clear}\r", rows: 16).contains("Write the value as a whole")
 }
 
+test "on any height of screen, a refusal and the way out are shown, from any field" {
+  (keys, reason) = each(
+    ("t{clear}", "Write the start as a date"),
+    ("3a", "Write the days as a whole number"),
+    ("3\r{clear}Pins", `"Pins" is listed twice.`),
+    ("3x", `"Login" can't be removed`),
+    ("4a", "Write the value as a whole number"),
+    ("4{down}\r{clear}", "A feature's name can't be blank."),
+  )
+  var state = app_for(samples.shop())
+  screen = press(edit state, "{keys}{"\t".repeat(each(0..6))}\r", rows: each(8..=24))
+  expect screen.contains(reason) and screen.contains("esc cancel")
+}
+
+test "the field that I'm typing in is shown, on any height of screen" {
+  (tabs, shown) = each((0, "Name Chatq"), (1, "Value 2q"), (3, "Email linkq"), (4, "Its value 1q"))
+  var state = app_for(samples.shop())
+  screen = press(edit state, "4{down}\r{"\t".repeat(tabs)}q", rows: each(8..=24))
+  expect screen.contains(shown)
+}
+
 test "opening a dialog and accepting it changes nothing" {
   var state = app_for(samples.shop())
   _ = press(edit state, "{each("t", "3", "4")}{down}\r\x1b")
