@@ -15,12 +15,15 @@ pub fn show(edit state: App) {
   var is_submitted = false, is_canceled = false
   heading = title(form)
   ui.dialog("form", heading, width: :fixed(70), () => {
-    match edit form {
-      :dates(dates) => dates_fields(edit dates)
-      :task(task) => task_fields(edit task, task_names)
-      :feature(feature) => feature_fields(edit feature, task_names)
-      :removal(name, change) => removal_question(name, change)
-    }
+    // On a short screen only the fields scroll, so that what's below them stays in sight.
+    ui.scroll("fields", takes_focus: false, height: :fit, () => {
+      match edit form {
+        :dates(dates) => dates_fields(edit dates)
+        :task(task) => task_fields(edit task, task_names)
+        :feature(feature) => feature_fields(edit feature, task_names)
+        :removal(name, change) => removal_question(name, change)
+      }
+    })
 
     if state.notice is some(:refused(message)) {
       ui.text(message, style: Style { color: :red, bold: true })
