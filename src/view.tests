@@ -108,6 +108,17 @@ test "the schedule has each needed task, and follows the cuts" {
   expect shop_after("2d1") == shop_after("")
 }
 
+test "two people with similar names aren't shown as one who does two tasks at once" {
+  (one, other) = each(
+    ("Christina", "Christian"),
+    ("Student 1", "Student 2"),
+    ("Frontend developer 1", "Frontend developer 2"),
+  )
+  var state = app_for(two_weeks([], [task("a", one, 3), task("b", other, 3)]))
+  screen = press(edit state, each("2", "3"))
+  expect screen.contains(one) and screen.contains(other)
+}
+
 test "a short task just before the deadline isn't hidden by its mark" {
   tasks = [task("a", "Ana", 9), task("b", "Ana", 1, ["a"]), task("c", "Ana", 500, ["b"])]
   var state = app_for(two_weeks([], tasks))
