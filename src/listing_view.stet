@@ -8,7 +8,7 @@ import ./scope
 
 const task_columns = [
   ui.TableColumn { title: "Task", width: :weighted(4) },
-  ui.TableColumn { title: "Who", width: :weighted(2) },
+  ui.TableColumn { title: "Who", width: :at_most(20) },
   ui.TableColumn { title: "Days", width: :fixed(7), align: :right },
   ui.TableColumn { title: "After", width: :weighted(4) },
   ui.TableColumn { title: "Needed by", width: :weighted(4) },

@@ -5,7 +5,7 @@ import ./plan { Plan }
 import ./timeline
 
 const columns = [
-  ui.TableColumn { title: "Who", width: :percent(10) },
+  ui.TableColumn { title: "Who", width: :at_most(20) },
   ui.TableColumn { title: "Task", width: :percent(22) },
   ui.TableColumn { title: "From", width: :fixed(6), align: :right },
   ui.TableColumn { title: "To", width: :fixed(6), align: :right },
