@@ -44,17 +44,17 @@ The scheduler searches for the earliest finish, which up to about 30 tasks it ne
 A key takes 0.1 s with 200 tasks and 50 features, and 4 s with 1,000 tasks and 200 features, if the search settles quickly. If it can't, a key takes about 1 s with 50 to 80 tasks, and 2 to 10 s with 200.
 
 ## What's proved
-The proofs begin at the listing, once it has been read from the file or a dialog, and end at the numbers, dates and rows that are handed to the screen and the plan's file. They're about calls that return, so they don't rule out a panic or say how long a call takes.
+The proofs begin at the listing, once it has been read from the file or a dialog, and end at the offers, the cuts and each task's days, before those are worded for the screen and the plan's file. They're about calls that return, so they don't rule out a panic or say how long a call takes.
 
 - **Names.** A project that's accepted has each listed task and feature once, with the days, values, waits and tasks that were typed for it. Two tasks have one person just when the names match, apart from case and surrounding spaces, as `unicode.name_key` judges that.
 - **Tasks.** Those that are scheduled are just those that a remaining feature lists, whatever must come before those, and work for the whole project. With every feature dropped, no task that a feature lists is scheduled.
-- **The schedule.** The search's order has every needed task once, after those that it waits for, even if it runs out of steps. Nobody is scheduled for two tasks at once. Each task gets its full days, and starts only when the scheduled tasks that come before it are done, even if those between them were cut. The finish is the end of the last one.
+- **The schedule.** The search's order has every needed task once, after those that it waits for, even if it runs out of steps. Nobody is scheduled for two tasks at once. Each task gets its full days, and starts only when the scheduled tasks that come before it are done, even if those between them were cut. The finish is the end of the last one. The list that the Schedule page and the plan are made from has just those tasks, with those days. Any workable schedule would meet all this, however slow.
 - **Savings.** The saving in an offer equals the change in the recomputed finish when you take it, and the savings of the cuts add up to all the time that was saved. A drop never adds days, and keeping a feature doesn't change the finish.
 - **Dates.** A working day's date is found as if by counting Mondays to Fridays from the start. The finish date that's worked out for a choice is the one that it gives, and its saving is the number of those days between the old date and the new. A plan with work in it fits just when its finish date isn't after the deadline.
 - **The queue.** While the plan is late, it has every undecided feature once. They're in order of time saved for value, then of work removed for value, and then as they're listed.
 - **Decisions.** A plan that's made from a list of decisions has just those, and is refused just when one of them is impossible. The same project and decisions always give the same plan, so undo gives back the plan as it was before the last decision. Editing a task or the dates, or adding a feature, keeps every decision.
 - **The cuts.** A feature is dropped or simpler just when the history says so. The plan's text has a table of cuts, whose rows are the history's cuts in order, each with its feature and its saving. A plan that doesn't fit isn't written.
-- **Saving.** Each action that changes the plan then tries to save it, and notes a problem just when that fails. Only the functions that save the project and the plan can write a file.
+- **Saving.** Each action that changes the plan then tries to save it, and notes a problem just when that fails. The step that ends a run tries again if anything has changed. Only the functions that save the project and the plan can write a file.
 
 ## What's checked at run time
 Each of these stops with a panic if it's false, and no test has made one fail.
@@ -67,6 +67,7 @@ Each of these stops with a panic if it's false, and no test has made one fail.
 - That the schedule is the shortest, which is compared with trying every order on small projects, with and without cuts. On a project that the search can't settle, it may not be, so those are compared with plans made by hand.
 - Which listings are refused and why, and that the others are accepted.
 - The wording of dates, savings and people's names, and the layout of the plan's text. Its list of cuts is read back from the file on drawn projects. Its other sections have examples.
-- The screens, including what they name as needing a task and the "Not saved" line, the keys and the dialogs.
+- The screens, including which tasks they say a cut drops, what they name as needing a task and the "Not saved" line, the keys and the dialogs.
 - What an edit does to the listing, and which decisions stay when a feature is edited or removed.
-- That the project's file reads back as it was written, and saving on a failing disk and with two runs at once.
+- That a save puts the right text in its file, and that the project's reads back as it was written.
+- Saving on a failing disk or with two runs at once, and printing a project whose file something else has changed.

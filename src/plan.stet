@@ -356,6 +356,19 @@ pub fn Plan.finish_date(self, saving: Int = 0) -> Date? {
 
 // The scheduled tasks, by person and then by date.
 pub fn Plan.bookings(self) -> List<(Task, Span)> {
+  // These are what the user reads, so they have to be the schedule's own days, with none left out.
+  claim every booking in result {
+    any at in 0..@project.tasks.size {
+      @project.tasks[at] == booking.0 and @schedule.spans[at] == booking.1
+    }
+  }
+
+  claim every at, task in @project.tasks {
+    if @schedule.spans[at] is some(span) { result.has((task, span)) }
+  }
+
+  claim result.size == @schedule.spans.count(span => span is not none)
+
   var booked = List<(Task, Span)>()
   for at, task in @project.tasks {
     if @schedule.spans[at] is some(span) { booked.push((task, span)) }
