@@ -1,7 +1,11 @@
 # Notes
 
 ## Open questions about the spec
-None.
+1. Should the screen say when the search had to settle? Today a finish that may be a few days too late looks like one that's known to be the earliest, so I may cut more than I have to. README.md says how often. It could warn me, or search for longer when I ask.
+2. Can a task have several people? Today "Ana and Ben" or "Everyone" is taken as one more person, so Ana can be given her own task on the same days. It could take a list of people, or refuse such names.
+3. Should work for the whole project wait for a simpler version's tasks, if it comes after the tasks that they replace? Today it waits only if I list them too, so after `s` a demo can come before the work that it shows.
+4. Should blanking a simpler version's name ask first, as removing a feature does? Today the tasks that only it listed become work for the whole project at once, and may make the plan later.
+5. Should `w` ask before it replaces a plan that I've added notes to, or another project's plan? Today it replaces any file that begins like a plan.
 
 ## What must always hold
 1. A task is dropped only when no remaining feature needs it, and a feature's work that no remaining feature needs is never scheduled.
