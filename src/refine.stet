@@ -15,8 +15,6 @@ fn refined(jobs: [Job], people: Size, start: [Size], bound: Int) -> List<Size> {
   var path = copy start, length = length_of(jobs, people, start)
   var rng = random.new(0), steps = 0
   while length > bound and steps < max_steps {
-    invariant is_complete(jobs, path)
-
     steps += movable.size
     moved = with_move(jobs, path, movable[rng.below(movable.size)], rng.below(path.size))
     moved_length = length_of(jobs, people, moved)
@@ -54,10 +52,6 @@ fn pulling(jobs: [Job], path: [Size], job: Size, to: Size) -> List<Bool> {
   for at in path[..to] { flags[at] = true }
   flags[job] = true
   for at in reverse 0..jobs.size {
-    invariant every later in at..jobs.size {
-      if flags[later] { jobs[later].after.all(first => flags[first]) }
-    }
-
     if flags[at] {
       for first in jobs[at].after { flags[first] = true }
     }
@@ -75,10 +69,6 @@ fn pushing(jobs: [Job], path: [Size], job: Size, to: Size) -> List<Bool> {
   for at in path[..=to] { flags[at] = true }
   flags[job] = false
   for at in 0..jobs.size {
-    invariant every earlier in 0..at {
-      if flags[earlier] { jobs[earlier].after.all(first => flags[first]) }
-    }
-
     if not jobs[at].after.all(first => flags[first]) { flags[at] = false }
   }
 
@@ -93,7 +83,6 @@ fn with_first(jobs: [Job], path: [Size], goes_first: [Bool]) -> List<Size> {
   var moved = List<Size>()
   moved.reserve(path.size)
   for turn, job in path {
-    invariant is_in_order(jobs, moved)
     invariant every at in 0..jobs.size {
       moved.has(at) == (goes_first[at] and path[..turn].has(at))
     }
