@@ -1,4 +1,3 @@
-import arrays
 import random
 import ./listing { Days }
 import ./samples { date }
@@ -123,7 +122,11 @@ test "a plan made by hand is seldom shorter, and never by much, before a cut or 
   var days_lost = List<Int>()
   for seed in 0..20 {
     var rng = random.new(u64(seed))
-    rows = List.filled_by(count, _ => arrays.map([0; 4], _ => Days(1 + rng.below(6))))
+    var rows = List.filled(count, [Days(1); 4])
+    for edit row in rows {
+      for edit days in row { days = 1 + rng.below(6) }
+    }
+
     var plan = Plan.new(Project.new(samples.pipeline(rows)), [])
     days_lost.push(plan.schedule.length - days_by_hand(rows))
     plan.choose(0, :drop)
