@@ -53,6 +53,21 @@ pub fn closing_demo() -> Listing {
   }
 }
 
+// There are five working days for these. All of the team is at the kickoff.
+pub fn teamwork(designers: Str = "Ana and Ben") -> Listing {
+  Listing {
+    start: date("2027-01-11"),
+    deadline: date("2027-01-15"),
+    features: [feature("Accounts", 9, ["Login", "Layout"]), feature("Look", 2, ["Design"])],
+    tasks: [
+      task("Login", "Ana", 3),
+      task("Layout", "Ben", 2),
+      task("Design", designers, 3),
+      task("Kickoff", "Everyone", 1),
+    ],
+  }
+}
+
 // Each of ten features passes through the hands of the same ten people, in an order of its own.
 // That's more than the search can settle in the steps that it has.
 pub fn relay(seed: u64) -> Listing {

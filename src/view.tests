@@ -315,6 +315,41 @@ test "a demo that's too long by itself is all that's left, and the plan isn't wr
   expect state.queue.plan.bookings().size == 1
 }
 
+test "a task for Ana and Ben takes them both, and one for everyone has its day to itself" {
+  var state = app_for(samples.teamwork())
+  offer = press(edit state, "")
+  expect offer.contains("Finishes Tue 19 Jan 2027, 2 working days late Start")
+  expect offer.contains("Cut Look?") and offer.contains("Drop it saves 3 working days")
+  expect press(edit state, "dw").contains("Finishes Thu 14 Jan 2027, 1 working day to spare Start")
+  expect Fs.files["plan.txt"].contains(
+    "Tasks dropped\n-------------\nAna, Ben  Design  3 working days\n\n"
+  )
+  expect Fs.files["plan.txt"].ends_with("""
+    --------
+    Ana       Login    Mon 11 Jan 2027  to Wed 13 Jan 2027
+    Ben       Layout   Mon 11 Jan 2027  to Tue 12 Jan 2027
+    Everyone  Kickoff  Thu 14 Jan 2027  to Thu 14 Jan 2027
+
+    """)
+}
+
+test "several people can be named in several ways" {
+  (typed, shown) = each(
+    ("ben,ANA", "Finishes Tue 19 Jan"),
+    ("Ana & Ben", "Finishes Tue 19 Jan"),
+    ("Ana, Ben, and Ana", "Finishes Tue 19 Jan"),
+    ("Sandra", "Finishes Thu 14 Jan"),
+    (",", "Who does a task can't be blank."),
+  )
+  var state = app_for(samples.teamwork(designers: "Cleo"))
+  expect press(edit state, "3{down}{down}\r\t{clear}{typed}\r").contains(shown)
+}
+
+test "someone who joins later is at the kickoff too" {
+  var state = app_for(samples.teamwork())
+  expect press(edit state, "3aLogo\tCleo\t7\r").contains("Finishes Wed 20 Jan")
+}
+
 fn open_saved(contents: [u8]) -> Plan {
   Fs.files["saved.json"] = copy contents
   ProjectFile.open("saved.json").1 else panic("the file is there")
