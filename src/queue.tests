@@ -74,6 +74,12 @@ fn with_earlier(listed: Listing, names: [Text]) -> Set<Text> {
   found
 }
 
+// Which of a random listing's three people this text is about, however it's punctuated.
+fn people_in(who: Str) -> List<Text> {
+  team: List<Text> = ["ana", "ben", "cy"]
+  team.filter(name => who.lower_ascii().contains(name) or who.lower_ascii().contains("everyone"))
+}
+
 // Checks a schedule against the listing itself, by name.
 fn expect_no_harm(listed: Listing, current: Plan) {
   var spans = Map<Text, (Int, Int)>()
@@ -108,7 +114,9 @@ fn expect_no_harm(listed: Listing, current: Plan) {
       if spans.get(first) is some((_, done)) { expect done <= start }
     }
 
-    for day in start..end { expect busy.add((job.person.lower_ascii(), day)) }
+    for person in people_in(job.person) {
+      for day in start..end { expect busy.add((person, day)) }
+    }
   }
 }
 

@@ -103,14 +103,19 @@ pub fn pipeline(rows: [[Days; 4]]) -> Listing {
   listed
 }
 
-// Lists the tasks backward, so that they have to be sorted, and spells each person in two ways.
+const alone = ["Ana", "ana", "Ben", "BEN", "Cy"]
+const together = ["Ana and Ben", "cy,ANA", "Ben & Cy", "Cy, Ben, AND cy", "everyone", "Ana&EVERYONE"]
+
+// Lists the tasks backward, so that they have to be sorted, and spells each person in several ways.
+// With an odd seed, some tasks take several people.
 pub fn random_listing(seed: u64) -> Listing {
   var rng = random.new(seed), listed = two_weeks([], [])
   count = 1 + rng.below(12)
   for at in reverse 0..count {
     var after = List<Text>()
     for _ in 0..min(at, rng.below(3)) { after.push("t{rng.below(at)}") }
-    person = ["Ana", "ana", "Ben", "BEN", "Cy"][rng.below(5)]
+    is_shared = seed % 2 == 1 and rng.below(3) == 0
+    person = if is_shared { together[rng.below(together.size)] } else { alone[rng.below(5)] }
     listed.tasks.push(task("t{at}", person, 1 + rng.below(8), after))
   }
 
