@@ -2,7 +2,6 @@
 
 ## Open questions about the spec
 1. Should the screen say when the search had to settle? Today a finish that may be a few days too late looks like one that's known to be the earliest, so I may cut more than I have to. README.md says how often. It could warn me, or search for longer when I ask.
-2. Can a task have several people? Today "Ana and Ben" or "Everyone" is taken as one more person, so Ana can be given her own task on the same days. It could take a list of people, or refuse such names.
 3. Should work for the whole project wait for a simpler version's tasks, if it comes after the tasks that they replace? Today it waits only if I list them too, so after `s` a demo can come before the work that it shows.
 4. Should blanking a simpler version's name ask first, as removing a feature does? Today the tasks that only it listed become work for the whole project at once, and may make the plan later.
 5. Should `w` ask before it replaces a plan that I've added notes to, or another project's plan? Today it replaces any file that begins like a plan.
@@ -10,7 +9,7 @@
 ## What must always hold
 1. A task is dropped only when no remaining feature needs it, and a feature's work that no remaining feature needs is never scheduled.
 2. The saving that I'm shown is the change in the finish date that I get, even when that's zero. A drop never adds days.
-3. Nobody is scheduled for two tasks at once.
+3. Nobody is scheduled for two tasks at once, whether alone or with others.
 4. No task starts before the remaining tasks that come before it are done, even when those between them were cut.
 5. The feature that I'm offered is the one whose removal saves the most time for its value.
 6. A plan is saved only when it fits, and it lists every cut.
@@ -20,7 +19,10 @@
 - A task is a feature's work if any feature lists it, in either version, or if such a task comes after it, however far back. It stays just while a remaining version lists it, or a feature's work that stays comes after it.
 - Every other task is work for the whole project. It's never cut, and the Tasks page marks it so. It keeps no feature's work in the plan, brings in none from a simpler version that hasn't been taken, and is never named as what needs a task.
 - Working days are Monday to Friday, with no holidays. Lengths and savings are in those days, so a finish that moves from Monday to the Friday before saves one day.
-- Tasks take whole days, have one person each, and are never split or interrupted. Values are whole numbers from 1.
+- Tasks take whole days, and are never split or interrupted. Values are whole numbers from 1.
+- Who does a task may be several names, separated by commas, "&" or the word "and" in any case. Empty names are ignored, and a repeated one counts once. No name at all is refused as blank, in a file too.
+- A task takes all its people for all its days, which count once in the queue's tie rule. "Everyone", in any case and beside any other names, means that no other task shares a day with it.
+- The schedule lists each task once, with its people. Those that take several people come after the rest.
 - Work begins on the start date, which doesn't move by itself as days pass. Work on the day of the deadline is in time.
 - People whose names differ only in case or surrounding spaces are one person. Two tasks, or two features, can't have such names.
 - The queue ranks by what dropping a feature saves, and not by its simpler version. A tie goes to the feature that removes more days of work for its value, and then to the one listed first.

@@ -6,7 +6,7 @@ import time { Date }
 pub type Days = Int where 1 <= it <= 3_652_425
 pub type Value = Int where it >= 1
 
-// `after` names the tasks that must come first.
+// `person` may have several names, and `after` names the tasks that must come first.
 pub data Task { name: Text, person: Text, days: Days, after: List<Text> = [] }
 
 pub data Version { name: Text, value: Value, tasks: List<Text> = [] }

@@ -2,12 +2,12 @@
 part replay
 
 import time { Date }
-import unicode
 import ./calendar
 import ./project { Project, Task, Version }
 import ./schedule { Schedule, Span }
 import ./scope { Extent }
 import ./search
+import ./team
 
 pub type Choice = keep | drop | simplify
 
@@ -90,11 +90,15 @@ spec fn is_schedule_of(project: Project, extents: [Extent], days: Schedule) -> B
     and schedule.follows_its_order(project.tasks, days)
 }
 
-// Nobody is on two tasks at once, going by the names as they were typed.
+// Nobody is on two tasks at once, alone or with others, going by the names as they were typed. No
+// task shares a day with one for "Everyone".
 pub proof fn nobody_named_is_double_booked(plan: Plan, one: Size, other: Size) {
   require one < plan.project.tasks.size, other < plan.project.tasks.size, one != other
-  claim if unicode.name_key(plan.project.listing.tasks[plan.project.origins[one]].person)
-        == unicode.name_key(plan.project.listing.tasks[plan.project.origins[other]].person)
+  claim if team.names_in(plan.project.listing.tasks[plan.project.origins[one]].person) returns mine
+      and team.names_in(
+        plan.project.listing.tasks[plan.project.origins[other]].person
+      ) returns theirs
+      and (team.is_named(mine, "Everyone") or any name in mine { team.is_named(theirs, name) })
       and plan.schedule.spans[one] is some(a)
       and plan.schedule.spans[other] is some(b) {
     a.end <= b.start or b.end <= a.start
@@ -354,7 +358,7 @@ pub fn Plan.finish_date(self, saving: Int = 0) -> Date? {
   @project.date_of_day(@schedule.length - saving - 1)
 }
 
-// The scheduled tasks, by person and then by date.
+// The scheduled tasks, by who does them and then by date. Those that take several people come last.
 pub fn Plan.bookings(self) -> List<(Task, Span)> {
   // These are what the user reads, so they have to be the schedule's own days, with none left out.
   claim every booking in result {
@@ -374,7 +378,7 @@ pub fn Plan.bookings(self) -> List<(Task, Span)> {
     if @schedule.spans[at] is some(span) { booked.push((task, span)) }
   }
 
-  booked.sorted_by(((task, span)) => (task.person, span.start))
+  booked.sorted_by(((task, span)) => (task.people.size, task.people[..], span.start))
 }
 
 // What a choice would do to the tasks, by name. `still_needed` has the feature's own tasks that

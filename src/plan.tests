@@ -137,6 +137,11 @@ test "a plan made by hand is seldom shorter, and never by much, before a cut or 
   expect losses.size <= days_lost.size / 10 and losses.all(days => days <= 2)
 }
 
+test "tasks for everyone follow each other, even if nobody else is named" {
+  tasks = [samples.task("a", "Everyone", 2), samples.task("b", "EVERYONE", 3)]
+  expect Plan.new(Project.new(samples.two_weeks([], tasks)), []).schedule.length == 5
+}
+
 test "work can run up to the end of the calendar" {
   last_week = listing.Listing {
     start: date("9999-12-27"),

@@ -4,8 +4,10 @@ import time { Date }
 import unicode
 import ./calendar
 import ./listing { Days, Listing, Value }
+import ./team { Team }
 
-pub data Task { name: Text, person: Size, days: Days, after: List<Size> }
+// `people` are all whose time the task needs, and `who` is how they're shown.
+pub data Task { name: Text, who: Text, people: List<Size>, days: Days, after: List<Size> }
 pub data Version { name: Text, value: Value, tasks: List<Size> }
 pub data Feature { full: Version, simpler: Version? }
 
@@ -21,18 +23,14 @@ pub type Project {
   pub readonly origins: ProofOnly<List<Size>>,
 }
   where every at, task in tasks {
-    task.person < people.size and task.after.all(first => first < at)
+    task.people.all(person => person < people.size) and task.after.all(first => first < at)
   }
   // Each listed task is here once, with its name, its days and just the waits that were listed.
   claim is_reordering(@origins, @listing.tasks.size) and @tasks.size == @origins.size
   claim every at, task in @tasks { is_task(@tasks, task, @listing.tasks[@origins[at]]) }
-  // Two tasks have one person just when the names that were typed differ only in case or spaces.
-  claim every one in 0..@tasks.size {
-    every other in 0..@tasks.size {
-      (@tasks[one].person == @tasks[other].person)
-        == (unicode.name_key(@listing.tasks[@origins[one]].person)
-          == unicode.name_key(@listing.tasks[@origins[other]].person))
-    }
+  // Each task has just the people that were typed for it, or all of them if that was "Everyone".
+  claim every at, task in @tasks {
+    are_staffed(@people, task.people, team.names_in(@listing.tasks[@origins[at]].person))
   }
   // Each feature has the name, the value and just the tasks that were listed, in both versions.
   claim @features.size == @listing.features.size
@@ -62,6 +60,14 @@ spec fn is_task(tasks: [Task], task: Task, listed: listing.Task) -> Bool {
   task.name == listed.name
     and task.days == listed.days
     and are_named(tasks, task.after, listed.after)
+}
+
+// Someone is named, all who are named are in the team, and `taken` has just those that the names
+// take.
+spec fn are_staffed(people: [Text], taken: [Size], names: [Text]) -> Bool {
+  not names.is_empty()
+    and (every name in names { team.is_named(people, name) })
+    and every at, person in people { taken.has(at) == team.takes(names, person) }
 }
 
 spec fn is_feature(tasks: [Task], feature: Feature, listed: listing.Feature) -> Bool {
@@ -127,7 +133,7 @@ pub fn Project.new(take listed: Listing) -> Project {
 
   // So the `where` on Project never fails.
   prove every at, task in tasks {
-    task.person < people.size and task.after.all(first => first < at)
+    task.people.all(person => person < people.size) and task.after.all(first => first < at)
   }
 
   Project { listing: listed, people, tasks, features, origins: proof_only(order) }
@@ -230,44 +236,26 @@ fn resolve_tasks(positions: Map<Text, Size>, sorted: [listing.Task]) -> (List<Te
       task.name == sorted[at].name
         and task.days == sorted[at].days
         and are_found(positions, task.after, sorted[at].after)
-        and task.person < result.0.size
+        and task.people.all(person => person < result.0.size)
+        and are_staffed(result.0, task.people, team.names_in(sorted[at].person))
     }
   }
 
-  claim if succeeds {
-    every one in 0..sorted.size {
-      every other in 0..sorted.size {
-        (result.1[one].person == result.1[other].person)
-          == (unicode.name_key(sorted[one].person) == unicode.name_key(sorted[other].person))
-      }
-    }
-  }
-
-  var people = List<Text>(), keys = List<Text>(), tasks = List<Task>()
-  for at, task in sorted {
-    invariant keys.size == people.size and keys.all_distinct(key => key) and tasks.size == at
-    invariant every seen in 0..at {
-      tasks[seen].name == sorted[seen].name
-        and tasks[seen].days == sorted[seen].days
-        and are_found(positions, tasks[seen].after, sorted[seen].after)
-        and tasks[seen].person < keys.size
-        and keys[tasks[seen].person] == unicode.name_key(sorted[seen].person)
-    }
-
-    // "Ana" and "ana" have to be one person, or she could be given two tasks at once.
+  staff = Team.new(sorted.flat_map(task => team.names_in(task.person)))
+  tasks = sorted.map(task => {
     check_name("Who does a task", task.person)
-    key = unicode.name_key(task.person)
-    person = keys.find(key) else keys.size
-    if person == keys.size {
-      keys.push(key)
-      people.push(unicode.trim(task.person))
+    names = team.names_in(task.person)
+    if names.is_empty() { fail Mistake.blank("Who does a task") }
+    Task {
+      name: task.name,
+      who: staff.spell(names),
+      people: staff.taken_by(names),
+      days: task.days,
+      after: find_tasks(positions, task.name, task.after),
     }
+  })
 
-    after = find_tasks(positions, task.name, task.after)
-    tasks.push(Task { name: task.name, person, days: task.days, after })
-  }
-
-  (people, tasks)
+  (staff.people, tasks)
 }
 
 spec fn is_resolved(positions: Map<Text, Size>, feature: Feature, listed: listing.Feature) -> Bool {

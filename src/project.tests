@@ -9,8 +9,8 @@ test "tasks are sorted after those that must come first, and names become positi
   tasks = [task("Roof", "Ana", 2, ["Walls", "Walls"]), task("Walls", "Ben", 3)]
   project = Project.new(two_weeks([feature("House", 1, ["Roof"])], tasks))
   expect project.tasks == [
-    Task { name: "Walls", person: 0, days: 3, after: [] },
-    Task { name: "Roof", person: 1, days: 2, after: [0] },
+    Task { name: "Walls", who: "Ben", people: [0], days: 3, after: [] },
+    Task { name: "Roof", who: "Ana", people: [1], days: 2, after: [0] },
   ]
   expect project.people == ["Ben", "Ana"] and project.features[0].full.tasks == [1]
   expect project.days_available() == 10
@@ -23,7 +23,10 @@ test "a person is the same however her name is typed" {
 
 test "names have to be usable" {
   expect refusal(two_weeks([], [task(" ", "Ana", 1)])) == "A task's name can't be blank."
-  expect refusal(two_weeks([], [task("a", "", 1)])) == "Who does a task can't be blank."
+  expect refusal(two_weeks([], [task("a", each("", ",", " & and"), 1)]))
+    == "Who does a task can't be blank."
+  expect refusal(two_weeks([], [task("a", "Ana,\nBen", 1)]))
+    == "Who does a task can't have control characters."
   expect refusal(two_weeks([feature(each("a\nb", "\x1b[2J"), 1, [])], []))
     == "A feature's name can't have control characters."
   expect refusal(two_weeks([], [task("a", "Ana", 1), task("A", "Ben", 1)]))

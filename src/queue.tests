@@ -49,6 +49,12 @@ test "a tie goes to the most work removed for the value, and then to the first l
     == ["Most 0", "First 0", "Second 0", "Least 0"]
 }
 
+test "in a tie, a task's days count once, however many people it takes" {
+  features = [feature("Pair", 1, ["a"]), feature("Solo", 1, ["b"])]
+  tasks = [task("a", "Ben & Cy", 3), task("b", "Ben", 4), task("report", "Ana", 20)]
+  expect queue_for(two_weeks(features, tasks)).shown() == ["Solo 0", "Pair 0"]
+}
+
 test "a simpler version that takes longer shows a negative saving" {
   slow = listing.Version { name: "Slow", value: 1, tasks: ["b"] }
   features = [listing.Feature { ..feature("A", 2, ["a"]), simpler: slow }]
@@ -91,7 +97,7 @@ fn expect_no_harm(listed: Listing, current: Plan) {
 
   for (booked, _) in current.bookings() {
     typed = listed.tasks.first_where(job => job.name == booked.name) else panic("it's listed")
-    expect current.project.people[booked.person].equals_no_case_ascii(typed.person)
+    expect people_in(booked.who) == people_in(typed.person)
   }
 
   var ever_listed = List<Text>(), still_listed = List<Text>()

@@ -12,12 +12,13 @@ fn refined(jobs: [Job], people: Size, start: [Size], bound: Int) -> List<Size> {
   claim is_complete(jobs, result)
 
   movable = start.filter(at => jobs[at].days > 0)
+  steps_per_try = steps_to_look_at(jobs)
   var path = copy start, length = length_of(jobs, people, start)
   var rng = random.new(0), steps = 0
   while length > bound and steps < max_steps {
-    steps += movable.size
+    steps += steps_per_try
     moved = with_move(jobs, path, movable[rng.below(movable.size)], rng.below(path.size))
-    moved_length = length_of(jobs, people, moved)
+    moved_length = length_of(jobs, people, moved, limit: length)
     if moved_length <= length { (path, length) = (moved, moved_length) }
   }
 
@@ -69,7 +70,7 @@ fn pushing(jobs: [Job], path: [Size], job: Size, to: Size) -> List<Bool> {
   for at in path[..=to] { flags[at] = true }
   flags[job] = false
   for at in 0..jobs.size {
-    if not jobs[at].after.all(first => flags[first]) { flags[at] = false }
+    if flags[at] and not jobs[at].after.all(first => flags[first]) { flags[at] = false }
   }
 
   flags
@@ -100,16 +101,21 @@ fn with_first(jobs: [Job], path: [Size], goes_first: [Bool]) -> List<Size> {
   moved
 }
 
-// What `schedule.place` would make of this order, without the cost of building the schedule.
-fn length_of(jobs: [Job], people: Size, path: [Size]) -> Int {
+// What `schedule.place` would make of this order, without the cost of building the schedule. As
+// soon as that's sure to be over `limit`, it returns some length that is.
+fn length_of(jobs: [Job], people: Size, path: [Size], limit: Int = Int.max_value()) -> Int {
   var ends = List.filled(jobs.size, 0), free_from = List.filled(people, 0)
   for at in path {
     job = jobs[at]
-    for first in job.after { ends[at] = max(ends[at], ends[first]) }
+    var end = 0
+    for first in job.after { end = max(end, ends[first]) }
     if job.days > 0 {
-      ends[at] = max(ends[at], free_from[job.person]) + job.days
-      free_from[job.person] = ends[at]
+      end = max(end, job.free_day(free_from)) + job.days
+      if end + job.tail > limit { return end + job.tail }
+      job.book(edit free_from, end)
     }
+
+    ends[at] = end
   }
 
   free_from.max() else 0

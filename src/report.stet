@@ -66,7 +66,7 @@ fn dropped_tasks(current: Plan) -> List<List<Text>> {
   var rows = List<List<Text>>()
   for at, task in current.project.tasks {
     if was_needed[at] and current.schedule.spans[at] is none {
-      rows.push([current.project.people[task.person], task.name, calendar.days_text(task.days)])
+      rows.push([task.who, task.name, calendar.days_text(task.days)])
     }
   }
 
@@ -88,7 +88,7 @@ fn schedule_rows(current: Plan) -> List<List<Text>> {
   current.bookings().map(((task, span)) => {
     first = date_text(current.project.date_of_day(span.start))
     last = date_text(current.project.date_of_day(span.end - 1))
-    row: List<Text> = [current.project.people[task.person], task.name, first, "to {last}"]
+    row: List<Text> = [task.who, task.name, first, "to {last}"]
     row
   })
 }

@@ -104,7 +104,10 @@ pub fn pipeline(rows: [[Days; 4]]) -> Listing {
 }
 
 const alone = ["Ana", "ana", "Ben", "BEN", "Cy"]
-const together = ["Ana and Ben", "cy,ANA", "Ben & Cy", "Cy, Ben, AND cy", "everyone", "Ana&EVERYONE"]
+
+const together = [
+  "Ana and Ben", "cy,ANA", "Ben & Cy", "Cy, Ben, AND cy", "everyone", "Ana&EVERYONE",
+]
 
 // Lists the tasks backward, so that they have to be sorted, and spells each person in several ways.
 // With an odd seed, some tasks take several people.

@@ -12,7 +12,7 @@ spec fn nobody_is_double_booked(tasks: [Task], spans: [Span?]) -> Bool {
   every one in 0..tasks.size {
     every other in 0..tasks.size {
       if one != other
-          and tasks[one].person == tasks[other].person
+          and tasks[one].people.any(person => tasks[other].people.has(person))
           and spans[one] is some(a)
           and spans[other] is some(b) {
         a.end <= b.start or b.end <= a.start
@@ -64,7 +64,7 @@ pub spec fn is_workable(tasks: [Task], needed: [Bool], order: [Size]) -> Bool {
     }
 }
 
-// Starts each task as soon as its person is free and all that must come first is done.
+// Starts each task as soon as its people are free and all that must come first is done.
 pub fn place(tasks: [Task], people: Size, needed: [Bool], order: [Size]) -> Schedule {
   proved require is_workable(tasks, needed, order)
   claim is_sound(tasks, needed, result)
@@ -86,7 +86,9 @@ pub fn place(tasks: [Task], people: Size, needed: [Bool], order: [Size]) -> Sche
 
     invariant every placed in 0..tasks.size {
       if spans[placed] is some(span) {
-        tasks[placed].person < free_from.size and span.end <= free_from[tasks[placed].person]
+        every person in tasks[placed].people {
+          person < free_from.size and span.end <= free_from[person]
+        }
       }
     }
 
@@ -109,17 +111,36 @@ pub fn place(tasks: [Task], people: Size, needed: [Bool], order: [Size]) -> Sche
       continue
     }
 
-    start = max(free_from[task.person], ready)
+    start = max(last_free(free_from, task.people), ready)
     end: Size = start + task.days
     spans[at] = Span { start, end }
     ends[at] = end
-    free_from[task.person] = end
+    book(edit free_from, task.people, end)
     length = max(length, end)
   }
 
   proof waits_reach_back(tasks, spans, ends, 0)
   prove has_span(spans) == needed
   Schedule { spans, length, order }
+}
+
+// The first day on which all of these people are free.
+fn last_free(free_from: [Size], people: [Size]) -> Size {
+  claim every person in people { person < free_from.size and free_from[person] <= result }
+  claim result == 0 or any person in people { free_from[person] == result }
+
+  var last: Size = 0
+  for person in people { last = max(last, free_from[person]) }
+  last
+}
+
+fn book(edit free_from: [Size], people: [Size], end: Size) {
+  claim free_from.size == (old free_from).size
+  claim every person in 0..free_from.size {
+    free_from[person] == if people.has(person) { end } else { (old free_from)[person] }
+  }
+
+  for person in people { free_from[person] = end }
 }
 
 spec data Day { number: Int }
@@ -135,6 +156,15 @@ spec fn last_day(days: SpecMap<Int, Day>, keys: [Size]) -> Int {
 
   key = keys.last() else return 0
   max(last_day(days, keys[..keys.size - 1]), day_of(days, key))
+}
+
+spec fn with_day(days: SpecMap<Int, Day>, keys: [Size], number: Int) -> SpecMap<Int, Day> {
+  claim every key: Size {
+    day_of(result, key) == if keys.has(key) { number } else { day_of(days, key) }
+  }
+
+  key = keys.last() else return days
+  with_day(days, keys[..keys.size - 1], number).with_entry(key, Day { number })
 }
 
 // Where things stand once the first `turns` tasks of an order have been placed.
@@ -153,10 +183,10 @@ spec fn progress(tasks: [Task], needed: [Bool], order: [Size], turns: Int) -> Pr
     return Progress { ..before, ends: before.ends.with_entry(at, Day { number: ready }) }
   }
 
-  end = max(day_of(before.free_from, tasks[at].person), ready) + tasks[at].days
+  end = max(last_day(before.free_from, tasks[at].people), ready) + tasks[at].days
   Progress {
     ends: before.ends.with_entry(at, Day { number: end }),
-    free_from: before.free_from.with_entry(tasks[at].person, Day { number: end }),
+    free_from: with_day(before.free_from, tasks[at].people, end),
     length: max(before.length, end),
   }
 }

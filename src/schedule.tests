@@ -1,5 +1,5 @@
 fn job(person: Size, days: u8, take after: List<Size> = []) -> Task {
-  Task { name: "", person, days, after }
+  Task { name: "", who: "", people: [person], days, after }
 }
 
 test "one person's tasks follow each other, and two people work side by side" {

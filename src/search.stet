@@ -11,13 +11,48 @@ import ./project { Task }
 import ./schedule
 import ./scope
 
-// When to settle for the best order so far. It counts looks at a needed task, and not time, so that
-// the same tasks always get the same order.
+// When to settle for the best order so far. It counts steps, and not time, so that the same tasks
+// always get the same order.
 const max_steps = 2_000_000
 
 // A task to put in order. `after` has positions among the jobs, and `tail` is the length of the
-// longest chain that has to follow this one.
-data Job { task: Size, person: Size, days: Size, after: List<Size>, tail: Int = 0 }
+// longest chain that has to follow this one. Most tasks have no `others`, and the search is
+// slower if the first person is in that list too.
+data Job {
+  task: Size,
+  person: Size,
+  others: List<Size>,
+  days: Size,
+  after: List<Size>,
+  tail: Int = 0,
+}
+
+inline fn Job.each_person(self, visit: fn(Size)) {
+  visit(@person)
+  for other in @others { visit(other) }
+}
+
+inline fn Job.takes(self, person: Size) -> Bool { @person == person or @others.has(person) }
+
+inline fn Job.shares_someone(self, other: Job) -> Bool {
+  other.takes(@person) or @others.any(person => other.takes(person))
+}
+
+// The first day on which all of its people are free.
+inline fn Job.free_day(self, free_from: [Int]) -> Int {
+  var day = free_from[@person]
+  for other in @others { day = max(day, free_from[other]) }
+  day
+}
+
+inline fn Job.book(self, edit free_from: [Int], end: Int) {
+  @each_person(person => free_from[person] = end)
+}
+
+// A needed task costs a step for each of its people, so that teamwork doesn't lengthen the search.
+fn steps_to_look_at(jobs: [Job]) -> Int {
+  jobs.sum(job => if job.days > 0 { 1 + job.others.size } else { 0 })
+}
 
 // Each job waits only for earlier ones.
 spec fn is_sorted(jobs: [Job]) -> Bool {
@@ -49,6 +84,7 @@ type Search {
   jobs: List<Job>,
   empty_jobs: List<Size>,
   longest_tail_first: List<Size>,
+  steps_per_try: Int,
 
   // The order that's being built. For a job that isn't placed, `starts` has its earliest start.
   path: List<Size> = [],
@@ -137,9 +173,9 @@ fn jobs_for(tasks: [Task], needed: [Bool], nobody: Size) -> List<Job> {
     positions[at] = jobs.size
     jobs.push(
       if needed[at] {
-        Job { task: at, person: task.person, days: task.days, after }
+        Job { task: at, person: task.people[0], others: task.people[1..], days: task.days, after }
       } else {
-        Job { task: at, person: nobody, days: 0, after }
+        Job { task: at, person: nobody, others: [], days: 0, after }
       }
     )
   }
@@ -161,10 +197,12 @@ fn Search.new(take jobs: List<Job>, people: Size) -> Search {
   positions = List.filled_by(count, at => Size(at))
   empty_jobs = positions.filter(at => jobs[at].days == 0)
   longest_tail_first = positions.sorted_by(at => -jobs[at].tail)
+  steps_per_try = steps_to_look_at(jobs)
   Search {
     jobs,
     empty_jobs,
     longest_tail_first,
+    steps_per_try,
     is_placed: List.filled(count, false),
     starts: List.filled(count, 0),
     free_from: List.filled(people, 0),
@@ -183,7 +221,7 @@ fn Search.explore(edit self, detours: Int) {
   claim @jobs == old @jobs and (old @path).is_prefix_of(@path)
   claim @best_length is not none
 
-  @steps += @jobs.size - @empty_jobs.size
+  @steps += @steps_per_try
   @update_starts()
   @place_empty_jobs()
   bound = @lower_bound()
@@ -196,6 +234,7 @@ fn Search.explore(edit self, detours: Int) {
   }
 
   depth = @path.size
+  was_free_from = copy @free_from
   spec path = @path
   spec is_placed = @is_placed
   for rank, (at, start) in @next_choices() {
@@ -207,14 +246,13 @@ fn Search.explore(edit self, detours: Int) {
       return
     }
 
-    person = @jobs[at].person
-    was_free_from = replace(edit @free_from[person], start + @jobs[at].days)
+    @jobs[at].book(edit @free_from, start + @jobs[at].days)
     @starts[at] = start
     @is_placed[at] = true
     @path.push(at)
     @explore(if rank == 0 { detours } else { detours - 1 })
     @take_back_to(depth)
-    @free_from[person] = was_free_from
+    @jobs[at].each_person(person => @free_from[person] = was_free_from[person])
   }
 }
 
@@ -250,7 +288,7 @@ fn Search.end(self, at: Size) -> Int { @starts[at] + @jobs[at].days }
 fn Search.update_starts(edit self) {
   for at in 0..@jobs.size {
     if @is_placed[at] { continue }
-    var start = @free_from[@jobs[at].person]
+    var start = @jobs[at].free_day(@free_from)
     for first in @jobs[at].after { start = max(start, @end(first)) }
     @starts[at] = start
   }
@@ -278,17 +316,19 @@ fn Search.lower_bound(self) -> Int {
   for at in @longest_tail_first {
     if @is_placed[at] { continue }
     job = @jobs[at]
-    (earliest, days) = loads[job.person]
-    load = (min(earliest, @starts[at]), days + job.days)
-    loads[job.person] = load
-    bound = max(bound, max(load.0 + load.1, @end(at)) + job.tail)
+    job.each_person(person => {
+      (earliest, days) = loads[person]
+      load = (min(earliest, @starts[at]), days + job.days)
+      loads[person] = load
+      bound = max(bound, max(load.0 + load.1, @end(at)) + job.tail)
+    })
   }
 
   bound
 }
 
-// Takes the ready job that could end soonest, and returns those that compete with it for its
-// person, with their starts. The most promising is first.
+// Takes the ready job that could end soonest, and returns those that compete with it for any of
+// its people, with their starts. The most promising is first.
 fn Search.next_choices(self) -> List<(Size, Int)> {
   proved require @is_placed.has(false)
   proved require every at in 0..@jobs.size {
@@ -306,7 +346,7 @@ fn Search.next_choices(self) -> List<(Size, Int)> {
   prove ready.size > 0
   soonest = ready.min_by(at => @end(at)) else panic("tasks never wait in a circle")
   ready
-    .filter(at => @jobs[at].person == @jobs[soonest].person and @starts[at] < @end(soonest))
+    .filter(at => @jobs[at].shares_someone(@jobs[soonest]) and @starts[at] < @end(soonest))
     .sorted_by(at => (@starts[at], -@jobs[at].tail))
     .map(at => (at, @starts[at]))
 }

@@ -2,7 +2,7 @@ import random
 import ./schedule
 
 fn job(person: Size, days: u8, take after: List<Size> = []) -> Task {
-  Task { name: "", person, days, after }
+  Task { name: "", who: "", people: [person], days, after }
 }
 
 fn random_tasks(seed: u64, count: Size, people: Size) -> List<Task> {
@@ -11,6 +11,17 @@ fn random_tasks(seed: u64, count: Size, people: Size) -> List<Task> {
     var after = List<Size>()
     for _ in 0..min(at, rng.below(3)) { after.push_unique(rng.below(at)) }
     tasks.push(job(rng.below(people), u8(1 + rng.below(8)), after))
+  }
+
+  tasks
+}
+
+// With an odd seed, about half of the tasks get more people.
+fn random_teamwork(seed: u64, count: Size, people: Size) -> List<Task> {
+  var rng = random.new(seed / 2), tasks = random_tasks(seed, count, people)
+  if seed % 2 == 0 { return tasks }
+  for edit task in tasks {
+    for _ in 0..rng.below(3) { task.people.push_unique(rng.below(people)) }
   }
 
   tasks
@@ -28,7 +39,8 @@ fn shortest_by_force(tasks: [Task], edit ends: List<Int?>) -> Int {
     if ends[at] is not none or task.after.any(first => ends[first] is none) { continue }
     var start = 0
     for other, end in ends {
-      is_in_the_way = tasks[other].person == task.person or task.after.has(other)
+      is_in_the_way =
+        tasks[other].people.any(person => task.people.has(person)) or task.after.has(other)
       if is_in_the_way and end is some(day) { start = max(start, day) }
     }
 
@@ -52,7 +64,7 @@ test "only needed tasks, and those that come before them, are ordered" {
 }
 
 test "no order of a small project is shorter" (seed: u64) {
-  tasks = random_tasks(seed, Int(seed % 8), 3)
+  tasks = random_teamwork(seed, Int(seed / 2 % 8), 3)
   var ends = List<Int?>.filled(tasks.size, none)
   expect length_found(tasks, 3) == shortest_by_force(tasks, edit ends)
 }
@@ -71,7 +83,7 @@ fn without_cut_tasks(tasks: [Task], needed: [Bool]) -> List<Task> {
 
 test "no order is shorter when some tasks have been cut" (seed: u64) {
   var rng = random.new(seed)
-  tasks = random_tasks(seed, 11, 3)
+  tasks = random_teamwork(seed, 11, 3)
   var needed = List.filled_by(tasks.size, at => at < 6)
   rng.shuffle(edit needed)
   left = without_cut_tasks(tasks, needed)
@@ -94,7 +106,7 @@ test "cut tasks that a demo comes after don't make the search settle for less" {
 
 test "a move is judged by the length of the schedule that it gives" (seed: u64) {
   var rng = random.new(seed)
-  tasks = random_tasks(seed, 20, 3)
+  tasks = random_teamwork(seed, 20, 3)
   needed = List.filled_by(tasks.size, at => at == 19 or rng.below(3) > 0)
   jobs = jobs_for(tasks, needed, nobody: 3)
   var path = List.filled_by(jobs.size, at => Size(at))
@@ -102,6 +114,8 @@ test "a move is judged by the length of the schedule that it gives" (seed: u64) 
     path = with_move(jobs, path, rng.below(jobs.size), rng.below(jobs.size))
     placed = schedule.place(tasks, 3, needed, path.map(at => jobs[at].task))
     expect length_of(jobs, 3, path) == placed.length
+    expect length_of(jobs, 3, path, limit: placed.length) == placed.length
+    expect length_of(jobs, 3, path, limit: placed.length - 1) >= placed.length
   }
 }
 

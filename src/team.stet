@@ -1,0 +1,78 @@
+// Who does a task: one person, several, or everyone.
+import unicode
+
+// The names between commas, "&" and the word "and", without the empty ones.
+pub fn names_in(typed: Str) -> List<Text> {
+  var names = List<Text>(), name = "", word = ""
+  for char in "{typed},".chars {
+    is_separator = char is ',' | '&'
+    if not is_separator and not char.is_space() {
+      word.push_char(char)
+      continue
+    }
+
+    is_and = word.equals_no_case_ascii("and")
+    if not is_and { name.add(word) }
+    word.clear()
+    if is_separator or is_and {
+      if not unicode.trim(name).is_empty() { names.push(unicode.trim(name)) }
+      name.clear()
+    } else {
+      name.push_char(char)
+    }
+  }
+
+  names
+}
+
+// "Ana" and "ana" have to be one person, or she could be given two tasks at once.
+pub spec fn is_named(names: [Text], person: Str) -> Bool {
+  any name in names { unicode.name_key(name) == unicode.name_key(person) }
+}
+
+// A task that has these names needs this person's time.
+pub spec fn takes(names: [Text], person: Str) -> Bool {
+  is_named(names, person) or is_named(names, "Everyone")
+}
+
+// Each person once, spelled as she was first named. "Everyone" is among them if a task names it, so
+// that such a task has someone to take even if nobody else is named.
+pub type Team { pub readonly people: List<Text> = [], keys: List<Text> = [] }
+  claim @keys.size == @people.size and @keys.all_distinct(key => key)
+  claim every at, person in @people { @keys[at] == unicode.name_key(person) }
+
+pub fn Team.new(names: [Text]) -> Team {
+  claim every name in names { is_named(result.people, name) }
+
+  var team = Team {}
+  for name in names {
+    key = unicode.name_key(name)
+    if not team.keys.has(key) {
+      team.keys.push(key)
+      team.people.push(name)
+    }
+  }
+
+  team
+}
+
+// The positions of those whose time a task needs, if it has these names.
+pub fn Team.taken_by(self, names: [Text]) -> List<Size> {
+  claim every at in result { at < @people.size }
+  claim every at, person in @people { result.has(at) == takes(names, person) }
+
+  keys = names.map(name => unicode.name_key(name))
+  is_everyone = keys.has(unicode.name_key("Everyone"))
+  List.filled_by(@keys.size, at => Size(at)).filter(at => is_everyone or keys.has(@keys[at]))
+}
+
+// These names as they're shown, with each person once.
+pub fn Team.spell(self, names: [Text]) -> Text {
+  var spelled = List<Text>()
+  for name in names {
+    at = @keys.find(unicode.name_key(name)) else panic("the team has all who are named")
+    spelled.push_unique(@people[at])
+  }
+
+  spelled.join(", ")
+}
