@@ -60,6 +60,11 @@ fn dates_fields(edit form: DatesForm) {
 fn task_fields(edit form: TaskForm, task_names: [Text]) {
   field("Name", edit form.name, "")
   field("Who does it", edit form.person, "")
+  ui.row(() => {
+    ui.label("", width: :fixed(label_width))
+    ui.label(`for several, use commas, & or "and", or Everyone`, style: muted)
+  })
+
   field("Working days", edit form.days, "")
 
   var others = copy task_names

@@ -36,7 +36,7 @@ pub fn tasks_page(edit state: App) {
       task = tasks[row]
       match column {
         0 => ui.label(task.name)
-        1 => ui.label(task.person)
+        1 => ui.text(task.person)
         2 => ui.label("{task.days}", align: :right)
         3 => ui.label(task.after.join(", "))
         else => needed_by_label(current, needed, task.name)

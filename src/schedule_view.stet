@@ -18,7 +18,7 @@ pub fn show(current: Plan, edit selected: Size) {
     selected = ui.table_list("schedule", columns, bookings.size, selected, (row, column) => {
       (task, span) = bookings[row]
       match column {
-        0 => ui.label(task.who)
+        0 => ui.text(task.who)
         1 => ui.label(task.name)
         2 => day_label(current, span.start)
         3 => day_label(current, span.end - 1)

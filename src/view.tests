@@ -345,6 +345,17 @@ test "several people can be named in several ways" {
   expect press(edit state, "3{down}{down}\r\t{clear}{typed}\r").contains(shown)
 }
 
+test "a task is listed once with all of its people, however many they are" {
+  team = ["Christina", "Christian", "Bartholomew", "Alexandra", "Dev"]
+  var state = app_for(two_weeks([], [task("Design", team.join(" & "), 3), task("Logo", "Ana", 1)]))
+  screen = press(edit state, each("2", "3"))
+  expect screen.count("Design") == 1 and team.all(name => screen.contains(name))
+}
+
+test "a task's dialog says how to name several people" {
+  expect shop_after(each("3a", "3\r")).contains(`for several, use commas, & or "and", or Everyone`)
+}
+
 test "someone who joins later is at the kickoff too" {
   var state = app_for(samples.teamwork())
   expect press(edit state, "3aLogo\tCleo\t7\r").contains("Finishes Wed 20 Jan")
