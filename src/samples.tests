@@ -53,6 +53,15 @@ pub fn closing_demo() -> Listing {
   }
 }
 
+// The demo comes after Chat, and isn't listed as coming after the Email that may replace it.
+pub fn mail_link() -> Listing {
+  var listed = closing_demo()
+  listed.tasks.insert(2, task("Email", "Ana", 2, ["Login"]))
+  listed.features[1].value = 2
+  listed.features[1].simpler = Version { name: "Mail link", value: 1, tasks: ["Email"] }
+  listed
+}
+
 // There are five working days for these. All of the team is at the kickoff.
 pub fn teamwork(designers: Str = "Ana and Ben") -> Listing {
   Listing {

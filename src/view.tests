@@ -275,6 +275,38 @@ test "a closing demo brings in no work from a simpler version that hasn't been t
   expect schedule.contains("Email 13 Jan 13 Jan") and schedule.contains("Demo 14 Jan 14 Jan")
 }
 
+test "the demo waits for the simpler version that replaces what it comes after" {
+  var state = app_for(samples.mail_link())
+  offer = press(edit state, "")
+  expect offer.contains("Finishes Thu 21 Jan 2027, 4 working days late Start")
+  expect offer.contains("Cut Messaging?") and offer.contains("Drop it saves 6 working days")
+  expect offer.contains("Take Mail link, value 1 saves 4 working days")
+  schedule = press(edit state, "s2")
+  expect schedule.contains("Finishes Fri 15 Jan 2027, just in time Start")
+  expect schedule.contains("Email 13 Jan 14 Jan") and schedule.contains("Demo 15 Jan 15 Jan")
+  expect state.queue.plan.project.listing == samples.mail_link()
+
+  // These come after nothing that was replaced.
+  slides = press(edit state, "3aSlides\tCleo\t3\t \r2")
+  expect slides.contains("Slides 13 Jan 15 Jan") and slides.contains("Finishes Fri 15 Jan")
+}
+
+test "the demo doesn't wait for a simpler version before it's taken, or once it's undone or dropped" {
+  var listed = samples.mail_link()
+  listed.tasks.push(task("Mailer", "Cleo", 9))
+  listed.features[0].tasks.push("Mailer")
+  listed.tasks[2].after.push("Mailer")
+  var state = app_for(listed)
+  offer = press(edit state, "")
+  expect offer.contains("Finishes Thu 21 Jan 2027, 4 working days late Start")
+  expect offer.contains("Cut Messaging?") and offer.contains("Drop it saves 0 working days")
+  expect offer.contains("Take Mail link, value 1 adds 3 working days")
+  expect press(edit state, "s2").contains("Demo 26 Jan 26 Jan")
+  expect press(edit state, "1u") == offer
+  expect press(edit state, "skr").contains("Cut Mail link?")
+  expect press(edit state, "d2").contains("Demo 13 Jan 13 Jan")
+}
+
 fn demo_with_alerts() -> App {
   var listed = samples.closing_demo()
   listed.tasks.push(task("Alerts", "Ana", 1, ["Chat"]))
