@@ -139,6 +139,62 @@ test "whatever is cut, just the work that's still wanted is scheduled, and in or
   }
 }
 
+// Returns a listing with two features, which have the tasks that are still wanted and all the rest.
+// Each wait for a simpler version is written out in it, as the user could have done by hand.
+fn with_waits_listed(listed: Listing, extents: [scope.Extent]) -> Listing {
+  var wanted = List<Text>(), ever_listed = List<Text>()
+  for at, each in listed.features {
+    simpler = each.simpler?.tasks else []
+    ever_listed.append(each.tasks + simpler)
+    if extents[at] is :full { wanted.extend(each.tasks) }
+    if extents[at] is :simpler { wanted.extend(simpler) }
+  }
+
+  feature_work = with_earlier(listed, ever_listed)
+  var tasks = copy listed.tasks
+  for edit job in tasks {
+    if feature_work.has(job.name) { continue }
+    earlier = with_earlier(listed, job.after)
+    for at, each in listed.features {
+      if extents[at] is not :simpler { continue }
+      simpler = each.simpler else panic("it was taken")
+      kept = with_earlier(listed, simpler.tasks)
+      if each.tasks.any(name => earlier.has(name) and not kept.has(name)) {
+        job.after.extend(simpler.tasks)
+      }
+    }
+  }
+
+  two_weeks([feature("Wanted", 1, wanted), feature("Rest", 1, ever_listed)], tasks)
+}
+
+test "whatever is taken or dropped, the plan is as if just the waits for simpler versions were listed" (
+  seed: u64,
+  choices: [(u8, Choice); 8],
+) {
+  var listed = random_listing(seed)
+  shown = listed.tasks[Size(seed % 97) % listed.tasks.size].name
+  listed.tasks.insert(0, task("Demo", "Cy", 2, ["Testing"]))
+  listed.tasks.insert(0, task("Testing", "Ben", 1, [shown]))
+  var current = Plan.new(Project.new(listed), [])
+  for (pick, choice) in choices {
+    at = Size(pick % 6)
+    if at >= listed.features.size or not current.allows(at, choice) { continue }
+    current.choose(at, choice)
+
+    by_hand = with_waits_listed(listed, current.extents)
+    expected = Plan.new(Project.new(by_hand), [:choose("Rest", :drop)])
+    expect current.schedule.length == expected.schedule.length
+    spans = Map.of(current.bookings(), ((job, span)) => (job.name, span))
+    for job in by_hand.tasks {
+      span = spans.get(job.name) else continue
+      for first in with_earlier(by_hand, job.after) {
+        if spans.get(first) is some(done) { expect done.end <= span.start }
+      }
+    }
+  }
+}
+
 test "on any project, the date moves by the weekdays that were shown" (
   seed: u64,
   choices: List<Choice>,
