@@ -2,7 +2,6 @@
 
 ## Open questions about the spec
 1. Should the screen say when the search had to settle? Today a finish that may be a few days too late looks like one that's known to be the earliest, so I may cut more than I have to. README.md says how often. It could warn me, or search for longer when I ask.
-3. Should work for the whole project wait for a simpler version's tasks, if it comes after the tasks that they replace? Today it waits only if I list them too, so after `s` a demo can come before the work that it shows.
 4. Should blanking a simpler version's name ask first, as removing a feature does? Today the tasks that only it listed become work for the whole project at once, and may make the plan later.
 5. Should `w` ask before it replaces a plan that I've added notes to, or another project's plan? Today it replaces any file that begins like a plan.
 
@@ -14,10 +13,13 @@
 5. The feature that I'm offered is the one whose removal saves the most time for its value.
 6. A plan is saved only when it fits, and it lists every cut.
 7. What I've typed and decided is never lost without my being told.
+8. Work for the whole project never starts before a remaining simpler version is done, if it comes after a task which that version replaced.
 
 ## Other rules
 - A task is a feature's work if any feature lists it, in either version, or if such a task comes after it, however far back. It stays just while a remaining version lists it, or a feature's work that stays comes after it.
 - Every other task is work for the whole project. It's never cut, and the Tasks page marks it so. It keeps no feature's work in the plan, brings in none from a simpler version that hasn't been taken, and is never named as what needs a task.
+- A simpler version replaces each task that the full version lists, unless the simpler one lists it too, or lists a task that comes after it, however far back. That's so even if another feature keeps the task in the plan.
+- Just while a simpler version is in the plan, work for the whole project that's listed as coming after a replaced task, however far back, also waits for all that version's tasks. The offer's saving allows for that. The listing isn't rewritten, and features' own work gets no such wait.
 - Working days are Monday to Friday, with no holidays. Lengths and savings are in those days, so a finish that moves from Monday to the Friday before saves one day.
 - Tasks take whole days, and are never split or interrupted. Values are whole numbers from 1.
 - Who does a task may be several names, separated by commas, "&" or the word "and" in any case. Empty names are ignored, and a repeated one counts once. No name at all is refused as blank, in a file too.
@@ -27,7 +29,7 @@
 - People whose names differ only in case or surrounding spaces are one person. Two tasks, or two features, can't have such names.
 - The queue ranks by what dropping a feature saves, and not by its simpler version. A tie goes to the feature that removes more days of work for its value, and then to the one listed first.
 - A cut that saves nothing is still offered, since two such cuts together may save time. A simpler version that would make the plan longer says how many days it adds.
-- After a cut that brings in no new task, the remaining tasks stay in the order that they had if that's shorter than what a fresh search finds. So on a project that's too hard for the search to settle, the same cuts made in another order may give another finish. The same decisions in the same order always give the same one.
+- After a cut that brings in no new task, the remaining tasks stay in the order that they had if that's shorter than what a fresh search finds. If that order breaks a wait for a simpler version, the work for the whole project is first moved to its end. So on a project that's too hard for the search to settle, the same cuts made in another order may give another finish. The same decisions in the same order always give the same one.
 - A kept or simplified feature isn't offered again until the queue is empty and the user reconsiders. A simplified one can then be dropped, and is ranked by its simpler version's value.
 - Opening a project or editing its listing keeps the decisions, and works out again what each saved. Removing a feature, or its simpler version, removes the decisions that needed it, and leaves its tasks listed.
 - A task can't be removed while a feature or a task refers to it. Undo takes back decisions, and not edits.

@@ -8,6 +8,7 @@ import ./schedule { Schedule, Span }
 import ./scope { Extent }
 import ./search
 import ./team
+import ./waits
 
 pub type Choice = keep | drop | simplify
 
@@ -87,7 +88,8 @@ spec fn are_possible(project: Project, decisions: [Decision]) -> Bool {
 spec fn is_schedule_of(project: Project, extents: [Extent], days: Schedule) -> Bool {
   extents.size == project.features.size
     and schedule.is_sound(project.tasks, scope.needed_tasks(project, extents), days)
-    and schedule.follows_its_order(project.tasks, days)
+    and waits.are_kept(project, extents, days.spans)
+    and schedule.follows_its_order(waits.tasks_at(project, extents), days)
 }
 
 // Nobody is on two tasks at once, alone or with others, going by the names as they were typed. No
@@ -105,26 +107,32 @@ pub proof fn nobody_named_is_double_booked(plan: Plan, one: Size, other: Size) {
   }
 }
 
+// `extents` bring in no task, and no wait, that `was` didn't have.
+spec fn asks_no_more(project: Project, extents: [Extent], was: [Extent]) -> Bool {
+  (every at, is_needed in scope.needed_tasks(project, extents) {
+    scope.needed_tasks(project, was)[at] or not is_needed
+  }) and schedule.has_no_more_waits(waits.tasks_at(project, extents), waits.tasks_at(project, was))
+}
+
 // The best schedule that a fresh search finds. It depends only on what's left of the features.
 pub fn schedule_for(project: Project, extents: [Extent]) -> Schedule {
   claim is_schedule_of(project, extents, result)
 
   needed = scope.needed_tasks(project, extents)
-  order = search.best_order(project.tasks, project.people.size, needed)
-  schedule.place(project.tasks, project.people.size, needed, order)
+  tasks = waits.tasks_at(project, extents)
+  any_order = waits.fit_order(project, extents, tasks, search.listed_order(project.tasks, needed))
+  order = search.best_order(tasks, project.people.size, needed, any_order)
+  schedule.place(tasks, project.people.size, needed, order)
 }
 
 // A search that runs out of steps may do worse with fewer tasks than it did with more. So unless
-// `extents` bring in new work, the order of the schedule `before` is tried too.
-fn reschedule(project: Project, before: Schedule, extents: [Extent]) -> Schedule {
-  proved require schedule.follows_its_order(project.tasks, before)
+// `extents` bring in new work, the order of the schedule `before` is tried too. That's the schedule
+// of the extents `was`.
+fn reschedule(project: Project, was: [Extent], before: Schedule, extents: [Extent]) -> Schedule {
+  proved require is_schedule_of(project, was, before)
   claim is_schedule_of(project, extents, result)
   claim result.length <= schedule_for(project, extents).length
-  claim if every at, is_needed in scope.needed_tasks(project, extents) {
-    before.spans[at] is not none or not is_needed
-  } {
-    result.length <= before.length
-  }
+  claim if asks_no_more(project, extents, was) { result.length <= before.length }
 
   searched = schedule_for(project, extents)
   needed = scope.needed_tasks(project, extents)
@@ -132,8 +140,13 @@ fn reschedule(project: Project, before: Schedule, extents: [Extent]) -> Schedule
     if is_needed and before.spans[at] is none { return searched }
   }
 
-  thinned = schedule.place(project.tasks, project.people.size, needed, before.order)
-  proof schedule.fewer_tasks_take_no_longer(project.tasks, thinned, before)
+  tasks = waits.tasks_at(project, extents)
+  order = waits.fit_order(project, extents, tasks, before.order)
+  thinned = schedule.place(tasks, project.people.size, needed, order)
+  prove if asks_no_more(project, extents, was) { thinned.length <= before.length } by {
+    schedule.less_work_takes_no_longer(tasks, thinned, waits.tasks_at(project, was), before)
+  }
+
   if thinned.length < searched.length { thinned } else { searched }
 }
 
@@ -211,7 +224,7 @@ pub fn Plan.extents_after(self, feature: Size, choice: Choice) -> List<Extent> {
 
 fn Plan.schedule_after(self, feature: Size, choice: Choice) -> Schedule {
   if choice is :keep { return @schedule }
-  reschedule(@project, @schedule, @extents_after(feature, choice))
+  reschedule(@project, @extents, @schedule, @extents_after(feature, choice))
 }
 
 // The working days by which this choice would bring the finish forward. It may be zero, or negative

@@ -137,6 +137,14 @@ test "a plan made by hand is seldom shorter, and never by much, before a cut or 
   expect losses.size <= days_lost.size / 10 and losses.all(days => days <= 2)
 }
 
+test "a simpler version that brings in no task can still hold up the demo, and add days" {
+  var listed = samples.mail_link()
+  listed.tasks[2] = samples.task("Email", "Cleo", 12)
+  listed.features[0].tasks.push("Email")
+  plan = Plan.new(Project.new(listed), [])
+  expect plan.schedule.length == 12 and plan.saving(1, :simplify) == -1
+}
+
 test "tasks for everyone follow each other, even if nobody else is named" {
   tasks = [samples.task("a", "Everyone", 2), samples.task("b", "EVERYONE", 3)]
   expect Plan.new(Project.new(samples.two_weeks([], tasks)), []).schedule.length == 5

@@ -27,7 +27,9 @@ spec fn follows_the_listing(tasks: [Task], spans: [Span?]) -> Bool {
   every at in 0..tasks.size {
     if spans[at] is some(span) {
       span.end == span.start + tasks[at].days and every first in 0..tasks.size {
-        if first != at and leads_to(tasks, first, at) and spans[first] is some(done) {
+        if first != at
+            and (tasks[at].after.has(first) or leads_to(tasks, first, at))
+            and spans[first] is some(done) {
           done.end <= span.start
         }
       }
@@ -62,6 +64,32 @@ pub spec fn is_workable(tasks: [Task], needed: [Bool], order: [Size]) -> Bool {
           any earlier in 0..turn { order[earlier] == first }
         }
     }
+}
+
+// Whether each task of this order is after those that it waits for.
+pub fn keeps_the_waits(tasks: [Task], order: [Size]) -> Bool {
+  claim result == every turn in 0..order.size {
+    every first in tasks[order[turn]].after {
+      any earlier in 0..turn { order[earlier] == first }
+    }
+  }
+
+  var is_done = List.filled(tasks.size, false)
+  for at in order {
+    if not tasks[at].after.all(first => is_done[first]) { return false }
+    is_done[at] = true
+  }
+
+  true
+}
+
+// These are the same tasks, except that in `more` they may have further waits.
+pub spec fn has_no_more_waits(fewer: [Task], more: [Task]) -> Bool {
+  fewer.size == more.size and every at in 0..fewer.size {
+    fewer[at].people == more[at].people
+      and fewer[at].days == more[at].days
+      and every first in fewer[at].after { more[at].after.has(first) }
+  }
 }
 
 // Starts each task as soon as its people are free and all that must come first is done.
@@ -200,14 +228,26 @@ pub spec fn follows_its_order(tasks: [Task], schedule: Schedule) -> Bool {
     and schedule.length == progress(tasks, needed, schedule.order, schedule.order.size).length
 }
 
-// Taking tasks out of an order never makes it longer.
-pub proof fn fewer_tasks_take_no_longer(tasks: [Task], thinned: Schedule, whole: Schedule) {
-  require follows_its_order(tasks, thinned), follows_its_order(tasks, whole)
-  require thinned.order == whole.order
+// Taking tasks or waits out of an order never makes it longer.
+pub proof fn less_work_takes_no_longer(
+  lighter: [Task],
+  thinned: Schedule,
+  tasks: [Task],
+  whole: Schedule,
+) {
+  require follows_its_order(lighter, thinned), follows_its_order(tasks, whole)
+  require thinned.order == whole.order, has_no_more_waits(lighter, tasks)
   require every at in 0..tasks.size { whole.spans[at] is not none or thinned.spans[at] is none }
   claim thinned.length <= whole.length
 
-  keeps_ahead(tasks, has_span(thinned.spans), has_span(whole.spans), whole.order, whole.order.size)
+  keeps_ahead(
+    lighter,
+    has_span(thinned.spans),
+    tasks,
+    has_span(whole.spans),
+    whole.order,
+    whole.order.size,
+  )
 }
 
 spec fn is_no_later(one: Progress, other: Progress) -> Bool {
@@ -217,17 +257,28 @@ spec fn is_no_later(one: Progress, other: Progress) -> Bool {
   }
 }
 
-proof fn keeps_ahead(tasks: [Task], fewer: [Bool], more: [Bool], order: [Size], turns: Int) {
+proof fn keeps_ahead(
+  lighter: [Task],
+  fewer: [Bool],
+  tasks: [Task],
+  more: [Bool],
+  order: [Size],
+  turns: Int,
+) {
   require fewer.size == tasks.size, more.size == tasks.size, 0 <= turns <= order.size
+  require has_no_more_waits(lighter, tasks)
   require every at in order { at < tasks.size and (more[at] or not fewer[at]) }
   decreases turns
-  claim is_no_later(progress(tasks, fewer, order, turns), progress(tasks, more, order, turns))
+  claim is_no_later(progress(lighter, fewer, order, turns), progress(tasks, more, order, turns))
 
   if turns > 0 {
-    keeps_ahead(tasks, fewer, more, order, turns - 1)
-    after = tasks[order[turns - 1]].after
-    prove last_day(progress(tasks, fewer, order, turns - 1).ends, after)
-      <= last_day(progress(tasks, more, order, turns - 1).ends, after)
+    keeps_ahead(lighter, fewer, tasks, more, order, turns - 1)
+    at = order[turns - 1]
+    ahead = progress(lighter, fewer, order, turns - 1)
+    behind = progress(tasks, more, order, turns - 1)
+    prove last_day(ahead.ends, lighter[at].after) <= last_day(behind.ends, tasks[at].after)
+    prove last_day(ahead.free_from, tasks[at].people)
+      <= last_day(behind.free_from, tasks[at].people)
   }
 }
 

@@ -27,7 +27,7 @@ spec fn is_ever_listed(project: Project, task: Int) -> Bool {
 
 // Some version of a feature lists this task, or one that comes after it. Every other task is work
 // for the whole project.
-spec fn is_feature_work(project: Project, task: Int) -> Bool {
+pub spec fn is_feature_work(project: Project, task: Int) -> Bool {
   any listed in 0..project.tasks.size {
     is_ever_listed(project, listed) and leads_to(project.tasks, task, listed)
   }
@@ -59,7 +59,7 @@ pub fn needed_tasks(project: Project, extents: [Extent]) -> List<Bool> {
 }
 
 // Returns a flag for each task, which is false if it's work for the whole project.
-fn feature_work(project: Project) -> List<Bool> {
+pub fn feature_work(project: Project) -> List<Bool> {
   claim result.size == project.tasks.size
   claim every task in 0..result.size { result[task] == is_feature_work(project, task) }
 
@@ -121,7 +121,7 @@ pub fn with_earlier_tasks(tasks: [Task], chosen: [Bool]) -> List<Bool> {
   flags
 }
 
-fn mark(edit flags: [Bool], tasks: [Size]) {
+pub fn mark(edit flags: [Bool], tasks: [Size]) {
   claim flags.size == (old flags).size
   claim every task in 0..flags.size { flags[task] == (tasks.has(task) or (old flags)[task]) }
 

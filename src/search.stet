@@ -108,13 +108,21 @@ type Search {
   // Only an order of all the jobs counts as the best.
   claim if @best_length is not none { is_complete(@jobs, @best_path) }
 
-// Returns the needed tasks and all that come before them, each after those that it waits for.
-// `tasks` has to be in such an order.
-pub fn best_order(tasks: [Task], people: Size, needed: [Bool]) -> List<Size> {
+// The needed tasks and all that come before them. `tasks` has to be sorted as a project's are.
+pub fn listed_order(tasks: [Task], needed: [Bool]) -> List<Size> {
+  claim schedule.is_workable(tasks, needed, result)
+
+  flags = scope.with_earlier_tasks(tasks, needed)
+  List.filled_by(tasks.size, at => Size(at)).filter(at => flags[at])
+}
+
+// Returns the tasks of `any_order`, each after those that it waits for. Ties go to that order.
+pub fn best_order(tasks: [Task], people: Size, needed: [Bool], any_order: [Size]) -> List<Size> {
+  proved require schedule.is_workable(tasks, needed, any_order)
   claim schedule.is_workable(tasks, needed, result)
 
   nobody = people
-  var search = Search.new(jobs_for(tasks, needed, nobody), people + 1), detours = 0
+  var search = Search.new(jobs_for(tasks, needed, any_order, nobody), people + 1), detours = 0
   search.update_starts()
   bound = search.lower_bound()
   loop {
@@ -133,11 +141,11 @@ pub fn best_order(tasks: [Task], people: Size, needed: [Bool]) -> List<Size> {
   path.map(at => search.jobs[at].task)
 }
 
-// Each job is a different task, and waits for the jobs of all that the task waits for.
-spec fn stand_for_tasks(jobs: [Job], tasks: [Task]) -> Bool {
-  is_sorted(jobs) and every at in 0..jobs.size {
-    jobs[at].task < tasks.size
-      and (every earlier in 0..at { jobs[earlier].task < jobs[at].task })
+// There's a job for each task of `order`, which waits for the jobs of all that the task waits for.
+spec fn stand_for_tasks(jobs: [Job], tasks: [Task], order: [Size]) -> Bool {
+  is_sorted(jobs) and jobs.size == order.size and every at in 0..jobs.size {
+    jobs[at].task == order[at]
+      and order[at] < tasks.size
       and jobs[at].after.size == tasks[jobs[at].task].after.size
       and every nth in 0..jobs[at].after.size {
         jobs[jobs[at].after[nth]].task == tasks[jobs[at].task].after[nth]
@@ -147,25 +155,16 @@ spec fn stand_for_tasks(jobs: [Job], tasks: [Task]) -> Bool {
 
 // A task that isn't needed, but comes before one that is, still passes on the wait. So it's a job
 // of no days, for `nobody`.
-fn jobs_for(tasks: [Task], needed: [Bool], nobody: Size) -> List<Job> {
-  claim needed.size == tasks.size and stand_for_tasks(result, tasks)
-  claim every task in 0..tasks.size {
-    if needed[task] {
-      any job in result { job.task == task }
-    }
-  }
+fn jobs_for(tasks: [Task], needed: [Bool], order: [Size], nobody: Size) -> List<Job> {
+  proved require schedule.is_workable(tasks, needed, order)
+  claim stand_for_tasks(result, tasks, order)
 
-  is_job = scope.with_earlier_tasks(tasks, needed)
   var jobs = List<Job>(), positions = List<Size?>.filled(tasks.size, none)
-  for at, task in tasks {
-    invariant every job in jobs { job.task < at }
-    invariant every seen in 0..tasks.size {
-      if positions[seen] is some(job) { job < jobs.size and jobs[job].task == seen }
-    }
+  for turn, at in order {
+    invariant stand_for_tasks(jobs, tasks, order[..turn])
+    invariant every seen in 0..turn { positions[order[seen]] == seen }
 
-    invariant every seen in 0..at { positions[seen] is not none or not is_job[seen] }
-
-    if not is_job[at] { continue }
+    task = tasks[at]
 
     // So the panic below is never reached.
     prove every first in task.after { positions[first] is not none }

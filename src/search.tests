@@ -27,9 +27,13 @@ fn random_teamwork(seed: u64, count: Size, people: Size) -> List<Task> {
   tasks
 }
 
+fn order_found(tasks: [Task], people: Size, needed: [Bool]) -> List<Size> {
+  best_order(tasks, people, needed, listed_order(tasks, needed))
+}
+
 fn length_found(tasks: [Task], people: Size) -> Int {
   needed = List.filled(tasks.size, true)
-  schedule.place(tasks, people, needed, best_order(tasks, people, needed)).length
+  schedule.place(tasks, people, needed, order_found(tasks, people, needed)).length
 }
 
 // Tries every order of the tasks that have no end yet.
@@ -58,9 +62,9 @@ test "someone waits a day, if that lets the longer chain go first" {
 }
 
 test "only needed tasks, and those that come before them, are ordered" {
-  expect best_order([job(0, 1), job(0, 1), job(0, 1, [1])], 1, [false, true, true]) == [1, 2]
-  expect best_order([job(0, 1)], 1, [false]) == []
-  expect best_order([job(0, 1), job(0, 1), job(0, 1, [1])], 1, [false, false, true]) == [1, 2]
+  expect order_found([job(0, 1), job(0, 1), job(0, 1, [1])], 1, [false, true, true]) == [1, 2]
+  expect order_found([job(0, 1)], 1, [false]) == []
+  expect order_found([job(0, 1), job(0, 1), job(0, 1, [1])], 1, [false, false, true]) == [1, 2]
 }
 
 test "no order of a small project is shorter" (seed: u64) {
@@ -88,7 +92,7 @@ test "no order is shorter when some tasks have been cut" (seed: u64) {
   rng.shuffle(edit needed)
   left = without_cut_tasks(tasks, needed)
   var ends = List<Int?>.filled(left.size, none)
-  found = schedule.place(tasks, 3, needed, best_order(tasks, 3, needed))
+  found = schedule.place(tasks, 3, needed, order_found(tasks, 3, needed))
   expect found.length == shortest_by_force(left, edit ends)
 }
 
@@ -100,7 +104,7 @@ test "cut tasks that a demo comes after don't make the search settle for less" {
   listed = List.filled_by(count, _ => rng.below(10) < 1 + seed % 7)
   needed = scope.with_earlier_tasks(tasks, listed) + [true]
   tasks.push(job(0, 2, List.filled_by(count, at => Size(at))))
-  found = schedule.place(tasks, 4, needed, best_order(tasks, 4, needed))
+  found = schedule.place(tasks, 4, needed, order_found(tasks, 4, needed))
   expect found.length == length_found(without_cut_tasks(tasks, needed), 4)
 }
 
@@ -108,7 +112,7 @@ test "a move is judged by the length of the schedule that it gives" (seed: u64) 
   var rng = random.new(seed)
   tasks = random_teamwork(seed, 20, 3)
   needed = List.filled_by(tasks.size, at => at == 19 or rng.below(3) > 0)
-  jobs = jobs_for(tasks, needed, nobody: 3)
+  jobs = jobs_for(tasks, needed, listed_order(tasks, needed), nobody: 3)
   var path = List.filled_by(jobs.size, at => Size(at))
   for _ in 0..20 {
     path = with_move(jobs, path, rng.below(jobs.size), rng.below(jobs.size))
@@ -126,5 +130,5 @@ test "in a project of 30 tasks, leaving one out never makes it longer" {
 
 test "a search that runs out of steps still orders every task" {
   tasks = random_tasks(1, 1500, 6)
-  expect best_order(tasks, 6, List.filled(1500, true)).size == 1500
+  expect order_found(tasks, 6, List.filled(1500, true)).size == 1500
 }
