@@ -30,6 +30,26 @@ test "a second run carries on with the cuts, and writes the plan" {
   expect Fs.files["plan.txt"].contains("Map   saves 6 working days\nDropped  Chat  saves 3")
 }
 
+test "w asks before it replaces a plan that I've added to, and only then" {
+  run_as_written()
+  io.save("p.json", storage.encode(Plan.new(Project.new(samples.mail_link()), [])))
+  Stdin.after(1s, "dwuswq")
+  expect main() == 0
+  plan = io.read_text("plan.txt")
+  expect plan.contains("Simplified  Messaging")
+  Stdin.after(1s, "wq")
+  expect main() == 0 and not Stdout.out.contains("Replace")
+
+  io.save("plan.txt", "{plan}Book the room\n")
+  Stdin.after(1s, "w")
+  Stdin.after(2s, "\x1b")
+  Stdin.after(3s, "q")
+  expect main() == 0 and io.read_text("plan.txt") == "{plan}Book the room\n"
+  expect Stdout.out.contains("Replace")
+  Stdin.after(1s, "w\rq")
+  expect main() == 0 and io.read_text("plan.txt") == plan
+}
+
 test "a new project starts by asking for its dates" {
   run_as_written()
   Fs.files.clear()
