@@ -1,7 +1,9 @@
 // A Session runs the view with no terminal.
+import io
 import system { FakeDisk }
 import ./listing { Listing }
 import ./project { Project }
+import ./report
 import ./samples { feature, task, two_weeks }
 import ./storage { ProjectFile }
 
@@ -93,6 +95,63 @@ test "w writes the plan only once it fits" {
   expect not press(edit state, "d").contains("Not written")
   expect press(edit state, "w").contains("The plan and its cuts are in plan.txt")
   expect Fs.files["plan.txt"].contains("Dropped  Chat")
+}
+
+type PlanEvent =
+  | write(goes_ahead: Bool)
+  | cut_otherwise
+  | reopen
+  | add_note
+  | put_back_first_plan
+  | put_other_project
+  | put_essay
+  | make_empty
+  | remove
+
+fn written(current: Plan) -> Text { report.plan_text(current) else panic("it fits") }
+
+test "whatever has happened to the plan's file, w loses nothing without asking, and asks no more" (
+  events: [PlanEvent; 12],
+) {
+  Fs.files.clear()
+  var state = app_for(samples.shop()), held: Text? = none, last_written: Text? = none
+  _ = press(edit state, "d")
+  first_plan = written(state.queue.plan)
+  for event in events {
+    match event {
+      :write(goes_ahead) => {
+        plan = written(state.queue.plan)
+        is_refused = held?.starts_with("My essay") == true
+        must_ask =
+          held is some(text) and text.contains("Schedule") and text != plan and held != last_written
+
+        screen = press(edit state, "w")
+        expect Fs.files.get("plan.txt")?.utf8() == if must_ask or is_refused { held } else { plan }
+        expect screen.contains("esc cancel") == must_ask
+        expect screen.contains("Not written") == is_refused
+        if must_ask {
+          _ = press(edit state, if goes_ahead { "\r" } else { "\x1b" })
+        }
+
+        if not is_refused and (goes_ahead or not must_ask) { (held, last_written) = (plan, plan) }
+        expect Fs.files.get("plan.txt")?.utf8() == held
+      }
+      :cut_otherwise =>
+        _ = press(edit state, if state.queue.plan.extents[1] is :dropped { "us" } else { "ud" })
+      :reopen => {
+        state = App.new(state.queue.plan, ProjectFile.open("p.json").0, "plan.txt")
+        last_written = none
+      }
+      :add_note => if held is some(text) and not text.is_empty() { held = "{text}A note\n" }
+      :put_back_first_plan => held = first_plan
+      :put_other_project => held = written(Plan.new(Project.new(two_weeks([], [])), []))
+      :put_essay => held = "My essay"
+      :make_empty => held = ""
+      :remove => held = none
+    }
+
+    if held is some(text) { io.save("plan.txt", text) } else { io.remove("plan.txt") }
+  }
 }
 
 test "the bar shows what's past the deadline, and what has been saved" {
