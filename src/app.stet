@@ -3,7 +3,7 @@ import ./editing
 import ./forms { Form }
 import ./plan { Choice, Plan }
 import ./queue { Queue }
-import ./storage { ProjectFile }
+import ./storage { PlanFile, ProjectFile }
 
 pub table Page | key: Char | title: Str {
   cut          | '1'       | "Cut"
@@ -14,10 +14,13 @@ pub table Page | key: Char | title: Str {
 
 pub type Notice = done(Text) | refused(Text)
 
+// What the user is asked before something of hers is lost.
+pub type Question = replace_plan(contents: List<u8>)
+
 pub type App {
   pub readonly queue: Queue,
   file: ProjectFile,
-  plan_path: Path,
+  pub readonly plan_file: PlanFile,
   has_changed: Bool = false,
 
   // Why the project's file is out of date, if it is.
@@ -28,6 +31,7 @@ pub type App {
 
   pub page: Page = :cut,
   pub form: Form? = none,
+  pub question: Question? = none,
   pub selected_booking: Size = 0,
   pub selected_task: Size = 0,
   pub selected_feature: Size = 0,
@@ -50,7 +54,7 @@ pub type App {
   }
 
 pub fn App.new(take current: Plan, take file: ProjectFile, take plan_path: Path) -> App {
-  App { queue: Queue.new(current), file, plan_path }
+  App { queue: Queue.new(current), file, plan_file: PlanFile.new(plan_path) }
 }
 
 pub fn App.choose(edit self, choice: Choice) {
@@ -87,13 +91,28 @@ pub fn App.submit_form(edit self) {
   @change_to(Queue.new(next))
 }
 
-pub fn App.write_plan(edit self) {
-  storage.save_plan(@plan_path, @queue.plan) catch e {
-    @notice = :refused("Not written: {e.message}")
+pub fn App.write_plan(edit self, agreed: [u8] = []) {
+  @plan_file.save(@queue.plan, agreed) catch e {
+    match e {
+      storage.Error(problem) => @notice = :refused("Not written: {problem.message}")
+      storage.OtherPlan(other) => {
+        @question = :replace_plan(other.contents)
+        if not agreed.is_empty() { @notice = :refused("It has changed since you were asked.") }
+      }
+    }
+
     return
   }
 
-  @notice = :done("The plan and its cuts are in {@plan_path.display()}")
+  @notice = :done("The plan and its cuts are in {@plan_file.path.display()}")
+}
+
+// Does what the question was about.
+pub fn App.go_ahead(edit self) {
+  match @question.take() {
+    some(:replace_plan(contents)) => @write_plan(agreed: contents)
+    none => {}
+  }
 }
 
 // Saves once more, since the last save may have failed, or been overwritten by something else.

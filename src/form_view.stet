@@ -1,7 +1,7 @@
-// The dialogs in which the project is listed.
+// The dialogs in which the project is listed, and those that ask before something is lost.
 import extra/term_ui as ui
 import extra/tui { Style }
-import ./app { App }
+import ./app { App, Notice, Question }
 import ./editing { Change }
 import ./forms { DatesForm, FeatureForm, Form, TaskForm }
 
@@ -9,40 +9,72 @@ const label_width = 17
 const checklist_rows = 5
 const muted = Style { dim: true }
 
+type Answer = accepted | canceled
+
 pub fn show(edit state: App) {
+  if state.question is some(question) {
+    match question_dialog(state, question) {
+      some(:accepted) => state.go_ahead()
+      some(:canceled) => state.question = none
+      none => {}
+    }
+
+    return
+  }
+
   task_names = state.queue.plan.project.listing.tasks.map(task => task.name)
   edit form = state.form else return
-  var is_submitted = false, is_canceled = false
-  heading = title(form)
-  ui.dialog("form", heading, width: :fixed(70), () => {
-    // On a short screen only the fields scroll, so that what's below them stays in sight.
-    ui.scroll("fields", takes_focus: false, height: :fit, () => {
-      match edit form {
-        :dates(dates) => dates_fields(edit dates)
-        :task(task) => task_fields(edit task, task_names)
-        :feature(feature) => feature_fields(edit feature, task_names)
-        :removal(name, change) => removal_question(name, change)
-      }
-    })
+  keys = if form is :removal(_, _) { "enter remove" } else { "tab next field  enter done" }
+  answer = dialog("form", title(form), keys, state.notice, () => {
+    match edit form {
+      :dates(dates) => dates_fields(edit dates)
+      :task(task) => task_fields(edit task, task_names)
+      :feature(feature) => feature_fields(edit feature, task_names)
+      :removal(name, change) => removal_question(name, change)
+    }
+  })
 
-    if state.notice is some(:refused(message)) {
+  if answer is some(:accepted) { state.submit_form() }
+  if answer is some(:canceled) { state.form = none }
+}
+
+fn question_dialog(state: App, question: Question) -> Answer? {
+  match question {
+    :replace_plan(_) => dialog(
+      "question",
+      "Replace the plan?",
+      "enter replace",
+      state.notice,
+      () => {
+        ui.text("{state.plan_file.path.display()} holds a different plan. Replace it?")
+        ui.text("It may have your notes, or be another project's. This can't be undone.")
+      },
+    )
+  }
+}
+
+// Returns none until Enter or Esc is pressed.
+fn dialog(name: Str, heading: Str, keys: Str, notice: Notice?, fields: fn()) -> Answer? {
+  var answer: Answer? = none
+  ui.dialog(name, heading, width: :fixed(70), () => {
+    // On a short screen only the fields scroll, so that what's below them stays in sight.
+    ui.scroll("fields", takes_focus: false, height: :fit, () => fields())
+    if notice is some(:refused(message)) {
       ui.text(message, style: Style { color: :red, bold: true })
     }
 
-    keys = if form is :removal(_, _) { "enter remove" } else { "tab next field  enter done" }
     ui.label("{keys}  esc cancel", style: muted)
 
     // An input would take Enter for itself, and it means the same in all of them.
     ui.intercept_keys(event => {
-      if event is :key(:enter, :plain) { is_submitted = true }
+      if event is :key(:enter, :plain) { answer = :accepted }
       event is :key(:enter, :plain)
     })
 
-    is_canceled = ui.is_pressed(:escape)
+    if ui.is_pressed(:escape) { answer = :canceled }
   })
 
-  if is_submitted { state.submit_form() }
-  if is_canceled { state.form = none }
+  answer
 }
 
 table title(form: Form) -> Text {

@@ -15,7 +15,7 @@ import ./storage
 import ./view
 
 // Files are written only by the two functions that check what they'd replace.
-claim never uses files except [files.read, storage.ProjectFile.save, storage.save_plan]
+claim never uses files except [files.read, storage.ProjectFile.save, storage.PlanFile.save]
 
 // Offers a late project's features one at a time, until the plan fits.
 data Options {

@@ -63,18 +63,35 @@ fn decode(contents: [u8]) -> Plan {
   }
 }
 
-// Replaces only an earlier plan, so that naming the wrong file can't destroy a project.
-pub fn save_plan(path: Path, current: Plan) {
+// `last_written` is empty until this run has saved a plan.
+pub type PlanFile { pub readonly path: Path, last_written: Text = "" }
+
+pub fn PlanFile.new(take path: Path) -> PlanFile { PlanFile { path } }
+
+// The file holds a plan that the user may want to keep, such as one with her notes in it.
+pub data OtherPlan { contents: List<u8> }
+
+// Replaces only a plan, so that naming the wrong file can't destroy a project. Unless it's the one
+// that this run last wrote, the user has to have agreed to lose just those contents.
+pub fn PlanFile.save(edit self, current: Plan, agreed: [u8] = []) {
   claim if not current.fits() { fails and io.update never called }
 
   text = report.plan_text(current) else fail Error { message: "the plan doesn't fit yet" }
-  io.update(path, wait: 2s, f: found => {
-    if found is some(bytes) and not bytes.is_empty() and not report.is_plan(bytes) {
-      fail Error { message: "{path.display()} holds something other than a plan" }
+  io.update(@path, wait: 2s, f: found => {
+    if found is some(bytes) and not bytes.is_empty() {
+      if not report.is_plan(bytes) {
+        fail Error { message: "{@path.display()} holds something other than a plan" }
+      }
+
+      if bytes != text.bytes and bytes != @last_written.bytes and bytes != agreed {
+        fail OtherPlan { contents: bytes }
+      }
     }
 
     copy text.bytes
   }) catch io.Error(e) {
     fail Error { message: "{e}" }
   }
+
+  @last_written = text
 }

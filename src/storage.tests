@@ -11,6 +11,11 @@ fn saved_decisions() -> List<Decision>? {
   ProjectFile.open("p.json").1.map(saved => saved.decisions())
 }
 
+fn save_plan(path: Path, current: Plan) {
+  var file = PlanFile.new(path)
+  file.save(current)
+}
+
 fn refusal(contents: Str) -> Text {
   _ = decode(contents) catch e { return e.message }
   "accepted"
@@ -72,14 +77,26 @@ test "of two runs that save at once, one is kept and the other is told" {
   expect saved_decisions() == [choices[if was_saved[0] { 0 } else { 1 }]]
 }
 
-test "a plan replaces an earlier plan, and nothing else" {
-  save_plan("plan.txt", shop_after([:choose("Chat", :simplify)]))
-  save_plan("plan.txt", shop_after([:choose("Chat", :drop)]))
+test "a plan replaces this run's earlier plan, and never what isn't a plan" {
+  var file = PlanFile.new("plan.txt")
+  file.save(shop_after([:choose("Chat", :simplify)]))
+  file.save(shop_after([:choose("Chat", :drop)]))
   expect Fs.files["plan.txt"].contains("Dropped  Chat  saves 9 working days")
 
   Fs.files["essay.txt"] = copy "My essay".bytes
   expect save_plan("essay.txt", shop_after([:choose("Chat", :drop)])) fails Error { .. }
   expect Fs.files["essay.txt"] == "My essay"
+}
+
+test "of two runs that write different plans at once, one is kept and the other has to ask" {
+  plans = [shop_after([:choose("Chat", :simplify)]), shop_after([:choose("Chat", :drop)])]
+  was_saved = tasks.map([0, 1], run => {
+    save_plan("plan.txt", plans[run]) catch OtherPlan(_) { return false }
+    true
+  })
+
+  expect was_saved.count(each => each) == 1
+  expect report.plan_text(plans[if was_saved[0] { 0 } else { 1 }]) == io.read_text("plan.txt")
 }
 
 test "the plan's file lists each cut that was made, in order, and no other" (

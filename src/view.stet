@@ -70,7 +70,7 @@ fn footer(state: App) {
   if state.save_problem is some(problem) { ui.text("Not saved: {problem}", style: alarm) }
 
   // A dialog shows its own messages and keys.
-  if state.form is not none { return ui.label("") }
+  if state.form is not none or state.question is not none { return ui.label("") }
   match state.notice {
     some(:done(message)) => ui.text(message, style: Style { color: :green })
     some(:refused(message)) => ui.text(message, style: alarm)

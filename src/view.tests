@@ -154,6 +154,23 @@ test "whatever has happened to the plan's file, w loses nothing without asking, 
   }
 }
 
+test "Enter replaces only the plan that I was asked about" {
+  var state = app_for(samples.shop())
+  _ = press(edit state, "dw")
+  plan = io.read_text("plan.txt")
+  io.save("plan.txt", "{plan}A note\n")
+  expect press(edit state, "w").contains("plan.txt holds a different plan. Replace it?")
+  expect press(edit state, "uq2").contains("Replace it?") and state.queue.plan.fits()
+
+  io.save("plan.txt", "{plan}Another note\n")
+  expect press(edit state, "\r").contains("It has changed since you were asked.")
+  expect io.read_text("plan.txt") == "{plan}Another note\n"
+
+  io.save("plan.txt", "My essay")
+  expect press(edit state, "\r").contains("Not written: plan.txt holds something other than a plan")
+  expect io.read_text("plan.txt") == "My essay"
+}
+
 test "the bar shows what's past the deadline, and what has been saved" {
   expect shop_after("").contains("█│█") and not shop_after("").contains("░")
   expect shop_after("kd").contains("█│█") and shop_after("kd").contains("█░")
