@@ -302,6 +302,24 @@ test "a feature is removed after asking" {
   expect shop_after("4x\r3").contains("Basket Ben 5 Login (whole project)")
 }
 
+test "blanking a simpler version's name asks first" {
+  var state = app_for(samples.mail_link())
+  state.save()
+  saved = io.read_text("p.json")
+  blanking = "4{down}\r\t0\t\t{clear}\r"
+  question = press(edit state, blanking)
+  expect question.contains("This isn't a cut.") and question.contains("work for the whole project")
+  dialog = press(edit state, "\x1b")
+  expect dialog.contains("Value 20") and dialog.contains("Simpler version its name, if there is")
+  expect press(edit state, "\x1b").contains("Messaging 2 Chat Mail link")
+  expect io.read_text("p.json") == saved
+
+  tasks = press(edit state, "{blanking}\r3")
+  expect tasks.contains("Email Ana 2 Login (whole project)")
+    and tasks.contains("Finishes Fri 22 Jan")
+  expect press(edit state, "4").contains("Messaging 20 Chat full")
+}
+
 test "a closing demo doesn't hold a dropped feature's work in the plan" {
   var state = app_for(samples.closing_demo())
   screen = press(edit state, "")
