@@ -320,6 +320,42 @@ test "blanking a simpler version's name asks first" {
   expect press(edit state, "4").contains("Messaging 20 Chat full")
 }
 
+// The names of the features and of their simpler versions.
+fn versions(state: App) -> List<Text> {
+  features = state.queue.plan.project.listing.features
+  features.map(each => each.name) + features.filter_map(each => each.simpler?.name)
+}
+
+test "whatever is typed for a feature, I'm warned just when a version would be lost" (
+  seed: u64,
+  pick: u8,
+  is_taken: Bool,
+) {
+  listed = samples.random_listing(seed)
+  if listed.features.is_empty() { return }
+  at = Size(pick % listed.features.size)
+  var current = Plan.new(Project.new(listed), [])
+  if is_taken and current.allows(at, :simplify) { current.choose(at, :simplify) }
+
+  for name in ["", " ", "\u{a0}", "Less"] {
+    for value in ["", "7"] {
+      Fs.files.clear()
+      var state = App.new(current, ProjectFile.open("p.json").0, "plan.txt")
+      count = versions(state).size
+      keys = "4{down.repeat(at)}\r\t{clear}{value}\t\t{clear}{name}\r"
+      is_warned = press(edit state, keys).contains("This isn't a cut.")
+      expect versions(state).size >= count
+      if not is_warned { continue }
+
+      expect storage.encode(state.queue.plan) == storage.encode(current)
+        and not Fs.files.has("p.json")
+      expect press(edit state, "\x1b\r").contains("This isn't a cut.")
+      _ = press(edit state, "\r")
+      expect versions(state).size == count - 1 and state.form is none
+    }
+  }
+}
+
 test "a closing demo doesn't hold a dropped feature's work in the plan" {
   var state = app_for(samples.closing_demo())
   screen = press(edit state, "")
