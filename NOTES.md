@@ -2,7 +2,6 @@
 
 ## Open questions about the spec
 1. Should the screen say when the search had to settle? Today a finish that may be a few days too late looks like one that's known to be the earliest, so I may cut more than I have to. README.md says how often. It could warn me, or search for longer when I ask.
-4. Should blanking a simpler version's name ask first, as removing a feature does? Today the tasks that only it listed become work for the whole project at once, and may make the plan later.
 
 ## What must always hold
 1. A task is dropped only when no remaining feature needs it, and a feature's work that no remaining feature needs is never scheduled.
@@ -31,6 +30,7 @@
 - After a cut that brings in no new task, the remaining tasks stay in the order that they had if that's shorter than what a fresh search finds. If that order breaks a wait for a simpler version, the work for the whole project is first moved to its end. So on a project that's too hard for the search to settle, the same cuts made in another order may give another finish. The same decisions in the same order always give the same one.
 - A kept or simplified feature isn't offered again until the queue is empty and the user reconsiders. A simplified one can then be dropped, and is ranked by its simpler version's value.
 - Opening a project or editing its listing keeps the decisions, and works out again what each saved. Removing a feature, or its simpler version, removes the decisions that needed it, and leaves its tasks listed.
+- Accepting a feature whose listed simpler version has had its name blanked asks first, as removing a feature does, unless the edit is refused anyway. Esc returns to the dialog, with what I'd typed and nothing changed.
 - A task can't be removed while a feature or a task refers to it. Undo takes back decisions, and not edits.
 - If something else changes the project's file during a run, it's left alone. The screen says "Not saved" from my next change on. If I've changed anything in the run, before or after, the project is printed on exit, as after any save that keeps failing, or saved again if the file was removed.
 - The plan's file changes only when `w` is pressed, and is refused unless it's empty or begins like a plan. If it holds a plan that's neither what this run last wrote there nor what it would write now, I'm asked first. Enter replaces it, and Esc leaves it untouched. If it changes again while I'm being asked, I'm asked again.

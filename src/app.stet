@@ -15,7 +15,7 @@ pub table Page | key: Char | title: Str {
 pub type Notice = done(Text) | refused(Text)
 
 // What the user is asked before something of hers is lost.
-pub type Question = replace_plan(contents: List<u8>)
+pub type Question = replace_plan(contents: List<u8>) | remove_simpler(name: Text)
 
 pub type App {
   pub readonly queue: Queue,
@@ -77,11 +77,16 @@ pub fn App.reconsider(edit self) {
   @change_to(Queue.new(next))
 }
 
-// If the change is refused, the form stays open with the reason.
-pub fn App.submit_form(edit self) {
+// If the change is refused, the form stays open with the reason. It stays behind a question too.
+pub fn App.submit_form(edit self, is_agreed: Bool = false) {
   form = @form else return
   next = editing.apply(@queue.plan, form.change()) catch refusal {
     @notice = :refused(refusal.message)
+    return
+  }
+
+  if not is_agreed and form.blanked_version(@queue.plan.project.listing) is some(name) {
+    @question = :remove_simpler(name)
     return
   }
 
@@ -111,6 +116,7 @@ pub fn App.write_plan(edit self, agreed: [u8] = []) {
 pub fn App.go_ahead(edit self) {
   match @question.take() {
     some(:replace_plan(contents)) => @write_plan(agreed: contents)
+    some(:remove_simpler(_)) => @submit_form(is_agreed: true)
     none => {}
   }
 }

@@ -9,6 +9,8 @@ const label_width = 17
 const checklist_rows = 5
 const muted = Style { dim: true }
 
+const not_a_cut = "This isn't a cut. Its tasks stay, and any that nothing else refers to become work for the whole project."
+
 type Answer = accepted | canceled
 
 pub fn show(edit state: App) {
@@ -40,16 +42,15 @@ pub fn show(edit state: App) {
 
 fn question_dialog(state: App, question: Question) -> Answer? {
   match question {
-    :replace_plan(_) => dialog(
-      "question",
-      "Replace the plan?",
-      "enter replace",
-      state.notice,
-      () => {
-        ui.text("{state.plan_file.path.display()} holds a different plan. Replace it?")
-        ui.text("It may have your notes, or be another project's. This can't be undone.")
-      },
-    )
+    :replace_plan(_) => dialog("question", "Replace", "enter replace", state.notice, () => {
+      ui.text("{state.plan_file.path.display()} holds a different plan. Replace it?")
+      ui.text("It may have your notes, or be another project's. This can't be undone.")
+    })
+    :remove_simpler(name) => dialog("question", "Remove", "enter remove", state.notice, () => {
+      ui.text("Remove the simpler version \"{name}\"? This can't be undone.")
+      ui.text(not_a_cut)
+      ui.text("If it's in the plan, the full version takes its place.")
+    })
   }
 }
 
@@ -118,11 +119,7 @@ fn feature_fields(edit form: FeatureForm, task_names: [Text]) {
 
 fn removal_question(name: Str, change: Change) {
   ui.text("Remove \"{name}\" from the project? This can't be undone.")
-  if change is :remove_feature(_) {
-    ui.text(
-      "This isn't a cut. Its tasks stay, and any that nothing else refers to become work for the whole project."
-    )
-  }
+  if change is :remove_feature(_) { ui.text(not_a_cut) }
 }
 
 fn checklist(name: Str, options: [Text], edit checked: List<Text>, edit selected: Size) {
