@@ -552,6 +552,41 @@ test "the campus market can be cut when its final report comes after the rest" {
   expect press(edit state, "d").contains("Finishes Fri 5 Mar 2027, 10 working days late Start")
 }
 
+const doubt = "A shorter schedule may exist"
+
+test "every page and the written plan say when a shorter schedule may exist" {
+  set_time_limit(120s)
+  var listed = samples.relay(1)
+  listed.deadline = samples.date(each("2027-01-22", "2028-01-01"))
+  var state = app_for(listed)
+  for page in Page.all { expect press(edit state, "{page.key}").contains(doubt) }
+  if state.queue.plan.fits() {
+    _ = press(edit state, "1w")
+    expect Fs.files["plan.txt"].contains(doubt)
+    expect press(edit state, "w").contains("The plan and its cuts are in plan.txt")
+  }
+}
+
+test "nothing says so of a finish that's known to be the earliest" {
+  (listed, keys) = each(
+    (open_saved(campus_market).project.listing, "sddsw"),
+    (samples.teamwork(), "dw"),
+    (samples.mail_link(), "dusw"),
+  )
+  var state = app_for(listed)
+  for key in keys.chars {
+    for page in Page.all { expect not press(edit state, "{page.key}").contains(doubt) }
+    expect not press(edit state, "1{key}").contains(doubt)
+  }
+
+  expect not Fs.files["plan.txt"].contains(doubt)
+}
+
+test "the campus market is cut to fit as README.md shows" {
+  var state = app_for(open_saved(campus_market).project.listing)
+  expect press(edit state, "sddsw").contains("Finishes Tue 16 Feb 2027")
+}
+
 test "a saved project keeps its decisions, even one that it no longer needs in order to fit" {
   saved = open_saved("""
     \{"project": \{"start": "2027-01-11", "deadline": "2027-01-15",
