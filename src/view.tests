@@ -567,6 +567,27 @@ test "every page and the written plan say when a shorter schedule may exist" {
   }
 }
 
+// The order of the listing changes where the search looks, but not which schedules there are.
+test "a finish is never shown as certain if the same project, listed backward, finishes sooner" {
+  set_time_limit(120s)
+  var listed = samples.relay(u64(each(0..8)))
+  listed.deadline = samples.date("2028-01-01")
+  backward = Listing { ..listed, tasks: listed.tasks.reversed() }
+  var states = [app_for(listed), app_for(backward)]
+  earliest = min(states[0].queue.plan.schedule.length, states[1].queue.plan.schedule.length)
+  for edit state in states {
+    if state.queue.plan.schedule.length > earliest { expect press(edit state, "").contains(doubt) }
+  }
+}
+
+test "a small project's finish is never in doubt, whatever is cut" (seed: u64, keys: [u8; 6]) {
+  Fs.files.clear()
+  var state = app_for(samples.random_listing(seed))
+  for key in keys {
+    expect not press(edit state, ["d", "s", "k", "u"][key % 4]).contains(doubt)
+  }
+}
+
 test "nothing says so of a finish that's known to be the earliest" {
   (listed, keys) = each(
     (open_saved(campus_market).project.listing, "sddsw"),
