@@ -1,7 +1,7 @@
 # Notes
 
 ## Open questions about the spec
-1. Should the screen say when the search had to settle? Today a finish that may be a few days too late looks like one that's known to be the earliest, so I may cut more than I have to. README.md says how often. It could warn me, or search for longer when I ask.
+None.
 
 ## What must always hold
 1. A task is dropped only when no remaining feature needs it, and a feature's work that no remaining feature needs is never scheduled.
@@ -28,6 +28,7 @@
 - The queue ranks by what dropping a feature saves, and not by its simpler version. A tie goes to the feature that removes more days of work for its value, and then to the one listed first.
 - A cut that saves nothing is still offered, since two such cuts together may save time. A simpler version that would make the plan longer says how many days it adds.
 - After a cut that brings in no new task, the remaining tasks stay in the order that they had if that's shorter than what a fresh search finds. If that order breaks a wait for a simpler version, the work for the whole project is first moved to its end. So on a project that's too hard for the search to settle, the same cuts made in another order may give another finish. The same decisions in the same order always give the same one.
+- Every page and the written plan say "A shorter schedule may exist" unless the current finish is known to be the earliest, because the search left nothing out or the finish meets a bound that no schedule can beat. The line is about that finish alone, and not those in the offers or before the cuts.
 - A kept or simplified feature isn't offered again until the queue is empty and the user reconsiders. A simplified one can then be dropped, and is ranked by its simpler version's value.
 - Opening a project or editing its listing keeps the decisions, and works out again what each saved. Removing a feature, or its simpler version, removes the decisions that needed it, and leaves its tasks listed.
 - Accepting a feature whose listed simpler version has had its name blanked asks first, as removing a feature does, unless the edit is refused anyway. Esc returns to the dialog, with what I'd typed and nothing changed.

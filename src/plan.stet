@@ -121,8 +121,9 @@ pub fn schedule_for(project: Project, extents: [Extent]) -> Schedule {
   needed = scope.needed_tasks(project, extents)
   tasks = waits.tasks_at(project, extents)
   any_order = waits.fit_order(project, extents, tasks, search.listed_order(project.tasks, needed))
-  order = search.best_order(tasks, project.people.size, needed, any_order)
-  schedule.place(tasks, project.people.size, needed, order)
+  found = search.best_order(tasks, project.people.size, needed, any_order)
+  placed = schedule.place(tasks, project.people.size, needed, found.order)
+  Schedule { ..placed, lower_bound: found.lower_bound }
 }
 
 // A search that runs out of steps may do worse with fewer tasks than it did with more. So unless
@@ -147,7 +148,8 @@ fn reschedule(project: Project, was: [Extent], before: Schedule, extents: [Exten
     schedule.less_work_takes_no_longer(tasks, thinned, waits.tasks_at(project, was), before)
   }
 
-  if thinned.length < searched.length { thinned } else { searched }
+  if thinned.length >= searched.length { return searched }
+  Schedule { ..thinned, lower_bound: searched.lower_bound }
 }
 
 // Makes these decisions in turn, and works out afresh what each one saves.

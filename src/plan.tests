@@ -64,6 +64,7 @@ test "a drop adds no days, even when a fresh search would settle for a longer sc
   expect shown >= 0
   plan.choose(feature, :drop)
   expect plan.schedule.length == plan.uncut_length - shown
+  expect plan.schedule.lower_bound == searched.lower_bound
 
   // Neither keeping a feature nor opening the project again brings the longer schedule back.
   dropped = copy plan.schedule

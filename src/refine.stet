@@ -7,7 +7,7 @@ part of search
 // Tries moves for about `max_steps`, or until the length is `bound`, which no order can beat. It
 // keeps those that cost nothing too, since it often takes several of them to free a day. The moves
 // are drawn from a fixed seed, so the same jobs always get the same order.
-fn refined(jobs: [Job], people: Size, start: [Size], bound: Int) -> List<Size> {
+fn refined(jobs: [Job], people: Size, start: [Size], bound: Int, max_steps: Int) -> List<Size> {
   proved require is_sorted(jobs) and is_complete(jobs, start)
   claim is_complete(jobs, result)
 

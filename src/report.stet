@@ -30,7 +30,7 @@ fn section(title: Str, rows: [List<Text>]) -> Text {
 
 fn summary(current: Plan) -> List<List<Text>> {
   listed = current.project.listing
-  [
+  var rows: List<List<Text>> = [
     ["Start", date_text(listed.start)],
     ["Deadline", date_text(listed.deadline)],
     [
@@ -39,6 +39,9 @@ fn summary(current: Plan) -> List<List<Text>> {
     ],
     ["After the cuts", wording.finish_text(current)],
   ]
+
+  if wording.doubt_text(current) is some(doubt) { rows.push(["", doubt]) }
+  rows
 }
 
 fn cuts(current: Plan) -> List<List<Text>> {

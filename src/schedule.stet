@@ -5,8 +5,10 @@ import ./project { Task, leads_to }
 pub data Span { start: Size, end: Size }
 
 // `spans` has an item for each task, which is none if the task isn't needed. `order` is the one
-// that the tasks were placed in.
-pub data Schedule { spans: List<Span?>, length: Size, order: List<Size> }
+// that the tasks were placed in. No schedule of them is shorter than `lower_bound`.
+pub data Schedule { spans: List<Span?>, length: Size, order: List<Size>, lower_bound: Int = 0 }
+
+pub fn Schedule.is_known_shortest(self) -> Bool { @length <= @lower_bound }
 
 spec fn nobody_is_double_booked(tasks: [Task], spans: [Span?]) -> Bool {
   every one in 0..tasks.size {

@@ -13,7 +13,7 @@ import ./scope
 
 // When to settle for the best order so far. It counts steps, and not time, so that the same tasks
 // always get the same order.
-const max_steps = 2_000_000
+const usual_max_steps = 2_000_000
 
 // A task to put in order. `after` has positions among the jobs, and `tail` is the length of the
 // longest chain that has to follow this one. Most tasks have no `others`, and the search is
@@ -85,6 +85,7 @@ type Search {
   empty_jobs: List<Size>,
   longest_tail_first: List<Size>,
   steps_per_try: Int,
+  max_steps: Int,
 
   // The order that's being built. For a job that isn't placed, `starts` has its earliest start.
   path: List<Size> = [],
@@ -95,6 +96,8 @@ type Search {
   best_path: List<Size> = [],
   best_length: Int? = none,
   steps: Int = 0,
+
+  // Whether this pass has left out an order that might be shorter than the best.
   has_skipped: Bool = false,
 }
   claim is_sorted(@jobs) and @is_placed.size == @jobs.size
@@ -116,13 +119,24 @@ pub fn listed_order(tasks: [Task], needed: [Bool]) -> List<Size> {
   List.filled_by(tasks.size, at => Size(at)).filter(at => flags[at])
 }
 
-// Returns the tasks of `any_order`, each after those that it waits for. Ties go to that order.
-pub fn best_order(tasks: [Task], people: Size, needed: [Bool], any_order: [Size]) -> List<Size> {
+// No schedule of the tasks is shorter than `lower_bound`. If the search left nothing out, that's
+// the length of `order`.
+pub data Found { order: List<Size>, lower_bound: Int }
+
+// Finds the tasks of `any_order`, each after those that it waits for. Ties go to that order.
+pub fn best_order(
+  tasks: [Task],
+  people: Size,
+  needed: [Bool],
+  any_order: [Size],
+  max_steps: Int = usual_max_steps,
+) -> Found {
   proved require schedule.is_workable(tasks, needed, any_order)
-  claim schedule.is_workable(tasks, needed, result)
+  claim schedule.is_workable(tasks, needed, result.order)
 
   nobody = people
-  var search = Search.new(jobs_for(tasks, needed, any_order, nobody), people + 1), detours = 0
+  var search = Search.new(jobs_for(tasks, needed, any_order, nobody), people + 1, max_steps)
+  var detours = 0
   search.update_starts()
   bound = search.lower_bound()
   loop {
@@ -133,12 +147,16 @@ pub fn best_order(tasks: [Task], people: Size, needed: [Bool], any_order: [Size]
   }
 
   path = if search.is_out_of_steps() {
-    refined(search.jobs, people, search.best_path, bound)
+    refined(search.jobs, people, search.best_path, bound, max_steps)
   } else {
     copy search.best_path
   }
 
-  path.map(at => search.jobs[at].task)
+  best_length = search.best_length else panic("the first order is always finished")
+  Found {
+    order: path.map(at => search.jobs[at].task),
+    lower_bound: if search.has_skipped { bound } else { best_length },
+  }
 }
 
 // There's a job for each task of `order`, which waits for the jobs of all that the task waits for.
@@ -188,7 +206,7 @@ fn jobs_for(tasks: [Task], needed: [Bool], order: [Size], nobody: Size) -> List<
   jobs
 }
 
-fn Search.new(take jobs: List<Job>, people: Size) -> Search {
+fn Search.new(take jobs: List<Job>, people: Size, max_steps: Int) -> Search {
   proved require is_sorted(jobs)
   claim result.jobs == jobs
 
@@ -202,6 +220,7 @@ fn Search.new(take jobs: List<Job>, people: Size) -> Search {
     empty_jobs,
     longest_tail_first,
     steps_per_try,
+    max_steps,
     is_placed: List.filled(count, false),
     starts: List.filled(count, 0),
     free_from: List.filled(people, 0),
@@ -209,7 +228,7 @@ fn Search.new(take jobs: List<Job>, people: Size) -> Search {
 }
 
 // The first order is always finished, however long that takes.
-fn Search.is_out_of_steps(self) -> Bool { @best_length is not none and @steps > max_steps }
+fn Search.is_out_of_steps(self) -> Bool { @best_length is not none and @steps > @max_steps }
 
 fn Search.could_improve(self, length: Int) -> Bool {
   if @best_length is some(best) { length < best } else { true }
@@ -239,8 +258,8 @@ fn Search.explore(edit self, detours: Int) {
   for rank, (at, start) in @next_choices() {
     invariant @jobs == old @jobs and @path == path and @is_placed == is_placed
 
-    if @is_out_of_steps() or not @could_improve(bound) { return }
-    if rank > 0 and detours == 0 {
+    if not @could_improve(bound) { return }
+    if @is_out_of_steps() or (rank > 0 and detours == 0) {
       @has_skipped = true
       return
     }

@@ -1,4 +1,5 @@
 import random
+import ./samples
 import ./schedule
 
 fn job(person: Size, days: u8, take after: List<Size> = []) -> Task {
@@ -28,7 +29,7 @@ fn random_teamwork(seed: u64, count: Size, people: Size) -> List<Task> {
 }
 
 fn order_found(tasks: [Task], people: Size, needed: [Bool]) -> List<Size> {
-  best_order(tasks, people, needed, listed_order(tasks, needed))
+  best_order(tasks, people, needed, listed_order(tasks, needed)).order
 }
 
 fn length_found(tasks: [Task], people: Size) -> Int {
@@ -71,6 +72,38 @@ test "no order of a small project is shorter" (seed: u64) {
   tasks = random_teamwork(seed, Int(seed / 2 % 8), 3)
   var ends = List<Int?>.filled(tasks.size, none)
   expect length_found(tasks, 3) == shortest_by_force(tasks, edit ends)
+}
+
+fn found_within(tasks: [Task], people: Size, max_steps: Int) -> schedule.Schedule {
+  needed = List.filled(tasks.size, true)
+  found = best_order(tasks, people, needed, listed_order(tasks, needed), max_steps)
+  schedule.Schedule {
+    ..schedule.place(tasks, people, needed, found.order),
+    lower_bound: found.lower_bound,
+  }
+}
+
+test "wherever the search is stopped, no order is shorter than its lower bound" (seed: u64) {
+  tasks = random_teamwork(seed, 7, 3)
+  var ends = List<Int?>.filled(tasks.size, none)
+  shortest = shortest_by_force(tasks, edit ends)
+  for max_steps in 0..400 by 20 {
+    expect found_within(tasks, 3, max_steps).lower_bound <= shortest
+  }
+
+  expect found_within(tasks, 3, usual_max_steps).is_known_shortest()
+}
+
+test "running out of steps leaves no doubt about a finish that nothing could beat" {
+  expect found_within(List.filled(9, job(0, 2)), 1, max_steps: 0).is_known_shortest()
+}
+
+test "a much longer search finds an earlier finish for ten features through ten people" {
+  set_time_limit(120s)
+  tasks = project.Project.new(samples.relay(1)).tasks
+  usual = found_within(tasks, 10, usual_max_steps)
+  expect found_within(tasks, 10, 10 * usual_max_steps).length < usual.length
+  expect not usual.is_known_shortest()
 }
 
 // Returns just the needed tasks, each waiting directly for the needed ones that come before it.

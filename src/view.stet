@@ -62,6 +62,7 @@ fn progress(current: Plan) {
     ui.label("Start {start}", style: Style { dim: true }, width: :fit)
   })
 
+  if wording.doubt_text(current) is some(doubt) { ui.label(doubt, style: Style { color: :yellow }) }
   timeline.plan_bar(current)
 }
 

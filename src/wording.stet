@@ -19,6 +19,11 @@ pub fn finish_text(current: Plan, saving: Int = 0) -> Text {
   "Finishes {date_text(finish)}, {margin}"
 }
 
+// What to add to the current finish, unless it's known to be the earliest.
+pub fn doubt_text(current: Plan) -> Text? {
+  if current.schedule.is_known_shortest() { none } else { "A shorter schedule may exist" }
+}
+
 pub table choice_text(choice: Choice) -> Str {
   :keep     => "Kept"
   :drop     => "Dropped"
