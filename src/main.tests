@@ -130,6 +130,18 @@ test "a file that isn't a project is left alone" {
   expect Log.lines.any(line => line.contains("can't open the project"))
 }
 
+test "a misspelled key is refused as one, and its task is named" {
+  good = storage.encode(Plan.new(Project.new(samples.mail_link()), []))
+  (start, rest) = good.cut_text(`"name": "Chat"`)
+  (middle, end) = (rest else panic("Chat is listed")).cut_text(`"after"`)
+  typed = "{start}\"name\": \"Chat\"{middle}\"afer\"{end else panic("it comes after Login")}"
+  io.save("p.json", typed)
+  expect main() == 1 and io.read_text("p.json") == typed
+  expect Log.lines.any(
+    line => line.contains(`project.tasks[1] ("Chat")`) and line.contains("may be misspelled")
+  )
+}
+
 test "Ctrl-C isn't a success" {
   run_as_written()
   Stdin.after(1s, "\x03")
