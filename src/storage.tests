@@ -64,6 +64,18 @@ test "a file that's wrong is refused with the reason" {
   expect refusal(good.replace(`"drop"`, `"simplify"`)) == `a decision about "Map" can't be made`
 }
 
+test "whichever key is misspelled, I'm told which, and never of a newer version" {
+  lines = encode(shop_after([:choose("Map", :drop)])).lines()
+  for at, line in lines {
+    (start, some(rest)) = line.cut_text(`":`) else continue
+    var typed = lines.map(each => "{each}")
+    typed[at] = "{start}x\":{rest}"
+    message = refusal(typed.join("\n"))
+    expect message.ends_with("has a key that may be misspelled: {start.trim()}x\"")
+    expect not message.contains("newer")
+  }
+}
+
 test "of two runs that save at once, one is kept and the other is told" {
   choices: List<Decision> = [:choose("Map", :drop), :choose("Chat", :drop)]
   files = [ProjectFile.open("p.json").0, ProjectFile.open("p.json").0]
