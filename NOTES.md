@@ -35,3 +35,4 @@ None.
 - A task can't be removed while a feature or a task refers to it. Undo takes back decisions, and not edits.
 - If something else changes the project's file during a run, it's left alone. The screen says "Not saved" from my next change on. If I've changed anything in the run, before or after, the project is printed on exit, as after any save that keeps failing, or saved again if the file was removed.
 - The plan's file changes only when `w` is pressed, and is refused unless it's empty or begins like a plan. If it holds a plan that's neither what this run last wrote there nor what it would write now, I'm asked first. Enter replaces it, and Esc leaves it untouched. If it changes again while I'm being asked, I'm asked again.
+- A project's file with an unknown key is refused and left alone. The message gives the key's place, the name of its task or feature, and says that it may be misspelled.

@@ -56,11 +56,39 @@ fn decode(contents: [u8]) -> Plan {
     }
   }
 
-  saved = json.decode_saved<Saved>(contents) catch e { fail Error { message: "{e}" } }
+  saved = json.decode_saved<Saved>(contents) catch e {
+    fail Error { message: explain(e, contents) }
+  }
+
   checked = Project.new(saved.project) catch mistake { fail Error { message: mistake.message() } }
   Plan.new(checked, saved.decisions) catch e {
     fail Error { message: "a decision about \"{e.feature}\" can't be made" }
   }
+}
+
+// The library blames an unknown key on a newer program, but this file is also written by hand.
+fn explain(e: json.Error, contents: [u8]) -> Text {
+  // In a logged path, a star stands for a key that the type doesn't have.
+  (start, some(_)) = e.logged_path().cut('*') else return "{e}"
+  place = start.trim_suffix(".")
+  entry = match name_at(contents, place) {
+    some(name) => "{place} (\"{name}\")"
+    none => if place.is_empty() { "the file" } else { place }
+  }
+
+  "{entry} has a key that may be misspelled: \"{e.path.trim_prefix(start)}\""
+}
+
+// The name of the task, feature or version at a place such as project.tasks[1], if it has one.
+fn name_at(contents: [u8], place: Str) -> Text? {
+  document = json.parse(contents) catch _ { return none }
+  var node = document.root()
+  for step in place.split_in(ascii_set(".[]")) {
+    if step.is_empty() { continue }
+    node = if step.to_int() is some(index) { node.item(index) } else { node.at(step) }
+  }
+
+  try node.at("name").as_text()
 }
 
 // `last_written` is empty until this run has saved a plan.

@@ -58,10 +58,35 @@ test "a file that's wrong is refused with the reason" {
   expect refusal(good) == "accepted"
   expect refusal(good.replace(`"days": 9`, `"days": 0`)).contains("tasks[2].days")
   expect refusal(good.replace(`"value": 9`, `"value": 0`)).contains("features[0].value")
-  expect refusal(good.replace(`"after"`, `"afterr"`)).contains("project.tasks[0].*")
+  expect refusal(good.replace(`"after"`, `"afterr"`))
+    == `project.tasks[0] ("Login") has a key that may be misspelled: "afterr"`
   expect refusal(good.replace(`"name": "Pins"`, `"name": "Pin"`))
     == `"Map" needs "Pins", which isn't a task.`
   expect refusal(good.replace(`"drop"`, `"simplify"`)) == `a decision about "Map" can't be made`
+}
+
+test "a misspelled key's place is given, with its entry's name if that can be read" {
+  good = encode(shop_after([]))
+  (right, wrong, place) = each(
+    (`"project"`, `"projet"`, "the file"),
+    (`"start"`, `"st.art*"`, "project"),
+    (`"name": "Pins"`, `"nmae": "Pins"`, "project.tasks[4]"),
+    (`"value": 1,`, `"vlaue": 1,`, `project.features[1].simpler ("Email link")`),
+  )
+  expect refusal(good.replace(right, wrong))
+    == "{place} has a key that may be misspelled: {wrong.cut(':').0}"
+}
+
+test "other mistakes in the file aren't put down to a key" {
+  good = encode(shop_after([:choose("Map", :drop)]))
+  (right, wrong) = each(
+    ("2027-01-11", "*"),
+    (`"drop"`, `"dorp"`),
+    (`"days": 9`, `"days": *`),
+    (`"person": "Ben",`, ""),
+  )
+  message = refusal(good.replace(right, wrong))
+  expect message != "accepted" and not message.contains("misspelled")
 }
 
 test "whichever key is misspelled, I'm told which, and never of a newer version" {
