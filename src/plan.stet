@@ -89,7 +89,8 @@ spec fn is_schedule_of(project: Project, extents: [Extent], days: Schedule) -> B
   extents.size == project.features.size
     and schedule.is_sound(project.tasks, scope.needed_tasks(project, extents), days)
     and waits.are_kept(project, extents, days.spans)
-    and schedule.follows_its_order(waits.tasks_at(project, extents), days)
+    and waits.are_added_to(project, extents, days.tasks)
+    and schedule.follows_its_order(days)
 }
 
 // Nobody is on two tasks at once, alone or with others, going by the names as they were typed. No
@@ -100,18 +101,27 @@ pub proof fn nobody_named_is_double_booked(plan: Plan, one: Size, other: Size) {
       and team.names_in(
         plan.project.listing.tasks[plan.project.origins[other]].person
       ) returns theirs
-      and (team.is_named(mine, "Everyone") or any name in mine { team.is_named(theirs, name) })
+      and team.overlap(mine, theirs)
       and plan.schedule.spans[one] is some(a)
       and plan.schedule.spans[other] is some(b) {
     a.end <= b.start or b.end <= a.start
   }
+
+  plan.project.shares_as_named(one, other)
 }
 
-// `extents` bring in no task, and no wait, that `was` didn't have.
-spec fn asks_no_more(project: Project, extents: [Extent], was: [Extent]) -> Bool {
-  (every at, is_needed in scope.needed_tasks(project, extents) {
-    scope.needed_tasks(project, was)[at] or not is_needed
-  }) and schedule.has_no_more_waits(waits.tasks_at(project, extents), waits.tasks_at(project, was))
+// It was placed from the project's tasks, perhaps with further waits.
+spec fn is_placed_from(project: Project, days: Schedule) -> Bool {
+  schedule.has_no_more_waits(project.tasks, days.tasks) and schedule.follows_its_order(days)
+}
+
+// `extents` bring in no task, and no wait, that the schedule `before` didn't have.
+spec fn asks_no_more(project: Project, extents: [Extent], before: Schedule) -> Bool {
+  every at, is_needed in scope.needed_tasks(project, extents) {
+    (before.spans[at] is not none or not is_needed) and every first: Size {
+      if waits.is_added(project, extents, first, at) { before.tasks[at].after.has(first) }
+    }
+  }
 }
 
 // The best schedule that a fresh search finds. It depends only on what's left of the features.
@@ -123,17 +133,18 @@ pub fn schedule_for(project: Project, extents: [Extent]) -> Schedule {
   any_order = waits.fit_order(project, extents, tasks, search.listed_order(project.tasks, needed))
   found = search.best_order(tasks, project.people.size, needed, any_order)
   placed = schedule.place(tasks, project.people.size, needed, found.order)
-  Schedule { ..placed, lower_bound: found.lower_bound }
+  searched = Schedule { ..placed, lower_bound: found.lower_bound }
+  proof suits_the_project(project, extents, tasks, searched)
+  searched
 }
 
 // A search that runs out of steps may do worse with fewer tasks than it did with more. So unless
-// `extents` bring in new work, the order of the schedule `before` is tried too. That's the schedule
-// of the extents `was`.
-fn reschedule(project: Project, was: [Extent], before: Schedule, extents: [Extent]) -> Schedule {
-  proved require is_schedule_of(project, was, before)
+// `extents` bring in new work, the order of the schedule `before` is tried too.
+fn reschedule(project: Project, before: Schedule, extents: [Extent]) -> Schedule {
+  proved require is_placed_from(project, before)
   claim is_schedule_of(project, extents, result)
   claim result.length <= schedule_for(project, extents).length
-  claim if asks_no_more(project, extents, was) { result.length <= before.length }
+  claim if asks_no_more(project, extents, before) { result.length <= before.length }
 
   searched = schedule_for(project, extents)
   needed = scope.needed_tasks(project, extents)
@@ -143,13 +154,49 @@ fn reschedule(project: Project, was: [Extent], before: Schedule, extents: [Exten
 
   tasks = waits.tasks_at(project, extents)
   order = waits.fit_order(project, extents, tasks, before.order)
-  thinned = schedule.place(tasks, project.people.size, needed, order)
-  prove if asks_no_more(project, extents, was) { thinned.length <= before.length } by {
-    schedule.less_work_takes_no_longer(tasks, thinned, waits.tasks_at(project, was), before)
+  placed = schedule.place(tasks, project.people.size, needed, order)
+  thinned = Schedule { ..placed, lower_bound: searched.lower_bound }
+  proof suits_the_project(project, extents, tasks, thinned)
+  prove if asks_no_more(project, extents, before) { thinned.length <= before.length } by {
+    prove schedule.has_no_more_waits(tasks, before.tasks)
+    prove schedule.is_workable(tasks, needed, before.order)
+    schedule.less_work_takes_no_longer(thinned, before)
   }
 
-  if thinned.length >= searched.length { return searched }
-  Schedule { ..thinned, lower_bound: searched.lower_bound }
+  if thinned.length < searched.length { thinned } else { searched }
+}
+
+// A schedule of the tasks with their added waits keeps both those and the listed ones.
+proof fn suits_the_project(project: Project, extents: [Extent], tasks: [Task], days: Schedule) {
+  require extents.size == project.features.size, waits.are_added_to(project, extents, tasks)
+  require schedule.is_sound(tasks, scope.needed_tasks(project, extents), days)
+  require days.tasks == tasks, schedule.follows_its_order(days)
+  claim is_schedule_of(project, extents, days)
+
+  needed = scope.needed_tasks(project, extents)
+  schedule.is_sound_with_fewer_waits(project.tasks, tasks, needed, days)
+  waits.both_ends_are_needed(project, extents, needed)
+}
+
+proof fn dropping_asks_no_more(
+  project: Project,
+  was: [Extent],
+  before: Schedule,
+  extents: [Extent],
+) {
+  require is_schedule_of(project, was, before), extents.size == was.size
+  require every at in 0..was.size { extents[at] == was[at] or extents[at] is :dropped }
+  claim asks_no_more(project, extents, before)
+
+  prove every at, is_needed in scope.needed_tasks(project, extents) {
+    scope.needed_tasks(project, was)[at] or not is_needed
+  }
+
+  prove every at in 0..project.tasks.size {
+    every first: Size {
+      if waits.is_added(project, extents, first, at) { waits.is_added(project, was, first, at) }
+    }
+  }
 }
 
 // Makes these decisions in turn, and works out afresh what each one saves.
@@ -226,7 +273,7 @@ pub fn Plan.extents_after(self, feature: Size, choice: Choice) -> List<Extent> {
 
 fn Plan.schedule_after(self, feature: Size, choice: Choice) -> Schedule {
   if choice is :keep { return @schedule }
-  reschedule(@project, @extents, @schedule, @extents_after(feature, choice))
+  reschedule(@project, @schedule, @extents_after(feature, choice))
 }
 
 // The working days by which this choice would bring the finish forward. It may be zero, or negative
@@ -235,6 +282,12 @@ pub fn Plan.saving(self, feature: Size, choice: Choice) -> Int {
   // A drop never adds days.
   claim if choice is :drop { result >= 0 }
   claim if choice is :keep { result == 0 }
+
+  prove if choice is :drop {
+    asks_no_more(@project, @extents_after(feature, :drop), @schedule)
+  } by {
+    dropping_asks_no_more(@project, @extents, @schedule, @extents_after(feature, :drop))
+  }
 
   @schedule.length - @schedule_after(feature, choice).length
 }

@@ -67,9 +67,10 @@ test "a drop adds no days, even when a fresh search would settle for a longer sc
   expect plan.schedule.lower_bound == searched.lower_bound
 
   // Neither keeping a feature nor opening the project again brings the longer schedule back.
-  dropped = copy plan.schedule
+  dropped = samples.parts(plan.schedule)
   plan.choose(0, :keep)
-  expect plan.schedule == dropped and Plan.new(plan.project, plan.decisions()).schedule == dropped
+  expect samples.parts(plan.schedule) == dropped
+  expect samples.parts(Plan.new(plan.project, plan.decisions()).schedule) == dropped
 }
 
 // Taking the features in the order 3, 0, 2, 7, 11, 9, 5, 6, 8, 4, 10, 1 ends on the deadline.

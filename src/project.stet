@@ -92,6 +92,54 @@ pub spec fn leads_to(tasks: [Task], first: Int, last: Int) -> Bool {
   }
 }
 
+// Two tasks have a person in common just when they name one, or either is for "Everyone".
+pub proof fn Project.shares_as_named(self, one: Size, other: Size) {
+  require one < @tasks.size, other < @tasks.size
+  claim if team.names_in(@listing.tasks[@origins[one]].person) returns mine
+      and team.names_in(@listing.tasks[@origins[other]].person) returns theirs {
+    @tasks[one].people.any(person => @tasks[other].people.has(person)) == team.overlap(mine, theirs)
+  }
+
+  if team.names_in(@listing.tasks[@origins[one]].person) returns mine
+      and team.names_in(@listing.tasks[@origins[other]].person) returns theirs {
+    share_as_named(@people, @tasks[one].people, mine, @tasks[other].people, theirs)
+  }
+}
+
+proof fn share_as_named(people: [Text], one: [Size], mine: [Text], other: [Size], theirs: [Text]) {
+  require are_staffed(people, one, mine), are_staffed(people, other, theirs)
+  require every person in one { person < people.size }
+  claim one.any(person => other.has(person)) == team.overlap(mine, theirs)
+
+  if one.first_where(person => other.has(person)) is some(person) {
+    prove team.takes(mine, people[person]) and team.takes(theirs, people[person])
+  } else {
+    prove every at in 0..people.size {
+      not (team.takes(mine, people[at]) and team.takes(theirs, people[at]))
+    }
+
+    prove every name in mine { not team.takes(theirs, name) }
+    prove not team.takes(theirs, mine[0])
+    prove team.is_named(people, theirs[0])
+    prove not team.takes(mine, theirs[0])
+  }
+}
+
+// A chain can be taken apart from its end too.
+pub proof fn chains_end_in_a_wait(tasks: [Task], from: Int) {
+  require 0 <= from <= tasks.size
+  decreases tasks.size - from
+  claim every first in from..tasks.size {
+    every last in 0..tasks.size {
+      leads_to(tasks, first, last)
+        == (first == last
+          or any before in tasks[last].after { before < last and leads_to(tasks, first, before) })
+    }
+  }
+
+  if from < tasks.size { chains_end_in_a_wait(tasks, from + 1) }
+}
+
 pub type Mistake =
   | blank(what: Text)
   | unprintable(what: Text)
@@ -241,21 +289,37 @@ fn resolve_tasks(positions: Map<Text, Size>, sorted: [listing.Task]) -> (List<Te
     }
   }
 
-  staff = Team.new(sorted.flat_map(task => team.names_in(task.person)))
-  tasks = sorted.map(task => {
-    check_name("Who does a task", task.person)
-    names = team.names_in(task.person)
-    if names.is_empty() { fail Mistake.blank("Who does a task") }
-    Task {
-      name: task.name,
-      who: staff.spell(names),
-      people: staff.taken_by(names),
-      days: task.days,
-      after: find_tasks(positions, task.name, task.after),
-    }
-  })
-
+  named = sorted.map(task => team.names_in(task.person))
+  staff = Team.new(named)
+  tasks = List.filled_by(sorted.size, at => resolve_task(positions, staff, sorted[at], named[at]))
   (staff.people, tasks)
+}
+
+// `names` are those of the task's people.
+fn resolve_task(
+  positions: Map<Text, Size>,
+  staff: Team,
+  task: listing.Task,
+  names: [Text],
+) -> Task {
+  proved require every name in names { team.is_named(staff.people, name) }
+  claim if succeeds {
+    result.name == task.name
+      and result.days == task.days
+      and are_found(positions, result.after, task.after)
+      and result.people.all(person => person < staff.people.size)
+      and are_staffed(staff.people, result.people, names)
+  }
+
+  check_name("Who does a task", task.person)
+  if names.is_empty() { fail Mistake.blank("Who does a task") }
+  Task {
+    name: task.name,
+    who: staff.spell(names),
+    people: staff.taken_by(names),
+    days: task.days,
+    after: find_tasks(positions, task.name, task.after),
+  }
 }
 
 spec fn is_resolved(positions: Map<Text, Size>, feature: Feature, listed: listing.Feature) -> Bool {

@@ -34,10 +34,10 @@ spec fn is_next(project: Project, before: Stage, step: Step, after: Stage) -> Bo
       )
     })
     and step.saving == before.schedule.length - after.schedule.length
-    and is_schedule_of(project, before.extents, before.schedule)
+    and is_placed_from(project, before.schedule)
     and after.schedule
       == if is_cut(step) {
-        reschedule(project, before.extents, before.schedule, after.extents)
+        reschedule(project, before.schedule, after.extents)
       } else {
         before.schedule
       }

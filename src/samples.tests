@@ -2,6 +2,7 @@
 import random
 import time { Date }
 import ./listing { Days, Feature, Listing, Task, Value, Version }
+import ./schedule { Schedule, Span }
 
 pub fn date(text: Str) -> Date { Date.read(text) else panic("that's a date") }
 
@@ -11,6 +12,11 @@ pub fn task(name: Str, person: Str, days: Days, take after: List<Text> = []) -> 
 
 pub fn feature(name: Str, value: Value, take tasks: List<Text>) -> Feature {
   Feature { name, value, tasks }
+}
+
+// All that a schedule holds when the program runs, in a form that can be compared.
+pub fn parts(days: Schedule) -> (List<Span?>, Size, List<Size>, Int) {
+  (days.spans, days.length, days.order, days.lower_bound)
 }
 
 // There are ten working days for these, from Monday 11 January.

@@ -6,7 +6,15 @@ pub data Span { start: Size, end: Size }
 
 // `spans` has an item for each task, which is none if the task isn't needed. `order` is the one
 // that the tasks were placed in. No schedule of them is shorter than `lower_bound`.
-pub data Schedule { spans: List<Span?>, length: Size, order: List<Size>, lower_bound: Int = 0 }
+pub data Schedule {
+  spans: List<Span?>,
+  length: Size,
+  order: List<Size>,
+  lower_bound: Int = 0,
+
+  // The tasks, with the waits that they were given.
+  tasks: ProofOnly<List<Task>> = proof_only([]),
+}
 
 pub fn Schedule.is_known_shortest(self) -> Bool { @length <= @lower_bound }
 
@@ -54,22 +62,27 @@ pub spec fn is_sound(tasks: [Task], needed: [Bool], schedule: Schedule) -> Bool 
     and is_last_end(schedule.spans, schedule.length)
 }
 
-// `order` has each needed task, and no task twice. Each is after those that it waits for, whether
-// or not they're needed.
+// `order` has no task twice, and has each after those that it waits for.
+pub spec fn is_in_order(tasks: [Task], order: [Size]) -> Bool {
+  every turn in 0..order.size {
+    order[turn] < tasks.size
+      and (every earlier in 0..turn { order[earlier] != order[turn] })
+      and every first in tasks[order[turn]].after {
+        any earlier in 0..turn { order[earlier] == first }
+      }
+  }
+}
+
+// `order` also has each needed task. So it has all that those wait for, needed or not.
 pub spec fn is_workable(tasks: [Task], needed: [Bool], order: [Size]) -> Bool {
   needed.size == tasks.size
     and (every at in 0..tasks.size { order.has(at) or not needed[at] })
-    and every turn in 0..order.size {
-      order[turn] < tasks.size
-        and (every earlier in 0..turn { order[earlier] != order[turn] })
-        and every first in tasks[order[turn]].after {
-          any earlier in 0..turn { order[earlier] == first }
-        }
-    }
+    and is_in_order(tasks, order)
 }
 
 // Whether each task of this order is after those that it waits for.
 pub fn keeps_the_waits(tasks: [Task], order: [Size]) -> Bool {
+  proved require every at in order { at < tasks.size }
   claim result == every turn in 0..order.size {
     every first in tasks[order[turn]].after {
       any earlier in 0..turn { order[earlier] == first }
@@ -77,7 +90,11 @@ pub fn keeps_the_waits(tasks: [Task], order: [Size]) -> Bool {
   }
 
   var is_done = List.filled(tasks.size, false)
-  for at in order {
+  for turn, at in order {
+    invariant every task in 0..tasks.size {
+      is_done[task] == any earlier in 0..turn { order[earlier] == task }
+    }
+
     if not tasks[at].after.all(first => is_done[first]) { return false }
     is_done[at] = true
   }
@@ -98,7 +115,7 @@ pub spec fn has_no_more_waits(fewer: [Task], more: [Task]) -> Bool {
 pub fn place(tasks: [Task], people: Size, needed: [Bool], order: [Size]) -> Schedule {
   proved require is_workable(tasks, needed, order)
   claim is_sound(tasks, needed, result)
-  claim result.order == order and follows_its_order(tasks, result)
+  claim result.order == order and result.tasks == tasks and follows_its_order(result)
 
   var spans = List<Span?>.filled(tasks.size, none)
 
@@ -132,6 +149,11 @@ pub fn place(tasks: [Task], people: Size, needed: [Bool], order: [Size]) -> Sche
 
     // The loop only looks one task back. `waits_reach_back` shows that that's enough.
     invariant waits_are_passed_on(tasks, spans, ends)
+    invariant is_last_end(spans, length)
+    invariant nobody_is_double_booked(tasks, spans)
+    invariant every other in 0..tasks.size {
+      if spans[other] is some(span) { span.end == span.start + tasks[other].days }
+    }
 
     task = tasks[at]
     ready = last_end(ends, task.after)
@@ -149,9 +171,9 @@ pub fn place(tasks: [Task], people: Size, needed: [Bool], order: [Size]) -> Sche
     length = max(length, end)
   }
 
-  proof waits_reach_back(tasks, spans, ends, 0)
+  prove follows_the_listing(tasks, spans) by { waits_reach_back(tasks, spans, ends, 0) }
   prove has_span(spans) == needed
-  Schedule { spans, length, order }
+  Schedule { spans, length, order, tasks: proof_only(tasks) }
 }
 
 // The first day on which all of these people are free.
@@ -224,32 +246,56 @@ spec fn progress(tasks: [Task], needed: [Bool], order: [Size], turns: Int) -> Pr
 spec fn has_span(spans: [Span?]) -> [Bool] { spans.map(span => span is not none) }
 
 // The schedule's order is workable, and its length is what that order takes with no idling.
-pub spec fn follows_its_order(tasks: [Task], schedule: Schedule) -> Bool {
+pub spec fn follows_its_order(schedule: Schedule) -> Bool {
   needed = has_span(schedule.spans)
-  is_workable(tasks, needed, schedule.order)
-    and schedule.length == progress(tasks, needed, schedule.order, schedule.order.size).length
+  is_workable(schedule.tasks, needed, schedule.order)
+    and schedule.length
+      == progress(schedule.tasks, needed, schedule.order, schedule.order.size).length
 }
 
 // Taking tasks or waits out of an order never makes it longer.
-pub proof fn less_work_takes_no_longer(
-  lighter: [Task],
-  thinned: Schedule,
-  tasks: [Task],
-  whole: Schedule,
-) {
-  require follows_its_order(lighter, thinned), follows_its_order(tasks, whole)
-  require thinned.order == whole.order, has_no_more_waits(lighter, tasks)
-  require every at in 0..tasks.size { whole.spans[at] is not none or thinned.spans[at] is none }
+pub proof fn less_work_takes_no_longer(thinned: Schedule, whole: Schedule) {
+  require follows_its_order(thinned), follows_its_order(whole)
+  require thinned.order == whole.order, has_no_more_waits(thinned.tasks, whole.tasks)
+  require every at in 0..whole.spans.size {
+    whole.spans[at] is not none or thinned.spans[at] is none
+  }
+
   claim thinned.length <= whole.length
 
   keeps_ahead(
-    lighter,
+    thinned.tasks,
     has_span(thinned.spans),
-    tasks,
+    whole.tasks,
     has_span(whole.spans),
     whole.order,
     whole.order.size,
   )
+}
+
+// What suits tasks with further waits suits them without.
+pub proof fn is_sound_with_fewer_waits(
+  fewer: [Task],
+  more: [Task],
+  needed: [Bool],
+  schedule: Schedule,
+) {
+  require has_no_more_waits(fewer, more), is_sound(more, needed, schedule)
+  claim is_sound(fewer, needed, schedule)
+
+  chains_stay(fewer, more, 0)
+}
+
+proof fn chains_stay(fewer: [Task], more: [Task], from: Int) {
+  require has_no_more_waits(fewer, more), 0 <= from <= fewer.size
+  decreases fewer.size - from
+  claim every first in from..fewer.size {
+    every last in 0..fewer.size {
+      if leads_to(fewer, first, last) { leads_to(more, first, last) }
+    }
+  }
+
+  if from < fewer.size { chains_stay(fewer, more, from + 1) }
 }
 
 spec fn is_no_later(one: Progress, other: Progress) -> Bool {

@@ -15,7 +15,8 @@ test "a task waits for the last of those that must come first" {
 }
 
 test "a task that isn't needed takes no time" {
-  expect place([job(0, 2)], 1, [false], []) == Schedule { spans: [none], length: 0, order: [] }
+  schedule = place([job(0, 2)], 1, [false], [])
+  expect schedule.spans == [none] and schedule.length == 0 and schedule.order == []
 }
 
 test "a task waits through those that aren't needed, but not for their people" {

@@ -122,7 +122,7 @@ pub fn with_earlier_tasks(tasks: [Task], chosen: [Bool]) -> List<Bool> {
 }
 
 pub fn mark(edit flags: [Bool], tasks: [Size]) {
-  claim flags.size == (old flags).size
+  claim flags.size == (old flags).size and every task in tasks { task < flags.size }
   claim every task in 0..flags.size { flags[task] == (tasks.has(task) or (old flags)[task]) }
 
   for task in tasks { flags[task] = true }

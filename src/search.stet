@@ -116,7 +116,20 @@ pub fn listed_order(tasks: [Task], needed: [Bool]) -> List<Size> {
   claim schedule.is_workable(tasks, needed, result)
 
   flags = scope.with_earlier_tasks(tasks, needed)
-  List.filled_by(tasks.size, at => Size(at)).filter(at => flags[at])
+  prove every at in 0..tasks.size {
+    if flags[at] { tasks[at].after.all(first => first < at and flags[first]) }
+  }
+
+  var order = List<Size>()
+  for at in 0..tasks.size {
+    invariant every task in order { task < at }
+    invariant every task in 0..at { order.has(task) == flags[task] }
+    invariant schedule.is_in_order(tasks, order)
+
+    if flags[at] { order.push(at) }
+  }
+
+  order
 }
 
 // No schedule of the tasks is shorter than `lower_bound`. If the search left nothing out, that's

@@ -50,7 +50,8 @@ test "whatever the names and decisions, the file gives back the same plan" (
 
   loaded = decode(encode(current))
   expect loaded.project.listing == listed and loaded.history == current.history
-  expect loaded.is_settled == current.is_settled and loaded.schedule == current.schedule
+  expect loaded.is_settled == current.is_settled
+  expect samples.parts(loaded.schedule) == samples.parts(current.schedule)
 }
 
 test "a file that's wrong is refused with the reason" {

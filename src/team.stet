@@ -35,21 +35,33 @@ pub spec fn takes(names: [Text], person: Str) -> Bool {
   is_named(names, person) or is_named(names, "Everyone")
 }
 
+// Tasks that have these names can't share a day.
+pub spec fn overlap(one: [Text], other: [Text]) -> Bool {
+  is_named(one, "Everyone")
+    or is_named(other, "Everyone")
+    or any name in one { is_named(other, name) }
+}
+
 // Each person once, spelled as she was first named. "Everyone" is among them if a task names it, so
 // that such a task has someone to take even if nobody else is named.
 pub type Team { pub readonly people: List<Text> = [], keys: List<Text> = [] }
   claim @keys.size == @people.size and @keys.all_distinct(key => key)
   claim every at, person in @people { @keys[at] == unicode.name_key(person) }
 
-pub fn Team.new(names: [Text]) -> Team {
-  claim every name in names { is_named(result.people, name) }
+// `named` has the names of each task's people.
+pub fn Team.new(named: [List<Text>]) -> Team {
+  claim every names in named {
+    every name in names { is_named(result.people, name) }
+  }
 
   var team = Team {}
-  for name in names {
-    key = unicode.name_key(name)
-    if not team.keys.has(key) {
-      team.keys.push(key)
-      team.people.push(name)
+  for names in named {
+    for name in names {
+      key = unicode.name_key(name)
+      if not team.keys.has(key) {
+        team.keys.push(key)
+        team.people.push(name)
+      }
     }
   }
 
@@ -68,6 +80,8 @@ pub fn Team.taken_by(self, names: [Text]) -> List<Size> {
 
 // These names as they're shown, with each person once.
 pub fn Team.spell(self, names: [Text]) -> Text {
+  proved require every name in names { is_named(@people, name) }
+
   var spelled = List<Text>()
   for name in names {
     at = @keys.find(unicode.name_key(name)) else panic("the team has all who are named")

@@ -14,14 +14,14 @@ test "one name is left as it was typed, even with those letters in it" {
 }
 
 test "a repeated name counts once, and keeps its first spelling" {
-  team = Team.new(["Ana", "Ben", "ANA", "Cleo"])
+  team = Team.new([["Ana", "Ben", "ANA"], ["ben", "Cleo"]])
   expect team.people == ["Ana", "Ben", "Cleo"]
   expect team.taken_by(["cleo", "ana", "Cleo"]) == [0, 2]
   expect team.spell(["cleo", "ana", "Cleo"]) == "Cleo, Ana"
 }
 
 test "everyone is the whole team, in any case and in any company" {
-  team = Team.new(["Ana", "everyone", "Everyone else"])
+  team = Team.new([["Ana"], ["everyone"], ["Everyone else"]])
   expect team.taken_by([each("Everyone", "EVERYONE")]) == [0, 1, 2]
   expect team.taken_by(["Ana", "everyone"]) == [0, 1, 2]
   expect team.taken_by(["Everyone else"]) == [2]
