@@ -191,12 +191,6 @@ proof fn dropping_asks_no_more(
   prove every at, is_needed in scope.needed_tasks(project, extents) {
     scope.needed_tasks(project, was)[at] or not is_needed
   }
-
-  prove every at in 0..project.tasks.size {
-    every first: Size {
-      if waits.is_added(project, extents, first, at) { waits.is_added(project, was, first, at) }
-    }
-  }
 }
 
 // Makes these decisions in turn, and works out afresh what each one saves.

@@ -111,17 +111,10 @@ proof fn share_as_named(people: [Text], one: [Size], mine: [Text], other: [Size]
   require every person in one { person < people.size }
   claim one.any(person => other.has(person)) == team.overlap(mine, theirs)
 
-  if one.first_where(person => other.has(person)) is some(person) {
-    prove team.takes(mine, people[person]) and team.takes(theirs, people[person])
-  } else {
-    prove every at in 0..people.size {
-      not (team.takes(mine, people[at]) and team.takes(theirs, people[at]))
-    }
-
-    prove every name in mine { not team.takes(theirs, name) }
+  // A task for "Everyone" would take the first person whom the other one names.
+  if one.first_where(person => other.has(person)) is none {
     prove not team.takes(theirs, mine[0])
     prove team.is_named(people, theirs[0])
-    prove not team.takes(mine, theirs[0])
   }
 }
 

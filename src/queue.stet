@@ -190,6 +190,7 @@ fn insert_by_rank(edit offers: List<Offer>, offer: Offer) {
 
   // It ranks above the offer whose place it takes, and so above all that follow that one.
   prove every later in at..offers.size { ranks_above(offer, offers[later]) } by {
+    // The ranks are ratios, so this is where the arithmetic is.
     if later > at { ranking_is_transitive(offer, offers[at], offers[later]) }
   }
 

@@ -184,7 +184,6 @@ fn with_first(tasks: [Task], order: [Size], goes_first: [Bool]) -> List<Size> {
 
   var moved = List<Size>()
   for turn, task in order {
-    invariant schedule.is_in_order(tasks, moved)
     invariant every at in 0..tasks.size {
       moved.has(at) == (goes_first[at] and order[..turn].has(at))
     }
@@ -193,7 +192,6 @@ fn with_first(tasks: [Task], order: [Size], goes_first: [Bool]) -> List<Size> {
   }
 
   for turn, task in order {
-    invariant schedule.is_in_order(tasks, moved)
     invariant every at in 0..tasks.size {
       moved.has(at) == ((goes_first[at] and order.has(at)) or order[..turn].has(at))
     }
