@@ -80,10 +80,13 @@ spec fn is_ready(jobs: [Job], is_placed: [Bool], at: Int) -> Bool {
   0 <= at < jobs.size and not is_placed[at] and every first in jobs[at].after { is_placed[first] }
 }
 
+// One person's part in a job, with all that `lower_bound` has to know of it.
+data Share { job: Size, person: Size, days: Size, tail: Int }
+
 type Search {
   jobs: List<Job>,
   empty_jobs: List<Size>,
-  longest_tail_first: List<Size>,
+  longest_tail_first: List<Share>,
   steps_per_try: Int,
   max_steps: Int,
 
@@ -95,6 +98,7 @@ type Search {
 
   best_path: List<Size> = [],
   best_length: Int? = none,
+  first_bound: Int = 0,
   steps: Int = 0,
 
   // Whether this pass has left out an order that might be shorter than the best.
@@ -151,7 +155,7 @@ pub fn best_order(
   var search = Search.new(jobs_for(tasks, needed, any_order, nobody), people + 1, max_steps)
   var detours = 0
   search.update_starts()
-  bound = search.lower_bound()
+  search.first_bound = search.lower_bound()
   loop {
     search.has_skipped = false
     search.explore(detours)
@@ -160,7 +164,7 @@ pub fn best_order(
   }
 
   path = if search.is_out_of_steps() {
-    refined(search.jobs, people, search.best_path, bound, max_steps)
+    refined(search.jobs, people, search.best_path, search.first_bound, max_steps)
   } else {
     copy search.best_path
   }
@@ -168,7 +172,7 @@ pub fn best_order(
   best_length = search.best_length else panic("the first order is always finished")
   Found {
     order: path.map(at => search.jobs[at].task),
-    lower_bound: if search.has_skipped { bound } else { best_length },
+    lower_bound: if search.has_skipped { search.first_bound } else { best_length },
   }
 }
 
@@ -226,7 +230,17 @@ fn Search.new(take jobs: List<Job>, people: Size, max_steps: Int) -> Search {
   count = jobs.size
   positions = List.filled_by(count, at => Size(at))
   empty_jobs = positions.filter(at => jobs[at].days == 0)
-  longest_tail_first = positions.sorted_by(at => -jobs[at].tail)
+  var longest_tail_first = List<Share>()
+  for at in positions.sorted_by(each => -jobs[each].tail) {
+    job = jobs[at]
+    job.each_person(person => longest_tail_first.push(Share {
+      job: at,
+      person,
+      days: job.days,
+      tail: job.tail,
+    }))
+  }
+
   steps_per_try = steps_to_look_at(jobs)
   Search {
     jobs,
@@ -255,7 +269,10 @@ fn Search.explore(edit self, detours: Int) {
   @steps += @steps_per_try
   @update_starts()
   @place_empty_jobs()
-  bound = @lower_bound()
+
+  // The first order has nothing to beat, so on the way to it the bound that we began with will do.
+  is_on_the_way = @best_length is none and @path.size < @jobs.size
+  bound = if is_on_the_way { @first_bound } else { @lower_bound() }
   if not @could_improve(bound) { return }
   proof counts_the_placed(@jobs, @path)
   if @path.size == @jobs.size {
@@ -344,15 +361,13 @@ fn Search.place_empty_jobs(edit self) {
 fn Search.lower_bound(self) -> Int {
   var bound = @free_from.max() else 0
   var loads = List.filled(@free_from.size, (Int.max_value(), 0))
-  for at in @longest_tail_first {
-    if @is_placed[at] { continue }
-    job = @jobs[at]
-    job.each_person(person => {
-      (earliest, days) = loads[person]
-      load = (min(earliest, @starts[at]), days + job.days)
-      loads[person] = load
-      bound = max(bound, max(load.0 + load.1, @end(at)) + job.tail)
-    })
+  for share in @longest_tail_first {
+    if @is_placed[share.job] { continue }
+    start = @starts[share.job]
+    (earliest, days) = loads[share.person]
+    load = (min(earliest, start), days + share.days)
+    loads[share.person] = load
+    bound = max(bound, max(load.0 + load.1, start + share.days) + share.tail)
   }
 
   bound
