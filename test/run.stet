@@ -61,6 +61,30 @@ fn large_project(has_demo: Bool) -> Text {
     "\{\"name\": \"f{at}\", \"value\": {100 - at}, \"tasks\": [\"t{at * 5 + 4}\"]}"
   })
 
+  project_text(features, tasks)
+}
+
+// Two people share every task of 100 features, which take five days, or one in their simpler
+// versions. Everyone gives a demo after the full versions.
+fn large_team_project() -> Text {
+  var tasks = List.filled_by(600, at => {
+    "\{\"name\": \"t{at}\", \"person\": \"Ana and Ben\", \"days\": 1}"
+  })
+
+  after = List.filled_by(500, at => "\"t{at}\"")
+  tasks.push(
+    "\{\"name\": \"Demo\", \"person\": \"Everyone\", \"days\": 1, \"after\": [{after.join(",")}]}"
+  )
+  features = List.filled_by(100, at => {
+    simpler = "\{\"name\": \"s{at}\", \"value\": 1, \"tasks\": [\"t{500 + at}\"]}"
+    full = after[at * 5..at * 5 + 5].join(",")
+    "\{\"name\": \"f{at}\", \"value\": {100 - at}, \"tasks\": [{full}], \"simpler\": {simpler}}"
+  })
+
+  project_text(features, tasks)
+}
+
+fn project_text(features: [Text], tasks: [Text]) -> Text {
   dates = `"start": "2027-01-11", "deadline": "2027-02-19"`
   "\{\"project\": \{{dates}, \"features\": [{features.join(",")}], \"tasks\": [{tasks.join(",")}]}}"
 }
@@ -79,5 +103,11 @@ fn main() {
     ("Cut f99?", "d"),
     ("Cut f98?", "2"),
     ("466 working days late", "q"),
+  ])
+
+  play(large_team_project().bytes, [
+    ("Cut f99?", "s"),
+    ("Cut f98?", "2"),
+    ("467 working days late", "q"),
   ])
 }
