@@ -30,25 +30,29 @@ The example has ten weeks of work and six weeks to do it in. Press `s`, `d`, `d`
 
 The first file holds the project and your decisions, and is saved at every change. Name one that doesn't exist to start your own: set the dates, add the tasks, and then add the features. It's JSON, so you can also write it by hand, like the example.
 
-A task that no feature lists, and that no feature's tasks come after, is work for the whole project, such as testing or a demo. It's never cut. It waits for the tasks before it that are still in the plan, and keeps none of a feature's work there.
+A task that no feature lists, and that no feature's tasks come after, is work for the whole project, such as testing or a demo. It's never cut. It waits for the tasks before it that are still in the plan, and keeps none of a feature's work there. If you take a simpler version that replaces one of the tasks before it, it waits for that version too.
+
+Several people can share a task, as in `Ana, Ben`, `Ana & Ben` or `Ana and Ben`, and it takes them all for all its days. No other task shares a day with one for `Everyone`. Like any task, a kickoff is sure to come first only if the others are listed as coming after it.
 
 | Where | Keys |
 |-|-|
 | Any page | `1` to `4` change the page, `t` sets the dates, `q` quits |
-| Cut | `d` drops, `s` takes the simpler version, `k` keeps, `u` undoes, `r` reconsiders when the queue runs out, `w` writes the plan once it fits |
+| Cut | `d` drops, `s` takes the simpler version, `k` keeps, `u` undoes, `r` reconsiders when the queue runs out, `w` writes the plan once it fits, and asks first if you've changed the file or it holds another plan |
 | Tasks and Features | Up and Down select, `a` adds, Enter edits, `x` removes |
 | A dialog | Tab goes to the next field, Space ticks a task, Enter accepts, Esc cancels |
 
-The scheduler searches for the earliest finish, which up to about 30 tasks it nearly always finds. Beyond that it may have to settle for the best that it finds in a fixed number of steps, or after a cut for the order that it already had, if that's shorter. The screen doesn't say when it has. On drawn projects of 50 to 200 tasks, a much longer search won up to one time in ten, by at most three days. With ten features that each pass through ten people it won more often than not, by up to seven. A saving can be off by as much, since it's the difference of two such finishes.
+The scheduler searches for the earliest finish, which up to about 30 tasks it nearly always finds, or about 20 if many are shared. Beyond that it may have to settle for the best that it finds in a fixed number of steps, or after a cut for the order that it already had, if that's shorter. Unless it has established that the current finish is the earliest, every page and the written plan say "A shorter schedule may exist". On drawn projects of 50 to 200 tasks, a much longer search won up to one time in ten, by at most three days. With ten features that each pass through ten people it won more often than not, by up to seven.
 
-A key takes 0.1 s with 200 tasks and 50 features, and 4 s with 1,000 tasks and 200 features, if the search settles quickly. If it can't, a key takes about 1 s with 50 to 80 tasks, and 2 to 10 s with 200.
+A saving is always the change in the finish that you'll get. But it's the difference of two such finishes, so if the line is there before the cut or after it, the best possible schedules may differ by more or by less, and you may not need every cut. The line is about the current finish alone, so an offer can be uncertain while there's no line yet.
+
+A key takes 0.1 s with 200 tasks and 50 features, and 4 s with 1,000 tasks and 200 features, if the search settles quickly. If it can't, a key takes about 1 s with 50 to 80 tasks, 2 to 10 s with 200, and 15 s or more with 1,000.
 
 ## What's proved
 The proofs begin at the listing, once it has been read from the file or a dialog, and end at the offers, the cuts and each task's days, before those are worded for the screen and the plan's file. They're about calls that return, so they don't rule out a panic or say how long a call takes.
 
-- **Names.** A project that's accepted has each listed task and feature once, with the days, values, waits and tasks that were typed for it. Two tasks have one person just when the names match, apart from case and surrounding spaces, as `unicode.name_key` judges that.
+- **Names.** A project that's accepted has each listed task and feature once, with the days, values, waits and tasks that were typed for it. Two tasks have a person in common just when either names "Everyone" or two of their names match, apart from case and surrounding spaces, as `unicode.name_key` judges that. Splitting what was typed into names is only tested.
 - **Tasks.** Those that are scheduled are just those that a remaining feature lists, whatever must come before those, and work for the whole project. With every feature dropped, no task that a feature lists is scheduled.
-- **The schedule.** The search's order has every needed task once, after those that it waits for, even if it runs out of steps. Nobody is scheduled for two tasks at once. Each task gets its full days, and starts only when the scheduled tasks that come before it are done, even if those between them were cut. The finish is the end of the last one. The list that the Schedule page and the plan are made from has just those tasks, with those days. Any workable schedule would meet all this, however slow.
+- **The schedule.** The search's order has every needed task once, after those that it waits for, even if it runs out of steps. Nobody is scheduled for two tasks at once, alone or with others. Each task gets its full days, and starts only when the scheduled tasks that come before it are done, even if those between them were cut. Work for the whole project never starts before a remaining simpler version is done, if it comes after a task which that version replaced, and the scheduler is given no other wait that wasn't listed. The finish is the end of the last one. The list that the Schedule page and the plan are made from has just those tasks, with those days. Any workable schedule would meet all this, however slow.
 - **Savings.** The saving in an offer equals the change in the recomputed finish when you take it, and the savings of the cuts add up to all the time that was saved. A drop never adds days, and keeping a feature doesn't change the finish.
 - **Dates.** A working day's date is found as if by counting Mondays to Fridays from the start. The finish date that's worked out for a choice is the one that it gives, and its saving is the number of those days between the old date and the new. A plan with work in it fits just when its finish date isn't after the deadline.
 - **The queue.** While the plan is late, it has every undecided feature once. They're in order of time saved for value, then of work removed for value, and then as they're listed.
@@ -65,9 +69,12 @@ Each of these stops with a panic if it's false, and no test has made one fail.
 
 ## What's only tested
 - That the schedule is the shortest, which is compared with trying every order on small projects, with and without cuts. On a project that the search can't settle, it may not be, so those are compared with plans made by hand.
-- Which listings are refused and why, and that the others are accepted.
+- That a finish shown without "A shorter schedule may exist" is the earliest. The search is stopped at many points on small projects, and what it says no order can beat is compared with trying every order.
+- Where one person's name ends and the next begins.
+- Which listings are refused and why, including the message for a misspelled key, and that the others are accepted.
 - The wording of dates, savings and people's names, and the layout of the plan's text. Its list of cuts is read back from the file on drawn projects. Its other sections have examples.
 - The screens, including which tasks they say a cut drops, what they name as needing a task and the "Not saved" line, the keys and the dialogs.
+- That you're asked before `w` replaces another plan, or a blanked name removes a simpler version.
 - What an edit does to the listing, and which decisions stay when a feature is edited or removed.
 - That a save puts the right text in its file, and that the project's reads back as it was written.
 - Saving on a failing disk or with two runs at once, and printing a project whose file something else has changed.
