@@ -6,22 +6,29 @@ None.
 ## What must always hold
 1. A task is dropped only when no remaining feature needs it, and a feature's work that no remaining feature needs is never scheduled.
 2. The saving that I'm shown is the change in the finish date that I get, even when that's zero. A drop never adds days.
-3. Nobody is scheduled for two tasks at once, whether alone or with others.
+3. Nobody is scheduled for two tasks at once, whether alone or with others, and pauses included.
 4. No task starts before the remaining tasks that come before it are done, even when those between them were cut.
 5. The feature that I'm offered is the one whose removal saves the most time for its value.
 6. A plan is saved only when it fits, and it lists every cut.
 7. What I've typed and decided is never lost without my being told.
 8. Work for the whole project never starts before a remaining simpler version is done, if it comes after a task which that version replaced.
+9. Nobody is scheduled to work on a day when they're away, and every task still gets its full days.
 
 ## Other rules
 - A task is a feature's work if any feature lists it, in either version, or if such a task comes after it, however far back. It stays just while a remaining version lists it, or a feature's work that stays comes after it.
 - Every other task is work for the whole project. It's never cut, and the Tasks page marks it so. It keeps no feature's work in the plan, brings in none from a simpler version that hasn't been taken, and is never named as what needs a task.
 - A simpler version replaces each task that the full version lists, unless the simpler one lists it too, or lists a task that comes after it, however far back. That's so even if another feature keeps the task in the plan.
 - Just while a simpler version is in the plan, work for the whole project that's listed as coming after a replaced task, however far back, also waits for all that version's tasks. The offer's saving allows for that. The listing isn't rewritten, and features' own work gets no such wait.
-- Working days are Monday to Friday, with no holidays. Lengths and savings are in those days, so a finish that moves from Monday to the Friday before saves one day.
-- Tasks take whole days, and are never split or interrupted. Values are whole numbers from 1.
+- Working days are Monday to Friday, except those when "Everyone" is away. The start or the deadline may fall on any day. A day when named people are away is a working day, even if they're the whole team. Lengths, savings, days late and days to spare are in working days, so a finish that moves from Monday to the Friday before saves one day.
+- Tasks take whole days. Values are whole numbers from 1.
+- A task is worked only on days when all its people are there, and one for "Everyone" only when nobody is away, even someone who has no task. It pauses over the other days, and for nothing else. Its From and To are the first and last days worked. Between those its people do no other task, and whatever waits for it waits for the last.
+- An absence has who, typed and matched as for a task, a first and a last date, both included, and the weekdays that it covers. Without a last date it's one day. Absences may overlap, fall on weekends or lie outside the project.
+- An absence is refused, in a file too, for a blank who, a bad date, a last date before the first, more than 366 dates, no weekday, or a weekday other than "Mon" to "Fri". A weekday that's repeated counts once.
+- The Away page marks each name that no listed task has, whether or not that task was cut. A task for "Everyone" doesn't count as having a name, and "Everyone" is never marked.
+- A task's bar shows its pauses. A day when "Everyone" is away isn't drawn at all, like a weekend. Where one cell of a bar stands for both work and a pause, it has a mark of its own.
+- The written plan ends with the absences, as they're listed, each with its weekdays unless it has all five. With no absences there's no such section.
 - Who does a task may be several names, separated by commas, "&" or the word "and" in any case. Empty names are ignored, and a repeated one counts once. No name at all is refused as blank, in a file too.
-- A task takes all its people for all its days, which count once in the queue's tie rule. "Everyone", in any case and beside any other names, means that no other task shares a day with it.
+- A task takes all its people for all its days, which count once in the queue's tie rule, without its pauses. "Everyone", in any case and beside any other names, means that no other task shares a day with it.
 - The schedule lists each task once, with its people. Those that take several people come after the rest.
 - Work begins on the start date, which doesn't move by itself as days pass. Work on the day of the deadline is in time.
 - People whose names differ only in case or surrounding spaces are one person. Two tasks, or two features, can't have such names.
@@ -30,9 +37,9 @@ None.
 - After a cut that brings in no new task, the remaining tasks stay in the order that they had if that's shorter than what a fresh search finds. If that order breaks a wait for a simpler version, the work for the whole project is first moved to its end. So on a project that's too hard for the search to settle, the same cuts made in another order may give another finish. The same decisions in the same order always give the same one.
 - Every page and the written plan say "A shorter schedule may exist" unless the current finish is known to be the earliest, because the search left nothing out or the finish meets a bound that no schedule can beat. The line is about that finish alone, and not those in the offers or before the cuts.
 - A kept or simplified feature isn't offered again until the queue is empty and the user reconsiders. A simplified one can then be dropped, and is ranked by its simpler version's value.
-- Opening a project or editing its listing keeps the decisions, and works out again what each saved. Removing a feature, or its simpler version, removes the decisions that needed it, and leaves its tasks listed.
+- Opening a project or editing its listing, absences included, keeps the decisions, and works out again what each saved. Removing a feature, or its simpler version, removes the decisions that needed it, and leaves its tasks listed.
 - Accepting a feature whose listed simpler version has had its name blanked asks first, as removing a feature does, unless the edit is refused anyway. Esc returns to the dialog, with what I'd typed and nothing changed.
 - A task can't be removed while a feature or a task refers to it. Undo takes back decisions, and not edits.
 - If something else changes the project's file during a run, it's left alone. The screen says "Not saved" from my next change on. If I've changed anything in the run, before or after, the project is printed on exit, as after any save that keeps failing, or saved again if the file was removed.
 - The plan's file changes only when `w` is pressed, and is refused unless it's empty or begins like a plan. If it holds a plan that's neither what this run last wrote there nor what it would write now, I'm asked first. Enter replaces it, and Esc leaves it untouched. If it changes again while I'm being asked, I'm asked again.
-- A project's file with an unknown key is refused and left alone. The message gives the key's place, the name of its task or feature, and says that it may be misspelled.
+- A project's file with an unknown key is refused and left alone. The message gives the key's place, the name of its task or feature or who is away, and says that it may be misspelled.
