@@ -142,6 +142,16 @@ test "a misspelled key is refused as one, and its task is named" {
   )
 }
 
+test "a file with a bad absence is left alone" {
+  good = storage.encode(
+    Plan.new(Project.new(samples.chat_and_photos([samples.away("Ana", 12, 13)])), [])
+  )
+  (right, wrong) = each(("2027-01-13", "2027-01-11"), ("2027-01-13", "2027-02-30"), ("Mon", "Sat"))
+  io.save("p.json", good.replace(right, wrong))
+  expect main() == 1 and io.read_text("p.json") == good.replace(right, wrong)
+  expect Log.lines.any(line => line.contains("can't open the project"))
+}
+
 test "Ctrl-C isn't a success" {
   run_as_written()
   Stdin.after(1s, "\x03")

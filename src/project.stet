@@ -6,6 +6,8 @@ import ./calendar
 import ./listing { Days, Listing, Value }
 import ./team { Team }
 
+const max_dates_away = 366
+
 // `people` are all whose time the task needs, and `who` is how they're shown.
 pub data Task { name: Text, who: Text, people: List<Size>, days: Days, after: List<Size> }
 pub data Version { name: Text, value: Value, tasks: List<Size> }
@@ -141,6 +143,9 @@ pub type Mistake =
   | circle(List<Text>)
   | deadline_before_start
   | too_much_work
+  | absence_backward(listing.Absence)
+  | absence_too_long(listing.Absence)
+  | no_weekday(listing.Absence)
 
 pub fn Mistake.message(self) -> Text {
   match self {
@@ -151,8 +156,14 @@ pub fn Mistake.message(self) -> Text {
     :circle(names) => "These tasks wait for each other: {names.join(", ")}."
     :deadline_before_start => "The deadline is before the start."
     :too_much_work => "End to end, the tasks would run past the year 9999."
+    :absence_backward(absence) => "The last date is before the first {which(absence)}."
+    :absence_too_long(absence) =>
+      "An absence can't span more than {max_dates_away} dates {which(absence)}."
+    :no_weekday(absence) => "No weekday is ticked {which(absence)}."
   }
 }
+
+fn which(absence: listing.Absence) -> Text { "({absence.person}, from {absence.from})" }
 
 pub fn Project.new(take listed: Listing) -> Project {
   claim if succeeds { result.listing == listed }
@@ -160,6 +171,7 @@ pub fn Project.new(take listed: Listing) -> Project {
   if listed.deadline < listed.start { fail Mistake.deadline_before_start }
   check_names("A feature's name", listed.features.map(feature => feature.name))
   check_names("A task's name", listed.tasks.map(task => task.name))
+  for absence in listed.away { check_absence(absence) }
 
   // No schedule is longer than this, so each of its days has a date.
   total_days = listed.tasks.sum(task => Size(task.days))
@@ -209,6 +221,15 @@ fn check_names(what: Str, names: [Text]) {
     check_name(what, name)
     if not seen.add(unicode.name_key(name)) { fail Mistake.listed_twice(name) }
   }
+}
+
+fn check_absence(absence: listing.Absence) {
+  check_name("Who is away", absence.person)
+  if team.names_in(absence.person).is_empty() { fail Mistake.blank("Who is away") }
+  dates = time.days_between(absence.from, absence.last()) + 1
+  if dates < 1 { fail Mistake.absence_backward(absence) }
+  if dates > max_dates_away { fail Mistake.absence_too_long(absence) }
+  if absence.on.is_empty() { fail Mistake.no_weekday(absence) }
 }
 
 fn positions_by_name(tasks: [listing.Task]) -> Map<Text, Size> {

@@ -1,7 +1,7 @@
 // Projects for the other tests to use.
 import random
 import time { Date }
-import ./listing { Days, Feature, Listing, Task, Value, Version }
+import ./listing { Absence, Days, Feature, Listing, Task, Value, Version }
 import ./schedule { Schedule, Span }
 
 pub fn date(text: Str) -> Date { Date.read(text) else panic("that's a date") }
@@ -12,6 +12,15 @@ pub fn task(name: Str, person: Str, days: Days, take after: List<Text> = []) -> 
 
 pub fn feature(name: Str, value: Value, take tasks: List<Text>) -> Feature {
   Feature { name, value, tasks }
+}
+
+// From one day of January 2027 to another, on all five weekdays.
+pub fn away(person: Str, first: time.Day, last: time.Day) -> Absence {
+  Absence {
+    person,
+    from: Date { year: 2027, month: 1, day: first },
+    to: Date { year: 2027, month: 1, day: last },
+  }
 }
 
 // All that a schedule holds when the program runs, in a form that can be compared.
@@ -80,6 +89,26 @@ pub fn teamwork(designers: Str = "Ana and Ben") -> Listing {
       task("Design", designers, 3),
       task("Kickoff", "Everyone", 1),
     ],
+  }
+}
+
+// There are seven working days for these, which is just enough if nobody is away.
+pub fn chat_and_photos(take absences: List<Absence> = []) -> Listing {
+  Listing {
+    start: date("2027-01-11"),
+    deadline: date("2027-01-19"),
+    features: [
+      feature("Accounts", 9, ["Login", "Layout"]),
+      feature("Messaging", 2, ["Chat"]),
+      feature("Photos", 2, ["Gallery"]),
+    ],
+    tasks: [
+      task("Login", "Ana", 3),
+      task("Chat", "Ana", 4, ["Login"]),
+      task("Layout", "Ben", 2),
+      task("Gallery", "Ben", 4, ["Layout"]),
+    ],
+    away: absences,
   }
 }
 

@@ -79,7 +79,8 @@ fn explain(e: json.Error, contents: [u8]) -> Text {
   "{entry} has a key that may be misspelled: \"{e.path.trim_prefix(start)}\""
 }
 
-// The name of the task, feature or version at a place such as project.tasks[1], if it has one.
+// The name of the task, feature or version at a place such as project.tasks[1], or of who is away,
+// if it has one.
 fn name_at(contents: [u8], place: Str) -> Text? {
   document = json.parse(contents) catch _ { return none }
   var node = document.root()
@@ -88,7 +89,7 @@ fn name_at(contents: [u8], place: Str) -> Text? {
     node = if step.to_int() is some(index) { node.item(index) } else { node.at(step) }
   }
 
-  try node.at("name").as_text()
+  try node.at(if place.starts_with("project.away") { "person" } else { "name" }).as_text()
 }
 
 // `last_written` is empty until this run has saved a plan.

@@ -102,6 +102,57 @@ test "whichever key is misspelled, I'm told which, and never of a newer version"
   }
 }
 
+// A file with this one absence, as it might be written by hand.
+fn with_absence(fields: Str) -> Text {
+  empty = encode(Plan.new(Project.new(samples.chat_and_photos()), []))
+  empty.replace(`"away": []`, "\"away\": [\{{fields}}]")
+}
+
+test "an absence is saved beside the tasks, and read back" {
+  fields = `"person": "Ben", "from": "2027-01-11", "to": "2027-01-31", "on": ["Mon", "Fri"]`
+  loaded = decode(with_absence(fields))
+  expect loaded.project.listing.away
+    == [listing.Absence { ..samples.away("Ben", 11, 31), on: [:mon, :fri] }]
+  expect encode(loaded) == json.pretty(with_absence(fields)) + "\n"
+}
+
+test "by hand I may leave out the absences, a last date or the weekdays" {
+  expect decode(
+    `{"project": {"start": "2027-01-11", "deadline": "2027-01-19"}}`
+  ).project.listing.away == []
+  [absence] = decode(with_absence(`"person": "Ben", "from": "2027-01-12"`)).project.listing.away
+    else panic("one is listed")
+  expect absence.last() == samples.date("2027-01-12") and absence.on == listing.Weekday.all
+}
+
+test "a file with a bad absence is refused, with the reason" {
+  (fields, reason) = each(
+    (`"person": ",", "from": "2027-01-12"`, "Who is away can't be blank."),
+    (`"person": "A\nna", "from": "2027-01-12"`, "Who is away can't have control characters."),
+    (`"person": "Ana", "from": "2027-02-30"`, "project.away[0].from"),
+    (`"person": "Ana", "from": "2027-01-12", "to": "2027-02-30"`, "project.away[0].to"),
+    (
+      `"person": "Ana", "from": "2027-01-13", "to": "2027-01-12"`,
+      "The last date is before the first (Ana, from 2027-01-13).",
+    ),
+    (
+      `"person": "Ana", "from": "2027-01-11", "to": "2028-01-12"`,
+      "An absence can't span more than 366 dates (Ana, from 2027-01-11).",
+    ),
+    (
+      `"person": "Ana", "from": "2027-01-12", "on": []`,
+      "No weekday is ticked (Ana, from 2027-01-12).",
+    ),
+    (`"person": "Ana", "from": "2027-01-12", "on": ["Sat"]`, "project.away[0].on[0]"),
+    (
+      `"person": "Ana", "from": "2027-01-12", "too": "2027-01-13"`,
+      `project.away[0] ("Ana") has a key that may be misspelled: "too"`,
+    ),
+  )
+  message = refusal(with_absence(fields))
+  expect message.contains(reason) and not message.contains("newer")
+}
+
 test "of two runs that save at once, one is kept and the other is told" {
   choices: List<Decision> = [:choose("Map", :drop), :choose("Chat", :drop)]
   files = [ProjectFile.open("p.json").0, ProjectFile.open("p.json").0]
