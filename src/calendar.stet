@@ -1,4 +1,4 @@
-// Converts between dates and working days, which are Monday to Friday.
+// Converts between dates and weekdays, which here are Monday to Friday.
 import time { Date }
 
 const weekday_names = ["Mon", "Tue", "Wed", "Thu", "Fri", "Sat", "Sun"]
@@ -18,38 +18,33 @@ pub spec fn weekdays_through(first: Date, last: Date) -> Int {
   weekdays_in(time.epoch_day(first), time.epoch_day(last) + 1)
 }
 
-// The same for the dates after `first`, up to and including `last`. It's 0 if there are none.
-pub spec fn weekdays_after(first: Date, last: Date) -> Int {
-  weekdays_in(time.epoch_day(first) + 1, time.epoch_day(last) + 1)
-}
-
 // `date` is the Monday to Friday that has `day` others before it, from `start` on.
-pub spec fn is_date_of_day(start: Date, day: Int, date: Date) -> Bool {
+pub spec fn is_date_of_weekday(start: Date, day: Int, date: Date) -> Bool {
   start <= date and time.weekday_of(date) <= 5 and weekdays_through(start, date) == day + 1
 }
 
-// Counts the working days before a day, from a fixed Monday. It's negative for earlier days.
-fn working_days_before(day_number: Int) -> Int {
+// Counts the weekdays before a day, from a fixed Monday. It's negative for earlier days.
+fn weekdays_before(day_number: Int) -> Int {
   days = day_number + days_since_monday
   days.floor_div(7) * 5 + min(days.floor_mod(7), 5)
 }
 
-// Counts the working days from `first` to `last`, including both. If `last` is the earlier one, the
+// Counts the weekdays from `first` to `last`, including both. If `last` is the earlier one, the
 // count is zero or negative.
-pub fn working_days(first: Date, last: Date) -> Int {
+pub fn count_weekdays(first: Date, last: Date) -> Int {
   claim if first <= last { result == weekdays_through(first, last) }
 
   proof counts_dates(first, last)
-  working_days_before(last.day_number() + 1) - working_days_before(first.day_number())
+  weekdays_before(last.day_number() + 1) - weekdays_before(first.day_number())
 }
 
-// Returns the date of a working day, where day 0 is the first one on or after `start`. Returns none
+// Returns the date of a weekday, where day 0 is the first one on or after `start`. Returns none
 // if that's past the end of the calendar.
-pub fn date_of_day(start: Date, day: Size) -> Date? {
-  claim if result is some(date) { is_date_of_day(start, day, date) }
+pub fn date_of_weekday(start: Date, day: Size) -> Date? {
+  claim if result is some(date) { is_date_of_weekday(start, day, date) }
   claim (result is none) == (weekdays_through(start, last_date) <= day)
 
-  count = working_days_before(start.day_number()) + day
+  count = weekdays_before(start.day_number()) + day
   day_number = count.floor_div(5) * 7 + count.floor_mod(5) - days_since_monday
   proof counts_dates(start, last_date)
   date = Date.from_day_number(try time.DayNumber.of(day_number))
@@ -58,37 +53,11 @@ pub fn date_of_day(start: Date, day: Size) -> Date? {
   date
 }
 
-// A working day is no later than `last` just if there are enough Mondays to Fridays up to then.
-pub proof fn is_in_time(start: Date, day: Int, date: Date, last: Date) {
-  require is_date_of_day(start, day, date), start <= last
-  claim (date <= last) == (day < weekdays_through(start, last))
-
-  counts_dates(start, date)
-  counts_dates(start, last)
-  time.epoch_day_is_monotonic(last, date)
-}
-
-// Later working days have later dates, with the right number of Mondays to Fridays between them.
-pub proof fn dates_are_days_apart(start: Date, day: Int, date: Date, other_day: Int, other: Date) {
-  require is_date_of_day(start, day, date), is_date_of_day(start, other_day, other)
-  claim (day < other_day) == (date < other) and (day == other_day) == (date == other)
-  claim other_day - day == weekdays_after(date, other) - weekdays_after(other, date)
-
-  counts_dates(start, date)
-  counts_dates(start, other)
-  counts_dates(other, date)
-  time.epoch_day_round_trip(date)
-  time.epoch_day_round_trip(other)
-  time.epoch_day_is_monotonic(date, other)
-  prove (day < other_day) == (time.epoch_day(date) < time.epoch_day(other))
-  prove (day == other_day) == (time.epoch_day(date) == time.epoch_day(other))
-}
-
 proof fn counts_dates(first: Date, last: Date) {
   claim (first <= last) == (time.epoch_day(first) <= time.epoch_day(last))
   claim if first <= last {
     weekdays_through(first, last)
-      == working_days_before(time.epoch_day(last) + 1) - working_days_before(time.epoch_day(first))
+      == weekdays_before(time.epoch_day(last) + 1) - weekdays_before(time.epoch_day(first))
   }
 
   time.epoch_day_round_trip(first)
@@ -98,7 +67,7 @@ proof fn counts_dates(first: Date, last: Date) {
 proof fn counts_days(from: Int, to: Int) {
   require -719_528 <= from <= to <= 2_932_897
   decreases to - from
-  claim weekdays_in(from, to) == working_days_before(to) - working_days_before(from)
+  claim weekdays_in(from, to) == weekdays_before(to) - weekdays_before(from)
 
   if from < to {
     counts_days(from, to - 1)

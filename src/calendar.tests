@@ -1,18 +1,18 @@
 import zone
 import ./samples { date }
 
-expect working_days(date("2027-01-11"), date("2027-02-19")) == 30
-expect working_days(date("2027-01-09"), date("2027-01-10")) == 0
-expect date_of_day(date("2027-01-09"), 0) == date("2027-01-11")
-expect date_of_day(date("2027-01-08"), 1) == date("2027-01-11")
-expect date_of_day(date("9999-12-31"), 1) is none
+expect count_weekdays(date("2027-01-11"), date("2027-02-19")) == 30
+expect count_weekdays(date("2027-01-09"), date("2027-01-10")) == 0
+expect date_of_weekday(date("2027-01-09"), 0) == date("2027-01-11")
+expect date_of_weekday(date("2027-01-08"), 1) == date("2027-01-11")
+expect date_of_weekday(date("9999-12-31"), 1) is none
 expect date_text(date("2027-02-19")) == "Fri 19 Feb 2027"
 
 test "the arithmetic agrees with walking through the calendar" (start: Date, length: u8) {
   last = start.plus_days(length) else return
   weekdays = start.through(last).filter(day => day.weekday() <= 5)
-  expect working_days(start, last) == weekdays.size
-  for day, expected in weekdays { expect date_of_day(start, day) == expected }
+  expect count_weekdays(start, last) == weekdays.size
+  for day, expected in weekdays { expect date_of_weekday(start, day) == expected }
 }
 
 test "a date is written as std's formatter writes it" (written: Date) {

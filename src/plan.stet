@@ -2,13 +2,13 @@
 part replay
 
 import time { Date }
-import ./calendar
 import ./project { Project, Task, Version }
 import ./schedule { Schedule, Span }
 import ./scope { Extent }
 import ./search
 import ./team
 import ./waits
+import ./workdays
 
 pub type Choice = keep | drop | simplify
 
@@ -389,7 +389,7 @@ pub fn Plan.cuts(self) -> List<Cut> {
 pub fn Plan.days_late(self) -> Int {
   claim result
     == @schedule.length
-      - calendar.weekdays_through(@project.listing.start, @project.listing.deadline)
+      - workdays.working_days_through(@project.workdays, @project.listing.deadline)
 
   @schedule.length - @project.days_available()
 }
@@ -402,9 +402,9 @@ pub proof fn fits_by_its_dates(plan: Plan) {
     plan.fits() == if finish is some(date) { date <= plan.project.listing.deadline } else { true }
   }
 
-  listed = plan.project.listing
+  deadline = plan.project.listing.deadline
   if plan.finish_date() returns some(date) {
-    calendar.is_in_time(listed.start, plan.schedule.length - 1, date, listed.deadline)
+    workdays.is_in_time(plan.project.workdays, plan.schedule.length - 1, date, deadline)
   }
 }
 
@@ -413,7 +413,7 @@ pub proof fn fits_by_its_dates(plan: Plan) {
 pub fn Plan.finish_date(self, saving: Int = 0) -> Date? {
   claim (result is none) == (@schedule.length <= saving)
   claim if result is some(date) {
-    calendar.is_date_of_day(@project.listing.start, @schedule.length - saving - 1, date)
+    workdays.is_date_of_day(@project.workdays, @schedule.length - saving - 1, date)
   }
 
   if @schedule.length <= saving { return none }

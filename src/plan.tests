@@ -161,3 +161,13 @@ test "work can run up to the end of the calendar" {
 
   expect Plan.new(Project.new(last_week), []).finish_date() == date("9999-12-30")
 }
+
+test "a week when everyone is away is in neither the savings nor the days late" {
+  listed = samples.chat_and_photos([samples.away("Everyone", 18, 22)])
+  var plan = Plan.new(Project.new(listed), [])
+  expect plan.finish_date() == date("2027-01-26") and plan.days_late() == 2
+  plan.choose(1, :drop)
+  plan.choose(2, :drop)
+  expect plan.history.map(step => step.saving) == [1, 3]
+  expect plan.finish_date() == date("2027-01-13") and plan.days_late() == -2
+}

@@ -2,9 +2,9 @@
 import graph
 import time { Date }
 import unicode
-import ./calendar
 import ./listing { Days, Listing, Value }
 import ./team { Team }
+import ./workdays { Workdays }
 
 const max_dates_away = 366
 
@@ -20,6 +20,7 @@ pub type Project {
   pub readonly people: List<Text>,
   pub readonly tasks: List<Task>,
   pub readonly features: List<Feature>,
+  pub readonly workdays: Workdays,
 
   // Where each task is in the listing.
   pub readonly origins: ProofOnly<List<Size>>,
@@ -38,6 +39,11 @@ pub type Project {
   claim @features.size == @listing.features.size
   claim every at, feature in @features { is_feature(@tasks, feature, @listing.features[at]) }
   claim @listing.start <= @listing.deadline
+  // The working days are counted from the start, with just the absences that were listed.
+  claim @workdays.start == @listing.start and @workdays.away.size == @listing.away.size
+  claim every at, absence in @workdays.away {
+    absence.listed == @listing.away[at] and absence.names == team.names_in(@listing.away[at].person)
+  }
   // A name never stands for two tasks, or for two features.
   claim @tasks.all_distinct(task => task.name)
   claim @features.all_distinct(feature => feature.full.name)
@@ -171,11 +177,11 @@ pub fn Project.new(take listed: Listing) -> Project {
   if listed.deadline < listed.start { fail Mistake.deadline_before_start }
   check_names("A feature's name", listed.features.map(feature => feature.name))
   check_names("A task's name", listed.tasks.map(task => task.name))
-  for absence in listed.away { check_absence(absence) }
+  days = Workdays.new(listed.start, listed.away.map(absence => resolve_absence(absence)))
 
   // No schedule is longer than this, so each of its days has a date.
   total_days = listed.tasks.sum(task => Size(task.days))
-  if calendar.date_of_day(listed.start, total_days) is none { fail Mistake.too_much_work }
+  if days.date_of_day(total_days) is none { fail Mistake.too_much_work }
 
   order = dependency_order(listed.tasks)
   sorted = order.map(at => listed.tasks[at])
@@ -189,21 +195,21 @@ pub fn Project.new(take listed: Listing) -> Project {
     task.people.all(person => person < people.size) and task.after.all(first => first < at)
   }
 
-  Project { listing: listed, people, tasks, features, origins: proof_only(order) }
+  Project { listing: listed, people, tasks, features, workdays: days, origins: proof_only(order) }
 }
 
 // The working days that there are to do the work in.
 pub fn Project.days_available(self) -> Int {
-  claim result == calendar.weekdays_through(@listing.start, @listing.deadline)
+  claim result == workdays.working_days_through(@workdays, @listing.deadline)
 
-  calendar.working_days(@listing.start, @listing.deadline)
+  @workdays.count_through(@listing.deadline)
 }
 
 // Returns the date of a working day of a schedule, where the first is day 0.
 pub fn Project.date_of_day(self, day: Size) -> Date {
-  claim calendar.is_date_of_day(@listing.start, day, result)
+  claim workdays.is_date_of_day(@workdays, day, result)
 
-  calendar.date_of_day(@listing.start, day) else panic("all of the work fits in the calendar")
+  @workdays.date_of_day(day) else panic("all of the work fits in the calendar")
 }
 
 fn check_name(what: Str, name: Str) {
@@ -223,13 +229,15 @@ fn check_names(what: Str, names: [Text]) {
   }
 }
 
-fn check_absence(absence: listing.Absence) {
+fn resolve_absence(absence: listing.Absence) -> workdays.Absence {
   check_name("Who is away", absence.person)
-  if team.names_in(absence.person).is_empty() { fail Mistake.blank("Who is away") }
+  names = team.names_in(absence.person)
+  if names.is_empty() { fail Mistake.blank("Who is away") }
   dates = time.days_between(absence.from, absence.last()) + 1
   if dates < 1 { fail Mistake.absence_backward(absence) }
   if dates > max_dates_away { fail Mistake.absence_too_long(absence) }
   if absence.on.is_empty() { fail Mistake.no_weekday(absence) }
+  workdays.Absence { names, listed: absence }
 }
 
 fn positions_by_name(tasks: [listing.Task]) -> Map<Text, Size> {

@@ -1,8 +1,8 @@
 // Offers the features one at a time, best cut first, until the plan fits.
-import ./calendar
 import ./listing { Value }
 import ./plan { Choice, Plan }
 import ./scope
+import ./workdays { working_days_after }
 
 // The savings are in working days off the finish. `work_saved` is the days of the tasks that
 // dropping the feature would remove, whether or not they hold anything up.
@@ -152,7 +152,7 @@ pub fn Queue.after(self, choice: Choice) -> Queue? {
 }
 
 // The finish date that's shown for a choice is the one that it gives. The saving is the number of
-// Mondays to Fridays after the new date, up to and including the old one.
+// working days after the new date, up to and including the old one.
 pub proof fn dates_move_as_shown(queue: Queue, choice: Choice, next: Queue, saving: Int) {
   require queue.after(choice) == next, queue.offers.first()?.saving(choice) == saving
   claim if queue.plan.finish_date(saving) returns shown and next.plan.finish_date() returns got {
@@ -161,13 +161,14 @@ pub proof fn dates_move_as_shown(queue: Queue, choice: Choice, next: Queue, savi
 
   claim if queue.plan.finish_date() returns some(was)
       and next.plan.finish_date() returns some(now) {
-    saving == calendar.weekdays_after(now, was) - calendar.weekdays_after(was, now)
+    saving
+      == working_days_after(queue.plan.project.workdays, now, was)
+        - working_days_after(queue.plan.project.workdays, was, now)
   }
 
-  start = queue.plan.project.listing.start
   if queue.plan.finish_date() returns some(was) and next.plan.finish_date() returns some(now) {
-    calendar.dates_are_days_apart(
-      start,
+    workdays.dates_are_days_apart(
+      queue.plan.project.workdays,
       next.plan.schedule.length - 1,
       now,
       queue.plan.schedule.length - 1,

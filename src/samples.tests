@@ -1,7 +1,8 @@
 // Projects for the other tests to use.
 import random
 import time { Date }
-import ./listing { Absence, Days, Feature, Listing, Task, Value, Version }
+import ./calendar
+import ./listing { Absence, Days, Feature, Listing, Task, Value, Version, Weekday }
 import ./schedule { Schedule, Span }
 
 pub fn date(text: Str) -> Date { Date.read(text) else panic("that's a date") }
@@ -177,4 +178,41 @@ pub fn random_listing(seed: u64) -> Listing {
   }
 
   listed
+}
+
+// Up to six absences around `start`. They may overlap, and one of those who are away has no task.
+pub fn random_absences(seed: u64, start: Date) -> List<Absence> {
+  var rng = random.new(seed), absences = List<Absence>()
+  for _ in 0..rng.below(7) {
+    person = if rng.below(4) == 0 {
+      together[rng.below(together.size)]
+    } else {
+      [alone[rng.below(5)], alone[rng.below(5)], "Dee"][rng.below(3)]
+    }
+
+    from = start.plus_days(rng.below(40) - 7) else continue
+    var absence = Absence { person, from }
+    if rng.below(4) > 0 { absence.to = from.plus_days(rng.below(20)) }
+    if rng.below(2) == 0 {
+      absence.on = List.filled_by(1 + rng.below(3), _ => Weekday.all[rng.below(5)])
+    }
+
+    absences.push(absence)
+  }
+
+  absences
+}
+
+// Who is away on this date, in lower case and with whatever punctuation was typed.
+pub fn who_is_away(absences: [Absence], today: Date) -> Text {
+  on_today = absences.filter(absence => {
+    absence.from <= today <= (absence.to else absence.from)
+      and absence.on.any(weekday => calendar.date_text(today).starts_with(weekday.title))
+  })
+
+  on_today.map(absence => absence.person.lower_ascii()).join(",")
+}
+
+pub fn is_working_day(absences: [Absence], today: Date) -> Bool {
+  today.weekday() <= 5 and not who_is_away(absences, today).contains("everyone")
 }

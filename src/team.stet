@@ -42,6 +42,12 @@ pub spec fn overlap(one: [Text], other: [Text]) -> Bool {
     or any name in one { is_named(other, name) }
 }
 
+pub fn is_everyone(names: [Text]) -> Bool {
+  claim result == is_named(names, "Everyone")
+
+  names.any(name => unicode.name_key(name) == unicode.name_key("Everyone"))
+}
+
 // Each person once, spelled as she was first named. "Everyone" is among them if a task names it, so
 // that such a task has someone to take even if nobody else is named.
 pub type Team { pub readonly people: List<Text> = [], keys: List<Text> = [] }
@@ -74,8 +80,8 @@ pub fn Team.taken_by(self, names: [Text]) -> List<Size> {
   claim every at, person in @people { result.has(at) == takes(names, person) }
 
   keys = names.map(name => unicode.name_key(name))
-  is_everyone = keys.has(unicode.name_key("Everyone"))
-  List.filled_by(@keys.size, at => Size(at)).filter(at => is_everyone or keys.has(@keys[at]))
+  takes_all = is_everyone(names)
+  List.filled_by(@keys.size, at => Size(at)).filter(at => takes_all or keys.has(@keys[at]))
 }
 
 // These names as they're shown, with each person once.

@@ -1,0 +1,57 @@
+// Days on which something can't be worked, and how to count the other days without visiting each.
+
+// A few days off may be scattered over thousands of years, so only they are stored.
+pub type DaysOff { pub readonly days: List<Size> = [] }
+  claim every j in 0..@days.size {
+    every i in 0..j { @days[i] < @days[j] }
+  }
+
+pub spec fn is_off(off: DaysOff, day: Int) -> Bool {
+  any each in off.days { each == day }
+}
+
+// Counts the days `from..to` that aren't off, by looking at each.
+pub spec fn worked_in(off: DaysOff, from: Int, to: Int) -> Int {
+  range_list(from, to).count(day => not is_off(off, day))
+}
+
+// The days may be in any order, and may be repeated.
+pub fn DaysOff.new(take days: List<Size> = []) -> DaysOff {
+  claim every day: Size { is_off(result, day) == (old days).has(day) }
+
+  days.sort()
+  days.dedup()
+  DaysOff { days }
+}
+
+pub fn DaysOff.worked_before(self, day: Size) -> Size {
+  claim result == worked_in(self, 0, day)
+
+  earlier = @days.partition_point(each => each < day)
+  proof counts_by_position(self, day, earlier)
+  day - earlier
+}
+
+// The day that isn't off, and has `count` such days before it.
+pub fn DaysOff.nth_worked(self, count: Size) -> Size {
+  claim not is_off(self, result) and worked_in(self, 0, result) == count
+
+  earlier = @days.size.partition_point(at => @days[at] - at <= count)
+  proof counts_by_position(self, count + earlier, earlier)
+  count + earlier
+}
+
+// If just the first `earlier` days off are before `day`, all the other days before it are worked.
+proof fn counts_by_position(off: DaysOff, day: Int, earlier: Int) {
+  require 0 <= day, 0 <= earlier <= off.days.size
+  require earlier == 0 or off.days[earlier - 1] < day
+  require earlier == off.days.size or day <= off.days[earlier]
+  decreases day
+  claim worked_in(off, 0, day) == day - earlier
+
+  if day > 0 {
+    was_off = earlier > 0 and off.days[earlier - 1] == day - 1
+    prove is_off(off, day - 1) == was_off
+    counts_by_position(off, day - 1, if was_off { earlier - 1 } else { earlier })
+  }
+}
