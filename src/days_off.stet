@@ -24,6 +24,12 @@ pub fn DaysOff.new(take days: List<Size> = []) -> DaysOff {
   DaysOff { days }
 }
 
+pub fn DaysOff.has(self, day: Size) -> Bool {
+  claim result == is_off(self, day)
+
+  @days.get(@days.partition_point(each => each < day)) == day
+}
+
 pub fn DaysOff.worked_before(self, day: Size) -> Size {
   claim result == worked_in(self, 0, day)
 
@@ -39,6 +45,35 @@ pub fn DaysOff.nth_worked(self, count: Size) -> Size {
   earlier = @days.size.partition_point(at => @days[at] - at <= count)
   proof counts_by_position(self, count + earlier, earlier)
   count + earlier
+}
+
+// When work of this many days is over, if it's done on each day from `ready` on that isn't off.
+pub spec fn end_of(off: DaysOff, ready: Int, days: Int) -> Int {
+  decreases max(days, 0) + max((off.days.last() else 0) + 1 - ready, 0)
+
+  if days <= 0 { return ready }
+  end_of(off, ready + 1, if is_off(off, ready) { days } else { days - 1 })
+}
+
+// Work from `start` up to `end` gets this many days, which include the first and the last.
+pub spec fn is_worked(off: DaysOff, start: Int, end: Int, days: Int) -> Bool {
+  start < end
+    and worked_in(off, start, end) == days
+    and not is_off(off, start)
+    and not is_off(off, end - 1)
+}
+
+// Returns the first day of some work that can begin on `ready`, and the day after its last.
+pub inline fn DaysOff.fit(self, ready: Size, days: Size) -> (Size, Size) {
+  claim if days > 0 {
+    ready <= result.0 and is_worked(self, result.0, result.1, days)
+  }
+
+  claim if days > 0 { result.1 == end_of(self, ready, days) }
+
+  if @days.is_empty() { return (ready, ready + days) }
+  done = @worked_before(ready)
+  (@nth_worked(done), @nth_worked(done + days - 1) + 1)
 }
 
 // If just the first `earlier` days off are before `day`, all the other days before it are worked.

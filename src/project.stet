@@ -2,14 +2,24 @@
 import graph
 import time { Date }
 import unicode
+import ./days_off { DaysOff }
 import ./listing { Days, Listing, Value }
 import ./team { Team }
 import ./workdays { Workdays }
 
 const max_dates_away = 366
 
-// `people` are all whose time the task needs, and `who` is how they're shown.
-pub data Task { name: Text, who: Text, people: List<Size>, days: Days, after: List<Size> }
+// `people` are all whose time the task needs, and `who` is how they're shown. `off` has the working
+// days on which any of them is away.
+pub data Task {
+  name: Text,
+  who: Text,
+  people: List<Size>,
+  days: Days,
+  after: List<Size>,
+  off: DaysOff = DaysOff.new(),
+}
+
 pub data Version { name: Text, value: Value, tasks: List<Size> }
 pub data Feature { full: Version, simpler: Version? }
 
@@ -34,6 +44,10 @@ pub type Project {
   // Each task has just the people that were typed for it, or all of them if that was "Everyone".
   claim every at, task in @tasks {
     are_staffed(@people, task.people, team.names_in(@listing.tasks[@origins[at]].person))
+  }
+  // Each task is off on just the days when someone who was typed for it is away.
+  claim every at, task in @tasks {
+    workdays.are_days_away(@workdays, team.names_in(@listing.tasks[@origins[at]].person), task.off)
   }
   // Each feature has the name, the value and just the tasks that were listed, in both versions.
   claim @features.size == @listing.features.size
@@ -179,14 +193,16 @@ pub fn Project.new(take listed: Listing) -> Project {
   check_names("A task's name", listed.tasks.map(task => task.name))
   days = Workdays.new(listed.start, listed.away.map(absence => resolve_absence(absence)))
 
-  // No schedule is longer than this, so each of its days has a date.
+  // No schedule is longer than the tasks end to end, with all of them pausing whenever any has to.
+  // So each of its days has a date.
   total_days = listed.tasks.sum(task => Size(task.days))
-  if days.date_of_day(total_days) is none { fail Mistake.too_much_work }
+  anyone_off = days.days_away(listed.tasks.flat_map(task => team.names_in(task.person)))
+  if days.date_of_day(anyone_off.nth_worked(total_days)) is none { fail Mistake.too_much_work }
 
   order = dependency_order(listed.tasks)
   sorted = order.map(at => listed.tasks[at])
   positions = positions_by_name(sorted)
-  (people, tasks) = resolve_tasks(positions, sorted)
+  (people, tasks) = resolve_tasks(positions, days, sorted)
   features = listed.features.map(feature => resolve_feature(positions, feature))
   prove every at, feature in features { is_feature(tasks, feature, listed.features[at]) }
 
@@ -300,7 +316,11 @@ fn dependency_order(tasks: [listing.Task]) -> List<Size> {
 }
 
 // Returns the people too, each spelled as in the first of her tasks.
-fn resolve_tasks(positions: Map<Text, Size>, sorted: [listing.Task]) -> (List<Text>, List<Task>) {
+fn resolve_tasks(
+  positions: Map<Text, Size>,
+  days: Workdays,
+  sorted: [listing.Task],
+) -> (List<Text>, List<Task>) {
   claim if succeeds {
     result.1.size == sorted.size and every at, task in result.1 {
       task.name == sorted[at].name
@@ -308,18 +328,21 @@ fn resolve_tasks(positions: Map<Text, Size>, sorted: [listing.Task]) -> (List<Te
         and are_found(positions, task.after, sorted[at].after)
         and task.people.all(person => person < result.0.size)
         and are_staffed(result.0, task.people, team.names_in(sorted[at].person))
+        and workdays.are_days_away(days, team.names_in(sorted[at].person), task.off)
     }
   }
 
   named = sorted.map(task => team.names_in(task.person))
   staff = Team.new(named)
-  tasks = List.filled_by(sorted.size, at => resolve_task(positions, staff, sorted[at], named[at]))
+  tasks =
+    List.filled_by(sorted.size, at => resolve_task(positions, days, staff, sorted[at], named[at]))
   (staff.people, tasks)
 }
 
 // `names` are those of the task's people.
 fn resolve_task(
   positions: Map<Text, Size>,
+  days: Workdays,
   staff: Team,
   task: listing.Task,
   names: [Text],
@@ -331,6 +354,7 @@ fn resolve_task(
       and are_found(positions, result.after, task.after)
       and result.people.all(person => person < staff.people.size)
       and are_staffed(staff.people, result.people, names)
+      and workdays.are_days_away(days, names, result.off)
   }
 
   check_name("Who does a task", task.person)
@@ -341,6 +365,7 @@ fn resolve_task(
     people: staff.taken_by(names),
     days: task.days,
     after: find_tasks(positions, task.name, task.after),
+    off: days.days_away(names),
   }
 }
 

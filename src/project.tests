@@ -54,3 +54,17 @@ test "the dates have to make sense" {
   expect refusal(two_weeks([], [task("a", "Ana", 3_000_000)]))
     == "End to end, the tasks would run past the year 9999."
 }
+
+test "absences that would push the work past the year 9999 are refused, and no others" {
+  last_week = Listing {
+    start: date("9999-12-27"),
+    deadline: date("9999-12-31"),
+    tasks: [task("a", "Ana", 3)],
+  }
+
+  (person, is_refused) = each(("Ana", true), ("Everyone", true), ("Ben", false))
+  absence = listing.Absence { person, from: date("9999-12-28"), to: date("9999-12-31") }
+  expect refusal(Listing { ..last_week, away: [absence] }).contains("past the year 9999")
+    == is_refused
+  expect refusal(Listing { ..samples.shop(), away: [absence] }) == "accepted"
+}

@@ -1,3 +1,4 @@
+import time { Date }
 import ./listing { Listing }
 import ./project { Project }
 import ./samples { feature, random_listing, task, two_weeks }
@@ -55,6 +56,13 @@ test "in a tie, a task's days count once, however many people it takes" {
   expect queue_for(two_weeks(features, tasks)).shown() == ["Solo 0", "Pair 0"]
 }
 
+test "in a tie, a task's pauses don't count" {
+  features = [feature("Paused", 1, ["a"]), feature("Longer", 1, ["b"])]
+  tasks = [task("a", "Ben", 3), task("b", "Cy", 4), task("report", "Ana", 20)]
+  listed = Listing { ..two_weeks(features, tasks), away: [samples.away("Ben", 12, 20)] }
+  expect queue_for(listed).shown() == ["Longer 0", "Paused 0"]
+}
+
 test "a simpler version that takes longer shows a negative saving" {
   slow = listing.Version { name: "Slow", value: 1, tasks: ["b"] }
   features = [listing.Feature { ..feature("A", 2, ["a"]), simpler: slow }]
@@ -86,6 +94,24 @@ fn people_in(who: Str) -> List<Text> {
   team.filter(name => who.lower_ascii().contains(name) or who.lower_ascii().contains("everyone"))
 }
 
+// More of them than a random listing can use.
+fn working_dates(listed: Listing) -> List<Date> {
+  dates = listed.start.through(samples.date("2027-08-01"))
+  dates.filter(today => samples.is_working_day(listed.away, today))
+}
+
+fn can_work(listed: Listing, who: Str, today: Date) -> Bool {
+  away = samples.who_is_away(listed.away, today)
+  if who.lower_ascii().contains("everyone") { return away.is_empty() }
+  not people_in(who).any(person => away.contains(person))
+}
+
+// A random listing as it is, and with absences.
+fn away_or_not(seed: u64) -> [Listing; 2] {
+  listed = random_listing(seed)
+  [listed, Listing { ..listed, away: samples.random_absences(seed, listed.start) }]
+}
+
 // Checks a schedule against the listing itself, by name.
 fn expect_no_harm(listed: Listing, current: Plan) {
   var spans = Map<Text, (Int, Int)>()
@@ -110,12 +136,14 @@ fn expect_no_harm(listed: Listing, current: Plan) {
   }
 
   feature_work = with_earlier(listed, ever_listed)
+  dates = working_dates(listed)
   staying = with_earlier(listed, still_listed)
   var busy = Set<(Text, Int)>()
   for job in listed.tasks {
     expect spans.has(job.name) == (staying.has(job.name) or not feature_work.has(job.name))
     (start, end) = spans.get(job.name) else continue
-    expect end - start == job.days
+    is_worked = dates[start..end].map(today => can_work(listed, job.person, today))
+    expect is_worked.count(each => each) == job.days and is_worked[0] and is_worked.last() == true
     for first in with_earlier(listed, job.after) {
       if spans.get(first) is some((_, done)) { expect done <= start }
     }
@@ -130,12 +158,13 @@ test "whatever is cut, just the work that's still wanted is scheduled, and in or
   seed: u64,
   choices: [Choice; 6],
 ) {
-  listed = random_listing(seed)
-  var current = Plan.new(Project.new(listed), [])
-  expect_no_harm(listed, current)
-  for at in 0..listed.features.size {
-    if current.allows(at, choices[at]) { current.choose(at, choices[at]) }
+  for listed in away_or_not(seed) {
+    var current = Plan.new(Project.new(listed), [])
     expect_no_harm(listed, current)
+    for at in 0..listed.features.size {
+      if current.allows(at, choices[at]) { current.choose(at, choices[at]) }
+      expect_no_harm(listed, current)
+    }
   }
 }
 
@@ -195,25 +224,27 @@ test "whatever is taken or dropped, the plan is as if just the waits for simpler
   }
 }
 
-test "on any project, the date moves by the weekdays that were shown" (
+test "on any project, the date moves by the working days that were shown" (
   seed: u64,
   choices: List<Choice>,
 ) {
-  listed = random_listing(seed)
-  var queue = queue_for(listed)
-  for choice in choices {
-    next = queue.after(choice) else continue
-    expect_no_harm(listed, next.plan)
-    shown = queue.offers[0].saving(choice) else panic("it was offered")
-    if choice is not :simplify { expect shown >= 0 }
-    if queue.plan.finish_date() is some(before) and next.plan.finish_date() is some(after) {
-      between = min(before, after).through(max(before, after)).count(day => day.weekday() <= 5) - 1
-      expect shown == if after <= before { between } else { -between }
-      expect next.plan.fits() == (after <= listed.deadline)
-    }
+  for listed in away_or_not(seed) {
+    var queue = queue_for(listed)
+    for choice in choices {
+      next = queue.after(choice) else continue
+      expect_no_harm(listed, next.plan)
+      shown = queue.offers[0].saving(choice) else panic("it was offered")
+      if choice is not :simplify { expect shown >= 0 }
+      if queue.plan.finish_date() is some(before) and next.plan.finish_date() is some(after) {
+        dates = min(before, after).through(max(before, after))
+        between = dates.count(day => samples.is_working_day(listed.away, day)) - 1
+        expect shown == if after <= before { between } else { -between }
+        expect next.plan.fits() == (after <= listed.deadline)
+      }
 
-    // Opening the project again gives the same plan.
-    expect Plan.new(Project.new(listed), next.plan.decisions()).history == next.plan.history
-    queue = next
+      // Opening the project again gives the same plan.
+      expect Plan.new(Project.new(listed), next.plan.decisions()).history == next.plan.history
+      queue = next
+    }
   }
 }

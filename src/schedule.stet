@@ -1,7 +1,9 @@
 // Gives the tasks their days, once something else has chosen the order to take them in.
+import ./days_off { end_of, is_worked }
 import ./project { Task, leads_to }
 
-// Working days, counted from 0. `end` is the first day after the task.
+// Working days, counted from 0. `end` is the first day after the task. It pauses over any of
+// these days that it has off.
 pub data Span { start: Size, end: Size }
 
 // `spans` has an item for each task, which is none if the task isn't needed. `order` is the one
@@ -31,18 +33,19 @@ spec fn nobody_is_double_booked(tasks: [Task], spans: [Span?]) -> Bool {
   }
 }
 
-// Each task gets all of its days, and starts only when the scheduled tasks that come before it are
-// done, even if those between them aren't scheduled.
+// Each task gets all of its days, besides those that it has off. It starts only when the scheduled
+// tasks that come before it are done, even if those between them aren't scheduled.
 spec fn follows_the_listing(tasks: [Task], spans: [Span?]) -> Bool {
   every at in 0..tasks.size {
     if spans[at] is some(span) {
-      span.end == span.start + tasks[at].days and every first in 0..tasks.size {
-        if first != at
-            and (tasks[at].after.has(first) or leads_to(tasks, first, at))
-            and spans[first] is some(done) {
-          done.end <= span.start
+      is_worked(tasks[at].off, span.start, span.end, tasks[at].days)
+        and every first in 0..tasks.size {
+          if first != at
+              and (tasks[at].after.has(first) or leads_to(tasks, first, at))
+              and spans[first] is some(done) {
+            done.end <= span.start
+          }
         }
-      }
     }
   }
 }
@@ -107,11 +110,12 @@ pub spec fn has_no_more_waits(fewer: [Task], more: [Task]) -> Bool {
   fewer.size == more.size and every at in 0..fewer.size {
     fewer[at].people == more[at].people
       and fewer[at].days == more[at].days
+      and fewer[at].off == more[at].off
       and every first in fewer[at].after { more[at].after.has(first) }
   }
 }
 
-// Starts each task as soon as its people are free and all that must come first is done.
+// Starts each task as soon as its people are free and there, and all that must come first is done.
 pub fn place(tasks: [Task], people: Size, needed: [Bool], order: [Size]) -> Schedule {
   proved require is_workable(tasks, needed, order)
   claim is_sound(tasks, needed, result)
@@ -151,7 +155,9 @@ pub fn place(tasks: [Task], people: Size, needed: [Bool], order: [Size]) -> Sche
     invariant waits_are_passed_on(tasks, spans, ends)
     invariant is_last_end(spans, length)
     invariant every other in 0..tasks.size {
-      if spans[other] is some(span) { span.end == span.start + tasks[other].days }
+      if spans[other] is some(span) {
+        is_worked(tasks[other].off, span.start, span.end, tasks[other].days)
+      }
     }
 
     task = tasks[at]
@@ -162,8 +168,7 @@ pub fn place(tasks: [Task], people: Size, needed: [Bool], order: [Size]) -> Sche
       continue
     }
 
-    start = max(last_free(free_from, task.people), ready)
-    end: Size = start + task.days
+    (start, end) = task.off.fit(max(last_free(free_from, task.people), ready), task.days)
     spans[at] = Span { start, end }
     ends[at] = end
     book(edit free_from, task.people, end)
@@ -233,7 +238,8 @@ spec fn progress(tasks: [Task], needed: [Bool], order: [Size], turns: Int) -> Pr
     return Progress { ..before, ends: before.ends.with_entry(at, Day { number: ready }) }
   }
 
-  end = max(last_day(before.free_from, tasks[at].people), ready) + tasks[at].days
+  free = last_day(before.free_from, tasks[at].people)
+  end = end_of(tasks[at].off, max(free, ready), tasks[at].days)
   Progress {
     ends: before.ends.with_entry(at, Day { number: end }),
     free_from: with_day(before.free_from, tasks[at].people, end),

@@ -7,6 +7,7 @@
 part refine
 
 import random
+import ./days_off { DaysOff }
 import ./project { Task }
 import ./schedule
 import ./scope
@@ -24,6 +25,7 @@ data Job {
   others: List<Size>,
   days: Size,
   after: List<Size>,
+  off: DaysOff = DaysOff.new(),
   tail: Int = 0,
 }
 
@@ -90,10 +92,12 @@ type Search {
   steps_per_try: Int,
   max_steps: Int,
 
-  // The order that's being built. For a job that isn't placed, `starts` has its earliest start.
+  // The order that's being built. For a job that isn't placed, `starts` and `ends` have the
+  // earliest that it could have.
   path: List<Size> = [],
   is_placed: List<Bool>,
   starts: List<Int>,
+  ends: List<Int>,
   free_from: List<Int>,
 
   best_path: List<Size> = [],
@@ -207,7 +211,14 @@ fn jobs_for(tasks: [Task], needed: [Bool], order: [Size], nobody: Size) -> List<
     positions[at] = jobs.size
     jobs.push(
       if needed[at] {
-        Job { task: at, person: task.people[0], others: task.people[1..], days: task.days, after }
+        Job {
+          task: at,
+          person: task.people[0],
+          others: task.people[1..],
+          days: task.days,
+          after,
+          off: task.off,
+        }
       } else {
         Job { task: at, person: nobody, others: [], days: 0, after }
       }
@@ -250,6 +261,7 @@ fn Search.new(take jobs: List<Job>, people: Size, max_steps: Int) -> Search {
     max_steps,
     is_placed: List.filled(count, false),
     starts: List.filled(count, 0),
+    ends: List.filled(count, 0),
     free_from: List.filled(people, 0),
   }
 }
@@ -285,7 +297,7 @@ fn Search.explore(edit self, detours: Int) {
   was_free_from = copy @free_from
   spec path = @path
   spec is_placed = @is_placed
-  for rank, (at, start) in @next_choices() {
+  for rank, (at, end) in @next_choices() {
     invariant @jobs == old @jobs and @path == path and @is_placed == is_placed
 
     if not @could_improve(bound) { return }
@@ -294,8 +306,8 @@ fn Search.explore(edit self, detours: Int) {
       return
     }
 
-    @jobs[at].book(edit @free_from, start + @jobs[at].days)
-    @starts[at] = start
+    @jobs[at].book(edit @free_from, end)
+    @ends[at] = end
     @is_placed[at] = true
     @path.push(at)
     @explore(if rank == 0 { detours } else { detours - 1 })
@@ -331,14 +343,13 @@ fn Search.take_back_to(edit self, depth: Size) {
   @path.truncate(depth)
 }
 
-fn Search.end(self, at: Size) -> Int { @starts[at] + @jobs[at].days }
-
 fn Search.update_starts(edit self) {
   for at in 0..@jobs.size {
     if @is_placed[at] { continue }
-    var start = @jobs[at].free_day(@free_from)
-    for first in @jobs[at].after { start = max(start, @end(first)) }
-    @starts[at] = start
+    job = @jobs[at]
+    var ready = job.free_day(@free_from)
+    for first in job.after { ready = max(ready, @ends[first]) }
+    (@starts[at], @ends[at]) = job.off.fit(ready, job.days)
   }
 }
 
@@ -367,14 +378,14 @@ fn Search.lower_bound(self) -> Int {
     (earliest, days) = loads[share.person]
     load = (min(earliest, start), days + share.days)
     loads[share.person] = load
-    bound = max(bound, max(load.0 + load.1, start + share.days) + share.tail)
+    bound = max(bound, max(load.0 + load.1, @ends[share.job]) + share.tail)
   }
 
   bound
 }
 
 // Takes the ready job that could end soonest, and returns those that compete with it for any of
-// its people, with their starts. The most promising is first.
+// its people, with their ends. The most promising is first.
 fn Search.next_choices(self) -> List<(Size, Int)> {
   proved require @is_placed.has(false)
   proved require every at in 0..@jobs.size {
@@ -390,9 +401,9 @@ fn Search.next_choices(self) -> List<(Size, Int)> {
 
   // So the panic below is never reached.
   prove ready.size > 0
-  soonest = ready.min_by(at => @end(at)) else panic("tasks never wait in a circle")
+  soonest = ready.min_by(at => @ends[at]) else panic("tasks never wait in a circle")
   ready
-    .filter(at => @jobs[at].shares_someone(@jobs[soonest]) and @starts[at] < @end(soonest))
+    .filter(at => @jobs[at].shares_someone(@jobs[soonest]) and @starts[at] < @ends[soonest])
     .sorted_by(at => (@starts[at], -@jobs[at].tail))
-    .map(at => (at, @starts[at]))
+    .map(at => (at, @ends[at]))
 }

@@ -17,6 +17,28 @@ fn random_tasks(seed: u64, count: Size, people: Size) -> List<Task> {
   tasks
 }
 
+// Each person is away for a few spells, or on some days of each week. A task is off when any of its
+// people is.
+fn with_absences(seed: u64, take tasks: List<Task>, people: Size) -> List<Task> {
+  var rng = random.new(seed), away = List.filled(people, List<Size>())
+  for _ in 0..1 + rng.below(6) {
+    (person, first, step) = (rng.below(people), rng.below(30), [1, 1, 5][rng.below(3)])
+    for nth in 0..1 + rng.below(8) { away[person].push(first + nth * step) }
+  }
+
+  for edit task in tasks {
+    task.off = DaysOff.new(task.people.flat_map(person => away[person]))
+  }
+
+  tasks
+}
+
+// The same drawn tasks, with nobody away and with absences.
+fn away_or_not(seed: u64, count: Size, people: Size) -> [List<Task>; 2] {
+  tasks = random_teamwork(seed, count, people)
+  [tasks, with_absences(seed, tasks, people)]
+}
+
 // With an odd seed, about half of the tasks get more people.
 fn random_teamwork(seed: u64, count: Size, people: Size) -> List<Task> {
   var rng = random.new(seed / 2), tasks = random_tasks(seed, count, people)
@@ -49,7 +71,13 @@ fn shortest_by_force(tasks: [Task], edit ends: List<Int?>) -> Int {
       if is_in_the_way and end is some(day) { start = max(start, day) }
     }
 
-    ends[at] = start + task.days
+    var end = start, left = Int(task.days)
+    while left > 0 {
+      if not task.off.days.has(end) { left -= 1 }
+      end += 1
+    }
+
+    ends[at] = end
     lengths.push(shortest_by_force(tasks, edit ends))
     ends[at] = none
   }
@@ -69,9 +97,10 @@ test "only needed tasks, and those that come before them, are ordered" {
 }
 
 test "no order of a small project is shorter" (seed: u64) {
-  tasks = random_teamwork(seed, Int(seed / 2 % 8), 3)
-  var ends = List<Int?>.filled(tasks.size, none)
-  expect length_found(tasks, 3) == shortest_by_force(tasks, edit ends)
+  for tasks in away_or_not(seed, Int(seed / 2 % 8), 3) {
+    var ends = List<Int?>.filled(tasks.size, none)
+    expect length_found(tasks, 3) == shortest_by_force(tasks, edit ends)
+  }
 }
 
 fn found_within(tasks: [Task], people: Size, max_steps: Int) -> schedule.Schedule {
@@ -84,14 +113,15 @@ fn found_within(tasks: [Task], people: Size, max_steps: Int) -> schedule.Schedul
 }
 
 test "wherever the search is stopped, no order is shorter than its lower bound" (seed: u64) {
-  tasks = random_teamwork(seed, 7, 3)
-  var ends = List<Int?>.filled(tasks.size, none)
-  shortest = shortest_by_force(tasks, edit ends)
-  for max_steps in 0..400 by 20 {
-    expect found_within(tasks, 3, max_steps).lower_bound <= shortest
-  }
+  for tasks in away_or_not(seed, 7, 3) {
+    var ends = List<Int?>.filled(tasks.size, none)
+    shortest = shortest_by_force(tasks, edit ends)
+    for max_steps in 0..400 by 20 {
+      expect found_within(tasks, 3, max_steps).lower_bound <= shortest
+    }
 
-  expect found_within(tasks, 3, usual_max_steps).is_known_shortest()
+    expect found_within(tasks, 3, usual_max_steps).is_known_shortest()
+  }
 }
 
 test "running out of steps leaves no doubt about a finish that nothing could beat" {
@@ -120,13 +150,14 @@ fn without_cut_tasks(tasks: [Task], needed: [Bool]) -> List<Task> {
 
 test "no order is shorter when some tasks have been cut" (seed: u64) {
   var rng = random.new(seed)
-  tasks = random_teamwork(seed, 11, 3)
-  var needed = List.filled_by(tasks.size, at => at < 6)
-  rng.shuffle(edit needed)
-  left = without_cut_tasks(tasks, needed)
-  var ends = List<Int?>.filled(left.size, none)
-  found = schedule.place(tasks, 3, needed, order_found(tasks, 3, needed))
-  expect found.length == shortest_by_force(left, edit ends)
+  for tasks in away_or_not(seed, 11, 3) {
+    var needed = List.filled_by(tasks.size, at => at < 6)
+    rng.shuffle(edit needed)
+    left = without_cut_tasks(tasks, needed)
+    var ends = List<Int?>.filled(left.size, none)
+    found = schedule.place(tasks, 3, needed, order_found(tasks, 3, needed))
+    expect found.length == shortest_by_force(left, edit ends)
+  }
 }
 
 // These projects are hard enough that the search needs all of its steps, or most of them.
@@ -143,16 +174,17 @@ test "cut tasks that a demo comes after don't make the search settle for less" {
 
 test "a move is judged by the length of the schedule that it gives" (seed: u64) {
   var rng = random.new(seed)
-  tasks = random_teamwork(seed, 20, 3)
-  needed = List.filled_by(tasks.size, at => at == 19 or rng.below(3) > 0)
-  jobs = jobs_for(tasks, needed, listed_order(tasks, needed), nobody: 3)
-  var path = List.filled_by(jobs.size, at => Size(at))
-  for _ in 0..20 {
-    path = with_move(jobs, path, rng.below(jobs.size), rng.below(jobs.size))
-    placed = schedule.place(tasks, 3, needed, path.map(at => jobs[at].task))
-    expect length_of(jobs, 3, path) == placed.length
-    expect length_of(jobs, 3, path, limit: placed.length) == placed.length
-    expect length_of(jobs, 3, path, limit: placed.length - 1) >= placed.length
+  for tasks in away_or_not(seed, 20, 3) {
+    needed = List.filled_by(tasks.size, at => at == 19 or rng.below(3) > 0)
+    jobs = jobs_for(tasks, needed, listed_order(tasks, needed), nobody: 3)
+    var path = List.filled_by(jobs.size, at => Size(at))
+    for _ in 0..20 {
+      path = with_move(jobs, path, rng.below(jobs.size), rng.below(jobs.size))
+      placed = schedule.place(tasks, 3, needed, path.map(at => jobs[at].task))
+      expect length_of(jobs, 3, path) == placed.length
+      expect length_of(jobs, 3, path, limit: placed.length) == placed.length
+      expect length_of(jobs, 3, path, limit: placed.length - 1) >= placed.length
+    }
   }
 }
 

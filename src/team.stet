@@ -42,10 +42,19 @@ pub spec fn overlap(one: [Text], other: [Text]) -> Bool {
     or any name in one { is_named(other, name) }
 }
 
-pub fn is_everyone(names: [Text]) -> Bool {
-  claim result == is_named(names, "Everyone")
+pub fn has_name(names: [Text], person: Str) -> Bool {
+  claim result == is_named(names, person)
 
-  names.any(name => unicode.name_key(name) == unicode.name_key("Everyone"))
+  key = unicode.name_key(person)
+  names.any(name => unicode.name_key(name) == key)
+}
+
+pub fn is_everyone(names: [Text]) -> Bool { has_name(names, "Everyone") }
+
+pub fn have_overlap(one: [Text], other: [Text]) -> Bool {
+  claim result == overlap(one, other)
+
+  is_everyone(one) or is_everyone(other) or one.any(name => has_name(other, name))
 }
 
 // Each person once, spelled as she was first named. "Everyone" is among them if a task names it, so

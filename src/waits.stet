@@ -91,6 +91,7 @@ fn add_waits(edit tasks: [Task], is_held: [Bool], waits: [Size]) {
   claim tasks.size == (old tasks).size and every at, task in tasks {
     task.people == (old tasks)[at].people
       and task.days == (old tasks)[at].days
+      and task.off == (old tasks)[at].off
       and task.after
         == if is_held[at] { (old tasks)[at].after + waits } else { (old tasks)[at].after }
   }

@@ -45,6 +45,25 @@ pub spec fn is_date_of_day(workdays: Workdays, day: Int, date: Date) -> Bool {
     and working_days_through(workdays, date) == day + 1
 }
 
+// Someone whom a task with these names needs is away on this date. If it's for "Everyone", that's
+// anybody at all.
+pub spec fn is_away(away: [Absence], names: [Text], date: Date) -> Bool {
+  any absence in away {
+    team.overlap(absence.names, names) and covers(absence.listed, epoch_day(date))
+  }
+}
+
+// `off` has just the working days on which a task with these names can't be worked.
+pub spec fn are_days_away(workdays: Workdays, names: [Text], off: DaysOff) -> Bool {
+  every day: Size {
+    every date: Date {
+      if is_date_of_day(workdays, day, date) {
+        days_off.is_off(off, day) == is_away(workdays.away, names, date)
+      }
+    }
+  }
+}
+
 // `holidays` are when "Everyone" is away, numbered among all the Mondays to Fridays from the start.
 pub type Workdays { pub readonly start: Date, pub readonly away: List<Absence>, holidays: DaysOff }
 
@@ -69,6 +88,20 @@ fn weekdays_covered(start: Date, absence: listing.Absence) -> List<Size> {
   }
 
   covered
+}
+
+pub fn Workdays.days_away(self, names: [Text]) -> DaysOff {
+  claim are_days_away(self, names, result)
+
+  var weekdays = List<Size>()
+  for absence in @away {
+    if team.have_overlap(absence.names, names) {
+      weekdays.append(weekdays_covered(@start, absence.listed))
+    }
+  }
+
+  working = weekdays.filter(weekday => not @holidays.has(weekday))
+  DaysOff.new(working.map(weekday => @holidays.worked_before(weekday)))
 }
 
 // Counts the working days up to and including `last`.
