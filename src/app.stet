@@ -10,6 +10,7 @@ pub table Page | key: Char | title: Str {
   schedule     | '2'       | "Schedule"
   tasks        | '3'       | "Tasks"
   features     | '4'       | "Features"
+  away         | '5'       | "Away"
 }
 
 pub type Notice = done(Text) | refused(Text)
@@ -35,6 +36,7 @@ pub type App {
   pub selected_booking: Size = 0,
   pub selected_task: Size = 0,
   pub selected_feature: Size = 0,
+  pub selected_absence: Size = 0,
 }
   // No change goes without an attempt to save it, and the problem is cleared only by a save.
   claim every method {
@@ -92,6 +94,10 @@ pub fn App.submit_form(edit self, is_agreed: Bool = false) {
 
   if form is :task(task) and task.at is none { @selected_task = next.project.tasks.size - 1 }
   if form is :feature(feature) and feature.at is none { @selected_feature = next.extents.size - 1 }
+  if form is :absence(absence) and absence.at is none {
+    @selected_absence = next.project.listing.away.size - 1
+  }
+
   @form = none
   @change_to(Queue.new(next))
 }

@@ -77,8 +77,10 @@ proof fn counts_days(from: Int, to: Int) {
 
 // As in "Fri 19 Feb 2027".
 pub fn date_text(date: Date) -> Text {
-  "{weekday_names[date.weekday() - 1]} {day_and_month(date)} {date.year}"
+  "{weekday_names[date.weekday() - 1]} {short_date_text(date)}"
 }
+
+pub fn short_date_text(date: Date) -> Text { "{day_and_month(date)} {date.year}" }
 
 pub fn day_and_month(date: Date) -> Text {
   "{date.day} {time.month_names[date.month - 1].first_bytes(3)}"

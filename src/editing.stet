@@ -1,15 +1,17 @@
 // Changes to what's listed. The decisions that were made so far are carried over.
 import time { Date }
-import ./listing { Feature, Listing, Task }
+import ./listing { Absence, Feature, Listing, Task }
 import ./plan { Decision, Plan }
 import ./project { Mistake, Project }
 
-// A position is one in the listing. Without one, the task or feature is new.
+// A position is one in the listing. Without one, the task, feature or absence is new.
 pub type Change =
   | put_task(Size?, Task)
   | remove_task(Size)
   | put_feature(Size?, Feature)
   | remove_feature(Size)
+  | put_absence(Size?, Absence)
+  | remove_absence(Size)
   | set_dates(start: Date, deadline: Date)
 
 pub data Refusal { message: Text }
@@ -34,6 +36,9 @@ pub fn apply(current: Plan, change: Change) -> Plan {
       removed = listed.features.remove(at)
       decisions.retain(decision => not (decision is :choose(name, _) and name == removed.name))
     }
+    :put_absence(none, absence) => listed.away.push(absence)
+    :put_absence(some(at), absence) => listed.away[at] = absence
+    :remove_absence(at) => _ = listed.away.remove(at)
     :set_dates(start, deadline) => (listed.start, listed.deadline) = (start, deadline)
   }
 

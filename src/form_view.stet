@@ -3,7 +3,8 @@ import extra/term_ui as ui
 import extra/tui { Style }
 import ./app { App, Notice, Question }
 import ./editing { Change }
-import ./forms { DatesForm, FeatureForm, Form, TaskForm }
+import ./forms { AbsenceForm, DatesForm, FeatureForm, Form, TaskForm }
+import ./listing { Weekday }
 
 const label_width = 17
 const checklist_rows = 5
@@ -32,6 +33,7 @@ pub fn show(edit state: App) {
       :dates(dates) => dates_fields(edit dates)
       :task(task) => task_fields(edit task, task_names)
       :feature(feature) => feature_fields(edit feature, task_names)
+      :absence(absence) => absence_fields(edit absence)
       :removal(name, change) => removal_question(name, change)
     }
   })
@@ -82,6 +84,7 @@ table title(form: Form) -> Text {
   :dates(_)      => "Dates"
   :task(_)       => "Task"
   :feature(_)    => "Feature"
+  :absence(_)    => "Absence"
   :removal(_, _) => "Remove"
 }
 
@@ -92,12 +95,7 @@ fn dates_fields(edit form: DatesForm) {
 
 fn task_fields(edit form: TaskForm, task_names: [Text]) {
   field("Name", edit form.name, "")
-  field("Who does it", edit form.person, "")
-  ui.row(() => {
-    ui.label("", width: :fixed(label_width))
-    ui.label(`for several, use commas, & or "and", or Everyone`, style: muted)
-  })
-
+  people_field("Who does it", edit form.person)
   field("Working days", edit form.days, "")
 
   var others = copy task_names
@@ -115,6 +113,21 @@ fn feature_fields(edit form: FeatureForm, task_names: [Text]) {
     field("Its value", edit form.simpler.value, "")
     checklist("It needs", task_names, edit form.simpler.tasks, edit form.simpler.selected)
   }
+}
+
+fn absence_fields(edit form: AbsenceForm) {
+  people_field("Who is away", edit form.person)
+  field("First date", edit form.from, "YYYY-MM-DD")
+  field("Last date", edit form.to, "YYYY-MM-DD, or blank for one day")
+  checklist("Away on", listing.titles(Weekday.all), edit form.on, edit form.selected)
+}
+
+fn people_field(name: Str, edit value: Text) {
+  field(name, edit value, "")
+  ui.row(() => {
+    ui.label("", width: :fixed(label_width))
+    ui.label(`for several, use commas, & or "and", or Everyone`, style: muted)
+  })
 }
 
 fn removal_question(name: Str, change: Change) {

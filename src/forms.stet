@@ -2,7 +2,7 @@
 import time { Date }
 import unicode
 import ./editing { Change, Refusal }
-import ./listing { Days, Feature, Listing, Task, Version }
+import ./listing { Absence, Days, Feature, Listing, Task, Version, Weekday }
 
 pub data DatesForm { start: Text, deadline: Text }
 
@@ -31,10 +31,21 @@ pub data FeatureForm {
 
 pub fn FeatureForm.has_simpler(self) -> Bool { not unicode.trim(@simpler.name).is_empty() }
 
+// `on` has the titles of the weekdays that are ticked.
+pub data AbsenceForm {
+  at: Size? = none,
+  person: Text = "",
+  from: Text = "",
+  to: Text = "",
+  on: List<Text>,
+  selected: Size = 0,
+}
+
 pub type Form =
   | dates(DatesForm)
   | task(TaskForm)
   | feature(FeatureForm)
+  | absence(AbsenceForm)
   | removal(name: Text, Change)
 
 pub fn for_dates(listed: Listing) -> Form {
@@ -71,11 +82,25 @@ pub fn for_feature(listed: Listing, at: Size) -> Form {
   :feature(form)
 }
 
+pub fn for_new_absence() -> Form { :absence(AbsenceForm { on: listing.titles(Weekday.all) }) }
+
+pub fn for_absence(listed: Listing, at: Size) -> Form {
+  absence = listed.away[at]
+  :absence(AbsenceForm {
+    at,
+    person: absence.person,
+    from: "{absence.from}",
+    to: if absence.to is some(last) { "{last}" } else { "" },
+    on: listing.titles(absence.on),
+  })
+}
+
 pub fn Form.change(self) -> Change {
   match self {
     :dates(form) => :set_dates(read_date("start", form.start), read_date("deadline", form.deadline))
     :task(form) => :put_task(form.at, read_task(form))
     :feature(form) => :put_feature(form.at, read_feature(form))
+    :absence(form) => :put_absence(form.at, read_absence(form))
     :removal(_, change) => change
   }
 }
@@ -101,6 +126,15 @@ fn read_feature(form: FeatureForm) -> Feature {
 
 fn read_version(what: Str, form: VersionForm) -> Version {
   Version { name: unicode.trim(form.name), value: read_number(what, form.value), tasks: form.tasks }
+}
+
+fn read_absence(form: AbsenceForm) -> Absence {
+  Absence {
+    person: unicode.trim(form.person),
+    from: read_date("first date", form.from),
+    to: if unicode.trim(form.to).is_empty() { none } else { read_date("last date", form.to) },
+    on: Weekday.all.filter(weekday => form.on.has(weekday.title)),
+  }
 }
 
 fn read_number(what: Str, typed: Str) -> Int {

@@ -25,6 +25,11 @@ pub table Weekday | title: Str {
 
 pub Weekday is Json { casing = :pascal }
 
+// In the order of the week, each once.
+pub fn titles(weekdays: [Weekday]) -> List<Text> {
+  Weekday.all.filter(weekday => weekdays.has(weekday)).map(weekday => "{weekday.title}")
+}
+
 // `person` may have several names. It covers the weekdays `on`, among the dates `from` and `to` and
 // those between them.
 pub data Absence {

@@ -2,9 +2,12 @@
 import extra/term_ui as ui
 import extra/tui { Style }
 import ./app { App }
+import ./calendar { short_date_text }
 import ./forms
+import ./listing
 import ./plan { Plan }
 import ./scope
+import ./team
 
 const task_columns = [
   ui.TableColumn { title: "Task", width: :weighted(4) },
@@ -20,6 +23,13 @@ const feature_columns = [
   ui.TableColumn { title: "Needs", width: :weighted(4) },
   ui.TableColumn { title: "Simpler version", width: :weighted(3) },
   ui.TableColumn { title: "Plan", width: :fixed(7) },
+]
+
+const away_columns = [
+  ui.TableColumn { title: "Who" },
+  ui.TableColumn { title: "From", width: :fixed(11), align: :right },
+  ui.TableColumn { title: "To", width: :fixed(11), align: :right },
+  ui.TableColumn { title: "On", width: :fixed(19) },
 ]
 
 pub fn tasks_page(edit state: App) {
@@ -98,4 +108,53 @@ pub fn features_page(edit state: App) {
   if ui.is_pressed(:char('x'), help: "remove") {
     state.form = :removal(features[selected].name, :remove_feature(selected))
   }
+}
+
+pub fn away_page(edit state: App) {
+  current = state.queue.plan
+  absences = current.project.listing.away
+  var selected = state.selected_absence
+  ui.panel("Away", height: :fill, padding: (1, 0), () => {
+    if absences.is_empty() {
+      return ui.text("Press a to add the days when someone is away.")
+    }
+
+    selected = ui.table_list("away", away_columns, absences.size, selected, (row, column) => {
+      absence = absences[row]
+      match column {
+        0 => who_is_away(current.project.people, absence.person)
+        1 => ui.label(short_date_text(absence.from), align: :right)
+        2 => ui.label(short_date_text(absence.last()), align: :right)
+        else => ui.label(listing.titles(absence.on).join(" "))
+      }
+    })
+  })
+
+  state.selected_absence = selected
+  listed = current.project.listing
+  if ui.is_pressed(:char('a'), help: "add") { state.form = forms.for_new_absence() }
+  if absences.is_empty() { return }
+  if ui.is_pressed(:enter, help: "edit") { state.form = forms.for_absence(listed, selected) }
+  if ui.is_pressed(:char('x'), help: "remove") {
+    name = "{absences[selected].person}, away from {short_date_text(absences[selected].from)}"
+    state.form = :removal(name, :remove_absence(selected))
+  }
+}
+
+// A name that may be a typo gets a row of its own, so that it's clear which one is marked.
+fn who_is_away(people: [Text], typed: Str) {
+  names = team.names_in(typed)
+  strangers = names.filter(name => not team.has_name(people, name) and not team.is_everyone([name]))
+  if strangers.is_empty() { return ui.text(typed) }
+
+  ui.column(() => {
+    others = names.filter(name => not strangers.has(name))
+    if not others.is_empty() { ui.text(others.join(", ")) }
+    for name in strangers {
+      ui.row(gap: 1, () => {
+        ui.text(name, width: :fill)
+        ui.label("has no task", style: Style { color: :yellow }, width: :fit)
+      })
+    }
+  })
 }

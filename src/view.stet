@@ -26,6 +26,7 @@ pub fn show(edit state: App) {
       :schedule => schedule_view.show(state.queue.plan, edit state.selected_booking)
       :tasks => listing_view.tasks_page(edit state)
       :features => listing_view.features_page(edit state)
+      :away => listing_view.away_page(edit state)
     }
 
     if ui.is_pressed(:char('t'), help: "dates") {
