@@ -1,5 +1,6 @@
 // Who does what, and when.
 import extra/term_ui as ui
+import extra/tui { Style }
 import ./calendar
 import ./plan { Plan }
 import ./timeline
@@ -22,9 +23,13 @@ pub fn show(current: Plan, edit selected: Size) {
         1 => ui.label(task.name)
         2 => day_label(current, span.start)
         3 => day_label(current, span.end - 1)
-        else => timeline.task_bar(current, span)
+        else => timeline.task_bar(current, span, task.off)
       }
     })
+
+    if not current.project.listing.away.is_empty() {
+      ui.text(timeline.pause_legend, style: Style { dim: true })
+    }
   })
 }
 

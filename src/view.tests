@@ -677,6 +677,39 @@ test "an absence covers just the weekdays that are ticked" {
   expect offer.contains("Drop it saves 2 working days │\n│ Finishes Tue 19 Jan 2027, just in time")
 }
 
+// The marks in a task's bar on the Schedule page, without those that repeat the one before.
+fn bar_of(screen: Str, name: Str) -> Text {
+  line = screen.lines().first_where(each => each.contains(name)) else panic("it's scheduled")
+  var marks = line.char_list().filter(char => char is '━' | '·' | '╍')
+  marks.dedup()
+  marks.map(mark => "{mark}").join("")
+}
+
+test "a pause has a mark of its own in a task's bar, which the page explains" {
+  var state = app_for(samples.chat_and_photos())
+  expect not press(edit state, "2").contains("pause")
+  screen = press(edit state, add_absence("Ana", "2027-01-12", "2027-01-13") + "2")
+  expect bar_of(screen, "Login") == "━·━" and bar_of(screen, "Chat") == "━"
+  expect bar_of(screen, "Gallery") == "━" and screen.contains(timeline.pause_legend)
+  expect bar_of(press(edit state, "5x\r{ben_on_mondays_and_fridays}2"), "Gallery") == "━·━"
+}
+
+test "however long the plan is, a bar hides neither a pause nor the work, and invents no pause" (
+  seed: u64,
+  padding: u8,
+) {
+  var listed = samples.random_listing(seed)
+  listed.away = samples.random_absences(seed, listed.start)
+  listed.tasks.push(task("Long", "Eve", 1 + Int(padding)))
+  var state = app_for(listed)
+  screen = press(edit state, "2", rows: 40)
+  for (booked, span) in state.queue.plan.bookings() {
+    bar = bar_of(screen, "{booked.name} ")
+    expect (bar.contains("·") or bar.contains("╍")) == (span.end - span.start > booked.days)
+    expect bar.contains("━") or bar.contains("╍")
+  }
+}
+
 test "editing an absence keeps the cuts, works out what they saved, and isn't undone" {
   var state = app_for(samples.chat_and_photos([away("Everyone", 18, 22)]))
   expect press(edit state, "").contains("Finishes Tue 26 Jan 2027, 2 working days late Start")
