@@ -1,6 +1,7 @@
 // The finished plan, as plain text for the team to read.
 import unicode
 import ./calendar { date_text }
+import ./listing { Absence, Weekday }
 import ./plan { Plan }
 import ./scope { Extent }
 import ./wording
@@ -11,13 +12,18 @@ pub fn plan_text(current: Plan) -> Text? {
   claim if result is some(text) { text.contains(section("Cuts", cuts(current))) }
 
   if not current.fits() { return none }
-  sections = [
+  var sections: List<Text> = [
     section("Plan", summary(current)),
     section("Cuts", cuts(current)),
     section("Tasks dropped", dropped_tasks(current)),
     section("Features to build", features(current)),
     section("Schedule", schedule_rows(current)),
   ]
+  absences = current.project.listing.away
+  if not absences.is_empty() {
+    sections.push(section("Away", absences.map(each => away_row(each))))
+  }
+
   sections.join("\n")
 }
 
@@ -94,4 +100,12 @@ fn schedule_rows(current: Plan) -> List<List<Text>> {
     row: List<Text> = [task.who, task.name, first, "to {last}"]
     row
   })
+}
+
+fn away_row(absence: Absence) -> List<Text> {
+  who = unicode.trim(absence.person)
+  var row: List<Text> = [who, date_text(absence.from), "to {date_text(absence.last())}"]
+  weekdays = listing.titles(absence.on)
+  if weekdays.size < Weekday.all.size { row.push("on {weekdays.join(", ")}") }
+  row
 }

@@ -49,3 +49,20 @@ test "a project with nothing in it has a report too" {
   text = plan_text(Plan.new(Project.new(samples.two_weeks([], [])), [])) else "late"
   expect text.contains("No work to do") and text.contains("Cuts\n----\nNone\n")
 }
+
+test "the report ends with the absences, and their weekdays unless they're all five" {
+  listed = samples.chat_and_photos([
+    Absence { ..samples.away("Ben", 11, 31), on: [:fri, :mon, :fri, :mon, :mon] },
+    Absence { person: "Ana & Cleo", from: samples.date("2027-02-06") },
+  ])
+  text = plan_text(Plan.new(Project.new(listed), [:choose("Photos", :drop)])) else "late"
+  expect text.ends_with("""
+    Ben  Layout  Tue 12 Jan 2027  to Wed 13 Jan 2027
+
+    Away
+    ----
+    Ben         Mon 11 Jan 2027  to Sun 31 Jan 2027  on Mon, Fri
+    Ana & Cleo  Sat 6 Feb 2027   to Sat 6 Feb 2027
+
+    """)
+}
