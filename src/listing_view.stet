@@ -152,7 +152,7 @@ fn who_is_away(people: [Text], typed: Str) {
     if not others.is_empty() { ui.text(others.join(", ")) }
     for name in strangers {
       ui.row(gap: 1, () => {
-        ui.text(name, width: :fill)
+        ui.text(name, width: :at_most(16))
         ui.label("has no task", style: Style { color: :yellow }, width: :fit)
       })
     }
