@@ -64,16 +64,27 @@ pub spec fn is_worked(off: DaysOff, start: Int, end: Int, days: Int) -> Bool {
 }
 
 // Returns the first day of some work that can begin on `ready`, and the day after its last.
-pub inline fn DaysOff.fit(self, ready: Size, days: Size) -> (Size, Size) {
-  claim if days > 0 {
-    ready <= result.0 and is_worked(self, result.0, result.1, days)
-  }
+pub fn DaysOff.fit(self, ready: Size, days: Size) -> (Size, Size) {
+  require days > 0
+  claim ready <= result.0 and is_worked(self, result.0, result.1, days)
+  claim result.1 == end_of(self, ready, days)
 
-  claim if days > 0 { result.1 == end_of(self, ready, days) }
+  (@nth_worked(@worked_before(ready)), @end_after(ready, days))
+}
 
-  if @days.is_empty() { return (ready, ready + days) }
-  done = @worked_before(ready)
-  (@nth_worked(done), @nth_worked(done + days - 1) + 1)
+pub inline fn DaysOff.end_after(self, ready: Int, days: Size) -> Int {
+  if @days.is_empty() { return ready + days }
+  @nth_worked(@worked_before(ready) + days - 1) + 1
+}
+
+// The last day on which some work can start, if it's to be over by `end`.
+pub inline fn DaysOff.start_before(self, end: Int, days: Size) -> Int {
+  if @days.is_empty() { return end - days }
+  @nth_worked(@worked_before(end) - days)
+}
+
+pub fn DaysOff.shared_with(self, other: DaysOff) -> DaysOff {
+  DaysOff.new(@days.filter(day => other.has(day)))
 }
 
 // If just the first `earlier` days off are before `day`, all the other days before it are worked.

@@ -110,7 +110,7 @@ fn length_of(jobs: [Job], people: Size, path: [Size], limit: Int = Int.max_value
     var end = 0
     for first in job.after { end = max(end, ends[first]) }
     if job.days > 0 {
-      end = job.off.fit(max(end, job.free_day(free_from)), job.days).1
+      end = job.off.end_after(max(end, job.free_day(free_from)), job.days)
       if end + job.tail > limit { return end + job.tail }
       job.book(edit free_from, end)
     }

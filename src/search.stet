@@ -4,7 +4,7 @@
 // would be shown as a saving. So this is a branch and bound search over Giffler and Thompson's
 // active schedules, which include a shortest one. It tries the orders nearest to the greedy one
 // first, so that it has a good answer if it has to stop early, and then `refine` works on that.
-part refine
+part due, refine
 
 import random
 import ./days_off { DaysOff }
@@ -51,9 +51,14 @@ inline fn Job.book(self, edit free_from: [Int], end: Int) {
   @each_person(person => free_from[person] = end)
 }
 
-// A needed task costs a step for each of its people, so that teamwork doesn't lengthen the search.
+// A needed task costs a step for each of its people, and for each round of a binary search of its
+// days off, so that neither teamwork nor absences lengthen the search.
 fn steps_to_look_at(jobs: [Job]) -> Int {
-  jobs.sum(job => if job.days > 0 { 1 + job.others.size } else { 0 })
+  jobs.sum(job => if job.days > 0 {
+    1 + job.others.size + job.off.days.size.bit_width()
+  } else {
+    0
+  })
 }
 
 // Each job waits only for earlier ones.
@@ -89,14 +94,14 @@ type Search {
   jobs: List<Job>,
   empty_jobs: List<Size>,
   longest_tail_first: List<Share>,
+  has_days_off: Bool,
+  always_off: List<DaysOff>,
   steps_per_try: Int,
   max_steps: Int,
 
-  // The order that's being built. For a job that isn't placed, `starts` and `ends` have the
-  // earliest that it could have.
+  // The order that's being built. For a job that isn't placed, `ends` has its earliest end.
   path: List<Size> = [],
   is_placed: List<Bool>,
-  starts: List<Int>,
   ends: List<Int>,
   free_from: List<Int>,
 
@@ -104,6 +109,9 @@ type Search {
   best_length: Int? = none,
   first_bound: Int = 0,
   steps: Int = 0,
+
+  // What it takes to beat the best, if there are days off to allow for.
+  dues: List<Due> = [],
 
   // Whether this pass has left out an order that might be shorter than the best.
   has_skipped: Bool = false,
@@ -158,8 +166,8 @@ pub fn best_order(
   nobody = people
   var search = Search.new(jobs_for(tasks, needed, any_order, nobody), people + 1, max_steps)
   var detours = 0
-  search.update_starts()
-  search.first_bound = search.lower_bound()
+  search.update_ends()
+  search.first_bound = search.bound_with_absences()
   loop {
     search.has_skipped = false
     search.explore(detours)
@@ -254,13 +262,14 @@ fn Search.new(take jobs: List<Job>, people: Size, max_steps: Int) -> Search {
 
   steps_per_try = steps_to_look_at(jobs)
   Search {
+    has_days_off: jobs.any(job => not job.off.days.is_empty()),
+    always_off: days_always_off(jobs, people),
     jobs,
     empty_jobs,
     longest_tail_first,
     steps_per_try,
     max_steps,
     is_placed: List.filled(count, false),
-    starts: List.filled(count, 0),
     ends: List.filled(count, 0),
     free_from: List.filled(people, 0),
   }
@@ -279,17 +288,18 @@ fn Search.explore(edit self, detours: Int) {
   claim @best_length is not none
 
   @steps += @steps_per_try
-  @update_starts()
+  @update_ends()
   @place_empty_jobs()
 
   // The first order has nothing to beat, so on the way to it the bound that we began with will do.
   is_on_the_way = @best_length is none and @path.size < @jobs.size
-  bound = if is_on_the_way { @first_bound } else { @lower_bound() }
-  if not @could_improve(bound) { return }
+  bound = if is_on_the_way { @first_bound } else { max(@first_bound, @lower_bound()) }
+  if not @could_improve(bound) or @must_miss(@dues) { return }
   proof counts_the_placed(@jobs, @path)
   if @path.size == @jobs.size {
     @best_path = @path
     @best_length = bound  // With nothing left to place, the bound is the length.
+    if @has_days_off and bound > @first_bound { @dues = dues_for(@jobs, @always_off, bound - 1) }
     return
   }
 
@@ -343,14 +353,18 @@ fn Search.take_back_to(edit self, depth: Size) {
   @path.truncate(depth)
 }
 
-fn Search.update_starts(edit self) {
+fn Search.update_ends(edit self) {
   for at in 0..@jobs.size {
     if @is_placed[at] { continue }
     job = @jobs[at]
     var ready = job.free_day(@free_from)
     for first in job.after { ready = max(ready, @ends[first]) }
-    (@starts[at], @ends[at]) = job.off.fit(ready, job.days)
+    @ends[at] = job.off.end_after(ready, job.days)
   }
+}
+
+inline fn Search.start(self, at: Size) -> Int {
+  @jobs[at].off.start_before(@ends[at], @jobs[at].days)
 }
 
 // A job of no days is in nobody's way, so there's nothing to choose, and it's placed once it's
@@ -367,18 +381,18 @@ fn Search.place_empty_jobs(edit self) {
   }
 }
 
-// No way to finish `path` is shorter than this. A person can't get through a set of jobs until the
-// earliest could start and all their days have passed, and then the shortest tail has to follow.
+// No way to finish `path` is shorter than this. A person can't get through a set of jobs until one
+// has ended and the days of the others have passed, and then the shortest tail has to follow.
 fn Search.lower_bound(self) -> Int {
   var bound = @free_from.max() else 0
   var loads = List.filled(@free_from.size, (Int.max_value(), 0))
   for share in @longest_tail_first {
     if @is_placed[share.job] { continue }
-    start = @starts[share.job]
+    end = @ends[share.job]
     (earliest, days) = loads[share.person]
-    load = (min(earliest, start), days + share.days)
+    load = (min(earliest, end - share.days), days + share.days)
     loads[share.person] = load
-    bound = max(bound, max(load.0 + load.1, @ends[share.job]) + share.tail)
+    bound = max(bound, max(load.0 + load.1, end) + share.tail)
   }
 
   bound
@@ -403,7 +417,7 @@ fn Search.next_choices(self) -> List<(Size, Int)> {
   prove ready.size > 0
   soonest = ready.min_by(at => @ends[at]) else panic("tasks never wait in a circle")
   ready
-    .filter(at => @jobs[at].shares_someone(@jobs[soonest]) and @starts[at] < @ends[soonest])
-    .sorted_by(at => (@starts[at], -@jobs[at].tail))
+    .filter(at => @jobs[at].shares_someone(@jobs[soonest]) and @start(at) < @ends[soonest])
+    .sorted_by(at => (@start(at), -@jobs[at].tail))
     .map(at => (at, @ends[at]))
 }

@@ -18,16 +18,17 @@ fn random_tasks(seed: u64, count: Size, people: Size) -> List<Task> {
 }
 
 // Each person is away for a few spells, or on some days of each week. A task is off when any of its
-// people is.
+// people is, and a few are like a task for everyone, which also waits for someone who has none.
 fn with_absences(seed: u64, take tasks: List<Task>, people: Size) -> List<Task> {
-  var rng = random.new(seed), away = List.filled(people, List<Size>())
+  var rng = random.new(seed), away = List.filled(people + 1, List<Size>())
   for _ in 0..1 + rng.below(6) {
-    (person, first, step) = (rng.below(people), rng.below(30), [1, 1, 5][rng.below(3)])
+    (person, first, step) = (rng.below(people + 1), rng.below(30), [1, 1, 5][rng.below(3)])
     for nth in 0..1 + rng.below(8) { away[person].push(first + nth * step) }
   }
 
   for edit task in tasks {
-    task.off = DaysOff.new(task.people.flat_map(person => away[person]))
+    stranger: List<Size> = if rng.below(4) == 0 { away[people] } else { [] }
+    task.off = DaysOff.new(task.people.flat_map(person => away[person]) + stranger)
   }
 
   tasks
@@ -126,6 +127,32 @@ test "wherever the search is stopped, no order is shorter than its lower bound" 
 
 test "running out of steps leaves no doubt about a finish that nothing could beat" {
   expect found_within(List.filled(9, job(0, 2)), 1, max_steps: 0).is_known_shortest()
+}
+
+test "nor about one that an absence delays, whatever the order" {
+  var tasks = random_tasks(u64(each(0..10)), 20, 3)
+  off = DaysOff.new(List.filled_by(200, day => Size(day)))
+  tasks.push(Task { ..job(0, 1, List.filled_by(20, at => Size(at))), off })
+  found = found_within(tasks, 3, max_steps: 0)
+  expect found.length == 201 and found.is_known_shortest()
+}
+
+test "one person's absences leave no doubt, however many orders her tasks have" {
+  off = DaysOff.new([3, 4, 10, 15, 20, 33])
+  found =
+    found_within(List.filled_by(20, at => Task { ..job(0, u8(1 + at % 2)), off }), 1, max_steps: 0)
+  expect found.length == 36 and found.is_known_shortest()
+}
+
+test "a demo that waits for someone doesn't keep the search from settling" {
+  var tasks = with_absences(7, random_tasks(u64(each(0..20)), 20, 3), 3)
+  last = length_found(tasks, 3)
+  off = DaysOff.new(
+    tasks.flat_map(task => task.off.days) + List.filled_by(60, day => Size(last + day))
+  )
+  tasks.push(Task { ..job(0, 1, List.filled_by(20, at => Size(at))), people: [0, 1, 2], off })
+  found = found_within(tasks, 3, usual_max_steps)
+  expect found.length == last + 61 and found.is_known_shortest()
 }
 
 test "a much longer search finds an earlier finish for ten features through ten people" {
