@@ -23,6 +23,14 @@ pub spec fn is_date_of_weekday(start: Date, day: Int, date: Date) -> Bool {
   start <= date and time.weekday_of(date) <= 5 and weekdays_through(start, date) == day + 1
 }
 
+// The day number of that date, which may be past the end of the calendar.
+pub spec fn nth_weekday(start: Date, nth: Int) -> Int {
+  claim if nth >= 0 { result >= time.epoch_day(start) }
+
+  count = weekdays_before(time.epoch_day(start)) + nth
+  count.floor_div(5) * 7 + count.floor_mod(5) - days_since_monday
+}
+
 // Counts the weekdays before a day, from a fixed Monday. It's negative for earlier days.
 fn weekdays_before(day_number: Int) -> Int {
   days = day_number + days_since_monday
@@ -51,6 +59,17 @@ pub fn date_of_weekday(start: Date, day: Size) -> Date? {
   proof time.date_round_trip_from_day(day_number)
   proof counts_dates(start, date)
   date
+}
+
+// Each weekday from the start on has one number, and no other date has any.
+pub proof fn numbers_weekdays(start: Date, date: Date) {
+  claim every nth: Size {
+    is_date_of_weekday(start, nth, date) == (nth_weekday(start, nth) == time.epoch_day(date))
+  }
+
+  claim if start <= date and time.weekday_of(date) <= 5 { weekdays_through(start, date) >= 1 }
+
+  counts_dates(start, date)
 }
 
 proof fn counts_dates(first: Date, last: Date) {

@@ -50,6 +50,7 @@ pub fn DaysOff.nth_worked(self, count: Size) -> Size {
 // When work of this many days is over, if it's done on each day from `ready` on that isn't off.
 pub spec fn end_of(off: DaysOff, ready: Int, days: Int) -> Int {
   decreases max(days, 0) + max((off.days.last() else 0) + 1 - ready, 0)
+  claim result >= ready
 
   if days <= 0 { return ready }
   end_of(off, ready + 1, if is_off(off, ready) { days } else { days - 1 })
@@ -69,7 +70,14 @@ pub fn DaysOff.fit(self, ready: Size, days: Size) -> (Size, Size) {
   claim ready <= result.0 and is_worked(self, result.0, result.1, days)
   claim result.1 == end_of(self, ready, days)
 
-  (@nth_worked(@worked_before(ready)), @end_after(ready, days))
+  start = @nth_worked(@worked_before(ready))
+  end = @end_after(ready, days)
+  proof counts_on(self, ready, start)
+  proof counts_on(self, start, ready)
+  proof counts_on(self, start, end)
+  proof counts_on(self, end - 1, start)
+  proof is_end_of(self, ready, days, end)
+  (start, end)
 }
 
 pub inline fn DaysOff.end_after(self, ready: Int, days: Size) -> Int {
@@ -85,6 +93,68 @@ pub inline fn DaysOff.start_before(self, end: Int, days: Size) -> Int {
 
 pub fn DaysOff.shared_with(self, other: DaysOff) -> DaysOff {
   DaysOff.new(@days.filter(day => other.has(day)))
+}
+
+// Numbers these days among those that aren't off here, and leaves out the ones that are.
+pub fn DaysOff.renumber(self, days: [Size]) -> DaysOff {
+  claim every day: Size {
+    if not is_off(self, day) { is_off(result, worked_in(self, 0, day)) == days.has(day) }
+  }
+
+  prove every one: Size {
+    every other: Size {
+      if one < other and not is_off(self, one) {
+        worked_in(self, 0, one) < worked_in(self, 0, other)
+      }
+    }
+  } by {
+    counts_on(self, one, other)
+  }
+
+  DaysOff.new(days.filter(day => not @has(day)).map(day => @worked_before(day)))
+}
+
+// Work that's ready no later ends no later.
+pub proof fn ends_in_order(off: DaysOff, early: Int, late: Int, days: Int) {
+  require 0 <= early <= late, days > 0
+  claim end_of(off, early, days) <= end_of(off, late, days)
+
+  counts_on(off, early, late)
+  counts_to_the_end(off, early, days)
+  counts_to_the_end(off, late, days)
+  counts_on(off, end_of(off, late, days) - 1, end_of(off, early, days) - 1)
+}
+
+proof fn is_end_of(off: DaysOff, ready: Int, days: Int, end: Int) {
+  require ready >= 0, days > 0, end > 0
+  require not is_off(off, end - 1),
+    worked_in(off, 0, end - 1) == worked_in(off, 0, ready) + days - 1
+  claim end == end_of(off, ready, days)
+
+  counts_to_the_end(off, ready, days)
+  counts_on(off, end - 1, end_of(off, ready, days) - 1)
+  counts_on(off, end_of(off, ready, days) - 1, end - 1)
+}
+
+proof fn counts_to_the_end(off: DaysOff, ready: Int, days: Int) {
+  require ready >= 0, days > 0
+  decreases days + max((off.days.last() else 0) + 1 - ready, 0)
+  claim end_of(off, ready, days) > ready and not is_off(off, end_of(off, ready, days) - 1)
+  claim worked_in(off, 0, end_of(off, ready, days) - 1) == worked_in(off, 0, ready) + days - 1
+
+  left = if is_off(off, ready) { days } else { days - 1 }
+  if left > 0 { counts_to_the_end(off, ready + 1, left) }
+}
+
+proof fn counts_on(off: DaysOff, from: Int, to: Int) {
+  require from >= 0
+  claim if from <= to {
+    worked_in(off, 0, to) == worked_in(off, 0, from) + worked_in(off, from, to)
+  }
+
+  claim if from < to and not is_off(off, from) { worked_in(off, from, to) > 0 }
+
+  if from <= to { range_list_join(0, from, to) }
 }
 
 // If just the first `earlier` days off are before `day`, all the other days before it are worked.

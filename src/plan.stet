@@ -2,6 +2,7 @@
 part replay
 
 import time { Date }
+import ./days_off
 import ./project { Project, Task, Version }
 import ./schedule { Schedule, Span }
 import ./scope { Extent }
@@ -108,6 +109,32 @@ pub proof fn nobody_named_is_double_booked(plan: Plan, one: Size, other: Size) {
   }
 
   plan.project.shares_as_named(one, other)
+}
+
+// Going by the names and dates as they were typed, a task is worked on a day of its span just when
+// none of its people is away, and those days add up to all that it was listed to take.
+pub proof fn nobody_works_while_away(plan: Plan, at: Size, day: Size, date: Date) {
+  require at < plan.project.tasks.size, workdays.is_date_of_day(plan.project.workdays, day, date)
+  claim if plan.schedule.spans[at] is some(span) {
+    days_off.is_worked(
+      plan.project.tasks[at].off,
+      span.start,
+      span.end,
+      plan.project.listing.tasks[plan.project.origins[at]].days,
+    )
+  }
+
+  claim if team.names_in(
+    plan.project.listing.tasks[plan.project.origins[at]].person
+  ) returns names {
+    days_off.is_off(plan.project.tasks[at].off, day)
+      == workdays.is_away(plan.project.workdays.away, names, time.epoch_day(date))
+  }
+
+  project = plan.project
+  if team.names_in(project.listing.tasks[project.origins[at]].person) returns names {
+    workdays.is_off_when_away(project.workdays, names, project.tasks[at].off, day, date)
+  }
 }
 
 // It was placed from the project's tasks, perhaps with further waits.

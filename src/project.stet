@@ -191,20 +191,24 @@ pub fn Project.new(take listed: Listing) -> Project {
   if listed.deadline < listed.start { fail Mistake.deadline_before_start }
   check_names("A feature's name", listed.features.map(feature => feature.name))
   check_names("A task's name", listed.tasks.map(task => task.name))
-  days = Workdays.new(listed.start, listed.away.map(absence => resolve_absence(absence)))
-
-  // No schedule is longer than the tasks end to end, with all of them pausing whenever any has to.
-  // So each of its days has a date.
-  total_days = listed.tasks.sum(task => Size(task.days))
-  anyone_off = days.days_away(listed.tasks.flat_map(task => team.names_in(task.person)))
-  if days.date_of_day(anyone_off.nth_worked(total_days)) is none { fail Mistake.too_much_work }
+  days = Workdays.new(listed.start, resolve_absences(listed.away))
+  if not fits_the_calendar(days, listed.tasks) { fail Mistake.too_much_work }
 
   order = dependency_order(listed.tasks)
   sorted = order.map(at => listed.tasks[at])
   positions = positions_by_name(sorted)
+  prove sorted.all_distinct(task => task.name)
+  prove every at, task in sorted {
+    every name in task.after {
+      if positions.get(name) is some(first) { first < at }
+    }
+  }
+
   (people, tasks) = resolve_tasks(positions, days, sorted)
   features = listed.features.map(feature => resolve_feature(positions, feature))
-  prove every at, feature in features { is_feature(tasks, feature, listed.features[at]) }
+  prove every at, feature in features { is_feature(tasks, feature, listed.features[at]) } by {
+    resolves_to_the_feature(positions, tasks, feature, listed.features[at])
+  }
 
   // So the `where` on Project never fails.
   prove every at, task in tasks {
@@ -228,6 +232,13 @@ pub fn Project.date_of_day(self, day: Size) -> Date {
   @workdays.date_of_day(day) else panic("all of the work fits in the calendar")
 }
 
+// No schedule is longer than the tasks end to end, with all of them pausing whenever any has to. So
+// if that fits, each of its days has a date.
+fn fits_the_calendar(days: Workdays, tasks: [listing.Task]) -> Bool {
+  anyone_off = days.days_away(tasks.flat_map(task => team.names_in(task.person)))
+  days.date_of_day(anyone_off.nth_worked(tasks.sum(task => Size(task.days)))) is not none
+}
+
 fn check_name(what: Str, name: Str) {
   if unicode.trim(name).is_empty() { fail Mistake.blank(what) }
   if name.chars.any(char => char.is_unsafe_to_print() or char is '\n' | '\t') {
@@ -245,15 +256,24 @@ fn check_names(what: Str, names: [Text]) {
   }
 }
 
-fn resolve_absence(absence: listing.Absence) -> workdays.Absence {
+fn resolve_absences(listed: [listing.Absence]) -> List<workdays.Absence> {
+  claim if succeeds {
+    result.size == listed.size and every at, absence in result {
+      absence.listed == listed[at] and absence.names == team.names_in(listed[at].person)
+    }
+  }
+
+  for absence in listed { check_absence(absence) }
+  listed.map(absence => workdays.Absence { names: team.names_in(absence.person), listed: absence })
+}
+
+fn check_absence(absence: listing.Absence) {
   check_name("Who is away", absence.person)
-  names = team.names_in(absence.person)
-  if names.is_empty() { fail Mistake.blank("Who is away") }
+  if team.names_in(absence.person).is_empty() { fail Mistake.blank("Who is away") }
   dates = time.days_between(absence.from, absence.last()) + 1
   if dates < 1 { fail Mistake.absence_backward(absence) }
   if dates > max_dates_away { fail Mistake.absence_too_long(absence) }
   if absence.on.is_empty() { fail Mistake.no_weekday(absence) }
-  workdays.Absence { names, listed: absence }
 }
 
 fn positions_by_name(tasks: [listing.Task]) -> Map<Text, Size> {
@@ -379,6 +399,17 @@ spec fn is_resolved(positions: Map<Text, Size>, feature: Feature, listed: listin
         and simpler.value == typed.value
         and are_found(positions, simpler.tasks, typed.tasks)
     }
+}
+
+proof fn resolves_to_the_feature(
+  positions: Map<Text, Size>,
+  tasks: [Task],
+  feature: Feature,
+  listed: listing.Feature,
+) {
+  require every name, at in positions { at < tasks.size and tasks[at].name == name }
+  require is_resolved(positions, feature, listed)
+  claim is_feature(tasks, feature, listed)
 }
 
 fn resolve_feature(positions: Map<Text, Size>, feature: listing.Feature) -> Feature {

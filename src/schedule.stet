@@ -331,6 +331,12 @@ proof fn keeps_ahead(
     prove last_day(ahead.ends, lighter[at].after) <= last_day(behind.ends, tasks[at].after)
     prove last_day(ahead.free_from, tasks[at].people)
       <= last_day(behind.free_from, tasks[at].people)
+    days_off.ends_in_order(
+      tasks[at].off,
+      max(last_day(ahead.free_from, tasks[at].people), last_day(ahead.ends, lighter[at].after)),
+      max(last_day(behind.free_from, tasks[at].people), last_day(behind.ends, tasks[at].after)),
+      tasks[at].days,
+    )
   }
 }
 

@@ -124,6 +124,7 @@ type Search {
   }
   claim is_in_order(@jobs, @path)
   claim every at in 0..@jobs.size { @is_placed[at] == @path.has(at) }
+  claim @dues.is_empty() or @best_length is not none
   // Only an order of all the jobs counts as the best.
   claim if @best_length is not none { is_complete(@jobs, @best_path) }
 
