@@ -72,9 +72,6 @@ pub fn DaysOff.fit(self, ready: Size, days: Size) -> (Size, Size) {
 
   start = @nth_worked(@worked_before(ready))
   end = @end_after(ready, days)
-  proof counts_on(self, ready, start)
-  proof counts_on(self, start, ready)
-  proof counts_on(self, start, end)
   proof counts_on(self, end - 1, start)
   proof is_end_of(self, ready, days, end)
   (start, end)
@@ -107,8 +104,6 @@ pub fn DaysOff.renumber(self, days: [Size]) -> DaysOff {
         worked_in(self, 0, one) < worked_in(self, 0, other)
       }
     }
-  } by {
-    counts_on(self, one, other)
   }
 
   DaysOff.new(days.filter(day => not @has(day)).map(day => @worked_before(day)))
@@ -119,10 +114,8 @@ pub proof fn ends_in_order(off: DaysOff, early: Int, late: Int, days: Int) {
   require 0 <= early <= late, days > 0
   claim end_of(off, early, days) <= end_of(off, late, days)
 
-  counts_on(off, early, late)
   counts_to_the_end(off, early, days)
   counts_to_the_end(off, late, days)
-  counts_on(off, end_of(off, late, days) - 1, end_of(off, early, days) - 1)
 }
 
 proof fn is_end_of(off: DaysOff, ready: Int, days: Int, end: Int) {
@@ -130,10 +123,6 @@ proof fn is_end_of(off: DaysOff, ready: Int, days: Int, end: Int) {
   require not is_off(off, end - 1),
     worked_in(off, 0, end - 1) == worked_in(off, 0, ready) + days - 1
   claim end == end_of(off, ready, days)
-
-  counts_to_the_end(off, ready, days)
-  counts_on(off, end - 1, end_of(off, ready, days) - 1)
-  counts_on(off, end_of(off, ready, days) - 1, end - 1)
 }
 
 proof fn counts_to_the_end(off: DaysOff, ready: Int, days: Int) {
@@ -153,8 +142,6 @@ proof fn counts_on(off: DaysOff, from: Int, to: Int) {
   }
 
   claim if from < to and not is_off(off, from) { worked_in(off, from, to) > 0 }
-
-  if from <= to { range_list_join(0, from, to) }
 }
 
 // If just the first `earlier` days off are before `day`, all the other days before it are worked.
@@ -167,7 +154,6 @@ proof fn counts_by_position(off: DaysOff, day: Int, earlier: Int) {
 
   if day > 0 {
     was_off = earlier > 0 and off.days[earlier - 1] == day - 1
-    prove is_off(off, day - 1) == was_off
     counts_by_position(off, day - 1, if was_off { earlier - 1 } else { earlier })
   }
 }

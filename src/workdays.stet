@@ -121,7 +121,6 @@ fn weekdays_covered(start: Date, absence: listing.Absence) -> List<Size> {
 
   var covered = List<Size>()
   first = max(start, absence.from)
-  proof time.epoch_day_is_monotonic(start, absence.from)
   for at, date in first.through(absence.last()) {
     invariant every nth: Size {
       covered.has(nth)
@@ -130,7 +129,6 @@ fn weekdays_covered(start: Date, absence: listing.Absence) -> List<Size> {
     }
 
     proof time.epoch_day_round_trip(date)
-    proof time.epoch_day_is_monotonic(date, start)
     proof calendar.numbers_weekdays(start, date)
     if absence.on.any(weekday => Int(weekday) + 1 == date.weekday()) {
       covered.push(calendar.count_weekdays(start, date) - 1)
@@ -177,7 +175,6 @@ pub proof fn is_in_time(workdays: Workdays, day: Int, date: Date, last: Date) {
   require is_date_of_day(workdays, day, date), workdays.start <= last
   claim (date <= last) == (day < working_days_through(workdays, last))
 
-  counts_on(workdays, date, last)
   counts_on(workdays, last, date)
 }
 
