@@ -32,13 +32,14 @@ test "a project and its decisions are read back" {
   expect loaded.project.listing == samples.shop() and loaded.history == current.history
 }
 
-test "whatever the names and decisions, the file gives back the same plan" (
+test "whatever the names, absences and decisions, the file gives back the same plan" (
   seed: u64,
   name: Text,
   choices: [(u8, Choice?); 8],
 ) {
   var listed = samples.random_listing(seed)
   listed.features.insert(0, samples.feature("a{name}", 1, ["t0"]))
+  listed.away = samples.random_absences(seed, listed.start)
   var current = Plan.new(Project.new(listed) catch :unprintable(_) { return }, [])
   for (pick, chosen) in choices {
     at = Size(pick % listed.features.size)

@@ -805,6 +805,27 @@ test "a week of exams for Ben makes the cut campus market late again" {
   for key in "suuuuu".chars { expect not press(edit state, "{key}").contains(doubt) }
 }
 
+test "with a dozen absences, the campus market's finish is never in doubt" (seed: u8) {
+  Fs.files.clear()
+  var listed = copy open_saved(campus_market).project.listing, draw = u64(seed) * 100
+  while listed.away.size < 12 {
+    drawn = samples.random_absences(
+      draw,
+      listed.start.plus_days(listed.away.size * 4) else panic("it's 2027"),
+    )
+    listed.away.append(drawn.map(each => listing.Absence {
+      ..each,
+      person: each.person.replace("Cy", "Cleo"),
+    }))
+
+    draw += 1
+  }
+
+  listed.away.truncate(12)
+  var state = app_for(listed)
+  for key in "1sdds".chars { expect not press(edit state, "{key}").contains(doubt) }
+}
+
 const some_keys = [
   "1",
   "2",

@@ -46,7 +46,7 @@ fn play(project: [u8], steps: [(Str, Str)]) {
 
 // One person has 500 days of tasks, in 100 features of five each. Another may give a demo after
 // all of them.
-fn large_project(has_demo: Bool) -> Text {
+fn large_project(has_demo: Bool, away: [Text] = []) -> Text {
   var tasks = List.filled_by(500, at => {
     after = if at % 5 == 0 { "" } else { "\"t{at - 1}\"" }
     "\{\"name\": \"t{at}\", \"person\": \"Ana\", \"days\": 1, \"after\": [{after}]}"
@@ -61,7 +61,7 @@ fn large_project(has_demo: Bool) -> Text {
     "\{\"name\": \"f{at}\", \"value\": {100 - at}, \"tasks\": [\"t{at * 5 + 4}\"]}"
   })
 
-  project_text(features, tasks)
+  project_text(features, tasks, away)
 }
 
 // Two people share every task of 100 features, which take five days, or one in their simpler
@@ -84,8 +84,16 @@ fn large_team_project() -> Text {
   project_text(features, tasks)
 }
 
-fn project_text(features: [Text], tasks: [Text]) -> Text {
-  dates = `"start": "2027-01-11", "deadline": "2027-02-19"`
+// Ana is away every Friday for twelve years, in an absence for each.
+fn fridays_away() -> List<Text> {
+  List.filled_by(12, at => {
+    dates = "\"from\": \"{2027 + at}-01-01\", \"to\": \"{2027 + at}-12-31\""
+    "\{\"person\": \"Ana\", {dates}, \"on\": [\"Fri\"]}"
+  })
+}
+
+fn project_text(features: [Text], tasks: [Text], away: [Text] = []) -> Text {
+  dates = `"start": "2027-01-11", "deadline": "2027-02-19"` + ", \"away\": [{away.join(",")}]"
   "\{\"project\": \{{dates}, \"features\": [{features.join(",")}], \"tasks\": [{tasks.join(",")}]}}"
 }
 
@@ -103,6 +111,14 @@ fn main() {
     ("Cut f99?", "d"),
     ("Cut f98?", "2"),
     ("466 working days late", "q"),
+  ])
+
+  // The 495 days that are left take 123 weeks and three days, and then the demo takes a Thursday.
+  play(large_project(has_demo: true, away: fridays_away()).bytes, [
+    ("Cut f99?", "d"),
+    ("Cut f98?", "2"),
+    ("589 working days late", "5"),
+    ("31 Dec 2038", "q"),
   ])
 
   play(large_team_project().bytes, [
