@@ -84,8 +84,12 @@ pub inline fn DaysOff.end_after(self, ready: Int, days: Size) -> Int {
 
 // The last day on which some work can start, if it's to be over by `end`.
 pub inline fn DaysOff.start_before(self, end: Int, days: Size) -> Int {
+  claim days == 0 or result < end
+
   if @days.is_empty() { return end - days }
-  @nth_worked(@worked_before(end) - days)
+  start = @nth_worked(@worked_before(end) - days)
+  proof counts_on(self, end, start)
+  start
 }
 
 pub fn DaysOff.shared_with(self, other: DaysOff) -> DaysOff {

@@ -289,11 +289,11 @@ fn Search.explore(edit self, detours: Int) {
   claim @best_length is not none
 
   @steps += @steps_per_try
-  @update_ends()
   @place_empty_jobs()
 
   // The first order has nothing to beat, so on the way to it the bound that we began with will do.
   is_on_the_way = @best_length is none and @path.size < @jobs.size
+  if not is_on_the_way { @update_ends() }
   bound = if is_on_the_way { @first_bound } else { max(@first_bound, @lower_bound()) }
   if not @could_improve(bound) or @must_miss(@dues) { return }
   proof counts_the_placed(@jobs, @path)
@@ -308,7 +308,8 @@ fn Search.explore(edit self, detours: Int) {
   was_free_from = copy @free_from
   spec path = @path
   spec is_placed = @is_placed
-  for rank, (at, end) in @next_choices() {
+  choices = @next_choices()
+  for rank, (at, end) in choices {
     invariant @jobs == old @jobs and @path == path and @is_placed == is_placed
 
     if not @could_improve(bound) { return }
@@ -356,16 +357,19 @@ fn Search.take_back_to(edit self, depth: Size) {
 
 fn Search.update_ends(edit self) {
   for at in 0..@jobs.size {
-    if @is_placed[at] { continue }
-    job = @jobs[at]
-    var ready = job.free_day(@free_from)
-    for first in job.after { ready = max(ready, @ends[first]) }
-    @ends[at] = job.off.end_after(ready, job.days)
+    if not @is_placed[at] { @ends[at] = @earliest_end(at) }
   }
 }
 
-inline fn Search.start(self, at: Size) -> Int {
-  @jobs[at].off.start_before(@ends[at], @jobs[at].days)
+inline fn Search.can_go_next(self, at: Size) -> Bool {
+  not @is_placed[at] and @jobs[at].after.all(first => @is_placed[first])
+}
+
+inline fn Search.earliest_end(self, at: Size) -> Int {
+  job = @jobs[at]
+  var ready = job.free_day(@free_from)
+  for first in job.after { ready = max(ready, @ends[first]) }
+  job.off.end_after(ready, job.days)
 }
 
 // A job of no days is in nobody's way, so there's nothing to choose, and it's placed once it's
@@ -375,7 +379,8 @@ fn Search.place_empty_jobs(edit self) {
   claim every at in 0..@jobs.size { @jobs[at].days > 0 or not is_ready(@jobs, @is_placed, at) }
 
   for at in @empty_jobs {
-    if not @is_placed[at] and @jobs[at].after.all(first => @is_placed[first]) {
+    if @can_go_next(at) {
+      @ends[at] = @earliest_end(at)
       @is_placed[at] = true
       @path.push(at)
     }
@@ -401,7 +406,7 @@ fn Search.lower_bound(self) -> Int {
 
 // Takes the ready job that could end soonest, and returns those that compete with it for any of
 // its people, with their ends. The most promising is first.
-fn Search.next_choices(self) -> List<(Size, Int)> {
+fn Search.next_choices(edit self) -> List<(Size, Int)> {
   proved require @is_placed.has(false)
   proved require every at in 0..@jobs.size {
     @jobs[at].days > 0 or not is_ready(@jobs, @is_placed, at)
@@ -410,15 +415,30 @@ fn Search.next_choices(self) -> List<(Size, Int)> {
   claim result.size > 0 and every choice in result { is_ready(@jobs, @is_placed, choice.0) }
 
   var ready = List<Size>()
-  for at, job in @jobs {
-    if not @is_placed[at] and job.after.all(first => @is_placed[first]) { ready.push(at) }
+  for at in 0..@jobs.size {
+    invariant every seen in ready { is_ready(@jobs, @is_placed, seen) }
+
+    if @can_go_next(at) { ready.push(at) }
+  }
+
+  // On the way to the first order, these are the only ends that are needed.
+  if @best_length is none {
+    for at in ready { @ends[at] = @earliest_end(at) }
   }
 
   // So the panic below is never reached.
   prove ready.size > 0
   soonest = ready.min_by(at => @ends[at]) else panic("tasks never wait in a circle")
-  ready
-    .filter(at => @jobs[at].shares_someone(@jobs[soonest]) and @start(at) < @ends[soonest])
-    .sorted_by(at => (@start(at), -@jobs[at].tail))
-    .map(at => (at, @ends[at]))
+  var rivals = List<(Size, Int)>()
+  for turn, at in ready {
+    invariant if ready[..turn].has(soonest) { rivals.size > 0 }
+    invariant every rival in rivals { is_ready(@jobs, @is_placed, rival.0) }
+
+    if not @jobs[at].shares_someone(@jobs[soonest]) { continue }
+    start = @jobs[at].off.start_before(@ends[at], @jobs[at].days)
+    if start < @ends[soonest] { rivals.push((at, start)) }
+  }
+
+  rivals.sort_by(((at, start)) => (start, -@jobs[at].tail))
+  rivals.map(((at, _)) => (at, @ends[at]))
 }
