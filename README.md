@@ -3,7 +3,7 @@
 Your project is late. This terminal program offers its features one at a time, best cut first, and shows the days that each cut would really save. Keep the feature, drop it or take its simpler version until the plan fits, and then write the plan out with its list of cuts.
 
 ```
-  1 Cut   2 Schedule   3 Tasks   4 Features            Deadline Fri 19 Feb 2027
+  1 Cut   2 Schedule   3 Tasks   4 Features   5 Away   Deadline Fri 19 Feb 2027
  Finishes Fri 19 Mar 2027, 20 working days late           Start Mon 11 Jan 2027
  ██████████████████████████████████████████████│██████████████████████████████
  ╭ Cut Live chat? Its value is 4 ─────────────────────────────────────────────╮
@@ -34,46 +34,54 @@ A task that no feature lists, and that no feature's tasks come after, is work fo
 
 Several people can share a task, as in `Ana, Ben`, `Ana & Ben` or `Ana and Ben`, and it takes them all for all its days. No other task shares a day with one for `Everyone`. Like any task, a kickoff is sure to come first only if the others are listed as coming after it.
 
+To list an absence, press `5` and then `a`. Type who is away, as you would for a task, and the first and last dates, or leave the last one blank for one day. Untick any weekdays that it doesn't cover. In the file it goes beside the tasks, and you may leave out `"to"` and `"on"`:
+
+    "away": [{"person": "Ben", "from": "2027-01-11", "to": "2027-01-31", "on": ["Mon", "Fri"]}]
+
+A task pauses while any of its people is away, and they do nothing else until it's done. One for `Everyone` pauses while anybody is away. A day when `Everyone` is away isn't a working day, so like a weekend it isn't counted in savings, days late or days to spare. A name that no task has is marked "has no task", in case it's a typo.
+
 | Where | Keys |
 |-|-|
-| Any page | `1` to `4` change the page, `t` sets the dates, `q` quits |
+| Any page | `1` to `5` change the page, `t` sets the dates, `q` quits |
 | Cut | `d` drops, `s` takes the simpler version, `k` keeps, `u` undoes, `r` reconsiders when the queue runs out, `w` writes the plan once it fits, and asks first if you've changed the file or it holds another plan |
-| Tasks and Features | Up and Down select, `a` adds, Enter edits, `x` removes |
-| A dialog | Tab goes to the next field, Space ticks a task, Enter accepts, Esc cancels |
+| Tasks, Features and Away | Up and Down select, `a` adds, Enter edits, `x` removes |
+| A dialog | Tab goes to the next field, Space ticks a task or a weekday, Enter accepts, Esc cancels |
 
-The scheduler searches for the earliest finish, which up to about 30 tasks it nearly always finds, or about 20 if many are shared. Beyond that it may have to settle for the best that it finds in a fixed number of steps, or after a cut for the order that it already had, if that's shorter. Unless it has established that the current finish is the earliest, every page and the written plan say "A shorter schedule may exist". On drawn projects of 50 to 200 tasks, a much longer search won up to one time in ten, by at most three days. With ten features that each pass through ten people it won more often than not, by up to seven.
+The scheduler searches for the earliest finish, which up to about 30 tasks it nearly always finds, or about 20 if many are shared. Absences make that harder: with a dozen of them, about one drawn project of 21 tasks in eight isn't settled, mostly among those with shared tasks. Beyond that it may have to settle for the best that it finds in a fixed number of steps, or after a cut for the order that it already had, if that's shorter. Unless it has established that the current finish is the earliest, every page and the written plan say "A shorter schedule may exist". On drawn projects of 50 to 200 tasks, a much longer search won up to one time in ten, by at most three days. With ten features that each pass through ten people it won more often than not, by up to seven.
 
 A saving is always the change in the finish that you'll get. But it's the difference of two such finishes, so if the line is there before the cut or after it, the best possible schedules may differ by more or by less, and you may not need every cut. The line is about the current finish alone, so an offer can be uncertain while there's no line yet.
 
-A key takes 0.1 s with 200 tasks and 50 features, and 4 s with 1,000 tasks and 200 features, if the search settles quickly. If it can't, a key takes about 1 s with 50 to 80 tasks, 2 to 10 s with 200, and 15 s or more with 1,000.
+A key takes 0.1 s with 200 tasks and 50 features, and 4 s with 1,000 tasks and 200 features, if the search settles quickly. If it can't, a key takes about 1 s with 50 to 80 tasks, 2 to 10 s with 200, and 15 s or more with 1,000. With a dozen absences, a key takes half a second or less on a project the size of the example. With a hundred, it takes about 10 s on 1,000 tasks.
 
 ## What's proved
 The proofs begin at the listing, once it has been read from the file or a dialog, and end at the offers, the cuts and each task's days, before those are worded for the screen and the plan's file. They're about calls that return, so they don't rule out a panic or say how long a call takes.
 
 - **Names.** A project that's accepted has each listed task and feature once, with the days, values, waits and tasks that were typed for it. Two tasks have a person in common just when either names "Everyone" or two of their names match, apart from case and surrounding spaces, as `unicode.name_key` judges that. Splitting what was typed into names is only tested.
 - **Tasks.** Those that are scheduled are just those that a remaining feature lists, whatever must come before those, and work for the whole project. With every feature dropped, no task that a feature lists is scheduled.
-- **The schedule.** The search's order has every needed task once, after those that it waits for, even if it runs out of steps. Nobody is scheduled for two tasks at once, alone or with others. Each task gets its full days, and starts only when the scheduled tasks that come before it are done, even if those between them were cut. Work for the whole project never starts before a remaining simpler version is done, if it comes after a task which that version replaced, and the scheduler is given no other wait that wasn't listed. The finish is the end of the last one. The list that the Schedule page and the plan are made from has just those tasks, with those days. Any workable schedule would meet all this, however slow.
+- **The schedule.** The search's order has every needed task once, after those that it waits for, even if it runs out of steps. Nobody is scheduled for two tasks at once, alone or with others, pauses included. Each task gets its full days, and starts only when the scheduled tasks that come before it are done, even if those between them were cut. Work for the whole project never starts before a remaining simpler version is done, if it comes after a task which that version replaced, and the scheduler is given no other wait that wasn't listed. The finish is the end of the last one. The list that the Schedule page and the plan are made from has just those tasks, with those days. Any workable schedule would meet all this, however slow.
+- **Absences.** From its first day to its last, a task is worked on just the working days when no listed absence covers any of its people, or anybody at all if it's for "Everyone". Those add up to its full days, and include the first and the last. Names are matched as between two tasks, and splitting them is only tested here too.
 - **Savings.** The saving in an offer equals the change in the recomputed finish when you take it, and the savings of the cuts add up to all the time that was saved. A drop never adds days, and keeping a feature doesn't change the finish.
-- **Dates.** A working day's date is found as if by counting Mondays to Fridays from the start. The finish date that's worked out for a choice is the one that it gives, and its saving is the number of those days between the old date and the new. A plan with work in it fits just when its finish date isn't after the deadline.
+- **Dates.** A working day's date is found as if by counting Mondays to Fridays from the start, leaving out those when "Everyone" is away. The finish date that's worked out for a choice is the one that it gives, and its saving is the number of those days between the old date and the new. A plan with work in it fits just when its finish date isn't after the deadline.
 - **The queue.** While the plan is late, it has every undecided feature once. They're in order of time saved for value, then of work removed for value, and then as they're listed.
-- **Decisions.** A plan that's made from a list of decisions has just those, and is refused just when one of them is impossible. The same project and decisions always give the same plan, so undo gives back the plan as it was before the last decision. Editing a task or the dates, or adding a feature, keeps every decision.
+- **Decisions.** A plan that's made from a list of decisions has just those, and is refused just when one of them is impossible. The same project and decisions always give the same plan, so undo gives back the plan as it was before the last decision. Editing a task, the absences or the dates, or adding a feature, keeps every decision.
 - **The cuts.** A feature is dropped or simpler just when the history says so. The plan's text has a table of cuts, whose rows are the history's cuts in order, each with its feature and its saving. A plan that doesn't fit isn't written.
 - **Saving.** Each action that changes the plan then tries to save it, and notes a problem just when that fails. The step that ends a run tries again if anything has changed. Only the functions that save the project and the plan can write a file.
 
 ## What's checked at run time
 Each of these stops with a panic if it's false, and no test has made one fail.
 
-- Each scheduled day has a date before the year 10000. A listing whose tasks would run past that, end to end, is refused.
+- Each scheduled day has a date before the year 10000. A listing whose tasks would run past that, end to end and pausing for all of their people's absences, is refused.
 - The decisions that are carried over an edit can still be made.
 - Arithmetic doesn't overflow, and positions are in range.
 
 ## What's only tested
-- That the schedule is the shortest, which is compared with trying every order on small projects, with and without cuts. On a project that the search can't settle, it may not be, so those are compared with plans made by hand.
+- That the schedule is the shortest, which is compared with trying every order on small projects, with and without cuts and absences. On a project that the search can't settle, it may not be, so those are compared with plans made by hand.
 - That a finish shown without "A shorter schedule may exist" is the earliest. The search is stopped at many points on small projects, and what it says no order can beat is compared with trying every order.
 - Where one person's name ends and the next begins.
 - Which listings are refused and why, including the message for a misspelled key, and that the others are accepted.
+- That "Mon" to "Fri", in the file and the dialog, stand for the right weekdays.
 - The wording of dates, savings and people's names, and the layout of the plan's text. Its list of cuts is read back from the file on drawn projects. Its other sections have examples.
-- The screens, including which tasks they say a cut drops, what they name as needing a task and the "Not saved" line, the keys and the dialogs.
+- The screens, including which tasks they say a cut drops, what they name as needing a task and the "Not saved" line, the pauses in a bar, the "has no task" mark, the keys and the dialogs.
 - That you're asked before `w` replaces another plan, or a blanked name removes a simpler version.
 - What an edit does to the listing, and which decisions stay when a feature is edited or removed.
 - That a save puts the right text in its file, and that the project's reads back as it was written.
