@@ -1,7 +1,7 @@
 # Notes
 
 ## Open questions about the spec
-None.
+- Once a feature is put back, what should the other cuts be said to save? The ticket gives only their order. They're worked out again as if that feature had never been cut, so that they still add up to the time saved. So a cut may show another saving than it was offered with.
 
 ## What must always hold
 1. A task is dropped only when no remaining feature needs it, and a feature's work that no remaining feature needs is never scheduled.
@@ -9,10 +9,12 @@ None.
 3. Nobody is scheduled for two tasks at once, whether alone or with others, and pauses included.
 4. No task starts before the remaining tasks that come before it are done, even when those between them were cut.
 5. The feature that I'm offered is the one whose removal saves the most time for its value.
-6. A plan is saved only when it fits, and it lists every cut.
+6. A plan is saved only when it fits, and it lists every cut that hasn't been put back.
 7. What I've typed and decided is never lost without my being told.
 8. Work for the whole project never starts before a remaining simpler version is done, if it comes after a task which that version replaced.
 9. Nobody is scheduled to work on a day when they're away, and every task still gets its full days.
+10. Putting a feature back leaves every other feature as it was: full, simpler or dropped.
+11. When I put back a feature that the Cut page names, the plan still fits.
 
 ## Other rules
 - A task is a feature's work if any feature lists it, in either version, or if such a task comes after it, however far back. It stays just while a remaining version lists it, or a feature's work that stays comes after it.
@@ -37,7 +39,10 @@ None.
 - After a cut that brings in no new task, the remaining tasks stay in the order that they had if that's shorter than what a fresh search finds. If that order breaks a wait for a simpler version, the work for the whole project is first moved to its end. So on a project that's too hard for the search to settle, the same cuts made in another order may give another finish. The same decisions in the same order always give the same one.
 - Every page and the written plan say "A shorter schedule may exist" unless the current finish is known to be the earliest, because the search left nothing out or the finish meets a bound that no schedule can beat. The line is about that finish alone, and not those in the offers or before the cuts.
 - A kept or simplified feature isn't offered again until the queue is empty and the user reconsiders. A simplified one can then be dropped, and is ranked by its simpler version's value.
-- Opening a project or editing its listing, absences included, keeps the decisions, and works out again what each saved. Removing a feature, or its simpler version, removes the decisions that needed it, and leaves its tasks listed.
+- A dropped or simpler feature can be put back in full at any time, even if that makes the plan late. That's one decision, however often the feature was cut, and it then counts as kept. On a feature that's already in full it's no decision, and nothing is saved.
+- The schedule is then the one that the other cuts give, in the order that they were made. The Cut page's list of decisions still has the feature's cuts, marked "put back" and with no saving.
+- While the plan fits, the Cut page names each dropped or simpler feature that could be put back on its own with the plan still fitting, by its full version's name. The highest full value comes first, and then the one listed first. Those that there's no room for are counted.
+- Opening a project or editing its listing, absences included, keeps the decisions, and works out again what each saved. Removing a feature, or its simpler version, removes the decisions that needed it, and leaves its tasks listed. A feature that was put back from a simpler version that's then removed still counts as kept.
 - Accepting a feature whose listed simpler version has had its name blanked asks first, as removing a feature does, unless the edit is refused anyway. Esc returns to the dialog, with what I'd typed and nothing changed.
 - A task can't be removed while a feature or a task refers to it. Undo takes back decisions, and not edits.
 - If something else changes the project's file during a run, it's left alone. The screen says "Not saved" from my next change on. If I've changed anything in the run, before or after, the project is printed on exit, as after any save that keeps failing, or saved again if the file was removed.
