@@ -134,11 +134,15 @@ fn next_panel(current: Plan, offers: [Offer]) {
 
 fn history_panel(current: Plan) {
   ui.panel("Decided, latest first", width: :fill, height: :fill, padding: (1, 0), () => {
-    for step in current.history.reversed() {
-      match step.decision {
+    for at, decision in reverse current.decisions() {
+      step = current.history[at]
+      match decision {
         :choose(name, :keep) => ui.label("Kept {name}", style: muted)
-        :choose(name, choice) =>
-          saving_row("{wording.choice_text(choice)} {name}", short_saving(step.saving))
+        :choose(name, choice) => {
+          outcome = if step.decision == decision { short_saving(step.saving) } else { "put back" }
+          saving_row("{wording.choice_text(choice)} {name}", outcome)
+        }
+        :put_back(name) => ui.label("Put back {name}")
         :reconsider => ui.label("Reconsidered", style: muted)
       }
     }

@@ -3,7 +3,7 @@ part replay
 
 import time { Date }
 import ./days_off
-import ./project { Project, Task, Version }
+import ./project { Feature, Project, Task, Version }
 import ./schedule { Schedule, Span }
 import ./scope { Extent }
 import ./search
@@ -13,8 +13,9 @@ import ./workdays
 
 pub type Choice = keep | drop | simplify
 
-// `reconsider` puts every remaining feature back in the queue.
-pub type Decision = choose(feature: Text, choice: Choice) | reconsider
+// `reconsider` puts every remaining feature back in the queue. `put_back` takes back all of one
+// feature's cuts so far.
+pub type Decision = choose(feature: Text, choice: Choice) | reconsider | put_back(feature: Text)
 
 // `saving` is the working days by which the decision brought the finish forward.
 pub data Step { decision: Decision, saving: Int }
@@ -30,15 +31,39 @@ spec fn has_chosen(decisions: [Decision], count: Int, feature: Text, choice: Cho
   any at in 0..min(count, decisions.size) { decisions[at] == :choose(feature, choice) }
 }
 
+// Whether one of the first `count` decisions was this choice, and no later one of them put the
+// feature back.
+spec fn stands(decisions: [Decision], count: Int, feature: Text, choice: Choice) -> Bool {
+  decreases count
+
+  0 < count <= decisions.size
+    and decisions[count - 1] != :put_back(feature)
+    and (decisions[count - 1] == :choose(feature, choice)
+      or stands(decisions, count - 1, feature, choice))
+}
+
+// Putting a feature back counts as keeping it, and so does each earlier choice about it.
+spec fn counts_as(decisions: [Decision], at: Int) -> Decision {
+  match decisions[at] {
+    :choose(name, _) if any later in at..decisions.size { decisions[later] == :put_back(name) } =>
+      :choose(name, :keep)
+    :put_back(name) => :choose(name, :keep)
+    else => decisions[at]
+  }
+}
+
 spec fn decisions_in(history: [Step]) -> [Decision] { history.map(step => step.decision) }
 
 // `extents` and `is_settled` have an item for each feature. One that's settled is out of the queue.
+// `made` has the decisions as they were made, and `history` has a step for each, as it counts now.
+// So the schedule and the savings are as if a feature that was put back had never been cut.
 pub type Plan {
   pub readonly project: Project,
   pub readonly extents: List<Extent>,
   pub readonly is_settled: List<Bool>,
   pub readonly schedule: Schedule,
   pub readonly uncut_length: Size,
+  made: List<Decision> = [],
   pub readonly history: List<Step> = [],
 
   // How things stood at first, and after each step.
@@ -62,8 +87,10 @@ pub type Plan {
         == (has_chosen(decisions_in(@history), @history.size, feature.full.name, :simplify)
           and @extents[at] is not :dropped)
   }
-  // The history names only the project's features, and has no cut twice.
-  claim are_possible(@project, decisions_in(@history))
+  claim @history.size == @made.size
+  claim every at, step in @history { step.decision == counts_as(@made, at) }
+  // The decisions name only the project's features, and repeat no cut that still stands.
+  claim are_possible(@project, @made)
   // All of it follows from the project and the decisions, as `same_decisions_same_plan` shows.
   claim is_replay(@project, @history, @stages) and @uncut_length == @stages[0].schedule.length
   claim @stages[@history.size]
@@ -72,15 +99,19 @@ pub type Plan {
 spec fn is_cut(step: Step) -> Bool { step.decision is :choose(_, choice) and choice is not :keep }
 
 // Each choice is about a feature that's still there, and only a whole one that has a simpler
-// version is simplified.
+// version is simplified. Only one that's cut is put back.
 spec fn are_possible(project: Project, decisions: [Decision]) -> Bool {
   every at in 0..decisions.size {
-    if decisions[at] is :choose(name, choice) {
-      not has_chosen(decisions, at, name, :drop)
-        and not (choice is :simplify and has_chosen(decisions, at, name, :simplify))
+    match decisions[at] {
+      :choose(name, choice) => not stands(decisions, at, name, :drop)
+        and not (choice is :simplify and stands(decisions, at, name, :simplify))
         and any feature in project.features {
           feature.full.name == name and (choice is not :simplify or feature.simpler is not none)
         }
+      :put_back(name) => (stands(decisions, at, name, :drop)
+          or stands(decisions, at, name, :simplify))
+        and any feature in project.features { feature.full.name == name }
+      :reconsider => true
     }
   }
 }
@@ -220,6 +251,51 @@ proof fn dropping_asks_no_more(
   }
 }
 
+fn position_of(project: Project, name: Text) -> Size {
+  project.features.find_where(each => each.full.name == name)
+    else fail ImpossibleChoice { feature: name }
+}
+
+fn is_allowed(feature: Feature, extent: Extent, choice: Choice) -> Bool {
+  match choice {
+    :keep | :drop => extent is not :dropped
+    :simplify => extent is :full and feature.simpler is not none
+  }
+}
+
+fn extent_after(extent: Extent, choice: Choice) -> Extent {
+  match choice {
+    :keep => extent
+    :drop => :dropped
+    :simplify => :simpler
+  }
+}
+
+// Each decision has to have been possible when it was made, even if it's since been taken back.
+fn check_decisions(project: Project, decisions: [Decision]) {
+  claim succeeds == are_possible(project, decisions)
+
+  var extents = List.filled(project.features.size, Extent.full)
+  for decision in decisions {
+    match decision {
+      :choose(name, choice) => {
+        feature = position_of(project, name)
+        if not is_allowed(project.features[feature], extents[feature], choice) {
+          fail ImpossibleChoice { feature: name }
+        }
+
+        extents[feature] = extent_after(extents[feature], choice)
+      }
+      :put_back(name) => {
+        feature = position_of(project, name)
+        if extents[feature] is :full { fail ImpossibleChoice { feature: name } }
+        extents[feature] = :full
+      }
+      :reconsider => {}
+    }
+  }
+}
+
 // Makes these decisions in turn, and works out afresh what each one saves.
 pub fn Plan.new(take project: Project, decisions: [Decision]) -> Plan {
   claim succeeds == are_possible(project, decisions)
@@ -227,6 +303,7 @@ pub fn Plan.new(take project: Project, decisions: [Decision]) -> Plan {
     result.project == project and result.decisions() == decisions
   }
 
+  check_decisions(project, decisions)
   count = project.features.size
   extents = List.filled(count, Extent.full)
   uncut = schedule_for(project, extents)
@@ -242,19 +319,20 @@ pub fn Plan.new(take project: Project, decisions: [Decision]) -> Plan {
   }
 
   for at, decision in decisions {
-    invariant plan.project == old project and decisions_in(plan.history) == decisions[..at]
+    invariant plan.project == old project and plan.made.size == at
+    invariant every seen in 0..at { plan.made[seen] == counts_as(decisions, seen) }
 
     match decision {
       :choose(name, choice) => {
-        feature = plan.project.features.find_where(each => each.full.name == name)
-          else fail ImpossibleChoice { feature: name }
-        if not plan.allows(feature, choice) { fail ImpossibleChoice { feature: name } }
-        plan.choose(feature, choice)
+        is_put_back = decisions[at..].has(:put_back(name))
+        plan.choose(position_of(plan.project, name), if is_put_back { :keep } else { choice })
       }
+      :put_back(name) => plan.choose(position_of(plan.project, name), :keep)
       :reconsider => plan.reconsider()
     }
   }
 
+  plan.made = decisions
   plan
 }
 
@@ -268,10 +346,7 @@ pub fn Plan.version(self, feature: Size) -> read Version? {
 }
 
 pub fn Plan.allows(self, feature: Size, choice: Choice) -> Bool {
-  match choice {
-    :keep | :drop => @extents[feature] is not :dropped
-    :simplify => @extents[feature] is :full and @project.features[feature].simpler is not none
-  }
+  is_allowed(@project.features[feature], @extents[feature], choice)
 }
 
 // What would be left of each feature after this choice.
@@ -283,12 +358,7 @@ pub fn Plan.extents_after(self, feature: Size, choice: Choice) -> List<Extent> {
   claim every other in 0..result.size { other == feature or result[other] == @extents[other] }
 
   var extents = copy @extents
-  match choice {
-    :keep => {}
-    :drop => extents[feature] = :dropped
-    :simplify => extents[feature] = :simpler
-  }
-
+  extents[feature] = extent_after(extents[feature], choice)
   extents
 }
 
@@ -318,13 +388,13 @@ pub fn Plan.choose(edit self, feature: Size, choice: Choice) {
   claim (old @schedule).length - @schedule.length == (old self).saving(feature, choice)
   claim @extents == (old self).extents_after(feature, choice)
   claim identical(@project, old @project)
-  claim decisions_in(@history)
-    == decisions_in(old @history) + [Decision.choose(@project.features[feature].full.name, choice)]
+  claim @made == old @made + [Decision.choose(@project.features[feature].full.name, choice)]
   claim is_one_decision_on(old self, self)
 
   extents = @extents_after(feature, choice)
   recomputed = @schedule_after(feature, choice)
   decision = Decision.choose(@project.features[feature].full.name, choice)
+  @made.push(decision)
   @history.push(Step { decision, saving: @schedule.length - recomputed.length })
   @extents = extents
   @schedule = recomputed
@@ -336,14 +406,32 @@ pub fn Plan.choose(edit self, feature: Size, choice: Choice) {
 
 pub fn Plan.reconsider(edit self) {
   claim identical(@project, old @project)
-  claim decisions_in(@history) == decisions_in(old @history) + [Decision.reconsider]
+  claim @made == old @made + [Decision.reconsider]
   claim is_one_decision_on(old self, self)
 
   @is_settled = @extents.map(extent => extent is :dropped)
+  @made.push(:reconsider)
   @history.push(Step { decision: :reconsider, saving: 0 })
   @stages = proof_only(
     @stages + [Stage { extents: @extents, is_settled: @is_settled, schedule: @schedule }]
   )
+}
+
+// The plan with a dropped or simpler feature in full again, whether or not it then fits.
+pub fn Plan.with_put_back(self, feature: Size) -> Plan {
+  require feature < @extents.size, @extents[feature] is not :full
+  claim result.project == @project and is_one_decision_on(self, result)
+  claim result.decisions() == @decisions() + [:put_back(@project.features[feature].full.name)]
+  claim result.extents[feature] is :full and result.is_settled[feature]
+
+  // Every other feature is left as it was.
+  claim every other in 0..@extents.size {
+    other == feature or result.extents[other] == @extents[other]
+  }
+
+  var decisions = @decisions()
+  decisions.push(:put_back(@project.features[feature].full.name))
+  Plan.new(@project, decisions) catch _ { panic("a feature that's cut can be put back") }
 }
 
 // The plan without its last decision, or none if it has no decisions.
@@ -362,9 +450,9 @@ pub fn Plan.undone(self) -> Plan? {
 }
 
 pub fn Plan.decisions(self) -> List<Decision> {
-  claim result == decisions_in(@history)
+  claim result == @made
 
-  @history.map(step => step.decision)
+  @made
 }
 
 pub fn Plan.cuts(self) -> List<Cut> {

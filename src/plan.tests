@@ -54,6 +54,68 @@ test "a decision that can't be made is refused" {
   ]) fails ImpossibleChoice { feature: "Chat" }
 }
 
+test "only a feature that's cut can be put back, and a cut that's put back had to be possible" {
+  (decisions, name): (List<Decision>, Text) = each(
+    ([:put_back("Wiki")], "Wiki"),
+    ([:choose("Map", :keep), :put_back("Map")], "Map"),
+    ([:choose("Map", :drop), :put_back("Map"), :put_back("Map")], "Map"),
+    ([:choose("Map", :simplify), :put_back("Map")], "Map"),
+    ([:choose("Chat", :drop), :choose("Chat", :simplify), :put_back("Chat")], "Chat"),
+  )
+  expect shop_after(decisions) fails ImpossibleChoice { feature: name }
+}
+
+test "once a feature is put back, the other cuts save what they would have without its cut" {
+  plan = shop_after([:choose("Map", :drop), :choose("Chat", :drop)])
+  expect plan.cuts().map(cut => cut.saving) == [6, 3]
+  expect plan.with_put_back(2).cuts() == [Cut { feature: "Chat", choice: :drop, saving: 9 }]
+}
+
+test "a feature that's put back can be cut again, and is then listed last" {
+  var plan = shop_after([:choose("Chat", :drop), :choose("Map", :drop), :put_back("Chat")])
+  plan.choose(1, :simplify)
+  expect plan.cuts().map(cut => "{cut.choice} {cut.feature}") == ["drop Map", "simplify Chat"]
+}
+
+test "whatever was decided, putting a feature back changes just that one, and can be undone" (
+  seed: u64,
+  turns: [(u8, Choice?); 10],
+) {
+  var plan = Plan.new(Project.new(samples.random_listing(seed)), []), standing = List<Decision>()
+  if plan.extents.is_empty() { return }
+  for (pick, chosen) in turns {
+    at = Size(pick % plan.extents.size)
+    if chosen is some(choice) and plan.allows(at, choice) {
+      plan.choose(at, choice)
+      if choice is not :keep { standing.push(:choose("f{at}", choice)) }
+    } else if plan.extents[at] is :full {
+      plan.reconsider()
+    } else {
+      before = copy plan
+      plan = before.with_put_back(at)
+      standing.retain(cut => not (cut is :choose(name, _) and name == "f{at}"))
+      for other, extent in before.extents {
+        expect plan.extents[other] == if other == at { :full } else { extent }
+        expect plan.is_settled[other] == (other == at or before.is_settled[other])
+      }
+
+      expect plan.undone()?.history == before.history
+    }
+
+    // This is what undoing everything, and making the other cuts again, would give.
+    by_hand = Plan.new(plan.project, standing)
+    expect plan.cuts() == by_hand.cuts()
+    expect samples.parts(plan.schedule) == samples.parts(by_hand.schedule)
+  }
+}
+
+test "putting a feature back doesn't make another's drop add days, as a fresh search would" {
+  plan = Plan.new(Project.new(samples.relay(6)), [:choose("f0", :drop), :choose("f9", :drop)])
+  after = plan.with_put_back(0)
+  expect schedule_for(after.project, after.extents).length > after.uncut_length
+  expect after.schedule.length <= after.uncut_length and after.cuts()[0].saving >= 0
+}
+
 test "a drop adds no days, even when a fresh search would settle for a longer schedule" {
   (seed, feature) = each((6, 9), (10, 2), (41, 2))
   var plan = Plan.new(Project.new(samples.relay(u64(seed))), [])

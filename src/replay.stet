@@ -56,6 +56,7 @@ spec fn feature_after(
     :choose(_, :drop) => (:dropped, true)
     :choose(_, :simplify) => (:simpler, true)
     :reconsider => (extent, extent is :dropped)
+    :put_back(_) => (extent, is_settled)  // No step has this, since it counts as a keep.
   }
 }
 
@@ -65,6 +66,7 @@ pub spec fn is_same_plan(one: Plan, other: Plan) -> Bool {
     and one.is_settled == other.is_settled
     and one.schedule == other.schedule
     and one.uncut_length == other.uncut_length
+    and one.made == other.made
     and one.history == other.history
 }
 
@@ -110,11 +112,11 @@ pub proof fn reopening_gives_the_same_plan(plan: Plan) {
   }
 }
 
-// `after` is `before` with one more decision. Each choice and each reconsidering claims this.
+// `after` is `before` with one more decision. Each kind of decision claims this.
 pub spec fn is_one_decision_on(before: Plan, after: Plan) -> Bool {
   after.project == before.project
     and after.history.size == before.history.size + 1
-    and decisions_in(before.history).is_prefix_of(decisions_in(after.history))
+    and before.made.is_prefix_of(after.made)
 }
 
 pub proof fn undo_gives_back_the_plan(before: Plan, after: Plan) {

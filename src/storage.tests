@@ -55,6 +55,14 @@ test "whatever the names, absences and decisions, the file gives back the same p
   expect samples.parts(loaded.schedule) == samples.parts(current.schedule)
 }
 
+test "a feature that was put back is saved with its cut, and refused without it" {
+  current = shop_after([:choose("Map", :drop), :put_back("Map")])
+  expect encode(current).contains(`"put_back": "Map"`)
+  expect decode(encode(current)).decisions() == current.decisions()
+  expect refusal(encode(current).replace(`"drop"`, `"keep"`))
+    == `a decision about "Map" can't be made`
+}
+
 test "a file that's wrong is refused with the reason" {
   good = encode(shop_after([:choose("Map", :drop)]))
   expect refusal(good) == "accepted"
