@@ -34,7 +34,9 @@ pub fn apply(current: Plan, change: Change) -> Plan {
     }
     :remove_feature(at) => {
       removed = listed.features.remove(at)
-      decisions.retain(decision => not (decision is :choose(name, _) and name == removed.name))
+      decisions.retain(decision => {
+        not (decision is :choose(name, _) | :put_back(name) and name == removed.name)
+      })
     }
     :put_absence(none, absence) => listed.away.push(absence)
     :put_absence(some(at), absence) => listed.away[at] = absence
@@ -75,9 +77,15 @@ fn carry_over(edit decisions: List<Decision>, old_name: Str, feature: Feature) {
     decisions.retain(decision => decision != :choose(old_name, :simplify))
   }
 
+  // A put-back that has lost its only cut still says that the feature is to be kept.
+  var is_cut = false
   for edit decision in decisions {
     if decision is :choose(name, choice) and name == old_name {
+      if choice is not :keep { is_cut = true }
       decision = :choose(feature.name, choice)
+    } else if decision == :put_back(old_name) {
+      decision = if is_cut { :put_back(feature.name) } else { :choose(feature.name, :keep) }
+      is_cut = false
     }
   }
 }

@@ -37,6 +37,18 @@ test "decisions follow a feature to its new name, and go when it or its simpler 
   expect apply(simplified_shop(), :remove_feature(2)).decisions() == [:choose("Chat", :simplify)]
 }
 
+test "a put-back follows its feature too, and is a keep once its only cut has gone" {
+  current = Plan.new(Project.new(samples.shop()), [
+    :choose("Chat", :drop),
+    :put_back("Chat"),
+    :choose("Chat", :simplify),
+    :put_back("Chat"),
+  ])
+  expect apply(current, :put_feature(1, feature("Talk", 2, ["Sockets"]))).decisions()
+    == [:choose("Talk", :drop), :put_back("Talk"), :choose("Talk", :keep)]
+  expect apply(current, :remove_feature(1)).decisions().is_empty()
+}
+
 test "a change that makes no sense is refused" {
   expect apply(simplified_shop(), :put_task(0, task("Login", "Ana", 3, ["Basket"]))) fails Refusal {
     message: "These tasks wait for each other: Login, Basket.",
@@ -52,7 +64,7 @@ test "an earlier deadline can make a plan late again" {
     == 1
 }
 
-type Edit = choose(Choice) | reconsider | rename | remove_simpler | remove
+type Edit = choose(Choice) | reconsider | put_back | rename | remove_simpler | remove
 
 test "whatever is decided and edited, each feature keeps what was decided about it" (
   seed: u64,
@@ -71,6 +83,10 @@ test "whatever is decided and edited, each feature keeps what was decided about 
         if choice is :simplify { expected[at] = :simpler }
       }
       :reconsider => current.reconsider()
+      :put_back => if expected[at] is not :full {
+        current = current.with_put_back(at)
+        expected[at] = :full
+      }
       :rename => current = apply(current, :put_feature(at, Feature { ..listed, name: "n{turn}" }))
       :remove_simpler => {
         current = apply(current, :put_feature(at, Feature { ..listed, simpler: none }))
