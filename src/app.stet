@@ -79,6 +79,23 @@ pub fn App.reconsider(edit self) {
   @change_to(Queue.new(next))
 }
 
+pub fn App.put_back(edit self, feature: Size) {
+  claim if (old @queue).plan.extents[feature] is :full {
+    @queue == old @queue and ProjectFile.save never called
+  } else {
+    @queue.plan == (old @queue).plan.with_put_back(feature)
+  }
+
+  name = copy @queue.plan.project.features[feature].full.name
+  if @queue.plan.extents[feature] is :full {
+    @notice = :refused("{name} is already in full.")
+    return
+  }
+
+  @change_to(Queue.new(@queue.plan.with_put_back(feature)))
+  @notice = :done("{name} is back in full. To undo that, press 1 and then u.")
+}
+
 // If the change is refused, the form stays open with the reason. It stays behind a question too.
 pub fn App.submit_form(edit self, is_agreed: Bool = false) {
   form = @form else return

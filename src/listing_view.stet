@@ -108,6 +108,8 @@ pub fn features_page(edit state: App) {
   if ui.is_pressed(:char('x'), help: "remove") {
     state.form = :removal(features[selected].name, :remove_feature(selected))
   }
+
+  if ui.is_pressed(:char('b'), help: "put back") { state.put_back(selected) }
 }
 
 pub fn away_page(edit state: App) {

@@ -113,6 +113,28 @@ pub fn chat_and_photos(take absences: List<Absence> = []) -> Listing {
   }
 }
 
+// Ana has 15 days of work. Dark mode, Ratings and Messaging are offered in that order.
+pub fn one_cut_too_many(deadline: time.Day = 21) -> Listing {
+  mail_link = Version { name: "Mail link", value: 5, tasks: ["Email"] }
+  Listing {
+    start: date("2027-01-11"),
+    deadline: Date { year: 2027, month: 1, day: deadline },
+    features: [
+      feature("Accounts", 20, ["Login"]),
+      feature("Dark mode", 1, ["Theme"]),
+      feature("Ratings", 3, ["Stars"]),
+      Feature { name: "Messaging", value: 15, tasks: ["Chat"], simpler: mail_link },
+    ],
+    tasks: [
+      task("Login", "Ana", 3),
+      task("Theme", "Ana", 1),
+      task("Stars", "Ana", 2),
+      task("Chat", "Ana", 9, ["Login"]),
+      task("Email", "Ana", 1, ["Login"]),
+    ],
+  }
+}
+
 // Each of ten features passes through the hands of the same ten people, in an order of its own.
 // That's more than the search can settle in the steps that it has.
 pub fn relay(seed: u64) -> Listing {
