@@ -434,6 +434,27 @@ pub fn Plan.with_put_back(self, feature: Size) -> Plan {
   Plan.new(@project, decisions) catch _ { panic("a feature that's cut can be put back") }
 }
 
+// Whether the plan would fit with this feature put back. To work that plan out takes a search for
+// each cut, but nearly always one search settles it, since no plan is longer than what that finds
+// or shorter than its bound.
+pub fn Plan.has_room_for(self, feature: Size) -> Bool {
+  require feature < @extents.size, @extents[feature] is not :full
+  claim if @with_put_back(feature) returns after {
+    if result {
+      after.fits()
+    } else {
+      not after.fits()
+        or schedule_for(@project, after.extents).lower_bound > @project.days_available()
+    }
+  }
+
+  var extents = copy @extents
+  extents[feature] = :full
+  searched = schedule_for(@project, extents)
+  if searched.length <= @project.days_available() { return true }
+  searched.lower_bound <= @project.days_available() and @with_put_back(feature).fits()
+}
+
 // The plan without its last decision, or none if it has no decisions.
 pub fn Plan.undone(self) -> Plan? {
   claim (result is none) == @history.is_empty()

@@ -1,4 +1,5 @@
-// Offers the features one at a time, best cut first, until the plan fits.
+// Offers the features one at a time, best cut first, until the plan fits. Then it finds the cuts
+// that weren't needed.
 import ./listing { Value }
 import ./plan { Choice, Plan }
 import ./scope
@@ -75,8 +76,29 @@ spec fn is_ranked(offers: [Offer]) -> Bool {
   }
 }
 
-// The first offer is the one to decide on now.
-pub type Queue { pub readonly plan: Plan, pub readonly offers: List<Offer> }
+// These are just the cut features that there's room for, by their full value and then as listed.
+spec fn are_to_put_back(current: Plan, features: [Size]) -> Bool {
+  (every feature in features { feature < current.extents.size })
+    and (every feature in 0..current.extents.size {
+      features.has(feature)
+        == (current.extents[feature] is not :full and current.has_room_for(feature))
+    })
+    and every later in 0..features.size {
+      every earlier in 0..later {
+        one = current.project.features[features[earlier]].full.value
+        other = current.project.features[features[later]].full.value
+        one > other or (one == other and features[earlier] < features[later])
+      }
+    }
+}
+
+// The first offer is the one to decide on now. The plan would still fit with any one of the
+// features in `to_put_back`.
+pub type Queue {
+  pub readonly plan: Plan,
+  pub readonly offers: List<Offer>,
+  pub readonly to_put_back: List<Size> = [],
+}
   claim every offer in @offers { is_truthful(@plan, offer) }
   // A drop is never shown to add days.
   claim every offer in @offers { offer.drop_saving >= 0 }
@@ -92,12 +114,16 @@ pub type Queue { pub readonly plan: Plan, pub readonly offers: List<Offer> }
   }
   // Nobody is asked to cut a plan that fits.
   claim if @plan.fits() { @offers.is_empty() }
+  claim if @plan.fits() { are_to_put_back(@plan, @to_put_back) } else { @to_put_back.is_empty() }
 
 pub fn Queue.new(take current: Plan) -> Queue {
   claim identical(result.plan, current)
 
   var offers = List<Offer>()
-  if current.fits() { return Queue { plan: current, offers } }
+  if current.fits() {
+    to_put_back = features_to_put_back(current)
+    return Queue { plan: current, offers, to_put_back }
+  }
 
   for feature in 0..current.extents.size {
     invariant is_ranked(offers) and every offer in offers { offer.feature < feature }
@@ -175,6 +201,17 @@ pub proof fn dates_move_as_shown(queue: Queue, choice: Choice, next: Queue, savi
       was,
     )
   }
+}
+
+fn features_to_put_back(current: Plan) -> List<Size> {
+  claim are_to_put_back(current, result)
+
+  var features = List<Size>()
+  for feature, extent in current.extents {
+    if extent is not :full and current.has_room_for(feature) { features.push(feature) }
+  }
+
+  features.sorted_by(feature => (-current.project.features[feature].full.value, feature))
 }
 
 fn insert_by_rank(edit offers: List<Offer>, offer: Offer) {

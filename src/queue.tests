@@ -76,6 +76,62 @@ test "the largest values compare exactly" {
   expect queue_for(two_weeks(features, tasks)).shown() == ["B 9", "A 9"]
 }
 
+test "the features to put back come by their full value, and then as they're listed" {
+  less = listing.Version { name: "Less", value: 1 }
+  features = [
+    feature("Low", 2, ["a"]),
+    feature("First", 3, ["a"]),
+    feature("Too long", 9, ["b"]),
+    listing.Feature { ..feature("High", Int.max_value(), ["a"]), simpler: less },
+    feature("Second", 3, ["a"]),
+    feature("Whole", 9, []),
+  ]
+  listed = two_weeks(features, [task("a", "Ana", 10), task("b", "Ana", 11)])
+  drops = ["Second", "Too long", "Low", "First"].map(name => plan.Decision.choose(name, :drop))
+  cut = Plan.new(Project.new(listed), drops + [:choose("High", :simplify)])
+  expect Queue.new(cut).to_put_back == [3, 1, 4, 0]
+}
+
+test "a plan that's late has nothing to put back, even a feature that would make it fit" {
+  slow = listing.Version { name: "Slow", value: 1, tasks: ["b"] }
+  features = [listing.Feature { ..feature("A", 2, ["a"]), simpler: slow }]
+  listed = two_weeks(features, [task("a", "Ana", 10), task("b", "Ben", 15)])
+  late = Plan.new(Project.new(listed), [:choose("A", :simplify)])
+  expect Queue.new(late).to_put_back.is_empty() and late.with_put_back(0).fits()
+}
+
+test "on any project, just the features that the plan still fits with are there to put back" (
+  seed: u64,
+  choices: [Choice; 6],
+  spare: u8,
+) {
+  for listed in away_or_not(seed) {
+    var cut = Plan.new(Project.new(listed), [])
+    for at in 0..listed.features.size {
+      if cut.allows(at, choices[at]) { cut.choose(at, choices[at]) }
+    }
+
+    deadline = working_dates(listed)[max(cut.schedule.length - 1, 0) + spare % 8]
+    queue = Queue.new(Plan.new(Project.new(Listing { ..listed, deadline }), cut.decisions()))
+    for at, extent in cut.extents {
+      expect queue.to_put_back.has(at)
+        == (extent is not :full and queue.plan.with_put_back(at).fits())
+    }
+  }
+}
+
+// With just f9 dropped, the order from before that cut is shorter than what a fresh search finds.
+test "a feature is there to put back just when it fits, even if one search can't settle that" {
+  set_time_limit(120s)
+  var listed = samples.relay(6)
+  best = Plan.new(Project.new(listed), [:choose("f9", :drop)])
+  days_short = each(0, 1)
+  listed.deadline = best.finish_date(days_short) else panic("there's work to do")
+  queue = Queue.new(Plan.new(Project.new(listed), [:choose("f0", :drop), :choose("f9", :drop)]))
+  expect plan.schedule_for(best.project, best.extents).length > best.schedule.length
+  expect queue.plan.fits() and queue.to_put_back.has(0) == (days_short == 0)
+}
+
 // Returns these tasks and all that come before them, however far back.
 fn with_earlier(listed: Listing, names: [Text]) -> Set<Text> {
   var found = Set.of(names)
