@@ -1,4 +1,5 @@
-// The queue: the feature on offer, those that are next, and what has been decided.
+// The queue: the feature on offer, those that are next or could be put back, and what has been
+// decided.
 import extra/term_ui as ui
 import extra/tui { Run, Style }
 import ./app { App }
@@ -12,11 +13,16 @@ pub fn show(edit state: App) {
   if state.queue.offers.first() is some(offer) {
     offer_panel(state.queue.plan, offer)
   } else {
-    end_panel(state.queue.plan)
+    end_panel(state.queue.plan, can_put_back: not state.queue.to_put_back.is_empty())
   }
 
   ui.row(height: :fill, () => {
-    next_panel(state.queue.plan, state.queue.offers)
+    if state.queue.to_put_back.is_empty() {
+      next_panel(state.queue.plan, state.queue.offers)
+    } else {
+      put_back_panel(state.queue.plan, state.queue.to_put_back)
+    }
+
     history_panel(state.queue.plan)
   })
 
@@ -108,7 +114,7 @@ fn task_line(verb: Str, names: [Text]) {
   })
 }
 
-fn end_panel(current: Plan) {
+fn end_panel(current: Plan, can_put_back: Bool) {
   (title, advice) = if current.project.tasks.is_empty() {
     ("Nothing to schedule", "Press 3 to list the tasks, and 4 to list the features that need them.")
   } else if current.fits() {
@@ -120,7 +126,42 @@ fn end_panel(current: Plan) {
   }
 
   border_style = Style { color: if current.fits() { :green } else { :yellow } }
-  ui.panel(title, padding: (1, 1), border_style: border_style, () => ui.text(advice))
+
+  // A second line takes the padding's room, so that a short screen still shows it.
+  padding: (Size, Size) = (1, if can_put_back { 0 } else { 1 })
+  ui.panel(title, padding: padding, border_style: border_style, () => {
+    ui.text(advice)
+    if can_put_back {
+      ui.text("To put back a feature that's named below, press 4, select it and press b.")
+    }
+  })
+}
+
+// A name is wrapped and not cut short, since the user has to find it on another page.
+fn put_back_panel(current: Plan, features: [Size]) {
+  entries = features.map(feature => {
+    full = current.project.features[feature].full
+    "{full.name}, value {full.value}"
+  })
+
+  ui.panel("Would still fit, on its own", width: :fill, height: :fill, padding: (1, 0), () => {
+    ui.with_size((columns, rows) => {
+      shown = count_that_fit(entries, columns, rows)
+      for entry in entries[..shown] { ui.text(entry) }
+      if shown < entries.size { ui.label("and {entries.size - shown} more", style: muted) }
+    })
+  })
+}
+
+// Unless they all fit, it leaves a row to count the rest in.
+fn count_that_fit(entries: [Text], columns: Size, rows: Size) -> Size {
+  var used = 0
+  for at, entry in entries {
+    used += tui.wrap([Run { text: entry }], columns).size
+    if used > if at == entries.size - 1 { rows } else { rows - 1 } { return at }
+  }
+
+  entries.size
 }
 
 fn next_panel(current: Plan, offers: [Offer]) {

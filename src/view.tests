@@ -2,6 +2,7 @@
 import io
 import system { FakeDisk }
 import ./listing { Listing }
+import ./plan { Decision }
 import ./project { Project }
 import ./report
 import ./samples { away, feature, task, two_weeks }
@@ -923,6 +924,71 @@ test "b does nothing on another page" {
 test "b does nothing if there are no features" {
   var state = app_for(two_weeks([], []))
   expect not press(edit state, "4b").contains("put back") and not Fs.files.has("p.json")
+}
+
+// The rows of the Cut page's list of features to put back.
+fn named(screen: Str) -> List<Text> {
+  (_, some(below)) = screen.cut_text("Would still fit") else return []
+  rows = below.lines().filter_map(line => line.split_text("│").get(1).map(row => "{row.trim()}"))
+  rows.filter(row => not row.is_empty())
+}
+
+test "the Cut page names what could be put back, and says how, until there's nothing left to" {
+  var state = app_for(samples.one_cut_too_many())
+  expect not press(edit state, "dd").contains("put back")
+  both = press(edit state, "d")
+  expect named(both) == ["Ratings, value 3", "Dark mode, value 1"]
+  expect both.contains("To put back a feature that's named below, press 4, select it and press b.")
+  one = press(edit state, put_back(state, "Ratings"))
+  expect named(one) == ["Dark mode, value 1"] and one.contains("press b")
+  neither = press(edit state, put_back(state, "Dark mode"))
+  expect named(neither).is_empty() and not neither.contains("press b")
+}
+
+test "each feature that's named fits on its own, and one that isn't can still be put back" {
+  var state = app_for(samples.one_cut_too_many(deadline: 18))
+  cut = press(edit state, "dds")
+  expect cut.contains("2 working days to spare")
+  expect named(cut) == ["Ratings, value 3", "Dark mode, value 1"]
+  full = press(edit state, put_back(state, "Ratings"))
+  expect full.contains("just in time Start") and named(full).is_empty()
+  late = press(edit state, put_back(state, "Dark mode"))
+  expect late.contains("Finishes Tue 19 Jan 2027, 1 working day late Start")
+}
+
+test "a later deadline makes room for a simpler feature, which goes by its full name and value" {
+  var state = app_for(samples.one_cut_too_many())
+  expect named(press(edit state, "ddst\t{clear}2027-01-26\r"))
+    == ["Messaging, value 15", "Ratings, value 3", "Dark mode, value 1"]
+}
+
+test "the campus market's walk didn't need to drop Seller ratings" {
+  var state = app_for(open_saved(campus_market).project.listing)
+  expect named(press(edit state, "sdds")) == ["Seller ratings, value 3"]
+  screen = press(edit state, put_back(state, "Seller ratings") + "w")
+  expect screen.contains("Finishes Thu 18 Feb 2027, 1 working day to spare")
+  expect named(screen).is_empty() and screen.contains("Simplified Card payments saves 10")
+  expect Fs.files["plan.txt"].contains("Simplified  Card payments    saves 10 working days")
+}
+
+test "on any height of screen, the features that there's no room to name are counted" {
+  name = each("Extra", "Export each of the reports that the seller has, as format")
+  features = List.filled_by(12, at => feature("{name} {at}", 20 - at, []))
+  drops = features.map(each => Decision.choose(each.name, :drop))
+  current = Plan.new(Project.new(two_weeks(features, [task("a", "Ana", 1)])), drops)
+  var state = App.new(current, ProjectFile.open("p.json").0, "plan.txt")
+  rows = each(10..=40)
+  screen = press(edit state, "", rows: rows)
+
+  // The page needs 11 rows. With fewer, the advice gives way to the list.
+  expect screen.contains("q quit") and screen.contains("press b") == (rows >= 11)
+  shown = named(screen).join(" ").count(", value")
+  var expected = features[..shown].map(each => "{each.name}, value {each.value}")
+  if shown < 12 { expected.push("and {12 - shown} more") }
+  expect named(screen).join(" ") == expected.join(" ")
+  if name == "Extra" {
+    expect shown == if rows >= 22 { 12 } else { max(rows - 11, 0) }
+  }
 }
 
 const some_keys = [
