@@ -2,6 +2,7 @@
 
 ## Open questions about the spec
 - Once a feature is put back, what should the other cuts be said to save? The ticket gives only their order. They're worked out again as if that feature had never been cut, so that they still add up to the time saved. So a cut may show another saving than it was offered with.
+- Must the Cut page name every feature that would fit, even if finding them takes minutes? With more than ten cuts, it leaves out one that a single search can neither fit nor rule out, though it might fit in an order that's carried over from an earlier cut. Trying those took over 100 s to open a hard project of 1,000 tasks that used to take 4 s. With ten cuts or fewer, or where the search settles, it leaves out none.
 
 ## What must always hold
 1. A task is dropped only when no remaining feature needs it, and a feature's work that no remaining feature needs is never scheduled.

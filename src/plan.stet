@@ -11,6 +11,10 @@ import ./team
 import ./waits
 import ./workdays
 
+// Working out a plan for each cut takes the square of their number in searches, and with more cuts
+// than this that can be minutes.
+const max_cuts_to_try = 10
+
 pub type Choice = keep | drop | simplify
 
 // `reconsider` puts every remaining feature back in the queue. `put_back` takes back all of one
@@ -436,7 +440,7 @@ pub fn Plan.with_put_back(self, feature: Size) -> Plan {
 
 // Whether the plan would fit with this feature put back. To work that plan out takes a search for
 // each cut, but nearly always one search settles it, since no plan is longer than what that finds
-// or shorter than its bound.
+// or shorter than its bound. If it doesn't, and there are many cuts, the answer is no.
 pub fn Plan.has_room_for(self, feature: Size) -> Bool {
   require feature < @extents.size, @extents[feature] is not :full
   claim if @with_put_back(feature) returns after {
@@ -445,6 +449,7 @@ pub fn Plan.has_room_for(self, feature: Size) -> Bool {
     } else {
       not after.fits()
         or schedule_for(@project, after.extents).lower_bound > @project.days_available()
+        or @cuts().size > max_cuts_to_try
     }
   }
 
@@ -452,7 +457,8 @@ pub fn Plan.has_room_for(self, feature: Size) -> Bool {
   extents[feature] = :full
   searched = schedule_for(@project, extents)
   if searched.length <= @project.days_available() { return true }
-  searched.lower_bound <= @project.days_available() and @with_put_back(feature).fits()
+  if searched.lower_bound > @project.days_available() { return false }
+  @cuts().size <= max_cuts_to_try and @with_put_back(feature).fits()
 }
 
 // The plan without its last decision, or none if it has no decisions.
