@@ -38,12 +38,10 @@ spec fn has_chosen(decisions: [Decision], count: Int, feature: Text, choice: Cho
 // Whether one of the first `count` decisions was this choice, and no later one of them put the
 // feature back.
 spec fn stands(decisions: [Decision], count: Int, feature: Text, choice: Choice) -> Bool {
-  decreases count
-
-  0 < count <= decisions.size
-    and decisions[count - 1] != :put_back(feature)
-    and (decisions[count - 1] == :choose(feature, choice)
-      or stands(decisions, count - 1, feature, choice))
+  any at in 0..min(count, decisions.size) {
+    decisions[at] == :choose(feature, choice)
+      and every later in at..min(count, decisions.size) { decisions[later] != :put_back(feature) }
+  }
 }
 
 // Putting a feature back counts as keeping it, and so does each earlier choice about it.
@@ -104,19 +102,30 @@ spec fn is_cut(step: Step) -> Bool { step.decision is :choose(_, choice) and cho
 
 // Each choice is about a feature that's still there, and only a whole one that has a simpler
 // version is simplified. Only one that's cut is put back.
+spec fn is_possible(project: Project, decisions: [Decision], at: Int) -> Bool {
+  match decisions[at] {
+    :choose(name, choice) => not stands(decisions, at, name, :drop)
+      and not (choice is :simplify and stands(decisions, at, name, :simplify))
+      and any feature in project.features {
+        feature.full.name == name and (choice is not :simplify or feature.simpler is not none)
+      }
+    :put_back(name) => (stands(decisions, at, name, :drop)
+        or stands(decisions, at, name, :simplify))
+      and any feature in project.features { feature.full.name == name }
+    :reconsider => true
+  }
+}
+
 spec fn are_possible(project: Project, decisions: [Decision]) -> Bool {
-  every at in 0..decisions.size {
-    match decisions[at] {
-      :choose(name, choice) => not stands(decisions, at, name, :drop)
-        and not (choice is :simplify and stands(decisions, at, name, :simplify))
-        and any feature in project.features {
-          feature.full.name == name and (choice is not :simplify or feature.simpler is not none)
-        }
-      :put_back(name) => (stands(decisions, at, name, :drop)
-          or stands(decisions, at, name, :simplify))
-        and any feature in project.features { feature.full.name == name }
-      :reconsider => true
-    }
+  every at in 0..decisions.size { is_possible(project, decisions, at) }
+}
+
+// `extents` are what the first `count` decisions leave of the features.
+spec fn are_left(project: Project, decisions: [Decision], count: Int, extents: [Extent]) -> Bool {
+  extents.size == project.features.size and every at, feature in project.features {
+    (extents[at] is :dropped) == stands(decisions, count, feature.full.name, :drop)
+      and (extents[at] is :simpler)
+        == (stands(decisions, count, feature.full.name, :simplify) and extents[at] is not :dropped)
   }
 }
 
@@ -280,7 +289,11 @@ fn check_decisions(project: Project, decisions: [Decision]) {
   claim succeeds == are_possible(project, decisions)
 
   var extents = List.filled(project.features.size, Extent.full)
-  for decision in decisions {
+  for at, decision in decisions {
+    invariant are_left(project, decisions, at, extents)
+    invariant every seen in 0..at { is_possible(project, decisions, seen) }
+
+    proof stands_after_one_more(decisions, at)
     match decision {
       :choose(name, choice) => {
         feature = position_of(project, name)
@@ -398,6 +411,8 @@ pub fn Plan.choose(edit self, feature: Size, choice: Choice) {
   extents = @extents_after(feature, choice)
   recomputed = @schedule_after(feature, choice)
   decision = Decision.choose(@project.features[feature].full.name, choice)
+  proof extents_are_what_stands(self)
+  proof later_ones_change_nothing(@project, @made, @made + [decision])
   @made.push(decision)
   @history.push(Step { decision, saving: @schedule.length - recomputed.length })
   @extents = extents
@@ -413,6 +428,7 @@ pub fn Plan.reconsider(edit self) {
   claim @made == old @made + [Decision.reconsider]
   claim is_one_decision_on(old self, self)
 
+  proof later_ones_change_nothing(@project, @made, @made + [Decision.reconsider])
   @is_settled = @extents.map(extent => extent is :dropped)
   @made.push(:reconsider)
   @history.push(Step { decision: :reconsider, saving: 0 })
@@ -433,9 +449,31 @@ pub fn Plan.with_put_back(self, feature: Size) -> Plan {
     other == feature or result.extents[other] == @extents[other]
   }
 
-  var decisions = @decisions()
-  decisions.push(:put_back(@project.features[feature].full.name))
-  Plan.new(@project, decisions) catch _ { panic("a feature that's cut can be put back") }
+  decision = Decision.put_back(@project.features[feature].full.name)
+  decisions = @made + [decision]
+  proof extents_are_what_stands(self)
+  proof later_ones_change_nothing(@project, @made, decisions)
+  proof stands_after_one_more(decisions, @made.size)
+
+  // So the panic below is never reached.
+  prove are_possible(@project, decisions)
+  after = Plan.new(@project, decisions) catch _ { panic("a feature that's cut can be put back") }
+  proof extents_are_what_stands(after)
+  spec last = @made.size
+  prove after.history[last].decision == :choose(@project.features[feature].full.name, :keep)
+  prove is_next(@project, after.stages[last], after.history[last], after.stages[last + 1])
+  prove every other in 0..@extents.size {
+    other == feature or after.extents[other] == @extents[other]
+  } by {
+    spec name = @project.features[other].full.name
+    if other != feature {
+      prove name != @project.features[feature].full.name
+      prove stands(decisions, last + 1, name, :drop) == stands(@made, last, name, :drop)
+      prove stands(decisions, last + 1, name, :simplify) == stands(@made, last, name, :simplify)
+    }
+  }
+
+  after
 }
 
 // Whether the plan would fit with this feature put back. To work that plan out takes a search for
@@ -472,7 +510,10 @@ pub fn Plan.undone(self) -> Plan? {
   _ = try decisions.pop()
 
   // So the panic below is never reached.
-  prove are_possible(@project, decisions)
+  prove are_possible(@project, decisions) by {
+    later_ones_change_nothing(@project, decisions, @made)
+  }
+
   Plan.new(@project, decisions) catch _ { panic("these decisions have been made before") }
 }
 

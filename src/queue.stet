@@ -203,11 +203,24 @@ pub proof fn dates_move_as_shown(queue: Queue, choice: Choice, next: Queue, savi
   }
 }
 
+// Putting back a feature that's named never makes the plan late.
+pub proof fn named_features_still_fit(queue: Queue, feature: Size) {
+  require queue.to_put_back.has(feature)
+  claim feature < queue.plan.extents.size and queue.plan.extents[feature] is not :full
+  claim if queue.plan.with_put_back(feature) returns after { after.fits() }
+}
+
 fn features_to_put_back(current: Plan) -> List<Size> {
   claim are_to_put_back(current, result)
 
   var features = List<Size>()
   for feature, extent in current.extents {
+    invariant every seen in features { seen < feature }
+    invariant features.all_distinct(seen => seen)
+    invariant every seen in 0..feature {
+      features.has(seen) == (current.extents[seen] is not :full and current.has_room_for(seen))
+    }
+
     if extent is not :full and current.has_room_for(feature) { features.push(feature) }
   }
 

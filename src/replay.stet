@@ -60,6 +60,46 @@ spec fn feature_after(
   }
 }
 
+// What's left of each feature is just what the decisions say, as they were made.
+pub proof fn extents_are_what_stands(plan: Plan) {
+  claim are_left(plan.project, plan.made, plan.made.size, plan.extents)
+
+  prove every name: Text {
+    every choice: Choice {
+      if choice is not :keep {
+        has_chosen(decisions_in(plan.history), plan.history.size, name, choice)
+          == stands(plan.made, plan.made.size, name, choice)
+      }
+    }
+  }
+}
+
+proof fn stands_after_one_more(decisions: [Decision], count: Int) {
+  require 0 <= count < decisions.size
+  claim every name: Text {
+    every choice: Choice {
+      stands(decisions, count + 1, name, choice)
+        == (decisions[count] == :choose(name, choice)
+          or (stands(decisions, count, name, choice) and decisions[count] != :put_back(name)))
+    }
+  }
+}
+
+proof fn later_ones_change_nothing(project: Project, first: [Decision], all: [Decision]) {
+  require first.is_prefix_of(all)
+  claim every count in 0..=first.size {
+    every name: Text {
+      every choice: Choice {
+        stands(all, count, name, choice) == stands(first, count, name, choice)
+      }
+    }
+  }
+
+  claim every at in 0..first.size {
+    is_possible(project, all, at) == is_possible(project, first, at)
+  }
+}
+
 pub spec fn is_same_plan(one: Plan, other: Plan) -> Bool {
   one.project == other.project
     and one.extents == other.extents
