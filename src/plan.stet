@@ -293,7 +293,6 @@ fn check_decisions(project: Project, decisions: [Decision]) {
     invariant are_left(project, decisions, at, extents)
     invariant every seen in 0..at { is_possible(project, decisions, seen) }
 
-    proof stands_after_one_more(decisions, at)
     match decision {
       :choose(name, choice) => {
         feature = position_of(project, name)
@@ -469,6 +468,8 @@ pub fn Plan.with_put_back(self, feature: Size) -> Plan {
     if other != feature {
       prove name != @project.features[feature].full.name
       prove stands(decisions, last + 1, name, :drop) == stands(@made, last, name, :drop)
+
+      // The same goes for the other kind of cut.
       prove stands(decisions, last + 1, name, :simplify) == stands(@made, last, name, :simplify)
     }
   }
