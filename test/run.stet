@@ -97,6 +97,12 @@ fn project_text(features: [Text], tasks: [Text], away: [Text] = []) -> Text {
   "\{\"project\": \{{dates}, \"features\": [{features.join(",")}], \"tasks\": [{tasks.join(",")}]}}"
 }
 
+// The large project with all but its first five features dropped, which leaves five days to spare.
+fn large_cut_project() -> Text {
+  drops = List.filled_by(95, at => "\{\"choose\": [\"f{99 - at}\", \"drop\"]}")
+  "{large_project(has_demo: false).trim_suffix("}")}, \"decisions\": [{drops.join(",")}]}"
+}
+
 fn main() {
   play(example, [("20 working days late", "dddddddw"), ("its cuts are in plan.txt", "q")])
   if not io.read_text("plan.txt").contains("Dropped") { panic("the plan lists no cuts") }
@@ -125,5 +131,12 @@ fn main() {
     ("Cut f99?", "s"),
     ("Cut f98?", "2"),
     ("467 working days late", "q"),
+  ])
+
+  play(large_cut_project().bytes, [
+    ("and 82 more", "4{"\x1b[B".repeat(5)}b"),
+    ("f5 is back in full", "1"),
+    ("just in time", "u"),
+    ("f5, value 95", "q"),
   ])
 }
