@@ -28,6 +28,8 @@ Your project is late. This terminal program offers its features one at a time, b
 
 The example has ten weeks of work and six weeks to do it in. Press `s`, `d`, `d`, `s` and then `w`, and read tmp/plan.txt.
 
+The last cut often saves more than you needed. So while the plan fits, the Cut page names each dropped or simpler feature that would still fit on its own, which here is Seller ratings. Press `4`, select it and press `b` to put it back in full. You can do that to any cut feature, even if it makes the plan late. It then counts as kept, and `u` on the Cut page undoes it. What the other cuts save is worked out again, as if that feature had never been cut.
+
 The first file holds the project and your decisions, and is saved at every change. Name one that doesn't exist to start your own: set the dates, add the tasks, and then add the features. It's JSON, so you can also write it by hand, like the example.
 
 A task that no feature lists, and that no feature's tasks come after, is work for the whole project, such as testing or a demo. It's never cut. It waits for the tasks before it that are still in the plan, and keeps none of a feature's work there. If you take a simpler version that replaces one of the tasks before it, it waits for that version too.
@@ -45,13 +47,14 @@ A task pauses while any of its people is away, and they do nothing else until it
 | Any page | `1` to `5` change the page, `t` sets the dates, `q` quits |
 | Cut | `d` drops, `s` takes the simpler version, `k` keeps, `u` undoes, `r` reconsiders when the queue runs out, `w` writes the plan once it fits, and asks first if you've changed the file or it holds another plan |
 | Tasks, Features and Away | Up and Down select, `a` adds, Enter edits, `x` removes |
+| Features | `b` puts the selected feature back in full |
 | A dialog | Tab goes to the next field, Space ticks a task or a weekday, Enter accepts, Esc cancels |
 
 The scheduler searches for the earliest finish, which up to about 30 tasks it nearly always finds, or about 20 if many are shared. Absences make that harder: with a dozen of them, about one drawn project of 21 tasks in eight isn't settled, mostly among those with shared tasks. Beyond that it may have to settle for the best that it finds in a fixed number of steps, or after a cut for the order that it already had, if that's shorter. Unless it has established that the current finish is the earliest, every page and the written plan say "A shorter schedule may exist". On drawn projects of 50 to 200 tasks, a much longer search won up to one time in ten, by at most three days. With ten features that each pass through ten people it won more often than not, by up to seven.
 
-A saving is always the change in the finish that you'll get. But it's the difference of two such finishes, so if the line is there before the cut or after it, the best possible schedules may differ by more or by less, and you may not need every cut. The line is about the current finish alone, so an offer can be uncertain while there's no line yet.
+A saving is always the change in the finish that you'll get. But it's the difference of two such finishes, so if the line is there before the cut or after it, the best possible schedules may differ by more or by less, and you may not need every cut. The line is about the current finish alone, so an offer can be uncertain while there's no line yet. On such a project with more than ten cuts, the Cut page may also leave out a feature that would just fit if you put it back.
 
-A key takes 0.1 s with 200 tasks and 50 features, and 4 s with 1,000 tasks and 200 features, if the search settles quickly. If it can't, a key takes about 1 s with 50 to 80 tasks, 2 to 10 s with 200, and 15 s or more with 1,000. With a dozen absences, a key takes half a second or less on a project the size of the example. With a hundred, it takes about 10 s on 1,000 tasks.
+A key takes 0.1 s with 200 tasks and 50 features, and 4 s with 1,000 tasks and 200 features, if the search settles quickly. If it can't, a key takes about 1 s with 50 to 80 tasks, 2 to 10 s with 200, and 15 s or more with 1,000. With a dozen absences, a key takes half a second or less on a project the size of the example. With a hundred, it takes about 10 s on 1,000 tasks. Opening a plan that fits, or putting a feature back, takes about as long as a key does. Where the search can't settle, finding what to put back among up to ten cuts can add a few seconds.
 
 ## What's proved
 The proofs begin at the listing, once it has been read from the file or a dialog, and end at the offers, the cuts and each task's days, before those are worded for the screen and the plan's file. They're about calls that return, so they don't rule out a panic or say how long a call takes.
@@ -60,11 +63,12 @@ The proofs begin at the listing, once it has been read from the file or a dialog
 - **Tasks.** Those that are scheduled are just those that a remaining feature lists, whatever must come before those, and work for the whole project. With every feature dropped, no task that a feature lists is scheduled.
 - **The schedule.** The search's order has every needed task once, after those that it waits for, even if it runs out of steps. Nobody is scheduled for two tasks at once, alone or with others, pauses included. Each task gets its full days, and starts only when the scheduled tasks that come before it are done, even if those between them were cut. Work for the whole project never starts before a remaining simpler version is done, if it comes after a task which that version replaced, and the scheduler is given no other wait that wasn't listed. The finish is the end of the last one. The list that the Schedule page and the plan are made from has just those tasks, with those days. Any workable schedule would meet all this, however slow.
 - **Absences.** From its first day to its last, a task is worked on just the working days when no listed absence covers any of its people, or anybody at all if it's for "Everyone". Those add up to its full days, and include the first and the last. Names are matched as between two tasks, and splitting them is only tested here too.
-- **Savings.** The saving in an offer equals the change in the recomputed finish when you take it, and the savings of the cuts add up to all the time that was saved. A drop never adds days, and keeping a feature doesn't change the finish.
+- **Savings.** The saving in an offer equals the change in the recomputed finish when you take it, and the savings of the cuts add up to all the time that was saved, also after a feature is put back. A drop never adds days, and keeping a feature doesn't change the finish.
 - **Dates.** A working day's date is found as if by counting Mondays to Fridays from the start, leaving out those when "Everyone" is away. The finish date that's worked out for a choice is the one that it gives, and its saving is the number of those days between the old date and the new. A plan with work in it fits just when its finish date isn't after the deadline.
 - **The queue.** While the plan is late, it has every undecided feature once. They're in order of time saved for value, then of work removed for value, and then as they're listed.
 - **Decisions.** A plan that's made from a list of decisions has just those, and is refused just when one of them is impossible. The same project and decisions always give the same plan, so undo gives back the plan as it was before the last decision. Editing a task, the absences or the dates, or adding a feature, keeps every decision.
-- **The cuts.** A feature is dropped or simpler just when the history says so. The plan's text has a table of cuts, whose rows are the history's cuts in order, each with its feature and its saving. A plan that doesn't fit isn't written.
+- **Putting back.** The feature is then in full and out of the queue, every other feature is as full, simpler or dropped as it was, and it's one decision to undo. On a feature that's already in full, the plan isn't changed or saved. The plan still fits with any one of the features that are named to put back. They're in order of full value and then as they're listed, and there are none while the plan is late. With up to ten cuts, one that would fit is left out only if the search's bound on the finish rules it out. That the bound is right is only tested.
+- **The cuts.** A feature is dropped or simpler just when a decision cut it and no later one put it back. The plan's text has a table of cuts, whose rows are just those cuts in order, each with its feature and its saving. A plan that doesn't fit isn't written.
 - **Saving.** Each action that changes the plan then tries to save it, and notes a problem just when that fails. The step that ends a run tries again if anything has changed. Only the functions that save the project and the plan can write a file.
 
 ## What's checked at run time
@@ -72,16 +76,19 @@ Each of these stops with a panic if it's false, and no test has made one fail.
 
 - Each scheduled day has a date before the year 10000. A listing whose tasks would run past that, end to end and pausing for all of their people's absences, is refused.
 - The decisions that are carried over an edit can still be made.
+- The other decisions can still be made without the cuts of a feature that was put back.
 - Arithmetic doesn't overflow, and positions are in range.
 
 ## What's only tested
 - That the schedule is the shortest, which is compared with trying every order on small projects, with and without cuts and absences. On a project that the search can't settle, it may not be, so those are compared with plans made by hand.
 - That a finish shown without "A shorter schedule may exist" is the earliest. The search is stopped at many points on small projects, and what it says no order can beat is compared with trying every order.
+- That every feature that would fit is named to put back, which is compared with putting each one back on small projects.
+- That after a put-back the schedule and the savings are those of making just the other cuts, and that the other features stay in or out of the queue.
 - Where one person's name ends and the next begins.
 - Which listings are refused and why, including the message for a misspelled key, and that the others are accepted.
 - That "Mon" to "Fri", in the file and the dialog, stand for the right weekdays.
 - The wording of dates, savings and people's names, and the layout of the plan's text. Its list of cuts is read back from the file on drawn projects. Its other sections have examples.
-- The screens, including which tasks they say a cut drops, what they name as needing a task and the "Not saved" line, the pauses in a bar, the "has no task" mark, the keys and the dialogs.
+- The screens, including which tasks they say a cut drops, what they name as needing a task and the "Not saved" line, the pauses in a bar, the "has no task" mark, the list of features to put back and its count of the rest, the keys and the dialogs.
 - That you're asked before `w` replaces another plan, or a blanked name removes a simpler version.
 - What an edit does to the listing, and which decisions stay when a feature is edited or removed.
 - That a save puts the right text in its file, and that the project's reads back as it was written.
