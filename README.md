@@ -57,19 +57,27 @@ A saving is always the change in the finish that you'll get. But it's the differ
 A key takes 0.1 s with 200 tasks and 50 features, and 4 s with 1,000 tasks and 200 features, if the search settles quickly. If it can't, a key takes about 1 s with 50 to 80 tasks, 2 to 10 s with 200, and 15 s or more with 1,000. With a dozen absences, a key takes half a second or less on a project the size of the example. With a hundred, it takes about 10 s on 1,000 tasks. Opening a plan that fits, or putting a feature back, takes about as long as a key does. Where the search can't settle, finding what to put back among up to ten cuts can add a few seconds.
 
 ## What's proved
-The proofs begin at the listing, once it has been read from the file or a dialog, and end at the offers, the cuts and each task's days, before those are worded for the screen and the plan's file. They're about calls that return, so they don't rule out a panic or say how long a call takes.
+The proofs cover the working out of offers, cuts and each task's days. They have three limits:
 
-- **Names.** A project that's accepted has each listed task and feature once, with the days, values, waits and tasks that were typed for it. Two tasks have a person in common just when either names "Everyone" or two of their names match, apart from case and surrounding spaces, as `unicode.name_key` judges that. Splitting what was typed into names is only tested.
-- **Tasks.** Those that are scheduled are just those that a remaining feature lists, whatever must come before those, and work for the whole project. With every feature dropped, no task that a feature lists is scheduled.
-- **The schedule.** The search's order has every needed task once, after those that it waits for, even if it runs out of steps. Nobody is scheduled for two tasks at once, alone or with others, pauses included. Each task gets its full days, and starts only when the scheduled tasks that come before it are done, even if those between them were cut. Work for the whole project never starts before a remaining simpler version is done, if it comes after a task which that version replaced, and the scheduler is given no other wait that wasn't listed. The finish is the end of the last one. The list that the Schedule page and the plan are made from has just those tasks, with those days. Any workable schedule would meet all this, however slow.
-- **Absences.** From its first day to its last, a task is worked on just the working days when no listed absence covers any of its people, or anybody at all if it's for "Everyone". Those add up to its full days, and include the first and the last. Names are matched as between two tasks, and splitting them is only tested here too.
-- **Savings.** The saving in an offer equals the change in the recomputed finish when you take it, and the savings of the cuts add up to all the time that was saved, also after a feature is put back. A drop never adds days, and keeping a feature doesn't change the finish.
-- **Dates.** A working day's date is found as if by counting Mondays to Fridays from the start, leaving out those when "Everyone" is away. The finish date that's worked out for a choice is the one that it gives, and its saving is the number of those days between the old date and the new. A plan with work in it fits just when its finish date isn't after the deadline.
-- **The queue.** While the plan is late, it has every undecided feature once. They're in order of time saved for value, then of work removed for value, and then as they're listed.
-- **Decisions.** A plan that's made from a list of decisions has just those, and is refused just when one of them is impossible. The same project and decisions always give the same plan, so undo gives back the plan as it was before the last decision. Editing a task, the absences or the dates, or adding a feature, keeps every decision.
-- **Putting back.** The feature is then in full and out of the queue, every other feature is as full, simpler or dropped as it was, and it's one decision to undo. On a feature that's already in full, the plan isn't changed or saved. The plan still fits with any one of the features that are named to put back. They're in order of full value and then as they're listed, and there are none while the plan is late. With up to ten cuts, one that would fit is left out only if the search's bound on the finish rules it out. That the bound is right is only tested.
-- **The cuts.** A feature is dropped or simpler just when a decision cut it and no later one put it back. The plan's text has a table of cuts, whose rows are just those cuts in order, each with its feature and its saving. A plan that doesn't fit isn't written.
-- **Saving.** Each action that changes the plan then tries to save it, and notes a problem just when that fails. The step that ends a run tries again if anything has changed. Only the functions that save the project and the plan can write a file.
+- They begin once your project has been read from the file or a dialog, with each list of people split into names. They end before the answers are put into words for the screen or the plan's file.
+- They show that the schedule is workable, and not that it's the shortest.
+- They don't rule out a panic, or say how long a key takes.
+
+Within those limits:
+
+- **Names.** A project that's accepted has each task and feature once, just as you listed it. Names that differ only in case, surrounding spaces or how an accent was typed are one person. "Everyone" takes the whole team.
+- **Tasks.** The schedule has the tasks that the remaining features list, whatever must come before those, and work for the whole project. It has no others. With every feature dropped, no task that a feature lists is scheduled.
+- **The schedule.** Nobody is scheduled for two tasks at once, alone or with others, pauses included. The finish is the end of the last task. The list that the Schedule page and the plan are made from has just the scheduled tasks, with their days.
+- **Waits.** A task starts only when the scheduled tasks that come before it are done, even if those between them were cut. If work for the whole project comes after a task that a simpler version in the plan replaced, it waits for that version too. No other wait is added.
+- **Absences.** A task gets its full days. It pauses just when one of its people is away, or anybody at all if it's for "Everyone". Its first and last days are days of work.
+- **Savings.** The saving in an offer equals the change in the finish when you take it. A drop never adds days, and keeping a feature doesn't change the finish. The cuts' savings add up to all the time that was saved, also after a feature is put back.
+- **Dates.** Working days are the Mondays to Fridays from the start, except those when "Everyone" is away. A choice gives the finish date that was offered, and its saving is the number of working days between the old date and the new. A plan with work in it fits just when it finishes by the deadline.
+- **The queue.** While the plan is late, it has every undecided feature once. They're in order of the time that a drop saves for their value, then of the work that it removes for their value, and then as they're listed.
+- **Decisions.** A saved list of decisions is refused just when one of them is impossible. The same project and decisions always give the same plan, so undo gives back the plan as it was without the last decision. Editing a task, the absences or the dates, or adding a feature, keeps every decision.
+- **Putting back.** The feature is then in full and out of the queue, and every other feature stays full, simpler or dropped. It's one decision to undo. On a feature that's already in full, nothing is changed or saved.
+- **The features named to put back.** The plan still fits with any one of them. They're in order of full value and then as they're listed, and there are none while the plan is late. It isn't proved that every feature that would fit is named.
+- **The cuts.** A feature is dropped or simpler just when a decision cut it and no later one put it back. The plan's table of cuts is made from just those cuts, in order, each with its feature and its saving. That the table then shows them all is only tested. A plan that doesn't fit isn't written.
+- **Saving.** Every change is followed by an attempt to save it, and a problem is noted just when that fails. That a save really puts your project in its file is only tested. No file is written except by saving the project or the plan.
 
 ## What's checked at run time
 Each of these stops with a panic if it's false, and no test has made one fail.
@@ -82,7 +90,7 @@ Each of these stops with a panic if it's false, and no test has made one fail.
 ## What's only tested
 - That the schedule is the shortest, which is compared with trying every order on small projects, with and without cuts and absences. On a project that the search can't settle, it may not be, so those are compared with plans made by hand.
 - That a finish shown without "A shorter schedule may exist" is the earliest. The search is stopped at many points on small projects, and what it says no order can beat is compared with trying every order.
-- That every feature that would fit is named to put back, which is compared with putting each one back on small projects.
+- That every feature that would fit is named to put back, which is compared with putting each one back on small projects. With more than ten cuts, on a project that the search can't settle, one may be left out.
 - That after a put-back the schedule and the savings are those of making just the other cuts, and that the other features stay in or out of the queue.
 - Where one person's name ends and the next begins.
 - Which listings are refused and why, including the message for a misspelled key, and that the others are accepted.
@@ -92,4 +100,4 @@ Each of these stops with a panic if it's false, and no test has made one fail.
 - That you're asked before `w` replaces another plan, or a blanked name removes a simpler version.
 - What an edit does to the listing, and which decisions stay when a feature is edited or removed.
 - That a save puts the right text in its file, and that the project's reads back as it was written.
-- Saving on a failing disk or with two runs at once, and printing a project whose file something else has changed.
+- Saving on a failing disk or with two runs at once, saving once more when you quit, and printing a project whose file something else has changed.
