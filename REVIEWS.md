@@ -29,3 +29,27 @@ for i in range(20):
 project = dict(start="2027-01-11", deadline="2027-05-10", tasks=tasks, features=features)
 print(json.dumps(dict(project=project, decisions=[{"choose": [f"F{i}", "drop"]} for i in range(11)])))
 ```
+
+## 2027-01-07, a second look
+**One bug found.** This looked where the review above didn't, on the built program, through a terminal.
+
+- 2,000 drawn projects of 10 to 70 tasks, with shared tasks, a drop and up to 14 absences, some across a new year or a leap day. Each written plan had the right tasks, days and waits, and booked nobody twice. Of the 1,500 with up to 14 tasks, 1,499 matched a separate exact search, which gave up on the other.
+- Names in other alphabets and cases, with look-alike or invisible characters, and other words for "Everyone".
+- Starting a project in the dialogs, typing ahead, pasting, renaming and then undoing, and unticking a cut feature's task. Offers with long lists of tasks, and a small screen.
+- Files written by hand, with a byte-order mark, fractions, wrong types, bad dates, escape codes or one project inside another. A project replaced during a run, a plan with Windows line ends, and SIGTERM during a slow cut.
+- Times for projects of 200 to 1,000 tasks that have phases, many simpler versions, or a demo after many dropped features.
+
+### Bug
+1. **A Turkish name typed in two cases is two people, so she's booked twice and a late plan "fits".**
+   - Input: start a new project from 2027-01-11 to 2027-01-15. Add Login (`İpek`, 5 days) and Chat (`ipek`, 5 days), and press `1` and `w`.
+   - Right answer: it finishes Fri 22 Jan, 5 working days late, and no plan is written. `ipek` is `İpek` in lower case. NOTES.md says that names which differ only in case are one person, README.md calls that proved, and SPEC.md says that nobody is scheduled for two tasks at once.
+   - What it did: it said "Finishes Fri 15 Jan 2027, just in time", and wrote a plan with both tasks on 11 to 15 Jan, with no warning. `Işık` beside `ışık` or `IŞIK` does the same. `Éva` and `éva`, `Νίκος` and `ΝΊΚΟΣ`, and `Weiß` and `WEISS` are rightly one person.
+
+### For the owner to decide
+These break no rule in README.md or NOTES.md, but could hurt a user. Project D is the one in the ticket "Put one cut back".
+
+1. **A simpler version that she hasn't taken can remove work for the whole project.** Give project D the deadline 2027-02-26, and add Security review (Ana, 10 days), which no feature lists. It finishes Fri 12 Feb. Now list Email as coming after Security review too. With nothing cut, it finishes Fri 29 Jan, and the written plan has the review neither in its schedule nor under "Tasks dropped". Should she be told, or be able to mark a task as never cut?
+2. **"All" is one more person, so the team works through its own meeting.** In the bug's project, give Login to `Ana` and Chat to `All`. They share their days, and the plan is written. So it is with `Everybody`, `Everyone but Ben`, `Ben (and Ana)`, `Ana` followed by a zero-width space, and `O'Neil` beside `O’Neil`. This widens the second point of the review above. Should a name that's new to the project be pointed out?
+3. **Unticking a dropped feature's task brings it back as work for the whole project.** In project D, press `d` three times, edit Messaging and untick Chat. The plan goes from 6 working days to spare to 3 late, and she's offered Accounts to cut. Removing a feature warns of this, but unticking doesn't. Should it?
+4. **A second `d` during a slow cut drops a feature that she hasn't seen.** On a hard project of 200 tasks, the old offer stays on the screen while the cut is worked out, with no sign that the key was taken. Pressing `d` again drops the next feature too. It's listed under "Decided", and can be undone. Should the screen say that it's busy?
+5. **One demo makes a large, heavily cut project eight times slower to open.** In the script above, use seed 1, 200 features, `r.sample(range(5), 5)`, 190 drops and the deadline 2027-04-19. It opens in 5 s. Add Demo (P0, 1 day) after every feature's last task, and it takes 40 s, with only 51 tasks left to schedule. README.md allows "15 s or more" at this size. With 200 tasks it took under 2 s.
