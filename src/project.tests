@@ -21,6 +21,12 @@ test "a person is the same however her name is typed" {
   expect project.people == ["Zoë"]
 }
 
+test "tasks and features are told apart by a dotless i, or by their spaces" {
+  (one, other) = each(("Sır", "Sir"), ("Log in", "Log  in"))
+  features = [feature(one, 1, [one]), feature(other, 1, [other])]
+  expect refusal(two_weeks(features, [task(one, "Ana", 1), task(other, "Ana", 1)])) == "accepted"
+}
+
 test "names have to be usable" {
   expect refusal(two_weeks([], [task(" ", "Ana", 1)])) == "A task's name can't be blank."
   expect refusal(two_weeks([], [task("a", each("", ",", " & and"), 1)]))

@@ -135,6 +135,16 @@ pub fn one_cut_too_many(deadline: time.Day = 21) -> Listing {
   }
 }
 
+// There are five working days for these, which is enough only if different people do them.
+pub fn login_and_chat(one: Str, other: Str, take absences: List<Absence> = []) -> Listing {
+  Listing {
+    start: date("2027-01-11"),
+    deadline: date("2027-01-15"),
+    tasks: [task("Login", one, 5), task("Chat", other, 5)],
+    away: absences,
+  }
+}
+
 // Each of ten features passes through the hands of the same ten people, in an order of its own.
 // That's more than the search can settle in the steps that it has.
 pub fn relay(seed: u64) -> Listing {

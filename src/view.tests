@@ -525,6 +525,19 @@ test "someone who joins later is at the kickoff too" {
   expect press(edit state, "3aLogo\tCleo\t7\r").contains("Finishes Wed 20 Jan")
 }
 
+test "a name is one person whichever i it has, and however many spaces" {
+  (one, other) =
+    each(("İpek", "ipek"), ("Işık", "ışık"), ("Işık", "IŞIK"), ("Mary Jane", "Mary  Jane"))
+  var state = app_for(samples.login_and_chat(one, other))
+  expect press(edit state, "w").contains("Finishes Fri 22 Jan 2027, 5 working days late")
+  expect not Fs.files.has("plan.txt")
+}
+
+test "another accent tells two people apart" {
+  var state = app_for(samples.login_and_chat("Éva", "Eva"))
+  expect press(edit state, "").contains("Finishes Fri 15 Jan 2027, just in time")
+}
+
 fn open_saved(contents: [u8]) -> Plan {
   Fs.files["saved.json"] = copy contents
   ProjectFile.open("saved.json").1 else panic("the file is there")
@@ -756,6 +769,13 @@ test "someone who has no task is marked, and holds up only a task for everyone" 
   expect schedule.contains("Finishes Thu 21 Jan 2027, 2 working days late Start")
   expect press(edit state, "5").contains("Anna has no task")
   expect not press(edit state, "3aLogo\tanna\t1\r5").contains("has no task")
+}
+
+test "an absence is İpek's even if it's typed for ipek" {
+  var state = app_for(samples.login_and_chat("İpek", "Ben"))
+  screen = press(edit state, add_absence("ipek", "2027-01-12"))
+  expect screen.contains("Finishes Mon 18 Jan 2027, 1 working day late")
+  expect not screen.contains("has no task")
 }
 
 test "of several names just the unknown are marked, and not someone whose tasks were cut" {
