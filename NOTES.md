@@ -7,13 +7,13 @@
 ## What must always hold
 1. A task is dropped only when no remaining feature needs it, and a feature's work that no remaining feature needs is never scheduled.
 2. The saving that I'm shown is the change in the finish date that I get, even when that's zero. A drop never adds days.
-3. Nobody is scheduled for two tasks at once, whether alone or with others, and pauses included.
+3. Nobody is scheduled for two tasks at once, whether alone or with others, and pauses included, under any of the spellings that count as one person.
 4. No task starts before the remaining tasks that come before it are done, even when those between them were cut.
 5. The feature that I'm offered is the one whose removal saves the most time for its value.
 6. A plan is saved only when it fits, and it lists every cut that hasn't been put back.
 7. What I've typed and decided is never lost without my being told.
 8. Work for the whole project never starts before a remaining simpler version is done, if it comes after a task which that version replaced.
-9. Nobody is scheduled to work on a day when they're away, and every task still gets its full days.
+9. Nobody is scheduled to work on a day when they're away, under any of those spellings, and every task still gets its full days.
 10. Putting a feature back leaves every other feature as it was: full, simpler or dropped.
 11. When I put back a feature that the Cut page names, the plan still fits.
 
@@ -34,7 +34,8 @@
 - A task takes all its people for all its days, which count once in the queue's tie rule, without its pauses. "Everyone", in any case and beside any other names, means that no other task shares a day with it.
 - The schedule lists each task once, with its people. Those that take several people come after the rest.
 - Work begins on the start date, which doesn't move by itself as days pass. Work on the day of the deadline is in time.
-- People whose names differ only in case or surrounding spaces are one person. Two tasks, or two features, can't have such names.
+- Two tasks, or two features, can't have names that differ only in case, surrounding spaces or how an accent was typed.
+- People with such names are one person, for absences too. In people's names alone, İ, I, ı and i are also one letter, and a run of spaces of any kind is one space. Other accents tell people apart.
 - The queue ranks by what dropping a feature saves, and not by its simpler version. A tie goes to the feature that removes more days of work for its value, and then to the one listed first.
 - A cut that saves nothing is still offered, since two such cuts together may save time. A simpler version that would make the plan longer says how many days it adds.
 - After a cut that brings in no new task, the remaining tasks stay in the order that they had if that's shorter than what a fresh search finds. If that order breaks a wait for a simpler version, the work for the whole project is first moved to its end. So on a project that's too hard for the search to settle, the same cuts made in another order may give another finish. The same decisions in the same order always give the same one.

@@ -36,6 +36,8 @@ A task that no feature lists, and that no feature's tasks come after, is work fo
 
 Several people can share a task, as in `Ana, Ben`, `Ana & Ben` or `Ana and Ben`, and it takes them all for all its days. No other task shares a day with one for `Everyone`. Like any task, a kickoff is sure to come first only if the others are listed as coming after it.
 
+Names are one person if they differ only in case, in the spaces around them, in how many spaces are between their words, or in İ, I, ı and i. Other accents count, so `Éva` isn't `Eva`.
+
 To list an absence, press `5` and then `a`. Type who is away, as you would for a task, and the first and last dates, or leave the last one blank for one day. Untick any weekdays that it doesn't cover. In the file it goes beside the tasks, and you may leave out `"to"` and `"on"`:
 
     "away": [{"person": "Ben", "from": "2027-01-11", "to": "2027-01-31", "on": ["Mon", "Fri"]}]
@@ -65,7 +67,7 @@ The proofs cover the working out of offers, cuts and each task's days. They have
 
 Within those limits:
 
-- **Names.** A project that's accepted has each task and feature once, just as you listed it. Names that differ only in case, surrounding spaces or how an accent was typed are one person. "Everyone" takes the whole team.
+- **Names.** A project that's accepted has each task and feature once, just as you listed it. A task takes just the people that you named for it, and "Everyone" takes the whole team. Which spellings count as one person, or as "Everyone", is only tested, here and in the rules below.
 - **Tasks.** The schedule has the tasks that the remaining features list, whatever must come before those, and work for the whole project. It has no others. With every feature dropped, no task that a feature lists is scheduled.
 - **The schedule.** Nobody is scheduled for two tasks at once, alone or with others, pauses included. The finish is the end of the last task. The list that the Schedule page and the plan are made from has just the scheduled tasks, with their days.
 - **Waits.** A task starts only when the scheduled tasks that come before it are done, even if those between them were cut. If work for the whole project comes after a task that a simpler version in the plan replaced, it waits for that version too. No other wait is added.
@@ -92,7 +94,7 @@ Each of these stops with a panic if it's false, and no test has made one fail.
 - That a finish shown without "A shorter schedule may exist" is the earliest. The search is stopped at many points on small projects, and what it says no order can beat is compared with trying every order.
 - That every feature that would fit is named to put back, which is compared with putting each one back on small projects. With more than ten cuts, on a project that the search can't settle, one may be left out.
 - That after a put-back the schedule and the savings are those of making just the other cuts, and that the other features stay in or out of the queue.
-- Where one person's name ends and the next begins.
+- Where one person's name ends and the next begins, and which spellings are one person. That's tried on drawn names, and on the upper and lower case of every alphabet.
 - Which listings are refused and why, including the message for a misspelled key, and that the others are accepted.
 - That "Mon" to "Fri", in the file and the dialog, stand for the right weekdays.
 - The wording of dates, savings and people's names, and the layout of the plan's text. Its list of cuts is read back from the file on drawn projects. Its other sections have examples.

@@ -1,6 +1,9 @@
 // Who does a task: one person, several, or everyone.
 import unicode
 
+// In lower case, İ is an i followed by this accent.
+const dot_above: Char = '\u{307}'
+
 // The names between commas, "&" and the word "and", without the empty ones.
 pub fn names_in(typed: Str) -> List<Text> {
   var names = List<Text>(), name = "", word = ""
@@ -25,9 +28,23 @@ pub fn names_in(typed: Str) -> List<Text> {
   names
 }
 
-// "Ana" and "ana" have to be one person, or she could be given two tasks at once.
+// Two names have the same key just when they're one person. "Ana" and "ana" have to be, or she
+// could be given two tasks at once. Turkish pairs İ with i and I with ı, so those four are one
+// letter.
+fn person_key(name: Str) -> Text {
+  folded = unicode.name_key(unicode.words(name).join(" "))
+  var key = "", is_on_i = false
+  for char in unicode.nfd(folded).chars {
+    if unicode.category(char) is not :nonspacing_mark { is_on_i = char is 'i' | 'ı' }
+    if is_on_i and char == dot_above { continue }
+    key.push_char(if char == 'ı' { 'i' } else { char })
+  }
+
+  key
+}
+
 pub spec fn is_named(names: [Text], person: Str) -> Bool {
-  any name in names { unicode.name_key(name) == unicode.name_key(person) }
+  any name in names { person_key(name) == person_key(person) }
 }
 
 // A task that has these names needs this person's time.
@@ -45,8 +62,8 @@ pub spec fn overlap(one: [Text], other: [Text]) -> Bool {
 pub fn has_name(names: [Text], person: Str) -> Bool {
   claim result == is_named(names, person)
 
-  key = unicode.name_key(person)
-  names.any(name => unicode.name_key(name) == key)
+  key = person_key(person)
+  names.any(name => person_key(name) == key)
 }
 
 pub fn is_everyone(names: [Text]) -> Bool { has_name(names, "Everyone") }
@@ -61,7 +78,7 @@ pub fn have_overlap(one: [Text], other: [Text]) -> Bool {
 // that such a task has someone to take even if nobody else is named.
 pub type Team { pub readonly people: List<Text> = [], keys: List<Text> = [] }
   claim @keys.size == @people.size and @keys.all_distinct(key => key)
-  claim every at, person in @people { @keys[at] == unicode.name_key(person) }
+  claim every at, person in @people { @keys[at] == person_key(person) }
 
 // `named` has the names of each task's people.
 pub fn Team.new(named: [List<Text>]) -> Team {
@@ -72,7 +89,7 @@ pub fn Team.new(named: [List<Text>]) -> Team {
   var team = Team {}
   for names in named {
     for name in names {
-      key = unicode.name_key(name)
+      key = person_key(name)
       if not team.keys.has(key) {
         team.keys.push(key)
         team.people.push(name)
@@ -88,7 +105,7 @@ pub fn Team.taken_by(self, names: [Text]) -> List<Size> {
   claim every at in result { at < @people.size }
   claim every at, person in @people { result.has(at) == takes(names, person) }
 
-  keys = names.map(name => unicode.name_key(name))
+  keys = names.map(name => person_key(name))
   takes_all = is_everyone(names)
   List.filled_by(@keys.size, at => Size(at)).filter(at => takes_all or keys.has(@keys[at]))
 }
@@ -99,7 +116,7 @@ pub fn Team.spell(self, names: [Text]) -> Text {
 
   var spelled = List<Text>()
   for name in names {
-    at = @keys.find(unicode.name_key(name)) else panic("the team has all who are named")
+    at = @keys.find(person_key(name)) else panic("the team has all who are named")
     spelled.push_unique(@people[at])
   }
 
