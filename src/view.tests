@@ -538,6 +538,23 @@ test "another accent tells two people apart" {
   expect press(edit state, "").contains("Finishes Fri 15 Jan 2027, just in time")
 }
 
+test "Ana is on a task whose names are joined by /, + or ;, and on one for All or Everybody" {
+  who = each("Ana/Ben", "Ana + Ben", "Ana; Ben", "All", "everybody")
+  var state = app_for(samples.login_and_chat("Ana", "Cleo"))
+  expect press(edit state, "3{down}\r\t{clear}{who}\r").contains("Finishes Fri 22 Jan 2027")
+}
+
+test "any other text is one more person" {
+  who = each("Anna/Ben", "Allan", "Everyone but Ben")
+  var state = app_for(samples.login_and_chat("Ana", who))
+  expect press(edit state, "").contains("Finishes Fri 15 Jan 2027, just in time")
+}
+
+test "a separator alone is refused as blank" {
+  (keys, what) = each(("3aDemo\t/\t1\r", "Who does a task"), ("5a+;\t2027-01-12\r", "Who is away"))
+  expect shop_after(keys).contains("{what} can't be blank.")
+}
+
 fn open_saved(contents: [u8]) -> Plan {
   Fs.files["saved.json"] = copy contents
   ProjectFile.open("saved.json").1 else panic("the file is there")
@@ -776,6 +793,13 @@ test "an absence is İpek's even if it's typed for ipek" {
   screen = press(edit state, add_absence("ipek", "2027-01-12"))
   expect screen.contains("Finishes Mon 18 Jan 2027, 1 working day late")
   expect not screen.contains("has no task")
+}
+
+test "a day when All are away isn't a working day" {
+  var state = app_for(samples.login_and_chat("İpek", "Ben"))
+  screen = press(edit state, add_absence("All", "2027-01-12"))
+  expect screen.contains("Finishes Mon 18 Jan 2027, 1 working day late")
+  expect not screen.contains("has no task") and state.queue.plan.project.days_available() == 4
 }
 
 test "of several names just the unknown are marked, and not someone whose tasks were cut" {
