@@ -147,7 +147,7 @@ fn with_earlier(listed: Listing, names: [Text]) -> Set<Text> {
 // Which of a random listing's three people this text is about, however it's punctuated.
 fn people_in(who: Str) -> List<Text> {
   team: List<Text> = ["ana", "ben", "cy"]
-  team.filter(name => who.lower_ascii().contains(name) or who.lower_ascii().contains("everyone"))
+  team.filter(name => who.lower_ascii().contains(name) or samples.has_everyone(who))
 }
 
 // More of them than a random listing can use.
@@ -158,7 +158,7 @@ fn working_dates(listed: Listing) -> List<Date> {
 
 fn can_work(listed: Listing, who: Str, today: Date) -> Bool {
   away = samples.who_is_away(listed.away, today)
-  if who.lower_ascii().contains("everyone") { return away.is_empty() }
+  if samples.has_everyone(who) { return away.is_empty() }
   not people_in(who).any(person => away.contains(person))
 }
 

@@ -182,8 +182,14 @@ pub fn pipeline(rows: [[Days; 4]]) -> Listing {
 
 const alone = ["Ana", "ana", "Ben", "BEN", "Cy"]
 
+// Each row has the same people, typed in three ways.
 const together = [
-  "Ana and Ben", "cy,ANA", "Ben & Cy", "Cy, Ben, AND cy", "everyone", "Ana&EVERYONE",
+  ["Ana and Ben", "Ana/Ben", "Ana + Ben"],
+  ["cy,ANA", "cy;ANA", "cy+ANA"],
+  ["Ben & Cy", "Ben; Cy", "Ben / Cy"],
+  ["Cy, Ben, AND cy", "Cy/Ben/AND/cy", "+Cy;;Ben,"],
+  ["everyone", "All", "everybody"],
+  ["Ana&EVERYONE", "Ana/EVERYBODY", "aLL + Ana"],
 ]
 
 // Lists the tasks backward, so that they have to be sorted, and spells each person in several ways.
@@ -195,7 +201,12 @@ pub fn random_listing(seed: u64) -> Listing {
     var after = List<Text>()
     for _ in 0..min(at, rng.below(3)) { after.push("t{rng.below(at)}") }
     is_shared = seed % 2 == 1 and rng.below(3) == 0
-    person = if is_shared { together[rng.below(together.size)] } else { alone[rng.below(5)] }
+    person = if is_shared {
+      together[rng.below(together.size)][at % 3]
+    } else {
+      alone[rng.below(5)]
+    }
+
     listed.tasks.push(task("t{at}", person, 1 + rng.below(8), after))
   }
 
@@ -215,9 +226,9 @@ pub fn random_listing(seed: u64) -> Listing {
 // Up to six absences around `start`. They may overlap, and one of those who are away has no task.
 pub fn random_absences(seed: u64, start: Date) -> List<Absence> {
   var rng = random.new(seed), absences = List<Absence>()
-  for _ in 0..rng.below(7) {
+  for at in 0..rng.below(7) {
     person = if rng.below(4) == 0 {
-      together[rng.below(together.size)]
+      together[rng.below(together.size)][at % 3]
     } else {
       [alone[rng.below(5)], alone[rng.below(5)], "Dee"][rng.below(3)]
     }
@@ -246,5 +257,10 @@ pub fn who_is_away(absences: [Absence], today: Date) -> Text {
 }
 
 pub fn is_working_day(absences: [Absence], today: Date) -> Bool {
-  today.weekday() <= 5 and not who_is_away(absences, today).contains("everyone")
+  today.weekday() <= 5 and not has_everyone(who_is_away(absences, today))
+}
+
+// Whether this text, from a random listing, is about the whole team.
+pub fn has_everyone(who: Str) -> Bool {
+  ["everyone", "everybody", "all"].any(word => who.lower_ascii().contains(word))
 }
