@@ -30,7 +30,7 @@
 - The Away page marks each name that no listed task has, whether or not that task was cut. A task for "Everyone" doesn't count as having a name, and "Everyone" is never marked.
 - A task's bar shows its pauses. A day when "Everyone" is away isn't drawn at all, like a weekend. Where one cell of a bar stands for both work and a pause, it has a mark of its own.
 - The written plan ends with the absences, as they're listed, each with its weekdays unless it has all five. With no absences there's no such section.
-- Who does a task may be several names, separated by commas, "&" or the word "and" in any case. Empty names are ignored, and a repeated one counts once. No name at all is refused as blank, in a file too.
+- Who does a task may be several names, separated by commas, "&", "/", "+", ";" or the word "and" in any case. "All" and "Everybody", in any case, mean "Everyone". Any other text is one person's name. Empty names are ignored, and a repeated one counts once. No name at all is refused as blank, in a file too.
 - A task takes all its people for all its days, which count once in the queue's tie rule, without its pauses. "Everyone", in any case and beside any other names, means that no other task shares a day with it.
 - The schedule lists each task once, with its people. Those that take several people come after the rest.
 - Work begins on the start date, which doesn't move by itself as days pass. Work on the day of the deadline is in time.

@@ -34,9 +34,9 @@ The first file holds the project and your decisions, and is saved at every chang
 
 A task that no feature lists, and that no feature's tasks come after, is work for the whole project, such as testing or a demo. It's never cut. It waits for the tasks before it that are still in the plan, and keeps none of a feature's work there. If you take a simpler version that replaces one of the tasks before it, it waits for that version too.
 
-Several people can share a task, as in `Ana, Ben`, `Ana & Ben` or `Ana and Ben`, and it takes them all for all its days. No other task shares a day with one for `Everyone`. Like any task, a kickoff is sure to come first only if the others are listed as coming after it.
+Several people can share a task, as in `Ana, Ben`, `Ana & Ben`, `Ana/Ben`, `Ana + Ben`, `Ana; Ben` or `Ana and Ben`, and it takes them all for all its days. No other task shares a day with one for `Everyone`, which you can also write as `All` or `Everybody`. Like any task, a kickoff is sure to come first only if the others are listed as coming after it.
 
-Names are one person if they differ only in case, in the spaces around them, in how many spaces are between their words, or in İ, I, ı and i. Other accents count, so `Éva` isn't `Eva`.
+Names are one person if they differ only in case, in the spaces around them, in how many spaces are between their words, or in İ, I, ı and i. Other accents count, so `Éva` isn't `Eva`. Any other text is one person's name, even `Everyone but Ben`, so to leave Ben out, name the others.
 
 To list an absence, press `5` and then `a`. Type who is away, as you would for a task, and the first and last dates, or leave the last one blank for one day. Untick any weekdays that it doesn't cover. In the file it goes beside the tasks, and you may leave out `"to"` and `"on"`:
 

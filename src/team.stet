@@ -1,14 +1,15 @@
-// Who does a task: one person, several, or everyone.
+// Who does a task: one person, several, or everyone. "All" and "Everybody" are spellings of
+// "Everyone".
 import unicode
 
 // In lower case, İ is an i followed by this accent.
 const dot_above: Char = '\u{307}'
 
-// The names between commas, "&" and the word "and", without the empty ones.
+// The names between commas, "&", "/", "+", ";" and the word "and", without the empty ones.
 pub fn names_in(typed: Str) -> List<Text> {
   var names = List<Text>(), name = "", word = ""
   for char in "{typed},".chars {
-    is_separator = char is ',' | '&'
+    is_separator = char is ',' | '&' | '/' | '+' | ';'
     if not is_separator and not char.is_space() {
       word.push_char(char)
       continue
@@ -33,6 +34,8 @@ pub fn names_in(typed: Str) -> List<Text> {
 // letter.
 fn person_key(name: Str) -> Text {
   folded = unicode.name_key(unicode.words(name).join(" "))
+  if folded == "all" or folded == "everybody" { return "everyone" }
+
   var key = "", is_on_i = false
   for char in unicode.nfd(folded).chars {
     if unicode.category(char) is not :nonspacing_mark { is_on_i = char is 'i' | 'ı' }
