@@ -32,6 +32,7 @@
 - The written plan ends with the absences, as they're listed, each with its weekdays unless it has all five. With no absences there's no such section.
 - Who does a task may be several names, separated by commas, "&", "/", "+", ";" or the word "and" in any case. "All" and "Everybody", in any case, mean "Everyone". Any other text is one person's name. Empty names are ignored, and a repeated one counts once. No name at all is refused as blank, in a file too.
 - A task takes all its people for all its days, which count once in the queue's tie rule, without its pauses. "Everyone", in any case and beside any other names, means that no other task shares a day with it.
+- The Tasks page's "Team of" line has each person of any listed task once, cut or not, as first spelled and in the order first named in the listing, without "Everyone". Its count includes the names that don't fit. With nobody named, there's no line.
 - The schedule lists each task once, with its people. Those that take several people come after the rest.
 - Work begins on the start date, which doesn't move by itself as days pass. Work on the day of the deadline is in time.
 - Two tasks, or two features, can't have names that differ only in case, surrounding spaces or how an accent was typed.

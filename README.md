@@ -36,7 +36,7 @@ A task that no feature lists, and that no feature's tasks come after, is work fo
 
 Several people can share a task, as in `Ana, Ben`, `Ana & Ben`, `Ana/Ben`, `Ana + Ben`, `Ana; Ben` or `Ana and Ben`, and it takes them all for all its days. No other task shares a day with one for `Everyone`, which you can also write as `All` or `Everybody`. Like any task, a kickoff is sure to come first only if the others are listed as coming after it.
 
-Names are one person if they differ only in case, in the spaces around them, in how many spaces are between their words, or in İ, I, ı and i. Other accents count, so `Éva` isn't `Eva`. Any other text is one person's name, even `Everyone but Ben`, so to leave Ben out, name the others.
+Names are one person if they differ only in case, in the spaces around them, in how many spaces are between their words, or in İ, I, ı and i. Other accents count, so `Éva` isn't `Eva`. Any other text is one person's name, even `Everyone but Ben`, so to leave Ben out, name the others. To help you spot a stray name, the Tasks page has a line such as "Team of 3: Ana, Anna, Ben".
 
 To list an absence, press `5` and then `a`. Type who is away, as you would for a task, and the first and last dates, or leave the last one blank for one day. Untick any weekdays that it doesn't cover. In the file it goes beside the tasks, and you may leave out `"to"` and `"on"`:
 
@@ -98,7 +98,7 @@ Each of these stops with a panic if it's false, and no test has made one fail.
 - Which listings are refused and why, including the message for a misspelled key, and that the others are accepted.
 - That "Mon" to "Fri", in the file and the dialog, stand for the right weekdays.
 - The wording of dates, savings and people's names, and the layout of the plan's text. Its list of cuts is read back from the file on drawn projects. Its other sections have examples.
-- The screens, including which tasks they say a cut drops, what they name as needing a task and the "Not saved" line, the pauses in a bar, the "has no task" mark, the list of features to put back and its count of the rest, the keys and the dialogs.
+- The screens, including which tasks they say a cut drops, what they name as needing a task and the "Not saved" line, the pauses in a bar, the "has no task" mark, the "Team of" line, the list of features to put back and its count of the rest, the keys and the dialogs.
 - That you're asked before `w` replaces another plan, or a blanked name removes a simpler version.
 - What an edit does to the listing, and which decisions stay when a feature is edited or removed.
 - That a save puts the right text in its file, and that the project's reads back as it was written.

@@ -52,6 +52,8 @@ pub fn tasks_page(edit state: App) {
         else => needed_by_label(current, needed, task.name)
       }
     })
+
+    team_label(tasks)
   })
 
   state.selected_task = selected
@@ -62,6 +64,12 @@ pub fn tasks_page(edit state: App) {
   if ui.is_pressed(:char('x'), help: "remove") {
     state.form = :removal(tasks[selected].name, :remove_task(selected))
   }
+}
+
+// The project's own list of people is in the order of its sorted tasks, and not as they're listed.
+fn team_label(tasks: [listing.Task]) {
+  members = team.members(tasks.map(task => task.person))
+  if not members.is_empty() { ui.label("Team of {members.size}: {members.join(", ")}") }
 }
 
 fn needed_by_label(current: Plan, needed: [Bool], name: Str) {

@@ -103,6 +103,11 @@ pub fn Team.new(named: [List<Text>]) -> Team {
   team
 }
 
+// The people in these lists of names, as first spelled and in that order, without "Everyone".
+pub fn members(typed: [Text]) -> List<Text> {
+  Team.new(typed.map(each => names_in(each))).people.filter(person => not is_everyone([person]))
+}
+
 // The positions of those whose time a task needs, if it has these names.
 pub fn Team.taken_by(self, names: [Text]) -> List<Size> {
   claim every at in result { at < @people.size }

@@ -185,6 +185,9 @@ test "the schedule has each needed task, and follows the cuts" {
   expect shop_after("2d1") == shop_after("")
 }
 
+// The Tasks page names everybody again, below its table.
+fn above_the_team(screen: Str) -> Text { screen.cut_text("Team of").0 }
+
 test "two people with similar names aren't shown as one who does two tasks at once" {
   (one, other) = each(
     ("Christina", "Christian"),
@@ -192,7 +195,7 @@ test "two people with similar names aren't shown as one who does two tasks at on
     ("Frontend developer 1", "Frontend developer 2"),
   )
   var state = app_for(two_weeks([], [task("a", one, 3), task("b", other, 3)]))
-  screen = press(edit state, each("2", "3"))
+  screen = above_the_team(press(edit state, each("2", "3")))
   expect screen.contains(one) and screen.contains(other)
 }
 
@@ -512,7 +515,7 @@ test "several people can be named in several ways" {
 test "a task is listed once with all of its people, however many they are" {
   team = ["Christina", "Christian", "Bartholomew", "Alexandra", "Dev"]
   var state = app_for(two_weeks([], [task("Design", team.join(" & "), 3), task("Logo", "Ana", 1)]))
-  screen = press(edit state, each("2", "3"))
+  screen = above_the_team(press(edit state, each("2", "3")))
   expect screen.count("Design") == 1 and team.all(name => screen.contains(name))
 }
 
@@ -553,6 +556,36 @@ test "any other text is one more person" {
 test "a separator alone is refused as blank" {
   (keys, what) = each(("3aDemo\t/\t1\r", "Who does a task"), ("5a+;\t2027-01-12\r", "Who is away"))
   expect shop_after(keys).contains("{what} can't be blank.")
+}
+
+test "the Tasks page names the team, so that a stray name stands out" {
+  (one, other, line) = each(
+    ("İpek", "ipek", "Team of 1: İpek"),
+    ("Ana", each("Ana/Ben", "Ana + Ben", "Ana; Ben"), "Team of 2: Ana, Ben"),
+    ("Ana", each("All", "everybody", "Everyone"), "Team of 1: Ana"),
+    ("Ana", "Anna/Ben", "Team of 3: Ana, Anna, Ben"),
+    ("All + Ana", "Everyone but Ben", "Team of 2: Ana, Everyone but Ben"),
+  )
+  var state = app_for(samples.login_and_chat(one, other))
+  expect press(edit state, "3").contains("│ {line} │")
+}
+
+test "the team is as it's listed, whatever comes first or is cut, and whoever is away" {
+  tasks = [task("a", "ben", 20, ["b"]), task("b", "Cleo, BEN", 1), task("c", "Ana", 1)]
+  listed = Listing { ..two_weeks([feature("A", 1, ["a"])], tasks), away: [away("Dee", 12, 12)] }
+  var state = app_for(listed)
+  expect press(edit state, each("3", "d3")).contains("│ Team of 3: ben, Cleo, Ana │")
+}
+
+test "the whole team is counted, even if there's no room for its names or its tasks" {
+  var state = app_for(two_weeks([], List.filled_by(40, at => task("t{at}", "Student {at}", 1))))
+  screen = press(edit state, "3", rows: each(9..=24))
+  expect screen.contains("Team of 40: Student 0, Student 1,") and screen.contains("t0 Student 0")
+}
+
+test "with nobody named, there's no line for the team" {
+  var state = app_for(each(two_weeks([], []), samples.login_and_chat("Everyone", "all")))
+  expect not press(edit state, "3").contains("Team of")
 }
 
 fn open_saved(contents: [u8]) -> Plan {
