@@ -66,3 +66,21 @@ test "the report ends with the absences, and their weekdays unless they're all f
 
     """)
 }
+
+test "a task that only a simpler version comes after is still in the report, as it's listed" {
+  var listed = samples.with_review()
+  listed.tasks[4].after.push("Security review")
+  text = plan_text(Plan.new(Project.new(listed), [])) else "late"
+  expect text.contains("""
+    Tasks dropped
+    -------------
+    None
+
+    Only for simpler versions
+    -------------------------
+    Ana  Email            1 working day
+    Ana  Security review  10 working days
+
+    Features to build
+    """)
+}

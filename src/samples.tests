@@ -135,6 +135,14 @@ pub fn one_cut_too_many(deadline: time.Day = 21) -> Listing {
   }
 }
 
+// The same with time for it all, and a security review that's work for the whole project.
+pub fn with_review() -> Listing {
+  var listed = one_cut_too_many()
+  listed.deadline = date("2027-02-26")
+  listed.tasks.push(task("Security review", "Ana", 10))
+  listed
+}
+
 // There are five working days for these, which is enough only if different people do them.
 pub fn login_and_chat(one: Str, other: Str, take absences: List<Absence> = []) -> Listing {
   Listing {

@@ -948,6 +948,24 @@ test "b puts a dropped feature back, and the written plan has it to build and no
     """)
 }
 
+test "the written plan has Email as only for a simpler version, unless that's taken" {
+  (keys, section) = each(
+    ("dddw", "\n\nOnly for simpler versions\n-------------------------\nAna  Email  1 working day"),
+    ("ddsw", ""),
+  )
+  var state = app_for(samples.one_cut_too_many())
+  _ = press(edit state, keys)
+  (above, some(schedule)) = io.read_text("plan.txt").cut_text("Schedule") else panic("it has one")
+  expect above.contains("""
+    Ana  Theme  1 working day
+    Ana  Stars  2 working days
+    Ana  Chat   9 working days{section}
+
+    Features to build
+    """)
+  expect schedule.contains("Login") and schedule.contains("Email") == (keys == "ddsw")
+}
+
 test "u takes back one put-back at a time, after the project is opened again" {
   var state = app_for(samples.one_cut_too_many())
   both = press(edit state, "ddd" + put_back(state, "Ratings") + put_back(state, "Dark mode"))
