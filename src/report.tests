@@ -1,4 +1,4 @@
-import ./plan { Decision }
+import ./plan { Choice, Decision }
 import ./project { Project }
 import ./samples
 
@@ -83,4 +83,35 @@ test "a task that only a simpler version comes after is still in the report, as 
 
     Features to build
     """)
+}
+
+// The names of a random listing's tasks that are under this heading.
+fn tasks_under(text: Str, title: Str) -> List<Text> {
+  (_, some(below)) = text.cut_text("\n{title}\n") else return []
+  words = below.cut_text("\n\n").0.words().map(word => "{word}")
+  words.filter(word => word.starts_with("t") and word != "to")
+}
+
+test "whatever is cut, each listed task is in the report just once, under the right heading" (
+  seed: u64,
+  choices: [(u8, Choice); 6],
+) {
+  var listed = samples.random_listing(seed)
+  listed.deadline = samples.date("2028-01-01")
+  var current = Plan.new(Project.new(listed), [])
+  uncut = current.bookings().map(((task, _)) => task.name)
+  for (pick, choice) in choices {
+    at = Size(pick % 6)
+    if at < listed.features.size and current.allows(at, choice) { current.choose(at, choice) }
+
+    text = plan_text(current) else panic("it fits")
+    scheduled = tasks_under(text, "Schedule")
+    dropped = tasks_under(text, "Tasks dropped")
+    unused = tasks_under(text, "Only for simpler versions")
+    names = listed.tasks.map(task => task.name)
+    expect (scheduled + dropped + unused).sorted() == names.sorted()
+    expect scheduled == current.bookings().map(((task, _)) => task.name)
+    expect unused == names.filter(name => not scheduled.has(name) and not uncut.has(name))
+    expect text.contains("Only for simpler versions") == not unused.is_empty()
+  }
 }
