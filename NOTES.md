@@ -1,6 +1,7 @@
 # Notes
 
 ## Open questions about the spec
+- Should "Tasks dropped" be in the listing's order too? The ticket gives "Only for simpler versions" the same order as that section, but its case 4 has Email before the Security review that it comes after, and "Tasks dropped" has always put a task after those that it comes after. So the new section is as listed, as in the case, and the old one is unchanged. The two orders differ only if a task is listed above one that it comes after.
 - Once a feature is put back, what should the other cuts be said to save? The ticket gives only their order. They're worked out again as if that feature had never been cut, so that they still add up to the time saved. So a cut may show another saving than it was offered with.
 - Must the Cut page name every feature that would fit, even if finding them takes minutes? With more than ten cuts, it leaves out one that a single search can neither fit nor rule out, though it might fit in an order that's carried over from an earlier cut. Trying those took over 100 s to open a hard project of 1,000 tasks that used to take 4 s. With ten cuts or fewer, or where the search settles, it leaves out none.
 
@@ -16,6 +17,7 @@
 9. Nobody is scheduled to work on a day when they're away, under any of those spellings, and every task still gets its full days.
 10. Putting a feature back leaves every other feature as it was: full, simpler or dropped.
 11. When I put back a feature that the Cut page names, the plan still fits.
+12. Every task that I've listed is in the written plan just once: scheduled, dropped or only for simpler versions.
 
 ## Other rules
 - A task is a feature's work if any feature lists it, in either version, or if such a task comes after it, however far back. It stays just while a remaining version lists it, or a feature's work that stays comes after it.
@@ -29,6 +31,7 @@
 - An absence is refused, in a file too, for a blank who, a bad date, a last date before the first, more than 366 dates, no weekday, or a weekday other than "Mon" to "Fri". A weekday that's repeated counts once.
 - The Away page marks each name that no listed task has, whether or not that task was cut. A task for "Everyone" doesn't count as having a name, and "Everyone" is never marked.
 - A task's bar shows its pauses. A day when "Everyone" is away isn't drawn at all, like a weekend. Where one cell of a bar stands for both work and a pause, it has a mark of its own.
+- The written plan's "Tasks dropped" has the tasks that would be scheduled with no cuts, and aren't. It's followed by "Only for simpler versions", with every other task that isn't scheduled, in the same form and as they're listed. With none, there's no such section.
 - The written plan ends with the absences, as they're listed, each with its weekdays unless it has all five. With no absences there's no such section.
 - Who does a task may be several names, separated by commas, "&", "/", "+", ";" or the word "and" in any case. "All" and "Everybody", in any case, mean "Everyone". Any other text is one person's name. Empty names are ignored, and a repeated one counts once. No name at all is refused as blank, in a file too.
 - A task takes all its people for all its days, which count once in the queue's tie rule, without its pauses. "Everyone", in any case and beside any other names, means that no other task shares a day with it.

@@ -26,7 +26,7 @@ Your project is late. This terminal program offers its features one at a time, b
     cp examples/campus-market.json tmp/project.json
     tmp/main tmp/project.json tmp/plan.txt
 
-The example has ten weeks of work and six weeks to do it in. Press `s`, `d`, `d`, `s` and then `w`, and read tmp/plan.txt.
+The example has ten weeks of work and six weeks to do it in. Press `s`, `d`, `d`, `s` and then `w`, and read tmp/plan.txt. Each task is there once: in the schedule, under "Tasks dropped", or under "Only for simpler versions".
 
 The last cut often saves more than you needed. So while the plan fits, the Cut page names each dropped or simpler feature that would still fit on its own, which here is Seller ratings. Press `4`, select it and press `b` to put it back in full. You can do that to any cut feature, even if it makes the plan late. It then counts as kept, and `u` on the Cut page undoes it. What the other cuts save is worked out again, as if that feature had never been cut.
 
@@ -79,6 +79,7 @@ Within those limits:
 - **Putting back.** The feature is then in full and out of the queue, and every other feature stays full, simpler or dropped. It's one decision to undo. On a feature that's already in full, nothing is changed or saved.
 - **The features named to put back.** The plan still fits with any one of them. They're in order of full value and then as they're listed, and there are none while the plan is late. It isn't proved that every feature that would fit is named.
 - **The cuts.** A feature is dropped or simpler just when a decision cut it and no later one put it back. The plan's table of cuts is made from just those cuts, in order, each with its feature and its saving. That the table then shows them all is only tested. A plan that doesn't fit isn't written.
+- **The tasks that are left out.** Each task that isn't scheduled is in just one of the two lists that "Tasks dropped" and "Only for simpler versions" are made from, once. Which of the two it's in, and that the plan's text then shows it, are only tested.
 - **Saving.** Every change is followed by an attempt to save it, and a problem is noted just when that fails. That a save really puts your project in its file is only tested. No file is written except by saving the project or the plan.
 
 ## What's checked at run time
@@ -97,7 +98,7 @@ Each of these stops with a panic if it's false, and no test has made one fail.
 - Where one person's name ends and the next begins, and which spellings are one person. That's tried on drawn names, and on the upper and lower case of every alphabet.
 - Which listings are refused and why, including the message for a misspelled key, and that the others are accepted.
 - That "Mon" to "Fri", in the file and the dialog, stand for the right weekdays.
-- The wording of dates, savings and people's names, and the layout of the plan's text. Its list of cuts is read back from the file on drawn projects. Its other sections have examples.
+- The wording of dates, savings and people's names, and the layout of the plan's text. Its lists of cuts and of tasks are read back on drawn projects. Its other sections have examples.
 - The screens, including which tasks they say a cut drops, what they name as needing a task and the "Not saved" line, the pauses in a bar, the "has no task" mark, the "Team of" line, the list of features to put back and its count of the rest, the keys and the dialogs.
 - That you're asked before `w` replaces another plan, or a blanked name removes a simpler version.
 - What an edit does to the listing, and which decisions stay when a feature is edited or removed.

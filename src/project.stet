@@ -33,7 +33,7 @@ pub type Project {
   pub readonly workdays: Workdays,
 
   // Where each task is in the listing.
-  pub readonly origins: ProofOnly<List<Size>>,
+  pub readonly origins: List<Size>,
 }
   where every at, task in tasks {
     task.people.all(person => person < people.size) and task.after.all(first => first < at)
@@ -215,7 +215,16 @@ pub fn Project.new(take listed: Listing) -> Project {
     task.people.all(person => person < people.size) and task.after.all(first => first < at)
   }
 
-  Project { listing: listed, people, tasks, features, workdays: days, origins: proof_only(order) }
+  Project { listing: listed, people, tasks, features, workdays: days, origins: order }
+}
+
+// The tasks' positions, in the listing's order.
+pub fn Project.as_listed(self) -> List<Size> {
+  claim result.size == @tasks.size
+  claim every listed, at in result { at < @tasks.size and @origins[at] == listed }
+  claim every at, listed in @origins { result[listed] == at }
+
+  List.filled_by(@tasks.size, listed => @origins.find(listed) else panic("each task is here"))
 }
 
 // The working days that there are to do the work in.

@@ -12,13 +12,18 @@ pub fn plan_text(current: Plan) -> Text? {
   claim if result is some(text) { text.contains(section("Cuts", cuts(current))) }
 
   if not current.fits() { return none }
+  (dropped, for_simpler) = unscheduled_tasks(current)
   var sections: List<Text> = [
     section("Plan", summary(current)),
     section("Cuts", cuts(current)),
-    section("Tasks dropped", dropped_tasks(current)),
-    section("Features to build", features(current)),
-    section("Schedule", schedule_rows(current)),
+    section("Tasks dropped", task_rows(current, dropped)),
   ]
+  if not for_simpler.is_empty() {
+    sections.push(section("Only for simpler versions", task_rows(current, for_simpler)))
+  }
+
+  sections.push(section("Features to build", features(current)))
+  sections.push(section("Schedule", schedule_rows(current)))
   absences = current.project.listing.away
   if not absences.is_empty() {
     sections.push(section("Away", absences.map(each => away_row(each))))
@@ -70,16 +75,26 @@ fn cuts(current: Plan) -> List<List<Text>> {
   })
 }
 
-fn dropped_tasks(current: Plan) -> List<List<Text>> {
-  was_needed = scope.needed_tasks(current.project, List.filled(current.extents.size, Extent.full))
-  var rows = List<List<Text>>()
-  for at, task in current.project.tasks {
-    if was_needed[at] and current.schedule.spans[at] is none {
-      rows.push([task.who, task.name, calendar.days_text(task.days)])
-    }
+// Returns the tasks that the cuts dropped, and then those that only simpler versions need.
+fn unscheduled_tasks(current: Plan) -> (List<Size>, List<Size>) {
+  // Each task is scheduled, or else is in just one of the lists, once.
+  claim every at, span in current.schedule.spans {
+    Int(span is not none) + Int(result.0.has(at)) + Int(result.1.has(at)) == 1
   }
 
-  rows
+  claim result.0.all_distinct(at => at) and result.1.all_distinct(at => at)
+
+  was_needed = scope.needed_tasks(current.project, List.filled(current.extents.size, Extent.full))
+  left_out = current.project.as_listed().filter(at => current.schedule.spans[at] is none)
+  (left_out.filter(at => was_needed[at]).sorted(), left_out.filter(at => not was_needed[at]))
+}
+
+fn task_rows(current: Plan, tasks: [Size]) -> List<List<Text>> {
+  tasks.map(at => {
+    task = current.project.tasks[at]
+    row: List<Text> = [task.who, task.name, calendar.days_text(task.days)]
+    row
+  })
 }
 
 fn features(current: Plan) -> List<List<Text>> {

@@ -115,3 +115,10 @@ test "whatever is cut, each listed task is in the report just once, under the ri
     expect text.contains("Only for simpler versions") == not unused.is_empty()
   }
 }
+
+test "a dropped task follows the dropped ones that it comes after, wherever it's listed" {
+  tasks = [samples.task("t0", "Ana", 1, ["t1"]), samples.task("t1", "Ana", 1)]
+  listed = samples.two_weeks([samples.feature("A", 1, ["t0"])], tasks)
+  text = plan_text(Plan.new(Project.new(listed), [:choose("A", :drop)])) else "late"
+  expect tasks_under(text, "Tasks dropped") == ["t1", "t0"]
+}

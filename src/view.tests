@@ -936,6 +936,10 @@ test "b puts a dropped feature back, and the written plan has it to build and no
     Ana  Theme  1 working day
     Ana  Chat   9 working days
 
+    Only for simpler versions
+    -------------------------
+    Ana  Email  1 working day
+
     Features to build
     -----------------
     Accounts  value 20
