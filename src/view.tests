@@ -361,6 +361,63 @@ test "whatever is typed for a feature, I'm warned just when a version would be l
   }
 }
 
+const leaves_the_plan = "This takes work for the whole project out of the plan:"
+const is_never_cut = "This turns a feature's work into work for the whole project:"
+
+// The rows of the open dialog that follow this heading, as far as its next sentence or its keys.
+fn asked(screen: Str, heading: Str) -> List<Text> {
+  (_, some(below)) = screen.cut_text(heading) else return []
+  var rows = List<Text>()
+  for line in below.lines()[1..] {
+    cells = line.split_text("│").list()
+    row = cells[cells.size / 2].trim()
+    if ["This ", "Remove ", "enter "].any(start => row.starts_with(start)) { break }
+    rows.push(row)
+  }
+
+  rows
+}
+
+test "I'm asked before a task's new wait takes work for the whole project out of the plan" {
+  var state = app_for(samples.one_cut_too_many())
+  added = press(edit state, "t\t{clear}2027-02-26\r3aSecurity review\tAna\t10\r")
+  expect state.form is none and added.contains("Finishes Fri 12 Feb 2027")
+  saved = io.read_text("p.json")
+
+  question = press(edit state, "\x1b[A\r\t\t\t{down.repeat(4)} \r")
+  expect asked(question, leaves_the_plan) == ["Security review"]
+  dialog = press(edit state, "\x1b")
+  expect dialog.contains("Name Email") and dialog.contains("[x] Security review")
+  expect dialog.contains("Finishes Fri 12 Feb 2027") and io.read_text("p.json") == saved
+  expect press(edit state, "\r\r").contains("Finishes Fri 29 Jan 2027") and state.form is none
+}
+
+test "I'm not asked about a task that I tick in the feature's own dialog" {
+  var state = app_for(samples.with_review())
+  screen = press(edit state, "4{down.repeat(3)}\r{"\t".repeat(5)}{down.repeat(5)} \r")
+  expect state.form is none and screen.contains("Finishes Fri 29 Jan 2027")
+}
+
+const untick_chat = "4\x1b[B\x1b[B\x1b[B\r\t\t\x1b[B\x1b[B\x1b[B \r"
+
+test "I'm asked before a dropped feature's task comes back as work for the whole project" {
+  var state = app_for(samples.one_cut_too_many())
+  expect press(edit state, "ddd").contains("Finishes Wed 13 Jan 2027")
+  saved = io.read_text("p.json")
+  expect asked(press(edit state, untick_chat), is_never_cut) == ["Chat"]
+  dialog = press(edit state, "\x1b")
+  expect dialog.contains("Needs nothing") and dialog.contains("Finishes Wed 13 Jan 2027")
+  expect io.read_text("p.json") == saved
+  expect press(edit state, "\r\r").contains("Finishes Tue 26 Jan 2027, 3 working days late")
+}
+
+test "I'm asked that even if nothing is cut, but not about a new value" {
+  var state = app_for(samples.one_cut_too_many())
+  expect press(edit state, "4{down.repeat(3)}\r\t0\r").contains("Messaging 150")
+  expect state.form is none
+  expect asked(press(edit state, untick_chat), is_never_cut) == ["Chat"]
+}
+
 test "a closing demo doesn't hold a dropped feature's work in the plan" {
   var state = app_for(samples.closing_demo())
   screen = press(edit state, "")
