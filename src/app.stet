@@ -3,6 +3,7 @@ import ./editing
 import ./forms { Form }
 import ./plan { Choice, Plan }
 import ./queue { Queue }
+import ./scope
 import ./storage { PlanFile, ProjectFile }
 
 pub table Page | key: Char | title: Str {
@@ -96,8 +97,32 @@ pub fn App.put_back(edit self, feature: Size) {
   @notice = :done("{name} is back in full. To undo that, press 1 and then u.")
 }
 
+// A feature's work is still a feature's, and work for the whole project is still in the plan,
+// unless it's among the `ticked`. Tasks are matched by their place in the listing.
+spec fn keeps_its_work(before: Plan, after: Plan, ticked: [Text]) -> Bool {
+  every was, task in before.project.tasks {
+    every now, listed in after.project.origins {
+      if listed == before.project.origins[was] {
+        if scope.is_feature_work(before.project, was) {
+          scope.is_feature_work(after.project, now)
+        } else {
+          after.schedule.spans[now] is not none or ticked.has(task.name)
+        }
+      }
+    }
+  }
+}
+
 // If the change is refused, the form stays open with the reason. It stays behind a question too.
 pub fn App.submit_form(edit self, is_agreed: Bool = false) {
+  claim if not is_agreed and old @form is some(:task(_)) {
+    keeps_its_work((old @queue).plan, @queue.plan, [])
+  }
+
+  claim if not is_agreed and old @form is some(:feature(typed)) {
+    keeps_its_work((old @queue).plan, @queue.plan, typed.full.tasks + typed.simpler.tasks)
+  }
+
   form = @form else return
   next = editing.apply(@queue.plan, form.change()) catch refusal {
     @notice = :refused(refusal.message)

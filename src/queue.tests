@@ -1,7 +1,7 @@
 import time { Date }
 import ./listing { Listing }
 import ./project { Project }
-import ./samples { feature, random_listing, task, two_weeks }
+import ./samples { feature, random_listing, task, two_weeks, with_earlier }
 
 fn queue_for(take listed: Listing) -> Queue { Queue.new(Plan.new(Project.new(listed), [])) }
 
@@ -130,18 +130,6 @@ test "a feature is there to put back just when it fits, even if one search can't
   queue = Queue.new(Plan.new(Project.new(listed), [:choose("f0", :drop), :choose("f9", :drop)]))
   expect plan.schedule_for(best.project, best.extents).length > best.schedule.length
   expect queue.plan.fits() and queue.to_put_back.has(0) == (days_short == 0)
-}
-
-// Returns these tasks and all that come before them, however far back.
-fn with_earlier(listed: Listing, names: [Text]) -> Set<Text> {
-  var found = Set.of(names)
-  for _ in listed.tasks {
-    for job in listed.tasks {
-      if found.has(job.name) { found.extend(job.after) }
-    }
-  }
-
-  found
 }
 
 // Which of a random listing's three people this text is about, however it's punctuated.

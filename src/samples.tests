@@ -272,3 +272,15 @@ pub fn is_working_day(absences: [Absence], today: Date) -> Bool {
 pub fn has_everyone(who: Str) -> Bool {
   ["everyone", "everybody", "all"].any(word => who.lower_ascii().contains(word))
 }
+
+// Returns these tasks and all that come before them, however far back.
+pub fn with_earlier(listed: Listing, names: [Text]) -> Set<Text> {
+  var found = Set.of(names)
+  for _ in listed.tasks {
+    for job in listed.tasks {
+      if found.has(job.name) { found.extend(job.after) }
+    }
+  }
+
+  found
+}

@@ -1,5 +1,6 @@
 // A Session runs the view with no terminal.
 import io
+import random
 import system { FakeDisk }
 import ./listing { Listing }
 import ./plan { Decision }
@@ -416,6 +417,94 @@ test "I'm asked that even if nothing is cut, but not about a new value" {
   expect press(edit state, "4{down.repeat(3)}\r\t0\r").contains("Messaging 150")
   expect state.form is none
   expect asked(press(edit state, untick_chat), is_never_cut) == ["Chat"]
+}
+
+// The names of the tasks that are work for the whole project, going by the listing alone.
+fn project_work(listed: Listing) -> List<Text> {
+  ticked = listed.features.flat_map(each => each.tasks + (each.simpler?.tasks else []))
+  feature_work = samples.with_earlier(listed, ticked)
+  listed.tasks.map(each => each.name).filter(name => not feature_work.has(name))
+}
+
+fn toggle(edit ticks: List<Text>, name: Text) {
+  if ticks.has(name) { ticks.retain(each => each != name) } else { ticks.push(name) }
+}
+
+// The dialog of each task and feature, and of a new one, with other ticks and perhaps other names.
+fn drawn_forms(listed: Listing, seed: u64) -> List<forms.Form> {
+  var rng = random.new(seed)
+  var drawn: List<forms.Form> = [forms.for_new_task(), forms.for_new_feature()]
+  for at in 0..listed.tasks.size { drawn.push(forms.for_task(listed, at)) }
+  for at in 0..listed.features.size { drawn.push(forms.for_feature(listed, at)) }
+  for edit form in drawn {
+    names = List.filled_by(2, _ => listed.tasks[rng.below(listed.tasks.size)].name)
+    if edit form is :task(typed) {
+      if rng.below(2) == 0 { typed.after.clear() }
+      toggle(edit typed.after, names[0])
+      if typed.at is none or rng.below(2) == 0 { typed.name = "New" }
+      (typed.person, typed.days) = ("Ana", "1")
+    } else if edit form is :feature(typed) {
+      if rng.below(2) == 0 { typed.full.tasks.clear() }
+      toggle(edit typed.full.tasks, names[0])
+      toggle(edit typed.simpler.tasks, names[1])
+      (typed.full.name, typed.full.value) = ("New", "1")
+      (typed.simpler.name, typed.simpler.value) = (if rng.below(3) == 0 { "" } else { "Less" }, "1")
+    }
+  }
+
+  drawn
+}
+
+test "whatever is cut and ticked, one question names just the work that would go or come" (
+  seed: u64,
+  choices: [plan.Choice; 6],
+) {
+  // With fewer ticks, more of the work is for the whole project, or hangs on just one of them.
+  var listed = samples.random_listing(seed)
+  for edit wanted in listed.features { wanted.tasks.truncate(1) }
+  var current = Plan.new(Project.new(listed), [])
+  for at in 0..listed.features.size {
+    if current.allows(at, choices[at]) { current.choose(at, choices[at]) }
+  }
+
+  for form in drawn_forms(listed, seed) {
+    Fs.files.clear()
+    var state = App.new(current, ProjectFile.open("p.json").0, "plan.txt")
+    (state.page, state.form) = (:away, form)
+    screen = press(edit state, "\r", rows: 40)
+    is_asked = state.question is not none
+    if state.form is not none {
+      expect storage.encode(state.queue.plan) == storage.encode(current)
+      expect not Fs.files.has("p.json") and is_asked != screen.contains("wait for each other")
+      if not is_asked { continue }
+      _ = press(edit state, "\x1b")
+      expect state.form == form and press(edit state, "\r", rows: 40) == screen
+      _ = press(edit state, "\r")
+      expect state.form is none and state.question is none
+    }
+
+    edited = state.queue.plan.project.listing
+    scheduled = state.queue.plan.bookings().map(((booked, _)) => booked.name)
+    var ticked = List<Text>(), gone = List<Text>(), come = List<Text>()
+    if form is :feature(typed) {
+      ticked = typed.full.tasks + if typed.has_simpler() { typed.simpler.tasks } else { [] }
+    }
+
+    for at, job in listed.tasks {
+      name = edited.tasks[at].name
+      if not project_work(listed).has(job.name) {
+        if project_work(edited).has(name) { come.push(name) }
+      } else if not scheduled.has(name) and not ticked.has(name) {
+        gone.push(name)
+      }
+    }
+
+    is_blanked = edited.features.count(each => each.simpler is not none)
+      < listed.features.count(each => each.simpler is not none)
+    expect asked(screen, leaves_the_plan) == gone and asked(screen, is_never_cut) == come
+    expect screen.contains("Remove the simpler version") == is_blanked
+    expect is_asked == (is_blanked or not gone.is_empty() or not come.is_empty())
+  }
 }
 
 test "a closing demo doesn't hold a dropped feature's work in the plan" {
