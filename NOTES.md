@@ -49,7 +49,8 @@
 - The schedule is then the one that the other cuts give, in the order that they were made. The Cut page's list of decisions still has the feature's cuts, marked "put back" and with no saving.
 - While the plan fits, the Cut page names each dropped or simpler feature that could be put back on its own with the plan still fitting, by its full version's name. The highest full value comes first, and then the one listed first. Those that there's no room for are counted.
 - Opening a project or editing its listing, absences included, keeps the decisions, and works out again what each saved. Removing a feature, or its simpler version, removes the decisions that needed it, and leaves its tasks listed. A feature that was put back from a simpler version that's then removed still counts as kept.
-- Accepting a feature whose listed simpler version has had its name blanked asks first, as removing a feature does, unless the edit is refused anyway. Esc returns to the dialog, with what I'd typed and nothing changed.
+- Accepting a task's or a feature's dialog asks first if that would take work for the whole project out of the plan, unless those tasks are ticked in that feature's own dialog. It asks too if it would turn a feature's work into work for the whole project, whether or not that work was cut, or if a listed simpler version has had its name blanked.
+- An edit gets one question at most, which says all that applies, and none if it's refused. It names the tasks as they're listed, and counts those that there's no room to name. Enter goes ahead, and Esc returns to the dialog, with what I'd typed and nothing changed.
 - A task can't be removed while a feature or a task refers to it. Undo takes back decisions, and not edits.
 - If something else changes the project's file during a run, it's left alone. The screen says "Not saved" from my next change on. If I've changed anything in the run, before or after, the project is printed on exit, as after any save that keeps failing, or saved again if the file was removed.
 - The plan's file changes only when `w` is pressed, and is refused unless it's empty or begins like a plan. If it holds a plan that's neither what this run last wrote there nor what it would write now, I'm asked first. Enter replaces it, and Esc leaves it untouched. If it changes again while I'm being asked, I'm asked again.

@@ -34,6 +34,8 @@ The first file holds the project and your decisions, and is saved at every chang
 
 A task that no feature lists, and that no feature's tasks come after, is work for the whole project, such as testing or a demo. It's never cut. It waits for the tasks before it that are still in the plan, and keeps none of a feature's work there. If you take a simpler version that replaces one of the tasks before it, it waits for that version too.
 
+So an edit can change which kind of work a task is. A task's or a feature's dialog asks first, and names the tasks, if it would take work for the whole project out of the plan, or turn a feature's work into work for the whole project. It doesn't ask about a task that leaves because you ticked it in that feature's dialog. Enter goes ahead, and Esc returns to your typing.
+
 Several people can share a task, as in `Ana, Ben`, `Ana & Ben`, `Ana/Ben`, `Ana + Ben`, `Ana; Ben` or `Ana and Ben`, and it takes them all for all its days. No other task shares a day with one for `Everyone`, which you can also write as `All` or `Everybody`. Like any task, a kickoff is sure to come first only if the others are listed as coming after it.
 
 Names are one person if they differ only in case, in the spaces around them, in how many spaces are between their words, or in İ, I, ı and i. Other accents count, so `Éva` isn't `Eva`. Any other text is one person's name, even `Everyone but Ben`, so to leave Ben out, name the others. To help you spot a stray name, the Tasks page has a line such as "Team of 3: Ana, Anna, Ben".
@@ -76,6 +78,7 @@ Within those limits:
 - **Dates.** Working days are the Mondays to Fridays from the start, except those when "Everyone" is away. A choice gives the finish date that was offered, and its saving is the number of working days between the old date and the new. A plan with work in it fits just when it finishes by the deadline.
 - **The queue.** While the plan is late, it has every undecided feature once. They're in order of the time that a drop saves for their value, then of the work that it removes for their value, and then as they're listed.
 - **Decisions.** A saved list of decisions is refused just when one of them is impossible. The same project and decisions always give the same plan, so undo gives back the plan as it was without the last decision. Editing a task, the absences or the dates, or adding a feature, keeps every decision.
+- **Edits.** Until you go ahead with a question, accepting a task's or a feature's dialog turns no feature's work into work for the whole project, and takes no work for the whole project out of the plan unless it's ticked in that feature's dialog. That the question is then shown, names the right tasks and isn't asked needlessly is only tested.
 - **Putting back.** The feature is then in full and out of the queue, and every other feature stays full, simpler or dropped. It's one decision to undo. On a feature that's already in full, nothing is changed or saved.
 - **The features named to put back.** The plan still fits with any one of them. They're in order of full value and then as they're listed, and there are none while the plan is late. It isn't proved that every feature that would fit is named.
 - **The cuts.** A feature is dropped or simpler just when a decision cut it and no later one put it back. The plan's table of cuts is made from just those cuts, in order, each with its feature and its saving. That the table then shows them all is only tested. A plan that doesn't fit isn't written.
@@ -100,7 +103,7 @@ Each of these stops with a panic if it's false, and no test has made one fail.
 - That "Mon" to "Fri", in the file and the dialog, stand for the right weekdays.
 - The wording of dates, savings and people's names, and the layout of the plan's text. Its lists of cuts and of tasks are read back on drawn projects. Its other sections have examples.
 - The screens, including which tasks they say a cut drops, what they name as needing a task and the "Not saved" line, the pauses in a bar, the "has no task" mark, the "Team of" line, the list of features to put back and its count of the rest, the keys and the dialogs.
-- That you're asked before `w` replaces another plan, or a blanked name removes a simpler version.
+- That you're asked before `w` replaces another plan, or a blanked name removes a simpler version. What an edit's question says is compared with the listing before and after it, on drawn projects.
 - What an edit does to the listing, and which decisions stay when a feature is edited or removed.
 - That a save puts the right text in its file, and that the project's reads back as it was written.
 - Saving on a failing disk or with two runs at once, saving once more when you quit, and printing a project whose file something else has changed.

@@ -1,9 +1,8 @@
 // The state of the interface, and what the user can do to it. Each change is saved as it's made.
-import ./editing
+import ./editing { MovedWork }
 import ./forms { Form }
 import ./plan { Choice, Plan }
 import ./queue { Queue }
-import ./scope
 import ./storage { PlanFile, ProjectFile }
 
 pub table Page | key: Char | title: Str {
@@ -16,8 +15,9 @@ pub table Page | key: Char | title: Str {
 
 pub type Notice = done(Text) | refused(Text)
 
-// What the user is asked before something of hers is lost.
-pub type Question = replace_plan(contents: List<u8>) | remove_simpler(name: Text)
+// What the user is asked before something of hers is lost, or work comes or goes. `blanked` is the
+// name of a simpler version that the form would remove.
+pub type Question = replace_plan(contents: List<u8>) | accept_form(blanked: Text?, moved: MovedWork)
 
 pub type App {
   pub readonly queue: Queue,
@@ -97,40 +97,29 @@ pub fn App.put_back(edit self, feature: Size) {
   @notice = :done("{name} is back in full. To undo that, press 1 and then u.")
 }
 
-// A feature's work is still a feature's, and work for the whole project is still in the plan,
-// unless it's among the `ticked`. Tasks are matched by their place in the listing.
-spec fn keeps_its_work(before: Plan, after: Plan, ticked: [Text]) -> Bool {
-  every was, task in before.project.tasks {
-    every now, listed in after.project.origins {
-      if listed == before.project.origins[was] {
-        if scope.is_feature_work(before.project, was) {
-          scope.is_feature_work(after.project, now)
-        } else {
-          after.schedule.spans[now] is not none or ticked.has(task.name)
-        }
-      }
-    }
-  }
-}
-
 // If the change is refused, the form stays open with the reason. It stays behind a question too.
 pub fn App.submit_form(edit self, is_agreed: Bool = false) {
   claim if not is_agreed and old @form is some(:task(_)) {
-    keeps_its_work((old @queue).plan, @queue.plan, [])
+    editing.keeps_its_work((old @queue).plan, @queue.plan, [])
   }
 
   claim if not is_agreed and old @form is some(:feature(typed)) {
-    keeps_its_work((old @queue).plan, @queue.plan, typed.full.tasks + typed.simpler.tasks)
+    editing.keeps_its_work((old @queue).plan, @queue.plan, typed.full.tasks + typed.simpler.tasks)
   }
 
   form = @form else return
-  next = editing.apply(@queue.plan, form.change()) catch refusal {
+  (change, next) = {
+    typed = form.change()
+    (typed, editing.apply(@queue.plan, typed))
+  } catch refusal {
     @notice = :refused(refusal.message)
     return
   }
 
-  if not is_agreed and form.blanked_version(@queue.plan.project.listing) is some(name) {
-    @question = :remove_simpler(name)
+  blanked = form.blanked_version(@queue.plan.project.listing)
+  moved = editing.moved_work(@queue.plan, change, next)
+  if not is_agreed and (blanked is not none or not moved.is_empty()) {
+    @question = :accept_form(blanked, moved)
     return
   }
 
@@ -164,7 +153,7 @@ pub fn App.write_plan(edit self, agreed: [u8] = []) {
 pub fn App.go_ahead(edit self) {
   match @question.take() {
     some(:replace_plan(contents)) => @write_plan(agreed: contents)
-    some(:remove_simpler(_)) => @submit_form(is_agreed: true)
+    some(:accept_form(_, _)) => @submit_form(is_agreed: true)
     none => {}
   }
 }

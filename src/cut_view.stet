@@ -3,6 +3,7 @@
 import extra/term_ui as ui
 import extra/tui { Run, Style }
 import ./app { App }
+import ./fitting
 import ./plan { Choice, Plan }
 import ./queue { Offer }
 import ./wording
@@ -146,22 +147,11 @@ fn put_back_panel(current: Plan, features: [Size]) {
 
   ui.panel("Would still fit, on its own", width: :fill, height: :fill, padding: (1, 0), () => {
     ui.with_size((columns, rows) => {
-      shown = count_that_fit(entries, columns, rows)
+      shown = fitting.count_that_fit(entries, columns, rows)
       for entry in entries[..shown] { ui.text(entry) }
       if shown < entries.size { ui.label("and {entries.size - shown} more", style: muted) }
     })
   })
-}
-
-// Unless they all fit, it leaves a row to count the rest in.
-fn count_that_fit(entries: [Text], columns: Size, rows: Size) -> Size {
-  var used = 0
-  for at, entry in entries {
-    used += tui.wrap([Run { text: entry }], columns).size
-    if used > if at == entries.size - 1 { rows } else { rows - 1 } { return at }
-  }
-
-  entries.size
 }
 
 fn next_panel(current: Plan, offers: [Offer]) {

@@ -1,22 +1,28 @@
-// The dialogs in which the project is listed, and those that ask before something is lost.
+// The dialogs in which the project is listed, and those that ask before something is lost, or
+// work comes or goes.
 import extra/term_ui as ui
 import extra/tui { Style }
 import ./app { App, Notice, Question }
-import ./editing { Change }
+import ./editing { Change, MovedWork }
+import ./fitting
 import ./forms { AbsenceForm, DatesForm, FeatureForm, Form, TaskForm }
 import ./listing { Weekday }
 
 const label_width = 17
 const checklist_rows = 5
+
+// A dialog's two borders and its line of keys.
+const frame_rows = 3
+
 const muted = Style { dim: true }
 
 const not_a_cut = "This isn't a cut. Its tasks stay, and any that nothing else refers to become work for the whole project."
 
 type Answer = accepted | canceled
 
-pub fn show(edit state: App) {
+pub fn show(edit state: App, screen_rows: Size) {
   if state.question is some(question) {
-    match question_dialog(state, question) {
+    match question_dialog(state, question, screen_rows) {
       some(:accepted) => state.go_ahead()
       some(:canceled) => state.question = none
       none => {}
@@ -42,18 +48,62 @@ pub fn show(edit state: App) {
   if answer is some(:canceled) { state.form = none }
 }
 
-fn question_dialog(state: App, question: Question) -> Answer? {
+fn question_dialog(state: App, question: Question, screen_rows: Size) -> Answer? {
   match question {
     :replace_plan(_) => dialog("question", "Replace", "enter replace", state.notice, () => {
       ui.text("{state.plan_file.path.display()} holds a different plan. Replace it?")
       ui.text("It may have your notes, or be another project's. This can't be undone.")
     })
-    :remove_simpler(name) => dialog("question", "Remove", "enter remove", state.notice, () => {
-      ui.text("Remove the simpler version \"{name}\"? This can't be undone.")
-      ui.text(not_a_cut)
-      ui.text("If it's in the plan, the full version takes its place.")
-    })
+    :accept_form(blanked, moved) => {
+      (heading, keys) = if moved.is_empty() {
+        ("Remove", "enter remove")
+      } else {
+        ("Go ahead?", "enter go ahead")
+      }
+
+      dialog("question", heading, keys, state.notice, () => {
+        ui.with_size(height: :fit, children: (columns, _) => {
+          form_question(blanked, moved, columns, screen_rows - frame_rows)
+        })
+      })
+    }
   }
+}
+
+// The tasks' names get the rows that the sentences leave. Two long lists get half of those each.
+fn form_question(blanked: Text?, moved: MovedWork, columns: Size, rows: Int) {
+  var lists: List<(Text, List<Text>)> = [
+    ("This takes work for the whole project out of the plan:", moved.leaving),
+    ("This turns a feature's work into work for the whole project:", moved.joining),
+  ]
+  lists.retain(((_, names)) => not names.is_empty())
+  removal = if blanked is some(name) { simpler_removal(name) } else { [] }
+
+  var room = rows - fitting.rows_for(lists.map(each => each.0) + removal, columns)
+  for at, (heading, names) in lists {
+    later = fitting.rows_for(lists[at + 1..].flat_map(each => each.1), columns)
+    share = max(room - min(later, room / 2), 1)
+    ui.text(heading)
+    name_list(names, fitting.count_that_fit(names, columns, share))
+    room -= min(share, fitting.rows_for(names, columns))
+  }
+
+  for sentence in removal { ui.text(sentence) }
+}
+
+fn name_list(names: [Text], shown: Size) {
+  for name in names[..shown] { ui.text(name, style: Style { bold: true }) }
+  rest = names.size - shown
+  if rest == 0 { return }
+  ui.label(if shown == 0 { rest.with_noun("task", "tasks") } else { "and {rest} more" })
+}
+
+fn simpler_removal(name: Str) -> List<Text> {
+  [
+    "Remove the simpler version \"{name}\"? This can't be undone.",
+    not_a_cut,
+    "If it's in the plan, the full version takes its place.",
+  ]
 }
 
 // Returns none until Enter or Esc is pressed.

@@ -19,25 +19,27 @@ pub fn show(edit state: App) {
     false
   })
 
-  ui.column(height: :fill, padding: (1, 0), () => {
-    header(edit state)
-    match state.page {
-      :cut => cut_view.show(edit state)
-      :schedule => schedule_view.show(state.queue.plan, edit state.selected_booking)
-      :tasks => listing_view.tasks_page(edit state)
-      :features => listing_view.features_page(edit state)
-      :away => listing_view.away_page(edit state)
-    }
+  ui.with_size((_, rows) => {
+    ui.column(height: :fill, padding: (1, 0), () => {
+      header(edit state)
+      match state.page {
+        :cut => cut_view.show(edit state)
+        :schedule => schedule_view.show(state.queue.plan, edit state.selected_booking)
+        :tasks => listing_view.tasks_page(edit state)
+        :features => listing_view.features_page(edit state)
+        :away => listing_view.away_page(edit state)
+      }
 
-    if ui.is_pressed(:char('t'), help: "dates") {
-      state.form = forms.for_dates(state.queue.plan.project.listing)
-    }
+      if ui.is_pressed(:char('t'), help: "dates") {
+        state.form = forms.for_dates(state.queue.plan.project.listing)
+      }
 
-    if ui.is_pressed(:char('q'), help: "quit") { ui.quit() }
-    footer(state)
+      if ui.is_pressed(:char('q'), help: "quit") { ui.quit() }
+      footer(state)
+    })
+
+    form_view.show(edit state, rows)
   })
-
-  form_view.show(edit state)
 }
 
 fn header(edit state: App) {

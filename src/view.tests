@@ -15,12 +15,15 @@ fn app_for(take listed: Listing) -> App {
   App.new(Plan.new(Project.new(listed), []), ProjectFile.open("p.json").0, "plan.txt")
 }
 
-// Types the keys, and returns the text on the screen with single spaces between its words.
-fn press(edit state: App, keys: Str, rows: Size = 24) -> Text {
+fn draw(edit state: App, keys: Str, rows: Size) -> Text {
   var session = ui.Session.new((80, rows))
   session.send_keys(keys, uses_alt: false)
-  frame = session.render((edit provider) => with ui.View = edit provider { show(edit state) })
-  frame.text().lines().map(line => line.words().list().join(" ")).join("\n")
+  session.render((edit provider) => with ui.View = edit provider { show(edit state) }).text()
+}
+
+// Types the keys, and returns the text on the screen with single spaces between its words.
+fn press(edit state: App, keys: Str, rows: Size = 24) -> Text {
+  draw(edit state, keys, rows).lines().map(line => line.words().list().join(" ")).join("\n")
 }
 
 fn shop_after(keys: Str) -> Text {
@@ -365,18 +368,20 @@ test "whatever is typed for a feature, I'm warned just when a version would be l
 const leaves_the_plan = "This takes work for the whole project out of the plan:"
 const is_never_cut = "This turns a feature's work into work for the whole project:"
 
-// The rows of the open dialog that follow this heading, as far as its next sentence or its keys.
-fn asked(screen: Str, heading: Str) -> List<Text> {
-  (_, some(below)) = screen.cut_text(heading) else return []
-  var rows = List<Text>()
-  for line in below.lines()[1..] {
-    cells = line.split_text("│").list()
-    row = cells[cells.size / 2].trim()
-    if ["This ", "Remove ", "enter "].any(start => row.starts_with(start)) { break }
-    rows.push(row)
-  }
+// Types the keys, and returns the inside of the dialog without the page that's around it.
+fn dialog_after(edit state: App, keys: Str, rows: Size = 24) -> Text {
+  lines = draw(edit state, keys, rows)
+    .lines()
+    .map(line => line.pad_end(80).char_list()[7..72].map(char => "{char}").join(""))
+  lines.map(line => "{line.trim()}").join("\n")
+}
 
-  rows
+// The rows of a dialog that follow this heading, as far as its next sentence or its keys.
+fn asked(dialog: Str, heading: Str) -> List<Text> {
+  (_, some(below)) = dialog.cut_text(heading) else return []
+  rows = below.lines()[1..].map(row => "{row}")
+  end = rows.find_where(row => ["This ", "Remove ", "enter "].any(start => row.starts_with(start)))
+  rows[..end else panic("the keys are shown")]
 }
 
 test "I'm asked before a task's new wait takes work for the whole project out of the plan" {
@@ -385,7 +390,7 @@ test "I'm asked before a task's new wait takes work for the whole project out of
   expect state.form is none and added.contains("Finishes Fri 12 Feb 2027")
   saved = io.read_text("p.json")
 
-  question = press(edit state, "\x1b[A\r\t\t\t{down.repeat(4)} \r")
+  question = dialog_after(edit state, "\x1b[A\r\t\t\t{down.repeat(4)} \r")
   expect asked(question, leaves_the_plan) == ["Security review"]
   dialog = press(edit state, "\x1b")
   expect dialog.contains("Name Email") and dialog.contains("[x] Security review")
@@ -405,7 +410,7 @@ test "I'm asked before a dropped feature's task comes back as work for the whole
   var state = app_for(samples.one_cut_too_many())
   expect press(edit state, "ddd").contains("Finishes Wed 13 Jan 2027")
   saved = io.read_text("p.json")
-  expect asked(press(edit state, untick_chat), is_never_cut) == ["Chat"]
+  expect asked(dialog_after(edit state, untick_chat), is_never_cut) == ["Chat"]
   dialog = press(edit state, "\x1b")
   expect dialog.contains("Needs nothing") and dialog.contains("Finishes Wed 13 Jan 2027")
   expect io.read_text("p.json") == saved
@@ -416,7 +421,61 @@ test "I'm asked that even if nothing is cut, but not about a new value" {
   var state = app_for(samples.one_cut_too_many())
   expect press(edit state, "4{down.repeat(3)}\r\t0\r").contains("Messaging 150")
   expect state.form is none
-  expect asked(press(edit state, untick_chat), is_never_cut) == ["Chat"]
+  expect asked(dialog_after(edit state, untick_chat), is_never_cut) == ["Chat"]
+}
+
+// Messaging is dropped. Its dialog is open, with a new tick for a task that comes after `leaving`
+// others. Its simpler version, which has `joining` tasks, has been blanked.
+fn crowded_edit(leaving: Size, joining: Size, name: Str = "Job") -> App {
+  reviews = List.filled_by(leaving, at => task("{name} out {at}", "Ana", 1))
+  emails = List.filled_by(joining, at => task("{name} in {at}", "Ana", 1))
+  simpler = listing.Version { name: "Mail link", value: 1, tasks: emails.map(each => each.name) }
+  last = task("Last", "Ana", 1, reviews.map(each => each.name))
+  listed = two_weeks(
+    [listing.Feature { ..feature("Messaging", 1, []), simpler }],
+    [last] + reviews + emails,
+  )
+  current = Plan.new(Project.new(listed), [:choose("Messaging", :drop)])
+  var state = App.new(current, ProjectFile.open("p.json").0, "plan.txt")
+  _ = press(edit state, "4\r\t\t \t{clear}")
+  state
+}
+
+// How many tasks a question's list names, and how many more it counts.
+fn named_and_counted(rows: [Text]) -> (Int, Int) {
+  last = rows.last() else return (0, 0)
+  counted = last.trim_prefix("and ").cut(' ').0.to_int() else 0
+  (rows.count(row => row.starts_with("Job")), counted)
+}
+
+test "on any height of screen, one question says it all, and counts what it has no room to name" {
+  (leaving, joining) = each((1, 1), (30, 1), (2, 30), (30, 30))
+  name = each("Job", "Job whose name is so long that it has to be wrapped onto a second row")
+  var state = crowded_edit(leaving, joining, name)
+  rows = each(8, 9, 12, 13, 14, 17, 24)
+  screen = dialog_after(edit state, "\r", rows: rows)
+  expect screen.contains(`Remove the simpler version "Mail link"?`)
+    and screen.contains("esc cancel")
+  (named_out, more_out) = named_and_counted(asked(screen, leaves_the_plan))
+  (named_in, more_in) = named_and_counted(asked(screen, is_never_cut))
+  expect named_out + more_out == leaving and named_in + more_in == joining
+  if rows >= 11 { expect screen.contains("the full version takes its place") }
+  if rows == 24 and name == "Job" {
+    expect named_out + named_in == match leaving + joining {
+      2 => 2
+      60 => 13
+      else => 14
+    }
+  }
+
+  _ = press(edit state, "\r")
+  expect state.form is none and state.question is none
+}
+
+test "an edit that's refused gets no question" {
+  var state = crowded_edit(leaving: 1, joining: 1)
+  expect press(edit state, "{clear}\r").contains("A feature's name can't be blank.")
+  expect state.question is none
 }
 
 // The names of the tasks that are work for the whole project, going by the listing alone.
@@ -470,15 +529,15 @@ test "whatever is cut and ticked, one question names just the work that would go
   for form in drawn_forms(listed, seed) {
     Fs.files.clear()
     var state = App.new(current, ProjectFile.open("p.json").0, "plan.txt")
-    (state.page, state.form) = (:away, form)
-    screen = press(edit state, "\r", rows: 40)
+    state.form = form
+    screen = dialog_after(edit state, "\r", rows: 40)
     is_asked = state.question is not none
     if state.form is not none {
       expect storage.encode(state.queue.plan) == storage.encode(current)
       expect not Fs.files.has("p.json") and is_asked != screen.contains("wait for each other")
       if not is_asked { continue }
       _ = press(edit state, "\x1b")
-      expect state.form == form and press(edit state, "\r", rows: 40) == screen
+      expect state.form == form and dialog_after(edit state, "\r", rows: 40) == screen
       _ = press(edit state, "\r")
       expect state.form is none and state.question is none
     }
