@@ -171,6 +171,45 @@ pub fn relay(seed: u64) -> Listing {
   listed
 }
 
+// A feature's value, and then a digit for each of its tasks: who does it, and its days.
+const long_relay_rows: List<(Value, Text, Text)> = [
+  (9, "9176204385", "6158479924"),
+  (1, "4162073895", "4521468499"),
+  (4, "5362740891", "5547843491"),
+  (2, "2054769138", "5381377284"),
+  (5, "9786305124", "2458831192"),
+  (8, "9532476810", "7858883785"),
+  (6, "5924367180", "3591813126"),
+  (2, "7031248659", "8426634631"),
+  (8, "1073584269", "3588134888"),
+  (1, "8475902136", "1295558786"),
+  (8, "1384509726", "1476232793"),
+  (4, "7120946358", "5397443736"),
+  (1, "8061234975", "4965333372"),
+  (3, "0976854213", "1947452821"),
+  (6, "7185904263", "5844945159"),
+  (8, "8102679435", "7163116281"),
+  (8, "4198653207", "7798553514"),
+  (6, "1296047583", "8899847381"),
+  (9, "6451278039", "3274247733"),
+  (4, "0872643195", "3123992222"),
+]
+
+// A relay of twenty features, as the script in REVIEWS.md prints it.
+pub fn long_relay() -> Listing {
+  var listed = Listing { start: date("2027-01-11"), deadline: date("2027-05-10") }
+  for chain, (value, people, days) in long_relay_rows {
+    for at in 0..10 {
+      after: List<Text> = if at == 0 { [] } else { ["F{chain}.{at - 1}"] }
+      listed.tasks.push(task("F{chain}.{at}", "P{Char(people[at])}", Int(days[at] - '0'), after))
+    }
+
+    listed.features.push(feature("F{chain}", value, ["F{chain}.9"]))
+  }
+
+  listed
+}
+
 // Each feature is designed, given a server, given a page and tested, by the same four people. It
 // has a row here, with the days of those tasks. A day's demo comes after them all.
 pub fn pipeline(rows: [[Days; 4]]) -> Listing {

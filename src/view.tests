@@ -1295,6 +1295,26 @@ test "on any height of screen, the features that there's no room to name are cou
   }
 }
 
+const others = "Others may fit too"
+
+fn app_after(take listed: Listing, drops: [Text]) -> App {
+  current = Plan.new(Project.new(listed), drops.map(name => Decision.choose(name, :drop)))
+  App.new(current, ProjectFile.open("p.json").0, "plan.txt")
+}
+
+test "with eleven cuts on a hard project, the list to put back isn't shown as whole without F9" {
+  set_time_limit(120s)
+  var state = app_after(samples.long_relay(), List.filled_by(11, at => "F{at}"))
+  screen = press(edit state, "")
+  expect screen.contains("F9, value 1") or screen.contains(others)
+  expect press(edit state, put_back(state, "F9")).contains("Finishes Mon 10 May 2027, just in time")
+}
+
+test "a Cut page that's sure of each cut doesn't say that others may fit" {
+  var state = app_for(samples.one_cut_too_many())
+  expect not press(edit state, each("dd", "ddd", "dds")).contains(others)
+}
+
 const some_keys = [
   "1",
   "2",
