@@ -488,7 +488,6 @@ pub fn Plan.has_room_for(self, feature: Size) -> Bool {
     } else {
       not after.fits()
         or schedule_for(@project, after.extents).lower_bound > @project.days_available()
-        or @cuts().size > max_cuts_to_try
     }
   }
 

@@ -1310,6 +1310,27 @@ test "with eleven cuts on a hard project, the list to put back isn't shown as wh
   expect press(edit state, put_back(state, "F9")).contains("Finishes Mon 10 May 2027, just in time")
 }
 
+// Features with no tasks make up the number of cuts. One search may not settle whether f0 fits.
+test "however many cuts a hard project has, a feature that fits is named, or the page says it may" {
+  set_time_limit(120s)
+  var listed = samples.relay(each(5, 6))
+  best = Plan.new(Project.new(listed), [:choose("f9", :drop)])
+  listed.deadline = best.finish_date(each(0, 1)) else panic("there's work to do")
+  extras = List.filled_by(each(8, 9), at => feature("Extra {at}", 1, []))
+  listed.features.extend(extras)
+  drops: List<Text> = ["f0", "f9"]
+  var state = app_after(listed, drops + extras.map(each => each.name))
+  screen = press(edit state, "")
+  current = state.queue.plan
+  if current.fits() and not screen.contains(others) {
+    for at in [0, 9] {
+      expect named(screen).has("f{at}, value 1") == current.with_put_back(at).fits()
+    }
+  }
+
+  if current.cuts().size <= 10 or not current.fits() { expect not screen.contains(others) }
+}
+
 test "a Cut page that's sure of each cut doesn't say that others may fit" {
   var state = app_for(samples.one_cut_too_many())
   expect not press(edit state, each("dd", "ddd", "dds")).contains(others)
