@@ -2,8 +2,6 @@
 
 ## Open questions about the spec
 - Should "Tasks dropped" be in the listing's order too? The ticket gives "Only for simpler versions" the same order as that section, but its case 4 has Email before the Security review that it comes after, and "Tasks dropped" has always put a task after those that it comes after. So the new section is as listed, as in the case, and the old one is unchanged. The two orders differ only if a task is listed above one that it comes after.
-- Once a feature is put back, what should the other cuts be said to save? The ticket gives only their order. They're worked out again as if that feature had never been cut, so that they still add up to the time saved. So a cut may show another saving than it was offered with.
-- Must the Cut page name every feature that would fit, even if finding them takes minutes? With more than ten cuts, it leaves out one that a single search can neither fit nor rule out, though it might fit in an order that's carried over from an earlier cut. Trying those took over 100 s to open a hard project of 1,000 tasks that used to take 4 s. With ten cuts or fewer, or where the search settles, it leaves out none.
 
 ## What must always hold
 1. A task is dropped only when no remaining feature needs it, and a feature's work that no remaining feature needs is never scheduled.
@@ -18,6 +16,7 @@
 10. Putting a feature back leaves every other feature as it was: full, simpler or dropped.
 11. When I put back a feature that the Cut page names, the plan still fits.
 12. Every task that I've listed is in the written plan just once: scheduled, dropped or only for simpler versions.
+13. While the plan fits, the Cut page names or counts each feature that would fit, or says that others may.
 
 ## Other rules
 - A task is a feature's work if any feature lists it, in either version, or if such a task comes after it, however far back. It stays just while a remaining version lists it, or a feature's work that stays comes after it.
@@ -46,8 +45,9 @@
 - Every page and the written plan say "A shorter schedule may exist" unless the current finish is known to be the earliest, because the search left nothing out or the finish meets a bound that no schedule can beat. The line is about that finish alone, and not those in the offers or before the cuts.
 - A kept or simplified feature isn't offered again until the queue is empty and the user reconsiders. A simplified one can then be dropped, and is ranked by its simpler version's value.
 - A dropped or simpler feature can be put back in full at any time, even if that makes the plan late. That's one decision, however often the feature was cut, and it then counts as kept. On a feature that's already in full it's no decision, and nothing is saved.
-- The schedule is then the one that the other cuts give, in the order that they were made. The Cut page's list of decisions still has the feature's cuts, marked "put back" and with no saving.
+- The schedule is then the one that the other cuts give, in the order that they were made, and their savings are worked out as if that feature had never been cut. The Cut page's list of decisions still has the feature's cuts, marked "put back" and with no saving.
 - While the plan fits, the Cut page names each dropped or simpler feature that could be put back on its own with the plan still fitting, by its full version's name. The highest full value comes first, and then the one listed first. Those that there's no room for are counted.
+- With more than ten cuts, a feature that a single search can neither fit nor rule out isn't tried further, for speed. Just while the plan fits and there's such a feature, the Cut page says "Others may fit too", even if it names none.
 - Opening a project or editing its listing, absences included, keeps the decisions, and works out again what each saved. Removing a feature, or its simpler version, removes the decisions that needed it, and leaves its tasks listed. A feature that was put back from a simpler version that's then removed still counts as kept.
 - Accepting a task's or a feature's dialog asks first if that would take work for the whole project out of the plan, unless those tasks are ticked in that feature's own dialog. It asks too if it would turn a feature's work into work for the whole project, whether or not that work was cut, or if a listed simpler version has had its name blanked.
 - An edit gets one question at most, which says all that applies, and none if it's refused. It names the tasks as they're listed, and counts those that there's no room to name. Enter goes ahead, and Esc returns to the dialog, with what I'd typed and nothing changed.

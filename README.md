@@ -56,7 +56,7 @@ A task pauses while any of its people is away, and they do nothing else until it
 
 The scheduler searches for the earliest finish, which up to about 30 tasks it nearly always finds, or about 20 if many are shared. Absences make that harder: with a dozen of them, about one drawn project of 21 tasks in eight isn't settled, mostly among those with shared tasks. Beyond that it may have to settle for the best that it finds in a fixed number of steps, or after a cut for the order that it already had, if that's shorter. Unless it has established that the current finish is the earliest, every page and the written plan say "A shorter schedule may exist". On drawn projects of 50 to 200 tasks, a much longer search won up to one time in ten, by at most three days. With ten features that each pass through ten people it won more often than not, by up to seven.
 
-A saving is always the change in the finish that you'll get. But it's the difference of two such finishes, so if the line is there before the cut or after it, the best possible schedules may differ by more or by less, and you may not need every cut. The line is about the current finish alone, so an offer can be uncertain while there's no line yet. On such a project with more than ten cuts, the Cut page may also leave out a feature that would just fit if you put it back.
+A saving is always the change in the finish that you'll get. But it's the difference of two such finishes, so if the line is there before the cut or after it, the best possible schedules may differ by more or by less, and you may not need every cut. The line is about the current finish alone, so an offer can be uncertain while there's no line yet. On such a project with more than ten cuts, the Cut page may not know whether a feature would fit if you put it back. It then says "Others may fit too", and you can find out by putting one back, and undoing that.
 
 A key takes 0.1 s with 200 tasks and 50 features, and 4 s with 1,000 tasks and 200 features, if the search settles quickly. If it can't, a key takes about 1 s with 50 to 80 tasks, 2 to 10 s with 200, and 15 s or more with 1,000. With a dozen absences, a key takes half a second or less on a project the size of the example. With a hundred, it takes about 10 s on 1,000 tasks. Opening a plan that fits, or putting a feature back, takes about as long as a key does. Where the search can't settle, finding what to put back among up to ten cuts can add a few seconds.
 
@@ -80,7 +80,7 @@ Within those limits:
 - **Decisions.** A saved list of decisions is refused just when one of them is impossible. The same project and decisions always give the same plan, so undo gives back the plan as it was without the last decision. Editing a task, the absences or the dates, or adding a feature, keeps every decision.
 - **Edits.** Until you go ahead with a question, accepting a task's or a feature's dialog turns no feature's work into work for the whole project, and takes no work for the whole project out of the plan unless it's ticked in that feature's dialog. That the question is then shown, names the right tasks and isn't asked needlessly is only tested.
 - **Putting back.** The feature is then in full and out of the queue, and every other feature stays full, simpler or dropped. It's one decision to undo. On a feature that's already in full, nothing is changed or saved.
-- **The features named to put back.** The plan still fits with any one of them. They're in order of full value and then as they're listed, and there are none while the plan is late. It isn't proved that every feature that would fit is named.
+- **The features named to put back.** The plan still fits with any one of them. They're in order of full value and then as they're listed, and there are none while the plan is late. Any other feature that would fit sets off "Others may fit too", unless the search has wrongly said that no schedule with it is short enough. That the search is right about that, and that the page then shows the line, are only tested.
 - **The cuts.** A feature is dropped or simpler just when a decision cut it and no later one put it back. The plan's table of cuts is made from just those cuts, in order, each with its feature and its saving. That the table then shows them all is only tested. A plan that doesn't fit isn't written.
 - **The tasks that are left out.** Each task that isn't scheduled is in just one of the two lists that "Tasks dropped" and "Only for simpler versions" are made from, once. Which of the two it's in, and that the plan's text then shows it, are only tested.
 - **Saving.** Every change is followed by an attempt to save it, and a problem is noted just when that fails. That a save really puts your project in its file is only tested. No file is written except by saving the project or the plan.
@@ -96,7 +96,7 @@ Each of these stops with a panic if it's false, and no test has made one fail.
 ## What's only tested
 - That the schedule is the shortest, which is compared with trying every order on small projects, with and without cuts and absences. On a project that the search can't settle, it may not be, so those are compared with plans made by hand.
 - That a finish shown without "A shorter schedule may exist" is the earliest. The search is stopped at many points on small projects, and what it says no order can beat is compared with trying every order.
-- That every feature that would fit is named to put back, which is compared with putting each one back on small projects. With more than ten cuts, on a project that the search can't settle, one may be left out.
+- That every feature that would fit is named to put back, which is compared with putting each one back on small projects. On projects that the search can't settle, with ten cuts and with eleven, it's named or the page says "Others may fit too".
 - That after a put-back the schedule and the savings are those of making just the other cuts, and that the other features stay in or out of the queue.
 - Where one person's name ends and the next begins, and which spellings are one person. That's tried on drawn names, and on the upper and lower case of every alphabet.
 - Which listings are refused and why, including the message for a misspelled key, and that the others are accepted.

@@ -5,7 +5,7 @@ import extra/tui { Run, Style }
 import ./app { App }
 import ./fitting
 import ./plan { Choice, Plan }
-import ./queue { Offer }
+import ./queue { Offer, Queue }
 import ./wording
 
 const muted = Style { dim: true }
@@ -14,14 +14,14 @@ pub fn show(edit state: App) {
   if state.queue.offers.first() is some(offer) {
     offer_panel(state.queue.plan, offer)
   } else {
-    end_panel(state.queue.plan, can_put_back: not state.queue.to_put_back.is_empty())
+    end_panel(state.queue)
   }
 
   ui.row(height: :fill, () => {
-    if state.queue.to_put_back.is_empty() {
-      next_panel(state.queue.plan, state.queue.offers)
+    if has_put_back_list(state.queue) {
+      put_back_panel(state.queue)
     } else {
-      put_back_panel(state.queue.plan, state.queue.to_put_back)
+      next_panel(state.queue.plan, state.queue.offers)
     }
 
     history_panel(state.queue.plan)
@@ -115,7 +115,12 @@ fn task_line(verb: Str, names: [Text]) {
   })
 }
 
-fn end_panel(current: Plan, can_put_back: Bool) {
+fn has_put_back_list(found: Queue) -> Bool {
+  not found.to_put_back.is_empty() or found.others_may_fit
+}
+
+fn end_panel(found: Queue) {
+  current = found.plan
   (title, advice) = if current.project.tasks.is_empty() {
     ("Nothing to schedule", "Press 3 to list the tasks, and 4 to list the features that need them.")
   } else if current.fits() {
@@ -128,28 +133,33 @@ fn end_panel(current: Plan, can_put_back: Bool) {
 
   border_style = Style { color: if current.fits() { :green } else { :yellow } }
 
-  // A second line takes the padding's room, so that a short screen still shows it.
-  padding: (Size, Size) = (1, if can_put_back { 0 } else { 1 })
+  // The list and its advice take the padding's room, so that a short screen still shows them.
+  padding: (Size, Size) = (1, if has_put_back_list(found) { 0 } else { 1 })
   ui.panel(title, padding: padding, border_style: border_style, () => {
     ui.text(advice)
-    if can_put_back {
+    if not found.to_put_back.is_empty() {
       ui.text("To put back a feature that's named below, press 4, select it and press b.")
     }
   })
 }
 
 // A name is wrapped and not cut short, since the user has to find it on another page.
-fn put_back_panel(current: Plan, features: [Size]) {
-  entries = features.map(feature => {
-    full = current.project.features[feature].full
+fn put_back_panel(found: Queue) {
+  entries = found.to_put_back.map(feature => {
+    full = found.plan.project.features[feature].full
     "{full.name}, value {full.value}"
   })
 
   ui.panel("Would still fit, on its own", width: :fill, height: :fill, padding: (1, 0), () => {
     ui.with_size((columns, rows) => {
-      shown = fitting.count_that_fit(entries, columns, rows)
+      shown = fitting.count_that_fit(entries, columns, rows - Int(found.others_may_fit))
       for entry in entries[..shown] { ui.text(entry) }
-      if shown < entries.size { ui.label("and {entries.size - shown} more", style: muted) }
+
+      var notes = List<Text>()
+      if shown < entries.size { notes.push("and {entries.size - shown} more") }
+      if found.others_may_fit { notes.push("Others may fit too") }
+      if rows < notes.size { notes = [notes.join(". ")] }
+      for note in notes { ui.label(note, style: muted) }
     })
   })
 }

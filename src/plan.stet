@@ -27,6 +27,9 @@ pub data Step { decision: Decision, saving: Int }
 // A step that dropped or simplified a feature.
 pub data Cut { feature: Text, choice: Choice, saving: Int }
 
+// Whether a plan has room for a feature that was cut.
+pub type Room = enough | too_little | unknown
+
 // A decision names a feature that isn't there, or asks for something that it doesn't have.
 pub data ImpossibleChoice { feature: Text }
 
@@ -479,24 +482,25 @@ pub fn Plan.with_put_back(self, feature: Size) -> Plan {
 
 // Whether the plan would fit with this feature put back. To work that plan out takes a search for
 // each cut, but nearly always one search settles it, since no plan is longer than what that finds
-// or shorter than its bound. If it doesn't, and there are many cuts, the answer is no.
-pub fn Plan.has_room_for(self, feature: Size) -> Bool {
+// or shorter than its bound. If it doesn't, and there are many cuts, it's left unknown.
+pub fn Plan.room_for(self, feature: Size) -> Room {
   require feature < @extents.size, @extents[feature] is not :full
   claim if @with_put_back(feature) returns after {
-    if result {
-      after.fits()
-    } else {
-      not after.fits()
+    match result {
+      :enough => after.fits()
+      :too_little => not after.fits()
         or schedule_for(@project, after.extents).lower_bound > @project.days_available()
+      :unknown => @cuts().size > max_cuts_to_try
     }
   }
 
   var extents = copy @extents
   extents[feature] = :full
   searched = schedule_for(@project, extents)
-  if searched.length <= @project.days_available() { return true }
-  if searched.lower_bound > @project.days_available() { return false }
-  @cuts().size <= max_cuts_to_try and @with_put_back(feature).fits()
+  if searched.length <= @project.days_available() { return :enough }
+  if searched.lower_bound > @project.days_available() { return :too_little }
+  if @cuts().size > max_cuts_to_try { return :unknown }
+  if @with_put_back(feature).fits() { :enough } else { :too_little }
 }
 
 // The plan without its last decision, or none if it has no decisions.

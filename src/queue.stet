@@ -1,7 +1,7 @@
 // Offers the features one at a time, best cut first, until the plan fits. Then it finds the cuts
 // that weren't needed.
 import ./listing { Value }
-import ./plan { Choice, Plan }
+import ./plan { Choice, Plan, Room }
 import ./scope
 import ./workdays { working_days_after }
 
@@ -76,12 +76,24 @@ spec fn is_ranked(offers: [Offer]) -> Bool {
   }
 }
 
+spec fn is_cut_with(current: Plan, feature: Size, room: Room) -> Bool {
+  current.extents[feature] is not :full
+    and current.room_for(feature) returns _
+    and current.room_for(feature) == room
+}
+
+// It's cut, and has been neither found to fit nor ruled out.
+spec fn may_fit(current: Plan, feature: Size) -> Bool {
+  current.extents[feature] is not :full
+    and not is_cut_with(current, feature, :enough)
+    and not is_cut_with(current, feature, :too_little)
+}
+
 // These are just the cut features that there's room for, by their full value and then as listed.
 spec fn are_to_put_back(current: Plan, features: [Size]) -> Bool {
   (every feature in features { feature < current.extents.size })
     and (every feature in 0..current.extents.size {
-      features.has(feature)
-        == (current.extents[feature] is not :full and current.has_room_for(feature))
+      features.has(feature) == is_cut_with(current, feature, :enough)
     })
     and every later in 0..features.size {
       every earlier in 0..later {
@@ -93,11 +105,12 @@ spec fn are_to_put_back(current: Plan, features: [Size]) -> Bool {
 }
 
 // The first offer is the one to decide on now. The plan would still fit with any one of the
-// features in `to_put_back`.
+// features in `to_put_back`. If `others_may_fit`, a cut feature that isn't there wasn't ruled out.
 pub type Queue {
   pub readonly plan: Plan,
   pub readonly offers: List<Offer>,
   pub readonly to_put_back: List<Size> = [],
+  pub readonly others_may_fit: Bool = false,
 }
   claim every offer in @offers { is_truthful(@plan, offer) }
   // A drop is never shown to add days.
@@ -115,14 +128,16 @@ pub type Queue {
   // Nobody is asked to cut a plan that fits.
   claim if @plan.fits() { @offers.is_empty() }
   claim if @plan.fits() { are_to_put_back(@plan, @to_put_back) } else { @to_put_back.is_empty() }
+  claim @others_may_fit
+    == (@plan.fits() and any feature in 0..@plan.extents.size { may_fit(@plan, feature) })
 
 pub fn Queue.new(take current: Plan) -> Queue {
   claim identical(result.plan, current)
 
   var offers = List<Offer>()
   if current.fits() {
-    to_put_back = features_to_put_back(current)
-    return Queue { plan: current, offers, to_put_back }
+    (to_put_back, others_may_fit) = features_to_put_back(current)
+    return Queue { plan: current, offers, to_put_back, others_may_fit }
   }
 
   for feature in 0..current.extents.size {
@@ -210,21 +225,39 @@ pub proof fn named_features_still_fit(queue: Queue, feature: Size) {
   claim if queue.plan.with_put_back(feature) returns after { after.fits() }
 }
 
-fn features_to_put_back(current: Plan) -> List<Size> {
-  claim are_to_put_back(current, result)
+// A feature that would fit is never passed over in silence, unless the search's bound is wrong.
+pub proof fn the_list_is_whole_or_says_so(queue: Queue, feature: Size) {
+  require feature < queue.plan.extents.size, queue.plan.extents[feature] is not :full
+  claim if queue.plan.fits() and queue.plan.with_put_back(feature) returns after and after.fits() {
+    queue.to_put_back.has(feature)
+      or queue.others_may_fit
+      or plan.schedule_for(after.project, after.extents).lower_bound
+        > after.project.days_available()
+  }
+}
 
-  var features = List<Size>()
+// Also returns whether any other feature may fit.
+fn features_to_put_back(current: Plan) -> (List<Size>, Bool) {
+  claim are_to_put_back(current, result.0)
+  claim result.1 == any feature in 0..current.extents.size { may_fit(current, feature) }
+
+  var features = List<Size>(), others_may_fit = false
   for feature, extent in current.extents {
     invariant every seen in features { seen < feature }
     invariant features.all_distinct(seen => seen)
-    invariant every seen in 0..feature {
-      features.has(seen) == (current.extents[seen] is not :full and current.has_room_for(seen))
-    }
+    invariant every seen in 0..feature { features.has(seen) == is_cut_with(current, seen, :enough) }
+    invariant others_may_fit == any seen in 0..feature { may_fit(current, seen) }
 
-    if extent is not :full and current.has_room_for(feature) { features.push(feature) }
+    if extent is :full { continue }
+    match current.room_for(feature) {
+      :enough => features.push(feature)
+      :too_little => {}
+      :unknown => others_may_fit = true
+    }
   }
 
-  features.sorted_by(feature => (-current.project.features[feature].full.value, feature))
+  features.sort_by(feature => (-current.project.features[feature].full.value, feature))
+  (features, others_may_fit)
 }
 
 fn insert_by_rank(edit offers: List<Offer>, offer: Offer) {

@@ -1331,6 +1331,21 @@ test "however many cuts a hard project has, a feature that fits is named, or the
   if current.cuts().size <= 10 or not current.fits() { expect not screen.contains(others) }
 }
 
+test "the page says that others may fit even if it names none, and on any height of screen" {
+  set_time_limit(120s)
+  (deadline, count) = each(("2027-05-10", 9), ("2027-05-03", 0))
+  listed = Listing { ..samples.long_relay(), deadline: samples.date(deadline) }
+  var state = app_after(listed, List.filled_by(11, at => "F{at}"))
+
+  // With its line about a shorter schedule, the page has a row for the list from 11 rows on.
+  for rows in 11..=24 {
+    screen = press(edit state, "", rows: rows)
+    shown = named(screen).count(row => row.contains(", value"))
+    expect screen.contains(others) and screen.contains("press b") == (count > 0 and rows > 11)
+    expect shown == count or screen.contains("and {count - shown} more")
+  }
+}
+
 test "a Cut page that's sure of each cut doesn't say that others may fit" {
   var state = app_for(samples.one_cut_too_many())
   expect not press(edit state, each("dd", "ddd", "dds")).contains(others)
