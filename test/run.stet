@@ -139,4 +139,12 @@ fn main() {
     ("just in time", "u"),
     ("f5, value 95", "q"),
   ])
+
+  // Unticking t4 leaves the first feature with no tasks.
+  play(large_cut_project().bytes, [
+    ("and 82 more", "3"),
+    ("Team of 1: Ana", "4\r\t\t{"\x1b[B".repeat(4)} \r"),
+    ("into work for the whole project", "\r1"),
+    ("and 82 more", "q"),
+  ])
 }
