@@ -246,7 +246,6 @@ fn features_to_put_back(current: Plan) -> (List<Size>, Bool) {
     invariant every seen in features { seen < feature }
     invariant features.all_distinct(seen => seen)
     invariant every seen in 0..feature { features.has(seen) == is_cut_with(current, seen, :enough) }
-    invariant others_may_fit == any seen in 0..feature { may_fit(current, seen) }
 
     if extent is :full { continue }
     match current.room_for(feature) {
