@@ -1,8 +1,5 @@
 # Notes
 
-## Open questions about the spec
-- Should "Tasks dropped" be in the listing's order too? The ticket gives "Only for simpler versions" the same order as that section, but its case 4 has Email before the Security review that it comes after, and "Tasks dropped" has always put a task after those that it comes after. So the new section is as listed, as in the case, and the old one is unchanged. The two orders differ only if a task is listed above one that it comes after.
-
 ## What must always hold
 1. A task is dropped only when no remaining feature needs it, and a feature's work that no remaining feature needs is never scheduled.
 2. The saving that I'm shown is the change in the finish date that I get, even when that's zero. A drop never adds days.
@@ -30,7 +27,7 @@
 - An absence is refused, in a file too, for a blank who, a bad date, a last date before the first, more than 366 dates, no weekday, or a weekday other than "Mon" to "Fri". A weekday that's repeated counts once.
 - The Away page marks each name that no listed task has, whether or not that task was cut. A task for "Everyone" doesn't count as having a name, and "Everyone" is never marked.
 - A task's bar shows its pauses. A day when "Everyone" is away isn't drawn at all, like a weekend. Where one cell of a bar stands for both work and a pause, it has a mark of its own.
-- The written plan's "Tasks dropped" has the tasks that would be scheduled with no cuts, and aren't. It's followed by "Only for simpler versions", with every other task that isn't scheduled, in the same form and as they're listed. With none, there's no such section.
+- The written plan's "Tasks dropped" has the tasks that would be scheduled with no cuts, and aren't, each after those that it comes after. It's followed by "Only for simpler versions", with every other task that isn't scheduled, in the same form and as they're listed. With none, there's no such section.
 - The written plan ends with the absences, as they're listed, each with its weekdays unless it has all five. With no absences there's no such section.
 - Who does a task may be several names, separated by commas, "&", "/", "+", ";" or the word "and" in any case. "All" and "Everybody", in any case, mean "Everyone". Any other text is one person's name. Empty names are ignored, and a repeated one counts once. No name at all is refused as blank, in a file too.
 - A task takes all its people for all its days, which count once in the queue's tie rule, without its pauses. "Everyone", in any case and beside any other names, means that no other task shares a day with it.
