@@ -1,9 +1,10 @@
 import ./plan { Choice }
+import ./sample_plans { plan_for, shop_after, try_choice }
 import ./scope { Extent }
 import ./samples { date, feature, task }
 
 fn simplified_shop() -> Plan {
-  Plan.new(Project.new(samples.shop()), [:choose("Map", :keep), :choose("Chat", :simplify)])
+  shop_after([:choose("Map", :keep), :choose("Chat", :simplify)])
 }
 
 test "a new estimate changes what an earlier cut is said to have saved" {
@@ -38,7 +39,7 @@ test "decisions follow a feature to its new name, and go when it or its simpler 
 }
 
 test "a put-back follows its feature too, and is a keep once its only cut has gone" {
-  current = Plan.new(Project.new(samples.shop()), [
+  current = shop_after([
     :choose("Chat", :drop),
     :put_back("Chat"),
     :choose("Chat", :simplify),
@@ -70,15 +71,14 @@ test "whatever is decided and edited, each feature keeps what was decided about 
   seed: u64,
   edits: [(u8, Edit); 12],
 ) {
-  var current = Plan.new(Project.new(samples.random_listing(seed)), [])
+  var current = plan_for(samples.random_listing(seed))
   var expected = List.filled(current.extents.size, Extent.full)
   for turn, (pick, action) in edits {
     if expected.is_empty() { break }
     at = Size(pick % expected.size)
     listed = copy current.project.listing.features[at]
     match action {
-      :choose(choice) => if current.allows(at, choice) {
-        current.choose(at, choice)
+      :choose(choice) => if try_choice(edit current, at, choice) {
         if choice is :drop { expected[at] = :dropped }
         if choice is :simplify { expected[at] = :simpler }
       }

@@ -3,10 +3,11 @@ import sockets { FakeSignals }
 import system { FakeDisk, FakeEnv, FakeLog, FakeStdin, FakeStdout }
 import tasks
 import unix { FakeTerminal }
+import ./sample_plans { plan_for }
 import ./samples
 
 fn disk_with_shop() -> FakeDisk {
-  shop = Plan.new(Project.new(samples.shop()), []) catch _ { panic("the sample is valid") }
+  shop = plan_for(samples.shop()) catch _ { panic("the sample is valid") }
   var disk = FakeDisk.new()
   disk.files["p.json"] = storage.encode(shop).into_bytes()
   disk
@@ -32,7 +33,7 @@ test "a second run carries on with the cuts, and writes the plan" {
 
 test "w asks before it replaces a plan that I've added to, and only then" {
   run_as_written()
-  io.save("p.json", storage.encode(Plan.new(Project.new(samples.mail_link()), [])))
+  io.save("p.json", storage.encode(plan_for(samples.mail_link())))
   Stdin.after(1s, "dwuswq")
   expect main() == 0
   plan = io.read_text("plan.txt")
@@ -131,7 +132,7 @@ test "a file that isn't a project is left alone" {
 }
 
 test "a misspelled key is refused as one, and its task is named" {
-  good = storage.encode(Plan.new(Project.new(samples.mail_link()), []))
+  good = storage.encode(plan_for(samples.mail_link()))
   (start, rest) = good.cut_text(`"name": "Chat"`)
   (middle, end) = (rest else panic("Chat is listed")).cut_text(`"after"`)
   typed = "{start}\"name\": \"Chat\"{middle}\"afer\"{end else panic("it comes after Login")}"
@@ -143,9 +144,7 @@ test "a misspelled key is refused as one, and its task is named" {
 }
 
 test "a file with a bad absence is left alone" {
-  good = storage.encode(
-    Plan.new(Project.new(samples.chat_and_photos([samples.away("Ana", 12, 13)])), [])
-  )
+  good = storage.encode(plan_for(samples.chat_and_photos([samples.away("Ana", 12, 13)])))
   (right, wrong) = each(("2027-01-13", "2027-01-11"), ("2027-01-13", "2027-02-30"), ("Mon", "Sat"))
   io.save("p.json", good.replace(right, wrong))
   expect main() == 1 and io.read_text("p.json") == good.replace(right, wrong)

@@ -1,9 +1,8 @@
 import random
 import unicode
 import ./listing { Days }
+import ./sample_plans { drops, plan_for, shop_after, try_choice }
 import ./samples { away, date, task }
-
-fn shop_after(decisions: [Decision]) -> Plan { Plan.new(Project.new(samples.shop()), decisions) }
 
 test "the uncut shop is late" {
   plan = shop_after([])
@@ -42,7 +41,7 @@ test "reconsidering brings back what was kept or simplified, but not what was dr
 }
 
 test "with everything dropped there's no finish date" {
-  plan = shop_after(["Shop", "Chat", "Map", "Themes"].map(name => Decision.choose(name, :drop)))
+  plan = shop_after(drops(["Shop", "Chat", "Map", "Themes"]))
   expect plan.fits() and plan.finish_date() is none
 }
 
@@ -82,12 +81,11 @@ test "whatever was decided, putting a feature back changes just that one, and ca
   seed: u64,
   turns: [(u8, Choice?); 10],
 ) {
-  var plan = Plan.new(Project.new(samples.random_listing(seed)), []), standing = List<Decision>()
+  var plan = plan_for(samples.random_listing(seed)), standing = List<Decision>()
   if plan.extents.is_empty() { return }
   for (pick, chosen) in turns {
     at = Size(pick % plan.extents.size)
-    if chosen is some(choice) and plan.allows(at, choice) {
-      plan.choose(at, choice)
+    if chosen is some(choice) and try_choice(edit plan, at, choice) {
       if choice is not :keep { standing.push(:choose("f{at}", choice)) }
     } else if plan.extents[at] is :full {
       plan.reconsider()
@@ -111,7 +109,7 @@ test "whatever was decided, putting a feature back changes just that one, and ca
 }
 
 test "putting a feature back doesn't make another's drop add days, as a fresh search would" {
-  plan = Plan.new(Project.new(samples.relay(6)), [:choose("f0", :drop), :choose("f9", :drop)])
+  plan = plan_for(samples.relay(6), [:choose("f0", :drop), :choose("f9", :drop)])
   after = plan.with_put_back(0)
   expect schedule_for(after.project, after.extents).length > after.uncut_length
   expect after.schedule.length <= after.uncut_length and after.cuts()[0].saving >= 0
@@ -119,7 +117,7 @@ test "putting a feature back doesn't make another's drop add days, as a fresh se
 
 test "a drop adds no days, even when a fresh search would settle for a longer schedule" {
   (seed, feature) = each((6, 9), (10, 2), (41, 2))
-  var plan = Plan.new(Project.new(samples.relay(u64(seed))), [])
+  var plan = plan_for(samples.relay(u64(seed)))
   searched = schedule_for(plan.project, plan.extents_after(feature, :drop))
   expect searched.length > plan.schedule.length
 
@@ -153,7 +151,7 @@ test "twelve features that four people can build in time aren't said to be late"
     [4, 5, 1, 5],
   ])
   listed.deadline = date("2027-03-26")
-  expect Plan.new(Project.new(listed), []).days_late() <= 0
+  expect plan_for(listed).days_late() <= 0
 }
 
 // The days that a pipeline takes, with its demo, if everyone takes the features in this order.
@@ -192,7 +190,7 @@ test "a plan made by hand is seldom shorter, and never by much, before a cut or 
       for edit days in row { days = 1 + rng.below(6) }
     }
 
-    var plan = Plan.new(Project.new(samples.pipeline(rows)), [])
+    var plan = plan_for(samples.pipeline(rows))
     days_lost.push(plan.schedule.length - days_by_hand(rows))
     plan.choose(0, :drop)
     days_lost.push(plan.schedule.length - days_by_hand(rows[1..]))
@@ -206,13 +204,13 @@ test "a simpler version that brings in no task can still hold up the demo, and a
   var listed = samples.mail_link()
   listed.tasks[2] = samples.task("Email", "Cleo", 12)
   listed.features[0].tasks.push("Email")
-  plan = Plan.new(Project.new(listed), [])
+  plan = plan_for(listed)
   expect plan.schedule.length == 12 and plan.saving(1, :simplify) == -1
 }
 
 test "tasks for everyone follow each other, even if nobody else is named" {
   tasks = [samples.task("a", "Everyone", 2), samples.task("b", "EVERYONE", 3)]
-  expect Plan.new(Project.new(samples.two_weeks([], tasks)), []).schedule.length == 5
+  expect plan_for(samples.two_weeks([], tasks)).schedule.length == 5
 }
 
 test "work can run up to the end of the calendar" {
@@ -222,12 +220,12 @@ test "work can run up to the end of the calendar" {
     tasks: [samples.task("a", "Ana", 4)],
   }
 
-  expect Plan.new(Project.new(last_week), []).finish_date() == date("9999-12-30")
+  expect plan_for(last_week).finish_date() == date("9999-12-30")
 }
 
 test "a week when everyone is away is in neither the savings nor the days late" {
   listed = samples.chat_and_photos([samples.away("Everyone", 18, 22)])
-  var plan = Plan.new(Project.new(listed), [])
+  var plan = plan_for(listed)
   expect plan.finish_date() == date("2027-01-26") and plan.days_late() == 2
   plan.choose(1, :drop)
   plan.choose(2, :drop)
@@ -235,8 +233,8 @@ test "a week when everyone is away is in neither the savings nor the days late" 
   expect plan.finish_date() == date("2027-01-13") and plan.days_late() == -2
 }
 
-fn plan_for(take tasks: List<listing.Task>, take absences: List<listing.Absence>) -> Plan {
-  Plan.new(Project.new(listing.Listing { ..samples.two_weeks([], tasks), away: absences }), [])
+fn plan_of_tasks(take tasks: List<listing.Task>, take absences: List<listing.Absence>) -> Plan {
+  plan_for(listing.Listing { ..samples.two_weeks([], tasks), away: absences })
 }
 
 // The first and the last day of January on which a task is worked.
@@ -247,8 +245,8 @@ fn Plan.dates_of(self, name: Str) -> (Int, Int) {
 
 test "no other task goes in a pause" {
   tasks = [task("Design", "Ana and Ben", 2), task("Logo", "Ben", 1)]
-  expect plan_for(tasks, [away("Ana", 12, 12)]).finish_date() == date("2027-01-14")
-  both = plan_for(tasks, [away("Ana", 12, 12), away("Ben", 13, 13)])
+  expect plan_of_tasks(tasks, [away("Ana", 12, 12)]).finish_date() == date("2027-01-14")
+  both = plan_of_tasks(tasks, [away("Ana", 12, 12), away("Ben", 13, 13)])
   expect both.finish_date() == date("2027-01-15") and both.schedule.is_known_shortest()
 }
 
@@ -259,16 +257,16 @@ test "an absence can change the best order of someone else's tasks" {
     task("Page", "Ben", 2, ["API"]),
     task("Review", "Cleo", 3, ["Docs"]),
   ]
-  before = plan_for(tasks, [])
+  before = plan_of_tasks(tasks, [])
   expect before.dates_of("Docs") == (11, 12) and before.finish_date() == date("2027-01-18")
-  after = plan_for(tasks, [away("Ben", 15, 22)])
+  after = plan_of_tasks(tasks, [away("Ben", 15, 22)])
   expect after.dates_of("API") == (11, 12) and after.dates_of("Page") == (13, 14)
   expect after.finish_date() == date("2027-01-19") and after.schedule.is_known_shortest()
 }
 
 test "a task for everyone waits even for someone who has no task" {
   tasks = [task("Demo", "Everyone", 2), task("Slides", "Ana", 1, ["Demo"])]
-  plan = plan_for(tasks, [away("Anna", 11, 11), away("Anna", 13, 13), away("Anna", 15, 15)])
+  plan = plan_of_tasks(tasks, [away("Anna", 11, 11), away("Anna", 13, 13), away("Anna", 15, 15)])
   expect plan.dates_of("Demo") == (12, 14) and plan.dates_of("Slides") == (15, 15)
 }
 
@@ -291,9 +289,7 @@ fn spell(rows: [Size], ways: [u8]) -> Text {
   List.filled_by(rows.size, at => letters[rows[at]][ways[at] % letters[rows[at]].size]).join("")
 }
 
-fn days_for(take listed: listing.Listing) -> Int {
-  Plan.new(Project.new(listed), []).schedule.length
-}
+fn days_for(take listed: listing.Listing) -> Int { plan_for(listed).schedule.length }
 
 test "two names share their days and their absences just when they have the same letters" (
   picks: [u8; 3],

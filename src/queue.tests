@@ -1,9 +1,9 @@
 import time { Date }
 import ./listing { Listing }
-import ./project { Project }
+import ./sample_plans { drops, one_each, plan_after, plan_for, plans_along }
 import ./samples { feature, random_listing, task, two_weeks, with_earlier }
 
-fn queue_for(take listed: Listing) -> Queue { Queue.new(Plan.new(Project.new(listed), [])) }
+fn queue_for(take listed: Listing) -> Queue { Queue.new(plan_for(listed)) }
 
 fn Queue.then(self, choice: Choice) -> Queue { @after(choice) else panic("that's offered") }
 
@@ -87,8 +87,10 @@ test "the features to put back come by their full value, and then as they're lis
     feature("Whole", 9, []),
   ]
   listed = two_weeks(features, [task("a", "Ana", 10), task("b", "Ana", 11)])
-  drops = ["Second", "Too long", "Low", "First"].map(name => plan.Decision.choose(name, :drop))
-  cut = Plan.new(Project.new(listed), drops + [:choose("High", :simplify)])
+  cut = plan_for(
+    listed,
+    drops(["Second", "Too long", "Low", "First"]) + [:choose("High", :simplify)],
+  )
   expect Queue.new(cut).to_put_back == [3, 1, 4, 0]
 }
 
@@ -96,7 +98,7 @@ test "a plan that's late has nothing to put back, even a feature that would make
   slow = listing.Version { name: "Slow", value: 1, tasks: ["b"] }
   features = [listing.Feature { ..feature("A", 2, ["a"]), simpler: slow }]
   listed = two_weeks(features, [task("a", "Ana", 10), task("b", "Ben", 15)])
-  late = Plan.new(Project.new(listed), [:choose("A", :simplify)])
+  late = plan_for(listed, [:choose("A", :simplify)])
   expect Queue.new(late).to_put_back.is_empty() and late.with_put_back(0).fits()
 }
 
@@ -106,13 +108,9 @@ test "on any project, just the features that the plan still fits with are there 
   spare: u8,
 ) {
   for listed in away_or_not(seed) {
-    var cut = Plan.new(Project.new(listed), [])
-    for at in 0..listed.features.size {
-      if cut.allows(at, choices[at]) { cut.choose(at, choices[at]) }
-    }
-
+    cut = plan_after(listed, one_each(choices))
     deadline = working_dates(listed)[max(cut.schedule.length - 1, 0) + spare % 8]
-    queue = Queue.new(Plan.new(Project.new(Listing { ..listed, deadline }), cut.decisions()))
+    queue = Queue.new(plan_for(Listing { ..listed, deadline }, cut.decisions()))
     for at, extent in cut.extents {
       expect queue.to_put_back.has(at)
         == (extent is not :full and queue.plan.with_put_back(at).fits())
@@ -124,10 +122,10 @@ test "on any project, just the features that the plan still fits with are there 
 test "a feature is there to put back just when it fits, even if one search can't settle that" {
   set_time_limit(120s)
   var listed = samples.relay(6)
-  best = Plan.new(Project.new(listed), [:choose("f9", :drop)])
+  best = plan_for(listed, [:choose("f9", :drop)])
   days_short = each(0, 1)
   listed.deadline = best.finish_date(days_short) else panic("there's work to do")
-  queue = Queue.new(Plan.new(Project.new(listed), [:choose("f0", :drop), :choose("f9", :drop)]))
+  queue = Queue.new(plan_for(listed, [:choose("f0", :drop), :choose("f9", :drop)]))
   expect plan.schedule_for(best.project, best.extents).length > best.schedule.length
   expect queue.plan.fits() and queue.to_put_back.has(0) == (days_short == 0)
 }
@@ -203,12 +201,7 @@ test "whatever is cut, just the work that's still wanted is scheduled, and in or
   choices: [Choice; 6],
 ) {
   for listed in away_or_not(seed) {
-    var current = Plan.new(Project.new(listed), [])
-    expect_no_harm(listed, current)
-    for at in 0..listed.features.size {
-      if current.allows(at, choices[at]) { current.choose(at, choices[at]) }
-      expect_no_harm(listed, current)
-    }
+    for current in plans_along(listed, one_each(choices)) { expect_no_harm(listed, current) }
   }
 }
 
@@ -249,14 +242,9 @@ test "whatever is taken or dropped, the plan is as if just the waits for simpler
   shown = listed.tasks[Size(seed % 97) % listed.tasks.size].name
   listed.tasks.insert(0, task("Demo", "Cy", 2, ["Testing"]))
   listed.tasks.insert(0, task("Testing", "Ben", 1, [shown]))
-  var current = Plan.new(Project.new(listed), [])
-  for (pick, choice) in choices {
-    at = Size(pick % 6)
-    if at >= listed.features.size or not current.allows(at, choice) { continue }
-    current.choose(at, choice)
-
+  for current in plans_along(listed, choices) {
     by_hand = with_waits_listed(listed, current.extents)
-    expected = Plan.new(Project.new(by_hand), [:choose("Rest", :drop)])
+    expected = plan_for(by_hand, [:choose("Rest", :drop)])
     expect current.schedule.length == expected.schedule.length
     spans = Map.of(current.bookings(), ((job, span)) => (job.name, span))
     for job in by_hand.tasks {
@@ -287,7 +275,7 @@ test "on any project, the date moves by the working days that were shown" (
       }
 
       // Opening the project again gives the same plan.
-      expect Plan.new(Project.new(listed), next.plan.decisions()).history == next.plan.history
+      expect plan_for(listed, next.plan.decisions()).history == next.plan.history
       queue = next
     }
   }

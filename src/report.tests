@@ -1,10 +1,8 @@
 import ./plan { Choice, Decision }
-import ./project { Project }
+import ./sample_plans { plan_for, plans_along, shop_after }
 import ./samples
 
-fn report_after(decisions: [Decision]) -> Text {
-  plan_text(Plan.new(Project.new(samples.shop()), decisions)) else "late"
-}
+fn report_after(decisions: [Decision]) -> Text { plan_text(shop_after(decisions)) else "late" }
 
 test "a plan that's late has no report" { expect report_after([:choose("Map", :drop)]) == "late" }
 
@@ -46,7 +44,7 @@ test "the report lists every cut, even one that saved nothing" {
 }
 
 test "a project with nothing in it has a report too" {
-  text = plan_text(Plan.new(Project.new(samples.two_weeks([], [])), [])) else "late"
+  text = plan_text(plan_for(samples.two_weeks([], []))) else "late"
   expect text.contains("No work to do") and text.contains("Cuts\n----\nNone\n")
 }
 
@@ -55,7 +53,7 @@ test "the report ends with the absences, and their weekdays unless they're all f
     Absence { ..samples.away("Ben", 11, 31), on: [:fri, :mon, :fri, :mon, :mon] },
     Absence { person: "Ana & Cleo", from: samples.date("2027-02-06") },
   ])
-  text = plan_text(Plan.new(Project.new(listed), [:choose("Photos", :drop)])) else "late"
+  text = plan_text(plan_for(listed, [:choose("Photos", :drop)])) else "late"
   expect text.ends_with("""
     Ben  Layout  Tue 12 Jan 2027  to Wed 13 Jan 2027
 
@@ -70,7 +68,7 @@ test "the report ends with the absences, and their weekdays unless they're all f
 test "a task that only a simpler version comes after is still in the report, as it's listed" {
   var listed = samples.with_review()
   listed.tasks[4].after.push("Security review")
-  text = plan_text(Plan.new(Project.new(listed), [])) else "late"
+  text = plan_text(plan_for(listed)) else "late"
   expect text.contains("""
     Tasks dropped
     -------------
@@ -98,12 +96,9 @@ test "whatever is cut, each listed task is in the report just once, under the ri
 ) {
   var listed = samples.random_listing(seed)
   listed.deadline = samples.date("2028-01-01")
-  var current = Plan.new(Project.new(listed), [])
-  uncut = current.bookings().map(((task, _)) => task.name)
-  for (pick, choice) in choices {
-    at = Size(pick % 6)
-    if at < listed.features.size and current.allows(at, choice) { current.choose(at, choice) }
-
+  plans = plans_along(listed, choices)
+  uncut = plans[0].bookings().map(((task, _)) => task.name)
+  for current in plans {
     text = plan_text(current) else panic("it fits")
     scheduled = tasks_under(text, "Schedule")
     dropped = tasks_under(text, "Tasks dropped")
@@ -119,6 +114,6 @@ test "whatever is cut, each listed task is in the report just once, under the ri
 test "a dropped task follows the dropped ones that it comes after, wherever it's listed" {
   tasks = [samples.task("t0", "Ana", 1, ["t1"]), samples.task("t1", "Ana", 1)]
   listed = samples.two_weeks([samples.feature("A", 1, ["t0"])], tasks)
-  text = plan_text(Plan.new(Project.new(listed), [:choose("A", :drop)])) else "late"
+  text = plan_text(plan_for(listed, [:choose("A", :drop)])) else "late"
   expect tasks_under(text, "Tasks dropped") == ["t1", "t0"]
 }

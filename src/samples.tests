@@ -3,12 +3,18 @@ import random
 import time { Date }
 import ./calendar
 import ./listing { Absence, Days, Feature, Listing, Task, Value, Version, Weekday }
+import ./project
 import ./schedule { Schedule, Span }
 
 pub fn date(text: Str) -> Date { Date.read(text) else panic("that's a date") }
 
 pub fn task(name: Str, person: Str, days: Days, take after: List<Text> = []) -> Task {
   Task { name, person, days, after }
+}
+
+// A task as the scheduler sees it, which goes by positions and not by names.
+pub fn job(person: Size, days: u8, take after: List<Size> = []) -> project.Task {
+  project.Task { name: "", who: "", people: [person], days, after }
 }
 
 pub fn feature(name: Str, value: Value, take tasks: List<Text>) -> Feature {
@@ -227,6 +233,8 @@ pub fn pipeline(rows: [[Days; 4]]) -> Listing {
   listed
 }
 
+pub const max_random_features = 6
+
 const alone = ["Ana", "ana", "Ben", "BEN", "Cy"]
 
 // Each row has the same people, typed in three ways.
@@ -257,7 +265,7 @@ pub fn random_listing(seed: u64) -> Listing {
     listed.tasks.push(task("t{at}", person, 1 + rng.below(8), after))
   }
 
-  for at in 0..rng.below(7) {
+  for at in 0..rng.below(max_random_features + 1) {
     var added = feature("f{at}", 1 + rng.below(5), [])
     for _ in 0..3 { added.tasks.push("t{rng.below(count)}") }
     if rng.below(2) == 0 {
@@ -316,8 +324,8 @@ pub fn has_everyone(who: Str) -> Bool {
 pub fn with_earlier(listed: Listing, names: [Text]) -> Set<Text> {
   var found = Set.of(names)
   for _ in listed.tasks {
-    for job in listed.tasks {
-      if found.has(job.name) { found.extend(job.after) }
+    for later in listed.tasks {
+      if found.has(later.name) { found.extend(later.after) }
     }
   }
 

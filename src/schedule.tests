@@ -1,6 +1,4 @@
-fn job(person: Size, days: u8, take after: List<Size> = []) -> Task {
-  Task { name: "", who: "", people: [person], days, after }
-}
+import ./samples { job }
 
 test "one person's tasks follow each other, and two people work side by side" {
   schedule = place([job(0, 2), job(0, 3), job(1, 4)], 2, [true, true, true], [1, 0, 2])

@@ -1,10 +1,6 @@
 import random
-import ./samples
+import ./samples { job }
 import ./schedule
-
-fn job(person: Size, days: u8, take after: List<Size> = []) -> Task {
-  Task { name: "", who: "", people: [person], days, after }
-}
 
 fn random_tasks(seed: u64, count: Size, people: Size) -> List<Task> {
   var rng = random.new(seed), tasks = List<Task>()

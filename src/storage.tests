@@ -1,11 +1,10 @@
 import system { FakeDisk }
 import tasks
 import ./plan { Choice }
+import ./sample_plans { drawn_feature, plan_for, shop_after, try_choice }
 import ./samples
 
 with Fs, Disk, FileInfo, FileControl = FakeDisk.new()
-
-fn shop_after(decisions: [Decision]) -> Plan { Plan.new(Project.new(samples.shop()), decisions) }
 
 fn saved_decisions() -> List<Decision>? {
   ProjectFile.open("p.json").1.map(saved => saved.decisions())
@@ -44,7 +43,7 @@ test "whatever the names, absences and decisions, the file gives back the same p
   for (pick, chosen) in choices {
     at = Size(pick % listed.features.size)
     match chosen {
-      some(choice) => if current.allows(at, choice) { current.choose(at, choice) }
+      some(choice) => _ = try_choice(edit current, at, choice)
       none => current.reconsider()
     }
   }
@@ -113,7 +112,7 @@ test "whichever key is misspelled, I'm told which, and never of a newer version"
 
 // A file with this one absence, as it might be written by hand.
 fn with_absence(fields: Str) -> Text {
-  empty = encode(Plan.new(Project.new(samples.chat_and_photos()), []))
+  empty = encode(plan_for(samples.chat_and_photos()))
   empty.replace(`"away": []`, "\"away\": [\{{fields}}]")
 }
 
@@ -203,12 +202,10 @@ test "the plan's file lists each cut that was made, in order, and no other" (
 ) {
   var listed = samples.random_listing(seed), expected = List<Text>()
   listed.deadline = samples.date("2028-01-01")
-  var current = Plan.new(Project.new(listed), [])
+  var current = plan_for(listed)
   for (pick, choice) in choices {
-    at = Size(pick % 6)
-    if at >= listed.features.size or not current.allows(at, choice) { continue }
-    length = current.schedule.length
-    current.choose(at, choice)
+    (at, length) = (drawn_feature(pick), current.schedule.length)
+    if not try_choice(edit current, at, choice) { continue }
     current.reconsider()
     if choice is :keep { continue }
     done = if choice is :drop { "Dropped" } else { "Simplified" }

@@ -4,15 +4,15 @@ import random
 import system { FakeDisk }
 import ./listing { Listing }
 import ./plan { Decision }
-import ./project { Project }
 import ./report
+import ./sample_plans { one_each, plan_after, plan_for, try_choice }
 import ./samples { away, feature, task, two_weeks }
 import ./storage { ProjectFile }
 
 with Fs, Disk, FileInfo, FileControl = FakeDisk.new()
 
 fn app_for(take listed: Listing) -> App {
-  App.new(Plan.new(Project.new(listed), []), ProjectFile.open("p.json").0, "plan.txt")
+  App.new(plan_for(listed), ProjectFile.open("p.json").0, "plan.txt")
 }
 
 fn draw(edit state: App, keys: Str, rows: Size) -> Text {
@@ -149,7 +149,7 @@ test "whatever has happened to the plan's file, w loses nothing without asking, 
       }
       :add_note => if held is some(text) and not text.is_empty() { held = "{text}A note\n" }
       :put_back_first_plan => held = first_plan
-      :put_other_project => held = written(Plan.new(Project.new(two_weeks([], [])), []))
+      :put_other_project => held = written(plan_for(two_weeks([], [])))
       :put_essay => held = "My essay"
       :make_empty => held = ""
       :remove => held = none
@@ -343,8 +343,8 @@ test "whatever is typed for a feature, I'm warned just when a version would be l
   listed = samples.random_listing(seed)
   if listed.features.is_empty() { return }
   at = Size(pick % listed.features.size)
-  var current = Plan.new(Project.new(listed), [])
-  if is_taken and current.allows(at, :simplify) { current.choose(at, :simplify) }
+  var current = plan_for(listed)
+  if is_taken { _ = try_choice(edit current, at, :simplify) }
 
   for name in ["", " ", "\u{a0}", "Less"] {
     for value in ["", "7"] {
@@ -435,7 +435,7 @@ fn crowded_edit(leaving: Size, joining: Size, name: Str = "Job") -> App {
     [listing.Feature { ..feature("Messaging", 1, []), simpler }],
     [last] + reviews + emails,
   )
-  current = Plan.new(Project.new(listed), [:choose("Messaging", :drop)])
+  current = plan_for(listed, [:choose("Messaging", :drop)])
   var state = App.new(current, ProjectFile.open("p.json").0, "plan.txt")
   _ = press(edit state, "4\r\t\t \t{clear}")
   state
@@ -521,11 +521,7 @@ test "whatever is cut and ticked, one question names just the work that would go
   // With fewer ticks, more of the work is for the whole project, or hangs on just one of them.
   var listed = samples.random_listing(seed)
   for edit wanted in listed.features { wanted.tasks.truncate(1) }
-  var current = Plan.new(Project.new(listed), [])
-  for at in 0..listed.features.size {
-    if current.allows(at, choices[at]) { current.choose(at, choices[at]) }
-  }
-
+  current = plan_after(listed, one_each(choices))
   for form in drawn_forms(listed, seed) {
     Fs.files.clear()
     var state = App.new(current, ProjectFile.open("p.json").0, "plan.txt")
@@ -1279,7 +1275,7 @@ test "on any height of screen, the features that there's no room to name are cou
   name = each("Extra", "Export each of the reports that the seller has, as format")
   features = List.filled_by(12, at => feature("{name} {at}", 20 - at, []))
   drops = features.map(each => Decision.choose(each.name, :drop))
-  current = Plan.new(Project.new(two_weeks(features, [task("a", "Ana", 1)])), drops)
+  current = plan_for(two_weeks(features, [task("a", "Ana", 1)]), drops)
   var state = App.new(current, ProjectFile.open("p.json").0, "plan.txt")
   rows = each(10..=40)
   screen = press(edit state, "", rows: rows)
@@ -1298,7 +1294,7 @@ test "on any height of screen, the features that there's no room to name are cou
 const others = "Others may fit too"
 
 fn app_after(take listed: Listing, drops: [Text]) -> App {
-  current = Plan.new(Project.new(listed), drops.map(name => Decision.choose(name, :drop)))
+  current = plan_for(listed, drops.map(name => Decision.choose(name, :drop)))
   App.new(current, ProjectFile.open("p.json").0, "plan.txt")
 }
 
@@ -1314,7 +1310,7 @@ test "with eleven cuts on a hard project, the list to put back isn't shown as wh
 test "however many cuts a hard project has, a feature that fits is named, or the page says it may" {
   set_time_limit(120s)
   var listed = samples.relay(each(5, 6))
-  best = Plan.new(Project.new(listed), [:choose("f9", :drop)])
+  best = plan_for(listed, [:choose("f9", :drop)])
   listed.deadline = best.finish_date(each(0, 1)) else panic("there's work to do")
   extras = List.filled_by(each(8, 9), at => feature("Extra {at}", 1, []))
   listed.features.extend(extras)
