@@ -1,38 +1,21 @@
-// A Session runs the view with no terminal.
 import io
 import random
 import system { FakeDisk }
 import ./listing { Listing }
-import ./plan { Decision }
+import ./plan
 import ./report
-import ./sample_plans { one_each, plan_after, plan_for, try_choice }
+import ./sample_plans { drops, one_each, plan_after, plan_for, try_choice }
 import ./samples { away, feature, task, two_weeks }
+import ./screens/session {
+  add_absence, app_for, app_with, ben_on_mondays_and_fridays, campus_market, clear, dialog_after,
+  doubt, down, named_to_put_back, open_saved, press, put_back, render, reopened, shop_screen, up,
+}
 import ./storage { ProjectFile }
 
 with Fs, Disk, FileInfo, FileControl = FakeDisk.new()
 
-fn app_for(take listed: Listing) -> App {
-  App.new(plan_for(listed), ProjectFile.open("p.json").0, "plan.txt")
-}
-
-fn draw(edit state: App, keys: Str, rows: Size) -> Text {
-  var session = ui.Session.new((80, rows))
-  session.send_keys(keys, uses_alt: false)
-  session.render((edit provider) => with ui.View = edit provider { show(edit state) }).text()
-}
-
-// Types the keys, and returns the text on the screen with single spaces between its words.
-fn press(edit state: App, keys: Str, rows: Size = 24) -> Text {
-  draw(edit state, keys, rows).lines().map(line => line.words().list().join(" ")).join("\n")
-}
-
-fn shop_after(keys: Str) -> Text {
-  var state = app_for(samples.shop())
-  press(edit state, keys)
-}
-
 test "the best cut is offered, with what each choice saves" {
-  screen = shop_after("")
+  screen = shop_screen("")
   expect screen.contains("Finishes Wed 3 Feb 2027, 8 working days late Start")
   expect screen.contains("Deadline Fri 22 Jan 2027")
   expect screen.contains("Cut Chat? Its value is 2")
@@ -47,13 +30,13 @@ test "the best cut is offered, with what each choice saves" {
 }
 
 test "each choice gives the finish that was shown for it" {
-  expect shop_after("d").contains("Finishes Thu 21 Jan 2027, 1 working day to spare Start")
-  expect shop_after("s").contains("Finishes Fri 22 Jan 2027, just in time Start")
-  expect shop_after("k").contains("\nFinishes Wed 3 Feb 2027, 8 working days late Start")
+  expect shop_screen("d").contains("Finishes Thu 21 Jan 2027, 1 working day to spare Start")
+  expect shop_screen("s").contains("Finishes Fri 22 Jan 2027, just in time Start")
+  expect shop_screen("k").contains("\nFinishes Wed 3 Feb 2027, 8 working days late Start")
 }
 
 test "a saving of zero is shown" {
-  screen = shop_after("kk")
+  screen = shop_screen("kk")
   expect screen.contains("Cut Themes?") and screen.contains("Drop it saves 0 working days")
   expect screen.contains("The work that's left takes just as long.")
 }
@@ -77,21 +60,21 @@ test "every choice stays on the screen, however many tasks it touches" {
 }
 
 test "keys that aren't offered do nothing" {
-  expect shop_after("ks") == shop_after("k") and shop_after("ddk") == shop_after("d")
-  expect shop_after("ur") == shop_after("")
+  expect shop_screen("ks") == shop_screen("k") and shop_screen("ddk") == shop_screen("d")
+  expect shop_screen("ur") == shop_screen("")
 }
 
 test "u takes back one decision at a time" {
-  expect shop_after("kdu") == shop_after("k") and shop_after("kduu") == shop_after("")
+  expect shop_screen("kdu") == shop_screen("k") and shop_screen("kduu") == shop_screen("")
 }
 
 test "u takes back a simpler version, and a reconsidering" {
-  expect shop_after("su") == shop_after("") and shop_after("kkkkru") == shop_after("kkkk")
+  expect shop_screen("su") == shop_screen("") and shop_screen("kkkkru") == shop_screen("kkkk")
 }
 
 test "when all is kept and it's still late, r goes round again" {
-  expect shop_after("kkkk").contains("Still late")
-  expect shop_after("kkkkr").contains("Cut Chat?")
+  expect shop_screen("kkkk").contains("Still late")
+  expect shop_screen("kkkkr").contains("Cut Chat?")
 }
 
 test "w writes the plan only once it fits" {
@@ -144,7 +127,7 @@ test "whatever has happened to the plan's file, w loses nothing without asking, 
       :cut_otherwise =>
         _ = press(edit state, if state.queue.plan.extents[1] is :dropped { "us" } else { "ud" })
       :reopen => {
-        state = App.new(state.queue.plan, ProjectFile.open("p.json").0, "plan.txt")
+        state = app_with(state.queue.plan)
         last_written = none
       }
       :add_note => if held is some(text) and not text.is_empty() { held = "{text}A note\n" }
@@ -177,16 +160,16 @@ test "Enter replaces only the plan that I was asked about" {
 }
 
 test "the bar shows what's past the deadline, and what has been saved" {
-  expect shop_after("").contains("█│█") and not shop_after("").contains("░")
-  expect shop_after("kd").contains("█│█") and shop_after("kd").contains("█░")
-  expect shop_after("s").contains("█│░")
+  expect shop_screen("").contains("█│█") and not shop_screen("").contains("░")
+  expect shop_screen("kd").contains("█│█") and shop_screen("kd").contains("█░")
+  expect shop_screen("s").contains("█│░")
 }
 
 test "the schedule has each needed task, and follows the cuts" {
-  expect shop_after("2").contains("Ana Login 11 Jan 13 Jan ━")
-    and shop_after("2").contains("Sockets")
-  expect shop_after("s2").contains("Mailto") and not shop_after("s2").contains("Sockets")
-  expect shop_after("2d1") == shop_after("")
+  expect shop_screen("2").contains("Ana Login 11 Jan 13 Jan ━")
+    and shop_screen("2").contains("Sockets")
+  expect shop_screen("s2").contains("Mailto") and not shop_screen("s2").contains("Sockets")
+  expect shop_screen("2d1") == shop_screen("")
 }
 
 // The Tasks page names everybody again, below its table.
@@ -209,48 +192,43 @@ test "a short task just before the deadline isn't hidden by its mark" {
   expect press(edit state, "2").contains("b 22 Jan 22 Jan ━│")
 }
 
-// Ctrl-U, which clears a field.
-const clear = "\x15"
-
 test "a later deadline can make the plan fit" {
-  screen = shop_after("t\t{clear}2027-02-05\r")
+  screen = shop_screen("t\t{clear}2027-02-05\r")
   expect screen.contains("2 working days to spare") and screen.contains("It fits")
 }
 
 test "a date that's wrong is refused, and what was typed stays" {
-  screen = shop_after("t\t{clear}quick\r")
+  screen = shop_screen("t\t{clear}quick\r")
   expect screen.contains("Write the deadline as a date") and screen.contains("Deadline quick")
-  expect shop_after("t\t{clear}2027-01-01\r").contains("The deadline is before the start.")
-  expect shop_after("t\t{clear}2028-01-01\x1b") == shop_after("")
+  expect shop_screen("t\t{clear}2027-01-01\r").contains("The deadline is before the start.")
+  expect shop_screen("t\t{clear}2028-01-01\x1b") == shop_screen("")
 }
 
-const down = "\x1b[B"
-
 test "the tasks are listed with what needs them" {
-  screen = shop_after("3")
+  screen = shop_screen("3")
   expect screen.contains("Basket Ben 5 Login Shop") and screen.contains("Mailto Ana 1 (not needed)")
 }
 
 test "a task is added, with what must come first" {
-  screen = shop_after("3aReport\tBen\t2\t{down}{down} \r")
+  screen = shop_screen("3aReport\tBen\t2\t{down}{down} \r")
   expect screen.contains("Report Ben 2 Sockets (whole project)")
   expect ProjectFile.open("p.json").1?.project.listing.tasks.size == 7
 }
 
 test "a task is edited" {
-  screen = shop_after("3{down}\r\t\t{clear}30\t \r")
+  screen = shop_screen("3{down}\r\t\t{clear}30\t \r")
   expect screen.contains("Basket Ben 30 Shop") and screen.contains("24 working days late")
 }
 
 test "a task's days have to be a whole number that fits the calendar" {
-  expect shop_after("3aReport\tBen\t{each("", "0", "-1", "1.5")}\r").contains("a whole number")
-  expect shop_after("3aReport\tBen\t9999999\r").contains("more days than the calendar has")
+  expect shop_screen("3aReport\tBen\t{each("", "0", "-1", "1.5")}\r").contains("a whole number")
+  expect shop_screen("3aReport\tBen\t9999999\r").contains("more days than the calendar has")
 }
 
 test "a task is removed after asking, unless it's needed" {
-  expect shop_after("3x\r").contains(`"Login" can't be removed while "Basket" needs it.`)
-  expect shop_after("3aReport\tBen\t2\rx\x1b").contains("Report")
-  expect not shop_after("3aReport\tBen\t2\rx\r").contains("Report")
+  expect shop_screen("3x\r").contains(`"Login" can't be removed while "Basket" needs it.`)
+  expect shop_screen("3aReport\tBen\t2\rx\x1b").contains("Report")
+  expect not shop_screen("3aReport\tBen\t2\rx\r").contains("Report")
 }
 
 test "a project is listed from nothing, cut and written" {
@@ -264,13 +242,13 @@ test "a project is listed from nothing, cut and written" {
 }
 
 test "a feature's dialog names the tasks that are ticked" {
-  screen = shop_after("4{down}\r")
+  screen = shop_screen("4{down}\r")
   expect screen.contains("Needs Sockets") and screen.contains("It needs Mailto")
 }
 
 test "a new value changes which feature is offered" {
-  expect shop_after("4{down}\r\t{clear}20\r1").contains("Cut Map?")
-  expect shop_after("4\r\t{clear}0\r").contains("Write the value as a whole number")
+  expect shop_screen("4{down}\r\t{clear}20\r1").contains("Cut Map?")
+  expect shop_screen("4\r\t{clear}0\r").contains("Write the value as a whole number")
 }
 
 test "in an editor's short terminal, I'm told why a feature is refused" {
@@ -307,8 +285,8 @@ test "opening a dialog and accepting it changes nothing" {
 }
 
 test "a feature is removed after asking" {
-  expect shop_after("4x").contains("This isn't a cut.")
-  expect shop_after("4x\r3").contains("Basket Ben 5 Login (whole project)")
+  expect shop_screen("4x").contains("This isn't a cut.")
+  expect shop_screen("4x\r3").contains("Basket Ben 5 Login (whole project)")
 }
 
 test "blanking a simpler version's name asks first" {
@@ -349,7 +327,7 @@ test "whatever is typed for a feature, I'm warned just when a version would be l
   for name in ["", " ", "\u{a0}", "Less"] {
     for value in ["", "7"] {
       Fs.files.clear()
-      var state = App.new(current, ProjectFile.open("p.json").0, "plan.txt")
+      var state = app_with(current)
       count = versions(state).size
       keys = "4{down.repeat(at)}\r\t{clear}{value}\t\t{clear}{name}\r"
       is_warned = press(edit state, keys).contains("This isn't a cut.")
@@ -368,14 +346,6 @@ test "whatever is typed for a feature, I'm warned just when a version would be l
 const leaves_the_plan = "This takes work for the whole project out of the plan:"
 const is_never_cut = "This turns a feature's work into work for the whole project:"
 
-// Types the keys, and returns the inside of the dialog without the page that's around it.
-fn dialog_after(edit state: App, keys: Str, rows: Size = 24) -> Text {
-  lines = draw(edit state, keys, rows)
-    .lines()
-    .map(line => line.pad_end(80).char_list()[7..72].map(char => "{char}").join(""))
-  lines.map(line => "{line.trim()}").join("\n")
-}
-
 // The rows of a dialog that follow this heading, as far as its next sentence or its keys.
 fn asked(dialog: Str, heading: Str) -> List<Text> {
   (_, some(below)) = dialog.cut_text(heading) else return []
@@ -390,7 +360,7 @@ test "I'm asked before a task's new wait takes work for the whole project out of
   expect state.form is none and added.contains("Finishes Fri 12 Feb 2027")
   saved = io.read_text("p.json")
 
-  question = dialog_after(edit state, "\x1b[A\r\t\t\t{down.repeat(4)} \r")
+  question = dialog_after(edit state, "{up}\r\t\t\t{down.repeat(4)} \r")
   expect asked(question, leaves_the_plan) == ["Security review"]
   dialog = press(edit state, "\x1b")
   expect dialog.contains("Name Email") and dialog.contains("[x] Security review")
@@ -404,7 +374,7 @@ test "I'm not asked about a task that I tick in the feature's own dialog" {
   expect state.form is none and screen.contains("Finishes Fri 29 Jan 2027")
 }
 
-const untick_chat = "4\x1b[B\x1b[B\x1b[B\r\t\t\x1b[B\x1b[B\x1b[B \r"
+const untick_chat = "4{down}{down}{down}\r\t\t{down}{down}{down} \r"
 
 test "I'm asked before a dropped feature's task comes back as work for the whole project" {
   var state = app_for(samples.one_cut_too_many())
@@ -435,8 +405,7 @@ fn crowded_edit(leaving: Size, joining: Size, name: Str = "Job") -> App {
     [listing.Feature { ..feature("Messaging", 1, []), simpler }],
     [last] + reviews + emails,
   )
-  current = plan_for(listed, [:choose("Messaging", :drop)])
-  var state = App.new(current, ProjectFile.open("p.json").0, "plan.txt")
+  var state = app_for(listed, [:choose("Messaging", :drop)])
   _ = press(edit state, "4\r\t\t \t{clear}")
   state
 }
@@ -524,7 +493,7 @@ test "whatever is cut and ticked, one question names just the work that would go
   current = plan_after(listed, one_each(choices))
   for form in drawn_forms(listed, seed) {
     Fs.files.clear()
-    var state = App.new(current, ProjectFile.open("p.json").0, "plan.txt")
+    var state = app_with(current)
     state.form = form
     screen = dialog_after(edit state, "\r", rows: 40)
     is_asked = state.question is not none
@@ -721,7 +690,7 @@ test "a task is listed once with all of its people, however many they are" {
 }
 
 test "a task's dialog says how to name several people" {
-  expect shop_after(each("3a", "3\r")).contains(`for several, use commas, & or "and", or Everyone`)
+  expect shop_screen(each("3a", "3\r")).contains(`for several, use commas, & or "and", or Everyone`)
 }
 
 test "someone who joins later is at the kickoff too" {
@@ -756,7 +725,7 @@ test "any other text is one more person" {
 
 test "a separator alone is refused as blank" {
   (keys, what) = each(("3aDemo\t/\t1\r", "Who does a task"), ("5a+;\t2027-01-12\r", "Who is away"))
-  expect shop_after(keys).contains("{what} can't be blank.")
+  expect shop_screen(keys).contains("{what} can't be blank.")
 }
 
 test "the Tasks page names the team, so that a stray name stands out" {
@@ -789,15 +758,8 @@ test "with nobody named, there's no line for the team" {
   expect not press(edit state, "3").contains("Team of")
 }
 
-fn open_saved(contents: [u8]) -> Plan {
-  Fs.files["saved.json"] = copy contents
-  ProjectFile.open("saved.json").1 else panic("the file is there")
-}
-
-const campus_market: [u8] = embed "../examples/campus-market.json"
-
 test "the campus market can be cut when its final report comes after the rest" {
-  var listed = copy open_saved(campus_market).project.listing
+  var listed = campus_market()
   edit report =
     listed.tasks.first_where(each => each.name == "Final report") else panic("it's listed")
   report.after = [
@@ -817,8 +779,6 @@ test "the campus market can be cut when its final report comes after the rest" {
   expect offer.contains("Cut Live chat?") and offer.contains("Drop it saves 10 working days")
   expect press(edit state, "d").contains("Finishes Fri 5 Mar 2027, 10 working days late Start")
 }
-
-const doubt = "A shorter schedule may exist"
 
 test "every page and the written plan say when a shorter schedule may exist" {
   set_time_limit(120s)
@@ -861,11 +821,8 @@ test "even twelve tasks can be more than the search can settle, and it says so" 
 }
 
 test "nothing says so of a finish that's known to be the earliest" {
-  (listed, keys) = each(
-    (open_saved(campus_market).project.listing, "sddsw"),
-    (samples.teamwork(), "dw"),
-    (samples.mail_link(), "dusw"),
-  )
+  (listed, keys) =
+    each((campus_market(), "sddsw"), (samples.teamwork(), "dw"), (samples.mail_link(), "dusw"))
   var state = app_for(listed)
   for key in keys.chars {
     for page in Page.all { expect not press(edit state, "{page.key}").contains(doubt) }
@@ -876,7 +833,7 @@ test "nothing says so of a finish that's known to be the earliest" {
 }
 
 test "the campus market is cut to fit as README.md shows" {
-  var state = app_for(open_saved(campus_market).project.listing)
+  var state = app_for(campus_market())
   expect press(edit state, "sddsw").contains("Finishes Tue 16 Feb 2027")
 }
 
@@ -896,11 +853,8 @@ test "a saved project keeps its decisions, even one that it no longer needs in o
   expect saved.history.map(step => step.saving) == [6, 2]
 }
 
-// The keys that list an absence on all five weekdays, from any page.
-fn add_absence(who: Str, first: Str, last: Str = "") -> Text { "5a{who}\t{first}\t{last}\r" }
-
 test "all five pages and the deadline fit in the top line" {
-  expect shop_after("{each(Page.all).key}").lines()[0]
+  expect shop_screen("{each(Page.all).key}").lines()[0]
     == "1 Cut 2 Schedule 3 Tasks 4 Features 5 Away Deadline Fri 22 Jan 2027"
 }
 
@@ -922,13 +876,10 @@ test "an absence moves the finish and the offers, however often it's listed, and
     .contains("has no task")
   expect press(edit state, "2") == schedule and press(edit state, "1") == offer
 
-  (file, saved) = ProjectFile.open("p.json")
-  state = App.new(saved else panic("it was saved"), file, "plan.txt")
+  state = reopened()
   expect state.queue.plan.project.listing.away.size == 4
   expect press(edit state, "2") == schedule and press(edit state, "1") == offer
 }
-
-const ben_on_mondays_and_fridays = "5aBen\t2027-01-11\t2027-01-31\t{down} {down} {down} \r"
 
 test "an absence covers just the weekdays that are ticked" {
   var state = app_for(samples.chat_and_photos())
@@ -1072,7 +1023,7 @@ test "an absence may span 366 dates" {
 }
 
 test "a week of exams for Ben makes the cut campus market late again" {
-  var state = app_for(open_saved(campus_market).project.listing)
+  var state = app_for(campus_market())
   _ = press(edit state, "sdds")
   expect state.queue.plan.history.map(step => step.saving) == [11, 1, 5, 6]
   offer = press(edit state, add_absence("Ben", "2027-02-01", "2027-02-05") + "1w")
@@ -1086,7 +1037,7 @@ test "a week of exams for Ben makes the cut campus market late again" {
 
 test "with a dozen absences, the campus market's finish is never in doubt" (seed: u8) {
   Fs.files.clear()
-  var listed = copy open_saved(campus_market).project.listing, draw = u64(seed) * 100
+  var listed = campus_market(), draw = u64(seed) * 100
   while listed.away.size < 12 {
     drawn = samples.random_absences(
       draw,
@@ -1103,18 +1054,6 @@ test "with a dozen absences, the campus market's finish is never in doubt" (seed
   listed.away.truncate(12)
   var state = app_for(listed)
   for key in "1sdds".chars { expect not press(edit state, "{key}").contains(doubt) }
-}
-
-// The keys that put a feature back, and return to the Cut page.
-fn put_back(state: App, name: Str) -> Text {
-  features = state.queue.plan.project.listing.features
-  at = features.find_where(each => each.name == name) else panic("it's listed")
-  "4{"\x1b[A".repeat(features.size)}{down.repeat(at)}b1"
-}
-
-fn reopened() -> App {
-  (file, saved) = ProjectFile.open("p.json")
-  App.new(saved else panic("it was saved"), file, "plan.txt")
 }
 
 test "b puts a dropped feature back, and the written plan has it to build and not among the cuts" {
@@ -1218,7 +1157,7 @@ test "b on a feature that's in full says so, and is no decision" {
 
 test "b does nothing on another page" {
   page = each("1", "2", "3", "5")
-  expect shop_after("d4{down}{page}b") == shop_after("d{page}")
+  expect shop_screen("d4{down}{page}b") == shop_screen("d{page}")
 }
 
 test "b does nothing if there are no features" {
@@ -1226,66 +1165,59 @@ test "b does nothing if there are no features" {
   expect not press(edit state, "4b").contains("put back") and not Fs.files.has("p.json")
 }
 
-// The rows of the Cut page's list of features to put back.
-fn named(screen: Str) -> List<Text> {
-  (_, some(below)) = screen.cut_text("Would still fit") else return []
-  rows = below.lines().filter_map(line => line.split_text("│").get(1).map(row => "{row.trim()}"))
-  rows.filter(row => not row.is_empty())
-}
-
 test "the Cut page names what could be put back, and says how, until there's nothing left to" {
   var state = app_for(samples.one_cut_too_many())
   expect not press(edit state, "dd").contains("put back")
   both = press(edit state, "d")
-  expect named(both) == ["Ratings, value 3", "Dark mode, value 1"]
+  expect named_to_put_back(both) == ["Ratings, value 3", "Dark mode, value 1"]
   expect both.contains("To put back a feature that's named below, press 4, select it and press b.")
   one = press(edit state, put_back(state, "Ratings"))
-  expect named(one) == ["Dark mode, value 1"] and one.contains("press b")
+  expect named_to_put_back(one) == ["Dark mode, value 1"] and one.contains("press b")
   neither = press(edit state, put_back(state, "Dark mode"))
-  expect named(neither).is_empty() and not neither.contains("press b")
+  expect named_to_put_back(neither).is_empty() and not neither.contains("press b")
 }
 
 test "each feature that's named fits on its own, and one that isn't can still be put back" {
   var state = app_for(samples.one_cut_too_many(deadline: 18))
   cut = press(edit state, "dds")
   expect cut.contains("2 working days to spare")
-  expect named(cut) == ["Ratings, value 3", "Dark mode, value 1"]
+  expect named_to_put_back(cut) == ["Ratings, value 3", "Dark mode, value 1"]
   full = press(edit state, put_back(state, "Ratings"))
-  expect full.contains("just in time Start") and named(full).is_empty()
+  expect full.contains("just in time Start") and named_to_put_back(full).is_empty()
   late = press(edit state, put_back(state, "Dark mode"))
   expect late.contains("Finishes Tue 19 Jan 2027, 1 working day late Start")
 }
 
 test "a later deadline makes room for a simpler feature, which goes by its full name and value" {
   var state = app_for(samples.one_cut_too_many())
-  expect named(press(edit state, "ddst\t{clear}2027-01-26\r"))
+  expect named_to_put_back(press(edit state, "ddst\t{clear}2027-01-26\r"))
     == ["Messaging, value 15", "Ratings, value 3", "Dark mode, value 1"]
 }
 
 test "the campus market's walk didn't need to drop Seller ratings" {
-  var state = app_for(open_saved(campus_market).project.listing)
-  expect named(press(edit state, "sdds")) == ["Seller ratings, value 3"]
+  var state = app_for(campus_market())
+  expect named_to_put_back(press(edit state, "sdds")) == ["Seller ratings, value 3"]
   screen = press(edit state, put_back(state, "Seller ratings") + "w")
   expect screen.contains("Finishes Thu 18 Feb 2027, 1 working day to spare")
-  expect named(screen).is_empty() and screen.contains("Simplified Card payments saves 10")
+  expect named_to_put_back(screen).is_empty()
+    and screen.contains("Simplified Card payments saves 10")
   expect Fs.files["plan.txt"].contains("Simplified  Card payments    saves 10 working days")
 }
 
 test "on any height of screen, the features that there's no room to name are counted" {
   name = each("Extra", "Export each of the reports that the seller has, as format")
   features = List.filled_by(12, at => feature("{name} {at}", 20 - at, []))
-  drops = features.map(each => Decision.choose(each.name, :drop))
-  current = plan_for(two_weeks(features, [task("a", "Ana", 1)]), drops)
-  var state = App.new(current, ProjectFile.open("p.json").0, "plan.txt")
+  listed = two_weeks(features, [task("a", "Ana", 1)])
+  var state = app_for(listed, drops(features.map(each => each.name)))
   rows = each(10..=40)
   screen = press(edit state, "", rows: rows)
 
   // The page needs 11 rows. With fewer, the advice gives way to the list.
   expect screen.contains("q quit") and screen.contains("press b") == (rows >= 11)
-  shown = named(screen).join(" ").count(", value")
+  shown = named_to_put_back(screen).join(" ").count(", value")
   var expected = features[..shown].map(each => "{each.name}, value {each.value}")
   if shown < 12 { expected.push("and {12 - shown} more") }
-  expect named(screen).join(" ") == expected.join(" ")
+  expect named_to_put_back(screen).join(" ") == expected.join(" ")
   if name == "Extra" {
     expect shown == if rows >= 22 { 12 } else { max(rows - 11, 0) }
   }
@@ -1293,14 +1225,9 @@ test "on any height of screen, the features that there's no room to name are cou
 
 const others = "Others may fit too"
 
-fn app_after(take listed: Listing, drops: [Text]) -> App {
-  current = plan_for(listed, drops.map(name => Decision.choose(name, :drop)))
-  App.new(current, ProjectFile.open("p.json").0, "plan.txt")
-}
-
 test "with eleven cuts on a hard project, the list to put back isn't shown as whole without F9" {
   set_time_limit(120s)
-  var state = app_after(samples.long_relay(), List.filled_by(11, at => "F{at}"))
+  var state = app_for(samples.long_relay(), drops(List.filled_by(11, at => "F{at}")))
   screen = press(edit state, "")
   expect screen.contains("F9, value 1") or screen.contains(others)
   expect press(edit state, put_back(state, "F9")).contains("Finishes Mon 10 May 2027, just in time")
@@ -1314,13 +1241,12 @@ test "however many cuts a hard project has, a feature that fits is named, or the
   listed.deadline = best.finish_date(each(0, 1)) else panic("there's work to do")
   extras = List.filled_by(each(8, 9), at => feature("Extra {at}", 1, []))
   listed.features.extend(extras)
-  drops: List<Text> = ["f0", "f9"]
-  var state = app_after(listed, drops + extras.map(each => each.name))
+  var state = app_for(listed, drops(["f0", "f9"]) + drops(extras.map(each => each.name)))
   screen = press(edit state, "")
   current = state.queue.plan
   if current.fits() and not screen.contains(others) {
     for at in [0, 9] {
-      expect named(screen).has("f{at}, value 1") == current.with_put_back(at).fits()
+      expect named_to_put_back(screen).has("f{at}, value 1") == current.with_put_back(at).fits()
     }
   }
 
@@ -1331,12 +1257,12 @@ test "the page says that others may fit even if it names none, and on any height
   set_time_limit(120s)
   (deadline, count) = each(("2027-05-10", 9), ("2027-05-03", 0))
   listed = Listing { ..samples.long_relay(), deadline: samples.date(deadline) }
-  var state = app_after(listed, List.filled_by(11, at => "F{at}"))
+  var state = app_for(listed, drops(List.filled_by(11, at => "F{at}")))
 
   // With its line about a shorter schedule, the page has a row for the list from 11 rows on.
   for rows in 11..=24 {
     screen = press(edit state, "", rows: rows)
-    shown = named(screen).count(row => row.contains(", value"))
+    shown = named_to_put_back(screen).count(row => row.contains(", value"))
     expect screen.contains(others) and screen.contains("press b") == (count > 0 and rows > 11)
     expect shown == count or screen.contains("and {count - shown} more")
   }
@@ -1383,7 +1309,7 @@ test "whatever is pressed, on any size of screen, the file has what's shown" (
   state.save()
   for key in keys {
     session.send_keys(some_keys[key % some_keys.size])
-    _ = session.render((edit provider) => with ui.View = edit provider { show(edit state) })
+    _ = render(edit session, edit state)
   }
 
   expect Fs.files["p.json"] == storage.encode(state.queue.plan)
