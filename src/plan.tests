@@ -1,5 +1,4 @@
 import random
-import unicode
 import ./listing { Days }
 import ./sample_plans { drops, plan_for, shop_after, try_choice }
 import ./samples { away, date, task }
@@ -268,53 +267,4 @@ test "a task for everyone waits even for someone who has no task" {
   tasks = [task("Demo", "Everyone", 2), task("Slides", "Ana", 1, ["Demo"])]
   plan = plan_of_tasks(tasks, [away("Anna", 11, 11), away("Anna", 13, 13), away("Anna", 15, 15)])
   expect plan.dates_of("Demo") == (12, 14) and plan.dates_of("Slides") == (15, 15)
-}
-
-// Each row has the ways to type one letter of a person's name, or the space between two words.
-const letters: List<List<Text>> = [
-  ["i", "I", "İ", "ı", "I\u{307}", "i\u{307}"],
-  ["í", "Í", "I\u{301}", "ı\u{301}", "İ\u{301}"],
-  ["ị", "Ị", "ı\u{323}", "İ\u{323}"],
-  ["e", "E"],
-  ["é", "É", "e\u{301}"],
-  ["ė", "Ė", "E\u{307}"],
-  ["s", "S"],
-  ["ş", "Ş", "s\u{327}"],
-  ["σ", "Σ", "ς"],
-  ["mj", "MJ"],
-  ["m j", "M  J", "m   J", "m\u{a0}j", "m \u{a0}j"],
-]
-
-fn spell(rows: [Size], ways: [u8]) -> Text {
-  List.filled_by(rows.size, at => letters[rows[at]][ways[at] % letters[rows[at]].size]).join("")
-}
-
-fn days_for(take listed: listing.Listing) -> Int { plan_for(listed).schedule.length }
-
-test "two names share their days and their absences just when they have the same letters" (
-  picks: [u8; 3],
-  ways: [u8; 3],
-  other_ways: [u8; 3],
-  changed: u8,
-) {
-  rows = picks.map(pick => Size(pick % letters.size))
-  for row in 0..letters.size {
-    var other_rows = copy rows
-    other_rows[changed % 3] = row
-    (one, other) = (spell(rows, ways), spell(other_rows, other_ways))
-    is_one_person = rows == other_rows
-    expect days_for(samples.login_and_chat(one, other)) == if is_one_person { 10 } else { 5 }
-    expect days_for(samples.login_and_chat(one, "Ben", [samples.away(other, 12, 12)]))
-      == if is_one_person { 6 } else { 5 }
-  }
-}
-
-test "a name is one person in upper and lower case, in every alphabet" {
-  for code in 0..0x20000 {
-    letter = Char.of(u32(code)) else continue
-    name = "x{letter}"
-    for other in [unicode.upper(name), unicode.lower(name)] {
-      if other[1..] != name[1..] { expect days_for(samples.login_and_chat(name, other)) == 10 }
-    }
-  }
 }

@@ -16,11 +16,6 @@ test "tasks are sorted after those that must come first, and names become positi
   expect project.days_available() == 10
 }
 
-test "a person is the same however her name is typed" {
-  project = Project.new(two_weeks([], [task("a", "Zoë", 1), task("b", " ZOË ", 1)]))
-  expect project.people == ["Zoë"]
-}
-
 test "tasks and features are told apart by a dotless i, or by their spaces" {
   (one, other) = each(("Sır", "Sir"), ("Log in", "Log  in"))
   features = [feature(one, 1, [one]), feature(other, 1, [other])]

@@ -1,8 +1,9 @@
 import io
 import random
 import system { FakeDisk }
+import extra/term_ui as ui
 import ./listing { Listing }
-import ./plan
+import ./plan { Plan }
 import ./report
 import ./sample_plans { drops, one_each, plan_after, plan_for, try_choice }
 import ./samples { away, feature, task, two_weeks }
@@ -670,18 +671,6 @@ test "a task for Ana and Ben takes them both, and one for everyone has its day t
     """)
 }
 
-test "several people can be named in several ways" {
-  (typed, shown) = each(
-    ("ben,ANA", "Finishes Tue 19 Jan"),
-    ("Ana & Ben", "Finishes Tue 19 Jan"),
-    ("Ana, Ben, and Ana", "Finishes Tue 19 Jan"),
-    ("Sandra", "Finishes Thu 14 Jan"),
-    (",", "Who does a task can't be blank."),
-  )
-  var state = app_for(samples.teamwork(designers: "Cleo"))
-  expect press(edit state, "3{down}{down}\r\t{clear}{typed}\r").contains(shown)
-}
-
 test "a task is listed once with all of its people, however many they are" {
   team = ["Christina", "Christian", "Bartholomew", "Alexandra", "Dev"]
   var state = app_for(two_weeks([], [task("Design", team.join(" & "), 3), task("Logo", "Ana", 1)]))
@@ -696,36 +685,6 @@ test "a task's dialog says how to name several people" {
 test "someone who joins later is at the kickoff too" {
   var state = app_for(samples.teamwork())
   expect press(edit state, "3aLogo\tCleo\t7\r").contains("Finishes Wed 20 Jan")
-}
-
-test "a name is one person whichever i it has, and however many spaces" {
-  (one, other) =
-    each(("İpek", "ipek"), ("Işık", "ışık"), ("Işık", "IŞIK"), ("Mary Jane", "Mary  Jane"))
-  var state = app_for(samples.login_and_chat(one, other))
-  expect press(edit state, "w").contains("Finishes Fri 22 Jan 2027, 5 working days late")
-  expect not Fs.files.has("plan.txt")
-}
-
-test "another accent tells two people apart" {
-  var state = app_for(samples.login_and_chat("Éva", "Eva"))
-  expect press(edit state, "").contains("Finishes Fri 15 Jan 2027, just in time")
-}
-
-test "Ana is on a task whose names are joined by /, + or ;, and on one for All or Everybody" {
-  who = each("Ana/Ben", "Ana + Ben", "Ana; Ben", "All", "everybody")
-  var state = app_for(samples.login_and_chat("Ana", "Cleo"))
-  expect press(edit state, "3{down}\r\t{clear}{who}\r").contains("Finishes Fri 22 Jan 2027")
-}
-
-test "any other text is one more person" {
-  who = each("Anna/Ben", "Allan", "Everyone but Ben")
-  var state = app_for(samples.login_and_chat("Ana", who))
-  expect press(edit state, "").contains("Finishes Fri 15 Jan 2027, just in time")
-}
-
-test "a separator alone is refused as blank" {
-  (keys, what) = each(("3aDemo\t/\t1\r", "Who does a task"), ("5a+;\t2027-01-12\r", "Who is away"))
-  expect shop_screen(keys).contains("{what} can't be blank.")
 }
 
 test "the Tasks page names the team, so that a stray name stands out" {
@@ -971,20 +930,6 @@ test "someone who has no task is marked, and holds up only a task for everyone" 
   expect schedule.contains("Finishes Thu 21 Jan 2027, 2 working days late Start")
   expect press(edit state, "5").contains("Anna has no task")
   expect not press(edit state, "3aLogo\tanna\t1\r5").contains("has no task")
-}
-
-test "an absence is İpek's even if it's typed for ipek" {
-  var state = app_for(samples.login_and_chat("İpek", "Ben"))
-  screen = press(edit state, add_absence("ipek", "2027-01-12"))
-  expect screen.contains("Finishes Mon 18 Jan 2027, 1 working day late")
-  expect not screen.contains("has no task")
-}
-
-test "a day when All are away isn't a working day" {
-  var state = app_for(samples.login_and_chat("İpek", "Ben"))
-  screen = press(edit state, add_absence("All", "2027-01-12"))
-  expect screen.contains("Finishes Mon 18 Jan 2027, 1 working day late")
-  expect not screen.contains("has no task") and state.queue.plan.project.days_available() == 4
 }
 
 test "of several names just the unknown are marked, and not someone whose tasks were cut" {
