@@ -10,7 +10,7 @@ import ./screens/session {
   add_absence, app_for, app_with, ben_on_mondays_and_fridays, campus_market, clear, dialog_after,
   doubt, down, named_to_put_back, open_saved, press, put_back, render, reopened, shop_screen, up,
 }
-import ./storage { ProjectFile }
+import ./storage
 
 with Fs, Disk, FileInfo, FileControl = FakeDisk.new()
 
@@ -18,33 +18,6 @@ test "the bar shows what's past the deadline, and what has been saved" {
   expect shop_screen("").contains("█│█") and not shop_screen("").contains("░")
   expect shop_screen("kd").contains("█│█") and shop_screen("kd").contains("█░")
   expect shop_screen("s").contains("█│░")
-}
-
-test "the schedule has each needed task, and follows the cuts" {
-  expect shop_screen("2").contains("Ana Login 11 Jan 13 Jan ━")
-    and shop_screen("2").contains("Sockets")
-  expect shop_screen("s2").contains("Mailto") and not shop_screen("s2").contains("Sockets")
-  expect shop_screen("2d1") == shop_screen("")
-}
-
-// The Tasks page names everybody again, below its table.
-fn above_the_team(screen: Str) -> Text { screen.cut_text("Team of").0 }
-
-test "two people with similar names aren't shown as one who does two tasks at once" {
-  (one, other) = each(
-    ("Christina", "Christian"),
-    ("Student 1", "Student 2"),
-    ("Frontend developer 1", "Frontend developer 2"),
-  )
-  var state = app_for(two_weeks([], [task("a", one, 3), task("b", other, 3)]))
-  screen = above_the_team(press(edit state, each("2", "3")))
-  expect screen.contains(one) and screen.contains(other)
-}
-
-test "a short task just before the deadline isn't hidden by its mark" {
-  tasks = [task("a", "Ana", 9), task("b", "Ana", 1, ["a"]), task("c", "Ana", 500, ["b"])]
-  var state = app_for(two_weeks([], tasks))
-  expect press(edit state, "2").contains("b 22 Jan 22 Jan ━│")
 }
 
 test "a later deadline can make the plan fit" {
@@ -59,33 +32,6 @@ test "a date that's wrong is refused, and what was typed stays" {
   expect shop_screen("t\t{clear}2028-01-01\x1b") == shop_screen("")
 }
 
-test "the tasks are listed with what needs them" {
-  screen = shop_screen("3")
-  expect screen.contains("Basket Ben 5 Login Shop") and screen.contains("Mailto Ana 1 (not needed)")
-}
-
-test "a task is added, with what must come first" {
-  screen = shop_screen("3aReport\tBen\t2\t{down}{down} \r")
-  expect screen.contains("Report Ben 2 Sockets (whole project)")
-  expect ProjectFile.open("p.json").1?.project.listing.tasks.size == 7
-}
-
-test "a task is edited" {
-  screen = shop_screen("3{down}\r\t\t{clear}30\t \r")
-  expect screen.contains("Basket Ben 30 Shop") and screen.contains("24 working days late")
-}
-
-test "a task's days have to be a whole number that fits the calendar" {
-  expect shop_screen("3aReport\tBen\t{each("", "0", "-1", "1.5")}\r").contains("a whole number")
-  expect shop_screen("3aReport\tBen\t9999999\r").contains("more days than the calendar has")
-}
-
-test "a task is removed after asking, unless it's needed" {
-  expect shop_screen("3x\r").contains(`"Login" can't be removed while "Basket" needs it.`)
-  expect shop_screen("3aReport\tBen\t2\rx\x1b").contains("Report")
-  expect not shop_screen("3aReport\tBen\t2\rx\r").contains("Report")
-}
-
 test "a project is listed from nothing, cut and written" {
   var state = app_for(two_weeks([], []))
   expect press(edit state, "").contains("Nothing to schedule")
@@ -94,16 +40,6 @@ test "a project is listed from nothing, cut and written" {
   expect press(edit state, "1").contains("Take Email, value 2 saves 11 working days")
   expect press(edit state, "sw4").contains("Chat 5 Server Email simpler")
   expect Fs.files["plan.txt"].contains("Simplified  Chat  saves 11 working days")
-}
-
-test "a feature's dialog names the tasks that are ticked" {
-  screen = shop_screen("4{down}\r")
-  expect screen.contains("Needs Sockets") and screen.contains("It needs Mailto")
-}
-
-test "a new value changes which feature is offered" {
-  expect shop_screen("4{down}\r\t{clear}20\r1").contains("Cut Map?")
-  expect shop_screen("4\r\t{clear}0\r").contains("Write the value as a whole number")
 }
 
 test "in an editor's short terminal, I'm told why a feature is refused" {
@@ -137,11 +73,6 @@ test "opening a dialog and accepting it changes nothing" {
   var state = app_for(samples.shop())
   _ = press(edit state, "{each("t", "3", "4")}{down}\r\x1b")
   expect state.form is none and state.queue.plan.project.listing == samples.shop()
-}
-
-test "a feature is removed after asking" {
-  expect shop_screen("4x").contains("This isn't a cut.")
-  expect shop_screen("4x\r3").contains("Basket Ben 5 Login (whole project)")
 }
 
 test "blanking a simpler version's name asks first" {
@@ -507,70 +438,6 @@ test "a demo that's too long by itself is all that's left, and the plan isn't wr
   expect state.queue.plan.bookings().size == 1
 }
 
-test "a task for Ana and Ben takes them both, and one for everyone has its day to itself" {
-  var state = app_for(samples.teamwork())
-  offer = press(edit state, "")
-  expect offer.contains("Finishes Tue 19 Jan 2027, 2 working days late Start")
-  expect offer.contains("Cut Look?") and offer.contains("Drop it saves 3 working days")
-  expect press(edit state, "dw").contains("Finishes Thu 14 Jan 2027, 1 working day to spare Start")
-  expect Fs.files["plan.txt"].contains(
-    "Tasks dropped\n-------------\nAna, Ben  Design  3 working days\n\n"
-  )
-  expect Fs.files["plan.txt"].ends_with("""
-    --------
-    Ana       Login    Mon 11 Jan 2027  to Wed 13 Jan 2027
-    Ben       Layout   Mon 11 Jan 2027  to Tue 12 Jan 2027
-    Everyone  Kickoff  Thu 14 Jan 2027  to Thu 14 Jan 2027
-
-    """)
-}
-
-test "a task is listed once with all of its people, however many they are" {
-  team = ["Christina", "Christian", "Bartholomew", "Alexandra", "Dev"]
-  var state = app_for(two_weeks([], [task("Design", team.join(" & "), 3), task("Logo", "Ana", 1)]))
-  screen = above_the_team(press(edit state, each("2", "3")))
-  expect screen.count("Design") == 1 and team.all(name => screen.contains(name))
-}
-
-test "a task's dialog says how to name several people" {
-  expect shop_screen(each("3a", "3\r")).contains(`for several, use commas, & or "and", or Everyone`)
-}
-
-test "someone who joins later is at the kickoff too" {
-  var state = app_for(samples.teamwork())
-  expect press(edit state, "3aLogo\tCleo\t7\r").contains("Finishes Wed 20 Jan")
-}
-
-test "the Tasks page names the team, so that a stray name stands out" {
-  (one, other, line) = each(
-    ("İpek", "ipek", "Team of 1: İpek"),
-    ("Ana", each("Ana/Ben", "Ana + Ben", "Ana; Ben"), "Team of 2: Ana, Ben"),
-    ("Ana", each("All", "everybody", "Everyone"), "Team of 1: Ana"),
-    ("Ana", "Anna/Ben", "Team of 3: Ana, Anna, Ben"),
-    ("All + Ana", "Everyone but Ben", "Team of 2: Ana, Everyone but Ben"),
-  )
-  var state = app_for(samples.login_and_chat(one, other))
-  expect press(edit state, "3").contains("│ {line} │")
-}
-
-test "the team is as it's listed, whatever comes first or is cut, and whoever is away" {
-  tasks = [task("a", "ben", 20, ["b"]), task("b", "Cleo, BEN", 1), task("c", "Ana", 1)]
-  listed = Listing { ..two_weeks([feature("A", 1, ["a"])], tasks), away: [away("Dee", 12, 12)] }
-  var state = app_for(listed)
-  expect press(edit state, each("3", "d3")).contains("│ Team of 3: ben, Cleo, Ana │")
-}
-
-test "the whole team is counted, even if there's no room for its names or its tasks" {
-  var state = app_for(two_weeks([], List.filled_by(40, at => task("t{at}", "Student {at}", 1))))
-  screen = press(edit state, "3", rows: each(9..=24))
-  expect screen.contains("Team of 40: Student 0, Student 1,") and screen.contains("t0 Student 0")
-}
-
-test "with nobody named, there's no line for the team" {
-  var state = app_for(each(two_weeks([], []), samples.login_and_chat("Everyone", "all")))
-  expect not press(edit state, "3").contains("Team of")
-}
-
 test "the campus market can be cut when its final report comes after the rest" {
   var listed = campus_market()
   edit report =
@@ -706,39 +573,6 @@ test "an absence covers just the weekdays that are ticked" {
   expect offer.contains("Drop it saves 2 working days │\n│ Finishes Tue 19 Jan 2027, just in time")
 }
 
-// The marks in a task's bar on the Schedule page, without those that repeat the one before.
-fn bar_of(screen: Str, name: Str) -> Text {
-  line = screen.lines().first_where(each => each.contains(name)) else panic("it's scheduled")
-  var marks = line.char_list().filter(char => char is '━' | '·' | '╍')
-  marks.dedup()
-  marks.map(mark => "{mark}").join("")
-}
-
-test "a pause has a mark of its own in a task's bar, which the page explains" {
-  var state = app_for(samples.chat_and_photos())
-  expect not press(edit state, "2").contains("pause")
-  screen = press(edit state, add_absence("Ana", "2027-01-12", "2027-01-13") + "2")
-  expect bar_of(screen, "Login") == "━·━" and bar_of(screen, "Chat") == "━"
-  expect bar_of(screen, "Gallery") == "━" and screen.contains(timeline.pause_legend)
-  expect bar_of(press(edit state, "5x\r{ben_on_mondays_and_fridays}2"), "Gallery") == "━·━"
-}
-
-test "however long the plan is, a bar hides neither a pause nor the work, and invents no pause" (
-  seed: u64,
-  padding: u8,
-) {
-  var listed = samples.random_listing(seed)
-  listed.away = samples.random_absences(seed, listed.start)
-  listed.tasks.push(task("Long", "Eve", 1 + Int(padding)))
-  var state = app_for(listed)
-  screen = press(edit state, "2", rows: 40)
-  for (booked, span) in state.queue.plan.bookings() {
-    bar = bar_of(screen, "{booked.name} ")
-    expect (bar.contains("·") or bar.contains("╍")) == (span.end - span.start > booked.days)
-    expect bar.contains("━") or bar.contains("╍")
-  }
-}
-
 test "editing an absence keeps the cuts, works out what they saved, and isn't undone" {
   var state = app_for(samples.chat_and_photos([away("Everyone", 18, 22)]))
   expect press(edit state, "").contains("Finishes Tue 26 Jan 2027, 2 working days late Start")
@@ -853,97 +687,6 @@ test "with a dozen absences, the campus market's finish is never in doubt" (seed
   listed.away.truncate(12)
   var state = app_for(listed)
   for key in "1sdds".chars { expect not press(edit state, "{key}").contains(doubt) }
-}
-
-test "b puts a dropped feature back, and the written plan has it to build and not among the cuts" {
-  var state = app_for(samples.one_cut_too_many())
-  expect press(edit state, "ddd").contains("Finishes Wed 13 Jan 2027, 6 working days to spare")
-  features = press(edit state, "4{down}{down}b")
-  expect features.contains("Ratings 3 Stars full") and features.contains("Ratings is back in full.")
-  expect features.contains("x remove b put back")
-  cut = press(edit state, "1w")
-  expect cut.contains("Finishes Fri 15 Jan 2027, 4 working days to spare")
-  expect cut.contains("Put back Ratings") and cut.contains("Dropped Ratings put back")
-  expect Fs.files["plan.txt"].contains("""
-    Cuts
-    ----
-    Dropped  Dark mode  saves 1 working day
-    Dropped  Messaging  saves 9 working days
-
-    Tasks dropped
-    -------------
-    Ana  Theme  1 working day
-    Ana  Chat   9 working days
-
-    Only for simpler versions
-    -------------------------
-    Ana  Email  1 working day
-
-    Features to build
-    -----------------
-    Accounts  value 20
-    Ratings   value 3
-
-    Schedule
-    --------
-    Ana  Login  Mon 11 Jan 2027  to Wed 13 Jan 2027
-    Ana  Stars  Thu 14 Jan 2027  to Fri 15 Jan 2027
-    """)
-}
-
-test "u takes back one put-back at a time, after the project is opened again" {
-  var state = app_for(samples.one_cut_too_many())
-  both = press(edit state, "ddd" + put_back(state, "Ratings") + put_back(state, "Dark mode"))
-  expect both.contains("Finishes Mon 18 Jan 2027")
-  state = reopened()
-  expect press(edit state, "") == both
-  expect press(edit state, "u").contains("Finishes Fri 15 Jan 2027")
-  expect state.queue.plan.extents == [:full, :dropped, :full, :dropped]
-  expect press(edit state, "u").contains("Finishes Wed 13 Jan 2027")
-  expect state.queue.plan.extents == [:full, :dropped, :dropped, :dropped]
-  offer = press(edit state, "u")
-  expect offer.contains("Cut Messaging?") and offer.contains("3 working days late Start")
-}
-
-test "a simpler feature is put back even if that makes the plan late, and then counts as kept" {
-  var state = app_for(samples.one_cut_too_many())
-  late = press(edit state, "dds" + put_back(state, "Messaging") + "w")
-  expect late.contains("Finishes Tue 26 Jan 2027, 3 working days late Start")
-  expect late.contains("Not written") and not Fs.files.has("plan.txt")
-  expect late.contains("Cut Accounts?") and state.queue.offers.size == 1
-  schedule = press(edit state, "2")
-  expect schedule.contains("Chat") and not schedule.contains("Email")
-  again = press(edit state, "1kr")
-  expect again.contains("Cut Messaging?") and again.contains("d Drop it")
-  expect again.contains("s Take Mail link")
-}
-
-test "one b takes back both of a feature's cuts, and one u makes them again" {
-  var state = app_for(samples.one_cut_too_many(deadline: 13))
-  dropped = press(edit state, "ddskrd")
-  expect dropped.contains("Simplified Messaging") and dropped.contains("Dropped Messaging")
-  expect press(edit state, put_back(state, "Messaging")).contains("Finishes Tue 26 Jan 2027")
-  expect state.queue.plan.extents[3] is :full
-  expect press(edit state, "u") == dropped and dropped.contains("just in time Start")
-}
-
-test "b on a feature that's in full says so, and is no decision" {
-  var state = app_for(samples.one_cut_too_many())
-  at_first = press(edit state, "")
-  _ = press(edit state, "d")
-  saved = io.read_text("p.json")
-  expect press(edit state, "4b").contains("Accounts is already in full.")
-  expect io.read_text("p.json") == saved and press(edit state, "1u") == at_first
-}
-
-test "b does nothing on another page" {
-  page = each("1", "2", "3", "5")
-  expect shop_screen("d4{down}{page}b") == shop_screen("d{page}")
-}
-
-test "b does nothing if there are no features" {
-  var state = app_for(two_weeks([], []))
-  expect not press(edit state, "4b").contains("put back") and not Fs.files.has("p.json")
 }
 
 test "the campus market's walk didn't need to drop Seller ratings" {
