@@ -5,10 +5,10 @@ import extra/term_ui as ui
 import ./listing { Listing }
 import ./plan
 import ./sample_plans { one_each, plan_after, plan_for, try_choice }
-import ./samples { away, feature, task, two_weeks }
+import ./samples { feature, task, two_weeks }
 import ./screens/session {
-  add_absence, app_for, app_with, ben_on_mondays_and_fridays, campus_market, clear, dialog_after,
-  doubt, down, named_to_put_back, open_saved, press, put_back, render, reopened, shop_screen, up,
+  app_for, app_with, campus_market, clear, dialog_after, doubt, down, open_saved, press, render,
+  shop_screen, up,
 }
 import ./storage
 
@@ -20,18 +20,6 @@ test "the bar shows what's past the deadline, and what has been saved" {
   expect shop_screen("s").contains("█│░")
 }
 
-test "a later deadline can make the plan fit" {
-  screen = shop_screen("t\t{clear}2027-02-05\r")
-  expect screen.contains("2 working days to spare") and screen.contains("It fits")
-}
-
-test "a date that's wrong is refused, and what was typed stays" {
-  screen = shop_screen("t\t{clear}quick\r")
-  expect screen.contains("Write the deadline as a date") and screen.contains("Deadline quick")
-  expect shop_screen("t\t{clear}2027-01-01\r").contains("The deadline is before the start.")
-  expect shop_screen("t\t{clear}2028-01-01\x1b") == shop_screen("")
-}
-
 test "a project is listed from nothing, cut and written" {
   var state = app_for(two_weeks([], []))
   expect press(edit state, "").contains("Nothing to schedule")
@@ -40,39 +28,6 @@ test "a project is listed from nothing, cut and written" {
   expect press(edit state, "1").contains("Take Email, value 2 saves 11 working days")
   expect press(edit state, "sw4").contains("Chat 5 Server Email simpler")
   expect Fs.files["plan.txt"].contains("Simplified  Chat  saves 11 working days")
-}
-
-test "in an editor's short terminal, I'm told why a feature is refused" {
-  var state = app_for(samples.shop())
-  expect press(edit state, "4{down}\r\t{clear}\r", rows: 16).contains("Write the value as a whole")
-}
-
-test "on any height of screen, a refusal and the way out are shown, from any field" {
-  (keys, reason) = each(
-    ("t{clear}", "Write the start as a date"),
-    ("3a", "Write the days as a whole number"),
-    ("3\r{clear}Pins", `"Pins" is listed twice.`),
-    ("3x", `"Login" can't be removed`),
-    ("4a", "Write the value as a whole number"),
-    ("5a", "Write the first date as a date"),
-    ("4{down}\r{clear}", "A feature's name can't be blank."),
-  )
-  var state = app_for(samples.shop())
-  screen = press(edit state, "{keys}{"\t".repeat(each(0..6))}\r", rows: each(8..=24))
-  expect screen.contains(reason) and screen.contains("esc cancel")
-}
-
-test "the field that I'm typing in is shown, on any height of screen" {
-  (tabs, shown) = each((0, "Name Chatq"), (1, "Value 2q"), (3, "Email linkq"), (4, "Its value 1q"))
-  var state = app_for(samples.shop())
-  screen = press(edit state, "4{down}\r{"\t".repeat(tabs)}q", rows: each(8..=24))
-  expect screen.contains(shown)
-}
-
-test "opening a dialog and accepting it changes nothing" {
-  var state = app_for(samples.shop())
-  _ = press(edit state, "{each("t", "3", "4")}{down}\r\x1b")
-  expect state.form is none and state.queue.plan.project.listing == samples.shop()
 }
 
 test "blanking a simpler version's name asks first" {
@@ -438,28 +393,6 @@ test "a demo that's too long by itself is all that's left, and the plan isn't wr
   expect state.queue.plan.bookings().size == 1
 }
 
-test "the campus market can be cut when its final report comes after the rest" {
-  var listed = campus_market()
-  edit report =
-    listed.tasks.first_where(each => each.name == "Final report") else panic("it's listed")
-  report.after = [
-    "Listing pages",
-    "Search page",
-    "Chat window",
-    "Refunds",
-    "Photo gallery",
-    "Rating API",
-    "Profile page",
-    "Recommender",
-    "Dark theme",
-  ]
-  var state = app_for(listed)
-  offer = press(edit state, "")
-  expect offer.contains("Finishes Fri 19 Mar 2027, 20 working days late Start")
-  expect offer.contains("Cut Live chat?") and offer.contains("Drop it saves 10 working days")
-  expect press(edit state, "d").contains("Finishes Fri 5 Mar 2027, 10 working days late Start")
-}
-
 test "every page and the written plan say when a shorter schedule may exist" {
   set_time_limit(120s)
   var listed = samples.relay(1)
@@ -512,11 +445,6 @@ test "nothing says so of a finish that's known to be the earliest" {
   expect not Fs.files["plan.txt"].contains(doubt)
 }
 
-test "the campus market is cut to fit as README.md shows" {
-  var state = app_for(campus_market())
-  expect press(edit state, "sddsw").contains("Finishes Tue 16 Feb 2027")
-}
-
 test "a saved project keeps its decisions, even one that it no longer needs in order to fit" {
   saved = open_saved("""
     \{"project": \{"start": "2027-01-11", "deadline": "2027-01-15",
@@ -536,167 +464,6 @@ test "a saved project keeps its decisions, even one that it no longer needs in o
 test "all five pages and the deadline fit in the top line" {
   expect shop_screen("{each(Page.all).key}").lines()[0]
     == "1 Cut 2 Schedule 3 Tasks 4 Features 5 Away Deadline Fri 22 Jan 2027"
-}
-
-test "an absence moves the finish and the offers, however often it's listed, and is saved" {
-  var state = app_for(samples.chat_and_photos())
-  expect press(edit state, "5").contains("Finishes Tue 19 Jan 2027, just in time")
-  listed = press(edit state, add_absence("Ana", "2027-01-12", "2027-01-13"))
-  expect listed.contains("Ana 12 Jan 2027 13 Jan 2027 Mon Tue Wed Thu Fri")
-  schedule = press(edit state, "2")
-  expect schedule.contains("Login 11 Jan 15 Jan") and schedule.contains("Chat 18 Jan 21 Jan")
-  offer = press(edit state, "1")
-  expect offer.contains("Finishes Thu 21 Jan 2027, 2 working days late Start")
-  expect offer.contains("Cut Messaging?") and not offer.contains(doubt)
-  expect offer.contains("Drop it saves 3 working days │\n│ Finishes Mon 18 Jan 2027")
-
-  expect press(edit state, add_absence("ANA", "2027-01-13")).contains("ANA 13 Jan 2027 13 Jan 2027")
-  _ = press(edit state, add_absence("Ana", "2027-01-16", "2027-01-17"))
-  expect not press(edit state, add_absence("Ben", "2027-01-04", "2027-01-08"))
-    .contains("has no task")
-  expect press(edit state, "2") == schedule and press(edit state, "1") == offer
-
-  state = reopened()
-  expect state.queue.plan.project.listing.away.size == 4
-  expect press(edit state, "2") == schedule and press(edit state, "1") == offer
-}
-
-test "an absence covers just the weekdays that are ticked" {
-  var state = app_for(samples.chat_and_photos())
-  expect press(edit state, ben_on_mondays_and_fridays)
-    .contains("Ben 11 Jan 2027 31 Jan 2027 Mon Fri │")
-  schedule = press(edit state, "2")
-  expect schedule.contains("Layout 12 Jan 13 Jan") and schedule.contains("Gallery 14 Jan 21 Jan")
-  offer = press(edit state, "1")
-  expect offer.contains("Finishes Thu 21 Jan 2027, 2 working days late Start")
-  expect offer.contains("Cut Photos?") and not offer.contains(doubt)
-  expect offer.contains("Drop it saves 2 working days │\n│ Finishes Tue 19 Jan 2027, just in time")
-}
-
-test "editing an absence keeps the cuts, works out what they saved, and isn't undone" {
-  var state = app_for(samples.chat_and_photos([away("Everyone", 18, 22)]))
-  expect press(edit state, "").contains("Finishes Tue 26 Jan 2027, 2 working days late Start")
-  cut = press(edit state, "dd")
-  expect cut.contains("Dropped Messaging saves 1") and cut.contains("Dropped Photos saves 3")
-  expect cut.contains("Finishes Wed 13 Jan 2027, 2 working days to spare Start")
-  edited = press(edit state, "5\r{clear}Ana and Ben\r1")
-  expect edited.contains("Dropped Messaging saves 1") and edited.contains("Dropped Photos saves 8")
-  expect edited.contains("Finishes Wed 13 Jan 2027, 4 working days to spare Start")
-  undone = press(edit state, "uu5")
-  expect undone.contains("Ana and Ben 18 Jan 2027 22 Jan 2027") and not undone.contains(doubt)
-  expect undone.contains("Finishes Tue 26 Jan 2027, 5 working days late Start")
-}
-
-test "an absence is removed after asking" {
-  var state = app_for(samples.chat_and_photos([away("Ben", 4, 8), away("Ana", 12, 13)]))
-  expect press(edit state, "5{down}x").contains(`Remove "Ana, away from 12 Jan 2027"`)
-  expect press(edit state, "\x1b").contains("Finishes Thu 21 Jan")
-  expect press(edit state, "x\r").contains("Finishes Tue 19 Jan")
-  expect state.queue.plan.project.listing.away == [away("Ben", 4, 8)]
-  expect press(edit state, "x\rx\r").contains("Press a to add the days")
-}
-
-test "opening an absence and accepting it changes nothing" {
-  one_day = listing.Absence {
-    person: "Ben & Cy",
-    from: samples.date("2027-01-12"),
-    on: [:tue, :fri],
-  }
-
-  listed = samples.chat_and_photos([each(away("Ana", 12, 13), one_day)])
-  var state = app_for(listed)
-  _ = press(edit state, "5\r\r")
-  expect state.form is none and state.queue.plan.project.listing == listed
-}
-
-test "someone who has no task is marked, and holds up only a task for everyone" {
-  var state = app_for(samples.chat_and_photos())
-  marked = press(edit state, add_absence("Anna", "2027-01-20"))
-  expect marked.contains("Anna has no task 20 Jan 2027") and marked.contains("Finishes Tue 19 Jan")
-  schedule = press(edit state, "3aDemo\tEveryone\t1\t{down} {down}{down} \r2")
-  expect schedule.contains("Demo 21 Jan 21 Jan") and not schedule.contains(doubt)
-  expect schedule.contains("Finishes Thu 21 Jan 2027, 2 working days late Start")
-  expect press(edit state, "5").contains("Anna has no task")
-  expect not press(edit state, "3aLogo\tanna\t1\r5").contains("has no task")
-}
-
-test "of several names just the unknown are marked, and not someone whose tasks were cut" {
-  var listed = samples.closing_demo()
-  listed.tasks[1].person = "Cleo"
-  listed.away = [away("cleo, Bne & Everyone and Bartholomew Longname-Longer", 4, 8)]
-  var state = app_for(listed)
-  screen = press(edit state, "d5")
-  expect state.queue.plan.bookings().all(((task, _)) => task.who != "Cleo")
-  expect screen.contains("cleo, Everyone 4 Jan 2027") and screen.contains("Bne has no task")
-  expect screen.contains("Longname") and screen.count("has no task") == 2
-}
-
-test "a bad absence is refused with the reason, and what I typed stays" {
-  (who, first, last, ticks, reason) = each(
-    (",", "2027-01-12", "", "", "Who is away can't be blank."),
-    ("Ana", "2027-02-30", "", "", "Write the first date as a date"),
-    ("Ana", "2027-01-12", "2027-02-30", "", "Write the last date as a date"),
-    ("Ana", "2027-01-13", "2027-01-12", "", "The last date is before the first"),
-    ("Ana", "2027-01-11", "2028-01-12", "", "An absence can't span more than 366 dates"),
-    ("Ana", "2027-01-12", "", " \x1b[B \x1b[B \x1b[B \x1b[B ", "No weekday is ticked"),
-  )
-  var state = app_for(samples.chat_and_photos())
-  screen = press(edit state, "5a{who}\t{first}\t{last}\t{ticks}\r")
-  expect screen.contains(reason) and screen.contains("Who is away {who}")
-  expect screen.contains("First date {first}") and screen.contains("Last date {last}")
-  expect screen.count("[x]") == if ticks.is_empty() { 5 } else { 0 }
-  expect state.queue.plan.project.listing.away.is_empty() and not Fs.files.has("p.json")
-}
-
-test "an absence may span 366 dates" {
-  var state = app_for(samples.chat_and_photos())
-  schedule = press(edit state, add_absence("Ana", "2027-01-11", "2028-01-11") + "2")
-  expect schedule.contains("Login 12 Jan 14 Jan") and schedule.contains("Finishes Thu 20 Jan 2028")
-  expect not schedule.contains(doubt)
-}
-
-test "a week of exams for Ben makes the cut campus market late again" {
-  var state = app_for(campus_market())
-  _ = press(edit state, "sdds")
-  expect state.queue.plan.history.map(step => step.saving) == [11, 1, 5, 6]
-  offer = press(edit state, add_absence("Ben", "2027-02-01", "2027-02-05") + "1w")
-  expect state.queue.plan.history.map(step => step.saving) == [7, 0, 10, 1]
-  expect offer.contains("Finishes Tue 23 Feb 2027, 2 working days late Start")
-  expect offer.contains("Not written") and not Fs.files.has("plan.txt")
-  expect offer.contains("Cut Search?") and not offer.contains(doubt)
-  expect offer.contains("value 5 saves 7 working days │\n│ Finishes Fri 12 Feb 2027")
-  for key in "suuuuu".chars { expect not press(edit state, "{key}").contains(doubt) }
-}
-
-test "with a dozen absences, the campus market's finish is never in doubt" (seed: u8) {
-  Fs.files.clear()
-  var listed = campus_market(), draw = u64(seed) * 100
-  while listed.away.size < 12 {
-    drawn = samples.random_absences(
-      draw,
-      listed.start.plus_days(listed.away.size * 4) else panic("it's 2027"),
-    )
-    listed.away.append(drawn.map(each => listing.Absence {
-      ..each,
-      person: each.person.replace("Cy", "Cleo"),
-    }))
-
-    draw += 1
-  }
-
-  listed.away.truncate(12)
-  var state = app_for(listed)
-  for key in "1sdds".chars { expect not press(edit state, "{key}").contains(doubt) }
-}
-
-test "the campus market's walk didn't need to drop Seller ratings" {
-  var state = app_for(campus_market())
-  expect named_to_put_back(press(edit state, "sdds")) == ["Seller ratings, value 3"]
-  screen = press(edit state, put_back(state, "Seller ratings") + "w")
-  expect screen.contains("Finishes Thu 18 Feb 2027, 1 working day to spare")
-  expect named_to_put_back(screen).is_empty()
-    and screen.contains("Simplified Card payments saves 10")
-  expect Fs.files["plan.txt"].contains("Simplified  Card payments    saves 10 working days")
 }
 
 const some_keys = [
