@@ -1,7 +1,6 @@
 // The example that README.md walks through.
 import system { FakeDisk }
 import ../listing
-import ../report
 import ../samples
 import ./session { add_absence, app_for, campus_market, doubt, named_to_put_back, press, put_back }
 
