@@ -1,29 +1,11 @@
+// Work for the whole project, such as a closing demo, as features are cut around it.
 import system { FakeDisk }
-import extra/term_ui as ui
-import ./listing { Listing }
-import ./samples { feature, task, two_weeks }
-import ./screens/session {
-  app_for, campus_market, clear, doubt, down, open_saved, press, render, shop_screen,
-}
-import ./storage
+import ../app { App }
+import ../listing
+import ../samples { feature, task }
+import ./session { app_for, press }
 
 with Fs, Disk, FileInfo, FileControl = FakeDisk.new()
-
-test "the bar shows what's past the deadline, and what has been saved" {
-  expect shop_screen("").contains("█│█") and not shop_screen("").contains("░")
-  expect shop_screen("kd").contains("█│█") and shop_screen("kd").contains("█░")
-  expect shop_screen("s").contains("█│░")
-}
-
-test "a project is listed from nothing, cut and written" {
-  var state = app_for(two_weeks([], []))
-  expect press(edit state, "").contains("Nothing to schedule")
-  _ = press(edit state, "3aServer\tAna\t12\raLink\tAna\t1\r")
-  expect press(edit state, "4aChat\t5\t \tEmail\t2\t{down} \r").contains("Chat 5 Server Email full")
-  expect press(edit state, "1").contains("Take Email, value 2 saves 11 working days")
-  expect press(edit state, "sw4").contains("Chat 5 Server Email simpler")
-  expect Fs.files["plan.txt"].contains("Simplified  Chat  saves 11 working days")
-}
 
 test "a closing demo doesn't hold a dropped feature's work in the plan" {
   var state = app_for(samples.closing_demo())
@@ -144,119 +126,4 @@ test "a demo that's too long by itself is all that's left, and the plan isn't wr
   expect last.contains("There's no feature left to cut") and not Fs.files.has("plan.txt")
   expect press(edit state, "2").contains("Demo 11 Jan 19 Jan")
   expect state.queue.plan.bookings().size == 1
-}
-
-test "every page and the written plan say when a shorter schedule may exist" {
-  set_time_limit(120s)
-  var listed = samples.relay(1)
-  listed.deadline = samples.date(each("2027-01-22", "2028-01-01"))
-  var state = app_for(listed)
-  for page in Page.all { expect press(edit state, "{page.key}").contains(doubt) }
-  if state.queue.plan.fits() {
-    _ = press(edit state, "1w")
-    expect Fs.files["plan.txt"].contains(doubt)
-    expect press(edit state, "w").contains("The plan and its cuts are in plan.txt")
-  }
-}
-
-// The order of the listing changes where the search looks, but not which schedules there are.
-test "a finish is never shown as certain if the same project, listed backward, finishes sooner" {
-  set_time_limit(120s)
-  var listed = samples.relay(u64(each(0..8)))
-  listed.deadline = samples.date("2028-01-01")
-  backward = Listing { ..listed, tasks: listed.tasks.reversed() }
-  var states = [app_for(listed), app_for(backward)]
-  earliest = min(states[0].queue.plan.schedule.length, states[1].queue.plan.schedule.length)
-  for edit state in states {
-    if state.queue.plan.schedule.length > earliest { expect press(edit state, "").contains(doubt) }
-  }
-}
-
-test "a small project's finish isn't in doubt, whatever is cut" (seed: u8, keys: [u8; 6]) {
-  Fs.files.clear()
-  var state = app_for(samples.random_listing(u64(seed)))
-  for key in keys {
-    expect not press(edit state, ["d", "s", "k", "u"][key % 4]).contains(doubt)
-  }
-}
-
-// Few drawn projects are like this one, whose shared tasks can go in almost any order.
-test "even twelve tasks can be more than the search can settle, and it says so" {
-  var state = app_for(samples.random_listing(36221))
-  expect press(edit state, "").contains(doubt)
-}
-
-test "nothing says so of a finish that's known to be the earliest" {
-  (listed, keys) =
-    each((campus_market(), "sddsw"), (samples.teamwork(), "dw"), (samples.mail_link(), "dusw"))
-  var state = app_for(listed)
-  for key in keys.chars {
-    for page in Page.all { expect not press(edit state, "{page.key}").contains(doubt) }
-    expect not press(edit state, "1{key}").contains(doubt)
-  }
-
-  expect not Fs.files["plan.txt"].contains(doubt)
-}
-
-test "a saved project keeps its decisions, even one that it no longer needs in order to fit" {
-  saved = open_saved("""
-    \{"project": \{"start": "2027-01-11", "deadline": "2027-01-15",
-      "features": [
-        \{"name": "Accounts", "value": 9, "tasks": ["Login"]},
-        \{"name": "Messaging", "value": 1, "tasks": ["Chat"]}],
-      "tasks": [
-        \{"name": "Login", "person": "Ana", "days": 2, "after": []},
-        \{"name": "Chat", "person": "Ana", "days": 6, "after": ["Login"]},
-        \{"name": "Demo", "person": "Ben", "days": 1, "after": ["Chat"]}]},
-     "decisions": [\{"choose": ["Messaging", "drop"]}, \{"choose": ["Accounts", "drop"]}]}
-    """)
-  expect saved.decisions() == [:choose("Messaging", :drop), :choose("Accounts", :drop)]
-  expect saved.history.map(step => step.saving) == [6, 2]
-}
-
-test "all five pages and the deadline fit in the top line" {
-  expect shop_screen("{each(Page.all).key}").lines()[0]
-    == "1 Cut 2 Schedule 3 Tasks 4 Features 5 Away Deadline Fri 22 Jan 2027"
-}
-
-const some_keys = [
-  "1",
-  "2",
-  "3",
-  "4",
-  "5",
-  "a",
-  "x",
-  "t",
-  "d",
-  "s",
-  "k",
-  "u",
-  "r",
-  "w",
-  "b",
-  "4{down}b",
-  " ",
-  "\t",
-  "\r",
-  "\x1b",
-  down,
-  clear,
-  "z\t1\t1\r",
-  "5aAna\t2027-01-12\t2027-01-20\r",
-]
-
-test "whatever is pressed, on any size of screen, the file has what's shown" (
-  keys: [u8; 30],
-  columns: u8,
-  rows: u8,
-) {
-  var state = app_for(samples.shop()), session = ui.Session.new((columns % 100, rows % 30))
-  state.save()
-  for key in keys {
-    session.send_keys(some_keys[key % some_keys.size])
-    _ = render(edit session, edit state)
-  }
-
-  expect Fs.files["p.json"] == storage.encode(state.queue.plan)
 }
