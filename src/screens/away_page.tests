@@ -3,7 +3,8 @@ import system { FakeDisk }
 import ../listing
 import ../samples { away }
 import ./session {
-  add_absence, app_for, ben_on_mondays_and_fridays, clear, doubt, down, press, reopened,
+  add_absence, app_for, ben_on_mondays_and_fridays, clear, doubt, down, named_to_put_back, press,
+  reopened,
 }
 
 with Fs, Disk, FileInfo, FileControl = FakeDisk.new()
@@ -123,4 +124,15 @@ test "an absence may span 366 dates" {
   schedule = press(edit state, add_absence("Ana", "2027-01-11", "2028-01-11") + "2")
   expect schedule.contains("Login 12 Jan 14 Jan") and schedule.contains("Finishes Thu 20 Jan 2028")
   expect not schedule.contains(doubt)
+}
+
+test "the start and the deadline may be at weekends, and All away on the first weekday" {
+  var listed = samples.one_cut_too_many(deadline: 24)
+  listed.start = samples.date("2027-01-09")
+  var state = app_for(listed)
+  late = press(edit state, add_absence("All", "2027-01-11"))
+  expect late.contains("Finishes Mon 1 Feb 2027, 6 working days late Start")
+  cut = press(edit state, "1ddd")
+  expect cut.contains("Finishes Thu 14 Jan 2027, 6 working days to spare Start")
+  expect named_to_put_back(cut) == ["Ratings, value 3", "Dark mode, value 1"]
 }

@@ -3,7 +3,9 @@ import system { FakeDisk }
 import ../listing { Listing }
 import ../sample_plans { drops, plan_for }
 import ../samples { feature, task, two_weeks }
-import ./session { app_for, clear, named_to_put_back, press, put_back, shop_screen }
+import ./session {
+  app_for, clear, down, named_to_put_back, press, put_back, reopened, shop_screen, written_under,
+}
 
 with Fs, Disk, FileInfo, FileControl = FakeDisk.new()
 
@@ -166,4 +168,37 @@ test "the page says that others may fit even if it names none, and on any height
 test "a Cut page that's sure of each cut doesn't say that others may fit" {
   var state = app_for(samples.one_cut_too_many())
   expect not press(edit state, each("dd", "ddd", "dds")).contains(others)
+}
+
+// The rows of the list of decisions, which is the panel on the right.
+fn decided(screen: Str) -> List<Text> {
+  (_, some(below)) = screen.cut_text("Decided, latest first") else return []
+  rows = below.lines().filter_map(line => line.split_text("│").get(3).map(row => "{row.trim()}"))
+  rows.filter(row => not row.is_empty())
+}
+
+test "just the cut that was put back is marked so, after reopening and under a new name too" {
+  var state = app_for(samples.one_cut_too_many())
+  screen = press(edit state, "dds" + put_back(state, "Messaging") + "krd")
+  expect screen.contains("Finishes Wed 13 Jan 2027")
+  expect decided(screen) == [
+    "Dropped Messaging saves 9",
+    "Reconsidered",
+    "Kept Accounts",
+    "Put back Messaging",
+    "Simplified Messaging put back",
+    "Dropped Ratings saves 2",
+    "Dropped Dark mode saves 1",
+  ]
+  _ = press(edit state, "w")
+  expect written_under("Cuts") == [
+    "Dropped Dark mode saves 1 working day",
+    "Dropped Ratings saves 2 working days",
+    "Dropped Messaging saves 9 working days",
+  ]
+
+  state = reopened()
+  expect press(edit state, "") == screen
+  renamed = press(edit state, "4{down.repeat(3)}\r{clear}Talk\r1")
+  expect decided(renamed) == decided(screen).map(row => row.replace("Messaging", "Talk"))
 }

@@ -9,7 +9,7 @@ import ../plan
 import ../sample_plans { one_each, plan_after, plan_for, try_choice }
 import ../samples { feature, task, two_weeks }
 import ../storage
-import ./session { app_for, app_with, clear, dialog_after, down, press, up }
+import ./session { app_for, app_with, clear, dialog_after, down, press, up, written_under }
 
 with Fs, Disk, FileInfo, FileControl = FakeDisk.new()
 
@@ -252,4 +252,15 @@ test "whatever is cut and ticked, one question names just the work that would go
     expect screen.contains("Remove the simpler version") == is_blanked
     expect is_asked == (is_blanked or not gone.is_empty() or not come.is_empty())
   }
+}
+
+test "work that I agree to give to a dropped feature is then part of what its drop saved" {
+  var state = app_for(samples.one_cut_too_many())
+  expect press(edit state, "3aDocs\tAna\t2\r1kkd").contains("Finishes Wed 20 Jan 2027")
+  question = dialog_after(edit state, "3{up}{up}\r\t\t\t{down.repeat(4)} \r")
+  expect asked(question, leaves_the_plan) == ["Docs"]
+  expect press(edit state, "\r1w").contains("Finishes Mon 18 Jan 2027, 3 working days to spare")
+  expect written_under("Cuts") == ["Dropped Messaging saves 11 working days"]
+  expect written_under("Tasks dropped") == ["Ana Docs 2 working days", "Ana Chat 9 working days"]
+  expect written_under("Only for simpler versions") == ["Ana Email 1 working day"]
 }

@@ -1,11 +1,12 @@
 // The key w, and the file that it writes.
 import io
 import system { FakeDisk }
+import ../listing { Listing }
 import ../plan { Plan }
 import ../report
 import ../sample_plans { plan_for }
-import ../samples { two_weeks }
-import ./session { app_for, app_with, press }
+import ../samples { feature, task, two_weeks }
+import ./session { app_for, app_with, press, written_under }
 
 with Fs, Disk, FileInfo, FileControl = FakeDisk.new()
 
@@ -107,4 +108,44 @@ test "Enter replaces only the plan that I was asked about" {
   io.save("plan.txt", "My essay")
   expect press(edit state, "\r").contains("Not written: plan.txt holds something other than a plan")
   expect io.read_text("plan.txt") == "My essay"
+}
+
+test "dropped tasks follow those that they come after, and a simpler version's are as listed" {
+  simpler = listing.Version { name: "Less", value: 2, tasks: ["Button"] }
+  chat = listing.Feature { ..feature("Chat", 4, ["Window"]), simpler }
+  tasks = [
+    task("Window", "ben", 2, ["Server"]),
+    task("Server", "Cleo, BEN", 3),
+    task("Button", "Ana", 1, ["Mailer"]),
+    task("Mailer", "Ana", 1),
+  ]
+  var state = app_for(Listing { ..two_weeks([chat], tasks), deadline: samples.date("2027-01-12") })
+  listed = press(edit state, "3")
+  expect listed.contains("Finishes Fri 15 Jan") and listed.contains("Team of 3: ben, Cleo, Ana")
+  expect press(edit state, "2").contains("BEN Window")
+  _ = press(edit state, "1dw")
+  expect written_under("Tasks dropped")
+    == ["Cleo, BEN Server 3 working days", "BEN Window 2 working days"]
+  expect written_under("Only for simpler versions")
+    == ["Ana Button 1 working day", "Ana Mailer 1 working day"]
+  expect written_under("Schedule") == ["None"]
+}
+
+test "a simpler version that added days and was then dropped has both cuts, and no dropped task" {
+  var listed = samples.one_cut_too_many()
+  listed.tasks[4].days = 11
+  var state = app_for(listed)
+  expect press(edit state, "dd").contains("Take Mail link, value 5 adds 2 working days")
+  simpler = press(edit state, "s")
+  expect simpler.contains("Finishes Thu 28 Jan 2027, 5 working days late Start")
+  expect simpler.contains("Simplified Messaging adds 2")
+  expect press(edit state, "krdw").contains("Finishes Wed 13 Jan 2027")
+  expect written_under("Cuts") == [
+    "Dropped Dark mode saves 1 working day",
+    "Dropped Ratings saves 2 working days",
+    "Simplified Messaging adds 2 working days",
+    "Dropped Messaging saves 11 working days",
+  ]
+  expect written_under("Only for simpler versions") == ["Ana Email 11 working days"]
+  expect not written_under("Tasks dropped").any(row => row.contains("Email"))
 }

@@ -87,3 +87,10 @@ pub fn put_back(state: App, name: Str) -> Text {
   at = features.find_where(each => each.name == name) else panic("it's listed")
   "4{up.repeat(features.size)}{down.repeat(at)}b1"
 }
+
+// The rows of one of the written plan's sections, with single spaces between their words.
+pub fn written_under(title: Str) -> List<Text> {
+  text = io.read_text("plan.txt")
+  (_, some(below)) = text.cut_text("\n{title}\n") else return []
+  below.cut_text("\n\n").0.lines()[1..].map(line => line.words().list().join(" "))
+}
