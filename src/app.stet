@@ -1,7 +1,8 @@
 // The state of the interface, and what the user can do to it. Each change is saved as it's made.
+import ./deciding { Choice }
 import ./editing { MovedWork }
 import ./forms { Form }
-import ./plan { Choice, Plan }
+import ./plan { Plan }
 import ./queue { Queue }
 import ./storage { PlanFile, ProjectFile }
 

@@ -3,8 +3,9 @@
 import extra/term_ui as ui
 import extra/tui { Run, Style }
 import ./app { App }
+import ./deciding { Choice }
 import ./fitting
-import ./plan { Choice, Plan }
+import ./plan { Plan }
 import ./queue { Offer, Queue }
 import ./wording
 

@@ -1,7 +1,8 @@
 // Changes to what's listed. The decisions that were made so far are carried over.
 import time { Date }
+import ./deciding { Decision }
 import ./listing { Absence, Feature, Listing, Task }
-import ./plan { Decision, Plan }
+import ./plan { Plan }
 import ./project { Mistake, Project }
 import ./scope
 

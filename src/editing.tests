@@ -1,4 +1,4 @@
-import ./plan { Choice }
+import ./deciding { Choice }
 import ./sample_plans { plan_for, shop_after, try_choice }
 import ./scope { Extent }
 import ./samples { date, feature, task }

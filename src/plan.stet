@@ -3,7 +3,8 @@ part replay
 
 import time { Date }
 import ./days_off
-import ./project { Feature, Project, Task, Version }
+import ./deciding { Choice, Decision, are_left, are_possible, stands }
+import ./project { Project, Task, Version }
 import ./schedule { Schedule, Span }
 import ./scope { Extent }
 import ./search
@@ -15,12 +16,6 @@ import ./workdays
 // than this that can be minutes.
 const max_cuts_to_try = 10
 
-pub type Choice = keep | drop | simplify
-
-// `reconsider` puts every remaining feature back in the queue. `put_back` takes back all of one
-// feature's cuts so far.
-pub type Decision = choose(feature: Text, choice: Choice) | reconsider | put_back(feature: Text)
-
 // `saving` is the working days by which the decision brought the finish forward.
 pub data Step { decision: Decision, saving: Int }
 
@@ -30,21 +25,9 @@ pub data Cut { feature: Text, choice: Choice, saving: Int }
 // Whether a plan has room for a feature that was cut.
 pub type Room = enough | too_little | unknown
 
-// A decision names a feature that isn't there, or asks for something that it doesn't have.
-pub data ImpossibleChoice { feature: Text }
-
 // Whether one of the first `count` decisions was this choice.
 spec fn has_chosen(decisions: [Decision], count: Int, feature: Text, choice: Choice) -> Bool {
   any at in 0..min(count, decisions.size) { decisions[at] == :choose(feature, choice) }
-}
-
-// Whether one of the first `count` decisions was this choice, and no later one of them put the
-// feature back.
-spec fn stands(decisions: [Decision], count: Int, feature: Text, choice: Choice) -> Bool {
-  any at in 0..min(count, decisions.size) {
-    decisions[at] == :choose(feature, choice)
-      and every later in at..min(count, decisions.size) { decisions[later] != :put_back(feature) }
-  }
 }
 
 // Putting a feature back counts as keeping it, and so does each earlier choice about it.
@@ -102,35 +85,6 @@ pub type Plan {
     == Stage { extents: @extents, is_settled: @is_settled, schedule: @schedule }
 
 spec fn is_cut(step: Step) -> Bool { step.decision is :choose(_, choice) and choice is not :keep }
-
-// Each choice is about a feature that's still there, and only a whole one that has a simpler
-// version is simplified. Only one that's cut is put back.
-spec fn is_possible(project: Project, decisions: [Decision], at: Int) -> Bool {
-  match decisions[at] {
-    :choose(name, choice) => not stands(decisions, at, name, :drop)
-      and not (choice is :simplify and stands(decisions, at, name, :simplify))
-      and any feature in project.features {
-        feature.full.name == name and (choice is not :simplify or feature.simpler is not none)
-      }
-    :put_back(name) => (stands(decisions, at, name, :drop)
-        or stands(decisions, at, name, :simplify))
-      and any feature in project.features { feature.full.name == name }
-    :reconsider => true
-  }
-}
-
-spec fn are_possible(project: Project, decisions: [Decision]) -> Bool {
-  every at in 0..decisions.size { is_possible(project, decisions, at) }
-}
-
-// `extents` are what the first `count` decisions leave of the features.
-spec fn are_left(project: Project, decisions: [Decision], count: Int, extents: [Extent]) -> Bool {
-  extents.size == project.features.size and every at, feature in project.features {
-    (extents[at] is :dropped) == stands(decisions, count, feature.full.name, :drop)
-      and (extents[at] is :simpler)
-        == (stands(decisions, count, feature.full.name, :simplify) and extents[at] is not :dropped)
-  }
-}
 
 // It has just the tasks that are needed, in a workable order, with nobody on two at once.
 spec fn is_schedule_of(project: Project, extents: [Extent], days: Schedule) -> Bool {
@@ -267,54 +221,6 @@ proof fn dropping_asks_no_more(
   }
 }
 
-fn position_of(project: Project, name: Text) -> Size {
-  project.features.find_where(each => each.full.name == name)
-    else fail ImpossibleChoice { feature: name }
-}
-
-fn is_allowed(feature: Feature, extent: Extent, choice: Choice) -> Bool {
-  match choice {
-    :keep | :drop => extent is not :dropped
-    :simplify => extent is :full and feature.simpler is not none
-  }
-}
-
-fn extent_after(extent: Extent, choice: Choice) -> Extent {
-  match choice {
-    :keep => extent
-    :drop => :dropped
-    :simplify => :simpler
-  }
-}
-
-// Each decision has to have been possible when it was made, even if it's since been taken back.
-fn check_decisions(project: Project, decisions: [Decision]) {
-  claim succeeds == are_possible(project, decisions)
-
-  var extents = List.filled(project.features.size, Extent.full)
-  for at, decision in decisions {
-    invariant are_left(project, decisions, at, extents)
-    invariant every seen in 0..at { is_possible(project, decisions, seen) }
-
-    match decision {
-      :choose(name, choice) => {
-        feature = position_of(project, name)
-        if not is_allowed(project.features[feature], extents[feature], choice) {
-          fail ImpossibleChoice { feature: name }
-        }
-
-        extents[feature] = extent_after(extents[feature], choice)
-      }
-      :put_back(name) => {
-        feature = position_of(project, name)
-        if extents[feature] is :full { fail ImpossibleChoice { feature: name } }
-        extents[feature] = :full
-      }
-      :reconsider => {}
-    }
-  }
-}
-
 // Makes these decisions in turn, and works out afresh what each one saves.
 pub fn Plan.new(take project: Project, decisions: [Decision]) -> Plan {
   claim succeeds == are_possible(project, decisions)
@@ -322,7 +228,7 @@ pub fn Plan.new(take project: Project, decisions: [Decision]) -> Plan {
     result.project == project and result.decisions() == decisions
   }
 
-  check_decisions(project, decisions)
+  deciding.check_decisions(project, decisions)
   count = project.features.size
   extents = List.filled(count, Extent.full)
   uncut = schedule_for(project, extents)
@@ -344,9 +250,12 @@ pub fn Plan.new(take project: Project, decisions: [Decision]) -> Plan {
     match decision {
       :choose(name, choice) => {
         is_put_back = decisions[at..].has(:put_back(name))
-        plan.choose(position_of(plan.project, name), if is_put_back { :keep } else { choice })
+        plan.choose(
+          deciding.position_of(plan.project, name),
+          if is_put_back { :keep } else { choice },
+        )
       }
-      :put_back(name) => plan.choose(position_of(plan.project, name), :keep)
+      :put_back(name) => plan.choose(deciding.position_of(plan.project, name), :keep)
       :reconsider => plan.reconsider()
     }
   }
@@ -365,7 +274,7 @@ pub fn Plan.version(self, feature: Size) -> read Version? {
 }
 
 pub fn Plan.allows(self, feature: Size, choice: Choice) -> Bool {
-  is_allowed(@project.features[feature], @extents[feature], choice)
+  deciding.is_allowed(@project.features[feature], @extents[feature], choice)
 }
 
 // What would be left of each feature after this choice.
@@ -377,7 +286,7 @@ pub fn Plan.extents_after(self, feature: Size, choice: Choice) -> List<Extent> {
   claim every other in 0..result.size { other == feature or result[other] == @extents[other] }
 
   var extents = copy @extents
-  extents[feature] = extent_after(extents[feature], choice)
+  extents[feature] = deciding.extent_after(extents[feature], choice)
   extents
 }
 
@@ -414,7 +323,7 @@ pub fn Plan.choose(edit self, feature: Size, choice: Choice) {
   recomputed = @schedule_after(feature, choice)
   decision = Decision.choose(@project.features[feature].full.name, choice)
   proof extents_are_what_stands(self)
-  proof later_ones_change_nothing(@project, @made, @made + [decision])
+  proof deciding.later_ones_change_nothing(@project, @made, @made + [decision])
   @made.push(decision)
   @history.push(Step { decision, saving: @schedule.length - recomputed.length })
   @extents = extents
@@ -430,7 +339,7 @@ pub fn Plan.reconsider(edit self) {
   claim @made == old @made + [Decision.reconsider]
   claim is_one_decision_on(old self, self)
 
-  proof later_ones_change_nothing(@project, @made, @made + [Decision.reconsider])
+  proof deciding.later_ones_change_nothing(@project, @made, @made + [Decision.reconsider])
   @is_settled = @extents.map(extent => extent is :dropped)
   @made.push(:reconsider)
   @history.push(Step { decision: :reconsider, saving: 0 })
@@ -454,8 +363,8 @@ pub fn Plan.with_put_back(self, feature: Size) -> Plan {
   decision = Decision.put_back(@project.features[feature].full.name)
   decisions = @made + [decision]
   proof extents_are_what_stands(self)
-  proof later_ones_change_nothing(@project, @made, decisions)
-  proof stands_after_one_more(decisions, @made.size)
+  proof deciding.later_ones_change_nothing(@project, @made, decisions)
+  proof deciding.stands_after_one_more(decisions, @made.size)
 
   // So the panic below is never reached.
   prove are_possible(@project, decisions)
@@ -515,7 +424,7 @@ pub fn Plan.undone(self) -> Plan? {
 
   // So the panic below is never reached.
   prove are_possible(@project, decisions) by {
-    later_ones_change_nothing(@project, decisions, @made)
+    deciding.later_ones_change_nothing(@project, decisions, @made)
   }
 
   Plan.new(@project, decisions) catch _ { panic("these decisions have been made before") }

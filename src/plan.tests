@@ -44,26 +44,6 @@ test "with everything dropped there's no finish date" {
   expect plan.fits() and plan.finish_date() is none
 }
 
-test "a decision that can't be made is refused" {
-  expect shop_after([:choose("Wiki", :drop)]) fails ImpossibleChoice { feature: "Wiki" }
-  expect shop_after([:choose("Map", :simplify)]) fails ImpossibleChoice { feature: "Map" }
-  expect shop_after([
-    :choose("Chat", :drop),
-    :choose("Chat", each(Choice.all)),
-  ]) fails ImpossibleChoice { feature: "Chat" }
-}
-
-test "only a feature that's cut can be put back, and a cut that's put back had to be possible" {
-  (decisions, name): (List<Decision>, Text) = each(
-    ([:put_back("Wiki")], "Wiki"),
-    ([:choose("Map", :keep), :put_back("Map")], "Map"),
-    ([:choose("Map", :drop), :put_back("Map"), :put_back("Map")], "Map"),
-    ([:choose("Map", :simplify), :put_back("Map")], "Map"),
-    ([:choose("Chat", :drop), :choose("Chat", :simplify), :put_back("Chat")], "Chat"),
-  )
-  expect shop_after(decisions) fails ImpossibleChoice { feature: name }
-}
-
 test "once a feature is put back, the other cuts save what they would have without its cut" {
   plan = shop_after([:choose("Map", :drop), :choose("Chat", :drop)])
   expect plan.cuts().map(cut => cut.saving) == [6, 3]

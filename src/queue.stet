@@ -1,7 +1,8 @@
 // Offers the features one at a time, best cut first, until the plan fits. Then it finds the cuts
 // that weren't needed.
+import ./deciding { Choice }
 import ./listing { Value }
-import ./plan { Choice, Plan, Room }
+import ./plan { Plan, Room }
 import ./scope
 import ./workdays { working_days_after }
 

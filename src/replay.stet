@@ -74,32 +74,6 @@ pub proof fn extents_are_what_stands(plan: Plan) {
   }
 }
 
-proof fn stands_after_one_more(decisions: [Decision], count: Int) {
-  require 0 <= count < decisions.size
-  claim every name: Text {
-    every choice: Choice {
-      stands(decisions, count + 1, name, choice)
-        == (decisions[count] == :choose(name, choice)
-          or (stands(decisions, count, name, choice) and decisions[count] != :put_back(name)))
-    }
-  }
-}
-
-proof fn later_ones_change_nothing(project: Project, first: [Decision], all: [Decision]) {
-  require first.is_prefix_of(all)
-  claim every count in 0..=first.size {
-    every name: Text {
-      every choice: Choice {
-        stands(all, count, name, choice) == stands(first, count, name, choice)
-      }
-    }
-  }
-
-  claim every at in 0..first.size {
-    is_possible(project, all, at) == is_possible(project, first, at)
-  }
-}
-
 pub spec fn is_same_plan(one: Plan, other: Plan) -> Bool {
   one.project == other.project
     and one.extents == other.extents

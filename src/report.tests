@@ -1,4 +1,4 @@
-import ./plan { Choice, Decision }
+import ./deciding { Choice, Decision }
 import ./sample_plans { plan_for, plans_along, shop_after }
 import ./samples
 

@@ -1,6 +1,7 @@
 // Plans for the other tests to use, and the making of drawn choices.
+import ./deciding { Choice, Decision }
 import ./listing { Listing }
-import ./plan { Choice, Decision, Plan }
+import ./plan { Plan }
 import ./project { Project }
 import ./samples
 

@@ -1,8 +1,9 @@
 // The two files: the project with its decisions, and the finished plan.
 import io
 import json { Json }
+import ./deciding { Decision }
 import ./listing { Listing }
-import ./plan { Decision, Plan }
+import ./plan { Plan }
 import ./project { Project }
 import ./report
 

@@ -1,6 +1,6 @@
 import system { FakeDisk }
 import tasks
-import ./plan { Choice }
+import ./deciding { Choice }
 import ./sample_plans { drawn_feature, plan_for, shop_after, try_choice }
 import ./samples
 

@@ -1,6 +1,7 @@
 // Phrases that the screen and the saved plan share.
 import ./calendar { date_text, days_text }
-import ./plan { Choice, Plan }
+import ./deciding { Choice }
+import ./plan { Plan }
 
 pub fn saving_text(saving: Int) -> Text {
   if saving < 0 { "adds {days_text(-saving)}" } else { "saves {days_text(saving)}" }

@@ -3,9 +3,9 @@ import io
 import random
 import system { FakeDisk }
 import ../app { App }
+import ../deciding { Choice }
 import ../forms
 import ../listing { Listing }
-import ../plan
 import ../sample_plans { one_each, plan_after, plan_for, try_choice }
 import ../samples { feature, task, two_weeks }
 import ../storage
@@ -208,7 +208,7 @@ fn drawn_forms(listed: Listing, seed: u64) -> List<forms.Form> {
 
 test "whatever is cut and ticked, one question names just the work that would go or come" (
   seed: u64,
-  choices: [plan.Choice; 6],
+  choices: [Choice; 6],
 ) {
   // With fewer ticks, more of the work is for the whole project, or hangs on just one of them.
   var listed = samples.random_listing(seed)

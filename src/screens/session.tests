@@ -3,8 +3,9 @@
 import io
 import extra/term_ui as ui
 import ../app { App }
+import ../deciding { Decision }
 import ../listing { Listing }
-import ../plan { Decision, Plan }
+import ../plan { Plan }
 import ../sample_plans { plan_for }
 import ../samples
 import ../storage { ProjectFile }
