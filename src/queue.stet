@@ -3,6 +3,7 @@
 import ./deciding { Choice }
 import ./listing { Value }
 import ./plan { Plan, Room }
+import ./scheduling { schedule_for }
 import ./scope
 import ./workdays { working_days_after }
 
@@ -232,8 +233,7 @@ pub proof fn the_list_is_whole_or_says_so(queue: Queue, feature: Size) {
   claim if queue.plan.fits() and queue.plan.with_put_back(feature) returns after and after.fits() {
     queue.to_put_back.has(feature)
       or queue.others_may_fit
-      or plan.schedule_for(after.project, after.extents).lower_bound
-        > after.project.days_available()
+      or schedule_for(after.project, after.extents).lower_bound > after.project.days_available()
   }
 }
 

@@ -126,7 +126,7 @@ test "a feature is there to put back just when it fits, even if one search can't
   days_short = each(0, 1)
   listed.deadline = best.finish_date(days_short) else panic("there's work to do")
   queue = Queue.new(plan_for(listed, [:choose("f0", :drop), :choose("f9", :drop)]))
-  expect plan.schedule_for(best.project, best.extents).length > best.schedule.length
+  expect schedule_for(best.project, best.extents).length > best.schedule.length
   expect queue.plan.fits() and queue.to_put_back.has(0) == (days_short == 0)
 }
 
