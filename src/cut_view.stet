@@ -4,6 +4,7 @@ import extra/term_ui as ui
 import extra/tui { Run, Style }
 import ./app { App }
 import ./deciding { Choice }
+import ./effect { Effect }
 import ./fitting
 import ./plan { Plan }
 import ./queue { Offer, Queue }
@@ -100,7 +101,7 @@ fn cut_option(current: Plan, feature: Size, choice: Choice, key: Str, action: St
       ui.label("The work that's left takes just as long.", style: muted)
     }
 
-    effect = current.effect(feature, choice)
+    effect = Effect.of(current, feature, choice)
     task_line("Drops", effect.dropped)
     task_line("Adds", effect.added)
     task_line("Leaves", effect.still_needed.map(((name, user)) => "{name} (for {user})"))

@@ -1,5 +1,5 @@
 // A project, what has been decided about its features, and the schedule that follows from that.
-part replay
+part bookings, dates, replay, room
 
 import time { Date }
 import ./days_off
@@ -11,18 +11,11 @@ import ./scope { Extent }
 import ./team
 import ./workdays
 
-// Working out a plan for each cut takes the square of their number in searches, and with more cuts
-// than this that can be minutes.
-const max_cuts_to_try = 10
-
 // `saving` is the working days by which the decision brought the finish forward.
 pub data Step { decision: Decision, saving: Int }
 
 // A step that dropped or simplified a feature.
 pub data Cut { feature: Text, choice: Choice, saving: Int }
-
-// Whether a plan has room for a feature that was cut.
-pub type Room = enough | too_little | unknown
 
 // Whether one of the first `count` decisions was this choice.
 spec fn has_chosen(decisions: [Decision], count: Int, feature: Text, choice: Choice) -> Bool {
@@ -84,49 +77,6 @@ pub type Plan {
     == Stage { extents: @extents, is_settled: @is_settled, schedule: @schedule }
 
 spec fn is_cut(step: Step) -> Bool { step.decision is :choose(_, choice) and choice is not :keep }
-
-// Nobody is on two tasks at once, alone or with others, going by the names as they were typed. No
-// task shares a day with one for "Everyone".
-pub proof fn nobody_named_is_double_booked(plan: Plan, one: Size, other: Size) {
-  require one < plan.project.tasks.size, other < plan.project.tasks.size, one != other
-  claim if team.names_in(plan.project.listing.tasks[plan.project.origins[one]].person) returns mine
-      and team.names_in(
-        plan.project.listing.tasks[plan.project.origins[other]].person
-      ) returns theirs
-      and team.overlap(mine, theirs)
-      and plan.schedule.spans[one] is some(a)
-      and plan.schedule.spans[other] is some(b) {
-    a.end <= b.start or b.end <= a.start
-  }
-
-  plan.project.shares_as_named(one, other)
-}
-
-// Going by the names and dates as they were typed, a task is worked on a day of its span just when
-// none of its people is away, and those days add up to all that it was listed to take.
-pub proof fn nobody_works_while_away(plan: Plan, at: Size, day: Size, date: Date) {
-  require at < plan.project.tasks.size, workdays.is_date_of_day(plan.project.workdays, day, date)
-  claim if plan.schedule.spans[at] is some(span) {
-    days_off.is_worked(
-      plan.project.tasks[at].off,
-      span.start,
-      span.end,
-      plan.project.listing.tasks[plan.project.origins[at]].days,
-    )
-  }
-
-  claim if team.names_in(
-    plan.project.listing.tasks[plan.project.origins[at]].person
-  ) returns names {
-    days_off.is_off(plan.project.tasks[at].off, day)
-      == workdays.is_away(plan.project.workdays.away, names, time.epoch_day(date))
-  }
-
-  project = plan.project
-  if team.names_in(project.listing.tasks[project.origins[at]].person) returns names {
-    workdays.is_off_when_away(project.workdays, names, project.tasks[at].off, day, date)
-  }
-}
 
 // Makes these decisions in turn, and works out afresh what each one saves.
 pub fn Plan.new(take project: Project, decisions: [Decision]) -> Plan {
@@ -296,29 +246,6 @@ pub fn Plan.with_put_back(self, feature: Size) -> Plan {
   after
 }
 
-// Whether the plan would fit with this feature put back. To work that plan out takes a search for
-// each cut, but nearly always one search settles it, since no plan is longer than what that finds
-// or shorter than its bound. If it doesn't, and there are many cuts, it's left unknown.
-pub fn Plan.room_for(self, feature: Size) -> Room {
-  require feature < @extents.size, @extents[feature] is not :full
-  claim if @with_put_back(feature) returns after {
-    match result {
-      :enough => after.fits()
-      :too_little => not after.fits()
-        or schedule_for(@project, after.extents).lower_bound > @project.days_available()
-      :unknown => @cuts().size > max_cuts_to_try
-    }
-  }
-
-  var extents = copy @extents
-  extents[feature] = :full
-  searched = schedule_for(@project, extents)
-  if searched.length <= @project.days_available() { return :enough }
-  if searched.lower_bound > @project.days_available() { return :too_little }
-  if @cuts().size > max_cuts_to_try { return :unknown }
-  if @with_put_back(feature).fits() { :enough } else { :too_little }
-}
-
 // The plan without its last decision, or none if it has no decisions.
 pub fn Plan.undone(self) -> Plan? {
   claim (result is none) == @history.is_empty()
@@ -386,88 +313,4 @@ pub fn Plan.cuts(self) -> List<Cut> {
   }
 
   cuts
-}
-
-// The working days by which the plan misses the deadline. It's negative if there are days to spare.
-pub fn Plan.days_late(self) -> Int {
-  claim result
-    == @schedule.length
-      - workdays.working_days_through(@project.workdays, @project.listing.deadline)
-
-  @schedule.length - @project.days_available()
-}
-
-pub fn Plan.fits(self) -> Bool { @days_late() <= 0 }
-
-// A plan fits just when it has no work, or its finish date isn't after the deadline.
-pub proof fn fits_by_its_dates(plan: Plan) {
-  claim if plan.finish_date() returns finish {
-    plan.fits() == if finish is some(date) { date <= plan.project.listing.deadline } else { true }
-  }
-
-  deadline = plan.project.listing.deadline
-  if plan.finish_date() returns some(date) {
-    workdays.is_in_time(plan.project.workdays, plan.schedule.length - 1, date, deadline)
-  }
-}
-
-// The date of the last day of work, if `saving` days came off the plan. It's none if no work's
-// left.
-pub fn Plan.finish_date(self, saving: Int = 0) -> Date? {
-  claim (result is none) == (@schedule.length <= saving)
-  claim if result is some(date) {
-    workdays.is_date_of_day(@project.workdays, @schedule.length - saving - 1, date)
-  }
-
-  if @schedule.length <= saving { return none }
-  @project.date_of_day(@schedule.length - saving - 1)
-}
-
-// The scheduled tasks, by who does them and then by date. Those that take several people come last.
-pub fn Plan.bookings(self) -> List<(Task, Span)> {
-  // These are what the user reads, so they have to be the schedule's own days, with none left out.
-  claim every booking in result {
-    any at in 0..@project.tasks.size {
-      @project.tasks[at] == booking.0 and @schedule.spans[at] == booking.1
-    }
-  }
-
-  claim every at, task in @project.tasks {
-    if @schedule.spans[at] is some(span) { result.has((task, span)) }
-  }
-
-  claim result.size == @schedule.spans.count(span => span is not none)
-
-  var booked = List<(Task, Span)>()
-  for at, task in @project.tasks {
-    if @schedule.spans[at] is some(span) { booked.push((task, span)) }
-  }
-
-  booked.sorted_by(((task, span)) => (task.people.size, task.people[..], span.start))
-}
-
-// What a choice would do to the tasks, by name. `still_needed` has the feature's own tasks that
-// would stay, each with a feature or a task that needs it.
-pub data Effect {
-  dropped: List<Text> = [],
-  added: List<Text> = [],
-  still_needed: List<(Text, Text)> = [],
-}
-
-pub fn Plan.effect(self, feature: Size, choice: Choice) -> Effect {
-  version = @version(feature) else panic("a dropped feature has no choices")
-  extents = @extents_after(feature, choice)
-  needed = scope.needed_tasks(@project, extents)
-  var effect = Effect {}
-  for at, task in @project.tasks {
-    is_scheduled = @schedule.spans[at] is not none
-    if is_scheduled and not needed[at] { effect.dropped.push(task.name) }
-    if needed[at] and not is_scheduled { effect.added.push(task.name) }
-    if needed[at] and version.tasks.has(at) {
-      user = scope.needed_by(@project, extents, at) else panic("it stays for a feature")
-      effect.still_needed.push((task.name, user))
-    }
-  }
-
-  effect
 }
