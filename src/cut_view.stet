@@ -177,12 +177,11 @@ fn next_panel(current: Plan, offers: [Offer]) {
 
 fn history_panel(current: Plan) {
   ui.panel("Decided, latest first", width: :fill, height: :fill, padding: (1, 0), () => {
-    for at, decision in reverse current.decisions() {
-      step = current.history[at]
-      match decision {
+    for step in reverse current.history {
+      match step.decision {
         :choose(name, :keep) => ui.label("Kept {name}", style: muted)
         :choose(name, choice) => {
-          outcome = if step.decision == decision { short_saving(step.saving) } else { "put back" }
+          outcome = if step.is_put_back { "put back" } else { short_saving(step.saving) }
           saving_row("{wording.choice_text(choice)} {name}", outcome)
         }
         :put_back(name) => ui.label("Put back {name}")

@@ -22,7 +22,7 @@ pub spec fn stands(decisions: [Decision], count: Int, feature: Text, choice: Cho
 
 // Each choice is about a feature that's still there, and only a whole one that has a simpler
 // version is simplified. Only one that's cut is put back.
-spec fn is_possible(project: Project, decisions: [Decision], at: Int) -> Bool {
+pub spec fn is_possible(project: Project, decisions: [Decision], at: Int) -> Bool {
   match decisions[at] {
     :choose(name, choice) => not stands(decisions, at, name, :drop)
       and not (choice is :simplify and stands(decisions, at, name, :simplify))

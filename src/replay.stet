@@ -1,8 +1,6 @@
 // Proves that a plan depends on nothing but its project and its decisions. None of this is run.
 part of plan
 
-data Stage { extents: List<Extent>, is_settled: List<Bool>, schedule: Schedule }
-
 spec fn is_replay(project: Project, history: [Step], stages: [Stage]) -> Bool {
   stages.size == history.size + 1
     and is_uncut(project, stages[0])
@@ -30,7 +28,7 @@ spec fn is_next(project: Project, before: Stage, step: Step, after: Stage) -> Bo
         project.features[at].full.name,
         before.extents[at],
         before.is_settled[at],
-        step.decision,
+        step,
       )
     })
     and step.saving == before.schedule.length - after.schedule.length
@@ -43,35 +41,37 @@ spec fn is_next(project: Project, before: Stage, step: Step, after: Stage) -> Bo
       }
 }
 
-// What's left of a feature after a decision, and whether it's settled.
-spec fn feature_after(
-  name: Text,
-  extent: Extent,
-  is_settled: Bool,
-  decision: Decision,
-) -> (Extent, Bool) {
-  match decision {
-    :choose(other, _) if other != name => (extent, is_settled)
-    :choose(_, :keep) => (extent, true)
+// What's left of a feature after a step, and whether it's settled.
+spec fn feature_after(name: Text, extent: Extent, is_settled: Bool, step: Step) -> (Extent, Bool) {
+  match step.decision {
+    :choose(other, _) | :put_back(other) if other != name => (extent, is_settled)
+    :choose(_, _) if step.is_put_back => (extent, true)
+    :choose(_, :keep) | :put_back(_) => (extent, true)
     :choose(_, :drop) => (:dropped, true)
     :choose(_, :simplify) => (:simpler, true)
     :reconsider => (extent, extent is :dropped)
-    :put_back(_) => (extent, is_settled)  // No step has this, since it counts as a keep.
   }
 }
 
 // What's left of each feature is just what the decisions say, as they were made.
 pub proof fn extents_are_what_stands(plan: Plan) {
-  claim are_left(plan.project, plan.made, plan.made.size, plan.extents)
+  claim are_left(plan.project, decisions_in(plan.history), plan.history.size, plan.extents)
 
   prove every name: Text {
     every choice: Choice {
       if choice is not :keep {
-        has_chosen(decisions_in(plan.history), plan.history.size, name, choice)
-          == stands(plan.made, plan.made.size, name, choice)
+        has_cut(plan.history, plan.history.size, name, choice)
+          == stands(decisions_in(plan.history), plan.history.size, name, choice)
       }
     }
   }
+}
+
+// Only a put-back changes which of the earlier steps are marked.
+proof fn marks_stay(history: [Step], step: Step) {
+  require are_marked(history, decisions_in(history))
+  require step.decision is not :put_back(_), not step.is_put_back
+  claim are_marked(history + [step], decisions_in(history + [step]))
 }
 
 pub spec fn is_same_plan(one: Plan, other: Plan) -> Bool {
@@ -80,8 +80,11 @@ pub spec fn is_same_plan(one: Plan, other: Plan) -> Bool {
     and one.is_settled == other.is_settled
     and one.schedule == other.schedule
     and one.uncut_length == other.uncut_length
-    and one.made == other.made
     and one.history == other.history
+}
+
+spec fn is_same_move(one: Step, other: Step) -> Bool {
+  one.decision == other.decision and one.is_put_back == other.is_put_back
 }
 
 // However two plans were arrived at, they're the same if their projects and decisions are.
@@ -89,7 +92,7 @@ pub proof fn same_decisions_same_plan(one: Plan, other: Plan) {
   require one.project == other.project, one.decisions() == other.decisions()
   claim is_same_plan(one, other)
 
-  prove every at in 0..one.history.size { one.history[at].decision == other.history[at].decision }
+  prove every at in 0..one.history.size { is_same_move(one.history[at], other.history[at]) }
   prove every at in 0..=one.history.size { one.stages[at] == other.stages[at] } by {
     same_stage(one.project, one.history, one.stages, other.history, other.stages, at)
   }
@@ -105,7 +108,7 @@ proof fn same_stage(
 ) {
   require is_replay(project, history, stages), is_replay(project, other_history, other_stages)
   require 0 <= at <= history.size, history.size == other_history.size
-  require every turn in 0..history.size { history[turn].decision == other_history[turn].decision }
+  require every turn in 0..history.size { is_same_move(history[turn], other_history[turn]) }
   decreases at
   claim stages[at] == other_stages[at]
 
@@ -130,7 +133,7 @@ pub proof fn reopening_gives_the_same_plan(plan: Plan) {
 pub spec fn is_one_decision_on(before: Plan, after: Plan) -> Bool {
   after.project == before.project
     and after.history.size == before.history.size + 1
-    and before.made.is_prefix_of(after.made)
+    and decisions_in(before.history).is_prefix_of(decisions_in(after.history))
 }
 
 pub proof fn undo_gives_back_the_plan(before: Plan, after: Plan) {
