@@ -1,8 +1,8 @@
 // The state of the interface, and what the user can do to it. Each change is saved as it's made.
 import ./deciding { Choice }
-import ./editing { MovedWork }
 import ./forms { Form }
 import ./plan { Plan }
+import ./proposal { EditQuestion, Proposal }
 import ./queue { Queue }
 import ./storage { PlanFile, ProjectFile }
 
@@ -16,9 +16,8 @@ pub table Page | key: Char | title: Str {
 
 pub type Notice = done(Text) | refused(Text)
 
-// What the user is asked before something of hers is lost, or work comes or goes. `blanked` is the
-// name of a simpler version that the form would remove.
-pub type Question = replace_plan(contents: List<u8>) | accept_form(blanked: Text?, moved: MovedWork)
+// What the user is asked before something of hers is lost, or work comes or goes.
+pub type Question = replace_plan(contents: List<u8>) | accept_form(EditQuestion)
 
 pub type App {
   pub readonly queue: Queue,
@@ -101,26 +100,21 @@ pub fn App.put_back(edit self, feature: Size) {
 // If the change is refused, the form stays open with the reason. It stays behind a question too.
 pub fn App.submit_form(edit self, is_agreed: Bool = false) {
   claim if not is_agreed and old @form is some(:task(_)) {
-    editing.keeps_its_work((old @queue).plan, @queue.plan, [])
+    proposal.keeps_its_work((old @queue).plan, @queue.plan, [])
   }
 
   claim if not is_agreed and old @form is some(:feature(typed)) {
-    editing.keeps_its_work((old @queue).plan, @queue.plan, typed.full.tasks + typed.simpler.tasks)
+    proposal.keeps_its_work((old @queue).plan, @queue.plan, typed.full.tasks + typed.simpler.tasks)
   }
 
   form = @form else return
-  (change, next) = {
-    typed = form.change()
-    (typed, editing.apply(@queue.plan, typed))
-  } catch refusal {
+  Proposal { next, question } = Proposal.new(@queue.plan, form.change()) catch refusal {
     @notice = :refused(refusal.message)
     return
   }
 
-  blanked = form.blanked_version(@queue.plan.project.listing)
-  moved = editing.moved_work(@queue.plan, change, next)
-  if not is_agreed and (blanked is not none or not moved.is_empty()) {
-    @question = :accept_form(blanked, moved)
+  if not is_agreed and question is some(asked) {
+    @question = :accept_form(asked)
     return
   }
 
@@ -154,7 +148,7 @@ pub fn App.write_plan(edit self, agreed: [u8] = []) {
 pub fn App.go_ahead(edit self) {
   match @question.take() {
     some(:replace_plan(contents)) => @write_plan(agreed: contents)
-    some(:accept_form(_, _)) => @submit_form(is_agreed: true)
+    some(:accept_form(_)) => @submit_form(is_agreed: true)
     none => {}
   }
 }

@@ -4,7 +4,6 @@ import ./deciding { Decision }
 import ./listing { Absence, Feature, Listing, Task }
 import ./plan { Plan }
 import ./project { Mistake, Project }
-import ./scope
 
 // A position is one in the listing. Without one, the task, feature or absence is new.
 pub type Change =
@@ -48,68 +47,6 @@ pub fn apply(current: Plan, change: Change) -> Plan {
 
   checked = Project.new(listed) catch mistake { fail Refusal { message: explain(mistake, change) } }
   Plan.new(checked, decisions) catch _ { panic("only decisions that can be made are carried over") }
-}
-
-// Tasks that an edit affects, by name and as they're listed. `leaving` is work for the whole
-// project that leaves the plan, and `joining` is features' work that becomes work for the whole
-// project.
-pub data MovedWork { leaving: List<Text> = [], joining: List<Text> = [] }
-
-pub fn MovedWork.is_empty(self) -> Bool { @leaving.is_empty() and @joining.is_empty() }
-
-// A feature's work is still a feature's, and work for the whole project is still in the plan,
-// unless it's among the `ticked`. `was` and `now` are one task's positions in the two plans.
-spec fn is_kept(before: Plan, was: Int, after: Plan, now: Int, ticked: [Text]) -> Bool {
-  if scope.is_feature_work(before.project, was) {
-    scope.is_feature_work(after.project, now)
-  } else {
-    after.schedule.spans[now] is not none or ticked.has(before.project.tasks[was].name)
-  }
-}
-
-// That's so of every task, going by its place in the listing, since its name may have changed.
-pub spec fn keeps_its_work(before: Plan, after: Plan, ticked: [Text]) -> Bool {
-  every was, origin in before.project.origins {
-    every now, listed in after.project.origins {
-      if listed == origin { is_kept(before, was, after, now, ticked) }
-    }
-  }
-}
-
-// `after` is what the change makes of `before`. Only a task's or a feature's dialog moves work
-// without saying so, and a task that's ticked in a feature's is meant to go with that feature.
-pub fn moved_work(before: Plan, change: Change, after: Plan) -> MovedWork {
-  claim if result.is_empty() and change is :put_task(_, _) { keeps_its_work(before, after, []) }
-  claim if result.is_empty() and change is :put_feature(_, feature) {
-    keeps_its_work(before, after, feature.tasks + (feature.simpler?.tasks else []))
-  }
-
-  ticked: List<Text> = match change {
-    :put_task(_, _) => []
-    :put_feature(_, feature) => feature.tasks + (feature.simpler?.tasks else [])
-    else => return MovedWork {}
-  }
-
-  was_feature_work = scope.feature_work(before.project)
-  is_feature_work = scope.feature_work(after.project)
-  positions = after.project.as_listed()
-  var moved = MovedWork {}
-  for listed, was in before.project.as_listed() {
-    invariant if moved.is_empty() {
-      every seen, origin in before.project.origins {
-        if origin < listed { is_kept(before, seen, after, positions[origin], ticked) }
-      }
-    }
-
-    (name, now) = (before.project.tasks[was].name, positions[listed])
-    if was_feature_work[was] {
-      if not is_feature_work[now] { moved.joining.push(name) }
-    } else if after.schedule.spans[now] is none and not ticked.has(name) {
-      moved.leaving.push(name)
-    }
-  }
-
-  moved
 }
 
 fn explain(mistake: Mistake, change: Change) -> Text {

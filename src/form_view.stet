@@ -3,10 +3,11 @@
 import extra/term_ui as ui
 import extra/tui { Style }
 import ./app { App, Notice, Question }
-import ./editing { Change, MovedWork }
+import ./editing { Change }
 import ./fitting
 import ./forms { AbsenceForm, DatesForm, FeatureForm, Form, TaskForm }
 import ./listing { Weekday }
+import ./proposal { EditQuestion, MovedWork }
 
 const label_width = 17
 const checklist_rows = 5
@@ -54,7 +55,7 @@ fn question_dialog(state: App, question: Question, screen_rows: Size) -> Answer?
       ui.text("{state.plan_file.path.display()} holds a different plan. Replace it?")
       ui.text("It may have your notes, or be another project's. This can't be undone.")
     })
-    :accept_form(blanked, moved) => {
+    :accept_form(EditQuestion { blanked, moved }) => {
       (heading, keys) = if moved.is_empty() {
         ("Remove", "enter remove")
       } else {

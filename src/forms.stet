@@ -105,13 +105,6 @@ pub fn Form.change(self) -> Change {
   }
 }
 
-// The name of the listed simpler version that accepting this form would remove, if there is one.
-pub fn Form.blanked_version(self, listed: Listing) -> Text? {
-  :feature(form) = self else return none
-  if form.has_simpler() { return none }
-  listed.features[try form.at].simpler?.name
-}
-
 fn read_task(form: TaskForm) -> Task {
   number = read_number("days", form.days)
   days = Days.of(number) else fail Refusal { message: "That's more days than the calendar has." }
