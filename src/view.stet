@@ -8,6 +8,7 @@ import ./form_view
 import ./forms
 import ./listing_view
 import ./plan { Plan }
+import ./question_view
 import ./schedule_view
 import ./timeline
 import ./wording
@@ -38,7 +39,12 @@ pub fn show(edit state: App) {
       footer(state)
     })
 
-    form_view.show(edit state, rows)
+    // A form stays open behind its question, and isn't drawn until that's answered.
+    if state.question is none {
+      form_view.show(edit state)
+    } else {
+      question_view.show(edit state, rows)
+    }
   })
 }
 
