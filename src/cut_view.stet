@@ -8,9 +8,8 @@ import ./effect { Effect }
 import ./fitting
 import ./plan { Plan }
 import ./queue { Offer, Queue }
+import ./styles
 import ./wording
-
-const muted = Style { dim: true }
 
 pub fn show(edit state: App) {
   if state.queue.offers.first() is some(offer) {
@@ -98,7 +97,7 @@ fn cut_option(current: Plan, feature: Size, choice: Choice, key: Str, action: St
   ui.column(padding: (4, 0), () => {
     ui.label(wording.finish_text(current, saving))
     if saving == 0 {
-      ui.label("The work that's left takes just as long.", style: muted)
+      ui.label("The work that's left takes just as long.", style: styles.muted)
     }
 
     effect = Effect.of(current, feature, choice)
@@ -113,7 +112,7 @@ fn task_line(verb: Str, names: [Text]) {
 
   // A long list mustn't push the other choices off the screen.
   ui.column(height: :at_most(2), () => {
-    ui.styled_text([Run { text: "{verb} ", style: muted }, Run { text: names.join(", ") }])
+    ui.styled_text([Run { text: "{verb} ", style: styles.muted }, Run { text: names.join(", ") }])
   })
 }
 
@@ -161,7 +160,7 @@ fn put_back_panel(found: Queue) {
       if shown < entries.size { notes.push("and {entries.size - shown} more") }
       if found.others_may_fit { notes.push("Others may fit too") }
       if rows < notes.size { notes = [notes.join(". ")] }
-      for note in notes { ui.label(note, style: muted) }
+      for note in notes { ui.label(note, style: styles.muted) }
     })
   })
 }
@@ -179,13 +178,13 @@ fn history_panel(current: Plan) {
   ui.panel("Decided, latest first", width: :fill, height: :fill, padding: (1, 0), () => {
     for step in reverse current.history {
       match step.decision {
-        :choose(name, :keep) => ui.label("Kept {name}", style: muted)
+        :choose(name, :keep) => ui.label("Kept {name}", style: styles.muted)
         :choose(name, choice) => {
           outcome = if step.is_put_back { "put back" } else { short_saving(step.saving) }
           saving_row("{wording.choice_text(choice)} {name}", outcome)
         }
         :put_back(name) => ui.label("Put back {name}")
-        :reconsider => ui.label("Reconsidered", style: muted)
+        :reconsider => ui.label("Reconsidered", style: styles.muted)
       }
     }
   })
@@ -194,7 +193,7 @@ fn history_panel(current: Plan) {
 fn saving_row(name: Str, saving: Str) {
   ui.row(gap: 1, () => {
     ui.label(name, width: :fill)
-    ui.label(saving, style: muted, width: :fit)
+    ui.label(saving, style: styles.muted, width: :fit)
   })
 }
 

@@ -7,6 +7,7 @@ import ./forms
 import ./listing
 import ./plan { Plan }
 import ./scope
+import ./styles
 import ./team
 
 const task_columns = [
@@ -74,7 +75,7 @@ fn team_label(tasks: [listing.Task]) {
 
 fn needed_by_label(current: Plan, needed: [Bool], name: Str) {
   task = current.project.tasks.find_where(each => each.name == name) else panic("it's listed")
-  if not needed[task] { return ui.label("(not needed)", style: Style { dim: true }) }
+  if not needed[task] { return ui.label("(not needed)", style: styles.muted) }
   match scope.needed_by(current.project, current.extents, task) {
     some(user) => ui.label(user)
     none => ui.label("(whole project)", style: Style { color: :yellow })

@@ -1,8 +1,8 @@
 // Who does what, and when.
 import extra/term_ui as ui
-import extra/tui { Style }
 import ./calendar
 import ./plan { Plan }
+import ./styles
 import ./timeline
 
 const columns = [
@@ -28,7 +28,7 @@ pub fn show(current: Plan, edit selected: Size) {
     })
 
     if not current.project.listing.away.is_empty() {
-      ui.text(timeline.pause_legend, style: Style { dim: true })
+      ui.text(timeline.pause_legend, style: styles.muted)
     }
   })
 }

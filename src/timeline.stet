@@ -4,6 +4,7 @@ import extra/tui { Frame, Style }
 import ./days_off { DaysOff }
 import ./plan { Plan }
 import ./schedule { Span }
+import ./styles
 
 pub const pause_legend = "· is a pause while someone is away, and ╍ is part work, part pause"
 
@@ -11,7 +12,7 @@ pub const pause_legend = "· is a pause while someone is away, and ╍ is part w
 pub fn plan_bar(current: Plan) {
   ui.canvas(height: :fixed(1), (edit frame) => {
     axis = Axis.new(current, frame.columns)
-    axis.fill(edit frame, 0, current.uncut_length, Style { dim: true }, _ => '░')
+    axis.fill(edit frame, 0, current.uncut_length, styles.muted, _ => '░')
     axis.draw(edit frame, Span { start: 0, end: current.schedule.length }, _ => '█')
   })
 }

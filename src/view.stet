@@ -10,6 +10,7 @@ import ./listing_view
 import ./plan { Plan }
 import ./question_view
 import ./schedule_view
+import ./styles
 import ./timeline
 import ./wording
 
@@ -68,7 +69,7 @@ fn progress(current: Plan) {
   ui.row(gap: 1, () => {
     ui.label(wording.finish_text(current), style: style, width: :fill)
     start = calendar.date_text(current.project.listing.start)
-    ui.label("Start {start}", style: Style { dim: true }, width: :fit)
+    ui.label("Start {start}", style: styles.muted, width: :fit)
   })
 
   if wording.doubt_text(current) is some(doubt) { ui.label(doubt, style: Style { color: :yellow }) }
@@ -76,14 +77,13 @@ fn progress(current: Plan) {
 }
 
 fn footer(state: App) {
-  alarm = Style { color: :red, bold: true }
-  if state.save_problem is some(problem) { ui.text("Not saved: {problem}", style: alarm) }
+  if state.save_problem is some(problem) { ui.text("Not saved: {problem}", style: styles.alarm) }
 
   // A dialog shows its own messages and keys.
   if state.form is not none or state.question is not none { return ui.label("") }
   match state.notice {
     some(:done(message)) => ui.text(message, style: Style { color: :green })
-    some(:refused(message)) => ui.text(message, style: alarm)
+    some(:refused(message)) => ui.text(message, style: styles.alarm)
     none => {}
   }
 
