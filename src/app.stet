@@ -4,6 +4,7 @@ import ./forms { Form }
 import ./plan { Plan }
 import ./proposal { EditQuestion, Proposal }
 import ./queue { Queue }
+import ./selection { Selection }
 import ./storage { PlanFile, ProjectFile }
 
 pub table Page | key: Char | title: Str {
@@ -35,9 +36,7 @@ pub type App {
   pub form: Form? = none,
   pub question: Question? = none,
   pub selected_booking: Size = 0,
-  pub selected_task: Size = 0,
-  pub selected_feature: Size = 0,
-  pub selected_absence: Size = 0,
+  pub selection: Selection = Selection.new(),
 }
   // No change goes without an attempt to save it, and the problem is cleared only by a save.
   claim every method {
@@ -118,12 +117,7 @@ pub fn App.submit_form(edit self, is_agreed: Bool = false) {
     return
   }
 
-  if form is :task(task) and task.at is none { @selected_task = next.project.tasks.size - 1 }
-  if form is :feature(feature) and feature.at is none { @selected_feature = next.extents.size - 1 }
-  if form is :absence(absence) and absence.at is none {
-    @selected_absence = next.project.listing.away.size - 1
-  }
-
+  @selection.select_added(@queue.plan.project.listing, next.project.listing)
   @form = none
   @change_to(Queue.new(next))
 }

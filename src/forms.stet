@@ -1,8 +1,9 @@
 // What has been typed into a dialog, and the change that it asks for.
 import time { Date }
 import unicode
+import ./calendar { short_date_text }
 import ./editing { Change, Refusal }
-import ./listing { Absence, Days, Feature, Listing, Task, Version, Weekday }
+import ./listing { Absence, Days, Feature, Listing, Section, Task, Version, Weekday }
 
 pub data DatesForm { start: Text, deadline: Text }
 
@@ -52,9 +53,34 @@ pub fn for_dates(listed: Listing) -> Form {
   :dates(DatesForm { start: "{listed.start}", deadline: "{listed.deadline}" })
 }
 
-pub fn for_new_task() -> Form { :task(TaskForm {}) }
+pub fn for_new_row(section: Section) -> Form {
+  match section {
+    :tasks => :task(TaskForm {})
+    :features => :feature(FeatureForm {})
+    :away => :absence(AbsenceForm { on: listing.titles(Weekday.all) })
+  }
+}
 
-pub fn for_task(listed: Listing, at: Size) -> Form {
+pub fn for_row(listed: Listing, section: Section, at: Size) -> Form {
+  match section {
+    :tasks => for_task(listed, at)
+    :features => for_feature(listed, at)
+    :away => for_absence(listed, at)
+  }
+}
+
+pub fn for_removal(listed: Listing, section: Section, at: Size) -> Form {
+  match section {
+    :tasks => :removal(listed.tasks[at].name, :remove_task(at))
+    :features => :removal(listed.features[at].name, :remove_feature(at))
+    :away => {
+      absence = listed.away[at]
+      :removal("{absence.person}, away from {short_date_text(absence.from)}", :remove_absence(at))
+    }
+  }
+}
+
+fn for_task(listed: Listing, at: Size) -> Form {
   task = listed.tasks[at]
   :task(TaskForm {
     at,
@@ -65,9 +91,7 @@ pub fn for_task(listed: Listing, at: Size) -> Form {
   })
 }
 
-pub fn for_new_feature() -> Form { :feature(FeatureForm {}) }
-
-pub fn for_feature(listed: Listing, at: Size) -> Form {
+fn for_feature(listed: Listing, at: Size) -> Form {
   feature = listed.features[at]
   full = VersionForm { name: feature.name, value: "{feature.value}", tasks: feature.tasks }
   var form = FeatureForm { at, full }
@@ -82,9 +106,7 @@ pub fn for_feature(listed: Listing, at: Size) -> Form {
   :feature(form)
 }
 
-pub fn for_new_absence() -> Form { :absence(AbsenceForm { on: listing.titles(Weekday.all) }) }
-
-pub fn for_absence(listed: Listing, at: Size) -> Form {
+fn for_absence(listed: Listing, at: Size) -> Form {
   absence = listed.away[at]
   :absence(AbsenceForm {
     at,

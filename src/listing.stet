@@ -48,3 +48,14 @@ pub data Listing {
   tasks: List<Task> = [],
   away: List<Absence> = [],
 }
+
+// The listing's three lists, each of which has a page.
+pub type Section = tasks | features | away
+
+pub fn Listing.size_of(self, section: Section) -> Size {
+  match section {
+    :tasks => @tasks.size
+    :features => @features.size
+    :away => @away.size
+  }
+}

@@ -4,7 +4,7 @@ import extra/tui { Style }
 import ./app { App }
 import ./calendar { short_date_text }
 import ./forms
-import ./listing
+import ./listing { Section }
 import ./plan { Plan }
 import ./scope
 import ./styles
@@ -33,38 +33,55 @@ const away_columns = [
   ui.TableColumn { title: "On", width: :fixed(19) },
 ]
 
-pub fn tasks_page(edit state: App) {
+table empty_message(section: Section) -> Str {
+  :tasks    => "Press a to add a task. Then press 4 to list the features."
+  :features => "Press a to add a feature, and tick the tasks it needs."
+  :away     => "Press a to add the days when someone is away."
+}
+
+pub fn show(edit state: App, section: Section) {
   current = state.queue.plan
-  tasks = current.project.listing.tasks
-  var selected = state.selected_task
-  ui.panel("Tasks", height: :fill, padding: (1, 0), () => {
-    if tasks.is_empty() {
-      return ui.text("Press a to add a task. Then press 4 to list the features.")
+  var selected = state.selection.row(section)
+  is_empty = current.project.listing.size_of(section) == 0
+  ui.panel(state.page.title, height: :fill, padding: (1, 0), () => {
+    if is_empty { return ui.text(empty_message(section)) }
+    match section {
+      :tasks => task_table(current, edit selected)
+      :features => feature_table(current, edit selected)
+      :away => away_table(current, edit selected)
     }
-
-    needed = current.schedule.spans.map(span => span is not none)
-    selected = ui.table_list("tasks", task_columns, tasks.size, selected, (row, column) => {
-      task = tasks[row]
-      match column {
-        0 => ui.label(task.name)
-        1 => ui.text(task.person)
-        2 => ui.label("{task.days}", align: :right)
-        3 => ui.label(task.after.join(", "))
-        else => needed_by_label(current, needed, task.name)
-      }
-    })
-
-    team_label(tasks)
   })
 
-  state.selected_task = selected
-  listed = current.project.listing
-  if ui.is_pressed(:char('a'), help: "add") { state.form = forms.for_new_task() }
-  if tasks.is_empty() { return }
-  if ui.is_pressed(:enter, help: "edit") { state.form = forms.for_task(listed, selected) }
+  state.selection.select(section, selected)
+  if ui.is_pressed(:char('a'), help: "add") { state.form = forms.for_new_row(section) }
+  if not is_empty { handle_row_keys(edit state, section, selected) }
+}
+
+fn handle_row_keys(edit state: App, section: Section, row: Size) {
+  listed = state.queue.plan.project.listing
+  if ui.is_pressed(:enter, help: "edit") { state.form = forms.for_row(listed, section, row) }
   if ui.is_pressed(:char('x'), help: "remove") {
-    state.form = :removal(tasks[selected].name, :remove_task(selected))
+    state.form = forms.for_removal(listed, section, row)
   }
+
+  if section is :features and ui.is_pressed(:char('b'), help: "put back") { state.put_back(row) }
+}
+
+fn task_table(current: Plan, edit selected: Size) {
+  tasks = current.project.listing.tasks
+  needed = current.schedule.spans.map(span => span is not none)
+  selected = ui.table_list("tasks", task_columns, tasks.size, selected, (row, column) => {
+    task = tasks[row]
+    match column {
+      0 => ui.label(task.name)
+      1 => ui.text(task.person)
+      2 => ui.label("{task.days}", align: :right)
+      3 => ui.label(task.after.join(", "))
+      else => needed_by_label(current, needed, task.name)
+    }
+  })
+
+  team_label(tasks)
 }
 
 // The project's own list of people is in the order of its sorted tasks, and not as they're listed.
@@ -82,74 +99,31 @@ fn needed_by_label(current: Plan, needed: [Bool], name: Str) {
   }
 }
 
-pub fn features_page(edit state: App) {
-  current = state.queue.plan
+fn feature_table(current: Plan, edit selected: Size) {
   features = current.project.listing.features
-  var selected = state.selected_feature
-  ui.panel("Features", height: :fill, padding: (1, 0), () => {
-    if features.is_empty() {
-      return ui.text("Press a to add a feature, and tick the tasks it needs.")
+  selected = ui.table_list("features", feature_columns, features.size, selected, (row, column) => {
+    feature = features[row]
+    match column {
+      0 => ui.label(feature.name)
+      1 => ui.label("{feature.value}", align: :right)
+      2 => ui.label(feature.tasks.join(", "))
+      3 => ui.label(feature.simpler?.name else "")
+      else => ui.label(current.extents[row].name)
     }
-
-    selected = ui.table_list(
-      "features",
-      feature_columns,
-      features.size,
-      selected,
-      (row, column) => {
-        feature = features[row]
-        match column {
-          0 => ui.label(feature.name)
-          1 => ui.label("{feature.value}", align: :right)
-          2 => ui.label(feature.tasks.join(", "))
-          3 => ui.label(feature.simpler?.name else "")
-          else => ui.label(current.extents[row].name)
-        }
-      },
-    )
   })
-
-  state.selected_feature = selected
-  listed = current.project.listing
-  if ui.is_pressed(:char('a'), help: "add") { state.form = forms.for_new_feature() }
-  if features.is_empty() { return }
-  if ui.is_pressed(:enter, help: "edit") { state.form = forms.for_feature(listed, selected) }
-  if ui.is_pressed(:char('x'), help: "remove") {
-    state.form = :removal(features[selected].name, :remove_feature(selected))
-  }
-
-  if ui.is_pressed(:char('b'), help: "put back") { state.put_back(selected) }
 }
 
-pub fn away_page(edit state: App) {
-  current = state.queue.plan
+fn away_table(current: Plan, edit selected: Size) {
   absences = current.project.listing.away
-  var selected = state.selected_absence
-  ui.panel("Away", height: :fill, padding: (1, 0), () => {
-    if absences.is_empty() {
-      return ui.text("Press a to add the days when someone is away.")
+  selected = ui.table_list("away", away_columns, absences.size, selected, (row, column) => {
+    absence = absences[row]
+    match column {
+      0 => who_is_away(current.project.people, absence.person)
+      1 => ui.label(short_date_text(absence.from), align: :right)
+      2 => ui.label(short_date_text(absence.last()), align: :right)
+      else => ui.label(listing.titles(absence.on).join(" "))
     }
-
-    selected = ui.table_list("away", away_columns, absences.size, selected, (row, column) => {
-      absence = absences[row]
-      match column {
-        0 => who_is_away(current.project.people, absence.person)
-        1 => ui.label(short_date_text(absence.from), align: :right)
-        2 => ui.label(short_date_text(absence.last()), align: :right)
-        else => ui.label(listing.titles(absence.on).join(" "))
-      }
-    })
   })
-
-  state.selected_absence = selected
-  listed = current.project.listing
-  if ui.is_pressed(:char('a'), help: "add") { state.form = forms.for_new_absence() }
-  if absences.is_empty() { return }
-  if ui.is_pressed(:enter, help: "edit") { state.form = forms.for_absence(listed, selected) }
-  if ui.is_pressed(:char('x'), help: "remove") {
-    name = "{absences[selected].person}, away from {short_date_text(absences[selected].from)}"
-    state.form = :removal(name, :remove_absence(selected))
-  }
 }
 
 // A name that may be a typo gets a row of its own, so that it's clear which one is marked.

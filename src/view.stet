@@ -27,9 +27,9 @@ pub fn show(edit state: App) {
       match state.page {
         :cut => cut_view.show(edit state)
         :schedule => schedule_view.show(state.queue.plan, edit state.selected_booking)
-        :tasks => listing_view.tasks_page(edit state)
-        :features => listing_view.features_page(edit state)
-        :away => listing_view.away_page(edit state)
+        :tasks => listing_view.show(edit state, :tasks)
+        :features => listing_view.show(edit state, :features)
+        :away => listing_view.show(edit state, :away)
       }
 
       if ui.is_pressed(:char('t'), help: "dates") {

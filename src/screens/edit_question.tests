@@ -184,9 +184,9 @@ fn toggle(edit ticks: List<Text>, name: Text) {
 // The dialog of each task and feature, and of a new one, with other ticks and perhaps other names.
 fn drawn_forms(listed: Listing, seed: u64) -> List<forms.Form> {
   var rng = random.new(seed)
-  var drawn: List<forms.Form> = [forms.for_new_task(), forms.for_new_feature()]
-  for at in 0..listed.tasks.size { drawn.push(forms.for_task(listed, at)) }
-  for at in 0..listed.features.size { drawn.push(forms.for_feature(listed, at)) }
+  var drawn: List<forms.Form> = [forms.for_new_row(:tasks), forms.for_new_row(:features)]
+  for at in 0..listed.tasks.size { drawn.push(forms.for_row(listed, :tasks, at)) }
+  for at in 0..listed.features.size { drawn.push(forms.for_row(listed, :features, at)) }
   for edit form in drawn {
     names = List.filled_by(2, _ => listed.tasks[rng.below(listed.tasks.size)].name)
     if edit form is :task(typed) {
