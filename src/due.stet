@@ -45,16 +45,14 @@ fn dues_for(jobs: [Job], always_off: [DaysOff], finish: Size) -> List<Due> {
 fn Search.must_miss(self, dues: [Due]) -> Bool {
   if dues.is_empty() { return false }
 
-  // For each person, the days that she loses before her first job is done, and those that she
-  // works.
-  var loads = List.filled(@free_from.size, (Int.max_value(), 0))
+  // Each person's load counts just the days that she can work, as `days_to_use` does.
+  var loads = List.filled(@free_from.size, Load {})
   for due in dues {
     if @is_placed[due.job] { continue }
-    lost = @always_off[due.person].worked_before(@ends[due.job]) - due.days
-    (least_lost, days) = loads[due.person]
-    load = (min(least_lost, lost), days + due.days)
+    end = @always_off[due.person].worked_before(@ends[due.job])
+    load = loads[due.person].with_job(start: end - due.days, days: due.days)
     loads[due.person] = load
-    if load.0 + load.1 > due.days_to_use { return true }
+    if load.earliest_end() > due.days_to_use { return true }
   }
 
   false

@@ -204,7 +204,7 @@ pub fn Project.new(take listed: Listing) -> Project {
     }
   }
 
-  (people, tasks) = resolve_tasks(positions, days, sorted)
+  Staffed { people, tasks } = resolve_tasks(positions, days, sorted)
   features = listed.features.map(feature => resolve_feature(positions, feature))
   prove every at, feature in features { is_feature(tasks, feature, listed.features[at]) } by {
     resolves_to_the_feature(positions, tasks, feature, listed.features[at])
@@ -344,19 +344,17 @@ fn dependency_order(tasks: [listing.Task]) -> List<Size> {
   order
 }
 
-// Returns the people too, each spelled as in the first of her tasks.
-fn resolve_tasks(
-  positions: Map<Text, Size>,
-  days: Workdays,
-  sorted: [listing.Task],
-) -> (List<Text>, List<Task>) {
+// The tasks, and the people whose positions they have.
+data Staffed { people: List<Text>, tasks: List<Task> }
+
+fn resolve_tasks(positions: Map<Text, Size>, days: Workdays, sorted: [listing.Task]) -> Staffed {
   claim if succeeds {
-    result.1.size == sorted.size and every at, task in result.1 {
+    result.tasks.size == sorted.size and every at, task in result.tasks {
       task.name == sorted[at].name
         and task.days == sorted[at].days
         and are_found(positions, task.after, sorted[at].after)
-        and task.people.all(person => person < result.0.size)
-        and are_staffed(result.0, task.people, team.names_in(sorted[at].person))
+        and task.people.all(person => person < result.people.size)
+        and are_staffed(result.people, task.people, team.names_in(sorted[at].person))
         and workdays.are_days_away(days, team.names_in(sorted[at].person), task.off)
     }
   }
@@ -365,7 +363,7 @@ fn resolve_tasks(
   staff = Team.new(named)
   tasks =
     List.filled_by(sorted.size, at => resolve_task(positions, days, staff, sorted[at], named[at]))
-  (staff.people, tasks)
+  Staffed { people: staff.people, tasks }
 }
 
 // `names` are those of the task's people.

@@ -138,8 +138,8 @@ pub fn Queue.new(take current: Plan) -> Queue {
 
   var offers = List<Offer>()
   if current.fits() {
-    (to_put_back, others_may_fit) = features_to_put_back(current)
-    return Queue { plan: current, offers, to_put_back, others_may_fit }
+    Candidates { fitting, others_may_fit } = features_to_put_back(current)
+    return Queue { plan: current, offers, to_put_back: fitting, others_may_fit }
   }
 
   for feature in 0..current.extents.size {
@@ -237,10 +237,13 @@ pub proof fn the_list_is_whole_or_says_so(queue: Queue, feature: Size) {
   }
 }
 
-// Also returns whether any other feature may fit.
-fn features_to_put_back(current: Plan) -> (List<Size>, Bool) {
-  claim are_to_put_back(current, result.0)
-  claim result.1 == any feature in 0..current.extents.size { may_fit(current, feature) }
+// The cut features that are known to fit, and whether any other wasn't ruled out.
+data Candidates { fitting: List<Size>, others_may_fit: Bool }
+
+fn features_to_put_back(current: Plan) -> Candidates {
+  claim are_to_put_back(current, result.fitting)
+  claim result.others_may_fit
+    == any feature in 0..current.extents.size { may_fit(current, feature) }
 
   var features = List<Size>(), others_may_fit = false
   for feature, extent in current.extents {
@@ -257,7 +260,7 @@ fn features_to_put_back(current: Plan) -> (List<Size>, Bool) {
   }
 
   features.sort_by(feature => (-current.project.features[feature].full.value, feature))
-  (features, others_may_fit)
+  Candidates { fitting: features, others_may_fit }
 }
 
 fn insert_by_rank(edit offers: List<Offer>, offer: Offer) {

@@ -12,7 +12,7 @@ pub fn plan_text(current: Plan) -> Text? {
   claim if result is some(text) { text.contains(section("Cuts", cuts(current))) }
 
   if not current.fits() { return none }
-  (dropped, for_simpler) = unscheduled_tasks(current)
+  Unscheduled { dropped, for_simpler } = unscheduled_tasks(current)
   var sections: List<Text> = [
     section("Plan", summary(current)),
     section("Cuts", cuts(current)),
@@ -75,18 +75,26 @@ fn cuts(current: Plan) -> List<List<Text>> {
   })
 }
 
-// Returns the tasks that the cuts dropped, and then those that only simpler versions need.
-fn unscheduled_tasks(current: Plan) -> (List<Size>, List<Size>) {
+// The tasks that the cuts dropped, and those that only simpler versions need. The owner chose the
+// two orders: a dropped task follows those that it comes after, and the others are as listed.
+data Unscheduled { dropped: List<Size>, for_simpler: List<Size> }
+
+fn unscheduled_tasks(current: Plan) -> Unscheduled {
   // Each task is scheduled, or else is in just one of the lists, once.
   claim every at, span in current.schedule.spans {
-    Int(span is not none) + Int(result.0.has(at)) + Int(result.1.has(at)) == 1
+    Int(span is not none) + Int(result.dropped.has(at)) + Int(result.for_simpler.has(at)) == 1
   }
 
-  claim result.0.all_distinct(at => at) and result.1.all_distinct(at => at)
+  claim result.dropped.all_distinct(at => at) and result.for_simpler.all_distinct(at => at)
 
   was_needed = scope.needed_tasks(current.project, List.filled(current.extents.size, Extent.full))
   left_out = current.project.as_listed().filter(at => current.schedule.spans[at] is none)
-  (left_out.filter(at => was_needed[at]).sorted(), left_out.filter(at => not was_needed[at]))
+
+  // Sorting the positions gives the project's order, which has each task after those it waits for.
+  Unscheduled {
+    dropped: left_out.filter(at => was_needed[at]).sorted(),
+    for_simpler: left_out.filter(at => not was_needed[at]),
+  }
 }
 
 fn task_rows(current: Plan, tasks: [Size]) -> List<List<Text>> {

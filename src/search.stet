@@ -90,6 +90,15 @@ spec fn is_ready(jobs: [Job], is_placed: [Bool], at: Int) -> Bool {
 // One person's part in a job, with all that `lower_bound` has to know of it.
 data Share { job: Size, person: Size, days: Size, tail: Int }
 
+// Some of one person's jobs: the earliest day on which any of them could start, and all their days.
+data Load { start: Int = Int.max_value(), days: Int = 0 }
+
+inline fn Load.with_job(self, start: Int, days: Size) -> Load {
+  Load { start: min(@start, start), days: @days + days }
+}
+
+inline fn Load.earliest_end(self) -> Int { @start + @days }
+
 type Search {
   jobs: List<Job>,
   empty_jobs: List<Size>,
@@ -391,14 +400,13 @@ fn Search.place_empty_jobs(edit self) {
 // has ended and the days of the others have passed, and then the shortest tail has to follow.
 fn Search.lower_bound(self) -> Int {
   var bound = @free_from.max() else 0
-  var loads = List.filled(@free_from.size, (Int.max_value(), 0))
+  var loads = List.filled(@free_from.size, Load {})
   for share in @longest_tail_first {
     if @is_placed[share.job] { continue }
     end = @ends[share.job]
-    (earliest, days) = loads[share.person]
-    load = (min(earliest, end - share.days), days + share.days)
+    load = loads[share.person].with_job(start: end - share.days, days: share.days)
     loads[share.person] = load
-    bound = max(bound, max(load.0 + load.1, end) + share.tail)
+    bound = max(bound, max(load.earliest_end(), end) + share.tail)
   }
 
   bound
