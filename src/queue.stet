@@ -51,15 +51,6 @@ spec fn days_removed(plan: Plan, stays: [Bool]) -> Int {
   })
 }
 
-// Compares the days saved for each unit of value, without dividing.
-spec fn saves_no_more_for_its_value(offer: Offer, best: Offer) -> Bool {
-  offer.drop_saving * best.value <= best.drop_saving * offer.value
-}
-
-spec fn first_is_best(offers: [Offer]) -> Bool {
-  every offer in offers { saves_no_more_for_its_value(offer, offers[0]) }
-}
-
 // More time saved for the value comes first, then more work removed for the value, and then the
 // feature that's listed first.
 spec fn ranks_above(one: Offer, other: Offer) -> Bool {
@@ -117,8 +108,6 @@ pub type Queue {
   claim every offer in @offers { is_truthful(@plan, offer) }
   // A drop is never shown to add days.
   claim every offer in @offers { offer.drop_saving >= 0 }
-  // No other offer saves more time for its value than the first.
-  claim first_is_best(@offers)
   // Every offer is in its place, ties included, and no feature is offered twice.
   claim is_ranked(@offers) and @offers.all_distinct(offer => offer.feature)
   // While the plan is late, every feature that hasn't been decided on is in the queue.
@@ -192,6 +181,14 @@ pub fn Queue.after(self, choice: Choice) -> Queue? {
   var next = copy @plan
   next.choose(offer.feature, choice)
   Queue.new(next)
+}
+
+// No other offer saves more time for its value than the first. The ratios are compared without
+// dividing.
+pub proof fn first_offer_saves_most_for_its_value(queue: Queue) {
+  claim every offer in queue.offers {
+    offer.drop_saving * queue.offers[0].value <= queue.offers[0].drop_saving * offer.value
+  }
 }
 
 // The finish date that's shown for a choice is the one that it gives. The saving is the number of
@@ -305,12 +302,6 @@ proof fn ratios_are_ordered(a: Int, x: Int, b: Int, y: Int, c: Int, z: Int) {
 // When two people both finish last, no one cut saves any time. Breaking ties by the work that goes
 // then leads toward a pair of cuts that does.
 fn Offer.is_better_than(self, other: Offer) -> Bool {
-  claim if result {
-    saves_no_more_for_its_value(other, self)
-  } else {
-    saves_no_more_for_its_value(self, other)
-  }
-
   claim if other.feature < @feature {
     if result { ranks_above(self, other) } else { ranks_above(other, self) }
   }
