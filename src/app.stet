@@ -99,11 +99,11 @@ pub fn App.put_back(edit self, feature: Size) {
 // If the change is refused, the form stays open with the reason. It stays behind a question too.
 pub fn App.submit_form(edit self, is_agreed: Bool = false) {
   claim if not is_agreed and old @form is some(:task(_)) {
-    proposal.keeps_its_work((old @queue).plan, @queue.plan, [])
+    proposal.moves_no_work((old @queue).plan, @queue.plan, [])
   }
 
   claim if not is_agreed and old @form is some(:feature(typed)) {
-    proposal.keeps_its_work((old @queue).plan, @queue.plan, typed.full.tasks + typed.simpler.tasks)
+    proposal.moves_no_work((old @queue).plan, @queue.plan, typed.full.tasks + typed.simpler.tasks)
   }
 
   form = @form else return

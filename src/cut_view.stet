@@ -116,12 +116,12 @@ fn task_line(verb: Str, names: [Text]) {
   })
 }
 
-fn has_put_back_list(found: Queue) -> Bool {
-  not found.to_put_back.is_empty() or found.others_may_fit
+fn has_put_back_list(queue: Queue) -> Bool {
+  not queue.to_put_back.is_empty() or queue.others_may_fit
 }
 
-fn end_panel(found: Queue) {
-  current = found.plan
+fn end_panel(queue: Queue) {
+  current = queue.plan
   (title, advice) = if current.project.tasks.is_empty() {
     ("Nothing to schedule", "Press 3 to list the tasks, and 4 to list the features that need them.")
   } else if current.fits() {
@@ -135,30 +135,30 @@ fn end_panel(found: Queue) {
   border_style = Style { color: if current.fits() { :green } else { :yellow } }
 
   // The list and its advice take the padding's room, so that a short screen still shows them.
-  padding: (Size, Size) = (1, if has_put_back_list(found) { 0 } else { 1 })
+  padding: (Size, Size) = (1, if has_put_back_list(queue) { 0 } else { 1 })
   ui.panel(title, padding: padding, border_style: border_style, () => {
     ui.text(advice)
-    if not found.to_put_back.is_empty() {
+    if not queue.to_put_back.is_empty() {
       ui.text("To put back a feature that's named below, press 4, select it and press b.")
     }
   })
 }
 
 // A name is wrapped and not cut short, since the user has to find it on another page.
-fn put_back_panel(found: Queue) {
-  entries = found.to_put_back.map(feature => {
-    full = found.plan.project.features[feature].full
+fn put_back_panel(queue: Queue) {
+  entries = queue.to_put_back.map(feature => {
+    full = queue.plan.project.features[feature].full
     "{full.name}, value {full.value}"
   })
 
   ui.panel("Would still fit, on its own", width: :fill, height: :fill, padding: (1, 0), () => {
     ui.with_size((columns, rows) => {
-      shown = fitting.count_that_fit(entries, columns, rows - Int(found.others_may_fit))
+      shown = fitting.count_that_fit(entries, columns, rows - Int(queue.others_may_fit))
       for entry in entries[..shown] { ui.text(entry) }
 
       var notes = List<Text>()
       if shown < entries.size { notes.push("and {entries.size - shown} more") }
-      if found.others_may_fit { notes.push("Others may fit too") }
+      if queue.others_may_fit { notes.push("Others may fit too") }
       if rows < notes.size { notes = [notes.join(". ")] }
       for note in notes { ui.label(note, style: styles.muted) }
     })

@@ -27,7 +27,12 @@ pub data Feature { full: Version, simpler: Version? }
 // those that must come first.
 pub type Project {
   pub readonly listing: Listing,
+
+  // Whose time the tasks take, which isn't the team to show the user. It has "Everyone" as a person
+  // if a task names that, and its order and spellings come from the sorted tasks. `team.members`
+  // gives the team as it's listed.
   pub readonly people: List<Text>,
+
   pub readonly tasks: List<Task>,
   pub readonly features: List<Feature>,
   pub readonly workdays: Workdays,

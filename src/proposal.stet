@@ -34,7 +34,7 @@ pub fn MovedWork.is_empty(self) -> Bool { @leaving.is_empty() and @joining.is_em
 
 // A feature's work is still a feature's, and work for the whole project is still in the plan,
 // unless it's among the `ticked`. `was` and `now` are one task's positions in the two plans.
-spec fn is_kept(before: Plan, was: Int, after: Plan, now: Int, ticked: [Text]) -> Bool {
+spec fn has_not_moved(before: Plan, was: Int, after: Plan, now: Int, ticked: [Text]) -> Bool {
   if scope.is_feature_work(before.project, was) {
     scope.is_feature_work(after.project, now)
   } else {
@@ -43,10 +43,10 @@ spec fn is_kept(before: Plan, was: Int, after: Plan, now: Int, ticked: [Text]) -
 }
 
 // That's so of every task, going by its place in the listing, since its name may have changed.
-pub spec fn keeps_its_work(before: Plan, after: Plan, ticked: [Text]) -> Bool {
+pub spec fn moves_no_work(before: Plan, after: Plan, ticked: [Text]) -> Bool {
   every was, origin in before.project.origins {
     every now, listed in after.project.origins {
-      if listed == origin { is_kept(before, was, after, now, ticked) }
+      if listed == origin { has_not_moved(before, was, after, now, ticked) }
     }
   }
 }
@@ -54,9 +54,9 @@ pub spec fn keeps_its_work(before: Plan, after: Plan, ticked: [Text]) -> Bool {
 // `after` is what the change makes of `before`. Only a task's or a feature's dialog moves work
 // without saying so, and a task that's ticked in a feature's is meant to go with that feature.
 fn moved_work(before: Plan, change: Change, after: Plan) -> MovedWork {
-  claim if result.is_empty() and change is :put_task(_, _) { keeps_its_work(before, after, []) }
+  claim if result.is_empty() and change is :put_task(_, _) { moves_no_work(before, after, []) }
   claim if result.is_empty() and change is :put_feature(_, feature) {
-    keeps_its_work(before, after, feature.tasks + (feature.simpler?.tasks else []))
+    moves_no_work(before, after, feature.tasks + (feature.simpler?.tasks else []))
   }
 
   ticked: List<Text> = match change {
@@ -72,7 +72,9 @@ fn moved_work(before: Plan, change: Change, after: Plan) -> MovedWork {
   for listed, was in before.project.as_listed() {
     invariant if moved.is_empty() {
       every seen, origin in before.project.origins {
-        if origin < listed { is_kept(before, seen, after, positions[origin], ticked) }
+        if origin < listed {
+          has_not_moved(before, seen, after, positions[origin], ticked)
+        }
       }
     }
 

@@ -9,7 +9,7 @@ import ./waits
 pub spec fn is_schedule_of(project: Project, extents: [Extent], days: Schedule) -> Bool {
   extents.size == project.features.size
     and schedule.is_sound(project.tasks, scope.needed_tasks(project, extents), days)
-    and waits.are_kept(project, extents, days.spans)
+    and waits.are_obeyed(project, extents, days.spans)
     and waits.are_added_to(project, extents, days.tasks)
     and schedule.follows_its_order(days)
 }

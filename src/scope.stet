@@ -34,7 +34,7 @@ pub spec fn is_feature_work(project: Project, task: Int) -> Bool {
 }
 
 // A remaining version lists this task, or one that comes after it.
-spec fn serves_a_feature(project: Project, extents: [Extent], task: Int) -> Bool {
+spec fn is_still_wanted(project: Project, extents: [Extent], task: Int) -> Bool {
   any listed in 0..project.tasks.size {
     is_listed(project, extents, listed) and leads_to(project.tasks, task, listed)
   }
@@ -45,7 +45,7 @@ pub fn needed_tasks(project: Project, extents: [Extent]) -> List<Bool> {
   require extents.size == project.features.size
   claim result.size == project.tasks.size
   claim every task in 0..result.size {
-    result[task] == (serves_a_feature(project, extents, task) or not is_feature_work(project, task))
+    result[task] == (is_still_wanted(project, extents, task) or not is_feature_work(project, task))
   }
 
   // Someone who has dropped every feature is never left building one.
@@ -53,12 +53,13 @@ pub fn needed_tasks(project: Project, extents: [Extent]) -> List<Bool> {
     every task in 0..result.size { not (result[task] and is_ever_listed(project, task)) }
   }
 
-  is_cuttable = feature_work(project)
-  is_serving = work_for_features(project, extents)
-  List.filled_by(project.tasks.size, task => is_serving[task] or not is_cuttable[task])
+  is_feature_work = feature_work(project)
+  is_wanted = still_wanted_tasks(project, extents)
+  List.filled_by(project.tasks.size, task => is_wanted[task] or not is_feature_work[task])
 }
 
-// Returns a flag for each task, which is false if it's work for the whole project.
+// Returns a flag for each task, which is false if it's work for the whole project. That goes by the
+// listing alone, so a feature's work is still that once the feature is cut.
 pub fn feature_work(project: Project) -> List<Bool> {
   claim result.size == project.tasks.size
   claim every task in 0..result.size { result[task] == is_feature_work(project, task) }
@@ -78,11 +79,12 @@ pub fn feature_work(project: Project) -> List<Bool> {
   with_earlier_tasks(project.tasks, listed)
 }
 
-// Returns a flag for each task, which says whether a remaining feature needs it.
-fn work_for_features(project: Project, extents: [Extent]) -> List<Bool> {
+// Returns a flag for each task, which says whether a remaining feature needs it. Unlike
+// `feature_work`, that changes with the cuts.
+fn still_wanted_tasks(project: Project, extents: [Extent]) -> List<Bool> {
   require extents.size == project.features.size
   claim result.size == project.tasks.size
-  claim every task in 0..result.size { result[task] == serves_a_feature(project, extents, task) }
+  claim every task in 0..result.size { result[task] == is_still_wanted(project, extents, task) }
 
   var listed = List.filled(project.tasks.size, false)
   for at, feature in project.features {
@@ -136,9 +138,9 @@ pub fn needed_by(project: Project, extents: [Extent], task: Size) -> Text? {
     if version.tasks.has(task) { return version.name }
   }
 
-  is_serving = work_for_features(project, extents)
+  is_wanted = still_wanted_tasks(project, extents)
   for at, later in project.tasks {
-    if is_serving[at] and later.after.has(task) { return later.name }
+    if is_wanted[at] and later.after.has(task) { return later.name }
   }
 
   none

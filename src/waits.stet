@@ -9,7 +9,7 @@ import ./scope { Extent }
 spec fn replaces(tasks: [Task], feature: Feature, task: Int) -> Bool {
   feature.full.tasks.has(task)
     and feature.simpler is some(simpler)
-    and not any kept in simpler.tasks { leads_to(tasks, task, kept) }
+    and not any listed in simpler.tasks { leads_to(tasks, task, listed) }
 }
 
 spec fn follows_replaced(tasks: [Task], feature: Feature, task: Int) -> Bool {
@@ -35,7 +35,7 @@ pub spec fn is_added(project: Project, extents: [Extent], first: Int, task: Int)
 
 // Work for the whole project never starts before a remaining simpler version is done, if it comes
 // after a task which that version replaced.
-pub spec fn are_kept(project: Project, extents: [Extent], spans: [Span?]) -> Bool {
+pub spec fn are_obeyed(project: Project, extents: [Extent], spans: [Span?]) -> Bool {
   every task in 0..project.tasks.size {
     every first in 0..project.tasks.size {
       if is_added(project, extents, first, task) {
@@ -61,13 +61,13 @@ pub fn tasks_at(project: Project, extents: [Extent]) -> List<Task> {
   claim are_added_to(project, extents, result)
 
   var tasks = copy project.tasks
-  is_cuttable = scope.feature_work(project)
+  is_feature_work = scope.feature_work(project)
   for at, feature in project.features {
     invariant schedule.has_no_more_waits(project.tasks, tasks) and every task in 0..tasks.size {
       every first: Size {
         tasks[task].after.has(first)
           == (project.tasks[task].after.has(first)
-            or (not is_cuttable[task] and any seen in 0..at {
+            or (not is_feature_work[task] and any seen in 0..at {
               holds_up(project.tasks, project.features[seen], extents[seen], first, task)
             }))
       }
@@ -78,7 +78,7 @@ pub fn tasks_at(project: Project, extents: [Extent]) -> List<Task> {
     follows = after_replaced(project.tasks, feature)
     add_waits(
       edit tasks,
-      List.filled_by(tasks.size, task => follows[task] and not is_cuttable[task]),
+      List.filled_by(tasks.size, task => follows[task] and not is_feature_work[task]),
       simpler.tasks,
     )
   }
@@ -110,7 +110,7 @@ fn after_replaced(tasks: [Task], feature: Feature) -> List<Bool> {
   simpler = feature.simpler else return flags
   var is_listed = List.filled(tasks.size, false)
   scope.mark(edit is_listed, simpler.tasks)
-  is_kept = scope.with_earlier_tasks(tasks, is_listed)
+  simpler_needs = scope.with_earlier_tasks(tasks, is_listed)
   scope.mark(edit flags, feature.full.tasks)
   proof project.chains_end_in_a_wait(tasks, 0)
   for at, task in tasks {
@@ -123,8 +123,8 @@ fn after_replaced(tasks: [Task], feature: Feature) -> List<Bool> {
         }
     }
 
-    prove replaces(tasks, feature, at) == (flags[at] and not is_kept[at])
-    flags[at] = (flags[at] and not is_kept[at]) or task.after.any(first => flags[first])
+    prove replaces(tasks, feature, at) == (flags[at] and not simpler_needs[at])
+    flags[at] = (flags[at] and not simpler_needs[at]) or task.after.any(first => flags[first])
   }
 
   flags
@@ -158,12 +158,12 @@ pub fn fit_order(project: Project, extents: [Extent], tasks: [Task], order: [Siz
 
   spec needed = scope.needed_tasks(project, extents)
   proof both_ends_are_needed(project, extents, needed)
-  is_cuttable = scope.feature_work(project)
+  is_feature_work = scope.feature_work(project)
   prove every at, task in project.tasks {
-    if is_cuttable[at] { task.after.all(first => is_cuttable[first]) }
+    if is_feature_work[at] { task.after.all(first => is_feature_work[first]) }
   }
 
-  with_first(tasks, order, is_cuttable)
+  with_first(tasks, order, is_feature_work)
 }
 
 // The flagged tasks and then the rest, each in the order that they had.
