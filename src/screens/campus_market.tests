@@ -2,13 +2,21 @@
 import system { FakeDisk }
 import ../listing
 import ../samples
-import ./session { add_absence, app_for, campus_market, doubt, named_to_put_back, press, put_back }
+import ./session {
+  add_absence, app_for, campus_market, doubt, named_to_put_back, press, put_back, written_under,
+}
 
 with Fs, Disk, FileInfo, FileControl = FakeDisk.new()
 
 test "the campus market is cut to fit as README.md shows" {
   var state = app_for(campus_market())
-  expect press(edit state, "sddsw").contains("Finishes Tue 16 Feb 2027")
+  expect press(edit state, "sddsw").contains("Finishes Tue 16 Feb 2027, 3 working days to spare")
+  expect written_under("Cuts") == [
+    "Simplified Live chat saves 11 working days",
+    "Dropped Seller ratings saves 1 working day",
+    "Dropped Recommendations saves 5 working days",
+    "Simplified Card payments saves 6 working days",
+  ]
 }
 
 test "the campus market's walk didn't need to drop Seller ratings" {
