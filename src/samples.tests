@@ -201,7 +201,8 @@ const long_relay_rows: List<(Value, Text, Text)> = [
   (4, "0872643195", "3123992222"),
 ]
 
-// A relay of twenty features, as the script in REVIEWS.md prints it.
+// A relay of twenty features through ten people. With F0 to F10 dropped, putting F9 back ends on
+// the deadline, but a single search can neither find that schedule nor rule it out.
 pub fn long_relay() -> Listing {
   var listed = Listing { start: date("2027-01-11"), deadline: date("2027-05-10") }
   for chain, (value, people, days) in long_relay_rows {
