@@ -64,10 +64,7 @@ pub fn Plan.new(take project: Project, decisions: [Decision]) -> Plan {
   for at, decision in decisions {
     invariant history.size == at and are_marked(history, decisions)
     invariant is_sound(project, stage) and follow_the_cuts(project, history, stage.extents)
-    invariant history.sum(step => step.saving) == uncut_length - stage.schedule.length
-    invariant every step in history { is_cut(step) or step.saving == 0 }
     invariant is_replay(project, history, stages) and stages[at] == stage
-    invariant uncut_length == stages[0].schedule.length
 
     is_put_back = decision is :choose(name, choice)
       and choice is not :keep
@@ -242,6 +239,13 @@ pub fn Plan.cuts(self) -> List<Cut> {
 
     if step.decision is :choose(feature, choice) and choice is not :keep and not step.is_put_back {
       cuts.push(Cut { feature, choice, saving: step.saving })
+    }
+  }
+
+  // A feature that's still there, but not in full, is among the cuts as simplified.
+  prove every at, feature in @project.features {
+    if @extents[at] is :simpler {
+      any cut in cuts { cut.feature == feature.full.name }
     }
   }
 

@@ -83,7 +83,7 @@ pub spec fn is_same_plan(one: Plan, other: Plan) -> Bool {
     and one.history == other.history
 }
 
-spec fn is_same_move(one: Step, other: Step) -> Bool {
+spec fn count_alike(one: Step, other: Step) -> Bool {
   one.decision == other.decision and one.is_put_back == other.is_put_back
 }
 
@@ -92,7 +92,7 @@ pub proof fn same_decisions_same_plan(one: Plan, other: Plan) {
   require one.project == other.project, one.decisions() == other.decisions()
   claim is_same_plan(one, other)
 
-  prove every at in 0..one.history.size { is_same_move(one.history[at], other.history[at]) }
+  prove every at in 0..one.history.size { count_alike(one.history[at], other.history[at]) }
   prove every at in 0..=one.history.size { one.stages[at] == other.stages[at] } by {
     same_stage(one.project, one.history, one.stages, other.history, other.stages, at)
   }
@@ -108,7 +108,7 @@ proof fn same_stage(
 ) {
   require is_replay(project, history, stages), is_replay(project, other_history, other_stages)
   require 0 <= at <= history.size, history.size == other_history.size
-  require every turn in 0..history.size { is_same_move(history[turn], other_history[turn]) }
+  require every turn in 0..history.size { count_alike(history[turn], other_history[turn]) }
   decreases at
   claim stages[at] == other_stages[at]
 

@@ -1,8 +1,8 @@
 import random
 import ./listing { Days }
+import ./plan { Plan }
 import ./sample_plans { plan_for }
 import ./samples { date }
-import ./plan
 
 test "putting a feature back doesn't make another's drop add days, as a fresh search would" {
   plan = plan_for(samples.relay(6), [:choose("f0", :drop), :choose("f9", :drop)])
@@ -27,7 +27,7 @@ test "a drop adds no days, even when a fresh search would settle for a longer sc
   dropped = samples.parts(plan.schedule)
   plan.choose(0, :keep)
   expect samples.parts(plan.schedule) == dropped
-  expect samples.parts(plan.Plan.new(plan.project, plan.decisions()).schedule) == dropped
+  expect samples.parts(Plan.new(plan.project, plan.decisions()).schedule) == dropped
 }
 
 // Taking the features in the order 3, 0, 2, 7, 11, 9, 5, 6, 8, 4, 10, 1 ends on the deadline.
